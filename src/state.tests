@@ -1,0 +1,36 @@
+// These tests break each rule in `State.rules` on purpose. The routes never do, so nothing else
+// would notice if a rule were weakened or removed.
+import ./network { Channel }
+
+fn creek() -> System {
+  channel = Channel {
+    name: "Creek",
+    parent: none,
+    travel_minutes: 60,
+    loss_percent: 0,
+    capacity: 100,
+    wetland: "Reeds",
+  }
+
+  System { name: "Creek", network: Network { channels: [channel] } }
+}
+
+// Returns whether the rules let `user_id` make this edit to a State that has the system "s".
+fn is_allowed(user_id: Str, make_edit: fn(edit State)) -> Bool {
+  var before = State {}
+  before.systems.insert("s", creek())
+  var after = copy before, tx = saved_state.fake_tx(user_id, Moment.epoch())
+  make_edit(edit after)
+  saved_state.run_rules(before, after, edit tx)
+  tx.broken_rule is none
+}
+
+test "a system is never altered" {
+  expect not is_allowed("meg", state => state.systems.remove("s"))
+  expect not is_allowed("meg", state => state.systems.put("s", System { ..creek(), name: "Other" }))
+}
+
+test "there are at most 1,000 systems" {
+  expect is_allowed("meg", state => for i in 1..1_000 { state.systems.insert("{i}", creek()) })
+  expect not is_allowed("meg", state => for i in 0..1_000 { state.systems.insert("{i}", creek()) })
+}
