@@ -1,4 +1,7 @@
 // These tests run the real server on a simulated network, disk and clock.
+import json
+import server/access_test { Customer }
+import server/request_search
 import server/scenarios { TestClient, anonymous, as_user, kill, start }
 
 fn with_server(scenario: fn()) {
@@ -8,6 +11,12 @@ fn with_server(scenario: fn()) {
 fn log_in(name: Str) -> TestClient {
   as_user(name)
     .with_login(anonymous().post("/login", "name={name}&password={name}+password", :form))
+}
+
+fn add_operator(manager: TestClient, name: Str) -> TestClient {
+  body = json.object().put("name", name).put("password", "{name} password").finish()
+  expect manager.post("/people", body).status() == 201
+  log_in(name)
 }
 
 // Water takes 36 hours to reach Reeds, and 30 to reach Gums.
@@ -27,7 +36,10 @@ test "the manager describes a system, and it survives a crash" with scenarios {
 
     kill()
     start([])
-    expect meg.post("/systems", marshes).text_at("id") == created.text_at("id")
+    id = created.text_at("id")
+    expect meg.post("/systems", marshes).text_at("id") == id
+    expect meg.get("/systems/{id}").body == created.body
+    expect meg.get("/systems").int_at("items.size") == 1
   })
 }
 
@@ -49,4 +61,52 @@ test "a bad description is refused, with the field at fault" with scenarios {
       expect reply.status() == 400 and reply.text_at("field") == field
     }
   })
+}
+
+test "only the manager adds operators and describes systems" with scenarios {
+  with_server(() => {
+    olly = add_operator(log_in("meg"), "olly")
+    expect olly.post("/people", `{"name":"pat","password":"pat password"}`).status() == 403
+    expect olly.post("/systems", marshes).status() == 403
+    expect olly.get("/systems").status() == 200 and anonymous().get("/systems").status() == 401
+  })
+}
+
+test "an operator chooses a new password, and is shut out once disabled" with scenarios {
+  with_server(() => {
+    meg = log_in("meg")
+    first = add_operator(meg, "olly")
+    changed = first.post("/password", `{"password":"olly password","new_password":"only mine now"}`)
+    olly = as_user("olly").with_login(changed)
+    expect first.get("/people").status() == 401 and olly.get("/people").int_at("items.size") == 2
+
+    path = "/people/{changed.text_at("id")}/disable"
+    expect olly.post(path, "").status() == 403 and meg.post(path, "").status() == 204
+    expect olly.get("/people").status() == 401
+  })
+}
+
+// Everyone works for one authority, so a "customer" here is a crew that shares the others' data.
+fn set_up_crew(name: Str) -> Customer {
+  meg = log_in("meg")
+  passwords = json.object().put("password", "{name} password").put("new_password", "{name} secret")
+  operator = as_user(name).with_login(add_operator(meg, name).post("/password", passwords.finish()))
+  _ = meg.post("/systems", marshes.replace("Marshes", name))
+  Customer {
+    people: [meg, operator],
+    refused: [(operator, "POST /systems"), (operator, "POST /people/*")],
+  }
+}
+
+// This sends every route as every kind of caller.
+test "strangers see nothing, and operators can't do the manager's work" with scenarios {
+  set_time_limit(5m)
+  access_test.run(with_server, set_up_crew, [:shared("/*")])
+}
+
+// This sends thousands of generated requests, and fails if one breaks a rule in state.stet, causes
+// a panic or gets a 500.
+test "no sequence of requests breaks a rule" (seed: request_search.Seed) with scenarios {
+  set_time_limit(5m)
+  request_search.run(with_server, seed, set_up_crew)
 }

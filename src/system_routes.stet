@@ -1,12 +1,17 @@
 // The routes that describe channel systems.
 import error
 import json { Json }
-import server/http { Created, Reply, Request, Response, Staff }
+import server/http { Created, Reply, Request, Response, SignedIn, Staff }
 import server/verbs { Verbs }
 import ./network { BadChannel, Description, Descriptions, Name, Network }
+import ./paging { Listing, Wanted }
 import ./state { database, System }
 
-pub fn add_routes(edit router: http.Router<Text>) { router.write("POST /systems", create) }
+pub fn add_routes(edit router: http.Router<Text>) {
+  router.write("POST /systems", create)
+  router.read("GET /systems", list)
+  router.read("GET /systems/:system_id", show)
+}
 
 data NewSystem is Json { name: Name, channels: Descriptions }
 data SystemView is Json { id: Text, name: Text, channels: List<Description> }
@@ -23,6 +28,20 @@ fn create(manager: Staff<Text>, request: Request, new: NewSystem) -> Response {
     state.systems.insert(id, system)
     Created(view(id, system)).respond()
   })
+}
+
+data SystemSummary is Json { id: Text, name: Text }
+
+fn list(_: SignedIn<Text>, request: Request, wanted: Wanted) -> Listing<SystemSummary> {
+  database.read(request, state => {
+    page = state.systems.all()
+      .page(wanted.from, wanted.limit, (id, system) => SystemSummary { id, name: system.name })
+    Listing { items: page.items, next: page.next }
+  })
+}
+
+fn show(_: SignedIn<Text>, system_id: Str) -> SystemView {
+  view(system_id, error.found(database.state().systems.get(system_id)))
 }
 
 fn refusal(bad: BadChannel) -> error.Error {
