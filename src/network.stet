@@ -108,3 +108,24 @@ pub fn Network.branches(self, position: Size) -> List<Size> {
 
   found
 }
+
+const whole = 10_000  // 100%, in a Percent's units
+
+// Returns how much of a minute's inflow reaches the channel's end. The loss is rounded up, so that
+// a plan never counts on water that may not be there.
+pub fn Channel.outflow_from(self, inflow: Flow) -> Flow {
+  claim result <= inflow
+
+  inflow * (whole - @loss_percent.units) / whole
+}
+
+// Returns the inflow that it takes for `outflow` to reach the channel's end. That may be more than
+// the channel can carry.
+pub fn Channel.inflow_for(self, outflow: Size) -> Int {
+  // It's exactly enough, and a unit less wouldn't be.
+  claim result >= outflow
+  claim if result <= max_flow { @outflow_from(result) == outflow }
+  claim if 0 < result <= max_flow { @outflow_from(result - 1) < outflow }
+
+  (outflow * whole).ceil_div(whole - @loss_percent.units)
+}

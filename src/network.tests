@@ -1,3 +1,5 @@
+import ./samples { marshes }
+
 fn described(name: Name, from: Name?, wetland: Name?) -> Description {
   Description { name, from, travel_minutes: 60, loss_percent: 0, capacity: 100, wetland }
 }
@@ -32,4 +34,10 @@ test "the first channel has to leave the storage" {
     position: 0,
     flaw: :unknown_parent,
   }
+}
+
+test "a loss is rounded up" {
+  channel = Channel { ..marshes().channels[0], loss_percent: 2.5 }
+  expect channel.outflow_from(1_000) == 975 and channel.outflow_from(10) == 9
+  expect channel.inflow_for(975) == 1_000 and channel.inflow_for(10) == 11
 }

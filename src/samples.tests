@@ -1,0 +1,38 @@
+// Channel systems for the tests.
+import ./network { Channel, Network }
+
+pub const trunk = 0
+pub const north = 1
+pub const south = 2
+
+// Water takes 36 hours to reach Reeds, and 30 to reach Gums.
+pub fn marshes() -> Network {
+  Network {
+    channels: [
+      Channel {
+        name: "Main",
+        parent: none,
+        travel_minutes: 1_440,
+        loss_percent: 10,
+        capacity: 1_000,
+        wetland: none,
+      },
+      Channel {
+        name: "North",
+        parent: trunk,
+        travel_minutes: 720,
+        loss_percent: 20,
+        capacity: 450,
+        wetland: "Reeds",
+      },
+      Channel {
+        name: "South",
+        parent: trunk,
+        travel_minutes: 360,
+        loss_percent: 0,
+        capacity: 600,
+        wetland: "Gums",
+      },
+    ],
+  }
+}

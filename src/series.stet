@@ -1,0 +1,24 @@
+// A flow that changes in steps over time.
+//
+// The core keeps time by the *release clock*: minute m at a gate is when the water that left the
+// storage in minute m gets there. Travel times then drop out of everything but the times that
+// people see, because the same minute at every gate is about the same water.
+import ./network { Flow }
+
+pub type Minute = Int  // since the start of 1970, in UTC
+
+pub data Step { at: Minute, flow: Flow }
+
+// The steps are in order of time, and the flow is 0 before the first. A step may repeat the flow
+// before it, as when one order ends just as another begins.
+pub data Series { steps: List<Step> = [] }
+
+pub fn Series.flow_at(self, minute: Minute) -> Flow {
+  begun = @steps.partition_point(step => step.at <= minute)
+  if begun == 0 { 0 } else { @steps[begun - 1].flow }
+}
+
+test "a flow holds from its step until the next" {
+  series = Series { steps: [Step { at: 5, flow: 7 }, Step { at: 9, flow: 2 }] }
+  expect [4, 5, 8, 9, 99].map(minute => series.flow_at(minute)) == [0, 7, 7, 2, 2]
+}
