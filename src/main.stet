@@ -13,12 +13,14 @@ import server/http
 import server/members
 import server/saved_state
 import ./accounts
+import ./order_routes
 import ./state { database, manager_role }
 import ./system_routes
 
 fn add_routes(edit router: http.Router<Text>) {
   accounts.add_routes(edit router)
   system_routes.add_routes(edit router)
+  order_routes.add_routes(edit router)
   router.health("/healthz", () => true)
 }
 

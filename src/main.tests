@@ -1,5 +1,6 @@
 // These tests run the real server on a simulated network, disk and clock.
 import json
+import tasks
 import server/access_test { Customer }
 import server/request_search
 import server/scenarios { TestClient, anonymous, as_user, kill, start }
@@ -26,6 +27,23 @@ const marshes = `
   {"name":"North","from":"Main","travel_minutes":720,"loss_percent":20,"capacity":450,"wetland":"Reeds"},
   {"name":"South","from":"Main","travel_minutes":360,"loss_percent":0,"capacity":600,"wetland":"Gums"}]}
   `
+
+// Returns the system's path.
+fn describe_marshes(manager: TestClient) -> Text {
+  "/systems/{manager.post("/systems", marshes).text_at("id")}"
+}
+
+// A scene starts on 2027-03-01, just after 09:00. This takes the rest of a time, as in "03T12:00".
+fn march(day_and_time: Str) -> Text { "2027-03-{day_and_time}:00Z" }
+
+fn order_body(wetland: Str, flow: Int, from: Str, until: Str) -> Text {
+  json.object()
+    .put("wetland", wetland)
+    .put("flow", flow)
+    .put("start", march(from))
+    .put("end", march(until))
+    .finish()
+}
 
 test "the manager describes a system, and it survives a crash" with scenarios {
   with_server(() => {
@@ -86,15 +104,80 @@ test "an operator chooses a new password, and is shut out once disabled" with sc
   })
 }
 
+test "an order that would overfill a channel is refused with its name, and isn't kept"
+    with scenarios {
+  with_server(() => {
+    meg = log_in("meg")
+    orders = "{describe_marshes(meg)}/orders"
+    placed = meg.post(orders, order_body("Reeds", 360, "04T00:00", "04T10:00"))
+    expect placed.status() == 201 and placed.text_at("start") == march("04T00:00")
+
+    branch = meg.post(orders, order_body("Reeds", 1, "04T09:00", "04T12:00"))
+    expect branch.status() == 409 and branch.text_at("error") == "over_capacity"
+    expect branch.text_at("channel") == "North" and branch.text_at("at") == march("03T21:00")
+
+    // These hours are over before Reeds' begin, but the two orders' water shares the main channel.
+    trunk = meg.post(orders, order_body("Gums", 451, "03T18:00", "03T20:00"))
+    expect trunk.status() == 409 and trunk.text_at("channel") == "Main"
+    expect trunk.int_at("needed") == 1_002 and trunk.int_at("capacity") == 1_000
+    expect meg.get(orders).int_at("items.size") == 1
+  })
+}
+
+test "of several orders that race for the same room, one gets it" with scenarios {
+  with_server(() => {
+    meg = log_in("meg")
+    orders = "{describe_marshes(meg)}/orders"
+    body = order_body("Reeds", 200, "04T00:00", "04T10:00")
+    statuses = simulate(only: [], () => tasks.map_index(3, _ => meg.post(orders, body).status()))
+    expect statuses.sorted() == [201, 409, 409]
+  })
+}
+
+test "an order has to leave time for the water to travel" with scenarios {
+  with_server(() => {
+    meg = log_in("meg")
+    orders = "{describe_marshes(meg)}/orders"
+    refused = meg.post(orders, order_body("Reeds", 10, "02T20:59", "04T00:00"))
+    expect refused.status() == 409 and refused.text_at("earliest_start") == march("02T21:00")
+    expect meg.post(orders, order_body("Reeds", 10, "02T21:00", "04T00:00")).status() == 201
+  })
+}
+
+test "a bad order is refused, with the field at fault" with scenarios {
+  with_server(() => {
+    meg = log_in("meg")
+    orders = "{describe_marshes(meg)}/orders"
+    body = order_body("Reeds", 10, "04T00:00", "05T00:00")
+    for (good, bad, field) in [
+      ("Reeds", "North", "wetland"),
+      (":10", ":0", "flow"),
+      ("04T00:00:00", "04T00:00:30", "start"),
+      ("05T", "04T", "end"),
+      ("2027-03-05", "9999-12-31", "end"),
+    ] {
+      reply = meg.post(orders, body.replace(good, bad))
+      expect reply.status() == 400 and reply.text_at("field") == field
+    }
+
+    expect meg.post("/systems/nowhere/orders", body).status() == 404
+  })
+}
+
 // Everyone works for one authority, so a "customer" here is a crew that shares the others' data.
 fn set_up_crew(name: Str) -> Customer {
   meg = log_in("meg")
   passwords = json.object().put("password", "{name} password").put("new_password", "{name} secret")
   operator = as_user(name).with_login(add_operator(meg, name).post("/password", passwords.finish()))
-  _ = meg.post("/systems", marshes.replace("Marshes", name))
+  system = "/systems/{meg.post("/systems", marshes.replace("Marshes", name)).text_at("id")}"
+  _ = meg.post("{system}/orders", order_body("Reeds", 100, "02T21:30", "03T00:00"))
   Customer {
     people: [meg, operator],
-    refused: [(operator, "POST /systems"), (operator, "POST /people/*")],
+    refused: [
+      (operator, "POST /systems"),
+      (operator, "POST /people/*"),
+      (operator, "POST /systems/:system_id/orders/*"),
+    ],
   }
 }
 

@@ -129,3 +129,28 @@ pub fn Channel.inflow_for(self, outflow: Size) -> Int {
 
   (outflow * whole).ceil_div(whole - @loss_percent.units)
 }
+
+pub fn Network.channel_to(self, wetland: Str) -> Size? {
+  @channels.find_where(channel => channel.wetland is some(name) and name == wetland)
+}
+
+// Returns the channels that water takes to this one's end, from this one back up to the storage.
+pub fn Network.path_to(self, position: Size) -> List<Size> {
+  var path: List<Size> = [position], last = position
+  while @channels[last].parent is some(parent) {
+    path.push(parent)
+    last = parent
+  }
+
+  path
+}
+
+// Returns how long water takes from the storage to this channel's end.
+pub fn Network.minutes_to_end(self, position: Size) -> Int {
+  @path_to(position).sum(step => @channels[step].travel_minutes)
+}
+
+// Returns how long water takes from the storage to this channel's gate.
+pub fn Network.minutes_to_gate(self, position: Size) -> Int {
+  @minutes_to_end(position) - @channels[position].travel_minutes
+}

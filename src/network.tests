@@ -41,3 +41,10 @@ test "a loss is rounded up" {
   expect channel.outflow_from(1_000) == 975 and channel.outflow_from(10) == 9
   expect channel.inflow_for(975) == 1_000 and channel.inflow_for(10) == 11
 }
+
+test "travel times add up along a path" {
+  network = marshes()
+  expect network.channel_to("Gums") == 2 and network.channel_to("South") is none
+  expect network.path_to(2) == [2, 0]
+  expect network.minutes_to_gate(2) == 1_440 and network.minutes_to_end(2) == 1_800
+}

@@ -15,11 +15,13 @@ fn creek() -> System {
   System { name: "Creek", network: Network { channels: [channel] } }
 }
 
-// Returns whether the rules let `user_id` make this edit to a State that has the system "s".
+// Returns whether the rules let `user_id` make this edit to a State that has the system "s". Meg
+// is its manager.
 fn is_allowed(user_id: Str, make_edit: fn(edit State)) -> Bool {
   var before = State {}
   before.systems.insert("s", creek())
-  var after = copy before, tx = saved_state.fake_tx(user_id, Moment.epoch())
+  role = if user_id == "meg" { manager_role } else { 0 }
+  var after = copy before, tx = saved_state.fake_tx(user_id, Moment.epoch(), role)
   make_edit(edit after)
   saved_state.run_rules(before, after, edit tx)
   tx.broken_rule is none
@@ -33,4 +35,10 @@ test "a system is never altered" {
 test "there are at most 1,000 systems" {
   expect is_allowed("meg", state => for i in 1..1_000 { state.systems.insert("{i}", creek()) })
   expect not is_allowed("meg", state => for i in 0..1_000 { state.systems.insert("{i}", creek()) })
+}
+
+test "only a manager orders water" {
+  order = Order { channel: 0, flow: 1, start: 0, end: 1 }
+  expect is_allowed("meg", state => state.orders.insert(("s", "o"), order))
+  expect not is_allowed("olly", state => state.orders.insert(("s", "o"), order))
 }

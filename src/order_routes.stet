@@ -1,0 +1,108 @@
+// The routes for ordering water.
+import error
+import json { Json }
+import time { Timestamp }
+import server/http { Created, Reply, Request, Response, SignedIn, Staff }
+import server/verbs { Verbs }
+import ./demand { Order, OverCapacity }
+import ./minutes
+import ./network { Name, Network, PositiveFlow }
+import ./paging { Listing, Wanted }
+import ./planning { TooSoon }
+import ./series { Minute }
+import ./state { database }
+
+const ten_years = 3_653 * 24 * 60
+
+pub fn add_routes(edit router: http.Router<Text>) {
+  router.write("POST /systems/:system_id/orders", place)
+  router.read("GET /systems/:system_id/orders", list)
+}
+
+data OrderView is Json { id: Text, wetland: Text, flow: Int, start: Timestamp, end: Timestamp }
+
+fn view(network: Network, id: Str, order: Order) -> OrderView {
+  travel = network.minutes_to_end(order.channel)
+  OrderView {
+    id,
+    wetland: network.channels[order.channel].wetland else panic("an order is for a wetland"),
+    flow: order.flow,
+    start: minutes.timestamp(order.start + travel),
+    end: minutes.timestamp(order.end + travel),
+  }
+}
+
+// `start` and `end` are when the water is wanted at the wetland.
+data NewOrder is Json { wetland: Name, flow: PositiveFlow, start: Timestamp, end: Timestamp }
+
+fn NewOrder.checked(self, network: Network, now: Minute) -> Order {
+  channel = error.check_field("wetland", network.channel_to(@wetland), "isn't in this system")
+  start = error.check_field("start", minutes.exactly(@start), "has to be a whole minute")
+  end = error.check_field("end", minutes.exactly(@end), "has to be a whole minute")
+  if end <= start {
+    fail error.with_field(error.bad_request("has to be after the start"), "end")
+  }
+
+  if end > now + ten_years {
+    fail error.with_field(error.bad_request("has to be within ten years"), "end")
+  }
+
+  travel = network.minutes_to_end(channel)
+  Order { channel, flow: @flow, start: start - travel, end: end - travel }
+}
+
+fn place(manager: Staff<Text>, request: Request, system_id: Str, new: NewOrder) -> Response {
+  database.write(request, manager, (state, tx) => {
+    network = planning.network_of(state, system_id)
+    order = new.checked(network, minutes.of(tx.now))
+    id = planning.place_order(edit state, edit tx, system_id, order) catch e {
+      return match e {
+        OverCapacity(over) => over_capacity(network, over)
+        TooSoon(soon) => too_soon(soon.now + network.minutes_to_end(order.channel))
+        error.Error(other) => fail other
+      }
+    }
+
+    Created(view(network, id, order)).respond()
+  })
+}
+
+data OverCapacityView is Json {
+  error: Text,
+  message: Text,
+  channel: Text,
+  capacity: Int,
+  needed: Int,
+  at: Timestamp,
+}
+
+fn over_capacity(network: Network, over: OverCapacity) -> Response {
+  channel = network.channels[over.channel]
+  http.json(409, json.encode(OverCapacityView {
+    error: "over_capacity",
+    message: "{channel.name} can carry {channel.capacity} a minute, and would need {over.needed}",
+    channel: channel.name,
+    capacity: channel.capacity,
+    needed: over.needed,
+    at: minutes.timestamp(over.at + network.minutes_to_gate(over.channel)),
+  }))
+}
+
+data TooSoonView is Json { error: Text, message: Text, earliest_start: Timestamp }
+
+fn too_soon(earliest_start: Minute) -> Response {
+  http.json(409, json.encode(TooSoonView {
+    error: "too_soon",
+    message: "water that's released now wouldn't reach the wetland by the start",
+    earliest_start: minutes.timestamp(earliest_start),
+  }))
+}
+
+fn list(_: SignedIn<Text>, request: Request, system_id: Str, wanted: Wanted) -> Listing<OrderView> {
+  database.read(request, state => {
+    network = planning.network_of(state, system_id)
+    rows = state.orders.all().under(system_id)
+    page = rows.page(wanted.from, wanted.limit, ((_, id), order) => view(network, id, order))
+    Listing { items: page.items, next: page.next }
+  })
+}
