@@ -13,6 +13,7 @@ import server/http
 import server/members
 import server/saved_state
 import ./accounts
+import ./job_routes
 import ./order_routes
 import ./state { database, manager_role }
 import ./system_routes
@@ -21,6 +22,7 @@ fn add_routes(edit router: http.Router<Text>) {
   accounts.add_routes(edit router)
   system_routes.add_routes(edit router)
   order_routes.add_routes(edit router)
+  job_routes.add_routes(edit router)
   router.health("/healthz", () => true)
 }
 

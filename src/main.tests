@@ -45,6 +45,15 @@ fn order_body(wetland: Str, flow: Int, from: Str, until: Str) -> Text {
     .finish()
 }
 
+// Returns the open jobs in the order that they're due, as in "Main 500 02T12:00".
+fn job_list(client: TestClient, system: Str) -> List<Text> {
+  reply = client.get("{system}/jobs")
+  List.filled_by(reply.int_at("items.size"), i => {
+    due = reply.text_at("items.{i}.due").trim_prefix("2027-03-").trim_suffix(":00Z")
+    "{reply.text_at("items.{i}.gate")} {reply.int_at("items.{i}.setting")} {due}"
+  })
+}
+
 test "the manager describes a system, and it survives a crash" with scenarios {
   with_server(() => {
     expect anonymous().post("/systems", marshes).status() == 401
@@ -161,6 +170,28 @@ test "a bad order is refused, with the field at fault" with scenarios {
     }
 
     expect meg.post("/systems/nowhere/orders", body).status() == 404
+  })
+}
+
+test "orders become jobs, worked backward from the wetlands" with scenarios {
+  with_server(() => {
+    meg = log_in("meg")
+    system = describe_marshes(meg)
+    _ = meg.post("{system}/orders", order_body("Reeds", 360, "04T00:00", "04T10:00"))
+    expect job_list(meg, system)
+      == ["Main 500 02T12:00", "Main 0 02T22:00", "North 450 03T12:00", "North 0 03T22:00"]
+    opening = meg.get("{system}/jobs").text_at("items.0.id")
+
+    // This water leaves the storage at the same time, so the two share a job.
+    _ = meg.post("{system}/orders", order_body("Gums", 90, "03T18:00", "03T20:00"))
+    expect job_list(meg, system).filter(job => not job.starts_with("North")) == [
+      "Main 600 02T12:00", "Main 500 02T14:00", "Main 0 02T22:00", "South 90 03T12:00",
+      "South 0 03T14:00",
+    ]
+    expect meg.get("{system}/jobs/{opening}").int_at("setting") == 600
+
+    first = meg.get("{system}/jobs?limit=2")
+    expect meg.get("{system}/jobs?from={first.text_at("next")}").int_at("items.size") == 5
   })
 }
 

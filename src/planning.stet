@@ -4,8 +4,9 @@ import server/saved_state { Tx }
 import ./demand { Order }
 import ./minutes
 import ./network { Network }
+import ./schedule { Slot }
 import ./series { Minute }
-import ./state { State }
+import ./state { Job, State }
 
 // Every change replans a whole system, so these keep that quick.
 const max_orders = 5_000
@@ -18,16 +19,15 @@ pub fn network_of(state: State, system_id: Str) -> Network {
   error.found(state.systems.get(system_id)).network
 }
 
-// Returns the new order's id.
+// Returns the new order's id. If this fails, the change mustn't be saved.
 pub fn place_order(edit state: State, edit tx: Tx, system_id: Str, order: Order) -> Text {
   network = network_of(state, system_id)
   now = minutes.of(tx.now)
   if order.start < now { fail TooSoon { now } }
-  orders = state.orders.all().under(system_id).values() + [order]
-  check_quota(network, orders)
-  _ = demand.needs(network, orders)
+  check_quota(network, state.orders.all().under(system_id).values() + [order])
   id = tx.new_id()
   state.orders.insert((system_id, id), order)
+  replan(edit state, edit tx, system_id)
   id
 }
 
@@ -36,4 +36,68 @@ fn check_quota(network: Network, orders: [Order]) {
   if orders.size > max_orders or gate_passes > max_gate_passes {
     fail error.conflict("this system has no room for more orders", code: "too_many_orders")
   }
+}
+
+// Brings a system's jobs into line with its orders.
+fn replan(edit state: State, edit tx: Tx, system_id: Str) {
+  network = network_of(state, system_id)
+  needs = demand.needs(network, state.orders.all().under(system_id).values())
+  jobs = jobs_by_gate(state, system_id, network)
+  for gate, slots in schedule.plan(needs) {
+    revise_jobs(
+      edit state,
+      edit tx,
+      system_id,
+      gate,
+      network.minutes_to_gate(gate),
+      jobs[gate],
+      slots,
+    )
+  }
+}
+
+data SavedJob { id: Text, job: Job }
+
+// Each gate's jobs are in the order that they were planned for.
+fn jobs_by_gate(state: State, system_id: Str, network: Network) -> List<List<SavedJob>> {
+  var found = List.filled(network.channels.size, List<SavedJob>())
+  for row in state.jobs.all().under(system_id) {
+    job = row.value()
+    found[job.gate].push(SavedJob { id: row.key().1, job })
+  }
+
+  for edit jobs in found { jobs.sort_by_int(saved => saved.job.planned) }
+
+  found
+}
+
+// Gives each of a gate's slots a job. A job keeps its id for as long as its slot is needed.
+fn revise_jobs(
+  edit state: State,
+  edit tx: Tx,
+  system_id: Str,
+  gate: Size,
+  travel: Int,
+  jobs: [SavedJob],
+  slots: [Slot],
+) {
+  var rest = jobs
+  for slot in slots {
+    count = rest.partition_point(saved => saved.job.planned <= slot.planned)
+    revised = Job { gate, planned: slot.planned, due: slot.due + travel, setting: slot.setting }
+    var is_filled = false
+    for saved in rest[..count] {
+      if saved.job.planned == slot.planned {
+        if revised != saved.job { state.jobs.put((system_id, saved.id), revised) }
+        is_filled = true
+      } else {
+        state.jobs.remove((system_id, saved.id))
+      }
+    }
+
+    if not is_filled { state.jobs.insert((system_id, tx.new_id()), revised) }
+    rest = rest[count..]
+  }
+
+  for saved in rest { state.jobs.remove((system_id, saved.id)) }
 }

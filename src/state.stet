@@ -2,7 +2,8 @@
 import server/saved_state { Tx }
 import server/store
 import ./demand { Order }
-import ./network { Name, Network }
+import ./network { Flow, Name, Network }
+import ./series { Minute }
 
 pub const manager_role = 1  // An operator's role is 0.
 const max_systems = 1_000
@@ -11,9 +12,20 @@ pub data System { name: Name, network: Network }
 
 pub type Key = (Text, Text)  // a system's id, and then the row's own
 
+// An adjustment that's still to be made. `planned` is by the release clock, and `due` by the real
+// one.
+pub data Job { gate: Size, planned: Minute, due: Minute, setting: Flow }
+
+pub data JobIndexes { due: store.Index<(Text, Minute)> }
+
+pub JobIndexes is store.Indexes<Key, Job> {
+  fn add_keys(edit self, key: Key, job: Job) { @due.add((key.0, job.due)) }
+}
+
 pub type State {
   pub systems: store.Table<Text, System> = store.Table(),
   pub orders: store.Table<Key, Order> = store.Table(),
+  pub jobs: store.Table<Key, Job, store.InMemory, JobIndexes> = store.Table(),
 }
 
 pub State is store.Tables
@@ -24,7 +36,7 @@ pub State is saved_state.Stored {
   keeps_members = true
 
   fn rules(before: State, after: State, edit tx: Tx) {
-    State { systems, orders } = after  // A new table won't compile until it's listed here.
+    State { systems, orders, jobs } = after  // A new table won't compile until it's listed here.
 
     // Everything else is worked out from a system's channels, so an edit would rewrite the past.
     systems_are_fixed = systems.all_old_rows(before.systems, _ => false)
@@ -33,6 +45,14 @@ pub State is saved_state.Stored {
     is_manager = tx.role >= manager_role
     manager_orders = orders.all_changes(before.orders, (_, _, _) => is_manager)
     tx.guard_rule("only a manager orders water", manager_orders)
+
+    within_capacity = jobs.all_changes(before.jobs, ((system_id, _), _, changed) => {
+      job = changed else return true
+      systems.read(system_id, system => job.setting <= system.network.channels[job.gate].capacity)
+        == true
+    })
+
+    tx.guard_rule("no job asks for more than its channel can carry", within_capacity)
 
     tx.guard_rule(
       "there are at most 1,000 systems",

@@ -42,3 +42,13 @@ test "only a manager orders water" {
   expect is_allowed("meg", state => state.orders.insert(("s", "o"), order))
   expect not is_allowed("olly", state => state.orders.insert(("s", "o"), order))
 }
+
+const opening = Job { gate: 0, planned: 0, due: 0, setting: 100 }
+
+test "no job asks for more than its channel can carry" {
+  expect is_allowed("meg", state => state.jobs.insert(("s", "j"), opening))
+  expect not is_allowed("meg", state => state.jobs.insert(("s", "j"), Job {
+    ..opening,
+    setting: 101,
+  }))
+}
