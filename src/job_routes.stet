@@ -2,21 +2,32 @@
 import error
 import json { Json }
 import time { Timestamp }
-import server/http { Request, SignedIn }
+import server/http { Request, Response, SignedIn }
 import server/verbs { Verbs }
 import ./minutes
 import ./network { Network }
-import ./paging { Listing, Wanted }
+import ./paging { Listing, PageSize }
 import ./planning
 import ./state { database, Job }
 
 pub fn add_routes(edit router: http.Router<Text>) {
   router.read("GET /systems/:system_id/jobs", list)
   router.read("GET /systems/:system_id/jobs/:id", show)
+  router.write("POST /systems/:system_id/jobs/:id/claim", claim_job)
+  router.write("POST /systems/:system_id/jobs/:id/release", release)
 }
 
 // `planned` is when the job would be due if every job before it were done on time.
-data JobView is Json { id: Text, gate: Text, setting: Int, due: Timestamp, planned: Timestamp }
+data JobView {
+  id: Text,
+  gate: Text,
+  setting: Int,
+  due: Timestamp,
+  planned: Timestamp,
+  claimed_by: Text?,
+}
+
+JobView is Json { writes_null = true }
 
 fn view(network: Network, id: Str, job: Job) -> JobView {
   JobView {
@@ -25,14 +36,26 @@ fn view(network: Network, id: Str, job: Job) -> JobView {
     setting: job.setting,
     due: minutes.timestamp(job.due),
     planned: minutes.timestamp(job.planned + network.minutes_to_gate(job.gate)),
+    claimed_by: job.claimed_by,
   }
 }
 
-fn list(_: SignedIn<Text>, request: Request, system_id: Str, wanted: Wanted) -> Listing<JobView> {
+data WantedJobs is http.Query { from: Text = "", limit: PageSize = 100, mine: Bool = false }
+
+fn list(
+  caller: SignedIn<Text>,
+  request: Request,
+  system_id: Str,
+  wanted: WantedJobs,
+) -> Listing<JobView> {
   database.read(request, state => {
     network = planning.network_of(state, system_id)
     rows = state.jobs.all_by(it => it.due).under(system_id)
-    page = rows.page(wanted.from, wanted.limit, ((_, id), job) => view(network, id, job))
+    page = rows.page(wanted.from, wanted.limit, ((_, id), job) => {
+      if wanted.mine and job.claimed_by != caller.id { return none }
+      view(network, id, job)
+    })
+
     Listing { items: page.items, next: page.next }
   })
 }
@@ -40,5 +63,19 @@ fn list(_: SignedIn<Text>, request: Request, system_id: Str, wanted: Wanted) -> 
 fn show(_: SignedIn<Text>, request: Request, system_id: Str, id: Str) -> JobView {
   database.read(request, state => {
     view(planning.network_of(state, system_id), id, error.found(state.jobs.get((system_id, id))))
+  })
+}
+
+fn claim_job(caller: SignedIn<Text>, request: Request, system_id: Str, id: Str) -> Response {
+  database.write(request, caller, (state, tx) => {
+    job = planning.claim_job(edit state, tx, system_id, id)
+    http.json_of(200, view(planning.network_of(state, system_id), id, job))
+  })
+}
+
+fn release(caller: SignedIn<Text>, request: Request, system_id: Str, id: Str) -> Response {
+  database.write(request, caller, (state, tx) => {
+    planning.release_job(edit state, edit tx, system_id, id)
+    http.empty(204)
   })
 }

@@ -54,6 +54,19 @@ fn job_list(client: TestClient, system: Str) -> List<Text> {
   })
 }
 
+// Returns the path of the job at this position in the list.
+fn job_path(client: TestClient, system: Str, position: Int) -> Text {
+  "{system}/jobs/{client.get("{system}/jobs").text_at("items.{position}.id")}"
+}
+
+// Orders 360 a minute at Reeds for ten hours, and returns the system's path.
+fn order_for_reeds(manager: TestClient) -> Text {
+  system = describe_marshes(manager)
+  expect manager.post("{system}/orders", order_body("Reeds", 360, "04T00:00", "04T10:00")).status()
+    == 201
+  system
+}
+
 test "the manager describes a system, and it survives a crash" with scenarios {
   with_server(() => {
     expect anonymous().post("/systems", marshes).status() == 401
@@ -176,8 +189,7 @@ test "a bad order is refused, with the field at fault" with scenarios {
 test "orders become jobs, worked backward from the wetlands" with scenarios {
   with_server(() => {
     meg = log_in("meg")
-    system = describe_marshes(meg)
-    _ = meg.post("{system}/orders", order_body("Reeds", 360, "04T00:00", "04T10:00"))
+    system = order_for_reeds(meg)
     expect job_list(meg, system)
       == ["Main 500 02T12:00", "Main 0 02T22:00", "North 450 03T12:00", "North 0 03T22:00"]
     opening = meg.get("{system}/jobs").text_at("items.0.id")
@@ -192,6 +204,49 @@ test "orders become jobs, worked backward from the wetlands" with scenarios {
 
     first = meg.get("{system}/jobs?limit=2")
     expect meg.get("{system}/jobs?from={first.text_at("next")}").int_at("items.size") == 5
+  })
+}
+
+test "when operators race for a job, one gets it" with scenarios {
+  with_server(() => {
+    meg = log_in("meg")
+    crew = [add_operator(meg, "olly"), add_operator(meg, "pat"), add_operator(meg, "quin")]
+    system = order_for_reeds(meg)
+    job = job_path(meg, system, 0)
+    statuses =
+      simulate(only: [], () => tasks.map_index(3, i => crew[i].post("{job}/claim", "").status()))
+    expect statuses.sorted() == [200, 409, 409]
+    for i, operator in crew {
+      mine = operator.get("{system}/jobs?mine=true").int_at("items.size")
+      expect mine == if statuses[i] == 200 { 1 } else { 0 }
+    }
+  })
+}
+
+test "a job is released by its operator or by the manager" with scenarios {
+  with_server(() => {
+    meg = log_in("meg")
+    (olly, pat) = (add_operator(meg, "olly"), add_operator(meg, "pat"))
+    job = job_path(meg, order_for_reeds(meg), 0)
+    for _ in 0..2 { expect olly.post("{job}/claim", "").status() == 200 }
+    expect pat.post("{job}/release", "").status() == 403
+    expect olly.post("{job}/release", "").status() == 204
+      and pat.post("{job}/claim", "").status() == 200
+    expect meg.post("{job}/release", "").status() == 204
+      and meg.get(job).json_at("claimed_by") == "null"
+  })
+}
+
+test "a claimed job outlasts a new plan, until it's released" with scenarios {
+  with_server(() => {
+    meg = log_in("meg")
+    olly = add_operator(meg, "olly")
+    system = order_for_reeds(meg)
+    closing = job_path(meg, system, 1)
+    _ = olly.post("{closing}/claim", "")
+    _ = meg.post("{system}/orders", order_body("Reeds", 360, "04T10:00", "04T12:00"))
+    expect olly.get(closing).int_at("setting") == 500
+    expect olly.post("{closing}/release", "").status() == 204 and olly.get(closing).status() == 404
   })
 }
 

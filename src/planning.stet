@@ -4,9 +4,9 @@ import server/saved_state { Tx }
 import ./demand { Order }
 import ./minutes
 import ./network { Network }
-import ./schedule { Slot }
+import ./schedule { Progress, Slot }
 import ./series { Minute }
-import ./state { Job, State }
+import ./state { Job, manager_role, State }
 
 // Every change replans a whole system, so these keep that quick.
 const max_orders = 5_000
@@ -19,12 +19,14 @@ pub fn network_of(state: State, system_id: Str) -> Network {
   error.found(state.systems.get(system_id)).network
 }
 
-// Returns the new order's id. If this fails, the change mustn't be saved.
+// Returns the new order's id.
 pub fn place_order(edit state: State, edit tx: Tx, system_id: Str, order: Order) -> Text {
   network = network_of(state, system_id)
   now = minutes.of(tx.now)
   if order.start < now { fail TooSoon { now } }
-  check_quota(network, state.orders.all().under(system_id).values() + [order])
+  orders = state.orders.all().under(system_id).values() + [order]
+  check_quota(network, orders)
+  _ = demand.needs(network, orders)  // This fails if a channel would be overfilled.
   id = tx.new_id()
   state.orders.insert((system_id, id), order)
   replan(edit state, edit tx, system_id)
@@ -38,12 +40,42 @@ fn check_quota(network: Network, orders: [Order]) {
   }
 }
 
+pub fn claim_job(edit state: State, tx: Tx, system_id: Str, id: Str) -> Job {
+  var job = error.found(state.jobs.get((system_id, id)))
+  if job.claimed_by is some(holder) and holder != tx.user_id {
+    fail error.conflict("someone else has claimed this job", code: "claimed")
+  }
+
+  job.claimed_by = tx.user_id
+  state.jobs.put((system_id, id), job)
+  job
+}
+
+// The job is withdrawn if it was only being kept for its operator.
+pub fn release_job(edit state: State, edit tx: Tx, system_id: Str, id: Str) {
+  job = error.found(state.jobs.get((system_id, id)))
+  holder = job.claimed_by else return
+  if holder != tx.user_id and tx.role < manager_role {
+    fail error.forbidden("only its operator or a manager can release a job", code: "not_yours")
+  }
+
+  state.jobs.put((system_id, id), Job { ..job, claimed_by: none })
+  replan(edit state, edit tx, system_id)
+}
+
 // Brings a system's jobs into line with its orders.
 fn replan(edit state: State, edit tx: Tx, system_id: Str) {
   network = network_of(state, system_id)
-  needs = demand.needs(network, state.orders.all().under(system_id).values())
+  needs = demand.needs(network, state.orders.all().under(system_id).values()) catch _ {
+    panic("the saved orders fit the channels")
+  }
+
   jobs = jobs_by_gate(state, system_id, network)
-  for gate, slots in schedule.plan(needs) {
+  gates = jobs.map(of_gate => Progress {
+    claimed: of_gate.filter_map(saved => saved.job.claimed_by.map(_ => saved.job.planned)),
+  })
+
+  for gate, slots in schedule.plan(needs, gates) {
     revise_jobs(
       edit state,
       edit tx,
@@ -88,7 +120,8 @@ fn revise_jobs(
     var is_filled = false
     for saved in rest[..count] {
       if saved.job.planned == slot.planned {
-        if revised != saved.job { state.jobs.put((system_id, saved.id), revised) }
+        kept = Job { ..revised, claimed_by: saved.job.claimed_by }
+        if kept != saved.job { state.jobs.put((system_id, saved.id), kept) }
         is_filled = true
       } else {
         state.jobs.remove((system_id, saved.id))

@@ -5,17 +5,33 @@ import ./series { Minute, Series }
 // An adjustment that's still to be made, for the step that the orders call for at `planned`.
 pub data Slot { planned: Minute, due: Minute, setting: Flow }
 
-// Returns each gate's slots, in order.
-pub fn plan(needs: [Series]) -> List<List<Slot>> { needs.map(need => slots_for(need)) }
+// What has happened at one gate.
+pub data Progress {
+  claimed: List<Minute> = [],  // When each of its claimed jobs was planned for, in order.
+}
 
-fn slots_for(need: Series) -> List<Slot> {
-  var slots = List<Slot>(), current = 0
-  for step in need.steps {
-    if step.flow != current {
-      slots.push(Slot { planned: step.at, due: step.at, setting: step.flow })
+// Returns each gate's slots, in order.
+pub fn plan(needs: [Series], gates: [Progress]) -> List<List<Slot>> {
+  List.filled_by(needs.size, gate => slots_for(needs[gate], gates[gate]))
+}
+
+// A claimed job always gets a slot, even if the gate could stay as it is. Its operator may have
+// been to the gate already, and has to be able to report that.
+fn slots_for(need: Series, progress: Progress) -> List<Slot> {
+  var points = need.steps.map(step => step.at) + progress.claimed
+  points.sort()
+  points.dedup()
+
+  var slots = List<Slot>(), current = 0, claims_served = 0
+  for planned in points {
+    setting = need.flow_at(planned)
+    claims_reached = progress.claimed.partition_point(claimed => claimed <= planned)
+    if setting != current or claims_reached > claims_served {
+      slots.push(Slot { planned, due: planned, setting })
     }
 
-    current = step.flow
+    current = setting
+    claims_served = claims_reached
   }
 
   slots

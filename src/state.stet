@@ -14,7 +14,7 @@ pub type Key = (Text, Text)  // a system's id, and then the row's own
 
 // An adjustment that's still to be made. `planned` is by the release clock, and `due` by the real
 // one.
-pub data Job { gate: Size, planned: Minute, due: Minute, setting: Flow }
+pub data Job { gate: Size, planned: Minute, due: Minute, setting: Flow, claimed_by: Text? = none }
 
 pub data JobIndexes { due: store.Index<(Text, Minute)> }
 
@@ -54,6 +54,17 @@ pub State is saved_state.Stored {
 
     tx.guard_rule("no job asks for more than its channel can carry", within_capacity)
 
+    claims_are_respected = jobs.all_changes(before.jobs, (_, old_job, new_job) => {
+      match (holder_of(old_job), holder_of(new_job)) {
+        (none, none) => true
+        (none, some(taker)) => taker == tx.user_id
+        (some(holder), none) => holder == tx.user_id or is_manager
+        (some(holder), some(next)) => holder == next
+      }
+    })
+
+    tx.guard_rule("nobody takes a job that's someone else's", claims_are_respected)
+
     tx.guard_rule(
       "there are at most 1,000 systems",
       systems.size() <= max_systems,
@@ -61,3 +72,5 @@ pub State is saved_state.Stored {
     )
   }
 }
+
+fn holder_of(job: Job?) -> Text? { (try job).claimed_by }

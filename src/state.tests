@@ -15,11 +15,14 @@ fn creek() -> System {
   System { name: "Creek", network: Network { channels: [channel] } }
 }
 
-// Returns whether the rules let `user_id` make this edit to a State that has the system "s". Meg
-// is its manager.
+const opening = Job { gate: 0, planned: 0, due: 0, setting: 100 }
+
+// Returns whether the rules let `user_id` make this edit to a State that has the system "s". Meg is
+// its manager, and Olly has claimed the job "held".
 fn is_allowed(user_id: Str, make_edit: fn(edit State)) -> Bool {
   var before = State {}
   before.systems.insert("s", creek())
+  before.jobs.insert(("s", "held"), Job { ..opening, claimed_by: "olly" })
   role = if user_id == "meg" { manager_role } else { 0 }
   var after = copy before, tx = saved_state.fake_tx(user_id, Moment.epoch(), role)
   make_edit(edit after)
@@ -43,12 +46,20 @@ test "only a manager orders water" {
   expect not is_allowed("olly", state => state.orders.insert(("s", "o"), order))
 }
 
-const opening = Job { gate: 0, planned: 0, due: 0, setting: 100 }
-
 test "no job asks for more than its channel can carry" {
   expect is_allowed("meg", state => state.jobs.insert(("s", "j"), opening))
   expect not is_allowed("meg", state => state.jobs.insert(("s", "j"), Job {
     ..opening,
     setting: 101,
   }))
+}
+
+test "nobody takes a job that's someone else's" {
+  pats = Job { ..opening, claimed_by: "pat" }
+  expect is_allowed("pat", state => state.jobs.insert(("s", "j"), pats))
+  expect not is_allowed("olly", state => state.jobs.insert(("s", "j"), pats))
+  expect not is_allowed("pat", state => state.jobs.put(("s", "held"), pats))
+  expect not is_allowed("pat", state => state.jobs.remove(("s", "held")))
+  expect not is_allowed("pat", state => state.jobs.put(("s", "held"), opening))
+  expect is_allowed(each("olly", "meg"), state => state.jobs.put(("s", "held"), opening))
 }
