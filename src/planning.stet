@@ -75,7 +75,7 @@ fn replan(edit state: State, edit tx: Tx, system_id: Str) {
     claimed: of_gate.filter_map(saved => saved.job.claimed_by.map(_ => saved.job.planned)),
   })
 
-  for gate, slots in schedule.plan(needs, gates) {
+  for gate, slots in schedule.plan(network, needs, gates) {
     revise_jobs(
       edit state,
       edit tx,

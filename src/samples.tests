@@ -36,3 +36,19 @@ pub fn marshes() -> Network {
     ],
   }
 }
+
+// Three channels in a row, which lose nothing.
+pub fn chain() -> Network {
+  upper = Channel {
+    name: "Upper",
+    parent: none,
+    travel_minutes: 10,
+    loss_percent: 0,
+    capacity: 20,
+    wetland: none,
+  }
+
+  middle = Channel { ..upper, name: "Middle", parent: 0 }
+  lower = Channel { ..upper, name: "Lower", parent: 1, wetland: "Reeds" }
+  Network { channels: [upper, middle, lower] }
+}

@@ -1,33 +1,51 @@
 // Decides when each gate is to be adjusted, and to what. Every time is by the release clock.
-import ./network { Flow }
+//
+// The orders call for a sequence of steps at each gate. A step that's made late or early travels
+// down the channels that way, so the gates below make it when it gets to them. Steps never overtake
+// each other, so a delay can't bring together two flows that only fit a channel in turn.
+import ./network { Flow, Network }
 import ./series { Minute, Series }
 
 // An adjustment that's still to be made, for the step that the orders call for at `planned`.
 pub data Slot { planned: Minute, due: Minute, setting: Flow }
 
-// What has happened at one gate.
+// An adjustment that has been made. It settles the gate's steps up to `planned`.
+pub data Mark { planned: Minute, at: Minute, setting: Flow }
+
+// What has happened at one gate. Both lists are in order.
 pub data Progress {
-  claimed: List<Minute> = [],  // When each of its claimed jobs was planned for, in order.
+  marks: List<Mark> = [],
+  claimed: List<Minute> = [],  // when each of its claimed jobs was planned for
 }
+
+// When the step that was planned for one minute really passes a gate, or is expected to.
+data Passing { planned: Minute, at: Minute }
 
 // Returns each gate's slots, in order.
-pub fn plan(needs: [Series], gates: [Progress]) -> List<List<Slot>> {
-  List.filled_by(needs.size, gate => slots_for(needs[gate], gates[gate]))
+pub fn plan(network: Network, needs: [Series], gates: [Progress]) -> List<List<Slot>> {
+  var slots = List<List<Slot>>(), passings = List<List<Passing>>()
+  for gate, channel in network.channels {
+    arrivals: [Passing] = if channel.parent is some(parent) { passings[parent] } else { [] }
+    slots.push(slots_for(needs[gate], arrivals, gates[gate]))
+    passings.push(passings_at(needs[gate], arrivals, gates[gate], channel.parent is none))
+  }
+
+  slots
 }
 
-// A claimed job always gets a slot, even if the gate could stay as it is. Its operator may have
-// been to the gate already, and has to be able to report that.
-fn slots_for(need: Series, progress: Progress) -> List<Slot> {
-  var points = need.steps.map(step => step.at) + progress.claimed
-  points.sort()
-  points.dedup()
-
-  var slots = List<Slot>(), current = 0, claims_served = 0
-  for planned in points {
+// Steps that are due in the same minute share a slot. A claimed job always gets a slot, even if the
+// gate could stay as it is, since its operator may have been there already and has to report that.
+fn slots_for(need: Series, arrivals: [Passing], progress: Progress) -> List<Slot> {
+  last = progress.marks.last()
+  points = open_points(need, progress)
+  var slots = List<Slot>(), current = last?.setting else 0, claims_served = 0
+  for index, planned in points {
+    due = due_time(planned, arrivals, last)
+    if points.get(index + 1) is some(next) and due_time(next, arrivals, last) == due { continue }
     setting = need.flow_at(planned)
     claims_reached = progress.claimed.partition_point(claimed => claimed <= planned)
     if setting != current or claims_reached > claims_served {
-      slots.push(Slot { planned, due: planned, setting })
+      slots.push(Slot { planned, due, setting })
     }
 
     current = setting
@@ -35,4 +53,75 @@ fn slots_for(need: Series, progress: Progress) -> List<Slot> {
   }
 
   slots
+}
+
+// Returns the planned times that a gate may still need a job for, in order.
+fn open_points(need: Series, progress: Progress) -> List<Minute> {
+  var points = need.steps.map(step => step.at)
+  if progress.marks.last() is some(last) {
+    points.retain(planned => planned > last.planned)
+
+    // A gate that was left too far open would waste water, so that step has to be made again.
+    if last.setting > need.flow_at(last.planned) { points.push(last.planned) }
+  }
+
+  points.extend(progress.claimed)
+  points.sort()
+  points.dedup()
+  points
+}
+
+// A step is due when it reaches the gate, but not before the gate's last adjustment. One that has
+// to be made again is due at once.
+fn due_time(planned: Minute, arrivals: [Passing], last: Mark?) -> Minute {
+  arrival = passing_time(arrivals, planned, planned)
+  mark = last else return arrival
+  if planned <= mark.planned { mark.at } else { max(arrival, mark.at) }
+}
+
+// Returns when each of a gate's steps passes it, supposing that its open jobs are done when due.
+fn passings_at(
+  need: Series,
+  arrivals: [Passing],
+  progress: Progress,
+  is_at_storage: Bool,
+) -> List<Passing> {
+  made = made_passings(progress.marks, arrivals, is_at_storage)
+  last = progress.marks.last()
+  need.steps.map(step => Passing {
+    planned: step.at,
+    at: if last is some(mark) and step.at <= mark.planned {
+      passing_time(made, step.at, passing_time(arrivals, step.at, step.at))
+    } else {
+      due_time(step.at, arrivals, last)
+    },
+  })
+}
+
+// More water passes a gate once it has been opened and the water has also come. Less passes as soon
+// as it's closed or the water stops. The storage never runs out, so there only the gate counts.
+fn made_passings(marks: [Mark], arrivals: [Passing], is_at_storage: Bool) -> List<Passing> {
+  var passings = List<Passing>(), setting = 0
+  for mark in marks {
+    arrival = if is_at_storage {
+      mark.at
+    } else {
+      passing_time(arrivals, mark.planned, mark.planned)
+    }
+
+    at = if mark.setting > setting { max(mark.at, arrival) } else { min(mark.at, arrival) }
+    passings.push(Passing { planned: mark.planned, at: max(at, passings.last()?.at else at) })
+    setting = mark.setting
+  }
+
+  passings
+}
+
+// Returns when the step for `planned` passes. If `known` doesn't have it, that's `otherwise`, moved
+// as little as will keep it between the steps on either side.
+fn passing_time(known: [Passing], planned: Minute, otherwise: Minute) -> Minute {
+  position = known.partition_point(passing => passing.planned < planned)
+  earliest = if position == 0 { otherwise } else { max(otherwise, known[position - 1].at) }
+  next = known.get(position) else return earliest
+  if next.planned == planned { next.at } else { min(earliest, next.at) }
 }

@@ -1,5 +1,5 @@
 import ./demand { Order }
-import ./samples { marshes, north, south, trunk }
+import ./samples { chain, marshes, north, south, trunk }
 
 const reeds = Order { channel: north, flow: 360, start: 0, end: 100 }
 const gums = Order { channel: south, flow: 90, start: 50, end: 200 }
@@ -9,7 +9,7 @@ fn due(
   orders: [Order],
   gates: [Progress] = [Progress {}, Progress {}, Progress {}],
 ) -> List<List<(Int, Int)>> {
-  slots = plan(demand.needs(marshes(), orders), gates)
+  slots = plan(marshes(), demand.needs(marshes(), orders), gates)
   slots.map(of_gate => of_gate.map(slot => (slot.due, slot.setting)))
 }
 
@@ -28,4 +28,47 @@ test "a claimed job stays, even if it's no longer needed" {
   orders = [reeds, Order { channel: south, flow: 450, start: 100, end: 200 }]
   found = due(orders, [Progress { claimed: [100] }, Progress {}, Progress {}])
   expect found[trunk] == [(0, 500), (100, 500), (200, 0)]
+}
+
+// Takes the marks at the three gates of a chain, for an order of 10 from minute 0 until 100.
+fn due_in_chain(marks: [List<(Int, Int, Flow)>]) -> List<List<(Int, Int)>> {
+  needs = demand.needs(chain(), [Order { channel: 2, flow: 10, start: 0, end: 100 }])
+  gates = marks.map(made => Progress {
+    marks: made.map(((planned, at, setting)) => Mark { planned, at, setting }),
+  })
+
+  plan(chain(), needs, gates).map(slots => slots.map(slot => (slot.due, slot.setting)))
+}
+
+test "a late or early opening moves the openings below it, and no closing" {
+  at = each(30, -5)
+  expect due_in_chain([[(0, at, 10)], [], []])
+    == [[(100, 0)], [(at, 10), (100, 0)], [(at, 10), (100, 0)]]
+}
+
+test "a late closing moves the closings below it" {
+  expect due_in_chain([[(0, 0, 10), (100, 120, 0)], [], []])[2] == [(0, 10), (120, 0)]
+}
+
+test "a late job doesn't move the jobs above it" {
+  expect due_in_chain([[], [(0, 30, 10)], []])
+    == [[(0, 10), (100, 0)], [(100, 0)], [(30, 10), (100, 0)]]
+}
+
+test "a gate that was adjusted on time doesn't hide late water from the gates below" {
+  expect due_in_chain([[(0, 30, 10)], [(0, 0, 10)], []])[2] == [(30, 10), (100, 0)]
+}
+
+test "closing a gate late doesn't make water that has stopped run on" {
+  expect due_in_chain([[], [(0, 0, 10), (100, 120, 0)], []])[2] == [(0, 10), (100, 0)]
+}
+
+test "after an opening that missed the whole order, only the closing is left" {
+  expect due_in_chain([[(0, 130, 10)], [], []]) == [[(130, 0)], [], []]
+}
+
+test "a gate that's left too far open is to be corrected at once" {
+  expect due_in_chain([[(0, 5, 12)], [], []])[0] == [(5, 10), (100, 0)]
+  expect due_in_chain([[(0, 0, 10), (100, 101, 1)], [], []])[0] == [(101, 0)]
+  expect due_in_chain([[(0, 5, 12), (0, 20, 10)], [], []])[1] == [(5, 10), (100, 0)]
 }
