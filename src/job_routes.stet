@@ -5,16 +5,18 @@ import time { Timestamp }
 import server/http { Request, Response, SignedIn }
 import server/verbs { Verbs }
 import ./minutes
-import ./network { Network }
-import ./paging { Listing, PageSize }
+import ./network { Flow, Network }
+import ./paging { Listing, PageSize, Wanted }
 import ./planning
-import ./state { database, Job }
+import ./state { Adjustment, database, Job }
 
 pub fn add_routes(edit router: http.Router<Text>) {
   router.read("GET /systems/:system_id/jobs", list)
   router.read("GET /systems/:system_id/jobs/:id", show)
   router.write("POST /systems/:system_id/jobs/:id/claim", claim_job)
   router.write("POST /systems/:system_id/jobs/:id/release", release)
+  router.write("POST /systems/:system_id/jobs/:id/report", report)
+  router.read("GET /systems/:system_id/adjustments", list_adjustments)
 }
 
 // `planned` is when the job would be due if every job before it were done on time.
@@ -77,5 +79,47 @@ fn release(caller: SignedIn<Text>, request: Request, system_id: Str, id: Str) ->
   database.write(request, caller, (state, tx) => {
     planning.release_job(edit state, edit tx, system_id, id)
     http.empty(204)
+  })
+}
+
+data AdjustmentView is Json { job: JobView, at: Timestamp, setting: Int, minutes_late: Int }
+
+fn adjustment_view(network: Network, id: Str, adjustment: Adjustment) -> AdjustmentView {
+  AdjustmentView {
+    job: view(network, id, adjustment.job),
+    at: minutes.timestamp(adjustment.at),
+    setting: adjustment.setting,
+    minutes_late: adjustment.at - adjustment.job.due,
+  }
+}
+
+data Report is Json { at: Timestamp, setting: Flow }
+
+fn report(
+  caller: SignedIn<Text>,
+  request: Request,
+  system_id: Str,
+  id: Str,
+  done: Report,
+) -> Response {
+  database.write(request, caller, (state, tx) => {
+    at = minutes.of(done.at.moment())
+    adjustment = planning.report_job(edit state, edit tx, system_id, id, at, done.setting)
+    http.json_of(200, adjustment_view(planning.network_of(state, system_id), id, adjustment))
+  })
+}
+
+fn list_adjustments(
+  _: SignedIn<Text>,
+  request: Request,
+  system_id: Str,
+  wanted: Wanted,
+) -> Listing<AdjustmentView> {
+  database.read(request, state => {
+    network = planning.network_of(state, system_id)
+    rows = state.adjustments.all_by(it => it.number).under(system_id)
+    page =
+      rows.page(wanted.from, wanted.limit, ((_, id), made) => adjustment_view(network, id, made))
+    Listing { items: page.items, next: page.next }
   })
 }

@@ -1,9 +1,12 @@
 // These tests run the real server on a simulated network, disk and clock.
 import json
 import tasks
+import time
 import server/access_test { Customer }
 import server/request_search
-import server/scenarios { TestClient, anonymous, as_user, kill, start }
+import server/scenarios {
+  Reply, TestClient, anonymous, as_user, checkpoint, kill, move_clock, start,
+}
 
 fn with_server(scenario: fn()) {
   scenarios.run(main, settings: ["MANAGER_NAME=meg", "MANAGER_PASSWORD=meg password"], scenario)
@@ -65,6 +68,25 @@ fn order_for_reeds(manager: TestClient) -> Text {
   expect manager.post("{system}/orders", order_body("Reeds", 360, "04T00:00", "04T10:00")).status()
     == 201
   system
+}
+
+fn skip_to(day_and_time: Str) {
+  moment = time.parse(march(day_and_time)) else panic("that's a time")
+  move_clock(moment - Moment.from_ms(checkpoint().at))
+}
+
+fn report_body(at: Str, setting: Int) -> Text {
+  json.object().put("at", march(at)).put("setting", setting).finish()
+}
+
+// Claims the job that's due first, and reports it at the given time.
+fn do_next_job(operator: TestClient, system: Str, at: Str, setting: Int) -> Reply {
+  job = job_path(operator, system, 0)
+  expect operator.post("{job}/claim", "").status() == 200
+  skip_to(at)
+  reply = operator.post("{job}/report", report_body(at, setting))
+  expect reply.status() == 200
+  reply
 }
 
 test "the manager describes a system, and it survives a crash" with scenarios {
@@ -250,6 +272,71 @@ test "a claimed job outlasts a new plan, until it's released" with scenarios {
   })
 }
 
+test "a late job moves the jobs below it, and stays as it was reported" with scenarios {
+  with_server(() => {
+    meg = log_in("meg")
+    (olly, pat) = (add_operator(meg, "olly"), add_operator(meg, "pat"))
+    system = order_for_reeds(meg)
+    below = job_path(pat, system, 2)
+    _ = pat.post("{below}/claim", "")
+
+    expect do_next_job(olly, system, "02T15:00", 500).int_at("minutes_late") == 180
+    expect job_list(meg, system) == ["Main 0 02T22:00", "North 450 03T15:00", "North 0 03T22:00"]
+    expect pat.get("{system}/jobs?mine=true").text_at("items.0.due") == march("03T15:00")
+    expect pat.get(below).text_at("planned") == march("03T12:00")
+
+    made = meg.get("{system}/adjustments").json_at("items.0")
+    expect meg.post("{system}/orders", order_body("Gums", 90, "03T21:00", "04T00:00")).status()
+      == 201
+    _ = do_next_job(olly, system, "02T16:00", 600)
+    expect meg.get("{system}/adjustments").json_at("items.0") == made
+  })
+}
+
+test "a report has to be the holder's, in turn, and for a time that has come" with scenarios {
+  with_server(() => {
+    meg = log_in("meg")
+    olly = add_operator(meg, "olly")
+    system = order_for_reeds(meg)
+    (opening, closing) = (job_path(meg, system, 0), job_path(meg, system, 1))
+    skip_to("02T23:00")
+    expect olly.post("{opening}/report", report_body("02T12:00", 500)).text_at("error")
+      == "not_claimed"
+    for job in [opening, closing] { _ = olly.post("{job}/claim", "") }
+    expect meg.post("{opening}/report", report_body("02T12:00", 500)).text_at("error")
+      == "not_claimed"
+    expect olly.post("{closing}/report", report_body("02T22:00", 0)).text_at("error")
+      == "earlier_job"
+    for at in ["02T23:01", "01T08:59"] {
+      expect olly.post("{opening}/report", report_body(at, 500)).text_at("field") == "at"
+    }
+
+    expect olly.post("{opening}/report", report_body("02T12:00", 500)).status() == 200
+    expect olly.post("{opening}/report", report_body("02T12:30", 500)).text_at("error")
+      == "already_reported"
+    expect olly.post("{closing}/report", report_body("02T11:59", 0)).text_at("error")
+      == "adjusted_since"
+  })
+}
+
+// This runs many times, each with a crash, a power loss or a disk fault at a different point.
+test "whatever fails, a report and the jobs that it moves are saved together" with scenarios {
+  with_server(() => {
+    meg = log_in("meg")
+    system = order_for_reeds(meg)
+    job = job_path(meg, system, 0)
+    _ = meg.post("{job}/claim", "")
+    skip_to("02T15:00")
+    body = report_body("02T15:00", 500)
+    replies = simulate(() => tasks.map_index(2, _ => meg.post("{job}/report", body)))
+
+    saved = meg.get("{system}/adjustments").int_at("items.size")
+    expect replies.count(reply => reply.end is :status(200)) <= saved <= 1
+    expect job_list(meg, system)
+      .has(if saved == 1 { "North 450 03T15:00" } else { "North 450 03T12:00" })
+  })
+}
+
 // Everyone works for one authority, so a "customer" here is a crew that shares the others' data.
 fn set_up_crew(name: Str) -> Customer {
   meg = log_in("meg")
@@ -257,6 +344,10 @@ fn set_up_crew(name: Str) -> Customer {
   operator = as_user(name).with_login(add_operator(meg, name).post("/password", passwords.finish()))
   system = "/systems/{meg.post("/systems", marshes.replace("Marshes", name)).text_at("id")}"
   _ = meg.post("{system}/orders", order_body("Reeds", 100, "02T21:30", "03T00:00"))
+  job = job_path(operator, system, 0)
+  _ = operator.post("{job}/claim", "")
+  now = time.format(Moment.from_ms(checkpoint().at))
+  _ = operator.post("{job}/report", json.object().put("at", now).put("setting", 139).finish())
   Customer {
     people: [meg, operator],
     refused: [

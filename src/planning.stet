@@ -3,10 +3,10 @@ import error
 import server/saved_state { Tx }
 import ./demand { Order }
 import ./minutes
-import ./network { Network }
-import ./schedule { Progress, Slot }
+import ./network { Flow, Network }
+import ./schedule { Mark, Progress, Slot }
 import ./series { Minute }
-import ./state { Job, manager_role, State }
+import ./state { Adjustment, Job, manager_role, State }
 
 // Every change replans a whole system, so these keep that quick.
 const max_orders = 5_000
@@ -40,8 +40,16 @@ fn check_quota(network: Network, orders: [Order]) {
   }
 }
 
+fn open_job(state: State, system_id: Str, id: Str) -> Job {
+  if state.adjustments.has((system_id, id)) {
+    fail error.conflict("this job has already been reported", code: "already_reported")
+  }
+
+  error.found(state.jobs.get((system_id, id)))
+}
+
 pub fn claim_job(edit state: State, tx: Tx, system_id: Str, id: Str) -> Job {
-  var job = error.found(state.jobs.get((system_id, id)))
+  var job = open_job(state, system_id, id)
   if job.claimed_by is some(holder) and holder != tx.user_id {
     fail error.conflict("someone else has claimed this job", code: "claimed")
   }
@@ -53,7 +61,7 @@ pub fn claim_job(edit state: State, tx: Tx, system_id: Str, id: Str) -> Job {
 
 // The job is withdrawn if it was only being kept for its operator.
 pub fn release_job(edit state: State, edit tx: Tx, system_id: Str, id: Str) {
-  job = error.found(state.jobs.get((system_id, id)))
+  job = open_job(state, system_id, id)
   holder = job.claimed_by else return
   if holder != tx.user_id and tx.role < manager_role {
     fail error.forbidden("only its operator or a manager can release a job", code: "not_yours")
@@ -63,29 +71,81 @@ pub fn release_job(edit state: State, edit tx: Tx, system_id: Str, id: Str) {
   replan(edit state, edit tx, system_id)
 }
 
-// Brings a system's jobs into line with its orders.
-fn replan(edit state: State, edit tx: Tx, system_id: Str) {
-  network = network_of(state, system_id)
-  needs = demand.needs(network, state.orders.all().under(system_id).values()) catch _ {
-    panic("the saved orders fit the channels")
+// Records what really happened, so any setting is taken, even one that the channel can't carry.
+pub fn report_job(
+  edit state: State,
+  edit tx: Tx,
+  system_id: Str,
+  id: Str,
+  at: Minute,
+  setting: Flow,
+) -> Adjustment {
+  job = open_job(state, system_id, id)
+  if job.claimed_by != tx.user_id {
+    fail error.conflict("you have to claim a job before you report it", code: "not_claimed")
   }
 
+  if not error.found(state.systems.get(system_id)).described_at <= at <= minutes.of(tx.now) {
+    reason = error.bad_request("has to be between when the system was described and now")
+    fail error.with_field(reason, "at")
+  }
+
+  check_turn(state, system_id, job, at)
+  adjustment = Adjustment { number: state.adjustments.count_under(system_id), job, at, setting }
+  state.jobs.remove((system_id, id))
+  state.adjustments.insert((system_id, id), adjustment)
+  replan(edit state, edit tx, system_id)
+  adjustment
+}
+
+// A gate's jobs are reported in order, so that its last adjustment is always how it stands now.
+fn check_turn(state: State, system_id: Str, job: Job, at: Minute) {
+  for row in state.jobs.all().under(system_id) {
+    other = row.value()
+    if other.gate == job.gate and other.planned < job.planned {
+      fail error.conflict(
+        "an earlier job at this gate has to be reported first",
+        code: "earlier_job",
+      )
+    }
+  }
+
+  for row in state.adjustments.all().under(system_id) {
+    made = row.value()
+    if made.job.gate == job.gate and made.at > at {
+      fail error.conflict("this gate has been adjusted since that time", code: "adjusted_since")
+    }
+  }
+}
+
+// Brings a system's jobs into line with its orders, and with the adjustments that have been made.
+fn replan(edit state: State, edit tx: Tx, system_id: Str) {
+  network = network_of(state, system_id)
+  orders = state.orders.all().under(system_id).values()
+  needs = demand.needs(network, orders) catch _ { panic("the saved orders fit the channels") }
   jobs = jobs_by_gate(state, system_id, network)
-  gates = jobs.map(of_gate => Progress {
-    claimed: of_gate.filter_map(saved => saved.job.claimed_by.map(_ => saved.job.planned)),
+  marks = marks_by_gate(state, system_id, network)
+  gates = List.filled_by(jobs.size, gate => Progress {
+    marks: marks[gate],
+    claimed: jobs[gate].filter_map(saved => saved.job.claimed_by.map(_ => saved.job.planned)),
   })
 
   for gate, slots in schedule.plan(network, needs, gates) {
-    revise_jobs(
-      edit state,
-      edit tx,
-      system_id,
-      gate,
-      network.minutes_to_gate(gate),
-      jobs[gate],
-      slots,
-    )
+    travel = network.minutes_to_gate(gate)
+    revise_jobs(edit state, edit tx, system_id, gate, travel, jobs[gate], slots)
   }
+}
+
+// Each gate's marks are in the order that they were made.
+fn marks_by_gate(state: State, system_id: Str, network: Network) -> List<List<Mark>> {
+  travel = List.filled_by(network.channels.size, gate => network.minutes_to_gate(gate))
+  var found = List.filled(network.channels.size, List<Mark>())
+  for row in state.adjustments.all_by(it => it.number).under(system_id) {
+    Adjustment { job, at, setting, .. } = row.value()
+    found[job.gate].push(Mark { planned: job.planned, at: at - travel[job.gate], setting })
+  }
+
+  found
 }
 
 data SavedJob { id: Text, job: Job }
@@ -103,7 +163,8 @@ fn jobs_by_gate(state: State, system_id: Str, network: Network) -> List<List<Sav
   found
 }
 
-// Gives each of a gate's slots a job. A job keeps its id for as long as its slot is needed.
+// Gives each of a gate's slots a job. A job keeps its id for as long as its slot is needed. If
+// steps have run together into one slot, the jobs that are claimed take it over.
 fn revise_jobs(
   edit state: State,
   edit tx: Tx,
@@ -117,9 +178,9 @@ fn revise_jobs(
   for slot in slots {
     count = rest.partition_point(saved => saved.job.planned <= slot.planned)
     revised = Job { gate, planned: slot.planned, due: slot.due + travel, setting: slot.setting }
-    var is_filled = false
+    var is_filled = rest[..count].any(saved => saved.job.claimed_by is not none)
     for saved in rest[..count] {
-      if saved.job.planned == slot.planned {
+      if saved.job.claimed_by is not none or (not is_filled and saved.job.planned == slot.planned) {
         kept = Job { ..revised, claimed_by: saved.job.claimed_by }
         if kept != saved.job { state.jobs.put((system_id, saved.id), kept) }
         is_filled = true

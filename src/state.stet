@@ -8,7 +8,7 @@ import ./series { Minute }
 pub const manager_role = 1  // An operator's role is 0.
 const max_systems = 1_000
 
-pub data System { name: Name, network: Network }
+pub data System { name: Name, network: Network, described_at: Minute }
 
 pub type Key = (Text, Text)  // a system's id, and then the row's own
 
@@ -22,10 +22,27 @@ pub JobIndexes is store.Indexes<Key, Job> {
   fn add_keys(edit self, key: Key, job: Job) { @due.add((key.0, job.due)) }
 }
 
+// A job that has been done, under the same key.
+pub data Adjustment {
+  number: Size,  // how many of its system's adjustments were reported before it
+  job: Job,      // as it stood when it was reported
+  at: Minute,
+  setting: Flow,
+}
+
+pub data AdjustmentIndexes { number: store.Index<(Text, Int)> }
+
+pub AdjustmentIndexes is store.Indexes<Key, Adjustment> {
+  fn add_keys(edit self, key: Key, adjustment: Adjustment) {
+    @number.add_unique((key.0, adjustment.number))
+  }
+}
+
 pub type State {
   pub systems: store.Table<Text, System> = store.Table(),
   pub orders: store.Table<Key, Order> = store.Table(),
   pub jobs: store.Table<Key, Job, store.InMemory, JobIndexes> = store.Table(),
+  pub adjustments: store.Table<Key, Adjustment, store.InMemory, AdjustmentIndexes> = store.Table(),
 }
 
 pub State is store.Tables
@@ -36,11 +53,21 @@ pub State is saved_state.Stored {
   keeps_members = true
 
   fn rules(before: State, after: State, edit tx: Tx) {
-    State { systems, orders, jobs } = after  // A new table won't compile until it's listed here.
+    // A new table won't compile until it's listed here.
+    State { systems, orders, jobs, adjustments } = after
 
     // Everything else is worked out from a system's channels, so an edit would rewrite the past.
     systems_are_fixed = systems.all_old_rows(before.systems, _ => false)
     tx.guard_rule("a system is never altered", systems_are_fixed)
+
+    adjustments_are_fixed = adjustments.all_old_rows(before.adjustments, _ => false)
+    tx.guard_rule("an adjustment that has been made is never altered", adjustments_are_fixed)
+
+    reported_by_holder = adjustments.all_changes(before.adjustments, (key, _, _) => {
+      holder_of(before.jobs.get(key)) == tx.user_id and not jobs.has(key)
+    })
+
+    tx.guard_rule("a job is reported once, by the operator who claimed it", reported_by_holder)
 
     is_manager = tx.role >= manager_role
     manager_orders = orders.all_changes(before.orders, (_, _, _) => is_manager)

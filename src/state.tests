@@ -12,17 +12,19 @@ fn creek() -> System {
     wetland: "Reeds",
   }
 
-  System { name: "Creek", network: Network { channels: [channel] } }
+  System { name: "Creek", network: Network { channels: [channel] }, described_at: 0 }
 }
 
 const opening = Job { gate: 0, planned: 0, due: 0, setting: 100 }
+const made = Adjustment { number: 0, job: opening, at: 5, setting: 90 }
 
 // Returns whether the rules let `user_id` make this edit to a State that has the system "s". Meg is
-// its manager, and Olly has claimed the job "held".
+// its manager, Olly has claimed the job "held", and the job "done" has been reported.
 fn is_allowed(user_id: Str, make_edit: fn(edit State)) -> Bool {
   var before = State {}
   before.systems.insert("s", creek())
   before.jobs.insert(("s", "held"), Job { ..opening, claimed_by: "olly" })
+  before.adjustments.insert(("s", "done"), made)
   role = if user_id == "meg" { manager_role } else { 0 }
   var after = copy before, tx = saved_state.fake_tx(user_id, Moment.epoch(), role)
   make_edit(edit after)
@@ -62,4 +64,25 @@ test "nobody takes a job that's someone else's" {
   expect not is_allowed("pat", state => state.jobs.remove(("s", "held")))
   expect not is_allowed("pat", state => state.jobs.put(("s", "held"), opening))
   expect is_allowed(each("olly", "meg"), state => state.jobs.put(("s", "held"), opening))
+}
+
+test "an adjustment that has been made is never altered" {
+  expect not is_allowed("meg", state => state.adjustments.remove(("s", "done")))
+  expect not is_allowed("meg", state => state.adjustments.put(("s", "done"), Adjustment {
+    ..made,
+    at: 6,
+  }))
+}
+
+fn report_held(edit state: State) {
+  state.jobs.remove(("s", "held"))
+  state.adjustments.insert(("s", "held"), Adjustment { ..made, number: 1 })
+}
+
+test "a job is reported once, by the operator who claimed it" {
+  expect is_allowed("olly", report_held) and not is_allowed("meg", report_held)
+  expect not is_allowed("olly", state => state.adjustments.insert(("s", "held"), Adjustment {
+    ..made,
+    number: 1,
+  }))
 }

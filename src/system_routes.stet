@@ -3,6 +3,7 @@ import error
 import json { Json }
 import server/http { Created, Reply, Request, Response, SignedIn, Staff }
 import server/verbs { Verbs }
+import ./minutes
 import ./network { BadChannel, Description, Descriptions, Name, Network }
 import ./paging { Listing, Wanted }
 import ./state { database, System }
@@ -22,9 +23,9 @@ fn view(id: Str, system: System) -> SystemView {
 
 fn create(manager: Staff<Text>, request: Request, new: NewSystem) -> Response {
   network = Network.from_descriptions(new.channels) catch bad { fail refusal(bad) }
-  system = System { name: new.name, network }
   database.write(request, manager, (state, tx) => {
     id = tx.new_id()
+    system = System { name: new.name, network, described_at: minutes.of(tx.now) }
     state.systems.insert(id, system)
     Created(view(id, system)).respond()
   })
