@@ -4,7 +4,8 @@
 // down the channels that way, so the gates below make it when it gets to them. Steps never overtake
 // each other, so a delay can't bring together two flows that only fit a channel in turn.
 import ./network { Flow, Network }
-import ./series { Minute, Series }
+import ./series { in_order, Minute, Series, Step }
+import ./sharing
 
 // An adjustment that's still to be made, for the step that the orders call for at `planned`.
 pub data Slot { planned: Minute, due: Minute, setting: Flow }
@@ -21,13 +22,25 @@ pub data Progress {
 // When the step that was planned for one minute really passes a gate, or is expected to.
 data Passing { planned: Minute, at: Minute }
 
-// Returns each gate's slots, in order.
+// Returns each gate's slots, in order. A gate's allowance is what it needs, or less if a gate above
+// it was set too low.
 pub fn plan(network: Network, needs: [Series], gates: [Progress]) -> List<List<Slot>> {
-  var slots = List<List<Slot>>(), passings = List<List<Passing>>()
+  var slots = List<List<Slot>>(), passings = List<List<Passing>>(), allowances = copy needs
   for gate, channel in network.channels {
     arrivals: [Passing] = if channel.parent is some(parent) { passings[parent] } else { [] }
-    slots.push(slots_for(needs[gate], arrivals, gates[gate]))
-    passings.push(passings_at(needs[gate], arrivals, gates[gate], channel.parent is none))
+    slots.push(slots_for(allowances[gate], arrivals, gates[gate]))
+
+    inflow = expected_inflow(allowances[gate], gates[gate].marks)
+    passings.push(passings_at(inflow, arrivals, gates[gate].marks, channel.parent is none))
+
+    outflow = Series {
+      steps: inflow.steps.map(step => Step { ..step, flow: channel.outflow_from(step.flow) }),
+    }
+
+    branches = network.branches(gate)
+    for index, allowance in sharing.allowances(outflow, branches.map(branch => needs[branch])) {
+      allowances[branches[index]] = allowance
+    }
   }
 
   slots
@@ -35,14 +48,14 @@ pub fn plan(network: Network, needs: [Series], gates: [Progress]) -> List<List<S
 
 // Steps that are due in the same minute share a slot. A claimed job always gets a slot, even if the
 // gate could stay as it is, since its operator may have been there already and has to report that.
-fn slots_for(need: Series, arrivals: [Passing], progress: Progress) -> List<Slot> {
+fn slots_for(allowance: Series, arrivals: [Passing], progress: Progress) -> List<Slot> {
   last = progress.marks.last()
-  points = open_points(need, progress)
+  points = open_points(allowance, progress)
   var slots = List<Slot>(), current = last?.setting else 0, claims_served = 0
   for index, planned in points {
     due = due_time(planned, arrivals, last)
     if points.get(index + 1) is some(next) and due_time(next, arrivals, last) == due { continue }
-    setting = need.flow_at(planned)
+    setting = allowance.flow_at(planned)
     claims_reached = progress.claimed.partition_point(claimed => claimed <= planned)
     if setting != current or claims_reached > claims_served {
       slots.push(Slot { planned, due, setting })
@@ -56,19 +69,16 @@ fn slots_for(need: Series, arrivals: [Passing], progress: Progress) -> List<Slot
 }
 
 // Returns the planned times that a gate may still need a job for, in order.
-fn open_points(need: Series, progress: Progress) -> List<Minute> {
-  var points = need.steps.map(step => step.at)
+fn open_points(allowance: Series, progress: Progress) -> List<Minute> {
+  var points = allowance.times()
   if progress.marks.last() is some(last) {
     points.retain(planned => planned > last.planned)
 
     // A gate that was left too far open would waste water, so that step has to be made again.
-    if last.setting > need.flow_at(last.planned) { points.push(last.planned) }
+    if last.setting > allowance.flow_at(last.planned) { points.push(last.planned) }
   }
 
-  points.extend(progress.claimed)
-  points.sort()
-  points.dedup()
-  points
+  in_order(points + progress.claimed)
 }
 
 // A step is due when it reaches the gate, but not before the gate's last adjustment. One that has
@@ -79,16 +89,33 @@ fn due_time(planned: Minute, arrivals: [Passing], last: Mark?) -> Minute {
   if planned <= mark.planned { mark.at } else { max(arrival, mark.at) }
 }
 
+// Returns how much of its allowance a gate lets through at each step, and at each adjustment that
+// has been made. A setting that was too low stands until the gate's next step.
+fn expected_inflow(allowance: Series, marks: [Mark]) -> Series {
+  settings = Series { steps: marks.map(mark => Step { at: mark.planned, flow: mark.setting }) }
+  points = in_order(allowance.times() + settings.times())
+  steps = points.map(planned => {
+    is_settled = marks.last() is some(last) and planned <= last.planned
+    allowed = allowance.flow_at(planned)
+    Step {
+      at: planned,
+      flow: if is_settled { min(allowed, settings.flow_at(planned)) } else { allowed },
+    }
+  })
+
+  Series { steps }
+}
+
 // Returns when each of a gate's steps passes it, supposing that its open jobs are done when due.
 fn passings_at(
-  need: Series,
+  inflow: Series,
   arrivals: [Passing],
-  progress: Progress,
+  marks: [Mark],
   is_at_storage: Bool,
 ) -> List<Passing> {
-  made = made_passings(progress.marks, arrivals, is_at_storage)
-  last = progress.marks.last()
-  need.steps.map(step => Passing {
+  made = made_passings(marks, arrivals, is_at_storage)
+  last = marks.last()
+  inflow.steps.map(step => Passing {
     planned: step.at,
     at: if last is some(mark) and step.at <= mark.planned {
       passing_time(made, step.at, passing_time(arrivals, step.at, step.at))

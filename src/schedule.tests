@@ -72,3 +72,15 @@ test "a gate that's left too far open is to be corrected at once" {
   expect due_in_chain([[(0, 0, 10), (100, 101, 1)], [], []])[0] == [(101, 0)]
   expect due_in_chain([[(0, 5, 12), (0, 20, 10)], [], []])[1] == [(5, 10), (100, 0)]
 }
+
+test "a low setting stands, and lowers the settings below it" {
+  expect due_in_chain([[(0, 0, 7)], [], []]) == [[(100, 0)], [(0, 7), (100, 0)], [(0, 7), (100, 0)]]
+  expect due_in_chain([[(0, 0, 0)], [], []]) == [[], [], []]
+}
+
+test "an order that wasn't released in full doesn't take a running order's water" {
+  orders = [Order { ..gums, start: -50 }, reeds]
+  marks = [Mark { planned: -50, at: -50, setting: 100 }, Mark { planned: 0, at: 0, setting: 300 }]
+  found = due(orders, [Progress { marks }, Progress {}, Progress {}])
+  expect found[south] == [(-50, 90), (200, 0)] and found[north] == [(0, 180), (100, 0)]
+}

@@ -18,7 +18,21 @@ pub fn Series.flow_at(self, minute: Minute) -> Flow {
   if begun == 0 { 0 } else { @steps[begun - 1].flow }
 }
 
+pub fn Series.has_step_at(self, minute: Minute) -> Bool {
+  @steps.get(@steps.partition_point(step => step.at < minute))?.at == minute
+}
+
+pub fn Series.times(self) -> List<Minute> { @steps.map(step => step.at) }
+
+// Returns the times in order, with each of them once.
+pub fn in_order(take times: List<Minute>) -> List<Minute> {
+  times.sort_by_int(minute => minute)
+  times.dedup()
+  times
+}
+
 test "a flow holds from its step until the next" {
   series = Series { steps: [Step { at: 5, flow: 7 }, Step { at: 9, flow: 2 }] }
   expect [4, 5, 8, 9, 99].map(minute => series.flow_at(minute)) == [0, 7, 7, 2, 2]
+  expect [4, 5, 8, 9, 99].filter(minute => series.has_step_at(minute)) == [5, 9]
 }

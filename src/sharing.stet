@@ -1,0 +1,47 @@
+// Shares out the water at a channel's end when a gate above was set too low for all of its
+// branches.
+import ./network { Flow }
+import ./series { Series, Step }
+
+// Returns each branch's allowance. `supply` has to have a step wherever one of `needs` does, and an
+// allowance keeps those steps of its need.
+pub fn allowances(supply: Series, needs: [Series]) -> List<Series> {
+  var found = List.filled(needs.size, Series {}), had = List<Flow>.filled(needs.size, 0)
+  for step in supply.steps {
+    wanted: List<Flow> = needs.map(need => need.flow_at(step.at))
+    shares = share(step.flow, wanted, had)
+    for branch, flow in shares {
+      if flow != had[branch] or needs[branch].has_step_at(step.at) {
+        found[branch].steps.push(Step { at: step.at, flow })
+      }
+    }
+
+    had = shares
+  }
+
+  found
+}
+
+// Each branch first keeps what it had, so that a new order doesn't take a running one's water. The
+// rest goes to the branches in order.
+fn share(supply: Flow, wanted: [Flow], had: [Flow]) -> List<Flow> {
+  var shares = List<Flow>(), left = supply
+  for branch, flow in wanted {
+    kept = min(min(flow, had[branch]), left)
+    shares.push(kept)
+    left -= kept
+  }
+
+  for branch, flow in wanted {
+    extra = min(flow - shares[branch], left)
+    shares[branch] += extra
+    left -= extra
+  }
+
+  shares
+}
+
+expect share(100, [30, 50], [0, 0]) == [30, 50]
+expect share(60, [30, 50], [0, 0]) == [30, 30]
+expect share(60, [30, 50], [0, 50]) == [10, 50]
+expect share(40, [30, 50], [30, 50]) == [30, 10]
