@@ -17,12 +17,14 @@ import ./job_routes
 import ./order_routes
 import ./state { database, manager_role }
 import ./system_routes
+import ./water_routes
 
 fn add_routes(edit router: http.Router<Text>) {
   accounts.add_routes(edit router)
   system_routes.add_routes(edit router)
   order_routes.add_routes(edit router)
   job_routes.add_routes(edit router)
+  water_routes.add_routes(edit router)
   router.health("/healthz", () => true)
 }
 

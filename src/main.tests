@@ -89,6 +89,11 @@ fn do_next_job(operator: TestClient, system: Str, at: Str, setting: Int) -> Repl
   reply
 }
 
+// Returns what's been released, and how much of it is delivered, lost, spilled and traveling.
+fn totals(reply: Reply) -> List<Int> {
+  ["released", "delivered", "lost", "spilled", "traveling"].map(field => reply.int_at(field))
+}
+
 test "the manager describes a system, and it survives a crash" with scenarios {
   with_server(() => {
     expect anonymous().post("/systems", marshes).status() == 401
@@ -334,6 +339,30 @@ test "whatever fails, a report and the jobs that it moves are saved together" wi
     expect replies.count(reply => reply.end is :status(200)) <= saved <= 1
     expect job_list(meg, system)
       .has(if saved == 1 { "North 450 03T15:00" } else { "North 450 03T12:00" })
+  })
+}
+
+test "the water is accounted for in the past, now and in a forecast" with scenarios {
+  with_server(() => {
+    meg = log_in("meg")
+    system = order_for_reeds(meg)
+    in_the_end = "{system}/water?at=9999-12-31T23:59:59Z"
+    expect totals(meg.get(in_the_end)) == [300_000, 216_000, 84_000, 0, 0]
+
+    // Nothing has been released while the first job is overdue.
+    skip_to("02T13:00")
+    expect totals(meg.get("{system}/water")) == [0, 0, 0, 0, 0]
+
+    _ = do_next_job(meg, system, "02T15:00", 500)
+    _ = do_next_job(meg, system, "02T22:00", 0)
+    expect totals(meg.get("{system}/water")) == [210_000, 0, 0, 0, 210_000]
+
+    // North's gate is opened an hour after the water gets there.
+    _ = do_next_job(meg, system, "03T16:00", 450)
+    expect totals(meg.get("{system}/water")) == [210_000, 0, 3_000, 27_000, 180_000]
+    expect totals(meg.get("{system}/water?at={march("02T16:00")}")) == [30_000, 0, 0, 0, 30_000]
+    expect totals(meg.get(in_the_end)) == [210_000, 129_600, 53_400, 27_000, 0]
+    expect meg.get(in_the_end).int_at("channels.1.delivered") == 129_600
   })
 }
 

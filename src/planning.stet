@@ -137,7 +137,7 @@ fn replan(edit state: State, edit tx: Tx, system_id: Str) {
 }
 
 // Each gate's marks are in the order that they were made.
-fn marks_by_gate(state: State, system_id: Str, network: Network) -> List<List<Mark>> {
+pub fn marks_by_gate(state: State, system_id: Str, network: Network) -> List<List<Mark>> {
   travel = List.filled_by(network.channels.size, gate => network.minutes_to_gate(gate))
   var found = List.filled(network.channels.size, List<Mark>())
   for row in state.adjustments.all_by(it => it.number).under(system_id) {
@@ -148,10 +148,10 @@ fn marks_by_gate(state: State, system_id: Str, network: Network) -> List<List<Ma
   found
 }
 
-data SavedJob { id: Text, job: Job }
+pub data SavedJob { id: Text, job: Job }
 
 // Each gate's jobs are in the order that they were planned for.
-fn jobs_by_gate(state: State, system_id: Str, network: Network) -> List<List<SavedJob>> {
+pub fn jobs_by_gate(state: State, system_id: Str, network: Network) -> List<List<SavedJob>> {
   var found = List.filled(network.channels.size, List<SavedJob>())
   for row in state.jobs.all().under(system_id) {
     job = row.value()

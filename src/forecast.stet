@@ -1,0 +1,28 @@
+// What has become of a system's water, and what will if its open jobs are done.
+import ./planning
+import ./series { Minute, Series, Step }
+import ./state { State }
+import ./water { Ledger }
+
+// Returns the ledger as the minute `until` begins.
+pub fn ledger(state: State, system_id: Str, now: Minute, until: Minute) -> Ledger {
+  water.ledger(planning.network_of(state, system_id), settings(state, system_id, now), until)
+}
+
+// Returns how each gate has been set and is expected to be, by the release clock. An open job is
+// expected when it's due, or now if it's overdue.
+fn settings(state: State, system_id: Str, now: Minute) -> List<Series> {
+  network = planning.network_of(state, system_id)
+  marks = planning.marks_by_gate(state, system_id, network)
+  jobs = planning.jobs_by_gate(state, system_id, network)
+  List.filled_by(network.channels.size, gate => {
+    travel = network.minutes_to_gate(gate)
+    made = marks[gate].map(mark => Step { at: mark.at, flow: mark.setting })
+    open = jobs[gate].map(saved => Step {
+      at: max(saved.job.due, now) - travel,
+      flow: saved.job.setting,
+    })
+
+    Series { steps: made + open }
+  })
+}
