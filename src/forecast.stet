@@ -1,4 +1,5 @@
 // What has become of a system's water, and what will if its open jobs are done.
+import ./outlook { Outlook }
 import ./planning
 import ./series { Minute, Series, Step }
 import ./state { State }
@@ -7,6 +8,22 @@ import ./water { Ledger }
 // Returns the ledger as the minute `until` begins.
 pub fn ledger(state: State, system_id: Str, now: Minute, until: Minute) -> Ledger {
   water.ledger(planning.network_of(state, system_id), settings(state, system_id, now), until)
+}
+
+// Returns the outlook for each of a system's orders, by its id.
+pub fn outlooks(state: State, system_id: Str, now: Minute) -> Map<Text, Outlook> {
+  network = planning.network_of(state, system_id)
+  rows = state.orders.all().under(system_id).to_list()
+  var found = Map<Text, Outlook>()
+  for channel, delivery in water.deliveries(network, settings(state, system_id, now)) {
+    here = rows.filter(((_, order)) => order.channel == channel)
+    now_there = now - network.minutes_to_end(channel)
+    for index, of_order in outlook.for_wetland(here.map(row => row.1), delivery, now_there) {
+      found[here[index].0.1] = of_order
+    }
+  }
+
+  found
 }
 
 // Returns how each gate has been set and is expected to be, by the release clock. An open job is

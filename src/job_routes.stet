@@ -4,11 +4,14 @@ import json { Json }
 import time { Timestamp }
 import server/http { Request, Response, SignedIn }
 import server/verbs { Verbs }
+import ./forecast
 import ./minutes
 import ./network { Flow, Network }
+import ./order_routes { OrderView }
 import ./paging { Listing, PageSize, Wanted }
 import ./planning
-import ./state { Adjustment, database, Job }
+import ./series { Minute }
+import ./state { Adjustment, database, Job, State }
 
 pub fn add_routes(edit router: http.Router<Text>) {
   router.read("GET /systems/:system_id/jobs", list)
@@ -94,6 +97,7 @@ fn adjustment_view(network: Network, id: Str, adjustment: Adjustment) -> Adjustm
 }
 
 data Report is Json { at: Timestamp, setting: Flow }
+data ReportView is Json { adjustment: AdjustmentView, orders: List<OrderView> }
 
 fn report(
   caller: SignedIn<Text>,
@@ -105,7 +109,23 @@ fn report(
   database.write(request, caller, (state, tx) => {
     at = minutes.of(done.at.moment())
     adjustment = planning.report_job(edit state, edit tx, system_id, id, at, done.setting)
-    http.json_of(200, adjustment_view(planning.network_of(state, system_id), id, adjustment))
+    http.json_of(200, ReportView {
+      adjustment: adjustment_view(planning.network_of(state, system_id), id, adjustment),
+      orders: orders_served(state, system_id, adjustment, minutes.of(tx.now)),
+    })
+  })
+}
+
+// Returns the orders whose water was to pass the gate when the adjustment was planned for, when it
+// was made, or in between.
+fn orders_served(state: State, system_id: Str, made: Adjustment, now: Minute) -> List<OrderView> {
+  network = planning.network_of(state, system_id)
+  outlooks = forecast.outlooks(state, system_id, now)
+  (planned, at) = (made.job.planned, made.at - network.minutes_to_gate(made.job.gate))
+  state.orders.all().under(system_id).to_list().filter_map((((_, id), order)) => {
+    if order.end < min(planned, at) or order.start > max(planned, at) { return none }
+    if not network.path_to(order.channel).has(made.job.gate) { return none }
+    order_routes.view(network, id, order, outlooks)
   })
 }
 

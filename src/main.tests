@@ -285,7 +285,7 @@ test "a late job moves the jobs below it, and stays as it was reported" with sce
     below = job_path(pat, system, 2)
     _ = pat.post("{below}/claim", "")
 
-    expect do_next_job(olly, system, "02T15:00", 500).int_at("minutes_late") == 180
+    expect do_next_job(olly, system, "02T15:00", 500).int_at("adjustment.minutes_late") == 180
     expect job_list(meg, system) == ["Main 0 02T22:00", "North 450 03T15:00", "North 0 03T22:00"]
     expect pat.get("{system}/jobs?mine=true").text_at("items.0.due") == march("03T15:00")
     expect pat.get(below).text_at("planned") == march("03T12:00")
@@ -363,6 +363,44 @@ test "the water is accounted for in the past, now and in a forecast" with scenar
     expect totals(meg.get("{system}/water?at={march("02T16:00")}")) == [30_000, 0, 0, 0, 30_000]
     expect totals(meg.get(in_the_end)) == [210_000, 129_600, 53_400, 27_000, 0]
     expect meg.get(in_the_end).int_at("channels.1.delivered") == 129_600
+  })
+}
+
+// Returns an order's volume, and how much of it is delivered, expected and short.
+fn outlook_at(reply: Reply, path: Str) -> List<Int> {
+  ["ordered", "delivered", "expected", "shortfall"].map(field => reply.int_at("{path}{field}"))
+}
+
+test "a late job's report gives the expected delivery and the shortfall" with scenarios {
+  with_server(() => {
+    meg = log_in("meg")
+    system = order_for_reeds(meg)
+    later = meg.post("{system}/orders", order_body("Gums", 90, "09T00:00", "09T01:00"))
+    expect outlook_at(later, "") == [5_400, 0, 5_400, 0]
+
+    // Three of the ten hours are missed.
+    reported = do_next_job(meg, system, "02T15:00", 500)
+    expect reported.int_at("orders.size") == 1
+    expect outlook_at(reported, "orders.0.") == [216_000, 0, 151_200, 64_800]
+
+    // The rest comes at half the flow.
+    _ = do_next_job(meg, system, "02T22:00", 0)
+    reeds = "{system}/orders/{do_next_job(meg, system, "03T15:00", 225).text_at("orders.0.id")}"
+    _ = do_next_job(meg, system, "03T22:00", 0)
+    skip_to("04T04:00")
+    expect outlook_at(meg.get(reeds), "") == [216_000, 10_800, 75_600, 140_400]
+    expect outlook_at(meg.get("{system}/orders"), "items.1.") == [5_400, 0, 5_400, 0]
+  })
+}
+
+test "a shortfall grows while a job is overdue" with scenarios {
+  with_server(() => {
+    meg = log_in("meg")
+    system = order_for_reeds(meg)
+    for (now, shortfall) in [("02T12:00", 0), ("02T12:01", 360), ("09T00:00", 216_000)] {
+      skip_to(now)
+      expect meg.get("{system}/orders").int_at("items.0.shortfall") == shortfall
+    }
   })
 }
 

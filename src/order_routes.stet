@@ -5,8 +5,10 @@ import time { Timestamp }
 import server/http { Created, Reply, Request, Response, SignedIn, Staff }
 import server/verbs { Verbs }
 import ./demand { Order, OverCapacity }
+import ./forecast
 import ./minutes
 import ./network { Name, Network, PositiveFlow }
+import ./outlook { Outlook }
 import ./paging { Listing, Wanted }
 import ./planning { TooSoon }
 import ./series { Minute }
@@ -17,11 +19,23 @@ const ten_years = 3_653 * 24 * 60
 pub fn add_routes(edit router: http.Router<Text>) {
   router.write("POST /systems/:system_id/orders", place)
   router.read("GET /systems/:system_id/orders", list)
+  router.read("GET /systems/:system_id/orders/:id", show)
 }
 
-data OrderView is Json { id: Text, wetland: Text, flow: Int, start: Timestamp, end: Timestamp }
+pub data OrderView is Json {
+  id: Text,
+  wetland: Text,
+  flow: Int,
+  start: Timestamp,
+  end: Timestamp,
+  ordered: Int,
+  delivered: Int,
+  expected: Int,
+  shortfall: Int,
+}
 
-fn view(network: Network, id: Str, order: Order) -> OrderView {
+pub fn view(network: Network, id: Str, order: Order, outlooks: Map<Text, Outlook>) -> OrderView {
+  outlook = outlooks.get(id) else panic("every order has an outlook")
   travel = network.minutes_to_end(order.channel)
   OrderView {
     id,
@@ -29,6 +43,10 @@ fn view(network: Network, id: Str, order: Order) -> OrderView {
     flow: order.flow,
     start: minutes.timestamp(order.start + travel),
     end: minutes.timestamp(order.end + travel),
+    ordered: outlook.ordered,
+    delivered: outlook.delivered,
+    expected: outlook.expected,
+    shortfall: outlook.shortfall(),
   }
 }
 
@@ -54,16 +72,17 @@ fn NewOrder.checked(self, network: Network, now: Minute) -> Order {
 fn place(manager: Staff<Text>, request: Request, system_id: Str, new: NewOrder) -> Response {
   database.write(request, manager, (state, tx) => {
     network = planning.network_of(state, system_id)
-    order = new.checked(network, minutes.of(tx.now))
+    now = minutes.of(tx.now)
+    order = new.checked(network, now)
     id = planning.place_order(edit state, edit tx, system_id, order) catch e {
       return match e {
         OverCapacity(over) => over_capacity(network, over)
-        TooSoon(soon) => too_soon(soon.now + network.minutes_to_end(order.channel))
+        TooSoon(_) => too_soon(now + network.minutes_to_end(order.channel))
         error.Error(other) => fail other
       }
     }
 
-    Created(view(network, id, order)).respond()
+    Created(view(network, id, order, forecast.outlooks(state, system_id, now))).respond()
   })
 }
 
@@ -99,10 +118,21 @@ fn too_soon(earliest_start: Minute) -> Response {
 }
 
 fn list(_: SignedIn<Text>, request: Request, system_id: Str, wanted: Wanted) -> Listing<OrderView> {
+  now = minutes.of(Clock.now())
   database.read(request, state => {
     network = planning.network_of(state, system_id)
+    outlooks = forecast.outlooks(state, system_id, now)
     rows = state.orders.all().under(system_id)
-    page = rows.page(wanted.from, wanted.limit, ((_, id), order) => view(network, id, order))
+    page =
+      rows.page(wanted.from, wanted.limit, ((_, id), order) => view(network, id, order, outlooks))
     Listing { items: page.items, next: page.next }
+  })
+}
+
+fn show(_: SignedIn<Text>, request: Request, system_id: Str, id: Str) -> OrderView {
+  now = minutes.of(Clock.now())
+  database.read(request, state => {
+    order = error.found(state.orders.get((system_id, id)))
+    view(planning.network_of(state, system_id), id, order, forecast.outlooks(state, system_id, now))
   })
 }

@@ -12,8 +12,8 @@ import ./state { Adjustment, Job, manager_role, State }
 const max_orders = 5_000
 const max_gate_passes = 25_000  // Each order counts once for every gate that its water passes.
 
-// The water would have had to leave the storage before `now`.
-pub data TooSoon { now: Minute }
+// The water would have had to leave the storage before now.
+pub data TooSoon {}
 
 pub fn network_of(state: State, system_id: Str) -> Network {
   error.found(state.systems.get(system_id)).network
@@ -22,8 +22,7 @@ pub fn network_of(state: State, system_id: Str) -> Network {
 // Returns the new order's id.
 pub fn place_order(edit state: State, edit tx: Tx, system_id: Str, order: Order) -> Text {
   network = network_of(state, system_id)
-  now = minutes.of(tx.now)
-  if order.start < now { fail TooSoon { now } }
+  if order.start < minutes.of(tx.now) { fail TooSoon {} }
   orders = state.orders.all().under(system_id).values() + [order]
   check_quota(network, orders)
   _ = demand.needs(network, orders)  // This fails if a channel would be overfilled.

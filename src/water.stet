@@ -2,7 +2,7 @@
 //
 // A channel stores nothing, so each minute's release can be followed through the system by itself.
 import ./network { Flow, Network }
-import ./series { in_order, Minute, Series }
+import ./series { in_order, Minute, Series, Step }
 
 pub type Volume = Int where it >= 0
 
@@ -72,6 +72,23 @@ fn add_each(edit totals: List<Fate>, fates: [Fate], minutes: Volume) {
     == (old totals).sum(total => volume(total)) + fates.sum(fate => volume(fate)) * minutes
 
   for index, fate in fates { totals[index].add(fate, minutes) }
+}
+
+// Returns the flow that each channel delivers to its wetland.
+pub fn deliveries(network: Network, settings: [Series]) -> List<Series> {
+  everywhere = List.filled(network.channels.size, true)
+  var found = List.filled(network.channels.size, Series {})
+  for at in in_order(settings.flat_map(series => series.times())) {
+    flows: List<Flow> = settings.map(series => series.flow_at(at))
+    for position, fate in follow(network, flows, everywhere) {
+      edit steps = found[position].steps
+      if fate.delivered != (steps.last()?.flow else 0) {
+        steps.push(Step { at, flow: fate.delivered })
+      }
+    }
+  }
+
+  found
 }
 
 // Follows one minute's release, given how it finds each gate set and whether it has had time to

@@ -1,5 +1,4 @@
 import ./samples { marshes, north, south, trunk }
-import ./series { Step }
 
 // Each gate is open by this much from minute 0 until 100, by the release clock.
 fn opened(flows: [Flow]) -> List<Series> {
