@@ -404,6 +404,25 @@ test "a shortfall grows while a job is overdue" with scenarios {
   })
 }
 
+test "a gate that was shut early still gets jobs for a new order" with scenarios {
+  with_server(() => {
+    meg = log_in("meg")
+    system = order_for_reeds(meg)
+    _ = do_next_job(meg, system, "02T12:00", 500)
+    _ = do_next_job(meg, system, "02T13:00", 0)
+    expect job_list(meg, system) == ["North 450 03T12:00", "North 0 03T13:00"]
+    made = meg.get("{system}/adjustments").body
+
+    // The rest of the first order still stands, so it's released again too.
+    placed = meg.post("{system}/orders", order_body("Gums", 90, "04T00:00", "04T01:00"))
+    expect placed.int_at("shortfall") == 0 and meg.get("{system}/adjustments").body == made
+    expect job_list(meg, system).filter(job => not job.starts_with("South")) == [
+      "Main 600 02T18:00", "Main 500 02T19:00", "Main 0 02T22:00",
+      "North 450 03T12:00", "North 0 03T13:00", "North 450 03T18:00", "North 0 03T22:00",
+    ]
+  })
+}
+
 // Everyone works for one authority, so a "customer" here is a crew that shares the others' data.
 fn set_up_crew(name: Str) -> Customer {
   meg = log_in("meg")

@@ -28,6 +28,7 @@ pub fn place_order(edit state: State, edit tx: Tx, system_id: Str, order: Order)
   _ = demand.needs(network, orders)  // This fails if a channel would be overfilled.
   id = tx.new_id()
   state.orders.insert((system_id, id), order)
+  unsettle(edit state, system_id, order.start)
   replan(edit state, edit tx, system_id)
   id
 }
@@ -36,6 +37,16 @@ fn check_quota(network: Network, orders: [Order]) {
   gate_passes = orders.sum(order => network.path_to(order.channel).size)
   if orders.size > max_orders or gate_passes > max_gate_passes {
     fail error.conflict("this system has no room for more orders", code: "too_many_orders")
+  }
+}
+
+// Lets the plan change from the minute `from` on, even at a gate whose jobs were done ahead of it.
+// Otherwise a gate that was shut a week early would get no jobs for that week.
+fn unsettle(edit state: State, system_id: Str, from: Minute) {
+  for (key, made) in state.adjustments.all().under(system_id).to_list() {
+    if (state.settled_until.get(key) else made.job.planned) >= from {
+      state.settled_until.put(key, from - 1)
+    }
   }
 }
 
@@ -141,7 +152,8 @@ pub fn marks_by_gate(state: State, system_id: Str, network: Network) -> List<Lis
   var found = List.filled(network.channels.size, List<Mark>())
   for row in state.adjustments.all_by(it => it.number).under(system_id) {
     Adjustment { job, at, setting, .. } = row.value()
-    found[job.gate].push(Mark { planned: job.planned, at: at - travel[job.gate], setting })
+    planned = state.settled_until.get(row.key()) else job.planned
+    found[job.gate].push(Mark { planned, at: at - travel[job.gate], setting })
   }
 
   found

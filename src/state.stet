@@ -43,6 +43,10 @@ pub type State {
   pub orders: store.Table<Key, Order> = store.Table(),
   pub jobs: store.Table<Key, Job, store.InMemory, JobIndexes> = store.Table(),
   pub adjustments: store.Table<Key, Adjustment, store.InMemory, AdjustmentIndexes> = store.Table(),
+
+  // An adjustment settles its gate's steps up to its job's `planned`. If it was made early, and the
+  // orders then changed before that time, this has the earlier time that it settles them up to.
+  pub settled_until: store.Table<Key, Minute> = store.Table(),
 }
 
 pub State is store.Tables
@@ -54,7 +58,7 @@ pub State is saved_state.Stored {
 
   fn rules(before: State, after: State, edit tx: Tx) {
     // A new table won't compile until it's listed here.
-    State { systems, orders, jobs, adjustments } = after
+    State { systems, orders, jobs, adjustments, settled_until: _ } = after
 
     // Everything else is worked out from a system's channels, so an edit would rewrite the past.
     systems_are_fixed = systems.all_old_rows(before.systems, _ => false)
