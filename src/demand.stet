@@ -3,7 +3,14 @@ import ./network { Channel, Network, PositiveFlow }
 import ./series { Minute, Series, Step }
 
 // A flow for the wetland at the end of `channel`, from `start` until `end` by the release clock.
-pub data Order { channel: Size, flow: PositiveFlow, start: Minute, end: Minute } where start <= end
+// Canceling an order brings its end forward.
+pub data Order {
+  channel: Size,
+  flow: PositiveFlow,
+  start: Minute,
+  end: Minute,
+  is_canceled: Bool = false,
+} where start <= end
 
 // `at` is the first minute, by the release clock, in which the channel would have to take `needed`.
 pub data OverCapacity { channel: Size, at: Minute, needed: Int }

@@ -423,6 +423,47 @@ test "a gate that was shut early still gets jobs for a new order" with scenarios
   })
 }
 
+fn cancel_first_order(manager: TestClient, system: Str) -> Reply {
+  manager.post("{system}/orders/{manager.get("{system}/orders").text_at("items.0.id")}/cancel", "")
+}
+
+test "canceling an order frees its room, and withdraws the jobs that nobody has claimed"
+    with scenarios {
+  with_server(() => {
+    meg = log_in("meg")
+    system = order_for_reeds(meg)
+    claimed = job_path(meg, system, 0)
+    _ = meg.post("{claimed}/claim", "")
+    for _ in 0..2 {
+      expect outlook_at(cancel_first_order(meg, system), "") == [0, 0, 0, 0]
+    }
+
+    expect job_list(meg, system) == ["Main 0 02T12:00"]
+
+    // Its operator had already opened the gate, so now it has to be shut.
+    _ = do_next_job(meg, system, "02T11:00", 500)
+    expect job_list(meg, system) == ["Main 0 02T11:00"]
+    expect meg.post("{system}/orders", order_body("Reeds", 360, "04T00:00", "04T10:00")).status()
+      == 201
+  })
+}
+
+test "water that left before its order was canceled is still delivered" with scenarios {
+  with_server(() => {
+    meg = log_in("meg")
+    (system, other) = (order_for_reeds(meg), order_for_reeds(meg))
+    _ = do_next_job(meg, system, "02T12:00", 500)
+    skip_to("02T14:00")
+    canceled = cancel_first_order(meg, system)
+    expect canceled.text_at("end") == march("04T02:00")
+    expect outlook_at(canceled, "") == [43_200, 0, 43_200, 0]
+    expect job_list(meg, system) == ["Main 0 02T14:00", "North 450 03T12:00", "North 0 03T14:00"]
+
+    skip_to("02T22:00")
+    expect cancel_first_order(meg, other).text_at("error") == "too_late"
+  })
+}
+
 // Everyone works for one authority, so a "customer" here is a crew that shares the others' data.
 fn set_up_crew(name: Str) -> Customer {
   meg = log_in("meg")

@@ -20,6 +20,7 @@ pub fn add_routes(edit router: http.Router<Text>) {
   router.write("POST /systems/:system_id/orders", place)
   router.read("GET /systems/:system_id/orders", list)
   router.read("GET /systems/:system_id/orders/:id", show)
+  router.write("POST /systems/:system_id/orders/:id/cancel", cancel)
 }
 
 pub data OrderView is Json {
@@ -28,6 +29,7 @@ pub data OrderView is Json {
   flow: Int,
   start: Timestamp,
   end: Timestamp,
+  is_canceled: Bool,
   ordered: Int,
   delivered: Int,
   expected: Int,
@@ -43,6 +45,7 @@ pub fn view(network: Network, id: Str, order: Order, outlooks: Map<Text, Outlook
     flow: order.flow,
     start: minutes.timestamp(order.start + travel),
     end: minutes.timestamp(order.end + travel),
+    is_canceled: order.is_canceled,
     ordered: outlook.ordered,
     delivered: outlook.delivered,
     expected: outlook.expected,
@@ -134,5 +137,13 @@ fn show(_: SignedIn<Text>, request: Request, system_id: Str, id: Str) -> OrderVi
   database.read(request, state => {
     order = error.found(state.orders.get((system_id, id)))
     view(planning.network_of(state, system_id), id, order, forecast.outlooks(state, system_id, now))
+  })
+}
+
+fn cancel(manager: Staff<Text>, request: Request, system_id: Str, id: Str) -> Response {
+  database.write(request, manager, (state, tx) => {
+    order = planning.cancel_order(edit state, edit tx, system_id, id)
+    outlooks = forecast.outlooks(state, system_id, minutes.of(tx.now))
+    http.json_of(200, view(planning.network_of(state, system_id), id, order, outlooks))
   })
 }

@@ -40,6 +40,22 @@ fn check_quota(network: Network, orders: [Order]) {
   }
 }
 
+// Ends an order with the water that was due to leave the storage before now. Returns what's left.
+pub fn cancel_order(edit state: State, edit tx: Tx, system_id: Str, id: Str) -> Order {
+  order = error.found(state.orders.get((system_id, id)))
+  if order.is_canceled { return order }
+  now = minutes.of(tx.now)
+  if order.end <= now {
+    fail error.conflict("all of this order's water was due to leave already", code: "too_late")
+  }
+
+  canceled = Order { ..order, end: max(order.start, now), is_canceled: true }
+  state.orders.put((system_id, id), canceled)
+  unsettle(edit state, system_id, canceled.end)
+  replan(edit state, edit tx, system_id)
+  canceled
+}
+
 // Lets the plan change from the minute `from` on, even at a gate whose jobs were done ahead of it.
 // Otherwise a gate that was shut a week early would get no jobs for that week.
 fn unsettle(edit state: State, system_id: Str, from: Minute) {
