@@ -187,9 +187,9 @@ test "an order has to leave time for the water to travel" with scenarios {
   with_server(() => {
     meg = log_in("meg")
     orders = "{describe_marshes(meg)}/orders"
-    refused = meg.post(orders, order_body("Reeds", 10, "02T20:59", "04T00:00"))
-    expect refused.status() == 409 and refused.text_at("earliest_start") == march("02T21:00")
-    expect meg.post(orders, order_body("Reeds", 10, "02T21:00", "04T00:00")).status() == 201
+    refused = meg.post(orders, order_body("Reeds", 10, "02T21:00", "04T00:00"))
+    expect refused.status() == 409 and refused.text_at("earliest_start") == march("02T21:01")
+    expect meg.post(orders, order_body("Reeds", 10, "02T21:01", "04T00:00")).status() == 201
   })
 }
 
@@ -291,7 +291,7 @@ test "a late job moves the jobs below it, and stays as it was reported" with sce
     expect pat.get(below).text_at("planned") == march("03T12:00")
 
     made = meg.get("{system}/adjustments").json_at("items.0")
-    expect meg.post("{system}/orders", order_body("Gums", 90, "03T21:00", "04T00:00")).status()
+    expect meg.post("{system}/orders", order_body("Gums", 90, "03T22:00", "04T00:00")).status()
       == 201
     _ = do_next_job(olly, system, "02T16:00", 600)
     expect meg.get("{system}/adjustments").json_at("items.0") == made
@@ -453,14 +453,27 @@ test "water that left before its order was canceled is still delivered" with sce
     meg = log_in("meg")
     (system, other) = (order_for_reeds(meg), order_for_reeds(meg))
     _ = do_next_job(meg, system, "02T12:00", 500)
-    skip_to("02T14:00")
+    skip_to("02T13:59")
     canceled = cancel_first_order(meg, system)
     expect canceled.text_at("end") == march("04T02:00")
     expect outlook_at(canceled, "") == [43_200, 0, 43_200, 0]
     expect job_list(meg, system) == ["Main 0 02T14:00", "North 450 03T12:00", "North 0 03T14:00"]
 
-    skip_to("02T22:00")
+    skip_to("02T21:59")
     expect cancel_first_order(meg, other).text_at("error") == "too_late"
+  })
+}
+
+test "canceling in the minute of an adjustment takes nothing from the minute before"
+    with scenarios {
+  with_server(() => {
+    meg = log_in("meg")
+    system = order_for_reeds(meg)
+    _ = meg.post("{system}/orders", order_body("Gums", 90, "03T18:00", "03T20:00"))
+    _ = do_next_job(meg, system, "02T12:00", 600)
+    _ = do_next_job(meg, system, "02T14:00", 500)
+    expect cancel_first_order(meg, system).int_at("shortfall") == 0
+    expect meg.get("{system}/orders").int_at("items.1.shortfall") == 0
   })
 }
 

@@ -80,7 +80,7 @@ fn place(manager: Staff<Text>, request: Request, system_id: Str, new: NewOrder) 
     id = planning.place_order(edit state, edit tx, system_id, order) catch e {
       return match e {
         OverCapacity(over) => over_capacity(network, over)
-        TooSoon(_) => too_soon(now + network.minutes_to_end(order.channel))
+        TooSoon(_) => too_soon(planning.next_minute(tx) + network.minutes_to_end(order.channel))
         error.Error(other) => fail other
       }
     }

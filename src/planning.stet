@@ -12,8 +12,12 @@ import ./state { Adjustment, Job, manager_role, State }
 const max_orders = 5_000
 const max_gate_passes = 25_000  // Each order counts once for every gate that its water passes.
 
-// The water would have had to leave the storage before now.
+// The water would have had to leave the storage before the next minute.
 pub data TooSoon {}
+
+// A change to the orders takes effect from this minute. The current one has begun, and gates may
+// have been adjusted in it already.
+pub fn next_minute(tx: Tx) -> Minute { minutes.of(tx.now) + 1 }
 
 pub fn network_of(state: State, system_id: Str) -> Network {
   error.found(state.systems.get(system_id)).network
@@ -22,7 +26,7 @@ pub fn network_of(state: State, system_id: Str) -> Network {
 // Returns the new order's id.
 pub fn place_order(edit state: State, edit tx: Tx, system_id: Str, order: Order) -> Text {
   network = network_of(state, system_id)
-  if order.start < minutes.of(tx.now) { fail TooSoon {} }
+  if order.start < next_minute(tx) { fail TooSoon {} }
   orders = state.orders.all().under(system_id).values() + [order]
   check_quota(network, orders)
   _ = demand.needs(network, orders)  // This fails if a channel would be overfilled.
@@ -40,16 +44,16 @@ fn check_quota(network: Network, orders: [Order]) {
   }
 }
 
-// Ends an order with the water that was due to leave the storage before now. Returns what's left.
+// Ends an order with the water that is due to leave the storage before the next minute. Returns
+// what's left.
 pub fn cancel_order(edit state: State, edit tx: Tx, system_id: Str, id: Str) -> Order {
   order = error.found(state.orders.get((system_id, id)))
   if order.is_canceled { return order }
-  now = minutes.of(tx.now)
-  if order.end <= now {
+  if order.end <= next_minute(tx) {
     fail error.conflict("all of this order's water was due to leave already", code: "too_late")
   }
 
-  canceled = Order { ..order, end: max(order.start, now), is_canceled: true }
+  canceled = Order { ..order, end: max(order.start, next_minute(tx)), is_canceled: true }
   state.orders.put((system_id, id), canceled)
   unsettle(edit state, system_id, canceled.end)
   replan(edit state, edit tx, system_id)

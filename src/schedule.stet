@@ -31,7 +31,8 @@ pub fn plan(network: Network, needs: [Series], gates: [Progress]) -> List<List<S
     slots.push(slots_for(allowances[gate], arrivals, gates[gate]))
 
     inflow = expected_inflow(allowances[gate], gates[gate].marks)
-    passings.push(passings_at(inflow, arrivals, gates[gate].marks, channel.parent is none))
+    passed = passings_at(inflow, arrivals, gates[gate].marks, channel.parent is none)
+    passings.push(passed)
 
     outflow = Series {
       steps: inflow.steps.map(step => Step { ..step, flow: channel.outflow_from(step.flow) }),
@@ -115,14 +116,26 @@ fn passings_at(
 ) -> List<Passing> {
   made = made_passings(marks, arrivals, is_at_storage)
   last = marks.last()
-  inflow.steps.map(step => Passing {
-    planned: step.at,
-    at: if last is some(mark) and step.at <= mark.planned {
-      passing_time(made, step.at, passing_time(arrivals, step.at, step.at))
-    } else {
-      due_time(step.at, arrivals, last)
-    },
-  })
+  var passings = List<Passing>(), flow = 0
+  for step in inflow.steps {
+    var at = due_time(step.at, arrivals, last)
+    if last is some(mark) and step.at <= mark.planned {
+      // A step that had no job of its own passed as it arrived, if the gate could stay as it was.
+      // Otherwise it shared a later step's job, and waited for that.
+      otherwise = if step.flow == flow {
+        passing_time(arrivals, step.at, step.at)
+      } else {
+        Int.max_value()
+      }
+
+      at = passing_time(made, step.at, otherwise)
+    }
+
+    passings.push(Passing { planned: step.at, at: max(at, passings.last()?.at else at) })
+    flow = step.flow
+  }
+
+  passings
 }
 
 // More water passes a gate once it has been opened and the water has also come. Less passes as soon

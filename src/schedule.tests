@@ -84,3 +84,10 @@ test "an order that wasn't released in full doesn't take a running order's water
   found = due(orders, [Progress { marks }, Progress {}, Progress {}])
   expect found[south] == [(-50, 90), (200, 0)] and found[north] == [(0, 180), (100, 0)]
 }
+
+test "a closing that shared a later job doesn't shut the gates below before that job" {
+  orders = [reeds, Order { ..reeds, flow: 72, start: 110, end: 200 }]
+  marks = [Mark { planned: 0, at: 120, setting: 500 }, Mark { planned: 110, at: 150, setting: 100 }]
+  found = due(orders, [Progress { marks }, Progress {}, Progress {}])
+  expect found[north] == [(120, 450), (150, 90), (200, 0)]
+}
