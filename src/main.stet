@@ -22,9 +22,15 @@ import ./water_routes
 fn add_routes(edit router: http.Router<Text>) {
   accounts.add_routes(edit router)
   system_routes.add_routes(edit router)
-  order_routes.add_routes(edit router)
-  job_routes.add_routes(edit router)
-  water_routes.add_routes(edit router)
+
+  // Replanning the largest system takes about half a second, so this leaves room for a slow
+  // machine.
+  router.with(http.Options { cpu: 5s }, group => {
+    order_routes.add_routes(edit group)
+    job_routes.add_routes(edit group)
+    water_routes.add_routes(edit group)
+  })
+
   router.health("/healthz", () => true)
 }
 

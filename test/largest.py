@@ -1,0 +1,126 @@
+#!/usr/bin/env python3
+"""Runs the built server at the largest sizes that its limits allow, and kills it partway.
+
+PROGRAM is the server's path, and PORT is a free port. By default this fills a chain of 100 channels
+with 50,000 jobs. With the argument `wide`, it puts 5,000 overlapping orders on a broad system.
+"""
+import http.client
+import json
+import os
+import socket
+import subprocess
+import sys
+import time
+
+PORT = int(os.environ["PORT"])
+LOGIN = {"name": "meg", "password": "a long password"}
+MAX_FLOW = 100_000_000
+token = ""
+slowest = {}
+
+
+def start():
+    settings = {"MANAGER_NAME": LOGIN["name"], "MANAGER_PASSWORD": LOGIN["password"]}
+    with open("server.log", "a") as log:
+        server = subprocess.Popen([os.environ["PROGRAM"]], env={**os.environ, **settings}, stderr=log)
+    while server.poll() is None:
+        try:
+            socket.create_connection(("127.0.0.1", PORT)).close()
+            return server
+        except ConnectionRefusedError:
+            time.sleep(0.05)
+    raise AssertionError("the server didn't start")
+
+
+def call(method, path, body=None, status=200):
+    began = time.monotonic()
+    connection = http.client.HTTPConnection("127.0.0.1", PORT, timeout=60)
+    headers = {"Authorization": f"Bearer {token}"} if token else {}
+    if body is not None:
+        headers["Content-Type"] = "application/json"
+    connection.request(method, path, None if body is None else json.dumps(body), headers)
+    response = connection.getresponse()
+    text = response.read()
+    connection.close()
+    assert response.status == status, (method, path, response.status, text[:500])
+    route = method + " " + "/".join(part for part in path.split("?")[0].split("/") if len(part) < 32)
+    slowest[route] = max(slowest.get(route, 0), time.monotonic() - began)
+    return json.loads(text) if text else None
+
+
+def timestamp(minute):
+    return time.strftime("%Y-%m-%dT%H:%M:00Z", time.gmtime(minute * 60))
+
+
+def name(number):
+    return f"{number:02}" + "\U0001F986" * 78
+
+
+def channel(number, parent, is_tip):
+    return {
+        "name": name(number),
+        "from": None if parent is None else name(parent),
+        "travel_minutes": 60 + number,
+        "loss_percent": 0.25,
+        "capacity": MAX_FLOW,
+        "wetland": name(number) if is_tip else None,
+    }
+
+
+def check_books(system, at):
+    water = call("GET", f"{system}/water?at={at}")
+    assert water["released"] == sum(water[key] for key in ["delivered", "lost", "spilled", "traveling"])
+    return water
+
+
+# Either way, the orders pass 25,000 gates in all. Each is inside the hours of the one before,
+# except that the last runs through them all, and so revises every job.
+trunk_length, order_count = (4, 5_000) if sys.argv[1:] == ["wide"] else (99, 250)
+channels = [channel(i, i - 1 if i else None, False) for i in range(trunk_length)]
+channels += [channel(i, trunk_length - 1, True) for i in range(trunk_length, 100)]
+flow = MAX_FLOW // 2 // order_count
+middle = int(time.time()) // 60 + 5 * 365 * 1440
+
+
+def order(number):
+    wetland = name(trunk_length + number % (100 - trunk_length))
+    reach = ((order_count - 2 - number) % order_count + 1) * (2_500_000 // order_count)
+    return {"wetland": wetland, "flow": flow, "start": timestamp(middle - reach), "end": timestamp(middle + reach)}
+
+
+server = start()
+try:
+    token = call("POST", "/login", LOGIN)["token"]
+    system = "/systems/" + call("POST", "/systems", {"name": name(0), "channels": channels}, 201)["id"]
+    placed = [call("POST", f"{system}/orders", order(i), 201) for i in range(order_count)]
+    assert all(each["shortfall"] == 0 for each in placed)
+    assert call("POST", f"{system}/orders", order(0), 409)["error"] == "too_many_orders"
+
+    end = check_books(system, "9999-01-01T00:00:00Z")
+    assert end["delivered"] == sum(each["ordered"] for each in placed) and end["spilled"] == 0
+    assert check_books(system, timestamp(middle))["traveling"] > 0
+    assert len(call("GET", f"{system}/orders?limit=500")["items"]) == min(order_count, 500)
+    assert call("GET", f"{system}/jobs?mine=true")["items"] == []
+
+    job = call("GET", f"{system}/jobs?limit=500")["items"][0]
+    for action, status in [("claim", 200), ("release", 204), ("claim", 200)]:
+        call("POST", f"{system}/jobs/{job['id']}/{action}", status=status)
+    done = {"at": timestamp(int(time.time()) // 60), "setting": job["setting"] // 2}
+    report = call("POST", f"{system}/jobs/{job['id']}/report", done)
+    assert report["orders"][0]["shortfall"] > 0
+    call("POST", f"{system}/orders/{placed[-1]['id']}/cancel")
+    check_books(system, timestamp(middle))
+    jobs = call("GET", f"{system}/jobs?limit=500")
+
+    server.kill()
+    server.wait()
+    server = start()
+    assert call("GET", f"{system}/adjustments")["items"] == [report["adjustment"]]
+    assert call("GET", f"{system}/jobs?limit=500") == jobs
+
+    server.terminate()
+    assert server.wait(timeout=30) == 0
+finally:
+    server.kill()
+    for route, seconds in slowest.items():
+        print(f"{seconds * 1000:6.0f} ms  {route}")
