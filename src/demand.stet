@@ -17,9 +17,20 @@ pub data OverCapacity { channel: Size, at: Minute, needed: Int }
 
 data Change { at: Minute, by: Int }
 
+spec fn fits(series: Series, channel: Channel) -> Bool {
+  every step in series.steps { step.flow <= channel.capacity }
+}
+
 // Returns what each gate has to let through. It has a step wherever an order below that gate starts
 // or ends. If several channels would be overfilled, the failure names the last that was described.
 pub fn needs(network: Network, orders: [Order]) -> List<Series> {
+  claim if succeeds {
+    result.size == network.channels.size
+      and every gate in 0..result.size { fits(result[gate], network.channels[gate]) }
+  }
+
+  claim if fails OverCapacity(over) { over.needed > network.channels[over.channel].capacity }
+
   var outflows = List.filled(network.channels.size, List<Change>())
   for order in orders {
     if order.start == order.end { continue }
@@ -39,6 +50,8 @@ pub fn needs(network: Network, orders: [Order]) -> List<Series> {
 
 // `outflow` has to be in order of time.
 fn inflow(channel: Channel, position: Size, outflow: [Change]) -> Series {
+  claim if succeeds { fits(result, channel) }
+
   var steps = List<Step>(), wanted = 0
   for index, change in outflow {
     wanted += change.by

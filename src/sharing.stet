@@ -25,14 +25,25 @@ pub fn allowances(supply: Series, needs: [Series]) -> List<Series> {
 // Each branch first keeps what it had, so that a new order doesn't take a running one's water. The
 // rest goes to the branches in order.
 fn share(supply: Flow, wanted: [Flow], had: [Flow]) -> List<Flow> {
+  // No branch gets more than it wants, and no water is left while one of them is short.
+  claim result.size == wanted.size
+    and every branch in 0..wanted.size { result[branch] <= wanted[branch] }
+  claim result.sum() == min(supply, wanted.sum())
+
   var shares = List<Flow>(), left = supply
   for branch, flow in wanted {
+    invariant shares.size == branch and shares.sum() + left == supply
+
     kept = min(min(flow, had[branch]), left)
     shares.push(kept)
     left -= kept
   }
 
   for branch, flow in wanted {
+    invariant shares.size == wanted.size and shares.sum() + left == supply
+    invariant every i in 0..wanted.size { shares[i] <= wanted[i] }
+    invariant left == 0 or shares[..branch] == wanted[..branch]
+
     extra = min(flow - shares[branch], left)
     shares[branch] += extra
     left -= extra

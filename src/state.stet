@@ -62,10 +62,13 @@ pub State is saved_state.Stored {
 
     // Everything else is worked out from a system's channels, so an edit would rewrite the past.
     systems_are_fixed = systems.all_old_rows(before.systems, _ => false)
-    tx.guard_rule("a system is never altered", systems_are_fixed)
+    kept_systems_are_fixed = tx.keeps_rule("a system is never altered", systems_are_fixed)
+    proved require kept_systems_are_fixed
 
     adjustments_are_fixed = adjustments.all_old_rows(before.adjustments, _ => false)
-    tx.guard_rule("an adjustment that has been made is never altered", adjustments_are_fixed)
+    kept_adjustments_are_fixed =
+      tx.keeps_rule("an adjustment that has been made is never altered", adjustments_are_fixed)
+    proved require kept_adjustments_are_fixed
 
     reported_by_holder = adjustments.all_changes(before.adjustments, (key, _, _) => {
       holder_of(before.jobs.get(key)) == tx.user_id and not jobs.has(key)
