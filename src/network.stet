@@ -115,6 +115,7 @@ const whole = 10_000  // 100%, in a Percent's units
 // a plan never counts on water that may not be there.
 pub fn Channel.outflow_from(self, inflow: Flow) -> Flow {
   claim result <= inflow
+  claim inflow - result == (inflow * @loss_percent.units).ceil_div(10_000)
 
   inflow * (whole - @loss_percent.units) / whole
 }
