@@ -3,9 +3,12 @@
 ## Open questions about the spec
 - **Is lost time made up?** Not here. An order is for certain hours, so a late opening moves the
   openings below it but not the closing, and the missed water is reported as a shortfall.
+- **Should a gate that was set too low be visited again?** Here it stands until that gate's next job,
+  since it may not open any further. One that was set too high gets a new job at once.
+- **Can a mistaken report be corrected?** No. That would alter an adjustment that has been made.
 - **Who uses it?** One water authority. Its manager comes from the settings and adds the operators,
   and everyone who is signed in sees everything.
-- **Can a mistaken report be corrected?** No. That would alter an adjustment that has been made.
+- **Can a system be edited?** No, since its past is worked out from its channels. Describe a new one.
 
 ## What must always hold
 1. Every unit that was released is delivered, lost, spilled or still traveling.
@@ -15,4 +18,36 @@
 4. If every job is done on time and as asked, each wetland gets exactly what was ordered.
 5. When a job is done late, the jobs below it wait for the water, and I'm told the shortfall.
 6. No gate is left open without a job to close it.
-7. A job has one operator at a time, only they can report it, and it's never taken off their list.
+7. A job has one operator at a time, only they can report it, and replanning never takes it away.
+
+## Other rules
+**Orders**
+- An order's times are whole minutes, and its `end` isn't included. An order or a cancellation
+  affects the water that leaves the storage from the next minute on.
+- Orders that overlap at a wetland add up, and the one that was placed first gets the water first.
+- Water that comes outside an order's hours, or over its flow, is delivered to the wetland but doesn't
+  count toward the order.
+- If an order would overfill several channels, the refusal names the last that was described.
+- A canceled order shows its shortened hours. It still counts toward the system's limits.
+
+**Jobs**
+- Jobs move when something is reported, and not as time passes. A forecast supposes that each open
+  job is done when it's due, or now if it's overdue.
+- An early job moves the jobs below it too, and a late closing moves the closings below it.
+- A gate's jobs keep their order, so a late one also holds up any that fell due in the meantime, even
+  for another order. Those that end up due in the same minute become one.
+- A job that's no longer needed is withdrawn, and gets 404. If it's claimed, it stays with a revised
+  setting until it's reported or released.
+- After a low setting, the settings below are lowered to match. Branches that were already running
+  keep their water first.
+- A gate that was shut early stays shut, unless an order then starts or is canceled within the
+  hours that it cut off. The orders that still stand are released again from that time.
+- The manager can do an operator's work. A disabled operator's claims stay until she releases them.
+
+**Reports**
+- A gate's jobs are reported in order. To clear one that was never done, report it with the setting
+  that the gate already had.
+- A report's time is rounded down to the minute. It can't be in the future, before that gate's last
+  adjustment, or before the system was described.
+- A setting over the channel's capacity is recorded. At the first gate, the excess counts as released
+  and spilled.

@@ -1,3 +1,110 @@
 # Wetland Watering Gate Jobs
 
-An HTTP service that turns wetland water orders into timed gate adjustments for field operators.
+An HTTP service that turns wetland water orders into timed gate adjustments for field operators. A
+manager describes a branching channel system, and orders a flow at a wetland for certain hours. The
+service works backward to the jobs at each gate. Operators claim those, and report the time and the
+setting that they really used. The service then moves the jobs downstream, and says what each order
+will get and how far short that is.
+
+## Running it
+
+    stet build
+    MANAGER_NAME=meg MANAGER_PASSWORD='a long password' tmp/main
+
+It listens on 127.0.0.1:8080 (`HOST` and `PORT`), and keeps its data in data/ (`DATA`). Behind a
+proxy, list its names in `HOSTS`. The manager is added the first time that her name is seen.
+
+This takes five minutes in another shell, with curl, Python and GNU date. It orders ten hours of
+water for a wetland that's 36 hours downstream, and opens the first gate about three minutes late.
+
+```sh
+api() { path=$1; shift; curl -s "127.0.0.1:8080$path" -H "Authorization: Bearer $token" "$@"; }
+get() { python3 -c "import json, sys; print(json.load(sys.stdin)$1)"; }
+at() { date -u -d "$1" +%FT%H:%M:00Z; }
+
+token=$(curl -s 127.0.0.1:8080/login --json '{"name": "meg", "password": "a long password"}' | get '["token"]')
+system=/systems/$(api /systems --json '{"name": "Marshes", "channels": [
+  {"name": "Main", "travel_minutes": 1440, "loss_percent": 10, "capacity": 1000},
+  {"name": "North", "from": "Main", "travel_minutes": 720, "loss_percent": 20, "capacity": 450, "wetland": "Reeds"},
+  {"name": "South", "from": "Main", "travel_minutes": 360, "loss_percent": 2.5, "capacity": 600, "wetland": "Gums"}
+]}' | get '["id"]')
+
+order='{"wetland": "Reeds", "flow": 360, "start": "'$(at '36 hours 2 minutes')'", "end": "'$(at '46 hours 2 minutes')'"}'
+api $system/orders --json "$order"  # 216000 units are expected.
+api $system/orders --json "$order"  # A second is refused, since North can't carry both.
+api $system/jobs                    # Main opens to 500, and North to 450 a day later.
+
+job=$system/jobs/$(api $system/jobs | get '["items"][0]["id"]')
+api $job/claim -X POST
+sleep 300
+api $job/report --json '{"at": "'$(at now)'", "setting": 500}'  # It's 360 short for each late minute.
+api $system/jobs                                                # North now opens that much later.
+api "$system/water?at=$(at '30 hours')"
+```
+
+## How water moves
+- Flows, capacities and gate settings are in whole units a minute. The unit is yours to choose, such
+  as a litre. Times are RFC 3339 with any offset, and come back in UTC.
+- The first channel leaves the storage, and each other comes `from` the end of an earlier one. Each
+  has a gate at its top, with the same name, and either feeds other channels or ends at a `wetland`.
+- A channel loses `loss_percent` of each minute's inflow, rounded up and counted at its end.
+- A gate takes up to its setting and its channel's capacity. Gates at one junction are served in the
+  order that they're listed, and what none of them takes is spilled.
+
+## Routes
+Everything but `POST /login` and `GET /healthz` needs `Authorization: Bearer TOKEN`. Only the manager
+may use the routes marked *. S stands for `/systems/:id`.
+
+| Route | What it takes | What it does |
+|-|-|-|
+| `POST /login`, `POST /logout` | `name`, `password` to log in | Starts a session and gives its `token`, or ends it |
+| `POST /password` | `password`, `new_password` | Changes your password, and gives a new `token` |
+| `POST /people` * | `name`, `password` | Adds an operator |
+| `GET /people`, `POST /people/:id/disable` * | | Lists everyone, or shuts an operator out |
+| `POST /systems` * | `name`, `channels` | Describes a channel system |
+| `GET /systems`, `GET S` | | Lists the systems, or shows one |
+| `POST S/orders` * | `wetland`, `flow`, `start`, `end` | Orders water for those hours at the wetland |
+| `GET S/orders`, `GET S/orders/:id` | | Gives the volume `ordered`, `delivered` so far and `expected`, and the `shortfall` |
+| `POST S/orders/:id/cancel` * | | Ends an order with the water that was already due to leave |
+| `GET S/jobs`, `GET S/jobs/:id` | `?mine=true` for your own | Gives the open jobs, soonest first |
+| `POST S/jobs/:id/claim`, `POST S/jobs/:id/release` | | Takes a job, or gives it up. The manager can release anyone's |
+| `POST S/jobs/:id/report` | `at`, `setting` | Records the adjustment, replans, and shows the orders that it served |
+| `GET S/adjustments` | | Lists what has been done |
+| `GET S/water` | `?at=` for the past or a forecast | Gives the water `released`, `delivered`, `lost`, `spilled` and `traveling` |
+
+A list has `items` and `next`. Pass `next` as `?from=` for more, and `?limit=` for up to 500 at once.
+A write that repeats an `Idempotency-Key` header isn't done twice.
+
+A refusal has an `error` and a `message`, and a 400 names its `field`. An order gets 409
+`over_capacity`, with the `channel`, its `capacity`, the flow `needed` and the time `at`, or 409
+`too_soon`, with the `earliest_start`.
+
+**Limits.** There can be 1,000 systems of 100 channels. A channel carries up to 100,000,000 units a
+minute, and takes up to a year. Over its life, a system takes 5,000 orders, which may pass 25,000
+gates between them. An order has to end within ten years.
+
+## What's checked
+**Proved**
+- In every reply from `GET S/water`, the water released equals what's delivered, lost, spilled and
+  traveling. That each of those five amounts is right is only tested.
+- No route alters or removes an adjustment that has been saved, or a system.
+- The flows that are worked out for a set of orders never exceed a channel's capacity, and a refusal
+  picks a channel whose flow is over it. That those are the flows that the orders need, and that the
+  reply has that channel's name, are only tested.
+- For one channel and one minute, the loss is its percentage rounded up, and the inflow that's worked
+  out for a wanted outflow gives exactly that.
+- When one minute's water is shared among branches, none is allowed more than it needs, and none is
+  left short while there's water over.
+
+**Checked before each change is saved**
+- No job asks for more than its channel can carry.
+- Only a manager orders water, nobody takes a job that's someone else's, and a job is reported once,
+  by the operator who claimed it.
+
+**Only tested**
+- Generated systems and seasons are compared with a plain minute-by-minute model: which orders are
+  refused, where the water goes, and what each order gets.
+- In those seasons, jobs that are done on time deliver exactly what was ordered, the gates below
+  catch a late or low release, every gate ends up shut, and replanning never drops a claimed job.
+- The routes are tested with racing callers, crashes and disk faults, and test/largest.py and
+  slow/wide.sh run the built server at its limits.
