@@ -79,14 +79,18 @@ fn report_body(at: Str, setting: Int) -> Text {
   json.object().put("at", march(at)).put("setting", setting).finish()
 }
 
-// Claims the job that's due first, and reports it at the given time.
-fn do_next_job(operator: TestClient, system: Str, at: Str, setting: Int) -> Reply {
-  job = job_path(operator, system, 0)
+// Claims the job at this position in the list, and reports it at the given time.
+fn do_job(operator: TestClient, system: Str, position: Int, at: Str, setting: Int) -> Reply {
+  job = job_path(operator, system, position)
   expect operator.post("{job}/claim", "").status() == 200
   skip_to(at)
   reply = operator.post("{job}/report", report_body(at, setting))
   expect reply.status() == 200
   reply
+}
+
+fn do_next_job(operator: TestClient, system: Str, at: Str, setting: Int) -> Reply {
+  do_job(operator, system, 0, at, setting)
 }
 
 // Returns what's been released, and how much of it is delivered, lost, spilled and traveling.
@@ -420,6 +424,126 @@ test "a gate that was shut early still gets jobs for a new order" with scenarios
       "Main 600 02T18:00", "Main 500 02T19:00", "Main 0 02T22:00",
       "North 450 03T12:00", "North 0 03T13:00", "North 450 03T18:00", "North 0 03T22:00",
     ]
+  })
+}
+
+// Reeds is two gates below Main here, so North is partway down.
+const main_channel = `{"name":"Main","travel_minutes":1440,"loss_percent":10,"capacity":2000}`
+const north_channels = `
+  {"name":"North","from":"Main","travel_minutes":720,"loss_percent":20,"capacity":500},
+  {"name":"Cut","from":"North","travel_minutes":60,"loss_percent":0,"capacity":400,"wetland":"Reeds"}
+  `
+const south_channel = `
+  {"name":"South","from":"Main","travel_minutes":360,"loss_percent":0,"capacity":600,"wetland":"Gums"}
+  `
+
+// North is to be open from 03T12:00 to 03T22:00, and Cut from 04T00:00 to 04T10:00.
+fn order_through_cut(
+  manager: TestClient,
+  has_gums_order: Bool = true,
+  is_south_first: Bool = false,
+) -> Text {
+  branches = if is_south_first {
+    "{south_channel},{north_channels}"
+  } else {
+    "{north_channels},{south_channel}"
+  }
+
+  described = manager.post("/systems", `{"name":"Cut","channels":[` + "{main_channel},{branches}]}")
+  system = "/systems/{described.text_at("id")}"
+  var orders: List<Text> = [order_body("Reeds", 360, "04T01:00", "04T11:00")]
+  if has_gums_order { orders.push(order_body("Gums", 540, "03T16:00", "04T12:00")) }
+  for order in orders {
+    expect manager.post("{system}/orders", order).status() == 201
+  }
+
+  system
+}
+
+// Reports one job of `job_list` at the given time. The others that are due by then are done first,
+// on time and as asked.
+fn report_among_others(operator: TestClient, system: Str, job: Str, at: Str, setting: Int) {
+  loop {
+    jobs = job_list(operator, system)
+    position = jobs.find_where(other => other != job and other.last_bytes(at.size) <= at) else break
+    [_, asked, due] = jobs[position].words().list() else panic("a job has three words")
+    _ = do_job(operator, system, position, due, asked.to_int() else panic("that's a setting"))
+  }
+
+  position = job_list(operator, system).find_where(other => other == job) else panic("it's open")
+  _ = do_job(operator, system, position, at, setting)
+}
+
+// `water` is what's released, delivered and lost in the end. Nothing may be spilled.
+fn expect_forecast(client: TestClient, system: Str, water: List<Int>, shortfalls: List<Int>) {
+  expect totals(client.get("{system}/water?at={march("30T00:00")}")) == water + [0, 0]
+  orders = client.get("{system}/orders")
+  expect List.filled_by(orders.int_at("items.size"), i => orders.int_at("items.{i}.shortfall"))
+    == shortfalls
+}
+
+fn jobs_at_cut(client: TestClient, system: Str) -> List<Text> {
+  job_list(client, system).filter(job => job.starts_with("Cut"))
+}
+
+test "a late closing partway down moves the closing below to the last of the water" with scenarios {
+  with_server(() => {
+    meg = log_in("meg")
+    system = order_through_cut(meg)
+    report_among_others(meg, system, "North 0 03T22:00", "04T01:00", 0)
+    expect jobs_at_cut(meg, system) == ["Cut 0 04T13:00"]
+    expect_forecast(meg, system, [1_020_000, 847_800, 172_200], [0, 81_000])
+  })
+}
+
+test "the closing below waits only until the water stops, however late the gate" with scenarios {
+  with_server(() => {
+    meg = log_in("meg")
+    system = order_through_cut(meg)
+    report_among_others(meg, system, "North 0 03T22:00", "04T09:00", 0)
+    expect jobs_at_cut(meg, system) == ["Cut 0 04T18:00"]
+    expect_forecast(meg, system, [1_020_000, 820_800, 199_200], [0, 216_000])
+  })
+}
+
+test "a late closing moves nothing if its neighbor takes the water first" with scenarios {
+  with_server(() => {
+    meg = log_in("meg")
+    system = order_through_cut(meg, is_south_first: true)
+    report_among_others(meg, system, "North 0 03T22:00", "04T01:00", 0)
+    expect jobs_at_cut(meg, system) == ["Cut 0 04T10:00"]
+    expect_forecast(meg, system, [1_020_000, 864_000, 156_000], [0, 0])
+  })
+}
+
+test "a late closing moves nothing if the water had stopped" with scenarios {
+  with_server(() => {
+    meg = log_in("meg")
+    system = order_through_cut(meg, has_gums_order: false)
+    report_among_others(meg, system, "North 0 03T22:00", "04T01:00", 0)
+    expect jobs_at_cut(meg, system) == ["Cut 0 04T10:00"]
+    expect_forecast(meg, system, [300_000, 216_000, 84_000], [0])
+  })
+}
+
+test "an early opening partway down moves the opening below to the first of the water"
+    with scenarios {
+  with_server(() => {
+    meg = log_in("meg")
+    system = order_through_cut(meg)
+    report_among_others(meg, system, "North 450 03T12:00", "03T11:00", 450)
+    expect jobs_at_cut(meg, system) == ["Cut 360 03T23:00", "Cut 0 04T10:00"]
+    expect_forecast(meg, system, [1_020_000, 858_600, 161_400], [0, 27_000])
+  })
+}
+
+test "the opening below waits until the water starts, however early the gate" with scenarios {
+  with_server(() => {
+    meg = log_in("meg")
+    system = order_through_cut(meg)
+    report_among_others(meg, system, "North 450 03T12:00", "03T08:00", 450)
+    expect jobs_at_cut(meg, system) == ["Cut 360 03T22:00", "Cut 0 04T10:00"]
+    expect_forecast(meg, system, [1_020_000, 853_200, 166_800], [0, 54_000])
   })
 }
 
