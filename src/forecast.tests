@@ -3,7 +3,8 @@ import server/saved_state
 import ./demand { Order, OverCapacity }
 import ./model { Setting, Wish }
 import ./network { Channel, Network }
-import ./state { manager_role, System }
+import ./planning { SavedJob }
+import ./state { Job, manager_role, System }
 import ./water { Fate }
 
 // The numbers are small, so that orders overlap, tie and fill their channels.
@@ -159,12 +160,17 @@ fn Season.apply(edit self, event: Event) -> Text? {
   none
 }
 
-// Every adjustment that has been made, and then every open job.
-fn Season.settings(self) -> List<Setting> {
+// Every adjustment that has been made, and then every open job. One that's due before `earliest`,
+// or else before now, is done then.
+fn Season.settings(self, earliest: Minute? = none) -> List<Setting> {
   made = @state.adjustments.all().values().sorted_by(each => each.number)
   open = @state.jobs.all().values().sorted_by(job => job.planned)
   made.map(each => Setting { gate: each.job.gate, at: each.at, flow: each.setting })
-    + open.map(job => Setting { gate: job.gate, at: max(job.due, @now), flow: job.setting })
+    + open.map(job => Setting {
+      gate: job.gate,
+      at: max(job.due, earliest else @now),
+      flow: job.setting,
+    })
 }
 
 fn Season.expect_to_match_model(self) {
@@ -272,6 +278,128 @@ test "however late, early or low the releases are, the gates below catch all of 
   }
 
   expect model.run(season.network.channels, season.settings(), season.now).spilled.sum() == 0
+}
+
+// How many minutes after its planned time a job is done.
+type Slip = Int where -20 <= it <= 20
+
+// A gate partway down needs orders on both sides of it, so these seasons are always full.
+data Busy { reaches: [Reach; 6], requests: [Request; 6] }
+
+// Time has moved on past all of the jobs, so they can be reported for any minute.
+fn Busy.season(self) -> Season {
+  var season = Season(@reaches[0], @reaches[1..])
+  season.now = 20
+  for request in @requests { season.order(request) }
+
+  season.now = 150
+  season
+}
+
+fn Season.is_below(self, gate: Size, above: Size) -> Bool {
+  gate != above and @network.path_to(gate).has(above)
+}
+
+fn Season.planned_time(self, job: Job) -> Minute {
+  job.planned + @network.minutes_to_gate(job.gate)
+}
+
+// Returns when a job is done if it slips. It can't be before the job ahead of it.
+fn Season.slipped(self, job: Job, slip: Slip) -> Minute {
+  max(@planned_time(job) + slip, @last_adjusted(job.gate))
+}
+
+// Reports a gate's next jobs, at the settings that they ask for.
+fn Season.slip_jobs(edit self, gate: Size, slips: [Slip]) {
+  for slip in slips {
+    SavedJob { id, job } = copy @jobs_at(gate).first() else return
+    @do_job(id, @slipped(job, slip), job.setting)
+  }
+}
+
+// Does as asked every job that's due before `until` by the release clock, except at one gate.
+fn Season.work_around(edit self, gate: Size, until: Minute) {
+  loop {
+    next = @state.jobs.all()
+        .to_list()
+        .filter(
+          ((_, job)) => job.gate != gate and job.due - @network.minutes_to_gate(job.gate) < until
+        )
+        .min_by(((_, job)) => (job.due, job.gate))
+      else return
+    ((_, id), job) = copy next
+    @do_job(id, job.due, job.setting)
+  }
+}
+
+// Returns where the water goes if every open job is done when it's due.
+fn Season.as_due(self) -> model.Water { model.run(@network.channels, @settings(earliest: 0), @now) }
+
+test "whichever gate is late or early, none of the water that passes it is spilled" (
+  busy: Busy,
+  slips: [Slip; 12],
+  is_gradual: Bool,
+) {
+  set_time_limit(120s)
+  for gate in 0..busy.reaches.size {
+    var season = busy.season(), settled = 0
+    for slip in slips {
+      job = copy (season.jobs_at(gate).first() else break).job
+
+      // The others may get on with their work, up to the first water that this job affects.
+      at = season.slipped(job, slip) - season.network.minutes_to_gate(gate)
+      if is_gradual { season.work_around(gate, min(at, settled + 1)) }
+      season.slip_jobs(gate, [slip])
+      settled = job.planned
+    }
+
+    season.work_around(gate, season.now)
+    expect season.state.jobs.size() == 0
+    for channel, spilled in season.as_due().spilled {
+      if channel == gate or season.is_below(channel, gate) { expect spilled == 0 }
+    }
+  }
+}
+
+test "a gate is only opened sooner or kept open longer for water that it gets" (
+  busy: Busy,
+  reports: [(Few, List<Slip>); 3],
+) {
+  var season = busy.season()
+  for (pick, slips) in reports {
+    season.slip_jobs(pick % busy.reaches.size, slips)
+    for gate, taken in season.as_due().taken {
+      marks = planning.marks_by_gate(season.state, "s", season.network)[gate]
+      var setting = marks.last()?.setting else 0
+      for SavedJob { job, .. } in season.jobs_at(gate) {
+        // Otherwise it may only be waiting for its turn at this gate.
+        if job.due > season.last_adjusted(gate) {
+          planned = season.planned_time(job)
+          if job.setting > setting and job.due < planned { expect taken[job.due] > setting }
+          if job.setting < setting and job.due > planned { expect taken[job.due - 1] > job.setting }
+        }
+
+        setting = job.setting
+      }
+    }
+  }
+}
+
+test "if a late or early gate passes the same water, the jobs below it stay where they are" (
+  busy: Busy,
+  on_time: Few,
+  slip: Slip,
+) {
+  for gate in 0..busy.reaches.size {
+    var before = busy.season()
+    before.slip_jobs(gate, List.filled(on_time, 0))
+    var after = copy before
+    after.slip_jobs(gate, [slip])
+    if after.as_due().taken[gate] != before.as_due().taken[gate] { continue }
+    for below in 0..busy.reaches.size {
+      if after.is_below(below, gate) { expect after.jobs_at(below) == before.jobs_at(below) }
+    }
+  }
 }
 
 test "after any muddle, an order that follows the others is met in full" (

@@ -6,6 +6,7 @@ pub data Setting { gate: Int, at: Int, flow: Int }
 
 pub data Water {
   released: Int = 0,
+  taken: List<List<Int>>,      // by gate, and then by minute
   delivered: List<List<Int>>,  // by channel, and then by minute
   lost: List<Int>,
   spilled: List<Int>,
@@ -20,6 +21,7 @@ fn loss(channel: Channel, inflow: Int) -> Int {
 pub fn run(channels: [Channel], settings: [Setting], until: Int) -> Water {
   var gates = List.filled(channels.size, 0)
   var water = Water {
+    taken: List.filled(channels.size, List<Int>()),
     delivered: List.filled(channels.size, List<Int>()),
     lost: List.filled(channels.size, 0),
     spilled: List.filled(channels.size, 0),
@@ -41,6 +43,7 @@ pub fn run(channels: [Channel], settings: [Setting], until: Int) -> Water {
         at_end[parent] -= inflow
       }
 
+      water.taken[i].push(inflow)
       water.in_channels[i].push(inflow)
       oldest = water.in_channels[i].remove(0)
       water.lost[i] += loss(channel, oldest)
