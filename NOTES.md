@@ -1,6 +1,9 @@
 # Notes
 
 ## Open questions about the spec
+- **Should a gate that's already shut be opened again for late water?** Not here. If a late closing
+  is reported after a gate below has been shut as planned, that gate gets no extra job, and the water
+  that it misses is spilled.
 - **Is lost time made up?** Not here. An order is for certain hours, so a late opening moves the
   openings below it but not the closing, and the missed water is reported as a shortfall.
 - **Should a gate that was set too low be visited again?** Here it stands until that gate's next job,
@@ -19,6 +22,9 @@
 5. When a job is done late, the jobs below it wait for the water, and I'm told the shortfall.
 6. No gate is left open without a job to close it.
 7. A job has one operator at a time, only they can report it, and replanning never takes it away.
+8. If the orders stand, one gate's jobs are done late or early at the settings asked for, and the jobs
+   below it are then done as asked, none of the water that passed that gate is spilled.
+9. A job below isn't moved for water that never comes.
 
 ## Other rules
 **Orders**
@@ -33,9 +39,15 @@
 **Jobs**
 - Jobs move when something is reported, and not as time passes. A forecast supposes that each open
   job is done when it's due, or now if it's overdue.
-- An early job moves the jobs below it too, and a late closing moves the closings below it.
-- A gate's jobs keep their order, so a late one also holds up any that fell due in the meantime, even
-  for another order. Those that end up due in the same minute become one.
+- The jobs below a gate follow the water that really gets through it, whichever order it was released
+  for. After an early opening or raising, they move up to when the extra water first reaches them.
+  After a late closing or lowering, they move back to when the last of it has. A gate that gets none
+  of the extra water keeps its jobs where they are.
+- To tell what gets through, the other gates are taken as they've been reported, and their open jobs
+  as done when due. Water that a gate takes from its neighbor is that neighbor's shortfall.
+- An early closing or lowering moves the ones below it up too.
+- A gate's jobs keep their order, so a late one also holds up any that fell due there in the meantime,
+  even for another order. Those that end up due in the same minute become one.
 - A job that's no longer needed is withdrawn, and gets 404. If it's claimed, it stays with a revised
   setting until it's reported or released.
 - After a low setting, the settings below are lowered to match. Branches that were already running

@@ -361,6 +361,15 @@ test "whichever gate is late or early, none of the water that passes it is spill
   }
 }
 
+// Returns what the orders need at a job's gate in each minute, from when the job before it was
+// planned for to when it was. That only changes at the end, unless other steps have run into it.
+fn Season.needed_up_to(self, job: Job, since: Minute) -> List<Int> {
+  start = since + @network.minutes_to_gate(job.gate)
+  List.filled_by(job.planned - since + 1, minute => {
+    model.inflow_needed(@network.channels, @wishes(), job.gate, start + minute)
+  })
+}
+
 test "a gate is only opened sooner or kept open longer for water that it gets" (
   busy: Busy,
   reports: [(Few, List<Slip>); 3],
@@ -370,16 +379,23 @@ test "a gate is only opened sooner or kept open longer for water that it gets" (
     season.slip_jobs(pick % busy.reaches.size, slips)
     for gate, taken in season.as_due().taken {
       marks = planning.marks_by_gate(season.state, "s", season.network)[gate]
-      var setting = marks.last()?.setting else 0
+      var setting = marks.last()?.setting else 0, since = marks.last()?.planned else 0
       for SavedJob { job, .. } in season.jobs_at(gate) {
         // Otherwise it may only be waiting for its turn at this gate.
         if job.due > season.last_adjusted(gate) {
           planned = season.planned_time(job)
-          if job.setting > setting and job.due < planned { expect taken[job.due] > setting }
+          if job.setting > setting and job.due < planned {
+            needed = season.needed_up_to(job, since)
+            by_then = needed.first_items(max(needed.size - (planned - job.due), 0))
+            was_due = by_then.any(flow => flow > setting)
+            expect was_due or needed.any(flow => taken[job.due] > flow)
+          }
+
           if job.setting < setting and job.due > planned { expect taken[job.due - 1] > job.setting }
         }
 
         setting = job.setting
+        since = job.planned
       }
     }
   }

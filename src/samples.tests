@@ -52,3 +52,17 @@ pub fn chain() -> Network {
   lower = Channel { ..upper, name: "Lower", parent: 1, wetland: "Reeds" }
   Network { channels: [upper, middle, lower] }
 }
+
+// Upper feeds Middle and then Side, and Middle feeds Left and then Right. They lose nothing.
+pub fn forks() -> Network {
+  [upper, middle, lower] = chain().channels else panic("a chain has three channels")
+  Network {
+    channels: [
+      upper,
+      middle,
+      Channel { ..lower, name: "Left" },
+      Channel { ..lower, name: "Right", wetland: "Rushes" },
+      Channel { ..lower, name: "Side", parent: 0, wetland: "Gums" },
+    ],
+  }
+}

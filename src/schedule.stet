@@ -1,14 +1,18 @@
 // Decides when each gate is to be adjusted, and to what. Every time is by the release clock.
 //
 // The orders call for a sequence of steps at each gate. A step that's made late or early travels
-// down the channels that way, so the gates below make it when it gets to them. Steps never overtake
-// each other, so a delay can't bring together two flows that only fit a channel in turn.
-import ./network { Flow, Network }
+// down the channels that way, as far as it changes the water that gets through, and the gates below
+// make it when it gets to them. Steps never overtake each other, so a delay can't bring together
+// two flows that only fit a channel in turn.
+import ./network { Channel, Flow, max_flow, Network }
 import ./series { in_order, Minute, Series, Step }
 import ./sharing
+import ./timing { Passing, passing_time }
 
 // An adjustment that's still to be made, for the step that the orders call for at `planned`.
 pub data Slot { planned: Minute, due: Minute, setting: Flow }
+
+fn Slot.as_done(self) -> Mark { Mark { planned: @planned, at: @due, setting: @setting } }
 
 // An adjustment that has been made. It settles the gate's steps up to `planned`.
 pub data Mark { planned: Minute, at: Minute, setting: Flow }
@@ -19,32 +23,76 @@ pub data Progress {
   claimed: List<Minute> = [],  // when each of its claimed jobs was planned for
 }
 
-// When the step that was planned for one minute really passes a gate, or is expected to.
-data Passing { planned: Minute, at: Minute }
+// What comes down a channel to the gates at its end.
+data Feed {
+  water: Series,  // what really comes, less what the gates that have had their turn take
+  passings: List<Passing> = [],  // when each step comes with that water
+
+  // The extremes of when each step was planned, and when the gates above are set for it.
+  earliest: List<Passing> = [],
+  latest: List<Passing> = [],
+}
+
+const storage = Feed { water: Series { steps: [Step { at: Int.min_value(), flow: max_flow }] } }
 
 // Returns each gate's slots, in order. A gate's allowance is what it needs, or less if a gate above
 // it was set too low.
 pub fn plan(network: Network, needs: [Series], gates: [Progress]) -> List<List<Slot>> {
-  var slots = List<List<Slot>>(), passings = List<List<Passing>>(), allowances = copy needs
+  var slots = List<List<Slot>>(), allowances = copy needs
+  var feeds: List<Feed> = [storage]  // and then each channel's
   for gate, channel in network.channels {
-    arrivals: [Passing] = if channel.parent is some(parent) { passings[parent] } else { [] }
-    slots.push(slots_for(allowances[gate], arrivals, gates[gate]))
+    edit feed = feeds[channel.parent.map(parent => parent + 1) else 0]
+    Progress { marks, claimed } = gates[gate]
+    allowance = allowances[gate].with_steps_at(marks.map(mark => mark.planned) + claimed)
+    slots.push(slots_for(allowance, feed.arrivals(allowance, marks.last()), gates[gate]))
 
-    inflow = expected_inflow(allowances[gate], gates[gate].marks)
-    passed = passings_at(inflow, arrivals, gates[gate].marks, channel.parent is none)
-    passings.push(passed)
-
-    outflow = Series {
-      steps: inflow.steps.map(step => Step { ..step, flow: channel.outflow_from(step.flow) }),
-    }
+    // The gates that come after this one go by its open jobs being done when due.
+    visits = marks + slots[gate].map(slot => slot.as_done())
+    inflow = expected_inflow(allowance, marks)
+    below = feed.branch_off(channel, inflow, feed.arrivals(allowance, none), visits)
+    feeds.push(below)
 
     branches = network.branches(gate)
-    for index, allowance in sharing.allowances(outflow, branches.map(branch => needs[branch])) {
-      allowances[branches[index]] = allowance
-    }
+    shares = sharing.allowances(outflow(channel, inflow), branches.map(branch => needs[branch]))
+    for index, share in shares { allowances[branches[index]] = share }
   }
 
   slots
+}
+
+// Returns when each of a gate's steps reaches it. It opens as late as any gate above it and closes
+// as early, except to catch the water that comes. The steps up to `last` hold up no others.
+fn Feed.arrivals(self, allowance: Series, last: Mark?) -> List<Passing> {
+  opened_late = timing.follow(allowance, @latest, @passings, @water)
+  made = last.map(mark => Passing { planned: mark.planned, at: mark.at })
+  timing.follow(allowance, @earliest, opened_late, @water, made)
+}
+
+// Takes a gate's water from this feed, and returns the feed at the end of its channel. A step
+// passes when it arrives, or nearer to when the gate is set for it, as the water that's taken
+// shows.
+fn Feed.branch_off(
+  edit self,
+  channel: Channel,
+  inflow: Series,
+  arrivals: [Passing],
+  visits: [Mark],
+) -> Feed {
+  room = visits.map(visit => Step { at: visit.at, flow: min(visit.setting, channel.capacity) })
+  taken = @water.combine(Series { steps: room }, (flow, most) => min(flow, most))
+  @water = @water.combine(taken, (flow, gone) => flow - gone)
+
+  made = setting_times(inflow, arrivals, visits)
+  Feed {
+    water: outflow(channel, taken),
+    passings: timing.follow(inflow, arrivals, made, taken),
+    earliest: made.map(it => Passing { ..it, at: min(it.at, passing_time(@earliest, it.planned)) }),
+    latest: made.map(it => Passing { ..it, at: max(it.at, passing_time(@latest, it.planned)) }),
+  }
+}
+
+fn outflow(channel: Channel, inflow: Series) -> Series {
+  Series { steps: inflow.steps.map(step => Step { ..step, flow: channel.outflow_from(step.flow) }) }
 }
 
 // Steps that are due in the same minute share a slot. A claimed job always gets a slot, even if the
@@ -85,83 +133,45 @@ fn open_points(allowance: Series, progress: Progress) -> List<Minute> {
 // A step is due when it reaches the gate, but not before the gate's last adjustment. One that has
 // to be made again is due at once.
 fn due_time(planned: Minute, arrivals: [Passing], last: Mark?) -> Minute {
-  arrival = passing_time(arrivals, planned, planned)
+  arrival = passing_time(arrivals, planned)
   mark = last else return arrival
   if planned <= mark.planned { mark.at } else { max(arrival, mark.at) }
 }
 
-// Returns how much of its allowance a gate lets through at each step, and at each adjustment that
-// has been made. A setting that was too low stands until the gate's next step.
+// Returns how much of its allowance a gate lets through at each step. A setting that was too low
+// stands until the gate's next step.
 fn expected_inflow(allowance: Series, marks: [Mark]) -> Series {
   settings = Series { steps: marks.map(mark => Step { at: mark.planned, flow: mark.setting }) }
-  points = in_order(allowance.times() + settings.times())
-  steps = points.map(planned => {
-    is_settled = marks.last() is some(last) and planned <= last.planned
-    allowed = allowance.flow_at(planned)
-    Step {
-      at: planned,
-      flow: if is_settled { min(allowed, settings.flow_at(planned)) } else { allowed },
+  steps = allowance.steps.map(step => {
+    is_low = marks.get(marks.partition_point(mark => mark.planned < step.at)) is some(mark)
+      and settings.flow_at(mark.planned) < allowance.flow_at(mark.planned)
+    if is_low {
+      Step { ..step, flow: min(step.flow, settings.flow_at(step.at)) }
+    } else {
+      step
     }
   })
 
   Series { steps }
 }
 
-// Returns when each of a gate's steps passes it, supposing that its open jobs are done when due.
-fn passings_at(
-  inflow: Series,
-  arrivals: [Passing],
-  marks: [Mark],
-  is_at_storage: Bool,
-) -> List<Passing> {
-  made = made_passings(marks, arrivals, is_at_storage)
-  last = marks.last()
-  var passings = List<Passing>(), flow = 0
-  for step in inflow.steps {
-    var at = due_time(step.at, arrivals, last)
-    if last is some(mark) and step.at <= mark.planned {
-      // A step that had no job of its own passed as it arrived, if the gate could stay as it was.
-      // Otherwise it shared a later step's job, and waited for that.
-      otherwise = if step.flow == flow {
-        passing_time(arrivals, step.at, step.at)
-      } else {
-        Int.max_value()
-      }
-
-      at = passing_time(made, step.at, otherwise)
+// Returns when a gate is set for each of its steps. `visits` are its marks, and then its slots.
+fn setting_times(inflow: Series, arrivals: [Passing], visits: [Mark]) -> List<Passing> {
+  var times = List<Minute>(), flow = 0
+  for index, step in inflow.steps {
+    position = visits.partition_point(visit => visit.planned < step.at)
+    (before, next) = (visits[..position].last(), visits.get(position))
+    if step.flow == (before?.setting else 0) or (step.flow == flow and times.size == index) {
+      // The gate could stay as it was, so the step passes as it arrives.
+      at = max(arrivals[index].at, before?.at else arrivals[index].at)
+      times.grow_to(index + 1, min(at, next?.at else at))
+    } else if next is some(own) and own.planned == step.at {
+      // The steps before it that are still without a time shared its job, and waited for that.
+      times.grow_to(index + 1, own.at)
     }
 
-    passings.push(Passing { planned: step.at, at: max(at, passings.last()?.at else at) })
     flow = step.flow
   }
 
-  passings
-}
-
-// More water passes a gate once it has been opened and the water has also come. Less passes as soon
-// as it's closed or the water stops. The storage never runs out, so there only the gate counts.
-fn made_passings(marks: [Mark], arrivals: [Passing], is_at_storage: Bool) -> List<Passing> {
-  var passings = List<Passing>(), setting = 0
-  for mark in marks {
-    arrival = if is_at_storage {
-      mark.at
-    } else {
-      passing_time(arrivals, mark.planned, mark.planned)
-    }
-
-    at = if mark.setting > setting { max(mark.at, arrival) } else { min(mark.at, arrival) }
-    passings.push(Passing { planned: mark.planned, at: max(at, passings.last()?.at else at) })
-    setting = mark.setting
-  }
-
-  passings
-}
-
-// Returns when the step for `planned` passes. If `known` doesn't have it, that's `otherwise`, moved
-// as little as will keep it between the steps on either side.
-fn passing_time(known: [Passing], planned: Minute, otherwise: Minute) -> Minute {
-  position = known.partition_point(passing => passing.planned < planned)
-  earliest = if position == 0 { otherwise } else { max(otherwise, known[position - 1].at) }
-  next = known.get(position) else return earliest
-  if next.planned == planned { next.at } else { min(earliest, next.at) }
+  timing.passings(inflow, times)
 }

@@ -1,5 +1,5 @@
 import ./demand { Order }
-import ./samples { chain, marshes, north, south, trunk }
+import ./samples { chain, forks, marshes, north, south, trunk }
 
 const reeds = Order { channel: north, flow: 360, start: 0, end: 100 }
 const gums = Order { channel: south, flow: 90, start: 50, end: 200 }
@@ -90,4 +90,97 @@ test "a closing that shared a later job doesn't shut the gates below before that
   marks = [Mark { planned: 0, at: 120, setting: 500 }, Mark { planned: 110, at: 150, setting: 100 }]
   found = due(orders, [Progress { marks }, Progress {}, Progress {}])
   expect found[north] == [(120, 450), (150, 90), (200, 0)]
+}
+
+const upper = 0
+const middle = 1
+const left = 2
+const right = 3
+const side = 4
+
+// Each order is a channel, a flow, a start and an end. Each report is a gate, and then its mark.
+fn due_in_forks(
+  orders: [(Int, Int, Int, Int)],
+  reports: [(Int, Int, Int, Int)],
+) -> List<List<(Int, Int)>> {
+  var gates = List.filled(forks().channels.size, Progress {})
+  for (gate, planned, at, setting) in reports {
+    gates[gate].marks.push(Mark { planned, at, setting })
+  }
+
+  placed = orders.map(((channel, flow, start, end)) => Order { channel, flow, start, end })
+  slots = plan(forks(), demand.needs(forks(), placed), gates)
+  slots.map(of_gate => of_gate.map(slot => (slot.due, slot.setting)))
+}
+
+test "a raising or a lowering follows the extra water, as an opening or a closing does" {
+  orders = [(left, 4, 0, 200), (left, 6, 50, 100), (side, 3, 40, 110)]
+  expect due_in_forks(orders, [(middle, 0, 0, 4), (middle, 50, 30, 10)])[left]
+    == [(0, 4), (40, 10), (100, 4), (200, 0)]
+  expect due_in_forks(orders, [
+    (middle, 0, 0, 4),
+    (middle, 50, 50, 10),
+    (middle, 100, 120, 4),
+  ])[left] == [(0, 4), (50, 10), (110, 4), (200, 0)]
+}
+
+test "a closing waits for the last of the extra water, though there's a gap in it" {
+  orders = [(left, 10, 0, 100), (side, 3, 110, 120)]
+  found = due_in_forks(orders, [(middle, 0, 0, 10), (middle, 100, 150, 0)])
+  expect found[left] == [(0, 10), (120, 0)] and found[side] == [(110, 3), (120, 0)]
+}
+
+test "a branch that gets none of the extra water keeps its jobs" {
+  orders = [(left, 5, 0, 100), (right, 5, 0, 100), (side, 3, 0, 200)]
+  found = due_in_forks(orders, [(middle, 0, 0, 10), (middle, 100, 120, 0)])
+  expect found[left] == [(0, 5), (120, 0)] and found[right] == [(0, 5), (100, 0)]
+}
+
+test "a branch still waits for a late release if the branch before it gets water sooner" {
+  orders = [(left, 5, 50, 100), (right, 5, 50, 100), (side, 3, 0, 200)]
+  found = due_in_forks(orders, [(upper, 0, 0, 3), (upper, 50, 70, 13), (middle, 50, 50, 10)])
+  expect found[left] == [(50, 5), (100, 0)] and found[right] == [(70, 5), (100, 0)]
+}
+
+test "a late closing that passes the same water moves nothing, though the next order has begun" {
+  orders = [(left, 10, 0, 100), (left, 4, 110, 200)]
+  expect due_in_forks(orders, [(middle, 0, 0, 10), (middle, 100, each(105, 150), 0)])[left]
+    == [(0, 10), (100, 0), (110, 4), (200, 0)]
+}
+
+test "an opening that moves up to the extra water takes the place of the closing before it" {
+  orders = [(left, 1, 0, 100), (left, 5, 110, 120), (side, 1, 0, 200)]
+  reports = [(middle, 0, 0, 1), (middle, 100, 100, 0), (middle, 110, 100, 5)]
+  expect due_in_forks(orders, reports)[left] == [(0, 1), (100, 5), (120, 0)]
+}
+
+test "a closing that a late opening has overtaken isn't moved for water that never comes" {
+  found = due_in_forks([(left, 10, 0, 100)], [(upper, 0, 130, 10), (middle, 0, 0, 10)])
+  expect found[middle] == [(100, 0)] and found[left] == []
+}
+
+test "a closing goes by the last of the water, even if the next opening is held up" {
+  orders = [(side, 1, 0, 100), (side, 1, 110, 200), (left, 1, 190, 220)]
+  found = due_in_forks(orders, [(upper, 0, 0, 1), (upper, 100, 200, 0), (middle, 190, 190, 1)])
+  expect found[side] == [(0, 1), (190, 0)]
+}
+
+test "a gate that was shut before a late closing above was reported opens again as planned" {
+  orders = [(left, 10, 0, 100), (left, 10, 110, 200)]
+  reports = [(upper, 0, 0, 10), (upper, 100, 150, 0), (middle, 0, 0, 10), (middle, 100, 100, 0)]
+  expect due_in_forks(orders, reports)[middle] == [(110, 10), (200, 0)]
+}
+
+test "a handover that needed no job above stays put once the next job there is done" {
+  orders = [(left, 10, 0, 50), (right, 10, 50, 100)]
+  setting = each(10, 7)
+  at_upper = [(upper, 0, 0, setting), (upper, 50, 50, setting)]
+  found = due_in_forks(orders, at_upper + [(middle, 0, 0, 10), (middle, 100, 100, 0)])
+  expect found[left] == [(0, setting), (50, 0)] and found[right] == [(50, setting), (100, 0)]
+}
+
+test "a second early job doesn't take back the early lowering that the gates below have followed" {
+  orders = [(left, 2, 0, 100), (left, 1, 110, 120), (right, 1, 0, 120)]
+  reports = [(middle, 0, 0, 3), (middle, 100, 80, 1), (middle, 110, 90, 2)]
+  expect due_in_forks(orders, reports)[left] == [(0, 2), (80, 0), (90, 1), (120, 0)]
 }

@@ -24,6 +24,23 @@ pub fn Series.has_step_at(self, minute: Minute) -> Bool {
 
 pub fn Series.times(self) -> List<Minute> { @steps.map(step => step.at) }
 
+// Returns the same flow, with a step at each of `times` too.
+pub fn Series.with_steps_at(self, times: [Minute]) -> Series {
+  Series { steps: in_order(@times() + times).map(at => Step { at, flow: @flow_at(at) }) }
+}
+
+// Returns the flow that `mix` makes of this one and `other` at each minute, with a step wherever
+// that changes.
+pub fn Series.combine(self, other: Series, mix: fn(Flow, Flow) -> Flow) -> Series {
+  var steps = List<Step>()
+  for at in in_order(@times() + other.times()) {
+    flow = mix(@flow_at(at), other.flow_at(at))
+    if flow != (steps.last()?.flow else 0) { steps.push(Step { at, flow }) }
+  }
+
+  Series { steps }
+}
+
 // Returns the times in order, with each of them once.
 pub fn in_order(take times: List<Minute>) -> List<Minute> {
   times.sort_by_int(minute => minute)
@@ -35,4 +52,10 @@ test "a flow holds from its step until the next" {
   series = Series { steps: [Step { at: 5, flow: 7 }, Step { at: 9, flow: 2 }] }
   expect [4, 5, 8, 9, 99].map(minute => series.flow_at(minute)) == [0, 7, 7, 2, 2]
   expect [4, 5, 8, 9, 99].filter(minute => series.has_step_at(minute)) == [5, 9]
+}
+
+test "two flows combine minute by minute" {
+  one = Series { steps: [Step { at: 5, flow: 7 }, Step { at: 9, flow: 2 }] }
+  other = Series { steps: [Step { at: 6, flow: 2 }, Step { at: 12, flow: 0 }] }
+  expect one.combine(other, (a, b) => min(a, b)) == other
 }
