@@ -547,6 +547,18 @@ test "the opening below waits until the water starts, however early the gate" wi
   })
 }
 
+test "a closing that's done on the second visit moves the closings below it" with scenarios {
+  with_server(() => {
+    meg = log_in("meg")
+    system = order_through_cut(meg, has_gums_order: false)
+    report_among_others(meg, system, "Main 0 02T22:00", "02T22:00", 500)
+    report_among_others(meg, system, "Main 0 02T22:00", "03T06:00", 0)
+    expect job_list(meg, system)
+      == ["North 450 03T12:00", "Cut 360 04T00:00", "North 0 04T06:00", "Cut 0 04T18:00"]
+    expect_forecast(meg, system, [540_000, 388_800, 151_200], [0])
+  })
+}
+
 fn cancel_first_order(manager: TestClient, system: Str) -> Reply {
   manager.post("{system}/orders/{manager.get("{system}/orders").text_at("items.0.id")}/cancel", "")
 }
