@@ -418,6 +418,50 @@ test "if a late or early gate passes the same water, the jobs below it stay wher
   }
 }
 
+// Reports a gate's first job at `at`, and with it any others that are due by then.
+fn Season.catch_up(edit self, gate: Size, at: Minute) {
+  var is_first = true
+  while copy @jobs_at(gate).first() is some(saved) and (is_first or saved.job.due <= at) {
+    @do_job(saved.id, at, saved.job.setting)
+    is_first = false
+  }
+}
+
+test "visits that leave a gate as it was don't change how its job moves the jobs below" (
+  busy: Busy,
+  earlier: [Slip; 4],
+  earlier_count: Few,
+  visits: [Slip; 3],
+) {
+  for gate in 0..busy.reaches.size {
+    var once = busy.season()
+    once.slip_jobs(gate, earlier.first_items(earlier_count))
+    job = copy (once.jobs_at(gate).first() else continue).job
+    standing = planning.marks_by_gate(once.state, "s", once.network)[gate].last()?.setting else 0
+    times = visits.sorted().map(slip => once.slipped(job, slip))
+
+    var repeated = copy once, is_to_be_corrected = false
+    for at in times[..2] {
+      // Only a gate that's left too far open gets a correcting job, and that's due at once.
+      saved = copy repeated.jobs_at(gate)[0]
+      if saved.job.setting >= standing { break }
+      repeated.do_job(saved.id, at, standing)
+      is_to_be_corrected = repeated.jobs_at(gate).first()?.job.due == at
+      if not is_to_be_corrected { break }
+    }
+
+    if not is_to_be_corrected { continue }
+    once.catch_up(gate, times[2])
+    repeated.catch_up(gate, times[2])
+    for below in 0..busy.reaches.size {
+      if once.is_below(below, gate) {
+        expect repeated.jobs_at(below).map(saved => (saved.job.due, saved.job.setting))
+          == once.jobs_at(below).map(saved => (saved.job.due, saved.job.setting))
+      }
+    }
+  }
+}
+
 test "after any muddle, an order that follows the others is met in full" (
   first: Reach,
   others: List<Reach>,
