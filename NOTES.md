@@ -46,6 +46,9 @@
 - To tell what gets through, the other gates are taken as they've been reported, and their open jobs
   as done when due. Water that a gate takes from its neighbor is that neighbor's shortfall.
 - An early closing or lowering moves the ones below it up too.
+- A job that's reported with the setting that the gate already had, and then put right by its
+  correcting job, moves the jobs below just as one late report would. After any other setting that's
+  too high, they go by the first report, and the excess may be spilled.
 - A gate's jobs keep their order, so a late one also holds up any that fell due there in the meantime,
   even for another order. Those that end up due in the same minute become one.
 - A job that's no longer needed is withdrawn, and gets 404. If it's claimed, it stays with a revised

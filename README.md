@@ -107,6 +107,7 @@ gates between them. An order has to end within ten years.
 - In those seasons, jobs that are done on time deliver exactly what was ordered, the gates below
   catch a late or low release, every gate ends up shut, and replanning never drops a claimed job.
 - Whichever gate is late or early in them, the gates below catch all of the water that passes it, and
-  none is opened sooner or kept open longer for water that it doesn't get.
+  none is opened sooner or kept open longer for water that it doesn't get. A job that's done on a
+  second visit moves them as one late report does.
 - The routes are tested with racing callers, crashes and disk faults, and test/largest.py and
   slow/wide.sh run the built server at its limits.

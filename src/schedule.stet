@@ -156,18 +156,28 @@ fn expected_inflow(allowance: Series, marks: [Mark]) -> Series {
 }
 
 // Returns when a gate is set for each of its steps. `visits` are its marks, and then its slots.
+//
+// A step waits for a later one if it shared that one's job, or if its own visits left the gate as
+// it was. So a job that's put right on a second visit counts as done then.
 fn setting_times(inflow: Series, arrivals: [Passing], visits: [Mark]) -> List<Passing> {
   var times = List<Minute>(), flow = 0
   for index, step in inflow.steps {
     position = visits.partition_point(visit => visit.planned < step.at)
+    own = visits[position..visits.partition_point(visit => visit.planned <= step.at)]
     (before, next) = (visits[..position].last(), visits.get(position))
-    if step.flow == (before?.setting else 0) or (step.flow == flow and times.size == index) {
-      // The gate could stay as it was, so the step passes as it arrives.
-      at = max(arrivals[index].at, before?.at else arrivals[index].at)
-      times.grow_to(index + 1, min(at, next?.at else at))
-    } else if next is some(own) and own.planned == step.at {
-      // The steps before it that are still without a time shared its job, and waited for that.
-      times.grow_to(index + 1, own.at)
+    (standing, due) = (before?.setting else 0, due_time(step.at, arrivals, before))
+    is_shared =
+      own.is_empty() and next is some(later) and due_time(later.planned, arrivals, before) == due
+    can_stay = if times.size == index {
+      step.flow == standing or step.flow == flow
+    } else {
+      step.flow == standing and not is_shared
+    }
+
+    if can_stay {
+      times.grow_to(index + 1, min(due, next?.at else due))
+    } else if own.first_where(visit => visit.setting != standing) is some(change) {
+      times.grow_to(index + 1, change.at)
     }
 
     flow = step.flow

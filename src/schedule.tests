@@ -184,3 +184,17 @@ test "a second early job doesn't take back the early lowering that the gates bel
   reports = [(middle, 0, 0, 3), (middle, 100, 80, 1), (middle, 110, 90, 2)]
   expect due_in_forks(orders, reports)[left] == [(0, 2), (80, 0), (90, 1), (120, 0)]
 }
+
+test "a closing that's put right later moves the closings below only if the gate was left as it was" {
+  expect due_in_chain([[(0, 0, 10), (100, 100, 10), (100, 120, 0)], [], []])[2]
+    == [(0, 10), (120, 0)]
+  expect due_in_chain([[(0, 0, 10), (100, 100, each(4, 12)), (100, 120, 0)], [], []])[2]
+    == [(0, 10), (100, 0)]
+}
+
+test "a correcting job that has taken in later steps moves the jobs below as one late report does" {
+  orders = [(left, 2, 0, 30), (left, 1, 20, 30), (side, 1, 0, 10)]
+  once = [(upper, 0, 0, 3), (upper, 10, 40, 2), (upper, 30, 40, 0)]
+  twice = [(upper, 0, 0, 3), (upper, 10, 35, 3), (upper, 30, 40, 0)]
+  expect due_in_forks(orders, twice) == due_in_forks(orders, once)
+}
