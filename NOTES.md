@@ -4,14 +4,6 @@
 - **Should a gate that's already shut be opened again for late water?** Not here. If a late closing
   is reported after a gate below has been shut as planned, that gate gets no extra job, and the water
   that it misses is spilled.
-- **Is lost time made up?** Not here. An order is for certain hours, so a late opening moves the
-  openings below it but not the closing, and the missed water is reported as a shortfall.
-- **Should a gate that was set too low be visited again?** Here it stands until that gate's next job,
-  since it may not open any further. One that was set too high gets a new job at once.
-- **Can a mistaken report be corrected?** No. That would alter an adjustment that has been made.
-- **Who uses it?** One water authority. Its manager comes from the settings and adds the operators,
-  and everyone who is signed in sees everything.
-- **Can a system be edited?** No, since its past is worked out from its channels. Describe a new one.
 
 ## What must always hold
 1. Every unit that was released is delivered, lost, spilled or still traveling.
@@ -27,6 +19,11 @@
 9. A job below isn't moved for water that never comes.
 
 ## Other rules
+**People and systems**
+- One water authority uses it. Its manager comes from the settings and adds the operators, and
+  everyone who is signed in sees everything.
+- A system can't be edited, since its past is worked out from its channels. Describe a new one.
+
 **Orders**
 - An order's times are whole minutes, and its `end` isn't included. An order or a cancellation
   affects the water that leaves the storage from the next minute on.
@@ -39,6 +36,8 @@
 **Jobs**
 - Jobs move when something is reported, and not as time passes. A forecast supposes that each open
   job is done when it's due, or now if it's overdue.
+- Lost time isn't made up. An order is for certain hours, so a late opening moves the openings below
+  it but not the closing, and the missed water is reported as a shortfall.
 - The jobs below a gate follow the water that really gets through it, whichever order it was released
   for. After an early opening or raising, they move up to when the extra water first reaches them.
   After a late closing or lowering, they move back to when the last of it has. A gate that gets none
@@ -53,6 +52,8 @@
   even for another order. Those that end up due in the same minute become one.
 - A job that's no longer needed is withdrawn, and gets 404. If it's claimed, it stays with a revised
   setting until it's reported or released.
+- A gate that was set too low stands until its next job, since it may not open any further. One that
+  was set too high gets a correcting job at once.
 - After a low setting, the settings below are lowered to match. Branches that were already running
   keep their water first.
 - A gate that was shut early stays shut, unless an order then starts or is canceled within the
@@ -62,6 +63,7 @@
 **Reports**
 - A gate's jobs are reported in order. To clear one that was never done, report it with the setting
   that the gate already had.
+- A mistaken report can't be corrected. That would alter an adjustment that has been made.
 - A report's time is rounded down to the minute. It can't be in the future, before that gate's last
   adjustment, or before the system was described.
 - A setting over the channel's capacity is recorded. At the first gate, the excess counts as released
