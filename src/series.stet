@@ -7,6 +7,8 @@ import ./network { Flow }
 
 pub type Minute = Int  // since the start of 1970, in UTC
 
+const end_of_time = Int.max_value()
+
 pub data Step { at: Minute, flow: Flow }
 
 // The steps are in order of time, and the flow is 0 before the first. A step may repeat the flow
@@ -24,17 +26,35 @@ pub fn Series.has_step_at(self, minute: Minute) -> Bool {
 
 pub fn Series.times(self) -> List<Minute> { @steps.map(step => step.at) }
 
+// Returns the times of the steps that come after `start` and before `end`.
+pub fn Series.times_between(self, start: Minute, end: Minute) -> List<Minute> {
+  later = @steps[@steps.partition_point(step => step.at <= start)..]
+  later[..later.partition_point(step => step.at < end)].map(step => step.at)
+}
+
 // Returns the same flow, with a step at each of `times` too.
 pub fn Series.with_steps_at(self, times: [Minute]) -> Series {
+  if times.all(at => @has_step_at(at)) { return self }
   Series { steps: in_order(@times() + times).map(at => Step { at, flow: @flow_at(at) }) }
 }
 
 // Returns the flow that `mix` makes of this one and `other` at each minute, with a step wherever
 // that changes.
 pub fn Series.combine(self, other: Series, mix: fn(Flow, Flow) -> Flow) -> Series {
-  var steps = List<Step>()
-  for at in in_order(@times() + other.times()) {
-    flow = mix(@flow_at(at), other.flow_at(at))
+  var steps = List<Step>(), mine = 0, theirs = 0, my_flow: Flow = 0, their_flow: Flow = 0
+  while mine < @steps.size or theirs < other.steps.size {
+    at = min(@steps.get(mine)?.at else end_of_time, other.steps.get(theirs)?.at else end_of_time)
+    while @steps.get(mine) is some(step) and step.at == at {
+      my_flow = step.flow
+      mine += 1
+    }
+
+    while other.steps.get(theirs) is some(step) and step.at == at {
+      their_flow = step.flow
+      theirs += 1
+    }
+
+    flow = mix(my_flow, their_flow)
     if flow != (steps.last()?.flow else 0) { steps.push(Step { at, flow }) }
   }
 
@@ -52,10 +72,17 @@ test "a flow holds from its step until the next" {
   series = Series { steps: [Step { at: 5, flow: 7 }, Step { at: 9, flow: 2 }] }
   expect [4, 5, 8, 9, 99].map(minute => series.flow_at(minute)) == [0, 7, 7, 2, 2]
   expect [4, 5, 8, 9, 99].filter(minute => series.has_step_at(minute)) == [5, 9]
+  expect series.times_between(4, 9) == [5] and series.times_between(5, 10) == [9]
 }
 
 test "two flows combine minute by minute" {
   one = Series { steps: [Step { at: 5, flow: 7 }, Step { at: 9, flow: 2 }] }
   other = Series { steps: [Step { at: 6, flow: 2 }, Step { at: 12, flow: 0 }] }
   expect one.combine(other, (a, b) => min(a, b)) == other
+}
+
+test "if a flow has two steps in one minute, only the later counts when it's combined" {
+  one = Series { steps: [Step { at: 5, flow: 7 }, Step { at: 5, flow: 2 }] }
+  expect one.combine(Series {}, (a, b) => a + b).steps == [Step { at: 5, flow: 2 }]
+  expect Series {}.combine(one, (a, b) => a + b).steps == [Step { at: 5, flow: 2 }]
 }

@@ -20,8 +20,20 @@ pub fn passing_time(known: [Passing], planned: Minute) -> Minute {
   if next.planned == planned { next.at } else { min(earliest, next.at) }
 }
 
+// Returns when each step passes. Most lists have just those steps, which saves searching.
+fn times_for(planned: Series, known: [Passing]) -> List<Minute> {
+  List.filled_by(planned.steps.size, index => {
+    at = planned.steps[index].at
+    if known.get(index) is some(same) and same.planned == at {
+      same.at
+    } else {
+      passing_time(known, at)
+    }
+  })
+}
+
 // How many steps have been made from `start` until the next span: by each timing, and for certain.
-data Span { start: Minute, usual: Size, actual: Size, settled: Size, water: Flow }
+data Span { start: Minute, usual: Size, actual: Size, settled: Size, water: Flow = 0 }
 
 // Returns a time for each of a gate's steps, between its `usual` one and its `actual` one.
 //
@@ -37,8 +49,7 @@ pub fn follow(
   water: Series,
   last: Passing? = none,
 ) -> List<Passing> {
-  usual_times = planned.steps.map(step => passing_time(usual, step.at))
-  actual_times = planned.steps.map(step => passing_time(actual, step.at))
+  (usual_times, actual_times) = (times_for(planned, usual), times_for(planned, actual))
   if usual_times == actual_times { return passings(planned, usual_times) }
 
   settled_times = planned.steps.filter_map(step => {
@@ -46,13 +57,25 @@ pub fn follow(
   })
 
   levels = [0] + planned.steps.map(step => step.flow)  // after each number of steps
-  spans = in_order(water.times() + usual_times + actual_times + settled_times).map(start => Span {
-    start,
-    usual: count_by(usual_times, start),
-    actual: count_by(actual_times, start),
-    settled: count_by(settled_times, start),
-    water: min(water.flow_at(start), levels[count_by(actual_times, start)]),
-  })
+  edges = in_order(usual_times + actual_times + settled_times)
+  var spans = List<Span>()
+  for index, start in edges {
+    span = Span {
+      start,
+      usual: count_by(usual_times, start),
+      actual: count_by(actual_times, start),
+      settled: count_by(settled_times, start),
+    }
+
+    // The water makes no difference while the two timings agree.
+    if span.usual == span.actual {
+      spans.push(span)
+    } else {
+      for at in [start] + water.times_between(start, edges[index + 1]) {
+        spans.push(Span { ..span, start: at, water: min(water.flow_at(at), levels[span.actual]) })
+      }
+    }
+  }
 
   var times = List<Minute>(), count = 0
   for index, limit in limits(levels, spans) {
