@@ -168,6 +168,8 @@ fn setting_times(inflow: Series, arrivals: [Passing], visits: [Mark]) -> List<Pa
     (standing, due) = (before?.setting else 0, due_time(step.at, arrivals, before))
     is_shared =
       own.is_empty() and next is some(later) and due_time(later.planned, arrivals, before) == due
+
+    // A step that needs no change passes as it arrives, unless it's behind one that's waiting.
     can_stay = if times.size == index {
       step.flow == standing or step.flow == flow
     } else {

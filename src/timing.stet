@@ -85,6 +85,8 @@ pub fn follow(
     // The gate waits, unless it can close further or has to open for the water.
     best = least_open(levels, count, max(count, limit), span.water)
     if levels[best] != levels[count] { count = best }
+
+    // Steps that leave the flow as it is keep their actual times, for the sake of the gates below.
     if count < span.actual and levels[count] == levels[span.actual] { count = span.actual }
     times.grow_to(count, span.start)
   }
