@@ -1,5 +1,6 @@
 // These tests put generated systems through generated seasons, and compare them with the model.
-import server/saved_state
+import error
+import server/saved_state { Tx }
 import ./demand { Order, OverCapacity }
 import ./model { Setting, Wish }
 import ./network { Channel, Network }
@@ -13,12 +14,15 @@ data Reach { parent: Few, travel: Few, loss: Few, capacity: Few }
 data Request { wetland: Few, flow: Few, notice: Few, length: Few }
 data Report { gate: Few, minutes_ago: Few, setting: Few? }  // With none, it's set as asked.
 
+type Person = meg | olly | pat  // Meg is the manager.
+
 type Event =
   | order(Request)
   | cancel(Few)
-  | take_job(Few)
-  | give_up(Few)
-  | report(Report)
+  | take_job(Person, Few)
+  | take_gate(Person, Few)  // all of its jobs that are free
+  | give_up(Person, Few)
+  | report(Person, Report)
   | wait(Few)
 
 type Season { state: State, network: Network, now: Minute = 0, changes: Int = 0 }
@@ -43,10 +47,17 @@ fn Season.new(first: Reach, others: [Reach]) -> Season {
   season
 }
 
-// Fake changes at the same moment make the same ids, so each gets a millisecond of its own.
-fn Season.tx(edit self) -> saved_state.Tx {
+// Makes a change as the store would, and expects it to pass the rules. Fake changes at the same
+// moment make the same ids, so each gets a millisecond of its own.
+fn Season.change<E>(edit self, user_id: Str, make: fn(edit State, edit Tx) fails E) {
   @changes += 1
-  saved_state.fake_tx("meg", Moment.from_ms(@now * 60_000 + @changes), manager_role)
+  role = if user_id == "meg" { manager_role } else { 0 }
+  var tx = saved_state.fake_tx(user_id, Moment.from_ms(@now * 60_000 + @changes), role)
+  var after = copy @state
+  make(edit after, edit tx)
+  saved_state.run_rules(@state, after, edit tx)
+  expect tx.broken_rule is none
+  @state = after
 }
 
 fn Season.wish(self, order: Order) -> Wish {
@@ -82,8 +93,9 @@ fn Season.order(edit self, request: Request) {
   }
 
   wishes = @wishes() + [@wish(order)]
-  var tx = @tx()
-  _ = planning.place_order(edit @state, edit tx, "s", order) catch OverCapacity(over) {
+  @change("meg", (state, tx) => {
+    _ = planning.place_order(edit state, edit tx, "s", order)
+  }) catch OverCapacity(over) {
     at = over.at + @network.minutes_to_gate(over.channel)
     expect model.inflow_needed(channels, wishes, over.channel, at) == over.needed
     expect over.needed > channels[over.channel].capacity
@@ -102,8 +114,8 @@ fn Season.cancel(edit self, pick: Few) {
     .to_list()
     .filter(((_, order)) => order.end > @now + 1 and not order.is_canceled)
   if orders.is_empty() { return }
-  var tx = @tx()
-  _ = planning.cancel_order(edit @state, edit tx, "s", orders[pick % orders.size].0.1)
+  id = orders[pick % orders.size].0.1
+  @change("meg", (state, tx) => { _ = planning.cancel_order(edit state, edit tx, "s", id) })
 }
 
 fn Season.jobs_at(self, gate: Size) -> List<planning.SavedJob> {
@@ -115,10 +127,40 @@ fn Season.last_adjusted(self, gate: Size) -> Minute {
     else 0
 }
 
-fn Season.do_job(edit self, id: Str, at: Minute, setting: Int) {
-  var tx = @tx()
-  _ = planning.claim_job(edit @state, tx, "s", id)
-  _ = planning.report_job(edit @state, edit tx, "s", id, at, setting)
+fn Season.holder(self, id: Str) -> Text? { (try @state.jobs.get(("s", id))).claimed_by }
+
+// Someone else's job has to be refused.
+fn Season.take_job(edit self, user_id: Str, id: Str) {
+  holder = @holder(id) else user_id
+  @change(user_id, (state, tx) => {
+    _ = planning.claim_job(edit state, tx, "s", id)
+  }) catch error.Error { status: 409, .. } {
+    expect holder != user_id
+  }
+
+  expect @holder(id) == holder
+}
+
+// Only the job's operator and the manager may release it.
+fn Season.give_up(edit self, user_id: Str, id: Str) {
+  holder = @holder(id)
+  is_allowed = holder is none or holder == user_id or user_id == "meg"
+  @change(user_id, (state, tx) => {
+    planning.release_job(edit state, edit tx, "s", id)
+  }) catch error.Error { status: 403, .. } {
+    expect not is_allowed
+  }
+
+  expect @holder(id) == if is_allowed { none } else { holder }
+}
+
+// The job is done by its operator, or by `volunteer` if it has none.
+fn Season.do_job(edit self, id: Str, at: Minute, setting: Int, volunteer: Person = :olly) {
+  operator = @holder(id) else volunteer.name
+  @take_job(operator, id)
+  @change(operator, (state, tx) => {
+    _ = planning.report_job(edit state, edit tx, "s", id, at, setting)
+  })
 }
 
 // Does every job that's due by `until`, on time and as asked, or at once if it's overdue.
@@ -138,21 +180,23 @@ fn Season.work_until(edit self, until: Minute) {
 // Returns the id of a job that was reported or given up.
 fn Season.apply(edit self, event: Event) -> Text? {
   ids = @state.jobs.all().keys().map(key => key.1)
-  var tx = @tx()
   match event {
     :order(request) => @order(request)
     :cancel(pick) => @cancel(pick)
     :wait(minutes) => @now += minutes
-    :take_job(pick) => _ = planning.claim_job(edit @state, tx, "s", try ids.get(pick))
-    :give_up(pick) => {
-      planning.release_job(edit @state, edit tx, "s", try ids.get(pick))
+    :take_job(person, pick) => @take_job(person.name, try ids.get(pick))
+    :take_gate(person, pick) => for saved in @jobs_at(pick % @network.channels.size) {
+      @take_job(person.name, saved.id)
+    }
+    :give_up(person, pick) => {
+      @give_up(person.name, try ids.get(pick))
       return ids[pick]
     }
-    :report(report) => {
+    :report(person, report) => {
       gate = report.gate % @network.channels.size
       saved = copy try @jobs_at(gate).first()
       at = max(@now - report.minutes_ago, @last_adjusted(gate))
-      @do_job(saved.id, at, report.setting.map(n => n * n * 4) else saved.job.setting)
+      @do_job(saved.id, at, report.setting.map(n => n * n * 4) else saved.job.setting, person)
       return saved.id
     }
   }
