@@ -89,15 +89,26 @@ pub State is saved_state.Stored {
     tx.guard_rule("no job asks for more than its channel can carry", within_capacity)
 
     claims_are_respected = jobs.all_changes(before.jobs, (_, old_job, new_job) => {
-      match (holder_of(old_job), holder_of(new_job)) {
-        (none, none) => true
-        (none, some(taker)) => taker == tx.user_id
-        (some(holder), none) => holder == tx.user_id or is_manager
-        (some(holder), some(next)) => holder == next
-      }
+      taker = holder_of(new_job) else return true
+      taker == (holder_of(old_job) else tx.user_id)
     })
 
     tx.guard_rule("nobody takes a job that's someone else's", claims_are_respected)
+
+    // Replanning follows an order, a cancellation, a report or a release. Only the last two end a
+    // claim, and then only the one that they're about, so any other is one that replanning dropped.
+    claims_are_kept = jobs.all_changes(before.jobs, (key, old_job, new_job) => {
+      holder = holder_of(old_job) else return true
+      if holder_of(new_job) is not none { return true }
+      (holder == tx.user_id or is_manager)
+        and orders.all_changes(before.orders, (_, _, _) => false)
+        and adjustments.all_changes(before.adjustments, (reported, _, _) => reported == key)
+        and jobs.all_changes(before.jobs, (other, was, now) => {
+          other == key or holder_of(was) == holder_of(now)
+        })
+    })
+
+    tx.guard_rule("a claim lasts until its job is reported or released", claims_are_kept)
 
     tx.guard_rule(
       "there are at most 1,000 systems",

@@ -16,20 +16,29 @@ fn creek() -> System {
 }
 
 const opening = Job { gate: 0, planned: 0, due: 0, setting: 100 }
+const closing = Job { gate: 0, planned: 10, due: 10, setting: 0 }
 const made = Adjustment { number: 0, job: opening, at: 5, setting: 90 }
+const order = Order { channel: 0, flow: 1, start: 0, end: 1 }
 
-// Returns whether the rules let `user_id` make this edit to a State that has the system "s". Meg is
-// its manager, Olly has claimed the job "held", and the job "done" has been reported.
-fn is_allowed(user_id: Str, make_edit: fn(edit State)) -> Bool {
+// Returns the rule that stops `user_id` from making this edit to a State that has the system "s".
+// Meg is its manager, Olly has claimed the jobs "held" and "next", and "done" has been reported.
+fn broken_rule(user_id: Str, make_edit: fn(edit State)) -> Text? {
   var before = State {}
   before.systems.insert("s", creek())
+  before.orders.insert(("s", "placed"), order)
   before.jobs.insert(("s", "held"), Job { ..opening, claimed_by: "olly" })
+  before.jobs.insert(("s", "next"), Job { ..opening, planned: 5, due: 5, claimed_by: "olly" })
+  before.jobs.insert(("s", "closing"), closing)
   before.adjustments.insert(("s", "done"), made)
   role = if user_id == "meg" { manager_role } else { 0 }
   var after = copy before, tx = saved_state.fake_tx(user_id, Moment.epoch(), role)
   make_edit(edit after)
   saved_state.run_rules(before, after, edit tx)
-  tx.broken_rule is none
+  "{(try tx.broken_rule).text()}"
+}
+
+fn is_allowed(user_id: Str, make_edit: fn(edit State)) -> Bool {
+  broken_rule(user_id, make_edit) is none
 }
 
 test "a system is never altered" {
@@ -43,7 +52,6 @@ test "there are at most 1,000 systems" {
 }
 
 test "only a manager orders water" {
-  order = Order { channel: 0, flow: 1, start: 0, end: 1 }
   expect is_allowed("meg", state => state.orders.insert(("s", "o"), order))
   expect not is_allowed("olly", state => state.orders.insert(("s", "o"), order))
 }
@@ -85,4 +93,40 @@ test "a job is reported once, by the operator who claimed it" {
     ..made,
     number: 1,
   }))
+}
+
+const claim_rule = "a claim lasts until its job is reported or released"
+
+// Replanning could lose a claim by withdrawing its job, or by writing the job afresh.
+fn drop_next(edit state: State, is_withdrawn: Bool) {
+  if is_withdrawn {
+    state.jobs.remove(("s", "next"))
+  } else {
+    _ = state.jobs.update(("s", "next"), job => { job.claimed_by = none })
+  }
+}
+
+test "a job that's released may be withdrawn in the same change" {
+  expect is_allowed(each("olly", "meg"), state => drop_next(edit state, is_withdrawn: true))
+}
+
+test "an order or a cancellation doesn't drop a claimed job" {
+  (id, is_withdrawn) = (each("new", "placed"), each(true, false))
+  expect broken_rule("meg", state => {
+    state.orders.put(("s", id), Order { ..order, end: 0, is_canceled: true })
+    drop_next(edit state, is_withdrawn)
+  }) == claim_rule
+}
+
+test "reporting or releasing one job doesn't drop another, even the same operator's" {
+  is_withdrawn = each(true, false)
+  expect broken_rule("olly", state => {
+    report_held(edit state)
+    drop_next(edit state, is_withdrawn)
+  }) == claim_rule
+
+  expect broken_rule(each("olly", "meg"), state => {
+    state.jobs.put(("s", "held"), opening)
+    drop_next(edit state, is_withdrawn)
+  }) == claim_rule
 }
