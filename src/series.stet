@@ -3,7 +3,7 @@
 // The core keeps time by the *release clock*: minute m at a gate is when the water that left the
 // storage in minute m gets there. Travel times then drop out of everything but the times that
 // people see, because the same minute at every gate is about the same water.
-import ./network { Flow }
+import ./network { Flow, max_flow }
 
 pub type Minute = Int  // since the start of 1970, in UTC
 
@@ -11,12 +11,47 @@ const end_of_time = Int.max_value()
 
 pub data Step { at: Minute, flow: Flow }
 
-// The steps are in order of time, and the flow is 0 before the first. A step may repeat the flow
-// before it, as when one order ends just as another begins.
+// The flow is 0 before the first step. A step may repeat the flow before it, as when one order ends
+// just as another begins. If two are in the same minute, the later one counts.
 pub data Series { steps: List<Step> = [] }
+  where every i in 1..steps.size { steps[i - 1].at <= steps[i].at }
+
+// What a list of steps means: the flow in a minute is that of the last step that has begun.
+pub spec fn flow_in(steps: [Step], minute: Int) -> Int {
+  claim 0 <= result <= max_flow
+
+  last = steps.last() else return 0
+  if last.at <= minute { last.flow } else { flow_in(steps[..steps.size - 1], minute) }
+}
+
+pub spec fn ascends(steps: [Step]) -> Bool {
+  every j in 0..steps.size {
+    every i in 0..j { steps[i].at <= steps[j].at }
+  }
+}
+
+// No two steps are in the same minute. That's so of whatever the orders call for.
+pub spec fn is_strict(steps: [Step]) -> Bool {
+  every j in 0..steps.size {
+    every i in 0..j { steps[i].at < steps[j].at }
+  }
+}
+
+pub proof fn steps_ascend(series: Series) { claim ascends(series.steps) }
+
+// The flow is that of step `begun - 1`, if it has begun and none of the later ones has.
+pub proof fn flow_after(steps: [Step], begun: Int, minute: Int) {
+  require 0 <= begun <= steps.size, begun == 0 or steps[begun - 1].at <= minute
+  require every i in begun..steps.size { steps[i].at > minute }
+  claim flow_in(steps, minute) == if begun == 0 { 0 } else { steps[begun - 1].flow }
+}
 
 pub fn Series.flow_at(self, minute: Minute) -> Flow {
+  claim result == flow_in(@steps, minute)
+
   begun = @steps.partition_point(step => step.at <= minute)
+  proof steps_ascend(self)
+  proof flow_after(@steps, begun, minute)
   if begun == 0 { 0 } else { @steps[begun - 1].flow }
 }
 
@@ -61,8 +96,18 @@ pub fn Series.combine(self, other: Series, mix: fn(Flow, Flow) -> Flow) -> Serie
   Series { steps }
 }
 
+pub spec fn rises(times: [Int]) -> Bool {
+  every j in 0..times.size {
+    every i in 0..j { times[i] < times[j] }
+  }
+}
+
 // Returns the times in order, with each of them once.
 pub fn in_order(take times: List<Minute>) -> List<Minute> {
+  claim rises(result)
+  claim every minute in result { (old times).has(minute) }
+  claim every minute in old times { result.has(minute) }
+
   times.sort_by_int(minute => minute)
   times.dedup()
   times

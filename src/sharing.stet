@@ -6,20 +6,20 @@ import ./series { Series, Step }
 // Returns each branch's allowance. `supply` has to have a step wherever one of `needs` does, and an
 // allowance keeps those steps of its need.
 pub fn allowances(supply: Series, needs: [Series]) -> List<Series> {
-  var found = List.filled(needs.size, Series {}), had = List<Flow>.filled(needs.size, 0)
+  var found = List.filled(needs.size, List<Step>()), had = List<Flow>.filled(needs.size, 0)
   for step in supply.steps {
     wanted: List<Flow> = needs.map(need => need.flow_at(step.at))
     shares = share(step.flow, wanted, had)
     for branch, flow in shares {
       if flow != had[branch] or needs[branch].has_step_at(step.at) {
-        found[branch].steps.push(Step { at: step.at, flow })
+        found[branch].push(Step { at: step.at, flow })
       }
     }
 
     had = shares
   }
 
-  found
+  found.map(steps => Series { steps })
 }
 
 // Each branch first keeps what it had, so that a new order doesn't take a running one's water. The

@@ -77,18 +77,18 @@ fn add_each(edit totals: List<Fate>, fates: [Fate], minutes: Volume) {
 // Returns the flow that each channel delivers to its wetland.
 pub fn deliveries(network: Network, settings: [Series]) -> List<Series> {
   everywhere = List.filled(network.channels.size, true)
-  var found = List.filled(network.channels.size, Series {})
+  var found = List.filled(network.channels.size, List<Step>())
   for at in in_order(settings.flat_map(series => series.times())) {
     flows: List<Flow> = settings.map(series => series.flow_at(at))
     for position, fate in follow(network, flows, everywhere) {
-      edit steps = found[position].steps
+      edit steps = found[position]
       if fate.delivered != (steps.last()?.flow else 0) {
         steps.push(Step { at, flow: fate.delivered })
       }
     }
   }
 
-  found
+  found.map(steps => Series { steps })
 }
 
 // Follows one minute's release, given how it finds each gate set and whether it has had time to
