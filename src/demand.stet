@@ -1,6 +1,8 @@
 // Works backward from the wetlands, to the flow that each gate has to let through.
+part proofs/demand
+
 import ./network { Channel, Network, PositiveFlow }
-import ./series { Minute, Series, Step }
+import ./series { flow_after, flow_in, is_strict, Minute, Series, Step, steps_ascend }
 
 // A flow for the wetland at the end of `channel`, from `start` until `end` by the release clock.
 // Canceling an order brings its end forward.
@@ -17,59 +19,212 @@ pub data OverCapacity { channel: Size, at: Minute, needed: Int }
 
 data Change { at: Minute, by: Int }
 
-spec fn fits(series: Series, channel: Channel) -> Bool {
+pub spec fn fits(series: Series, channel: Channel) -> Bool {
   every step in series.steps { step.flow <= channel.capacity }
+}
+
+// The flow that's ordered for the end of a channel in one minute.
+pub spec fn ordered(orders: [Order], position: Int, minute: Int) -> Int {
+  claim result >= 0
+
+  orders.sum(order => {
+    if order.channel == position and order.start <= minute < order.end { order.flow } else { 0 }
+  })
+}
+
+// What has to enter a channel in one minute, for every order below it to be met: what's ordered at
+// its end, what the channels that it feeds need, and its loss on top of those.
+pub spec fn needed(network: Network, orders: [Order], position: Int, minute: Int) -> Int {
+  decreases (network.channels.size - position, 0)
+
+  channel = network.channels.get(position) else return 0
+  below = fed_to(network, orders, position, position + 1, minute)
+  with_loss(channel, ordered(orders, position, minute) + below)
+}
+
+// What a channel has to feed to its branches, counting those from position `first` on.
+pub spec fn fed_to(network: Network, orders: [Order], parent: Int, first: Int, minute: Int) -> Int {
+  decreases (network.channels.size - first, 1)
+
+  channel = network.channels.get(first) else return 0
+  rest = fed_to(network, orders, parent, first + 1, minute)
+  if channel.parent is some(above) and above == parent {
+    rest + needed(network, orders, first, minute)
+  } else {
+    rest
+  }
+}
+
+pub spec fn with_loss(channel: Channel, outflow: Int) -> Int {
+  (outflow * 10_000).ceil_div(10_000 - channel.loss_percent.units)
+}
+
+pub spec fn fits_channel(network: Network, orders: [Order], position: Int) -> Bool {
+  every minute: Minute {
+    network.channels.get(position) is some(channel)
+      and needed(network, orders, position, minute) <= channel.capacity
+  }
+}
+
+// No channel ever has to take more than it can carry.
+pub spec fn fit(network: Network, orders: [Order]) -> Bool {
+  every position in 0..network.channels.size { fits_channel(network, orders, position) }
+}
+
+// The refusal is true: that channel would have to take that flow in that minute, and can't.
+pub spec fn is_overfilled(network: Network, orders: [Order], over: OverCapacity) -> Bool {
+  over.channel < network.channels.size
+    and over.needed == needed(network, orders, over.channel, over.at)
+    and over.needed > network.channels[over.channel].capacity
 }
 
 // Returns what each gate has to let through. It has a step wherever an order below that gate starts
 // or ends. If several channels would be overfilled, the failure names the last that was described.
 pub fn needs(network: Network, orders: [Order]) -> List<Series> {
+  claim succeeds == fit(network, orders)
   claim if succeeds {
-    result.size == network.channels.size
-      and every gate in 0..result.size { fits(result[gate], network.channels[gate]) }
+    result.size == network.channels.size and every gate in 0..result.size {
+      fits(result[gate], network.channels[gate]) and is_strict(result[gate].steps)
+    }
   }
 
-  claim if fails OverCapacity(over) { over.needed > network.channels[over.channel].capacity }
-
-  var outflows = List.filled(network.channels.size, List<Change>())
-  for order in orders {
-    if order.start == order.end { continue }
-    outflows[order.channel].push(Change { at: order.start, by: order.flow })
-    outflows[order.channel].push(Change { at: order.end, by: -order.flow })
+  claim if succeeds {
+    every gate in 0..result.size {
+      every minute: Minute {
+        flow_in(result[gate].steps, minute) == needed(network, orders, gate, minute)
+      }
+    }
   }
 
+  claim if fails OverCapacity(over) {
+    is_overfilled(network, orders, over)
+      and every later in over.channel + 1..network.channels.size {
+        fits_channel(network, orders, later)
+      }
+  }
+
+  var outflows = ordered_changes(network.channels.size, orders)
   var inflows = List.filled(network.channels.size, Series {})
   for position, channel in reverse network.channels {
+    invariant outflows.size == network.channels.size and inflows.size == network.channels.size
+    invariant every gate in 0..position {
+      every minute: Minute {
+        level(outflows[gate], minute)
+          == ordered(orders, gate, minute) + fed_to(network, orders, gate, position, minute)
+      }
+    }
+
+    invariant every gate in position..inflows.size {
+      fits(inflows[gate], network.channels[gate])
+        and is_strict(inflows[gate].steps)
+        and fits_channel(network, orders, gate)
+    }
+
+    invariant every gate in position..inflows.size {
+      every minute: Minute {
+        flow_in(inflows[gate].steps, minute) == needed(network, orders, gate, minute)
+      }
+    }
+
     outflows[position].sort_by_int(change => change.at)
+    prove every minute: Minute {
+      with_loss(channel, level(outflows[position], minute))
+        == needed(network, orders, position, minute)
+    }
+
     inflows[position] = inflow(channel, position, outflows[position])
+    prove every minute: Minute { flow_in(inflows[position].steps, minute) <= channel.capacity }
+    prove fits_channel(network, orders, position)
     if channel.parent is some(parent) { outflows[parent].append(changes_in(inflows[position])) }
   }
 
   inflows
 }
 
-// `outflow` has to be in order of time.
+// Returns the changes in the flow that's ordered at each channel's end.
+fn ordered_changes(channel_count: Size, orders: [Order]) -> List<List<Change>> {
+  claim result.size == channel_count
+  claim every position in 0..channel_count {
+    every minute: Minute {
+      level(result[position], minute) == ordered(orders, position, minute)
+    }
+  }
+
+  var outflows = List.filled(channel_count, List<Change>())
+  for index, order in orders {
+    invariant outflows.size == channel_count
+    invariant every position in 0..channel_count {
+      every minute: Minute {
+        level(outflows[position], minute) == ordered(orders[..index], position, minute)
+      }
+    }
+
+    if order.start == order.end { continue }
+    outflows[order.channel].push(Change { at: order.start, by: order.flow })
+    outflows[order.channel].push(Change { at: order.end, by: -order.flow })
+  }
+
+  outflows
+}
+
 fn inflow(channel: Channel, position: Size, outflow: [Change]) -> Series {
-  claim if succeeds { fits(result, channel) }
+  proved require outflow.sorted((a, b) => a.at < b.at)
+  claim if succeeds { fits(result, channel) and is_strict(result.steps) }
+  claim if succeeds {
+    every minute: Minute {
+      flow_in(result.steps, minute) == with_loss(channel, level(outflow, minute))
+    }
+  }
+
+  claim if fails OverCapacity(over) {
+    over.channel == position
+      and over.needed > channel.capacity
+      and over.needed == with_loss(channel, level(outflow, over.at))
+  }
 
   var steps = List<Step>(), wanted = 0
   for index, change in outflow {
-    wanted += change.by
-    if outflow.get(index + 1)?.at == change.at { continue }
-    needed = channel.inflow_for(wanted)
-    if needed > channel.capacity {
-      fail OverCapacity { channel: position, at: change.at, needed }
+    invariant wanted == outflow[..index].sum(each => each.by)
+    invariant is_strict(steps) and every step in steps { step.flow <= channel.capacity }
+    invariant index == outflow.size or every step in steps { step.at < outflow[index].at }
+    invariant every minute: Minute {
+      if index == outflow.size or minute < outflow[index].at {
+        flow_in(steps, minute) == with_loss(channel, level(outflow, minute))
+      }
     }
 
-    steps.push(Step { at: change.at, flow: needed })
+    wanted += change.by
+    if outflow.get(index + 1)?.at == change.at { continue }
+    prove every minute: Minute {
+      if change.at <= minute and (index + 1 == outflow.size or minute < outflow[index + 1].at) {
+        level(outflow, minute) == wanted
+      }
+    } by {
+      level_after(outflow, index + 1, minute)
+    }
+
+    flow = channel.inflow_for(wanted)
+    if flow > channel.capacity {
+      fail OverCapacity { channel: position, at: change.at, needed: flow }
+    }
+
+    steps.push(Step { at: change.at, flow })
   }
 
   Series { steps }
 }
 
 fn changes_in(series: Series) -> List<Change> {
+  claim every minute: Minute { level(result, minute) == flow_in(series.steps, minute) }
+
+  proof steps_ascend(series)
   var changes = List<Change>(), previous = 0
-  for step in series.steps {
+  for index, step in series.steps {
+    invariant previous == if index == 0 { 0 } else { series.steps[index - 1].flow }
+    invariant every minute: Minute {
+      level(changes, minute) == flow_in(series.steps[..index], minute)
+    }
+
     changes.push(Change { at: step.at, by: step.flow - previous })
     previous = step.flow
   }

@@ -19,6 +19,7 @@ pub data Series { steps: List<Step> = [] }
 // What a list of steps means: the flow in a minute is that of the last step that has begun.
 pub spec fn flow_in(steps: [Step], minute: Int) -> Int {
   claim 0 <= result <= max_flow
+  claim result == 0 or any step in steps { step.flow == result }
 
   last = steps.last() else return 0
   if last.at <= minute { last.flow } else { flow_in(steps[..steps.size - 1], minute) }
