@@ -3,6 +3,7 @@ import error
 import json { Json }
 import time { Timestamp }
 import server/http { Created, Reply, Request, Response, SignedIn, Staff }
+import server/saved_state { Tx }
 import server/verbs { Verbs }
 import ./demand { Order, OverCapacity }
 import ./forecast
@@ -12,7 +13,7 @@ import ./outlook { Outlook }
 import ./paging { Listing, Wanted }
 import ./planning { TooSoon }
 import ./series { Minute }
-import ./state { database }
+import ./state { database, State }
 
 const ten_years = 3_653 * 24 * 60
 
@@ -74,19 +75,40 @@ fn NewOrder.checked(self, network: Network, now: Minute) -> Order {
 
 fn place(manager: Staff<Text>, request: Request, system_id: Str, new: NewOrder) -> Response {
   database.write(request, manager, (state, tx) => {
-    network = planning.network_of(state, system_id)
-    now = minutes.of(tx.now)
-    order = new.checked(network, now)
-    id = planning.place_order(edit state, edit tx, system_id, order) catch e {
-      return match e {
-        OverCapacity(over) => over_capacity(network, over)
-        TooSoon(_) => too_soon(planning.next_minute(tx) + network.minutes_to_end(order.channel))
-        error.Error(other) => fail other
+    order = new.checked(planning.network_of(state, system_id), minutes.of(tx.now))
+    answer_order(edit state, edit tx, system_id, order)
+  })
+}
+
+// Places the order, or replies with why it can't be.
+fn answer_order(edit state: State, edit tx: Tx, system_id: Str, order: Order) -> Response {
+  // An order that's in time, and within the system's limits, is taken if it fits. Otherwise the
+  // reply names a channel that it would overfill.
+  spec orders_wanted = old state.orders_of(system_id) + [order]
+  claim if old state.systems.row(system_id) is some(system)
+      and order.start >= planning.next_minute(old tx)
+      and planning.has_room_for(system.network, orders_wanted) {
+    if demand.fit(system.network, orders_wanted) {
+      succeeds and result.status == 201
+    } else {
+      succeeds and result.status == 409 and any over: OverCapacity {
+        demand.is_overfilled(system.network, orders_wanted, over)
+          and result.bytes() == json.encode(over_capacity_view(system.network, over)).bytes
       }
     }
+  }
 
-    Created(view(network, id, order, forecast.outlooks(state, system_id, now))).respond()
-  })
+  network = planning.network_of(state, system_id)
+  id = planning.place_order(edit state, edit tx, system_id, order) catch e {
+    return match e {
+      OverCapacity(over) => http.json(409, json.encode(over_capacity_view(network, over)))
+      TooSoon(_) => too_soon(planning.next_minute(tx) + network.minutes_to_end(order.channel))
+      error.Error(other) => fail other
+    }
+  }
+
+  outlooks = forecast.outlooks(state, system_id, minutes.of(tx.now))
+  Created(view(network, id, order, outlooks)).respond()
 }
 
 data OverCapacityView is Json {
@@ -98,16 +120,20 @@ data OverCapacityView is Json {
   at: Timestamp,
 }
 
-fn over_capacity(network: Network, over: OverCapacity) -> Response {
+fn over_capacity_view(network: Network, over: OverCapacity) -> OverCapacityView {
+  claim result.error == "over_capacity" and result.needed == over.needed
+  claim result.channel == network.channels[over.channel].name
+    and result.capacity == network.channels[over.channel].capacity
+
   channel = network.channels[over.channel]
-  http.json(409, json.encode(OverCapacityView {
+  OverCapacityView {
     error: "over_capacity",
     message: "{channel.name} can carry {channel.capacity} a minute, and would need {over.needed}",
     channel: channel.name,
     capacity: channel.capacity,
     needed: over.needed,
     at: minutes.timestamp(over.at + network.minutes_to_gate(over.channel)),
-  }))
+  }
 }
 
 data TooSoonView is Json { error: Text, message: Text, earliest_start: Timestamp }

@@ -1,7 +1,7 @@
 // The changes to a system's orders and jobs. Nothing here knows about requests or replies.
 import error
 import server/saved_state { Tx }
-import ./demand { Order }
+import ./demand { Order, OverCapacity }
 import ./minutes
 import ./network { Flow, Network }
 import ./schedule { Mark, Progress, Slot }
@@ -25,10 +25,28 @@ pub fn network_of(state: State, system_id: Str) -> Network {
 
 // Returns the new order's id.
 pub fn place_order(edit state: State, edit tx: Tx, system_id: Str, order: Order) -> Text {
+  spec orders_wanted = old state.orders_of(system_id) + [order]
+  spec network_found = old state.systems.row(system_id)?.network
+  claim if succeeds {
+    network_found is some(found) and demand.fit(found, orders_wanted)
+  }
+
+  claim if fails OverCapacity(over) {
+    network_found is some(found) and demand.is_overfilled(found, orders_wanted, over)
+  }
+
+  claim if fails TooSoon(_) { order.start < next_minute(old tx) }
+  claim if fails error.Error(_) and network_found is some(found) {
+    not has_room_for(found, orders_wanted)
+  }
+
   network = network_of(state, system_id)
   if order.start < next_minute(tx) { fail TooSoon {} }
-  orders = state.orders.all().under(system_id).values() + [order]
-  check_quota(network, orders)
+  orders = state.orders_of(system_id) + [order]
+  if not has_room_for(network, orders) {
+    fail error.conflict("this system has no room for more orders", code: "too_many_orders")
+  }
+
   _ = demand.needs(network, orders)  // This fails if a channel would be overfilled.
   id = tx.new_id()
   state.orders.insert((system_id, id), order)
@@ -37,11 +55,9 @@ pub fn place_order(edit state: State, edit tx: Tx, system_id: Str, order: Order)
   id
 }
 
-fn check_quota(network: Network, orders: [Order]) {
-  gate_passes = orders.sum(order => network.path_to(order.channel).size)
-  if orders.size > max_orders or gate_passes > max_gate_passes {
-    fail error.conflict("this system has no room for more orders", code: "too_many_orders")
-  }
+pub fn has_room_for(network: Network, orders: [Order]) -> Bool {
+  orders.size <= max_orders
+    and orders.sum(order => network.path_to(order.channel).size) <= max_gate_passes
 }
 
 // Ends an order with the water that is due to leave the storage before the next minute. Returns
@@ -151,7 +167,7 @@ fn check_turn(state: State, system_id: Str, job: Job, at: Minute) {
 // Brings a system's jobs into line with its orders, and with the adjustments that have been made.
 fn replan(edit state: State, edit tx: Tx, system_id: Str) {
   network = network_of(state, system_id)
-  orders = state.orders.all().under(system_id).values()
+  orders = state.orders_of(system_id)
   needs = demand.needs(network, orders) catch _ { panic("the saved orders fit the channels") }
   jobs = jobs_by_gate(state, system_id, network)
   marks = marks_by_gate(state, system_id, network)

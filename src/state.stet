@@ -51,6 +51,11 @@ pub type State {
 
 pub State is store.Tables
 
+// Returns a system's orders, in the order that they were placed.
+pub fn State.orders_of(self, system_id: Str) -> List<Order> {
+  @orders.all().under(system_id).values()
+}
+
 pub const database = saved_state.Database<State>.new()
 
 pub State is saved_state.Stored {
