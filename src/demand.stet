@@ -14,6 +14,25 @@ pub data Order {
   is_canceled: Bool = false,
 } where start <= end
 
+// Returns what's left of an order that's canceled from this minute on.
+pub fn Order.canceled(self, from: Minute) -> Order {
+  claim is_part_of(result, self)
+  claim every minute: Minute {
+    is_running(result, minute) == (is_running(self, minute) and minute < from)
+  }
+
+  Order { ..self, end: from.clamp(@start, @end), is_canceled: true }
+}
+
+pub spec fn is_running(order: Order, minute: Int) -> Bool { order.start <= minute < order.end }
+
+pub spec fn is_part_of(part: Order, whole: Order) -> Bool {
+  part.channel == whole.channel
+    and part.flow == whole.flow
+    and whole.start <= part.start
+    and part.end <= whole.end
+}
+
 // `at` is the first minute, by the release clock, in which the channel would have to take `needed`.
 pub data OverCapacity { channel: Size, at: Minute, needed: Int }
 
@@ -28,7 +47,7 @@ pub spec fn ordered(orders: [Order], position: Int, minute: Int) -> Int {
   claim result >= 0
 
   orders.sum(order => {
-    if order.channel == position and order.start <= minute < order.end { order.flow } else { 0 }
+    if order.channel == position and is_running(order, minute) { order.flow } else { 0 }
   })
 }
 
@@ -139,6 +158,28 @@ pub fn needs(network: Network, orders: [Order]) -> List<Series> {
   }
 
   inflows
+}
+
+pub fn can_carry(network: Network, orders: [Order]) -> Bool {
+  claim result == fit(network, orders)
+
+  _ = needs(network, orders) catch _ { return false }
+  true
+}
+
+// A cancellation never overfills a channel, so it needs no check.
+pub proof fn less_still_fits(network: Network, orders: [Order], fewer: [Order]) {
+  require fit(network, orders), fewer.size == orders.size
+  require every i in 0..orders.size { is_part_of(fewer[i], orders[i]) }
+  claim fit(network, fewer)
+
+  prove every position in 0..network.channels.size {
+    every minute: Minute {
+      needed(network, fewer, position, minute) <= needed(network, orders, position, minute)
+    }
+  } by {
+    less_is_needed(network, orders, fewer, position, minute)
+  }
 }
 
 // Returns the changes in the flow that's ordered at each channel's end.

@@ -69,7 +69,7 @@ pub fn cancel_order(edit state: State, edit tx: Tx, system_id: Str, id: Str) -> 
     fail error.conflict("all of this order's water was due to leave already", code: "too_late")
   }
 
-  canceled = Order { ..order, end: max(order.start, next_minute(tx)), is_canceled: true }
+  canceled = order.canceled(from: next_minute(tx))
   state.orders.put((system_id, id), canceled)
   unsettle(edit state, system_id, canceled.end)
   replan(edit state, edit tx, system_id)
@@ -166,6 +166,8 @@ fn check_turn(state: State, system_id: Str, job: Job, at: Minute) {
 
 // Brings a system's jobs into line with its orders, and with the adjustments that have been made.
 fn replan(edit state: State, edit tx: Tx, system_id: Str) {
+  claim if succeeds { state.orders_fit(system_id) }
+
   network = network_of(state, system_id)
   orders = state.orders_of(system_id)
   needs = demand.needs(network, orders) catch _ { panic("the saved orders fit the channels") }

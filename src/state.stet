@@ -56,6 +56,11 @@ pub fn State.orders_of(self, system_id: Str) -> List<Order> {
   @orders.all().under(system_id).values()
 }
 
+pub fn State.orders_fit(self, system_id: Str) -> Bool {
+  system = @systems.get(system_id) else return false
+  demand.can_carry(system.network, @orders_of(system_id))
+}
+
 pub const database = saved_state.Database<State>.new()
 
 pub State is saved_state.Stored {
@@ -84,6 +89,22 @@ pub State is saved_state.Stored {
     is_manager = tx.role >= manager_role
     manager_orders = orders.all_changes(before.orders, (_, _, _) => is_manager)
     tx.guard_rule("only a manager orders water", manager_orders)
+
+    for_a_wetland = orders.all_changes(before.orders, ((system_id, _), _, changed) => {
+      order = changed else return true
+      systems.read(
+        system_id,
+        system => system.network.channels.get(order.channel)?.wetland is not none,
+      ) == true
+    })
+
+    tx.guard_rule("an order is for one of its system's wetlands", for_a_wetland)
+
+    // Every replan relies on this, so a system that broke it could take no more reports.
+    orders_fit =
+      orders.all_changes(before.orders, ((system_id, _), _, _) => after.orders_fit(system_id))
+    kept_orders_fit = tx.keeps_rule("a system's orders fit its channels", orders_fit)
+    proved require kept_orders_fit
 
     within_capacity = jobs.all_changes(before.jobs, ((system_id, _), _, changed) => {
       job = changed else return true

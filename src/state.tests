@@ -1,6 +1,7 @@
 // These tests break each rule in `State.rules` on purpose. The routes never do, so nothing else
 // would notice if a rule were weakened or removed.
 import ./network { Channel }
+import ./samples { marshes, trunk }
 
 fn creek() -> System {
   channel = Channel {
@@ -54,6 +55,33 @@ test "there are at most 1,000 systems" {
 test "only a manager orders water" {
   expect is_allowed("meg", state => state.orders.insert(("s", "o"), order))
   expect not is_allowed("olly", state => state.orders.insert(("s", "o"), order))
+}
+
+test "an order is for one of its system's wetlands" {
+  (system_id, channel) = each(("s", 1), ("nowhere", 0), ("marshes", trunk))
+  expect broken_rule("meg", state => {
+    state.systems.insert("marshes", System { ..creek(), network: marshes() })
+    state.orders.insert((system_id, "o"), Order { ..order, channel, end: 0 })
+  }) == "an order is for one of its system's wetlands"
+}
+
+test "a system's orders fit its channels" {
+  rule = "a system's orders fit its channels"
+  full = Order { ..order, flow: 100 }
+  expect broken_rule("meg", state => state.orders.insert(("s", "o"), full)) == rule
+  expect broken_rule("meg", state => state.orders.put(("s", "placed"), Order { ..full, flow: 101 }))
+    == rule
+  expect is_allowed("meg", state => state.orders.put(("s", "placed"), full))
+  expect is_allowed("meg", state => state.orders.insert(("s", "o"), Order {
+    ..full,
+    start: 1,
+    end: 2,
+  }))
+
+  expect is_allowed("meg", state => {
+    state.systems.insert("other", creek())
+    state.orders.insert(("other", "o"), full)
+  })
 }
 
 test "no job asks for more than its channel can carry" {

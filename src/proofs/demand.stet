@@ -11,3 +11,54 @@ proof fn level_after(changes: [Change], begun: Int, minute: Int) {
   require every i in 0..changes.size { (changes[i].at <= minute) == (i < begun) }
   claim level(changes, minute) == changes[..begun].sum(change => change.by)
 }
+
+proof fn less_is_ordered(orders: [Order], fewer: [Order], position: Int, minute: Int) {
+  require fewer.size == orders.size, every i in 0..orders.size { is_part_of(fewer[i], orders[i]) }
+  claim ordered(fewer, position, minute) <= ordered(orders, position, minute)
+}
+
+proof fn less_is_lost(channel: Channel, less: Int, more: Int) {
+  require less <= more
+  claim with_loss(channel, less) <= with_loss(channel, more)
+}
+
+proof fn less_is_needed(
+  network: Network,
+  orders: [Order],
+  fewer: [Order],
+  position: Int,
+  minute: Int,
+) {
+  require fewer.size == orders.size, every i in 0..orders.size { is_part_of(fewer[i], orders[i]) }
+  decreases (network.channels.size - position, 0)
+  claim needed(network, fewer, position, minute) <= needed(network, orders, position, minute)
+
+  if network.channels.get(position) is some(channel) {
+    less_is_ordered(orders, fewer, position, minute)
+    less_is_fed(network, orders, fewer, position, position + 1, minute)
+    less_is_lost(
+      channel,
+      ordered(fewer, position, minute) + fed_to(network, fewer, position, position + 1, minute),
+      ordered(orders, position, minute) + fed_to(network, orders, position, position + 1, minute),
+    )
+  }
+}
+
+proof fn less_is_fed(
+  network: Network,
+  orders: [Order],
+  fewer: [Order],
+  parent: Int,
+  first: Int,
+  minute: Int,
+) {
+  require fewer.size == orders.size, every i in 0..orders.size { is_part_of(fewer[i], orders[i]) }
+  decreases (network.channels.size - first, 1)
+  claim fed_to(network, fewer, parent, first, minute)
+    <= fed_to(network, orders, parent, first, minute)
+
+  if 0 <= first < network.channels.size {
+    less_is_needed(network, orders, fewer, first, minute)
+    less_is_fed(network, orders, fewer, parent, first + 1, minute)
+  }
+}
