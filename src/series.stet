@@ -64,6 +64,12 @@ pub fn Series.times(self) -> List<Minute> { @steps.map(step => step.at) }
 
 // Returns the times of the steps that come after `start` and before `end`.
 pub fn Series.times_between(self, start: Minute, end: Minute) -> List<Minute> {
+  claim never_falls(result) and every at in result { start < at < end }
+  claim every step in @steps {
+    if start < step.at < end { result.has(step.at) }
+  }
+
+  proof steps_ascend(self)
   later = @steps[@steps.partition_point(step => step.at <= start)..]
   later[..later.partition_point(step => step.at < end)].map(step => step.at)
 }
@@ -95,6 +101,12 @@ pub fn Series.combine(self, other: Series, mix: fn(Flow, Flow) -> Flow) -> Serie
   }
 
   Series { steps }
+}
+
+pub spec fn never_falls(times: [Int]) -> Bool {
+  every j in 0..times.size {
+    every i in 0..j { times[i] <= times[j] }
+  }
 }
 
 pub spec fn rises(times: [Int]) -> Bool {
