@@ -2,7 +2,7 @@
 part proofs/demand
 
 import ./network { Channel, Network, PositiveFlow }
-import ./series { flow_after, flow_in, is_strict, Minute, Series, Step, steps_ascend }
+import ./series { ends_shut, final_flow, flow_in, is_strict, Minute, Series, Step, steps_ascend }
 
 // A flow for the wetland at the end of `channel`, from `start` until `end` by the release clock.
 // Canceling an order brings its end forward.
@@ -115,6 +115,10 @@ pub fn needs(network: Network, orders: [Order]) -> List<Series> {
     }
   }
 
+  claim if succeeds {
+    every need in result { ends_shut(need.steps) }
+  }
+
   claim if fails OverCapacity(over) {
     is_overfilled(network, orders, over)
       and every later in over.channel + 1..network.channels.size {
@@ -155,6 +159,11 @@ pub fn needs(network: Network, orders: [Order]) -> List<Series> {
     prove every minute: Minute { flow_in(inflows[position].steps, minute) <= channel.capacity }
     prove fits_channel(network, orders, position)
     if channel.parent is some(parent) { outflows[parent].append(changes_in(inflows[position])) }
+  }
+
+  prove every gate in 0..inflows.size { ends_shut(inflows[gate].steps) } by {
+    final_flow(inflows[gate], Int.max_value())
+    all_orders_end(network, orders, gate)
   }
 
   inflows

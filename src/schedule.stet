@@ -78,9 +78,12 @@ fn Feed.branch_off(
   arrivals: [Passing],
   visits: [Mark],
 ) -> Feed {
-  room = visits.map(visit => Step { at: visit.at, flow: min(visit.setting, channel.capacity) })
-  taken = @water.combine(Series { steps: room }, (flow, most) => min(flow, most))
-  @water = @water.combine(taken, (flow, gone) => flow - gone)
+  room = Series {
+    steps: visits.map(visit => Step { at: visit.at, flow: min(visit.setting, channel.capacity) }),
+  }
+
+  taken = @water.combine(room, (flow, most) => min(flow, most))
+  @water = @water.combine(room, (flow, most) => max(flow - most, 0))
 
   made = setting_times(inflow, arrivals, visits)
   Feed {

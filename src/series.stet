@@ -38,6 +38,18 @@ pub spec fn is_strict(steps: [Step]) -> Bool {
   }
 }
 
+pub spec fn has_step(steps: [Step], minute: Int) -> Bool {
+  any step in steps { step.at == minute }
+}
+
+pub spec fn ends_shut(steps: [Step]) -> Bool { (steps.last()?.flow else 0) == 0 }
+
+// Once the last step has begun, the flow stays as it left it.
+pub proof fn final_flow(series: Series, minute: Int) {
+  require every step in series.steps { step.at <= minute }
+  claim flow_in(series.steps, minute) == (series.steps.last()?.flow else 0)
+}
+
 pub proof fn steps_ascend(series: Series) { claim ascends(series.steps) }
 
 // The flow is that of step `begun - 1`, if it has begun and none of the later ones has.
@@ -57,6 +69,9 @@ pub fn Series.flow_at(self, minute: Minute) -> Flow {
 }
 
 pub fn Series.has_step_at(self, minute: Minute) -> Bool {
+  claim result == has_step(@steps, minute)
+
+  proof steps_ascend(self)
   @steps.get(@steps.partition_point(step => step.at < minute))?.at == minute
 }
 
@@ -76,22 +91,48 @@ pub fn Series.times_between(self, start: Minute, end: Minute) -> List<Minute> {
 
 // Returns the same flow, with a step at each of `times` too.
 pub fn Series.with_steps_at(self, times: [Minute]) -> Series {
+  claim never panics
+  claim if is_strict(@steps) { is_strict(result.steps) }
+  claim if ends_shut(@steps) { ends_shut(result.steps) }
+  claim every at in times { has_step(result.steps, at) }
+  claim every step in result.steps {
+    step.flow == 0 or any own in @steps { own.flow == step.flow }
+  }
+
   if times.all(at => @has_step_at(at)) { return self }
-  Series { steps: in_order(@times() + times).map(at => Step { at, flow: @flow_at(at) }) }
+  all_times = in_order(@times() + times)
+  prove every i in 0..@steps.size { all_times.has(@steps[i].at) }
+  prove every at in times { all_times.has(at) }
+  proof if all_times.last() is some(latest) { final_flow(self, latest) }
+  Series { steps: all_times.map(at => Step { at, flow: @flow_at(at) }) }
 }
 
 // Returns the flow that `mix` makes of this one and `other` at each minute, with a step wherever
 // that changes.
 pub fn Series.combine(self, other: Series, mix: fn(Flow, Flow) -> Flow) -> Series {
+  claim never panics
+
   var steps = List<Step>(), mine = 0, theirs = 0, my_flow: Flow = 0, their_flow: Flow = 0
   while mine < @steps.size or theirs < other.steps.size {
+    invariant 0 <= mine <= @steps.size and 0 <= theirs <= other.steps.size
+    invariant every i in 1..steps.size { steps[i - 1].at <= steps[i].at }
+    invariant if steps.last() is some(last) {
+      (mine == @steps.size or last.at <= @steps[mine].at)
+        and (theirs == other.steps.size or last.at <= other.steps[theirs].at)
+    }
+
     at = min(@steps.get(mine)?.at else end_of_time, other.steps.get(theirs)?.at else end_of_time)
     while @steps.get(mine) is some(step) and step.at == at {
+      invariant 0 <= mine <= @steps.size and (mine == @steps.size or at <= @steps[mine].at)
+
       my_flow = step.flow
       mine += 1
     }
 
     while other.steps.get(theirs) is some(step) and step.at == at {
+      invariant 0 <= theirs <= other.steps.size
+        and (theirs == other.steps.size or at <= other.steps[theirs].at)
+
       their_flow = step.flow
       theirs += 1
     }

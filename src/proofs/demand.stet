@@ -62,3 +62,24 @@ proof fn less_is_fed(
     less_is_fed(network, orders, fewer, parent, first + 1, minute)
   }
 }
+
+// No order runs in the last minute of all, so nothing is needed then.
+proof fn all_orders_end(network: Network, orders: [Order], position: Int) {
+  decreases (network.channels.size - position, 0)
+  claim needed(network, orders, position, Int.max_value()) == 0
+
+  if 0 <= position < network.channels.size {
+    prove ordered(orders, position, Int.max_value()) == 0
+    all_branches_end(network, orders, position, position + 1)
+  }
+}
+
+proof fn all_branches_end(network: Network, orders: [Order], parent: Int, first: Int) {
+  decreases (network.channels.size - first, 1)
+  claim fed_to(network, orders, parent, first, Int.max_value()) == 0
+
+  if 0 <= first < network.channels.size {
+    all_orders_end(network, orders, first)
+    all_branches_end(network, orders, parent, first + 1)
+  }
+}
