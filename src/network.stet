@@ -101,6 +101,8 @@ pub fn Network.descriptions(self) -> List<Description> {
 
 // Returns the channels that this one feeds, in the order that they were described.
 pub fn Network.branches(self, position: Size) -> List<Size> {
+  claim every branch in result { branch < @channels.size }
+
   var found = List<Size>()
   for other, channel in @channels {
     if channel.parent == position { found.push(other) }

@@ -166,6 +166,7 @@ fn check_turn(state: State, system_id: Str, job: Job, at: Minute) {
 
 // Brings a system's jobs into line with its orders, and with the adjustments that have been made.
 fn replan(edit state: State, edit tx: Tx, system_id: Str) {
+  claim succeeds == (state.systems.row(system_id) is not none)
   claim if succeeds { state.orders_fit(system_id) }
 
   network = network_of(state, system_id)

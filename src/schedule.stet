@@ -5,9 +5,12 @@
 // make it when it gets to them. Steps never overtake each other, so a delay can't bring together
 // two flows that only fit a channel in turn.
 import ./network { Channel, Flow, max_flow, Network }
-import ./series { in_order, Minute, Series, Step }
+import ./demand { fits }
+import ./series {
+  ends_shut, flow_in, has_step, in_order, is_strict, Minute, never_falls, rises, Series, Step,
+}
 import ./sharing
-import ./timing { Passing, passing_time }
+import ./timing { in_turn, no_overtaking, Passing, passing_time }
 
 // An adjustment that's still to be made, for the step that the orders call for at `planned`.
 pub data Slot { planned: Minute, due: Minute, setting: Flow }
@@ -17,14 +20,65 @@ fn Slot.as_done(self) -> Mark { Mark { planned: @planned, at: @due, setting: @se
 // An adjustment that has been made. It settles the gate's steps up to `planned`.
 pub data Mark { planned: Minute, at: Minute, setting: Flow }
 
-// What has happened at one gate. Both lists are in order.
+// What has happened at one gate. Its jobs are reported in turn, so both lists are in order, and the
+// claimed jobs come after the marks.
 pub data Progress {
   marks: List<Mark> = [],
   claimed: List<Minute> = [],  // when each of its claimed jobs was planned for
 }
+  where (every i in 1..marks.size {
+    marks[i - 1].planned <= marks[i].planned and marks[i - 1].at <= marks[i].at
+  })
+    and (every i in 1..claimed.size { claimed[i - 1] <= claimed[i] })
+    and (marks.is_empty() or claimed.is_empty() or marks[marks.size - 1].planned <= claimed[0])
+
+spec fn in_sequence(marks: [Mark]) -> Bool {
+  every j in 0..marks.size {
+    every i in 0..j {
+      marks[i].planned <= marks[j].planned and marks[i].at <= marks[j].at
+    }
+  }
+}
+
+proof fn progress_is_in_order(progress: Progress) {
+  claim in_sequence(progress.marks)
+  claim never_falls(progress.claimed)
+}
+
+// The slots are in the order that they were planned for, each is due later than the one before, and
+// none is due before the gate's last adjustment.
+pub spec fn keep_their_turn(slots: [Slot], last: Mark?) -> Bool {
+  every j in 0..slots.size {
+    (every i in 0..j {
+      slots[i].planned < slots[j].planned and slots[i].due < slots[j].due
+    }) and if last is some(mark) { mark.planned <= slots[j].planned and mark.at <= slots[j].due }
+  }
+}
+
+// How a gate is left once its slots are done.
+pub spec fn final_setting(slots: [Slot], last: Mark?) -> Int {
+  slots.last()?.setting else last?.setting else 0
+}
+
+// Each claimed job has a slot to take, which is its own or one that its step has run into.
+pub spec fn serve_claims(slots: [Slot], claimed: [Int]) -> Bool {
+  every planned in claimed { slots.last() is some(slot) and planned <= slot.planned }
+}
+
+pub spec fn are_workable(slots: [Slot], progress: Progress, channel: Channel) -> Bool {
+  keep_their_turn(slots, progress.marks.last())
+    and final_setting(slots, progress.marks.last()) == 0
+    and serve_claims(slots, progress.claimed)
+    and every slot in slots { slot.setting <= channel.capacity }
+}
+
+// What's true of whatever the orders need at a gate, and so of its allowance.
+pub spec fn is_sound(flows: Series, channel: Channel) -> Bool {
+  is_strict(flows.steps) and ends_shut(flows.steps) and fits(flows, channel)
+}
 
 // What comes down a channel to the gates at its end.
-data Feed {
+type Feed {
   water: Series,  // what really comes, less what the gates that have had their turn take
   passings: List<Passing> = [],  // when each step comes with that water
 
@@ -32,15 +86,26 @@ data Feed {
   earliest: List<Passing> = [],
   latest: List<Passing> = [],
 }
+  claim in_turn(@passings) and in_turn(@earliest) and in_turn(@latest)
 
 const storage = Feed { water: Series { steps: [Step { at: Int.min_value(), flow: max_flow }] } }
 
 // Returns each gate's slots, in order. A gate's allowance is what it needs, or less if a gate above
 // it was set too low.
 pub fn plan(network: Network, needs: [Series], gates: [Progress]) -> List<List<Slot>> {
+  proved require needs.size == network.channels.size and gates.size == needs.size
+  proved require every gate, need in needs { is_sound(need, network.channels[gate]) }
+  claim never panics
+  claim result.size == gates.size
+  claim every gate, slots in result { are_workable(slots, gates[gate], network.channels[gate]) }
+
   var slots = List<List<Slot>>(), allowances = copy needs
   var feeds: List<Feed> = [storage]  // and then each channel's
   for gate, channel in network.channels {
+    invariant slots.size == gate and feeds.size == gate + 1 and allowances.size == needs.size
+    invariant every i in 0..needs.size { is_sound(allowances[i], network.channels[i]) }
+    invariant every i in 0..gate { are_workable(slots[i], gates[i], network.channels[i]) }
+
     edit feed = feeds[channel.parent.map(parent => parent + 1) else 0]
     Progress { marks, claimed } = gates[gate]
     allowance = allowances[gate].with_steps_at(marks.map(mark => mark.planned) + claimed)
@@ -54,7 +119,13 @@ pub fn plan(network: Network, needs: [Series], gates: [Progress]) -> List<List<S
 
     branches = network.branches(gate)
     shares = sharing.allowances(outflow(channel, inflow), branches.map(branch => needs[branch]))
-    for index, share in shares { allowances[branches[index]] = share }
+    prove every index, share in shares { is_sound(share, network.channels[branches[index]]) }
+    for index, share in shares {
+      invariant allowances.size == needs.size
+      invariant every i in 0..needs.size { is_sound(allowances[i], network.channels[i]) }
+
+      allowances[branches[index]] = share
+    }
   }
 
   slots
@@ -63,6 +134,10 @@ pub fn plan(network: Network, needs: [Series], gates: [Progress]) -> List<List<S
 // Returns when each of a gate's steps reaches it. It opens as late as any gate above it and closes
 // as early, except to catch the water that comes. The steps up to `last` hold up no others.
 fn Feed.arrivals(self, allowance: Series, last: Mark?) -> List<Passing> {
+  proved require is_strict(allowance.steps)
+  claim never panics
+  claim in_turn(result)
+
   opened_late = timing.follow(allowance, @latest, @passings, @water)
   made = last.map(mark => Passing { planned: mark.planned, at: mark.at })
   timing.follow(allowance, @earliest, opened_late, @water, made)
@@ -78,6 +153,10 @@ fn Feed.branch_off(
   arrivals: [Passing],
   visits: [Mark],
 ) -> Feed {
+  proved require is_strict(inflow.steps) and ends_shut(inflow.steps), in_turn(arrivals)
+  proved require in_sequence(visits) and end_with(visits, inflow)
+  claim never panics
+
   room = Series {
     steps: visits.map(visit => Step { at: visit.at, flow: min(visit.setting, channel.capacity) }),
   }
@@ -86,6 +165,16 @@ fn Feed.branch_off(
   @water = @water.combine(room, (flow, most) => max(flow - most, 0))
 
   made = setting_times(inflow, arrivals, visits)
+  prove every j in 0..made.size {
+    every i in 0..j {
+      passing_time(@earliest, made[i].planned) <= passing_time(@earliest, made[j].planned)
+        and passing_time(@latest, made[i].planned) <= passing_time(@latest, made[j].planned)
+    }
+  } by {
+    no_overtaking(@earliest, made[i].planned, made[j].planned)
+    no_overtaking(@latest, made[i].planned, made[j].planned)
+  }
+
   Feed {
     water: outflow(channel, taken),
     passings: timing.follow(inflow, arrivals, made, taken),
@@ -95,16 +184,51 @@ fn Feed.branch_off(
 }
 
 fn outflow(channel: Channel, inflow: Series) -> Series {
+  claim never panics
+  claim is_within(result, inflow)
+
+  // allow(slow-guard): checking the order takes less than building the steps does.
   Series { steps: inflow.steps.map(step => Step { ..step, flow: channel.outflow_from(step.flow) }) }
 }
 
 // Steps that are due in the same minute share a slot. A claimed job always gets a slot, even if the
 // gate could stay as it is, since its operator may have been there already and has to report that.
 fn slots_for(allowance: Series, arrivals: [Passing], progress: Progress) -> List<Slot> {
+  proved require in_turn(arrivals), ends_shut(allowance.steps)
+  proved require every mark in progress.marks { has_step(allowance.steps, mark.planned) }
+  proved require every planned in progress.claimed { has_step(allowance.steps, planned) }
+  claim never panics
+  claim keep_their_turn(result, progress.marks.last())
+  claim final_setting(result, progress.marks.last()) == 0
+  claim serve_claims(result, progress.claimed)
+  claim every slot in result {
+    has_step(allowance.steps, slot.planned)
+      and slot.setting == flow_in(allowance.steps, slot.planned)
+  }
+
+  proof progress_is_in_order(progress)
   last = progress.marks.last()
   points = open_points(allowance, progress)
   var slots = List<Slot>(), current = last?.setting else 0, claims_served = 0
   for index, planned in points {
+    invariant keep_their_turn(slots, last) and current == final_setting(slots, last)
+    invariant index == points.size or every slot in slots {
+      slot.planned < points[index] and slot.due < due_time(points[index], arrivals, last)
+    }
+
+    invariant every slot in slots {
+      has_step(allowance.steps, slot.planned)
+        and slot.setting == flow_in(allowance.steps, slot.planned)
+    }
+
+    invariant 0 <= claims_served <= progress.claimed.size
+    invariant claims_served == 0
+      or (slots.last() is some(slot) and progress.claimed[claims_served - 1] <= slot.planned)
+    invariant if 0 < index == points.size {
+      current == 0 and claims_served == progress.claimed.size
+    }
+
+    proof if index + 1 < points.size { due_in_turn(planned, points[index + 1], arrivals, last) }
     due = due_time(planned, arrivals, last)
     if points.get(index + 1) is some(next) and due_time(next, arrivals, last) == due { continue }
     setting = allowance.flow_at(planned)
@@ -122,6 +246,25 @@ fn slots_for(allowance: Series, arrivals: [Passing], progress: Progress) -> List
 
 // Returns the planned times that a gate may still need a job for, in order.
 fn open_points(allowance: Series, progress: Progress) -> List<Minute> {
+  proved require ends_shut(allowance.steps)
+  proved require every mark in progress.marks { has_step(allowance.steps, mark.planned) }
+  proved require every planned in progress.claimed { has_step(allowance.steps, planned) }
+  claim never panics
+  claim rises(result) and every planned in progress.claimed { result.has(planned) }
+  claim every planned in result {
+    has_step(allowance.steps, planned)
+      and if progress.marks.last() is some(last) { last.planned <= planned }
+  }
+
+  // If the gate is open, or may yet be opened, the last of these shuts it.
+  claim if result.last() is some(planned) {
+    flow_in(allowance.steps, planned) == 0
+  } else {
+    (progress.marks.last()?.setting else 0) == 0
+  }
+
+  proof progress_is_in_order(progress)
+  proof series.steps_ascend(allowance)
   var points = allowance.times()
   if progress.marks.last() is some(last) {
     points.retain(planned => planned > last.planned)
@@ -130,20 +273,54 @@ fn open_points(allowance: Series, progress: Progress) -> List<Minute> {
     if last.setting > allowance.flow_at(last.planned) { points.push(last.planned) }
   }
 
-  in_order(points + progress.claimed)
+  found = in_order(points + progress.claimed)
+  proof if found.last() is some(planned) {
+    series.final_flow(allowance, planned)
+  } else if progress.marks.last() is some(last) {
+    series.final_flow(allowance, last.planned)
+  }
+
+  found
 }
 
 // A step is due when it reaches the gate, but not before the gate's last adjustment. One that has
 // to be made again is due at once.
 fn due_time(planned: Minute, arrivals: [Passing], last: Mark?) -> Minute {
+  proved require in_turn(arrivals)
+
   arrival = passing_time(arrivals, planned)
   mark = last else return arrival
   if planned <= mark.planned { mark.at } else { max(arrival, mark.at) }
 }
 
+proof fn due_in_turn(first: Minute, second: Minute, arrivals: [Passing], last: Mark?) {
+  require in_turn(arrivals), first <= second
+  claim due_time(first, arrivals, last) <= due_time(second, arrivals, last)
+
+  no_overtaking(arrivals, first, second)
+}
+
+// It has the same steps as `whole`, with no more flow in any.
+spec fn is_within(part: Series, whole: Series) -> Bool {
+  part.steps.size == whole.steps.size and every i in 0..part.steps.size {
+    part.steps[i].at == whole.steps[i].at and part.steps[i].flow <= whole.steps[i].flow
+  }
+}
+
+// The last visit shuts the gate, and isn't for a time after the last step.
+spec fn end_with(visits: [Mark], inflow: Series) -> Bool {
+  if visits.last() is some(visit) {
+    visit.setting == 0 and inflow.steps.last() is some(step) and visit.planned <= step.at
+  }
+}
+
 // Returns how much of its allowance a gate lets through at each step. A setting that was too low
 // stands until the gate's next step.
 fn expected_inflow(allowance: Series, marks: [Mark]) -> Series {
+  proved require in_sequence(marks)
+  claim never panics
+  claim is_within(result, allowance)
+
   settings = Series { steps: marks.map(mark => Step { at: mark.planned, flow: mark.setting }) }
   steps = allowance.steps.map(step => {
     is_low = marks.get(marks.partition_point(mark => mark.planned < step.at)) is some(mark)
@@ -158,13 +335,30 @@ fn expected_inflow(allowance: Series, marks: [Mark]) -> Series {
   Series { steps }
 }
 
+// Whatever time the step for `planned` is given, it won't be before `at`.
+spec fn is_no_later(at: Int, planned: Minute, arrivals: [Passing], visits: [Mark]) -> Bool {
+  (every visit in visits { visit.planned < planned or at <= visit.at })
+    and ((in_turn(arrivals) and at <= passing_time(arrivals, planned))
+      or any visit in visits { visit.planned < planned and at <= visit.at })
+}
+
 // Returns when a gate is set for each of its steps. `visits` are its marks, and then its slots.
 //
 // A step waits for a later one if it shared that one's job, or if its own visits left the gate as
 // it was. So a job that's put right on a second visit counts as done then.
 fn setting_times(inflow: Series, arrivals: [Passing], visits: [Mark]) -> List<Passing> {
+  proved require is_strict(inflow.steps) and ends_shut(inflow.steps), in_turn(arrivals)
+  proved require in_sequence(visits) and end_with(visits, inflow)
+  claim never panics
+  claim in_turn(result) and result.size == inflow.steps.size
+
   var times = List<Minute>(), flow = 0
   for index, step in inflow.steps {
+    invariant times.size <= index and never_falls(times)
+    invariant index < inflow.steps.size or times.size == index
+    invariant index == inflow.steps.size
+      or every at in times { is_no_later(at, inflow.steps[index].at, arrivals, visits) }
+
     position = visits.partition_point(visit => visit.planned < step.at)
     own = visits[position..visits.partition_point(visit => visit.planned <= step.at)]
     (before, next) = (visits[..position].last(), visits.get(position))
@@ -177,6 +371,16 @@ fn setting_times(inflow: Series, arrivals: [Passing], visits: [Mark]) -> List<Pa
       step.flow == standing or step.flow == flow
     } else {
       step.flow == standing and not is_shared
+    }
+
+    prove every at in times { at <= min(due, next?.at else due) }
+    prove if index + 1 < inflow.steps.size {
+      is_no_later(min(due, next?.at else due), inflow.steps[index + 1].at, arrivals, visits)
+        and every visit in own {
+          is_no_later(visit.at, inflow.steps[index + 1].at, arrivals, visits)
+        }
+    } by {
+      no_overtaking(arrivals, step.at, inflow.steps[index + 1].at)
     }
 
     if can_stay {

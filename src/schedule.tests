@@ -1,3 +1,5 @@
+import sim
+import tasks
 import ./demand { Order }
 import ./samples { chain, forks, marshes, north, south, trunk }
 
@@ -28,6 +30,11 @@ test "a claimed job stays, even if it's no longer needed" {
   orders = [reeds, Order { channel: south, flow: 450, start: 100, end: 200 }]
   found = due(orders, [Progress { claimed: [100] }, Progress {}, Progress {}])
   expect found[trunk] == [(0, 500), (100, 500), (200, 0)]
+}
+
+fn is_accepted(marks: [Mark], claimed: [Minute]) -> Bool {
+  _ = tasks.isolated(() => Progress { marks, claimed }) catch _ { return false }
+  true
 }
 
 // Takes the marks at the three gates of a chain, for an order of 10 from minute 0 until 100.
@@ -71,6 +78,15 @@ test "a gate that's left too far open is to be corrected at once" {
   expect due_in_chain([[(0, 5, 12)], [], []])[0] == [(5, 10), (100, 0)]
   expect due_in_chain([[(0, 0, 10), (100, 101, 1)], [], []])[0] == [(101, 0)]
   expect due_in_chain([[(0, 5, 12), (0, 20, 10)], [], []])[1] == [(5, 10), (100, 0)]
+}
+
+test "a plan isn't made from marks or claims that are out of turn" {
+  sim.allow_panics(4)
+  (first, second) = (Mark { planned: 0, at: 5, setting: 9 }, Mark { planned: 9, at: 9, setting: 0 })
+  expect is_accepted([first, second], [9, 9, 20])
+  expect not is_accepted([first, Mark { ..second, at: 4 }], [])
+  expect not is_accepted([first, Mark { ..second, planned: -1 }], [])
+  expect not is_accepted([], [20, 9]) and not is_accepted([first, second], [8])
 }
 
 test "a low setting stands, and lowers the settings below it" {
