@@ -1,4 +1,6 @@
 // The changes to a system's orders and jobs. Nothing here knows about requests or replies.
+part proofs/planning
+
 import error
 import server/saved_state { Tx }
 import ./demand { Order, OverCapacity }
@@ -6,7 +8,7 @@ import ./minutes
 import ./network { Flow, Network }
 import ./schedule { Mark, Progress, Slot }
 import ./series { Minute }
-import ./state { Adjustment, Job, manager_role, State }
+import ./state { Adjustment, holder_of, Job, Key, manager_role, State }
 
 // Every change replans a whole system, so these keep that quick.
 const max_orders = 5_000
@@ -168,6 +170,7 @@ fn check_turn(state: State, system_id: Str, job: Job, at: Minute) {
 fn replan(edit state: State, edit tx: Tx, system_id: Str) {
   claim succeeds == (state.systems.row(system_id) is not none)
   claim if succeeds { state.orders_fit(system_id) }
+  claim keeps_claims(old state, state)
 
   network = network_of(state, system_id)
   orders = state.orders_of(system_id)
@@ -179,7 +182,15 @@ fn replan(edit state: State, edit tx: Tx, system_id: Str) {
     claimed: jobs[gate].filter_map(saved => saved.job.claimed_by.map(_ => saved.job.planned)),
   })
 
-  for gate, slots in schedule.plan(network, needs, gates) {
+  plan = schedule.plan(network, needs, gates)
+  for gate, slots in plan {
+    invariant keeps_claims(old state, state)
+    invariant every later in gate..plan.size { are_jobs_at(state, system_id, later, jobs[later]) }
+
+    prove every saved in jobs[gate] {
+      saved.job.claimed_by is none or gates[gate].claimed.has(saved.job.planned)
+    }
+
     travel = network.minutes_to_gate(gate)
     revise_jobs(edit state, edit tx, system_id, gate, travel, jobs[gate], slots)
   }
@@ -202,8 +213,26 @@ pub data SavedJob { id: Text, job: Job }
 
 // Each gate's jobs are in the order that they were planned for.
 pub fn jobs_by_gate(state: State, system_id: Str, network: Network) -> List<List<SavedJob>> {
+  claim result.size == network.channels.size
+  claim every gate, jobs in result { are_jobs_at(state, system_id, gate, jobs) }
+  claim every key: Key {
+    if key.0 == system_id and state.jobs.row(key) is some(job) { job.gate < result.size }
+  }
+
   var found = List.filled(network.channels.size, List<SavedJob>())
   for row in state.jobs.all().under(system_id) {
+    invariant found.size == network.channels.size
+    invariant every jobs in found {
+      every saved in jobs { not _rest.rows_left().has((system_id, saved.id)) }
+    }
+
+    invariant every gate, jobs in found { are_saved(state, system_id, gate, jobs) }
+    invariant every key: Key {
+      if key.0 == system_id and state.jobs.row(key) is some(job) {
+        (job.gate < found.size and lists(found[job.gate], key.1)) or _rest.rows_left().has(key)
+      }
+    }
+
     job = row.value()
     found[job.gate].push(SavedJob { id: row.key().1, job })
   }
@@ -224,24 +253,119 @@ fn revise_jobs(
   jobs: [SavedJob],
   slots: [Slot],
 ) {
-  var rest = jobs
-  for slot in slots {
-    count = rest.partition_point(saved => saved.job.planned <= slot.planned)
-    revised = Job { gate, planned: slot.planned, due: slot.due + travel, setting: slot.setting }
-    var is_filled = rest[..count].any(saved => saved.job.claimed_by is not none)
-    for saved in rest[..count] {
-      if saved.job.claimed_by is not none or (not is_filled and saved.job.planned == slot.planned) {
-        kept = Job { ..revised, claimed_by: saved.job.claimed_by }
-        if kept != saved.job { state.jobs.put((system_id, saved.id), kept) }
-        is_filled = true
-      } else {
-        state.jobs.remove((system_id, saved.id))
+  proved require are_jobs_at(state, system_id, gate, jobs)
+  proved require every saved in jobs {
+    saved.job.claimed_by is none
+      or (slots.last() is some(slot) and saved.job.planned <= slot.planned)
+  }
+
+  claim keeps_claims(old state, state) and only_revises(old state, state, system_id, gate)
+  claim carries_out(state, system_id, gate, travel, slots)
+
+  var done = 0
+  for index, slot in slots {
+    invariant 0 <= done <= jobs.size and are_saved(state, system_id, gate, jobs[done..])
+    invariant keeps_claims(old state, state) and only_revises(old state, state, system_id, gate)
+    invariant index == 0
+      or every saved in jobs[done..] { saved.job.planned > slots[index - 1].planned }
+    invariant every key: Key {
+      if key.0 == system_id and state.jobs.row(key) is some(job) and job.gate == gate {
+        lists(jobs[done..], key.1) or any i in 0..index { fills(job, gate, travel, slots[i]) }
       }
     }
 
-    if not is_filled { state.jobs.insert((system_id, tx.new_id()), revised) }
-    rest = rest[count..]
+    invariant every i in 0..index {
+      any key: Key {
+        key.0 == system_id
+          and state.jobs.row(key) is some(job)
+          and fills(job, gate, travel, slots[i])
+          and not lists(jobs[done..], key.1)
+      }
+    }
+
+    count = jobs[done..].partition_point(saved => saved.job.planned <= slot.planned)
+    fill_slot(edit state, edit tx, system_id, gate, travel, jobs[done..done + count], slot)
+    done += count
   }
 
-  for saved in rest { state.jobs.remove((system_id, saved.id)) }
+  prove every saved in jobs[done..] { saved.job.claimed_by is none }
+  withdraw(edit state, system_id, jobs[done..])
+}
+
+// Revises `jobs` to fill one slot, and withdraws those that it doesn't need. If none is left, it
+// adds one.
+fn fill_slot(
+  edit state: State,
+  edit tx: Tx,
+  system_id: Str,
+  gate: Size,
+  travel: Int,
+  jobs: [SavedJob],
+  slot: Slot,
+) {
+  proved require are_saved(state, system_id, gate, jobs)
+  claim keeps_claims(old state, state)
+  claim every key: Key {
+    if key.0 == system_id and (lists(jobs, key.1) or old state.jobs.row(key) is none) {
+      if state.jobs.row(key) is some(job) { fills(job, gate, travel, slot) }
+    } else {
+      state.jobs.row(key) == old state.jobs.row(key)
+    }
+  }
+
+  claim any key: Key {
+    key.0 == system_id
+      and (lists(jobs, key.1) or old state.jobs.row(key) is none)
+      and state.jobs.row(key) is not none
+  }
+
+  revised = Job { gate, planned: slot.planned, due: slot.due + travel, setting: slot.setting }
+  var is_filled = jobs.any(saved => saved.job.claimed_by is not none)
+  for index, saved in jobs {
+    invariant keeps_claims(old state, state)
+    invariant every key: Key {
+      if key.0 == system_id and lists(jobs[..index], key.1) {
+        if state.jobs.row(key) is some(job) { fills(job, gate, travel, slot) }
+      } else {
+        state.jobs.row(key) == old state.jobs.row(key)
+      }
+    }
+
+    invariant if is_filled {
+      any i in 0..jobs.size {
+        state.jobs.row((system_id, jobs[i].id)) is not none
+          and (i < index or jobs[i].job.claimed_by is not none)
+      }
+    }
+
+    if saved.job.claimed_by is not none or (not is_filled and saved.job.planned == slot.planned) {
+      kept = Job { ..revised, claimed_by: saved.job.claimed_by }
+      if kept != saved.job { state.jobs.put((system_id, saved.id), kept) }
+      is_filled = true
+    } else {
+      state.jobs.remove((system_id, saved.id))
+    }
+  }
+
+  if not is_filled { state.jobs.insert((system_id, tx.new_id()), revised) }
+}
+
+fn withdraw(edit state: State, system_id: Str, jobs: [SavedJob]) {
+  claim every key: Key {
+    state.jobs.row(key)
+      == if key.0 == system_id and lists(jobs, key.1) { none } else { old state.jobs.row(key) }
+  }
+
+  for index, saved in jobs {
+    invariant every key: Key {
+      state.jobs.row(key)
+        == if key.0 == system_id and lists(jobs[..index], key.1) {
+          none
+        } else {
+          old state.jobs.row(key)
+        }
+    }
+
+    state.jobs.remove((system_id, saved.id))
+  }
 }

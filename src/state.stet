@@ -144,4 +144,4 @@ pub State is saved_state.Stored {
   }
 }
 
-fn holder_of(job: Job?) -> Text? { (try job).claimed_by }
+pub fn holder_of(job: Job?) -> Text? { (try job).claimed_by }
