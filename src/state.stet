@@ -81,10 +81,16 @@ pub State is saved_state.Stored {
     proved require kept_adjustments_are_fixed
 
     reported_by_holder = adjustments.all_changes(before.adjustments, (key, _, _) => {
-      holder_of(before.jobs.get(key)) == tx.user_id and not jobs.has(key)
+      holder_of(before.jobs.get(key)) == tx.user_id
     })
 
-    tx.guard_rule("a job is reported once, by the operator who claimed it", reported_by_holder)
+    kept_reported_by_holder =
+      tx.keeps_rule("a job is reported by the operator who claimed it", reported_by_holder)
+    proved require kept_reported_by_holder
+
+    // This isn't proved, since a proof doesn't know that a new job never gets an old one's id.
+    reported_once = adjustments.all_changes(before.adjustments, (key, _, _) => not jobs.has(key))
+    tx.guard_rule("a job that's reported is no longer open", reported_once)
 
     is_manager = tx.role >= manager_role
     manager_orders = orders.all_changes(before.orders, (_, _, _) => is_manager)
@@ -119,11 +125,13 @@ pub State is saved_state.Stored {
       taker == (holder_of(old_job) else tx.user_id)
     })
 
-    tx.guard_rule("nobody takes a job that's someone else's", claims_are_respected)
+    kept_claims_are_respected =
+      tx.keeps_rule("nobody takes a job that's someone else's", claims_are_respected)
+    proved require kept_claims_are_respected
 
     // Replanning follows an order, a cancellation, a report or a release. Only the last two end a
     // claim, and then only the one that they're about, so any other is one that replanning dropped.
-    claims_are_kept = jobs.all_changes(before.jobs, (key, old_job, new_job) => {
+    claims_last = jobs.all_changes(before.jobs, (key, old_job, new_job) => {
       holder = holder_of(old_job) else return true
       if holder_of(new_job) is not none { return true }
       (holder == tx.user_id or is_manager)
@@ -134,7 +142,9 @@ pub State is saved_state.Stored {
         })
     })
 
-    tx.guard_rule("a claim lasts until its job is reported or released", claims_are_kept)
+    kept_claims_last =
+      tx.keeps_rule("a claim lasts until its job is reported or released", claims_last)
+    proved require kept_claims_last
 
     tx.guard_rule(
       "there are at most 1,000 systems",
