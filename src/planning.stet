@@ -5,7 +5,7 @@ import error
 import server/saved_state { Tx }
 import ./demand { Order, OverCapacity }
 import ./minutes
-import ./network { Flow, Network }
+import ./network { Channel, Flow, Network }
 import ./schedule { Mark, Progress, Slot }
 import ./series { Minute }
 import ./state { Adjustment, holder_of, Job, Key, manager_role, State }
@@ -171,6 +171,13 @@ fn replan(edit state: State, edit tx: Tx, system_id: Str) {
   claim succeeds == (state.systems.row(system_id) is not none)
   claim if succeeds { state.orders_fit(system_id) }
   claim keeps_claims(old state, state)
+  claim every key: Key {
+    if succeeds and key.0 == system_id {
+      state.is_workable(key)
+    } else {
+      state.jobs.row(key) == old state.jobs.row(key)
+    }
+  }
 
   network = network_of(state, system_id)
   orders = state.orders_of(system_id)
@@ -182,27 +189,70 @@ fn replan(edit state: State, edit tx: Tx, system_id: Str) {
     claimed: jobs[gate].filter_map(saved => saved.job.claimed_by.map(_ => saved.job.planned)),
   })
 
+  travel = List.filled_by(network.channels.size, gate => network.minutes_to_gate(gate))
   plan = schedule.plan(network, needs, gates)
   for gate, slots in plan {
     invariant keeps_claims(old state, state)
+    invariant every key: Key {
+      if key.0 == system_id {
+        if state.jobs.row(key) is some(job) { job.gate < plan.size }
+      } else {
+        state.jobs.row(key) == old state.jobs.row(key)
+      }
+    }
+
+    invariant every earlier in 0..gate {
+      carries_out(state, system_id, earlier, travel[earlier], plan[earlier])
+    }
+
     invariant every later in gate..plan.size { are_jobs_at(state, system_id, later, jobs[later]) }
 
     prove every saved in jobs[gate] {
       saved.job.claimed_by is none or gates[gate].claimed.has(saved.job.planned)
     }
 
-    travel = network.minutes_to_gate(gate)
-    revise_jobs(edit state, edit tx, system_id, gate, travel, jobs[gate], slots)
+    revise_jobs(edit state, edit tx, system_id, gate, travel[gate], jobs[gate], slots)
+  }
+
+  prove every gate in 0..plan.size {
+    are_workable_at(state, system_id, gate, gates[gate], network.channels[gate])
+  } by {
+    plan_is_saved(
+      state,
+      system_id,
+      gate,
+      travel[gate],
+      plan[gate],
+      gates[gate],
+      network.channels[gate],
+    )
   }
 }
 
 // Each gate's marks are in the order that they were made.
 pub fn marks_by_gate(state: State, system_id: Str, network: Network) -> List<List<Mark>> {
+  claim result.size == network.channels.size
+  claim every key: Key {
+    if key.0 == system_id and state.adjustments.row(key) is some(made) {
+      result.get(made.job.gate)?.last() is some(last)
+        and (last.setting > 0 or state.was_shut_since(system_id, made))
+    }
+  }
+
   travel = List.filled_by(network.channels.size, gate => network.minutes_to_gate(gate))
   var found = List.filled(network.channels.size, List<Mark>())
-  for row in state.adjustments.all_by(it => it.number).under(system_id) {
-    Adjustment { job, at, setting, .. } = row.value()
-    planned = state.settled_until.get(row.key()) else job.planned
+  rows = state.adjustments.all_by(it => it.number).under(system_id).to_list()
+  for index, (key, made) in rows {
+    invariant found.size == network.channels.size
+    invariant every i in 0..index {
+      found.get(rows[i].1.job.gate)?.last() is some(last)
+        and (last.setting > 0 or state.was_shut_since(system_id, rows[i].1))
+    }
+
+    prove key.0 == system_id and state.adjustments.row(key) == made
+    prove every i in 0..index { rows[i].1.number <= made.number }
+    Adjustment { job, at, setting, .. } = made
+    planned = state.settled_until.get(key) else job.planned
     found[job.gate].push(Mark { planned, at: at - travel[job.gate], setting })
   }
 

@@ -61,6 +61,76 @@ pub fn State.orders_fit(self, system_id: Str) -> Bool {
   demand.can_carry(system.network, @orders_of(system_id))
 }
 
+spec fn State.is_valid(self) -> Bool {
+  every key: Key { @is_workable(key) }
+}
+
+pub proof fn new_state_is_valid() { claim State {}.is_valid() }
+
+// What's true of the job or the adjustment that has this key, if there is one.
+pub spec fn State.is_workable(self, key: Key) -> Bool {
+  @gets_shut(key)
+    and if @jobs.row(key) is some(job) {
+      @is_within_capacity(key.0, job) and @keeps_turn(key.0, job)
+    }
+}
+
+pub spec fn State.is_within_capacity(self, system_id: Str, job: Job) -> Bool {
+  @systems.row(system_id) is some(system)
+    and system.network.channels.get(job.gate) is some(channel)
+    and job.setting <= channel.capacity
+}
+
+// It's due before every job at its gate that was planned for later.
+pub spec fn State.keeps_turn(self, system_id: Str, job: Job) -> Bool {
+  every key: Key {
+    if key.0 == system_id
+        and @jobs.row(key) is some(later)
+        and later.gate == job.gate
+        and later.planned > job.planned {
+      later.due > job.due
+    }
+  }
+}
+
+// Whatever opens a gate, be it a job or an adjustment, is followed by something that shuts it.
+pub spec fn State.gets_shut(self, key: Key) -> Bool {
+  (if @jobs.row(key) is some(job) and job.setting > 0 { @has_closing_after(key.0, job) })
+    and if @adjustments.row(key) is some(made) and made.setting > 0 {
+      @has_closing(key.0, made.job.gate) or @was_shut_since(key.0, made)
+    }
+}
+
+pub spec fn State.has_closing_after(self, system_id: Str, job: Job) -> Bool {
+  any key: Key {
+    key.0 == system_id
+      and @jobs.row(key) is some(closing)
+      and closing.gate == job.gate
+      and closing.setting == 0
+      and closing.planned > job.planned
+      and closing.due > job.due
+  }
+}
+
+pub spec fn State.has_closing(self, system_id: Str, gate: Int) -> Bool {
+  any key: Key {
+    key.0 == system_id
+      and @jobs.row(key) is some(closing)
+      and closing.gate == gate
+      and closing.setting == 0
+  }
+}
+
+pub spec fn State.was_shut_since(self, system_id: Str, made: Adjustment) -> Bool {
+  any key: Key {
+    key.0 == system_id
+      and @adjustments.row(key) is some(later)
+      and later.job.gate == made.job.gate
+      and later.setting == 0
+      and later.number >= made.number
+  }
+}
+
 pub const database = saved_state.Database<State>.new()
 
 pub State is saved_state.Stored {
@@ -151,6 +221,11 @@ pub State is saved_state.Stored {
       systems.size() <= max_systems,
       message: "There are too many systems.",
     )
+
+    // These are about all of a system's jobs, so checking them at each change would be slow.
+    if not tx.skips_proof {
+      proved require if before.is_valid() { after.is_valid() }
+    }
   }
 }
 

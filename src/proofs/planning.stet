@@ -61,3 +61,35 @@ spec fn carries_out(state: State, system_id: Str, gate: Int, travel: Int, slots:
       }
     }
 }
+
+spec fn are_workable_at(
+  state: State,
+  system_id: Str,
+  gate: Int,
+  progress: Progress,
+  channel: Channel,
+) -> Bool {
+  ((progress.marks.last()?.setting else 0) == 0 or state.has_closing(system_id, gate))
+    and every key: Key {
+      if key.0 == system_id and state.jobs.row(key) is some(job) and job.gate == gate {
+        job.setting <= channel.capacity
+          and state.keeps_turn(system_id, job)
+          and (job.setting == 0 or state.has_closing_after(system_id, job))
+      }
+    }
+}
+
+// What's proved of a gate's slots is then true of its jobs.
+proof fn plan_is_saved(
+  state: State,
+  system_id: Str,
+  gate: Int,
+  travel: Int,
+  slots: [Slot],
+  progress: Progress,
+  channel: Channel,
+) {
+  require carries_out(state, system_id, gate, travel, slots),
+    schedule.are_workable(slots, progress, channel)
+  claim are_workable_at(state, system_id, gate, progress, channel)
+}
