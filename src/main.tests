@@ -584,6 +584,50 @@ test "canceling an order frees its room, and withdraws the jobs that nobody has 
   })
 }
 
+test "jobs that are claimed while their order is canceled are kept, or were gone already"
+    with scenarios {
+  with_server(() => {
+    meg = log_in("meg")
+    crew = [add_operator(meg, "olly"), add_operator(meg, "pat")]
+    system = order_for_reeds(meg)
+    order = "{system}/orders/{meg.get("{system}/orders").text_at("items.0.id")}"
+    jobs = [job_path(meg, system, 0), job_path(meg, system, 3)]
+    statuses = simulate(only: [], () => tasks.map_index(3, i => {
+      if i == 2 { return meg.post("{order}/cancel", "").status() }
+      crew[i].post("{jobs[i]}/claim", "").status()
+    }))
+
+    expect statuses[2] == 200
+    for i, operator in crew {
+      is_held = operator.get("{system}/jobs?mine=true").int_at("items.size") == 1
+      expect statuses[i] == (if is_held { 200 } else { 404 })
+        and meg.get(jobs[i]).status() == statuses[i]
+    }
+
+    expect job_list(meg, system).all(job => job.contains(" 0 "))
+  })
+}
+
+test "two operators whose jobs run together each keep theirs, and the gate is shut" with scenarios {
+  with_server(() => {
+    meg = log_in("meg")
+    crew = [add_operator(meg, "olly"), add_operator(meg, "pat")]
+    system = order_for_reeds(meg)
+    jobs = [job_path(meg, system, 2), job_path(meg, system, 3)]
+    for i, operator in crew { expect operator.post("{jobs[i]}/claim", "").status() == 200 }
+
+    // Main is opened after it was to close, so North's opening has run into its closing.
+    _ = do_next_job(meg, system, "02T23:00", 500)
+    expect job_list(meg, system) == ["Main 0 02T23:00", "North 0 03T23:00", "North 0 03T23:00"]
+
+    // Pat shuts North, and then Olly opens it as he was first asked to.
+    skip_to("03T23:00")
+    expect crew[1].post("{jobs[1]}/report", report_body("03T23:00", 0)).status() == 200
+    expect crew[0].post("{jobs[0]}/report", report_body("03T23:00", 450)).status() == 200
+    expect job_list(meg, system) == ["Main 0 02T23:00", "North 0 03T23:00"]
+  })
+}
+
 test "water that left before its order was canceled is still delivered" with scenarios {
   with_server(() => {
     meg = log_in("meg")
