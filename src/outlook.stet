@@ -12,16 +12,34 @@ pub data Outlook {
 
 pub fn Outlook.shortfall(self) -> Int { @ordered - @expected }
 
+pub spec fn is_within_order(outlook: Outlook, order: Order) -> Bool {
+  outlook.delivered <= outlook.expected <= outlook.ordered == order.flow * (order.end - order.start)
+}
+
 // Returns an Outlook for each of one wetland's orders. Where they overlap, the earlier in the list
 // gets the water first.
 pub fn for_wetland(orders: [Order], delivery: Series, now: Minute) -> List<Outlook> {
+  // So a shortfall is never negative, however much water comes.
+  claim result.size == orders.size
+  claim every i, order in orders { is_within_order(result[i], order) }
+
   times = in_order(delivery.times() + orders.flat_map(order => [order.start, order.end]) + [now])
   var unclaimed: List<Int> = times.map(minute => delivery.flow_at(minute))
   var outlooks = List<Outlook>()
-  for order in orders {
+  for position, order in orders {
+    invariant outlooks.size == position
+      and every i in 0..position { is_within_order(outlooks[i], orders[i]) }
+    invariant every flow in unclaimed { flow >= 0 }
+
+    prove times.has(order.start) and times.has(order.end)
     var delivered = 0, expected = 0
     first = times.partition_point(minute => minute < order.start)
-    for index in first..times.partition_point(minute => minute < order.end) {
+    last = times.partition_point(minute => minute < order.end)
+    prove first <= last < times.size and times[first] == order.start and times[last] == order.end
+    for index in first..last {
+      invariant delivered <= expected <= order.flow * (times[index] - order.start)
+      invariant every flow in unclaimed { flow >= 0 }
+
       flow = min(unclaimed[index], order.flow)
       unclaimed[index] -= flow
       expected += flow * (times[index + 1] - times[index])

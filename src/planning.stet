@@ -128,6 +128,13 @@ pub fn report_job(
   at: Minute,
   setting: Flow,
 ) -> Adjustment {
+  claim if succeeds {
+    state.adjustments.row((system_id, id)) == result
+      and result.at == at
+      and result.setting == setting
+      and old state.jobs.row((system_id, id)) == result.job
+  }
+
   job = open_job(state, system_id, id)
   if job.claimed_by != tx.user_id {
     fail error.conflict("you have to claim a job before you report it", code: "not_claimed")
