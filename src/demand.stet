@@ -2,7 +2,7 @@
 part proofs/demand
 
 import ./network { Channel, Network, PositiveFlow }
-import ./series { ends_shut, final_flow, flow_in, is_strict, Minute, Series, Step, steps_ascend }
+import ./series { ends_shut, final_flow, flow_in, is_strict, Minute, Series, Step }
 
 // A flow for the wetland at the end of `channel`, from `start` until `end` by the release clock.
 // Canceling an order brings its end forward.
@@ -129,18 +129,11 @@ pub fn needs(network: Network, orders: [Order]) -> List<Series> {
   var outflows = ordered_changes(network.channels.size, orders)
   var inflows = List.filled(network.channels.size, Series {})
   for position, channel in reverse network.channels {
-    invariant outflows.size == network.channels.size and inflows.size == network.channels.size
     invariant every gate in 0..position {
       every minute: Minute {
         level(outflows[gate], minute)
           == ordered(orders, gate, minute) + fed_to(network, orders, gate, position, minute)
       }
-    }
-
-    invariant every gate in position..inflows.size {
-      fits(inflows[gate], network.channels[gate])
-        and is_strict(inflows[gate].steps)
-        and fits_channel(network, orders, gate)
     }
 
     invariant every gate in position..inflows.size {
@@ -202,7 +195,6 @@ fn ordered_changes(channel_count: Size, orders: [Order]) -> List<List<Change>> {
 
   var outflows = List.filled(channel_count, List<Change>())
   for index, order in orders {
-    invariant outflows.size == channel_count
     invariant every position in 0..channel_count {
       every minute: Minute {
         level(outflows[position], minute) == ordered(orders[..index], position, minute)
@@ -234,8 +226,6 @@ fn inflow(channel: Channel, position: Size, outflow: [Change]) -> Series {
 
   var steps = List<Step>(), wanted = 0
   for index, change in outflow {
-    invariant wanted == outflow[..index].sum(each => each.by)
-    invariant is_strict(steps) and every step in steps { step.flow <= channel.capacity }
     invariant index == outflow.size or every step in steps { step.at < outflow[index].at }
     invariant every minute: Minute {
       if index == outflow.size or minute < outflow[index].at {
@@ -267,13 +257,9 @@ fn inflow(channel: Channel, position: Size, outflow: [Change]) -> Series {
 fn changes_in(series: Series) -> List<Change> {
   claim every minute: Minute { level(result, minute) == flow_in(series.steps, minute) }
 
-  proof steps_ascend(series)
   var changes = List<Change>(), previous = 0
   for index, step in series.steps {
     invariant previous == if index == 0 { 0 } else { series.steps[index - 1].flow }
-    invariant every minute: Minute {
-      level(changes, minute) == flow_in(series.steps[..index], minute)
-    }
 
     changes.push(Change { at: step.at, by: step.flow - previous })
     previous = step.flow

@@ -35,10 +35,8 @@ pub fn for_wetland(orders: [Order], delivery: Series, now: Minute) -> List<Outlo
     var delivered = 0, expected = 0
     first = times.partition_point(minute => minute < order.start)
     last = times.partition_point(minute => minute < order.end)
-    prove first <= last < times.size and times[first] == order.start and times[last] == order.end
     for index in first..last {
       invariant delivered <= expected <= order.flow * (times[index] - order.start)
-      invariant every flow in unclaimed { flow >= 0 }
 
       flow = min(unclaimed[index], order.flow)
       unclaimed[index] -= flow

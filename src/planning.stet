@@ -379,7 +379,6 @@ fn fill_slot(
   revised = Job { gate, planned: slot.planned, due: slot.due + travel, setting: slot.setting }
   var is_filled = jobs.any(saved => saved.job.claimed_by is not none)
   for index, saved in jobs {
-    invariant keeps_claims(old state, state)
     invariant every key: Key {
       if key.0 == system_id and lists(jobs[..index], key.1) {
         if state.jobs.row(key) is some(job) { fills(job, gate, travel, slot) }
@@ -413,16 +412,5 @@ fn withdraw(edit state: State, system_id: Str, jobs: [SavedJob]) {
       == if key.0 == system_id and lists(jobs, key.1) { none } else { old state.jobs.row(key) }
   }
 
-  for index, saved in jobs {
-    invariant every key: Key {
-      state.jobs.row(key)
-        == if key.0 == system_id and lists(jobs[..index], key.1) {
-          none
-        } else {
-          old state.jobs.row(key)
-        }
-    }
-
-    state.jobs.remove((system_id, saved.id))
-  }
+  for saved in jobs { state.jobs.remove((system_id, saved.id)) }
 }

@@ -4,13 +4,13 @@
 // down the channels that way, as far as it changes the water that gets through, and the gates below
 // make it when it gets to them. Steps never overtake each other, so a delay can't bring together
 // two flows that only fit a channel in turn.
-import ./network { Channel, Flow, max_flow, Network }
 import ./demand { fits }
+import ./network { Channel, Flow, max_flow, Network }
 import ./series {
   ends_shut, flow_in, has_step, in_order, is_strict, Minute, never_falls, rises, Series, Step,
 }
 import ./sharing
-import ./timing { in_turn, no_overtaking, Passing, passing_time }
+import ./timing { in_turn, Passing, passing_time }
 
 // An adjustment that's still to be made, for the step that the orders call for at `planned`.
 pub data Slot { planned: Minute, due: Minute, setting: Flow }
@@ -119,13 +119,7 @@ pub fn plan(network: Network, needs: [Series], gates: [Progress]) -> List<List<S
 
     branches = network.branches(gate)
     shares = sharing.allowances(outflow(channel, inflow), branches.map(branch => needs[branch]))
-    prove every index, share in shares { is_sound(share, network.channels[branches[index]]) }
-    for index, share in shares {
-      invariant allowances.size == needs.size
-      invariant every i in 0..needs.size { is_sound(allowances[i], network.channels[i]) }
-
-      allowances[branches[index]] = share
-    }
+    for index, share in shares { allowances[branches[index]] = share }
   }
 
   slots
@@ -165,16 +159,6 @@ fn Feed.branch_off(
   @water = @water.combine(room, (flow, most) => max(flow - most, 0))
 
   made = setting_times(inflow, arrivals, visits)
-  prove every j in 0..made.size {
-    every i in 0..j {
-      passing_time(@earliest, made[i].planned) <= passing_time(@earliest, made[j].planned)
-        and passing_time(@latest, made[i].planned) <= passing_time(@latest, made[j].planned)
-    }
-  } by {
-    no_overtaking(@earliest, made[i].planned, made[j].planned)
-    no_overtaking(@latest, made[i].planned, made[j].planned)
-  }
-
   Feed {
     water: outflow(channel, taken),
     passings: timing.follow(inflow, arrivals, made, taken),
@@ -206,7 +190,6 @@ fn slots_for(allowance: Series, arrivals: [Passing], progress: Progress) -> List
       and slot.setting == flow_in(allowance.steps, slot.planned)
   }
 
-  proof progress_is_in_order(progress)
   last = progress.marks.last()
   points = open_points(allowance, progress)
   var slots = List<Slot>(), current = last?.setting else 0, claims_served = 0
@@ -216,19 +199,12 @@ fn slots_for(allowance: Series, arrivals: [Passing], progress: Progress) -> List
       slot.planned < points[index] and slot.due < due_time(points[index], arrivals, last)
     }
 
-    invariant every slot in slots {
-      has_step(allowance.steps, slot.planned)
-        and slot.setting == flow_in(allowance.steps, slot.planned)
-    }
-
-    invariant 0 <= claims_served <= progress.claimed.size
     invariant claims_served == 0
       or (slots.last() is some(slot) and progress.claimed[claims_served - 1] <= slot.planned)
     invariant if 0 < index == points.size {
       current == 0 and claims_served == progress.claimed.size
     }
 
-    proof if index + 1 < points.size { due_in_turn(planned, points[index + 1], arrivals, last) }
     due = due_time(planned, arrivals, last)
     if points.get(index + 1) is some(next) and due_time(next, arrivals, last) == due { continue }
     setting = allowance.flow_at(planned)
@@ -264,7 +240,6 @@ fn open_points(allowance: Series, progress: Progress) -> List<Minute> {
   }
 
   proof progress_is_in_order(progress)
-  proof series.steps_ascend(allowance)
   var points = allowance.times()
   if progress.marks.last() is some(last) {
     points.retain(planned => planned > last.planned)
@@ -274,12 +249,7 @@ fn open_points(allowance: Series, progress: Progress) -> List<Minute> {
   }
 
   found = in_order(points + progress.claimed)
-  proof if found.last() is some(planned) {
-    series.final_flow(allowance, planned)
-  } else if progress.marks.last() is some(last) {
-    series.final_flow(allowance, last.planned)
-  }
-
+  proof if found.last() is some(planned) { series.final_flow(allowance, planned) }
   found
 }
 
@@ -291,13 +261,6 @@ fn due_time(planned: Minute, arrivals: [Passing], last: Mark?) -> Minute {
   arrival = passing_time(arrivals, planned)
   mark = last else return arrival
   if planned <= mark.planned { mark.at } else { max(arrival, mark.at) }
-}
-
-proof fn due_in_turn(first: Minute, second: Minute, arrivals: [Passing], last: Mark?) {
-  require in_turn(arrivals), first <= second
-  claim due_time(first, arrivals, last) <= due_time(second, arrivals, last)
-
-  no_overtaking(arrivals, first, second)
 }
 
 // It has the same steps as `whole`, with no more flow in any.
@@ -371,16 +334,6 @@ fn setting_times(inflow: Series, arrivals: [Passing], visits: [Mark]) -> List<Pa
       step.flow == standing or step.flow == flow
     } else {
       step.flow == standing and not is_shared
-    }
-
-    prove every at in times { at <= min(due, next?.at else due) }
-    prove if index + 1 < inflow.steps.size {
-      is_no_later(min(due, next?.at else due), inflow.steps[index + 1].at, arrivals, visits)
-        and every visit in own {
-          is_no_later(visit.at, inflow.steps[index + 1].at, arrivals, visits)
-        }
-    } by {
-      no_overtaking(arrivals, step.at, inflow.steps[index + 1].at)
     }
 
     if can_stay {

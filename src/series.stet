@@ -63,7 +63,6 @@ pub fn Series.flow_at(self, minute: Minute) -> Flow {
   claim result == flow_in(@steps, minute)
 
   begun = @steps.partition_point(step => step.at <= minute)
-  proof steps_ascend(self)
   proof flow_after(@steps, begun, minute)
   if begun == 0 { 0 } else { @steps[begun - 1].flow }
 }
@@ -101,8 +100,6 @@ pub fn Series.with_steps_at(self, times: [Minute]) -> Series {
 
   if times.all(at => @has_step_at(at)) { return self }
   all_times = in_order(@times() + times)
-  prove every i in 0..@steps.size { all_times.has(@steps[i].at) }
-  prove every at in times { all_times.has(at) }
   proof if all_times.last() is some(latest) { final_flow(self, latest) }
   Series { steps: all_times.map(at => Step { at, flow: @flow_at(at) }) }
 }
@@ -115,7 +112,6 @@ pub fn Series.combine(self, other: Series, mix: fn(Flow, Flow) -> Flow) -> Serie
   var steps = List<Step>(), mine = 0, theirs = 0, my_flow: Flow = 0, their_flow: Flow = 0
   while mine < @steps.size or theirs < other.steps.size {
     invariant 0 <= mine <= @steps.size and 0 <= theirs <= other.steps.size
-    invariant every i in 1..steps.size { steps[i - 1].at <= steps[i].at }
     invariant if steps.last() is some(last) {
       (mine == @steps.size or last.at <= @steps[mine].at)
         and (theirs == other.steps.size or last.at <= other.steps[theirs].at)
@@ -123,16 +119,11 @@ pub fn Series.combine(self, other: Series, mix: fn(Flow, Flow) -> Flow) -> Serie
 
     at = min(@steps.get(mine)?.at else end_of_time, other.steps.get(theirs)?.at else end_of_time)
     while @steps.get(mine) is some(step) and step.at == at {
-      invariant 0 <= mine <= @steps.size and (mine == @steps.size or at <= @steps[mine].at)
-
       my_flow = step.flow
       mine += 1
     }
 
     while other.steps.get(theirs) is some(step) and step.at == at {
-      invariant 0 <= theirs <= other.steps.size
-        and (theirs == other.steps.size or at <= other.steps[theirs].at)
-
       their_flow = step.flow
       theirs += 1
     }

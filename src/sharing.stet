@@ -17,7 +17,6 @@ pub fn allowances(supply: Series, needs: [Series]) -> List<Series> {
 
   var found = List.filled(needs.size, List<Step>()), had = List<Flow>.filled(needs.size, 0)
   for index, step in supply.steps {
-    invariant found.size == needs.size and had.size == needs.size
     invariant every branch in 0..needs.size {
       is_share(found[branch], needs[branch], had[branch])
         and (index == supply.steps.size

@@ -60,8 +60,7 @@ fn times_for(planned: Series, known: [Passing]) -> List<Minute> {
   claim result.size == planned.steps.size and never_falls(result)
   claim every i in 0..result.size { result[i] == passing_time(known, planned.steps[i].at) }
 
-  proof series.steps_ascend(planned)
-  times = List.filled_by(planned.steps.size, index => {
+  List.filled_by(planned.steps.size, index => {
     at = planned.steps[index].at
     if known.get(index) is some(same) and same.planned == at {
       same.at
@@ -69,15 +68,15 @@ fn times_for(planned: Series, known: [Passing]) -> List<Minute> {
       passing_time(known, at)
     }
   })
+}
 
-  prove every i in 0..times.size { times[i] == passing_time(known, planned.steps[i].at) }
-  prove every j in 0..times.size {
-    every i in 0..j { times[i] <= times[j] }
-  } by {
-    no_overtaking(known, planned.steps[i].at, planned.steps[j].at)
-  }
+// How many steps have been made by this minute.
+spec fn made_by(times: [Int], minute: Int) -> Int {
+  claim 0 <= result <= times.size
+  claim if never_falls(times) { is_count(times, minute, result) }
 
-  times
+  last = times.last() else return 0
+  if last <= minute { times.size } else { made_by(times[..times.size - 1], minute) }
 }
 
 // How far a gate is open in a minute, if it makes its steps at these times.
@@ -126,23 +125,7 @@ pub fn follow(
     settled: settled_times(planned, last),
   }
 
-  times = timings.choose_times(water)
-  prove if last is none {
-    every minute: Minute {
-      open_to(planned, times, minute)
-        >= min(flow_in(water.steps, minute), open_to(planned, timings.actual, minute))
-    }
-  } by {
-    prove timings.settled.size == 0
-    prove every minute: Minute {
-      open_to(planned, times, minute)
-        >= min(flow_in(water.steps, minute), open_to(planned, timings.actual, minute))
-    } by {
-      prove timings.catches(times, water, minute)
-    }
-  }
-
-  passings(planned, times)
+  passings(planned, timings.choose_times(water))
 }
 
 // The steps that an adjustment settles were all made at its time.
@@ -151,7 +134,6 @@ fn settled_times(planned: Series, last: Passing?) -> List<Minute> {
   claim every i in 0..result.size { last is some(made) and planned.steps[i].at <= made.planned }
 
   made = last else return []
-  proof series.steps_ascend(planned)
   List.filled(planned.steps.partition_point(step => step.at <= made.planned), made.at)
 }
 
@@ -169,6 +151,7 @@ type Timings {
 // How many steps have been made from `start` until the next span, and the water to be caught then.
 data Span { start: Minute, usual: Size, actual: Size, settled: Size, water: Flow = 0 }
 
+// Splits time wherever a step is made, and wherever the water changes while that matters.
 fn Timings.spans(self, water: Series) -> List<Span> {
   claim never panics
   claim every span in result { @has_water(span, water) }
@@ -186,7 +169,6 @@ fn Timings.spans(self, water: Series) -> List<Span> {
     invariant @are_spans(spans)
     invariant index == edges.size or every span in spans { span.start <= edges[index] }
     invariant every i in 0..index { has_start(spans, edges[i]) }
-    invariant every span in spans { @has_water(span, water) }
     invariant every step in water.steps {
       if index == edges.size or step.at < edges[index] { @marks_step(spans, step.at) }
     }
@@ -211,9 +193,7 @@ fn Timings.spans(self, water: Series) -> List<Span> {
     if span.usual == span.actual {
       spans.push(span)
     } else {
-      prove index + 1 < edges.size
       starts = [start] + water.times_between(start, edges[index + 1])
-      prove never_falls(starts) and every at in starts { start <= at < edges[index + 1] }
       prove every at in starts {
         is_count(@usual, at, span.usual)
           and is_count(@actual, at, span.actual)
@@ -231,6 +211,7 @@ fn Timings.spans(self, water: Series) -> List<Span> {
   spans
 }
 
+// Goes through the spans, and decides how many steps have been made in each.
 fn Timings.choose_times(self, water: Series) -> List<Minute> {
   claim never panics
   claim result.size == @usual.size and never_falls(result)
@@ -242,7 +223,6 @@ fn Timings.choose_times(self, water: Series) -> List<Minute> {
 
   spans = @spans(water)
   limits = @limits(spans)
-  prove @covers(spans, water)
   var times = List<Minute>(), count = 0
   for index, limit in limits {
     invariant index == spans.size or count <= max(limits[index], spans[index].settled)
@@ -256,15 +236,10 @@ fn Timings.choose_times(self, water: Series) -> List<Minute> {
     }
 
     invariant every k in 0..index { count >= min(spans[k].usual, spans[k].actual) }
-    invariant every i in @settled.size..count {
-      min(@usual[i], @actual[i]) <= times[i] <= max(@usual[i], @actual[i])
-    }
 
     span = spans[index]
     prove index + 1 == spans.size
-        or (span.settled <= spans[index + 1].settled and limit <= limits[index + 1]) by {
-      if index + 1 < spans.size { prove @begins(span) and @begins(spans[index + 1]) }
-    }
+      or (span.settled <= spans[index + 1].settled and limit <= limits[index + 1])
 
     count = max(max(count, span.settled), min(span.usual, span.actual))
 
@@ -274,10 +249,6 @@ fn Timings.choose_times(self, water: Series) -> List<Minute> {
 
     // Steps that leave the flow as it is keep their actual times, for the sake of the gates below.
     if count < span.actual and @levels[count] == @levels[span.actual] { count = span.actual }
-    prove every i in times.size..count { span.start <= max(@usual[i], @actual[i]) }
-    prove if span.settled <= span.actual {
-      @levels[count] >= span.water and (span.usual != span.actual or count == span.actual)
-    }
 
     spec earlier = times
     times.grow_to(count, span.start)
@@ -293,7 +264,6 @@ fn Timings.choose_times(self, water: Series) -> List<Minute> {
       }
     } by {
       within_span(self, spans, water, index, minute)
-      prove made_by(times, minute) == count
     }
   }
 
@@ -319,21 +289,15 @@ fn Timings.limits(self, spans: [Span]) -> List<Size> {
 
   var found = List<Size>.filled(spans.size, 0), count = @levels.size - 1
   for index, span in reverse spans {
-    invariant found.size == spans.size and 0 <= count < @levels.size
     invariant index == 0 or spans[index - 1].actual <= count
     invariant every j in index..spans.size {
       count <= found[j] and every i in index..j { found[i] <= found[j] }
     }
 
-    invariant every i in index..spans.size {
-      spans[i].actual <= found[i] <= max(spans[i].usual, spans[i].actual)
-        and @levels[found[i]] >= spans[i].water
-    }
-
     count = min(count, max(span.usual, span.actual))
-    spec most = count
     while @levels[count] < span.water {
-      invariant span.actual <= count <= most
+      // It stops there at the latest, since a span has no more water than that level takes.
+      invariant count >= span.actual
 
       count -= 1
     }

@@ -12,11 +12,6 @@ proof fn level_after(changes: [Change], begun: Int, minute: Int) {
   claim level(changes, minute) == changes[..begun].sum(change => change.by)
 }
 
-proof fn less_is_ordered(orders: [Order], fewer: [Order], position: Int, minute: Int) {
-  require fewer.size == orders.size, every i in 0..orders.size { is_part_of(fewer[i], orders[i]) }
-  claim ordered(fewer, position, minute) <= ordered(orders, position, minute)
-}
-
 proof fn less_is_lost(channel: Channel, less: Int, more: Int) {
   require less <= more
   claim with_loss(channel, less) <= with_loss(channel, more)
@@ -34,7 +29,6 @@ proof fn less_is_needed(
   claim needed(network, fewer, position, minute) <= needed(network, orders, position, minute)
 
   if network.channels.get(position) is some(channel) {
-    less_is_ordered(orders, fewer, position, minute)
     less_is_fed(network, orders, fewer, position, position + 1, minute)
     less_is_lost(
       channel,
@@ -69,7 +63,6 @@ proof fn all_orders_end(network: Network, orders: [Order], position: Int) {
   claim needed(network, orders, position, Int.max_value()) == 0
 
   if 0 <= position < network.channels.size {
-    prove ordered(orders, position, Int.max_value()) == 0
     all_branches_end(network, orders, position, position + 1)
   }
 }
@@ -78,8 +71,5 @@ proof fn all_branches_end(network: Network, orders: [Order], parent: Int, first:
   decreases (network.channels.size - first, 1)
   claim fed_to(network, orders, parent, first, Int.max_value()) == 0
 
-  if 0 <= first < network.channels.size {
-    all_orders_end(network, orders, first)
-    all_branches_end(network, orders, parent, first + 1)
-  }
+  if 0 <= first < network.channels.size { all_branches_end(network, orders, parent, first + 1) }
 }

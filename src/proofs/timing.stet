@@ -23,14 +23,6 @@ spec fn has_start(spans: [Span], minute: Int) -> Bool {
   any span in spans { span.start == minute }
 }
 
-spec fn made_by(times: [Int], minute: Int) -> Int {
-  claim 0 <= result <= times.size
-  claim if never_falls(times) { is_count(times, minute, result) }
-
-  last = times.last() else return 0
-  if last <= minute { times.size } else { made_by(times[..times.size - 1], minute) }
-}
-
 // In this minute, a gate that keeps to `times` takes as much of the water as it would by the actual
 // ones. That isn't asked of it while its own adjustments have run ahead of those.
 spec fn Timings.catches(self, times: [Int], water: Series, minute: Int) -> Bool {
@@ -78,23 +70,9 @@ proof fn within_span(timings: Timings, spans: [Span], water: Series, index: Int,
     or spans[index].water == min(flow_in(water.steps, minute), timings.levels[spans[index].actual])
 
   span = spans[index]
-  prove timings.begins(span) and timings.has_water(span, water)
-  prove every other in spans { not span.start < other.start <= minute }
   prove span.actual == timings.actual.size or minute < timings.actual[span.actual]
   prove span.usual == timings.usual.size or minute < timings.usual[span.usual]
-  same_count(timings.actual, span.start, minute, span.actual)
-  same_count(timings.settled, span.start, minute, span.settled)
-  if span.usual != span.actual {
-    prove every step in water.steps { not span.start < step.at <= minute } by {
-      if span.start < step.at <= minute {
-        same_count(timings.actual, span.start, step.at, span.actual)
-        same_count(timings.usual, span.start, step.at, span.usual)
-        prove timings.marks_step(spans, step.at)
-      }
-    }
-
-    same_flow(water.steps, span.start, minute)
-  }
+  if span.usual != span.actual { same_flow(water.steps, span.start, minute) }
 }
 
 proof fn made_before(earlier: [Int], times: [Int], minute: Int) {
