@@ -53,6 +53,11 @@ pub State is store.Tables
 
 // Returns a system's orders, in the order that they were placed.
 pub fn State.orders_of(self, system_id: Str) -> List<Order> {
+  claim result.size == @orders.count_under(system_id)
+  claim every key: Key {
+    if key.0 == system_id and @orders.row(key) is some(order) { result.has(order) }
+  }
+
   @orders.all().under(system_id).values()
 }
 

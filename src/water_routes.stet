@@ -36,6 +36,7 @@ data WaterView is Json {
 
 fn view(network: Network, ledger: Ledger, at: Minute) -> WaterView {
   claim result.released == result.delivered + result.lost + result.spilled + result.traveling
+  claim result.released == ledger.released
 
   total = ledger.total()
   channels = List.filled_by(network.channels.size, position => {
