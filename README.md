@@ -84,28 +84,62 @@ minute, and takes up to a year. Over its life, a system takes 5,000 orders, whic
 gates between them. An order has to end within ten years.
 
 ## What's checked
-**Proved**
-- In every reply from `GET S/water`, the water released equals what's delivered, lost, spilled and
-  traveling. That each of those five amounts is right is only tested.
-- No route alters or removes an adjustment that has been saved, or a system.
-- The flows that are worked out for a set of orders never exceed a channel's capacity, and a refusal
-  picks a channel whose flow is over it. That those are the flows that the orders need, and that the
-  reply has that channel's name, are only tested.
-- For one channel and one minute, the loss is its percentage rounded up, and the inflow that's worked
-  out for a wanted outflow gives exactly that.
+The proofs take the store's library on trust. Unless it says otherwise, each is about the calls that
+finish.
+
+**Proved of the saved data, for every route**
+- No route alters or removes an adjustment that has been saved, or a system. A report is saved with
+  the minute and the setting that it gave. Reading those from the request is only tested.
+- No gate is left open without a job to close it: a job that opens one has a later job that shuts
+  it, and so does an adjustment, unless the gate has been shut since.
+- A gate's jobs are due in the order that they were planned for, and none asks for more than its
+  channel can carry.
+- Nobody takes a job that's someone else's, and only its operator can report it. Replanning never
+  takes it away. A change ends at most one claim, only its operator or the manager can make that
+  change, and an order or a cancellation ends none.
+- A system's orders fit its channels. That's checked on every replan, and the proof is that no route
+  changes the orders without the check. What's left after a cancellation always fits.
+
+The second and third are proved from an empty store. For data that was saved before they were, they're
+proved from its system's next replan.
+
+**Proved of orders**
+- In every minute, the flow that's worked out for a gate is what the orders below it need, with each
+  channel's loss on top. For one channel and one minute, the loss is its percentage rounded up, and
+  the inflow that's worked out for a wanted outflow gives exactly that.
+- An order that's in time and within the system's limits gets 201 if those flows fit the channels.
+  Otherwise it gets 409, and the reply has the name of a channel that would be overfilled, its
+  capacity, and a flow over that which it would really need. Turning the request into an order, the
+  times that travel adds, and the tests for "in time" and for the limits are only tested.
+- What's worked out as delivered to an order is at most what's expected, and that's at most what was
+  ordered, so a shortfall is never negative. That those amounts are right, and get into the reply, is
+  only tested.
+
+**Proved of the plan and the water**
+- Given the flows that the orders need, and each gate's adjustments and claims in order, making a
+  plan never panics, and no job in it is due before its gate's last adjustment. The jobs that are
+  saved are just those in the plan.
+- When a gate's steps are moved to follow the water, none overtakes another, and each that's still
+  to be made stays between its usual time and the time that it really arrives. Leaving aside the
+  gate's own adjustments, it catches as much water in every minute as it would by those real times.
+  Working out those two times, and the water that comes, is only tested.
 - When one minute's water is shared among branches, none is allowed more than it needs, and none is
   left short while there's water over.
+- In every reply from `GET S/water`, the water released equals what's delivered, lost, spilled and
+  traveling. That each of those five amounts is right is only tested.
 
-**Checked before each change is saved**
-- No job asks for more than its channel can carry.
-- Only a manager orders water, nobody takes a job that's someone else's, and a job is reported once,
-  by the operator who claimed it.
+**Only checked as it runs**
+- Before a change is saved: only a manager orders water, an order is for one of its system's
+  wetlands, a job that's reported is no longer open, and there are at most 1,000 systems.
+- At each replan: a gate's adjustments are in order, and its claimed jobs come after them.
+- In each forecast: a gate's settings are in order of time.
 
 **Only tested**
 - Generated systems and seasons are compared with a plain minute-by-minute model: which orders are
-  refused, where the water goes, and what each order gets.
-- In those seasons, jobs that are done on time deliver exactly what was ordered, the gates below
-  catch a late or low release, every gate ends up shut, and replanning never drops a claimed job.
+  refused, where the water goes, and what each order gets. A crew of three claims, releases and
+  reports the jobs. Their valid requests are accepted, and each change passes the store's checks.
+- In those seasons, jobs that are done on time deliver exactly what was ordered, and the gates below
+  catch a late or low release.
 - Whichever gate is late or early in them, the gates below catch all of the water that passes it, and
   none is opened sooner or kept open longer for water that it doesn't get. A job that's done on a
   second visit moves them as one late report does.
