@@ -284,6 +284,7 @@ test "jobs that are done on time deliver exactly what was ordered" (
   others: List<Reach>,
   rounds: List<(Request, Few, Few?)>,
 ) {
+  set_time_limit(120s)
   var season = Season(first, others)
   for (request, minutes, canceled) in rounds {
     season.order(request)
