@@ -100,8 +100,8 @@ finish.
 - A system's orders fit its channels. That's checked on every replan, and the proof is that no route
   changes the orders without the check. What's left after a cancellation always fits.
 
-The second and third are proved from an empty store. For data that was saved before they were, they're
-proved from its system's next replan.
+The second and third are proved for a store that starts empty. If an older build saved the data, they're
+proved for each system from its next replan on.
 
 **Proved of orders**
 - In every minute, the flow that's worked out for a gate is what the orders below it need, with each
