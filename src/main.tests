@@ -559,6 +559,21 @@ test "a closing that's done on the second visit moves the closings below it" wit
   })
 }
 
+test "shutting a gate by its correcting job keeps the jobs for the water that has passed"
+    with scenarios {
+  with_server(() => {
+    meg = log_in("meg")
+    system = order_for_reeds(meg)
+
+    // Nobody goes back for the 10 too many until it's nearly time to shut the gate.
+    _ = do_next_job(meg, system, "02T12:00", 510)
+    shut = do_next_job(meg, system, "02T21:55", 0)
+    expect job_list(meg, system).first() == "North 450 03T12:00"
+    expect shut.int_at("orders.0.shortfall") == 5 * 360
+    expect meg.get("{system}/water?at={march("30T00:00")}").int_at("spilled") == 595 * 9
+  })
+}
+
 fn cancel_first_order(manager: TestClient, system: Str) -> Reply {
   manager.post("{system}/orders/{manager.get("{system}/orders").text_at("items.0.id")}/cancel", "")
 }
