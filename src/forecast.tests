@@ -406,6 +406,44 @@ test "whichever gate is late or early, none of the water that passes it is spill
   }
 }
 
+// Returns how much of the water that passes a gate is spilled, if every open job is done when due.
+fn Season.spilled_below(self, gate: Size) -> Int {
+  var total = 0
+  for channel, spilled in @as_due().spilled {
+    if channel == gate or @is_below(channel, gate) { total += spilled }
+  }
+
+  total
+}
+
+type Handiwork = as_asked | as_it_was | shut | over(Few) | under(Few)
+
+test "however a gate is set, nothing is spilled below it but what it passed over its jobs' settings" (
+  busy: Busy,
+  pick: Few,
+  visits: [(Slip, Handiwork); 8],
+) {
+  for gate in [0, pick % busy.reaches.size] {
+    var season = busy.season(), standing = 0, too_much = 0, excess = 0
+    for (slip, handiwork) in visits {
+      SavedJob { id, job } = copy season.jobs_at(gate).first() else break
+      at = season.slipped(job, slip)
+      excess += too_much * (at - season.last_adjusted(gate))
+      standing = match handiwork {
+        :as_asked => job.setting
+        :as_it_was => standing
+        :shut => 0
+        :over(amount) => job.setting + amount
+        :under(amount) => max(job.setting - amount, 0)
+      }
+
+      too_much = max(standing - job.setting, 0)
+      season.do_job(id, at, standing)
+      expect season.spilled_below(gate) <= excess
+    }
+  }
+}
+
 // Returns what the orders need at a job's gate in each minute, from when the job before it was
 // planned for to when it was. That only changes at the end, unless other steps have run into it.
 fn Season.needed_up_to(self, job: Job, since: Minute) -> List<Int> {
