@@ -55,7 +55,8 @@
 - A gate that was set too low stands until its next job, since it may not open any further. One that
   was set too high gets a correcting job at once.
 - After a low setting, the settings below are lowered to match. Branches that were already running
-  keep their water first.
+  keep their water first. If a gate is changed to too high a setting and then corrected to too low a
+  one, the jobs below stay as they were, for the water that has passed.
 - A gate that was shut early stays shut, unless an order then starts or is canceled within the
   hours that it cut off. The orders that still stand are released again from that time.
 - The manager can do an operator's work. A disabled operator's claims stay until she releases them.

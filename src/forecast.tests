@@ -429,7 +429,7 @@ test "however a gate is set, nothing is spilled below it but what it passed over
       SavedJob { id, job } = copy season.jobs_at(gate).first() else break
       at = season.slipped(job, slip)
       excess += too_much * (at - season.last_adjusted(gate))
-      standing = match handiwork {
+      setting = match handiwork {
         :as_asked => job.setting
         :as_it_was => standing
         :shut => 0
@@ -437,8 +437,10 @@ test "however a gate is set, nothing is spilled below it but what it passed over
         :under(amount) => max(job.setting - amount, 0)
       }
 
-      too_much = max(standing - job.setting, 0)
-      season.do_job(id, at, standing)
+      // A visit that leaves the gate as it was only makes its job late.
+      if setting != standing { too_much = max(setting - job.setting, 0) }
+      standing = setting
+      season.do_job(id, at, setting)
       expect season.spilled_below(gate) <= excess
     }
   }

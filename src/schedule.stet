@@ -284,7 +284,7 @@ fn expected_inflow(allowance: Series, marks: [Mark]) -> Series {
   claim never panics
   claim is_within(result, allowance)
 
-  settings = Series { steps: marks.map(mark => Step { at: mark.planned, flow: mark.setting }) }
+  settings = highest_settings(marks)
   steps = allowance.steps.map(step => {
     is_low = marks.get(marks.partition_point(mark => mark.planned < step.at)) is some(mark)
       and settings.flow_at(mark.planned) < allowance.flow_at(mark.planned)
@@ -294,6 +294,30 @@ fn expected_inflow(allowance: Series, marks: [Mark]) -> Series {
       step
     }
   })
+
+  Series { steps }
+}
+
+// Returns the most that a gate was set to for each step, from the first visit that changed it. The
+// water that passed then still needs its jobs below, however low a correcting job left the gate.
+fn highest_settings(marks: [Mark]) -> Series {
+  proved require in_sequence(marks)
+  claim never panics
+
+  var steps = List<Step>(), standing = 0, has_changed = false
+  for index, mark in marks {
+    invariant steps.size == index and every i in 0..index { steps[i].at == marks[i].planned }
+
+    var flow = mark.setting
+    if has_changed and steps.last() is some(step) and step.at == mark.planned {
+      flow = max(flow, step.flow)
+    } else {
+      has_changed = mark.setting != standing
+    }
+
+    steps.push(Step { at: mark.planned, flow })
+    standing = mark.setting
+  }
 
   Series { steps }
 }

@@ -94,6 +94,13 @@ test "a low setting stands, and lowers the settings below it" {
   expect due_in_chain([[(0, 0, 0)], [], []]) == [[], [], []]
 }
 
+test "a low correcting job lowers the settings below only if it's the first to change the gate" {
+  orders = [(left, 4, 0, 200), (left, 6, 0, 100)]
+  (first_setting, below) = each((10, 3), (5, 4))
+  reports = [(upper, 0, 0, 10), (upper, 100, 120, first_setting), (upper, 100, 150, 3)]
+  expect due_in_forks(orders, reports)[left].map(slot => slot.1) == [10, below, 0]
+}
+
 test "an order that wasn't released in full doesn't take a running order's water" {
   orders = [Order { ..gums, start: -50 }, reeds]
   marks = [Mark { planned: -50, at: -50, setting: 100 }, Mark { planned: 0, at: 0, setting: 300 }]
