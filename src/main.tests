@@ -427,6 +427,25 @@ test "a gate that was shut early still gets jobs for a new order" with scenarios
   })
 }
 
+test "a new order keeps the jobs for water that was released early" with scenarios {
+  with_server(() => {
+    meg = log_in("meg")
+    system = order_for_reeds(meg)
+    opening = job_path(meg, system, 2)
+    _ = meg.post("{opening}/claim", "")
+    _ = do_next_job(meg, system, "02T09:00", 500)
+    expect meg.get(opening).text_at("due") == march("03T09:00")
+
+    // This water is to leave at 11:30, and Main was to be opened at 12:00.
+    skip_to("02T11:00")
+    placed = meg.post("{system}/orders", order_body("Gums", 90, "03T17:30", "03T20:00"))
+    expect placed.int_at("shortfall") == 0
+    expect meg.get(opening).text_at("due") == march("03T09:00")
+    expect meg.get(opening).int_at("setting") == 450
+    expect meg.get("{system}/water?at={march("30T00:00")}").int_at("spilled") == 0
+  })
+}
+
 // Reeds is two gates below Main here, so North is partway down.
 const main_channel = `{"name":"Main","travel_minutes":1440,"loss_percent":10,"capacity":2000}`
 const north_channels = `
