@@ -547,6 +547,59 @@ test "visits that leave a gate as it was don't change how its job moves the jobs
   }
 }
 
+// A few jobs are done, and then an order is placed or canceled.
+data Round { jobs: Few, minutes_apart: Few, request: Request, canceled: Few? }
+
+// Does a gate's next jobs as asked, but without regard to when they're due.
+fn Season.visit(edit self, gate: Size, round: Round) {
+  for _ in 0..round.jobs % 4 {
+    SavedJob { id, job } = copy @jobs_at(gate).first() else return
+    @do_job(id, @now, job.setting)
+    @now += round.minutes_apart % 4
+  }
+}
+
+fn Season.change_orders(edit self, round: Round) {
+  if round.canceled is some(pick) { @cancel(pick) } else { @order(round.request) }
+}
+
+// Returns what each gate takes of the water that has left the storage by now, minute by minute.
+fn Season.course_so_far(self) -> List<List<Int>> {
+  taken = model.run(@network.channels, @settings(earliest: 0), @horizon()).taken
+  List.filled_by(taken.size, gate => copy taken[gate][..@now + 1 + @network.minutes_to_gate(gate)])
+}
+
+test "an order or a cancellation doesn't change the course of the water that has already left" (
+  busy: Busy,
+  rounds: [(Few?, Round); 8],
+) {
+  set_time_limit(120s)
+  var season = busy.season()
+  season.now = 20
+  for (other_gate, round) in rounds {
+    season.visit((other_gate else 0) % busy.reaches.size, round)
+    before = season.course_so_far()
+    season.change_orders(round)
+    expect season.course_so_far() == before
+  }
+}
+
+test "however the orders change, none of the water that passes a late or early gate is spilled" (
+  busy: Busy,
+  other_gate: Few?,
+  rounds: [Round; 8],
+) {
+  set_time_limit(120s)
+  var season = busy.season()
+  season.now = 20
+  gate = (other_gate else 0) % busy.reaches.size
+  for round in rounds {
+    season.visit(gate, round)
+    season.change_orders(round)
+    expect Season { ..copy season, now: season.horizon() }.spilled_below(gate) == 0
+  }
+}
+
 test "after any muddle, an order that follows the others is met in full" (
   first: Reach,
   others: List<Reach>,
