@@ -14,9 +14,11 @@
 5. When a job is done late, the jobs below it wait for the water, and I'm told the shortfall.
 6. No gate is left open without a job to close it.
 7. A job has one operator at a time, only they can report it, and replanning never takes it away.
-8. If the orders stand, one gate's jobs are done late or early at the settings asked for, and the jobs
-   below it are then done as asked, none of the water that passed that gate is spilled.
+8. If one gate's jobs are done late or early at the settings asked for, and the jobs below it are then
+   done as asked, none of the water that passed that gate is spilled.
 9. A job below isn't moved for water that never comes.
+10. While gates are set as asked, an order or a cancellation doesn't change where the water that has
+    already left the storage goes.
 
 ## Other rules
 **People and systems**
@@ -59,6 +61,10 @@
   one, the jobs below stay as they were, for the water that has passed.
 - A gate that was shut early stays shut, unless an order then starts or is canceled within the
   hours that it cut off. The orders that still stand are released again from that time.
+- If an order starts or is canceled before the time that an early job was planned for, the jobs up to
+  then stay as they are, and their `planned` becomes their `due`. From then on every gate goes by the
+  orders, so one that was opened early may be shut until its own order starts.
+- Canceling an order that a gate was opened early for has that gate shut from the next minute.
 - The manager can do an operator's work. A disabled operator's claims stay until she releases them.
 
 **Reports**

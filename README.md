@@ -119,12 +119,14 @@ proved for each system from its next replan on.
 - Given the flows that the orders need, and each gate's adjustments and claims in order, making a
   plan never panics, and no job in it is due before its gate's last adjustment. The jobs that are
   saved are just those in the plan.
+- If the orders change ahead of an early job, the plan up to then is pinned. Each step that isn't
+  pinned keeps the flow that the orders need. Choosing what to pin is only tested.
 - When a gate's steps are moved to follow the water, none overtakes another, and each that's still
   to be made stays between its usual time and the time that it really arrives. Leaving aside the
   gate's own adjustments, it catches as much water in every minute as it would by those real times.
   Working out those two times, and the water that comes, is only tested.
 - When one minute's water is shared among branches, none is allowed more than it needs, and none is
-  left short while there's water over.
+  left short while there's water over. How much there is to share is only tested.
 - In every reply from `GET S/water`, the water released equals what's delivered, lost, spilled and
   traveling. That each of those five amounts is right is only tested.
 
@@ -143,5 +145,8 @@ proved for each system from its next replan on.
 - Whichever gate is late or early in them, the gates below catch all of the water that passes it, and
   none is opened sooner or kept open longer for water that it doesn't get. A job that's done on a
   second visit moves them as one late report does.
+- However that gate is set, no more is spilled below it than it passed over its jobs' settings.
+- Orders that are placed or canceled between late and early jobs don't change where the water that
+  has already left goes, and a new order is met in full.
 - The routes are tested with racing callers, crashes and disk faults, and test/largest.py and
   slow/wide.sh run the built server at its limits.

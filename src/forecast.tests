@@ -600,6 +600,27 @@ test "however the orders change, none of the water that passes a late or early g
   }
 }
 
+test "whichever jobs were done early, a new order is met in full" (
+  busy: Busy,
+  rounds: [(Few?, Round); 4],
+  request: Request,
+) {
+  set_time_limit(120s)
+  var season = busy.season()
+  season.now = 20
+  for (other_gate, round) in rounds {
+    season.visit((other_gate else 0) % busy.reaches.size, round)
+    season.change_orders(round)
+  }
+
+  position = season.state.orders.size()
+  season.order(request)
+  wish = season.wishes().get(position) else return
+  season.work_until(season.horizon())
+  modeled = model.run(season.network.channels, season.settings(), season.now)
+  expect model.granted(modeled, season.wishes())[position] == wish.flow * (wish.end - wish.start)
+}
+
 test "after any muddle, an order that follows the others is met in full" (
   first: Reach,
   others: List<Reach>,

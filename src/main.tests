@@ -618,6 +618,38 @@ test "canceling an order frees its room, and withdraws the jobs that nobody has 
   })
 }
 
+test "canceling an order that was released early shuts its gate, and catches what has left"
+    with scenarios {
+  with_server(() => {
+    meg = log_in("meg")
+    system = order_for_reeds(meg)
+    _ = do_next_job(meg, system, "02T09:00", 500)
+    skip_to("02T09:59")
+    expect cancel_first_order(meg, system).status() == 200
+
+    // The next replan goes by what was saved.
+    kill()
+    start([])
+    expect job_list(meg, system) == ["Main 0 02T10:00", "North 450 03T09:00", "North 0 03T10:00"]
+    _ = do_next_job(meg, system, "02T10:30", 0)
+    expect job_list(meg, system) == ["North 450 03T09:00", "North 0 03T10:30"]
+  })
+}
+
+test "an order is taken after the clock has been set back behind some reports" with scenarios {
+  with_server(() => {
+    meg = log_in("meg")
+    system = order_for_reeds(meg)
+    _ = do_next_job(meg, system, "02T09:00", 500)
+    _ = do_next_job(meg, system, "02T23:00", 0)
+    skip_to("02T10:00")
+    expect meg.post("{system}/orders", order_body("Gums", 90, "03T17:30", "05T00:00")).status()
+      == 201
+    expect job_list(meg, system).filter(job => job.starts_with("North"))
+      == ["North 450 03T09:00", "North 0 03T23:00"]
+  })
+}
+
 test "jobs that are claimed while their order is canceled are kept, or were gone already"
     with scenarios {
   with_server(() => {

@@ -6,6 +6,7 @@ import server/saved_state { Tx }
 import ./demand { Order, OverCapacity }
 import ./minutes
 import ./network { Channel, Flow, Network }
+import ./pins { Pin }
 import ./schedule { Mark, Progress, Slot }
 import ./series { Minute }
 import ./state { Adjustment, holder_of, Job, Key, manager_role, State }
@@ -73,19 +74,99 @@ pub fn cancel_order(edit state: State, edit tx: Tx, system_id: Str, id: Str) -> 
 
   canceled = order.canceled(from: next_minute(tx))
   state.orders.put((system_id, id), canceled)
-  unsettle(edit state, system_id, canceled.end)
+
+  // A gate that was opened early for it is to be shut now, and not when the order was to start.
+  from = if has_begun(state, system_id, order) { next_minute(tx) } else { canceled.end }
+  unsettle(edit state, system_id, from)
   replan(edit state, edit tx, system_id)
   canceled
 }
 
+// Whether a gate has been opened for the order, which may have been well before its start.
+fn has_begun(state: State, system_id: Str, order: Order) -> Bool {
+  path = network_of(state, system_id).path_to(order.channel)
+  state.adjustments.all().under(system_id).values().any(made => {
+    made.setting > 0 and order.start <= made.job.planned < order.end and path.has(made.job.gate)
+  })
+}
+
 // Lets the plan change from the minute `from` on, even at a gate whose jobs were done ahead of it.
 // Otherwise a gate that was shut a week early would get no jobs for that week.
+//
+// Steps never overtake each other, so those visits are planned afresh for when they really are, as
+// are any that they passed. The plan for those minutes is pinned, so that its water keeps its jobs.
 fn unsettle(edit state: State, system_id: Str, from: Minute) {
-  for (key, made) in state.adjustments.all().under(system_id).to_list() {
-    if (state.settled_until.get(key) else made.job.planned) >= from {
-      state.settled_until.put(key, from - 1)
+  claim keeps_claims(old state, state)
+  claim every key: Key {
+    key.0 == system_id or state.jobs.row(key) == old state.jobs.row(key)
+  }
+
+  network = network_of(state, system_id)
+  visits = visits_of(state, system_id, network)
+
+  // A late visit is only after `from` if the clock has been set back.
+  end = max(from, visits.filter(it => it.at > it.planned).map(it => it.at + 1).max() else from)
+  earlier = visits.filter(visit => visit.at < end)
+  start = last_clear_minute(earlier, end)
+  unpin(edit state, system_id, from: start)
+  if start == end { return }
+
+  for gate in 0..network.channels.size {
+    state.pins.put((system_id, gate, start), Pin { start, end, flow: 0 })
+  }
+
+  for Visit { id, gate, at, setting, .. } in earlier {
+    invariant keeps_claims(old state, state)
+    invariant every key: Key {
+      key.0 == system_id or state.jobs.row(key) == old state.jobs.row(key)
+    }
+
+    pin = Pin { start: max(at, start), end, flow: setting }
+    state.pins.put((system_id, gate, pin.start), pin)
+    if at < start { continue }
+    is_open = state.jobs.update((system_id, id), job => { job.planned = at })
+    if not is_open { state.settled_until.put((system_id, id), at) }
+  }
+}
+
+fn unpin(edit state: State, system_id: Str, from: Minute) {
+  for (key, pin) in state.pins.all().under(system_id).to_list() {
+    if pin.start >= from {
+      state.pins.remove(key)
+    } else if pin.end > from {
+      state.pins.put(key, Pin { ..pin, end: from })
     }
   }
+}
+
+// An adjustment, or an open job as if it's done when due. Both times are by the release clock.
+data Visit { id: Text, gate: Size, planned: Minute, at: Minute, setting: Flow }
+
+// Each gate's visits are in turn.
+fn visits_of(state: State, system_id: Str, network: Network) -> List<Visit> {
+  travel = List.filled_by(network.channels.size, gate => network.minutes_to_gate(gate))
+  var visits = List<Visit>()
+  for (key, made) in state.adjustments.all_by(it => it.number).under(system_id).to_list() {
+    Mark { planned, at, setting, .. } = mark_for(state, key, made, travel[made.job.gate])
+    visits.push(Visit { id: key.1, gate: made.job.gate, planned, at, setting })
+  }
+
+  for (key, job) in state.jobs.all_by(it => it.due).under(system_id).to_list() {
+    Job { gate, planned, due, setting, .. } = job
+    visits.push(Visit { id: key.1, gate, planned, at: due - travel[gate], setting })
+  }
+
+  visits
+}
+
+// Returns the latest minute, up to `limit`, that no visit has been moved across.
+fn last_clear_minute(visits: [Visit], limit: Minute) -> Minute {
+  var minute = limit
+  for visit in reverse visits.sorted_by(visit => max(visit.planned, visit.at)) {
+    if max(visit.planned, visit.at) >= minute { minute = min(minute, min(visit.planned, visit.at)) }
+  }
+
+  minute
 }
 
 fn open_job(state: State, system_id: Str, id: Str) -> Job {
@@ -188,7 +269,12 @@ fn replan(edit state: State, edit tx: Tx, system_id: Str) {
 
   network = network_of(state, system_id)
   orders = state.orders_of(system_id)
-  needs = demand.needs(network, orders) catch _ { panic("the saved orders fit the channels") }
+  ordered = demand.needs(network, orders) catch _ { panic("the saved orders fit the channels") }
+  needs = List.filled_by(ordered.size, gate => {
+    pinned = state.pins.all().under((system_id, gate)).values()
+    pins.apply(ordered[gate], pinned, network.channels[gate])
+  })
+
   jobs = jobs_by_gate(state, system_id, network)
   marks = marks_by_gate(state, system_id, network)
   gates = List.filled_by(jobs.size, gate => Progress {
@@ -249,6 +335,10 @@ pub fn marks_by_gate(state: State, system_id: Str, network: Network) -> List<Lis
   travel = List.filled_by(network.channels.size, gate => network.minutes_to_gate(gate))
   var found = List.filled(network.channels.size, List<Mark>())
   rows = state.adjustments.all_by(it => it.number).under(system_id).to_list()
+  prove every j in 0..rows.size {
+    every i in 0..j { rows[i].1.number <= rows[j].1.number }
+  }
+
   for index, (key, made) in rows {
     invariant found.size == network.channels.size
     invariant every i in 0..index {
@@ -258,12 +348,19 @@ pub fn marks_by_gate(state: State, system_id: Str, network: Network) -> List<Lis
 
     prove key.0 == system_id and state.adjustments.row(key) == made
     prove every i in 0..index { rows[i].1.number <= made.number }
-    Adjustment { job, at, setting, .. } = made
-    planned = state.settled_until.get(key) else job.planned
-    found[job.gate].push(Mark { planned, at: at - travel[job.gate], setting })
+    found[made.job.gate].push(mark_for(state, key, made, travel[made.job.gate]))
   }
 
   found
+}
+
+fn mark_for(state: State, key: Key, made: Adjustment, travel: Int) -> Mark {
+  claim result.setting == made.setting
+
+  Adjustment { job, at, setting, .. } = made
+  planned = state.settled_until.get(key) else job.planned
+  is_pinned = state.settled_until.has(key) and state.pins.has((key.0, job.gate, planned))
+  Mark { planned, at: at - travel, setting, is_pinned }
 }
 
 pub data SavedJob { id: Text, job: Job }

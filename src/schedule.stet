@@ -18,7 +18,15 @@ pub data Slot { planned: Minute, due: Minute, setting: Flow }
 fn Slot.as_done(self) -> Mark { Mark { planned: @planned, at: @due, setting: @setting } }
 
 // An adjustment that has been made. It settles the gate's steps up to `planned`.
-pub data Mark { planned: Minute, at: Minute, setting: Flow }
+pub data Mark {
+  planned: Minute,
+  at: Minute,
+  setting: Flow,
+
+  // Its setting has become part of the plan, so it isn't too low. If the plan asks for more, that's
+  // for a job that was due in the same minute.
+  is_pinned: Bool = false,
+}
 
 // What has happened at one gate. Its jobs are reported in turn, so both lists are in order, and the
 // claimed jobs come after the marks.
@@ -118,7 +126,8 @@ pub fn plan(network: Network, needs: [Series], gates: [Progress]) -> List<List<S
     feeds.push(below)
 
     branches = network.branches(gate)
-    shares = sharing.allowances(outflow(channel, inflow), branches.map(branch => needs[branch]))
+    wanted = branches.map(branch => needs[branch])
+    shares = sharing.allowances(supply(channel, inflow, needs[gate], wanted), wanted)
     for index, share in shares { allowances[branches[index]] = share }
   }
 
@@ -165,6 +174,23 @@ fn Feed.branch_off(
     earliest: made.map(it => Passing { ..it, at: min(it.at, passing_time(@earliest, it.planned)) }),
     latest: made.map(it => Passing { ..it, at: max(it.at, passing_time(@latest, it.planned)) }),
   }
+}
+
+// Returns what there is to share among a channel's branches. They're only held to its outflow while
+// its gate lets through less than it needs, since pinned needs may not add up.
+fn supply(channel: Channel, inflow: Series, need: Series, branches: [Series]) -> Series {
+  claim never panics
+  claim if is_strict(inflow.steps) { is_strict(result.steps) }
+  claim every branch in branches {
+    every step in branch.steps { has_step(result.steps, step.at) }
+  }
+
+  steps = inflow.with_steps_at(branches.flat_map(branch => branch.times())).steps.map(step => {
+    is_short = step.flow < need.flow_at(step.at)
+    Step { ..step, flow: if is_short { channel.outflow_from(step.flow) } else { max_flow } }
+  })
+
+  Series { steps }
 }
 
 fn outflow(channel: Channel, inflow: Series) -> Series {
@@ -244,8 +270,11 @@ fn open_points(allowance: Series, progress: Progress) -> List<Minute> {
   if progress.marks.last() is some(last) {
     points.retain(planned => planned > last.planned)
 
-    // A gate that was left too far open would waste water, so that step has to be made again.
-    if last.setting > allowance.flow_at(last.planned) { points.push(last.planned) }
+    // A gate that was left too far open would waste water, so that step has to be made again. So
+    // may one that's pinned.
+    if last.is_pinned or last.setting > allowance.flow_at(last.planned) {
+      points.push(last.planned)
+    }
   }
 
   found = in_order(points + progress.claimed)
@@ -287,6 +316,7 @@ fn expected_inflow(allowance: Series, marks: [Mark]) -> Series {
   settings = highest_settings(marks)
   steps = allowance.steps.map(step => {
     is_low = marks.get(marks.partition_point(mark => mark.planned < step.at)) is some(mark)
+      and not mark.is_pinned
       and settings.flow_at(mark.planned) < allowance.flow_at(mark.planned)
     if is_low {
       Step { ..step, flow: min(step.flow, settings.flow_at(step.at)) }

@@ -94,12 +94,27 @@ pub fn Series.with_steps_at(self, times: [Minute]) -> Series {
   claim if is_strict(@steps) { is_strict(result.steps) }
   claim if ends_shut(@steps) { ends_shut(result.steps) }
   claim every at in times { has_step(result.steps, at) }
+  claim every step in @steps { has_step(result.steps, step.at) }
+  claim if is_strict(@steps) {
+    every step in result.steps { step.flow == flow_in(@steps, step.at) }
+  }
+
   claim every step in result.steps {
     step.flow == 0 or any own in @steps { own.flow == step.flow }
   }
 
+  prove every i in 0..@steps.size {
+    not is_strict(@steps) or @steps[i].flow == flow_in(@steps, @steps[i].at)
+  } by {
+    if is_strict(@steps) { flow_after(@steps, i + 1, @steps[i].at) }
+  }
+
   if times.all(at => @has_step_at(at)) { return self }
   all_times = in_order(@times() + times)
+  prove every i in 0..@steps.size {
+    (@times() + times)[i] == @steps[i].at and all_times.has(@steps[i].at)
+  }
+
   proof if all_times.last() is some(latest) { final_flow(self, latest) }
   Series { steps: all_times.map(at => Step { at, flow: @flow_at(at) }) }
 }

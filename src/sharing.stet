@@ -11,6 +11,11 @@ pub fn allowances(supply: Series, needs: [Series]) -> List<Series> {
   claim result.size == needs.size
   claim every branch, allowance in result {
     is_strict(allowance.steps)
+      and (if supply.steps.last() is some(last) {
+        (allowance.steps.last()?.flow else 0) <= flow_in(needs[branch].steps, last.at)
+      } else {
+        allowance.steps.is_empty()
+      })
       and (if ends_shut(supply.steps) { ends_shut(allowance.steps) })
       and every step in allowance.steps { step.flow <= flow_in(needs[branch].steps, step.at) }
   }
@@ -22,6 +27,11 @@ pub fn allowances(supply: Series, needs: [Series]) -> List<Series> {
         and (index == supply.steps.size
           or every own in found[branch] { own.at < supply.steps[index].at })
         and had[branch] <= (supply.steps.get(index - 1)?.flow else 0)
+        and if index == 0 {
+          found[branch].is_empty()
+        } else {
+          had[branch] <= flow_in(needs[branch].steps, supply.steps[index - 1].at)
+        }
     }
 
     wanted: List<Flow> = needs.map(need => need.flow_at(step.at))

@@ -3,6 +3,7 @@ import server/saved_state { Tx }
 import server/store
 import ./demand { Order }
 import ./network { Flow, Name, Network }
+import ./pins { Pin }
 import ./series { Minute }
 
 pub const manager_role = 1  // An operator's role is 0.
@@ -44,9 +45,13 @@ pub type State {
   pub jobs: store.Table<Key, Job, store.InMemory, JobIndexes> = store.Table(),
   pub adjustments: store.Table<Key, Adjustment, store.InMemory, AdjustmentIndexes> = store.Table(),
 
-  // An adjustment settles its gate's steps up to its job's `planned`. If it was made early, and the
-  // orders then changed before that time, this has the earlier time that it settles them up to.
+  // An adjustment settles its gate's steps up to its job's `planned`. If the orders changed ahead
+  // of an early one, this has the time that it, and those around it, settle them up to instead.
   pub settled_until: store.Table<Key, Minute> = store.Table(),
+
+  // The plan that was kept for the water that such an adjustment let through, by system, gate and
+  // start.
+  pub pins: store.Table<(Text, Int, Minute), Pin> = store.Table(),
 }
 
 pub State is store.Tables
@@ -143,7 +148,7 @@ pub State is saved_state.Stored {
 
   fn rules(before: State, after: State, edit tx: Tx) {
     // A new table won't compile until it's listed here.
-    State { systems, orders, jobs, adjustments, settled_until: _ } = after
+    State { systems, orders, jobs, adjustments, settled_until: _, pins: _ } = after
 
     // Everything else is worked out from a system's channels, so an edit would rewrite the past.
     systems_are_fixed = systems.all_old_rows(before.systems, _ => false)

@@ -52,6 +52,10 @@ def timestamp(minute):
     return time.strftime("%Y-%m-%dT%H:%M:00Z", time.gmtime(minute * 60))
 
 
+def now():
+    return timestamp(int(time.time()) // 60)
+
+
 def name(number):
     return f"{number:02}" + "\U0001F986" * 78
 
@@ -88,6 +92,10 @@ def order(number):
     return {"wetland": wetland, "flow": flow, "start": timestamp(middle - reach), "end": timestamp(middle + reach)}
 
 
+def hour_of_water(tip, start):
+    return {"wetland": name(tip), "flow": flow, "start": timestamp(start), "end": timestamp(start + 60)}
+
+
 server = start()
 try:
     token = call("POST", "/login", LOGIN)["token"]
@@ -105,12 +113,25 @@ try:
     job = call("GET", f"{system}/jobs?limit=500")["items"][0]
     for action, status in [("claim", 200), ("release", 204), ("claim", 200)]:
         call("POST", f"{system}/jobs/{job['id']}/{action}", status=status)
-    done = {"at": timestamp(int(time.time()) // 60), "setting": job["setting"] // 2}
+    done = {"at": now(), "setting": job["setting"] // 2}
     report = call("POST", f"{system}/jobs/{job['id']}/report", done)
     assert report["orders"][0]["shortfall"] > 0
     call("POST", f"{system}/orders/{placed[-1]['id']}/cancel")
     check_books(system, timestamp(middle))
     jobs = call("GET", f"{system}/jobs?limit=500")
+
+    # A gate that's opened years early has the next order pin every job in between.
+    forked = [channel(i, min(i - 1, 97) if i else None, i >= 98) for i in range(100)]
+    other = "/systems/" + call("POST", "/systems", {"name": name(1), "channels": forked}, 201)["id"]
+    call("POST", f"{other}/orders", hour_of_water(99, middle), 201)
+    jobs_there = call("GET", f"{other}/jobs?limit=500")["items"]
+    early = next(each for each in jobs_there if each["gate"] == name(99))
+    for i in range(250):
+        call("POST", f"{other}/orders", hour_of_water(98, middle - 100 * (i + 1)), 201)
+    call("POST", f"{other}/jobs/{early['id']}/claim")
+    call("POST", f"{other}/jobs/{early['id']}/report", {"at": now(), "setting": early["setting"]})
+    assert call("POST", f"{other}/orders", hour_of_water(99, middle), 201)["shortfall"] == 0
+    assert check_books(other, "9999-01-01T00:00:00Z")["spilled"] == 0
 
     server.kill()
     server.wait()
