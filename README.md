@@ -111,6 +111,8 @@ proved for each system from its next replan on.
   Otherwise it gets 409, and the reply has the name of a channel that would be overfilled, its
   capacity, and a flow over that which it would really need. Turning the request into an order, the
   times that travel adds, and the tests for "in time" and for the limits are only tested.
+- An order that gets 201 is saved. A cancellation saves just the part of it that was to leave the
+  storage before the next minute. Reading the clock is only tested.
 - What's worked out as delivered to an order is at most what's expected, and that's at most what was
   ordered, so a shortfall is never negative. That those amounts are right, and get into the reply, is
   only tested.

@@ -102,6 +102,7 @@ pub fn Network.descriptions(self) -> List<Description> {
 // Returns the channels that this one feeds, in the order that they were described.
 pub fn Network.branches(self, position: Size) -> List<Size> {
   claim every branch in result { branch < @channels.size }
+  claim every other, channel in @channels { result.has(other) == (channel.parent == position) }
 
   var found = List<Size>()
   for other, channel in @channels {

@@ -98,6 +98,10 @@ fn answer_order(edit state: State, edit tx: Tx, system_id: Str, order: Order) ->
     }
   }
 
+  claim if succeeds and result.status == 201 {
+    any id: Text { state.orders.row((system_id, id)) == order }
+  }
+
   network = planning.network_of(state, system_id)
   id = planning.place_order(edit state, edit tx, system_id, order) catch e {
     return match e {

@@ -34,6 +34,7 @@ pub fn place_order(edit state: State, edit tx: Tx, system_id: Str, order: Order)
     network_found is some(found) and demand.fit(found, orders_wanted)
   }
 
+  claim if succeeds { state.orders.row((system_id, result)) == order }
   claim if fails OverCapacity(over) {
     network_found is some(found) and demand.is_overfilled(found, orders_wanted, over)
   }
@@ -66,6 +67,14 @@ pub fn has_room_for(network: Network, orders: [Order]) -> Bool {
 // Ends an order with the water that is due to leave the storage before the next minute. Returns
 // what's left.
 pub fn cancel_order(edit state: State, edit tx: Tx, system_id: Str, id: Str) -> Order {
+  claim if succeeds {
+    state.orders.row((system_id, id)) == result and result.is_canceled
+  }
+
+  claim if succeeds and old state.orders.row((system_id, id)) is some(was) and not was.is_canceled {
+    result == was.canceled(from: next_minute(old tx))
+  }
+
   order = error.found(state.orders.get((system_id, id)))
   if order.is_canceled { return order }
   if order.end <= next_minute(tx) {
@@ -178,6 +187,8 @@ fn open_job(state: State, system_id: Str, id: Str) -> Job {
 }
 
 pub fn claim_job(edit state: State, tx: Tx, system_id: Str, id: Str) -> Job {
+  claim if succeeds { holder_of(state.jobs.row((system_id, id))) == tx.user_id }
+
   var job = open_job(state, system_id, id)
   if job.claimed_by is some(holder) and holder != tx.user_id {
     fail error.conflict("someone else has claimed this job", code: "claimed")
@@ -355,7 +366,8 @@ pub fn marks_by_gate(state: State, system_id: Str, network: Network) -> List<Lis
 }
 
 fn mark_for(state: State, key: Key, made: Adjustment, travel: Int) -> Mark {
-  claim result.setting == made.setting
+  // Only what it settles can change, and never when or how the gate was set.
+  claim result.setting == made.setting and result.at + travel == made.at
 
   Adjustment { job, at, setting, .. } = made
   planned = state.settled_until.get(key) else job.planned
