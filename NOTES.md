@@ -3,7 +3,15 @@
 ## Open questions about the spec
 - **Should a gate that's already shut be opened again for late water?** Not here. If a late closing
   is reported after a gate below has been shut as planned, that gate gets no extra job, and the water
-  that it misses is spilled.
+  that it misses is spilled. In README.md's system, shutting Main 27 hours late spills 729,000 units.
+  Two more visits to North would send 648,000 of those on toward Reeds, which didn't order them.
+- **Should a correcting job wait for the water, if the mistake was at a gate above?** Here it's due at
+  once. Say that North is raised on time, and Main's raising is then reported, 25 hours late, as
+  shut. North is to be shut straight away, and the day's ordered water that's still in Main is spilled.
+  It could wait until the last of that has passed, and stand too far open meanwhile.
+- **How is a manager who leaves shut out?** She isn't. A new `MANAGER_NAME` adds a second manager, and
+  neither can disable the other, so the first has to hand over her password. The settings could name
+  the only manager, and disable any other.
 
 ## What must always hold
 1. Every unit that was released is delivered, lost, spilled or still traveling.
@@ -69,7 +77,8 @@
 
 **Reports**
 - A gate's jobs are reported in order. To clear one that was never done, report it with the setting
-  that the gate already had.
+  that the gate already had. If that leaves the gate too far open, it gets a correcting job.
+- A report's reply shows only the orders below its gate. A neighbor's shortfall is in its own order.
 - A mistaken report can't be corrected. That would alter an adjustment that has been made.
 - A report's time is rounded down to the minute. It can't be in the future, before that gate's last
   adjustment, or before the system was described.

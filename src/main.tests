@@ -723,6 +723,44 @@ test "canceling in the minute of an adjustment takes nothing from the minute bef
   })
 }
 
+// The next three show what happens today in the cases that NOTES.md has open questions about.
+test "a gate that was shut as planned isn't opened again for a late closing above" with scenarios {
+  with_server(() => {
+    meg = log_in("meg")
+    system = order_for_reeds(meg)
+    report_among_others(meg, system, "Main 0 02T22:00", "04T01:00", 0)
+    expect job_list(meg, system).is_empty()
+    expect meg.get("{system}/water").int_at("spilled") == 81_000
+    expect meg.get("{system}/water?at={march("30T00:00")}").int_at("spilled") == 729_000
+  })
+}
+
+test "a gate that was raised as planned is corrected at once for a late, low setting above"
+    with scenarios {
+  with_server(() => {
+    meg = log_in("meg")
+    system = describe_marshes(meg)
+    for from in ["04T00:00", "05T00:00"] {
+      _ = meg.post("{system}/orders", order_body("Reeds", 180, from, "09T00:00"))
+    }
+
+    // What Main passed before it was shut goes on reaching North until 05T13:00.
+    report_among_others(meg, system, "Main 500 03T12:00", "04T13:00", 0)
+    expect job_list(meg, system) == ["North 0 04T12:00"]
+    expect meg.get("{system}/water?at={march("30T00:00")}").int_at("spilled") == 324_000
+  })
+}
+
+test "a new manager can't shut out the old one" with scenarios {
+  with_server(() => {
+    id = log_in("meg").get("/people").text_at("items.0.id")
+    kill()
+    start(["MANAGER_NAME=nell", "MANAGER_PASSWORD=nell password"])
+    expect log_in("nell").post("/people/{id}/disable", "").text_at("error") == "outranked"
+    expect log_in("meg").post("/systems", marshes).status() == 201
+  })
+}
+
 // Everyone works for one authority, so a "customer" here is a crew that shares the others' data.
 fn set_up_crew(name: Str) -> Customer {
   meg = log_in("meg")
