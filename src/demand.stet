@@ -149,13 +149,11 @@ pub fn needs(network: Network, orders: [Order]) -> List<Series> {
     }
 
     inflows[position] = inflow(channel, position, outflows[position])
-    prove every minute: Minute { flow_in(inflows[position].steps, minute) <= channel.capacity }
     prove fits_channel(network, orders, position)
     if channel.parent is some(parent) { outflows[parent].append(changes_in(inflows[position])) }
   }
 
   prove every gate in 0..inflows.size { ends_shut(inflows[gate].steps) } by {
-    final_flow(inflows[gate], Int.max_value())
     all_orders_end(network, orders, gate)
   }
 

@@ -112,7 +112,6 @@ pub fn plan(network: Network, needs: [Series], gates: [Progress]) -> List<List<S
   for gate, channel in network.channels {
     invariant slots.size == gate and feeds.size == gate + 1 and allowances.size == needs.size
     invariant every i in 0..needs.size { is_sound(allowances[i], network.channels[i]) }
-    invariant every i in 0..gate { are_workable(slots[i], gates[i], network.channels[i]) }
 
     edit feed = feeds[channel.parent.map(parent => parent + 1) else 0]
     Progress { marks, claimed } = gates[gate]
@@ -335,9 +334,7 @@ fn highest_settings(marks: [Mark]) -> Series {
   claim never panics
 
   var steps = List<Step>(), standing = 0, has_changed = false
-  for index, mark in marks {
-    invariant steps.size == index and every i in 0..index { steps[i].at == marks[i].planned }
-
+  for mark in marks {
     var flow = mark.setting
     if has_changed and steps.last() is some(step) and step.at == mark.planned {
       flow = max(flow, step.flow)

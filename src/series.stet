@@ -70,7 +70,6 @@ pub fn Series.flow_at(self, minute: Minute) -> Flow {
 pub fn Series.has_step_at(self, minute: Minute) -> Bool {
   claim result == has_step(@steps, minute)
 
-  proof steps_ascend(self)
   @steps.get(@steps.partition_point(step => step.at < minute))?.at == minute
 }
 

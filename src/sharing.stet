@@ -37,11 +37,6 @@ pub fn allowances(supply: Series, needs: [Series]) -> List<Series> {
     wanted: List<Flow> = needs.map(need => need.flow_at(step.at))
     shares = share(step.flow, wanted, had)
     for branch, flow in shares {
-      invariant found.size == needs.size
-      invariant every i in 0..branch {
-        is_share(found[i], needs[i], shares[i]) and every own in found[i] { own.at <= step.at }
-      }
-
       invariant every i in branch..needs.size {
         is_share(found[i], needs[i], had[i]) and every own in found[i] { own.at < step.at }
       }

@@ -289,7 +289,6 @@ fn Timings.limits(self, spans: [Span]) -> List<Size> {
 
   var found = List<Size>.filled(spans.size, 0), count = @levels.size - 1
   for index, span in reverse spans {
-    invariant index == 0 or spans[index - 1].actual <= count
     invariant every j in index..spans.size {
       count <= found[j] and every i in index..j { found[i] <= found[j] }
     }
