@@ -69,9 +69,10 @@
   one, the jobs below stay as they were, for the water that has passed.
 - A gate that was shut early stays shut, unless an order then starts or is canceled within the
   hours that it cut off. The orders that still stand are released again from that time.
-- If an order starts or is canceled before the time that an early job was planned for, the jobs up to
-  then stay as they are, and their `planned` becomes their `due`. From then on every gate goes by the
-  orders, so one that was opened early may be shut until its own order starts.
+- If an order starts or is canceled before the time that an early job was planned for, the jobs for the
+  water in between stay as they are, and their `planned` becomes their `due`. After that every gate
+  goes by the orders. So one that was opened early may be shut until its own order starts, and one
+  that stood too low gets a job to raise it.
 - Canceling an order that a gate was opened early for has that gate shut from the next minute.
 - The manager can do an operator's work. A disabled operator's claims stay until she releases them.
 
