@@ -723,7 +723,7 @@ test "canceling in the minute of an adjustment takes nothing from the minute bef
   })
 }
 
-// The next three show what happens today in the cases that NOTES.md has open questions about.
+// The next two show what happens today in the cases that NOTES.md has open questions about.
 test "a gate that was shut as planned isn't opened again for a late closing above" with scenarios {
   with_server(() => {
     meg = log_in("meg")
@@ -751,13 +751,54 @@ test "a gate that was raised as planned is corrected at once for a late, low set
   })
 }
 
-test "a new manager can't shut out the old one" with scenarios {
+fn restart_with_manager(name: Str) {
+  kill()
+  start(["MANAGER_NAME={name}", "MANAGER_PASSWORD={name} password"])
+}
+
+// Returns a field of someone in the list of people.
+fn person(client: TestClient, name: Str, field: Str) -> Text {
+  people = client.get("/people")
+  for i in 0..people.int_at("items.size") {
+    if people.text_at("items.{i}.name") == name { return people.text_at("items.{i}.{field}") }
+  }
+
+  panic("everyone is listed")
+}
+
+fn disable(client: TestClient, name: Str) -> Reply {
+  client.post("/people/{person(client, name, "id")}/disable", "")
+}
+
+fn can_log_in(name: Str) -> Bool {
+  anonymous().post("/login", "name={name}&password={name}+password", :form).status() == 200
+}
+
+test "a new manager shuts out the old one, whose adjustments stay on record" with scenarios {
   with_server(() => {
-    id = log_in("meg").get("/people").text_at("items.0.id")
-    kill()
-    start(["MANAGER_NAME=nell", "MANAGER_PASSWORD=nell password"])
-    expect log_in("nell").post("/people/{id}/disable", "").text_at("error") == "outranked"
-    expect log_in("meg").post("/systems", marshes).status() == 201
+    meg = log_in("meg")
+    system = order_for_reeds(meg)
+    _ = do_next_job(meg, system, "02T12:00", 500)
+    made = meg.get("{system}/adjustments").body
+
+    restart_with_manager("nell")
+    nell = log_in("nell")
+    for manager in [meg, nell] {
+      expect manager.post("/systems", marshes).status() == 201
+      refused = disable(manager, "nell")
+      expect refused.status() == 403 and refused.text_at("error") == "outranked"
+    }
+
+    expect disable(nell, "meg").status() == 204
+    for _ in 0..2 {
+      expect meg.get("/people").status() == 401 and not can_log_in("meg")
+      expect person(nell, "meg", "is_disabled") == "true"
+      expect person(nell, "nell", "is_manager") == "true"
+      expect nell.get("{system}/adjustments").body == made
+      restart_with_manager("meg")
+    }
+
+    expect cancel_first_order(nell, system).status() == 200
   })
 }
 
