@@ -802,6 +802,31 @@ test "a new manager shuts out the old one, whose adjustments stay on record" wit
   })
 }
 
+test "a manager can disable just those who were added before her, whatever the later starts"
+    with scenarios {
+  set_time_limit(120s)
+  names = ["meg", "zoe", "ada"]
+  (actor, target) = (each(0..3), each(0..3))
+  with_server(() => {
+    // Neither the clock nor being named again changes who came first.
+    for name in ["zoe", "meg", "ada", "zoe"] {
+      move_clock(-1h)
+      restart_with_manager(name)
+    }
+
+    managers = names.map(name => log_in(name))
+    expect disable(managers[actor], names[target]).status()
+      == if target < actor { 204 } else { 403 }
+
+    restart_with_manager(names[target])
+    for i, manager in managers {
+      is_shut_out = i == target and target < actor
+      expect manager.post("/systems", marshes).status() == if is_shut_out { 401 } else { 201 }
+      expect can_log_in(names[i]) != is_shut_out
+    }
+  })
+}
+
 // Everyone works for one authority, so a "customer" here is a crew that shares the others' data.
 fn set_up_crew(name: Str) -> Customer {
   meg = log_in("meg")
