@@ -9,9 +9,6 @@
   once. Say that North is raised on time, and Main's raising is then reported, 25 hours late, as
   shut. North is to be shut straight away, and the day's ordered water that's still in Main is spilled.
   It could wait until the last of that has passed, and stand too far open meanwhile.
-- **How is a manager who leaves shut out?** She isn't. A new `MANAGER_NAME` adds a second manager, and
-  neither can disable the other, so the first has to hand over her password. The settings could name
-  the only manager, and disable any other.
 
 ## What must always hold
 1. Every unit that was released is delivered, lost, spilled or still traveling.
@@ -27,11 +24,15 @@
 9. A job below isn't moved for water that never comes.
 10. While gates are set as asked, an order or a cancellation doesn't change where the water that has
     already left the storage goes.
+11. A disabled manager can do nothing, even after a restart, and her adjustments stay on record.
 
 ## Other rules
 **People and systems**
-- One water authority uses it. Its manager comes from the settings and adds the operators, and
+- One water authority uses it. Its managers come from the settings and add the operators, and
   everyone who is signed in sees everything.
+- Starting the service disables nobody and enables nobody.
+- Each new manager's `role`, in the reply to a login, is one above the last. Those that an older build
+  added all have 1, so they can't disable each other, but a new one can disable each.
 - A system can't be edited, since its past is worked out from its channels. Describe a new one.
 
 **Orders**

@@ -12,7 +12,8 @@ will get and how far short that is.
     MANAGER_NAME=meg MANAGER_PASSWORD='a long password' tmp/main
 
 It listens on 127.0.0.1:8080 (`HOST` and `PORT`), and keeps its data in data/ (`DATA`). Behind a
-proxy, list its names in `HOSTS`. The manager is added the first time that her name is seen.
+proxy, list its names in `HOSTS`. A manager is added the first time that her name is seen. To replace
+one, start it with a new name, and have the new manager disable the old.
 
 This takes five minutes in another shell, with curl, Python and GNU date. It orders ten hours of
 water for a wetland that's 36 hours downstream, and opens the first gate about three minutes late.
@@ -52,7 +53,7 @@ api "$system/water?at=$(at '30 hours')"
   order that they're listed, and what none of them takes is spilled.
 
 ## Routes
-Everything but `POST /login` and `GET /healthz` needs `Authorization: Bearer TOKEN`. Only the manager
+Everything but `POST /login` and `GET /healthz` needs `Authorization: Bearer TOKEN`. Only a manager
 may use the routes marked *. S stands for `/systems/:id`.
 
 | Route | What it takes | What it does |
@@ -60,7 +61,7 @@ may use the routes marked *. S stands for `/systems/:id`.
 | `POST /login`, `POST /logout` | `name`, `password` to log in | Starts a session and gives its `token`, or ends it |
 | `POST /password` | `password`, `new_password` | Changes your password, and gives a new `token` |
 | `POST /people` * | `name`, `password` | Adds an operator |
-| `GET /people`, `POST /people/:id/disable` * | | Lists everyone, or shuts an operator out |
+| `GET /people`, `POST /people/:id/disable` * | | Lists everyone, or shuts out an operator or an earlier manager. Any other manager is 403 `outranked` |
 | `POST /systems` * | `name`, `channels` | Describes a channel system |
 | `GET /systems`, `GET S` | | Lists the systems, or shows one |
 | `POST S/orders` * | `wetland`, `flow`, `start`, `end` | Orders water for those hours at the wetland |

@@ -1,4 +1,4 @@
-// Accounts. Nobody can sign up: the manager comes from the settings, and adds the operators.
+// Accounts. Nobody can sign up: managers come from the settings, and add the operators.
 import json { Json }
 import server/account { Password }
 import server/http { Anyone, Created, NoLimit, Reply, Request, Response, SignedIn, Staff }
@@ -18,6 +18,13 @@ pub fn add_routes(edit router: http.Router<Text>) {
     group.write("POST /password", change_password)
     group.write("POST /people", add_operator)
   })
+}
+
+// Adds the manager that the settings name, if she's new. Her role is above all of the others, and
+// that's what lets her disable them.
+pub fn add_manager() {
+  role = database.members().list().items.map(member => member.role + 1).max() else manager_role
+  members.add_admin_from_env("MANAGER_NAME", "MANAGER_PASSWORD", database, role)
 }
 
 // server/members limits the rate of logins itself.

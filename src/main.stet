@@ -51,7 +51,7 @@ fn main() {
   // Check the settings first, since opening the data may upgrade it, and that can't be undone.
   http_config.validate(host)
   with saved_state.Store = database.open() {
-    members.add_admin_from_env("MANAGER_NAME", "MANAGER_PASSWORD", database, manager_role)
+    accounts.add_manager()
     cores.each(config.core_count(port), _ => {
       http.serve(
         host,

@@ -6,7 +6,7 @@ import ./network { Flow, Name, Network }
 import ./pins { Pin }
 import ./series { Minute }
 
-pub const manager_role = 1  // An operator's role is 0.
+pub const manager_role = 1  // An operator's role is 0, and each later manager's is higher.
 const max_systems = 1_000
 
 pub data System { name: Name, network: Network, described_at: Minute }
