@@ -8,7 +8,7 @@ import ./minutes
 import ./network { Channel, Flow, Network }
 import ./pins { Pin }
 import ./schedule { Mark, Progress, Slot }
-import ./series { Minute }
+import ./series { Minute, Series }
 import ./state { Adjustment, holder_of, Job, Key, manager_role, State }
 
 // Every change replans a whole system, so these keep that quick.
@@ -279,13 +279,7 @@ fn replan(edit state: State, edit tx: Tx, system_id: Str) {
   }
 
   network = network_of(state, system_id)
-  orders = state.orders_of(system_id)
-  ordered = demand.needs(network, orders) catch _ { panic("the saved orders fit the channels") }
-  needs = List.filled_by(ordered.size, gate => {
-    pinned = state.pins.all().under((system_id, gate)).values()
-    pins.apply(ordered[gate], pinned, network.channels[gate])
-  })
-
+  needs = pinned_needs(state, system_id, network, ordered_flows(state, system_id, network))
   jobs = jobs_by_gate(state, system_id, network)
   marks = marks_by_gate(state, system_id, network)
   gates = List.filled_by(jobs.size, gate => Progress {
@@ -331,6 +325,18 @@ fn replan(edit state: State, edit tx: Tx, system_id: Str) {
       network.channels[gate],
     )
   }
+}
+
+fn ordered_flows(state: State, system_id: Str, network: Network) -> List<Series> {
+  orders = state.orders_of(system_id)
+  demand.needs(network, orders) catch _ { panic("the saved orders fit the channels") }
+}
+
+fn pinned_needs(state: State, system_id: Str, network: Network, ordered: [Series]) -> List<Series> {
+  List.filled_by(ordered.size, gate => {
+    pinned = state.pins.all().under((system_id, gate)).values()
+    pins.apply(ordered[gate], pinned, network.channels[gate])
+  })
 }
 
 // Each gate's marks are in the order that they were made.

@@ -98,8 +98,47 @@ type Feed {
 
 const storage = Feed { water: Series { steps: [Step { at: Int.min_value(), flow: max_flow }] } }
 
-// Returns each gate's slots, in order. A gate's allowance is what it needs, or less if a gate above
-// it was set too low.
+// A gate's flow at each of its steps.
+pub data Flows {
+  allowance: Series,  // what it needs, or less if a gate above it was set too low
+  inflow: Series,     // how much of that it lets through
+}
+
+spec fn are_flows_for(flows: Flows, progress: Progress, channel: Channel) -> Bool {
+  is_sound(flows.allowance, channel)
+    and is_within(flows.inflow, flows.allowance)
+    and (every mark in progress.marks { has_step(flows.allowance.steps, mark.planned) })
+    and every planned in progress.claimed { has_step(flows.allowance.steps, planned) }
+}
+
+pub fn flows_by_gate(network: Network, needs: [Series], gates: [Progress]) -> List<Flows> {
+  proved require needs.size == network.channels.size and gates.size == needs.size
+  proved require every gate, need in needs { is_sound(need, network.channels[gate]) }
+  claim never panics
+  claim result.size == gates.size
+  claim every gate, flows in result { are_flows_for(flows, gates[gate], network.channels[gate]) }
+
+  var found = List<Flows>(), allowances = copy needs
+  for gate, channel in network.channels {
+    invariant found.size == gate and allowances.size == needs.size
+    invariant every i in 0..needs.size { is_sound(allowances[i], network.channels[i]) }
+
+    Progress { marks, claimed } = gates[gate]
+    allowance = allowances[gate].with_steps_at(marks.map(mark => mark.planned) + claimed)
+    inflow = expected_inflow(allowance, marks)
+
+    branches = network.branches(gate)
+    wanted = branches.map(branch => needs[branch])
+    shares = sharing.allowances(supply(channel, inflow, needs[gate], wanted), wanted)
+    for index, share in shares { allowances[branches[index]] = share }
+
+    found.push(Flows { allowance, inflow })
+  }
+
+  found
+}
+
+// Returns each gate's slots, in order.
 pub fn plan(network: Network, needs: [Series], gates: [Progress]) -> List<List<Slot>> {
   proved require needs.size == network.channels.size and gates.size == needs.size
   proved require every gate, need in needs { is_sound(need, network.channels[gate]) }
@@ -107,27 +146,21 @@ pub fn plan(network: Network, needs: [Series], gates: [Progress]) -> List<List<S
   claim result.size == gates.size
   claim every gate, slots in result { are_workable(slots, gates[gate], network.channels[gate]) }
 
-  var slots = List<List<Slot>>(), allowances = copy needs
+  flows = flows_by_gate(network, needs, gates)
+  var slots = List<List<Slot>>()
   var feeds: List<Feed> = [storage]  // and then each channel's
   for gate, channel in network.channels {
-    invariant slots.size == gate and feeds.size == gate + 1 and allowances.size == needs.size
-    invariant every i in 0..needs.size { is_sound(allowances[i], network.channels[i]) }
+    invariant slots.size == gate and feeds.size == gate + 1
 
     edit feed = feeds[channel.parent.map(parent => parent + 1) else 0]
-    Progress { marks, claimed } = gates[gate]
-    allowance = allowances[gate].with_steps_at(marks.map(mark => mark.planned) + claimed)
+    Flows { allowance, inflow } = flows[gate]
+    marks = gates[gate].marks
     slots.push(slots_for(allowance, feed.arrivals(allowance, marks.last()), gates[gate]))
 
     // The gates that come after this one go by its open jobs being done when due.
     visits = marks + slots[gate].map(slot => slot.as_done())
-    inflow = expected_inflow(allowance, marks)
     below = feed.branch_off(channel, inflow, feed.arrivals(allowance, none), visits)
     feeds.push(below)
-
-    branches = network.branches(gate)
-    wanted = branches.map(branch => needs[branch])
-    shares = sharing.allowances(supply(channel, inflow, needs[gate], wanted), wanted)
-    for index, share in shares { allowances[branches[index]] = share }
   }
 
   slots
