@@ -249,7 +249,7 @@ pub fn report_job(
 fn check_turn(state: State, system_id: Str, job: Job, at: Minute) {
   for row in state.jobs.all().under(system_id) {
     other = row.value()
-    if other.gate == job.gate and other.planned < job.planned {
+    if other.gate == job.gate and (other.planned, other.due) < (job.planned, job.due) {
       fail error.conflict(
         "an earlier job at this gate has to be reported first",
         code: "earlier_job",
@@ -383,7 +383,7 @@ fn mark_for(state: State, key: Key, made: Adjustment, travel: Int) -> Mark {
 
 pub data SavedJob { id: Text, job: Job }
 
-// Each gate's jobs are in the order that they were planned for.
+// Each gate's jobs are in the order that they were planned for, and then by when they're due.
 pub fn jobs_by_gate(state: State, system_id: Str, network: Network) -> List<List<SavedJob>> {
   claim result.size == network.channels.size
   claim every gate, jobs in result { are_jobs_at(state, system_id, gate, jobs) }
@@ -409,7 +409,10 @@ pub fn jobs_by_gate(state: State, system_id: Str, network: Network) -> List<List
     found[job.gate].push(SavedJob { id: row.key().1, job })
   }
 
-  for edit jobs in found { jobs.sort_by_int(saved => saved.job.planned) }
+  for edit jobs in found {
+    jobs.sort_by_int(saved => saved.job.due)
+    jobs.sort_by_int(saved => saved.job.planned)
+  }
 
   found
 }
@@ -439,6 +442,7 @@ fn revise_jobs(
     invariant 0 <= done <= jobs.size and are_saved(state, system_id, gate, jobs[done..])
     invariant keeps_claims(old state, state) and only_revises(old state, state, system_id, gate)
     invariant index == 0
+      or index < slots.size
       or every saved in jobs[done..] { saved.job.planned > slots[index - 1].planned }
     invariant every key: Key {
       if key.0 == system_id and state.jobs.row(key) is some(job) and job.gate == gate {
@@ -455,13 +459,34 @@ fn revise_jobs(
       }
     }
 
-    count = jobs[done..].partition_point(saved => saved.job.planned <= slot.planned)
+    count = count_for_first(jobs[done..], slots[index..], travel)
     fill_slot(edit state, edit tx, system_id, gate, travel, jobs[done..done + count], slot)
     done += count
   }
 
   prove every saved in jobs[done..] { saved.job.claimed_by is none }
   withdraw(edit state, system_id, jobs[done..])
+}
+
+// Returns how many of `jobs` go to the first of `slots`. If its step has several slots, that step's
+// jobs take one each, or go by when they're due if the numbers differ.
+fn count_for_first(jobs: [SavedJob], slots: [Slot], travel: Int) -> Size {
+  claim result <= jobs.size
+  claim if slots.size == 1 and jobs.sorted((a, b) => a.job.planned < b.job.planned) {
+    every saved in jobs[result..] { saved.job.planned > slots[0].planned }
+  }
+
+  Slot { planned, due, .. } = slots[0]
+  reached = jobs.partition_point(saved => saved.job.planned <= planned)
+  if slots.get(1)?.planned != planned { return reached }
+
+  earlier = jobs[..reached].partition_point(saved => saved.job.planned < planned)
+  own = jobs[earlier..reached]
+  if own.size == 1 + slots[1..].partition_point(slot => slot.planned <= planned) {
+    return earlier + 1
+  }
+
+  earlier + own.partition_point(saved => saved.job.due <= due + travel)
 }
 
 // Revises `jobs` to fill one slot, and withdraws those that it doesn't need. If none is left, it

@@ -58,7 +58,7 @@ proof fn progress_is_in_order(progress: Progress) {
 pub spec fn keep_their_turn(slots: [Slot], last: Mark?) -> Bool {
   every j in 0..slots.size {
     (every i in 0..j {
-      slots[i].planned < slots[j].planned and slots[i].due < slots[j].due
+      slots[i].planned <= slots[j].planned and slots[i].due < slots[j].due
     }) and if last is some(mark) { mark.planned <= slots[j].planned and mark.at <= slots[j].due }
   }
 }

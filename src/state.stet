@@ -117,7 +117,7 @@ pub spec fn State.has_closing_after(self, system_id: Str, job: Job) -> Bool {
       and @jobs.row(key) is some(closing)
       and closing.gate == job.gate
       and closing.setting == 0
-      and closing.planned > job.planned
+      and closing.planned >= job.planned
       and closing.due > job.due
   }
 }
