@@ -13,9 +13,16 @@ import ./sharing
 import ./timing { in_turn, Passing, passing_time }
 
 // An adjustment that's still to be made, for the step that the orders call for at `planned`.
-pub data Slot { planned: Minute, due: Minute, setting: Flow }
+pub data Slot { planned: Minute, due: Minute, setting: Flow, detour: Detour = Detour {} }
 
-fn Slot.as_done(self) -> Mark { Mark { planned: @planned, at: @due, setting: @setting } }
+// How a slot strays from the plan that's made here, once holds.stet has revised that.
+pub data Detour {
+  skipped: List<Mark> = [],  // the usual slots before it that the gate is held open through
+  is_extra: Bool = false,    // No usual slot is due with it.
+  next_due: Minute? = none,  // when the next usual slot is due, if it's extra
+}
+
+pub fn Slot.as_done(self) -> Mark { Mark { planned: @planned, at: @due, setting: @setting } }
 
 // An adjustment that has been made. It settles the gate's steps up to `planned`.
 pub data Mark {
