@@ -103,7 +103,7 @@ type Feed {
 }
   claim in_turn(@passings) and in_turn(@earliest) and in_turn(@latest)
 
-const storage = Feed { water: Series { steps: [Step { at: Int.min_value(), flow: max_flow }] } }
+const storage = Feed { water: series.unlimited }
 
 // A gate's flow at each of its steps.
 pub data Flows {
@@ -203,8 +203,8 @@ fn Feed.branch_off(
     steps: visits.map(visit => Step { at: visit.at, flow: min(visit.setting, channel.capacity) }),
   }
 
-  taken = @water.combine(room, (flow, most) => min(flow, most))
-  @water = @water.combine(room, (flow, most) => max(flow - most, 0))
+  taken = @water.at_most(room)
+  @water = @water.less(room)
 
   made = setting_times(inflow, arrivals, visits)
   Feed {
@@ -232,7 +232,7 @@ fn supply(channel: Channel, inflow: Series, need: Series, branches: [Series]) ->
   Series { steps }
 }
 
-fn outflow(channel: Channel, inflow: Series) -> Series {
+pub fn outflow(channel: Channel, inflow: Series) -> Series {
   claim never panics
   claim is_within(result, inflow)
 

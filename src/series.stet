@@ -16,6 +16,14 @@ pub data Step { at: Minute, flow: Flow }
 pub data Series { steps: List<Step> = [] }
   where every i in 1..steps.size { steps[i - 1].at <= steps[i].at }
 
+pub const unlimited = Series { steps: [Step { at: Int.min_value(), flow: max_flow }] }
+
+// Returns a flow that runs from `start` until `end`, if that's later.
+pub fn Series.between(start: Minute, end: Minute, flow: Flow) -> Series {
+  if end <= start or flow == 0 { return Series {} }
+  Series { steps: [Step { at: start, flow }, Step { at: end, flow: 0 }] }
+}
+
 // What a list of steps means: the flow in a minute is that of the last step that has begun.
 pub spec fn flow_in(steps: [Step], minute: Int) -> Int {
   claim 0 <= result <= max_flow
@@ -148,6 +156,13 @@ pub fn Series.combine(self, other: Series, mix: fn(Flow, Flow) -> Flow) -> Serie
 
   Series { steps }
 }
+
+pub fn Series.at_most(self, other: Series) -> Series { @combine(other, (a, b) => min(a, b)) }
+
+pub fn Series.at_least(self, other: Series) -> Series { @combine(other, (a, b) => max(a, b)) }
+
+// Returns what's left of this flow once `other` has taken what it can.
+pub fn Series.less(self, other: Series) -> Series { @combine(other, (a, b) => max(a - b, 0)) }
 
 pub spec fn never_falls(times: [Int]) -> Bool {
   every j in 0..times.size {

@@ -1,0 +1,89 @@
+// Revises the usual plan, so that gates catch late water that it would spill. Every time is by the
+// release clock.
+import ./holds
+import ./network { Channel, Flow, Network }
+import ./schedule { is_sound, Mark, Progress, Slot }
+import ./series { Series, Step }
+
+// What a gate may do about late water.
+pub data Limits {
+  ceiling: Series = Series {},  // how far it may be open for water that would spill
+}
+
+// Returns each gate's slots. The `usual` ones were planned from `gates`, and `made` has the
+// adjustments as they really were.
+pub fn revise(
+  network: Network,
+  usual: [List<Slot>],
+  gates: [Progress],
+  made: [List<Mark>],
+  limits: [Limits],
+) -> List<List<Slot>> {
+  held = if limits.all(it => it == Limits {}) {
+    List.filled(usual.size, Series {})
+  } else {
+    settings = List.filled_by(usual.size, gate => {
+      usual_settings(made[gate], gates[gate], usual[gate], network.channels[gate])
+    })
+
+    holds_by_gate(network, settings, made, limits)
+  }
+
+  List.filled_by(usual.size, gate => {
+    holds.apply(held[gate], usual[gate], gates[gate], made[gate].last())
+  })
+}
+
+// Returns what a gate can take, as it has really been set and then as the usual plan has it.
+fn usual_settings(made: [Mark], progress: Progress, slots: [Slot], channel: Channel) -> Series {
+  var steps = List<Step>()
+  for mark in made + progress.marks.last_items(1) + slots.map(slot => slot.as_done()) {
+    at = max(mark.at, steps.last()?.at else mark.at)
+    steps.push(Step { at, flow: min(mark.setting, channel.capacity) })
+  }
+
+  Series { steps }
+}
+
+// The water at a channel's end, after the gates that have had their turn.
+data Junction {
+  water: Series,
+  spare: Series,  // what the others would leave to spill
+}
+
+fn holds_by_gate(
+  network: Network,
+  settings: [Series],
+  made: [List<Mark>],
+  limits: [Limits],
+) -> List<Series> {
+  claim result.size == network.channels.size
+  claim every gate, held in result { is_sound(held, network.channels[gate]) }
+
+  var found = List<Series>()
+  var junctions: List<Junction> = [Junction { water: series.unlimited, spare: Series {} }]
+  for gate, channel in network.channels {
+    edit above = junctions[channel.parent.map(parent => parent + 1) else 0]
+    (usual, ceiling) = (settings[gate], limits[gate].ceiling)
+    extra = ceiling.less(usual).at_most(above.spare)
+    least = usual.combine(extra, (flow, more) => flow + more)
+
+    // While it takes all that reaches it anyway, standing further open harms nobody.
+    most = ceiling
+      .combine(above.water.less(least), (flow, passing) => if passing == 0 { flow } else { 0 })
+      .at_least(least)
+    held = holds.choose(usual, least, most, made[gate].last(), channel)
+
+    taken = above.water.at_most(least)
+    above = Junction { water: above.water.less(taken), spare: above.spare.less(extra) }
+
+    water = schedule.outflow(channel, taken)
+    var spare = copy water
+    for branch in network.branches(gate) { spare = spare.less(settings[branch]) }
+
+    junctions.push(Junction { water, spare })
+    found.push(held)
+  }
+
+  found
+}
