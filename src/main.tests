@@ -479,26 +479,54 @@ fn order_through_cut(
   system
 }
 
-// Reports one job of `job_list` at the given time. The others that are due by then are done first,
-// on time and as asked.
-fn report_among_others(operator: TestClient, system: Str, job: Str, at: Str, setting: Int) {
+// Does the jobs that are due by the given time, on time and as asked, except one of `job_list`.
+fn work_around(operator: TestClient, system: Str, job: Str, until: Str) {
   loop {
     jobs = job_list(operator, system)
-    position = jobs.find_where(other => other != job and other.last_bytes(at.size) <= at) else break
+    position =
+      jobs.find_where(other => other != job and other.last_bytes(until.size) <= until) else break
     [_, asked, due] = jobs[position].words().list() else panic("a job has three words")
     _ = do_job(operator, system, position, due, asked.to_int() else panic("that's a setting"))
   }
 
-  position = job_list(operator, system).find_where(other => other == job) else panic("it's open")
-  _ = do_job(operator, system, position, at, setting)
+  skip_to(until)
+}
+
+// Returns the path of one job of `job_list`.
+fn find_job(client: TestClient, system: Str, job: Str) -> Text {
+  position = job_list(client, system).find_where(other => other == job) else panic("it's open")
+  job_path(client, system, position)
+}
+
+// Reports one job of `job_list` now, as done at the given time.
+fn report_now(operator: TestClient, system: Str, job: Str, at: Str, setting: Int) {
+  path = find_job(operator, system, job)
+  expect operator.post("{path}/claim", "").status() == 200
+  expect operator.post("{path}/report", report_body(at, setting)).status() == 200
+}
+
+// Reports one job of `job_list` at the given time, after the others that are due by then.
+fn report_among_others(operator: TestClient, system: Str, job: Str, at: Str, setting: Int) {
+  work_around(operator, system, job, until: at)
+  report_now(operator, system, job, at, setting)
+}
+
+// Returns what's released, delivered, lost and spilled in the end.
+fn final_totals(client: TestClient, system: Str) -> List<Int> {
+  var found = totals(client.get("{system}/water?at={march("30T00:00")}"))
+  expect found.pop() == 0
+  found
+}
+
+fn shortfalls_in(client: TestClient, system: Str) -> List<Int> {
+  orders = client.get("{system}/orders")
+  List.filled_by(orders.int_at("items.size"), i => orders.int_at("items.{i}.shortfall"))
 }
 
 // `water` is what's released, delivered and lost in the end. Nothing may be spilled.
 fn expect_forecast(client: TestClient, system: Str, water: List<Int>, shortfalls: List<Int>) {
-  expect totals(client.get("{system}/water?at={march("30T00:00")}")) == water + [0, 0]
-  orders = client.get("{system}/orders")
-  expect List.filled_by(orders.int_at("items.size"), i => orders.int_at("items.{i}.shortfall"))
-    == shortfalls
+  expect final_totals(client, system) == water + [0]
+  expect shortfalls_in(client, system) == shortfalls
 }
 
 fn jobs_at_cut(client: TestClient, system: Str) -> List<Text> {
@@ -723,18 +751,198 @@ test "canceling in the minute of an adjustment takes nothing from the minute bef
   })
 }
 
-// The next two show what happens today in the cases that NOTES.md has open questions about.
-test "a gate that was shut as planned isn't opened again for a late closing above" with scenarios {
+// Main is shut 27 hours late, when North has been shut for three.
+fn shut_main_late(manager: TestClient) -> Text {
+  system = order_for_reeds(manager)
+  report_among_others(manager, system, "Main 0 02T22:00", "04T01:00", 0)
+  system
+}
+
+test "a gate that was shut as planned is opened again for a late closing above" with scenarios {
   with_server(() => {
     meg = log_in("meg")
-    system = order_for_reeds(meg)
-    report_among_others(meg, system, "Main 0 02T22:00", "04T01:00", 0)
+    system = shut_main_late(meg)
+    expect job_list(meg, system) == ["North 450 04T01:00", "North 0 05T01:00"]
+    expect final_totals(meg, system) == [1_110_000, 734_400, 294_600, 81_000]
+    expect meg.get("{system}/orders").int_at("items.0.expected") == 216_000
+    jobs = meg.get("{system}/jobs").body
+
+    // Releasing a job replans, from what was saved.
+    kill()
+    start([])
+    closing = job_path(meg, system, 1)
+    skip_to("04T02:00")
+    _ = meg.post("{closing}/claim", "")
+    expect meg.post("{closing}/report", report_body("04T02:00", 0)).text_at("error")
+      == "earlier_job"
+    _ = meg.post("{closing}/release", "")
+    expect meg.get("{system}/jobs").body == jobs
+
+    report_now(meg, system, "North 450 04T01:00", "04T01:00", 450)
+    expect job_path(meg, system, 0) == closing
+    report_among_others(meg, system, "North 0 05T01:00", "05T01:00", 0)
     expect job_list(meg, system).is_empty()
-    expect meg.get("{system}/water").int_at("spilled") == 81_000
-    expect meg.get("{system}/water?at={march("30T00:00")}").int_at("spilled") == 729_000
+    expect final_totals(meg, system) == [1_110_000, 734_400, 294_600, 81_000]
   })
 }
 
+test "an opening that's turned down isn't asked for again" with scenarios {
+  with_server(() => {
+    meg = log_in("meg")
+    system = shut_main_late(meg)
+    report_now(meg, system, "North 450 04T01:00", each("04T01:00", "04T00:00"), 0)
+    expect job_list(meg, system).is_empty() and final_totals(meg, system)[3] == 729_000
+
+    _ = meg.post("{system}/orders", order_body("Gums", 90, "09T00:00", "09T01:00"))
+    expect not job_list(meg, system).any(job => job.starts_with("North"))
+  })
+}
+
+test "a gate is opened again from when the report comes in, if there's any water left"
+    with scenarios {
+  with_server(() => {
+    meg = log_in("meg")
+    system = order_for_reeds(meg)
+    is_in_time = each(true, false)
+    work_around(meg, system, "Main 0 02T22:00", if is_in_time { "03T23:00" } else { "04T01:00" })
+    report_now(meg, system, "Main 0 02T22:00", "03T01:00", 0)
+    if is_in_time {
+      expect job_list(meg, system) == ["North 450 03T23:00", "North 0 04T01:00"]
+      expect final_totals(meg, system) == [390_000, 259_200, 103_800, 27_000]
+    } else {
+      expect job_list(meg, system).is_empty() and final_totals(meg, system)[3] == 81_000
+    }
+  })
+}
+
+test "a gate is opened again for a closing that's done on a second visit" with scenarios {
+  with_server(() => {
+    meg = log_in("meg")
+    system = order_for_reeds(meg)
+    first_visit = each("02T22:00", "03T23:00")
+    report_among_others(meg, system, "Main 0 02T22:00", first_visit, 500)
+    work_around(meg, system, "Main 0 {first_visit}", "03T22:00")
+    skip_to("04T01:00")
+    report_now(meg, system, "Main 0 {first_visit}", "04T01:00", 0)
+    expect job_list(meg, system) == ["North 450 04T01:00", "North 0 05T01:00"]
+  })
+}
+
+// This water is to leave the storage from when the water for Reeds stops.
+fn order_for_reeds_then_gums(manager: TestClient) -> Text {
+  system = order_for_reeds(manager)
+  _ = manager.post("{system}/orders", order_body("Gums", 270, "04T04:00", "06T04:00"))
+  system
+}
+
+test "a gate is only opened again for the water that its neighbor's order leaves" with scenarios {
+  with_server(() => {
+    meg = log_in("meg")
+    system = order_for_reeds_then_gums(meg)
+    report_among_others(meg, system, "Main 300 02T22:00", "04T01:00", 300)
+    expect job_list(meg, system).filter(job => not job.starts_with("Main"))
+      == ["North 180 04T01:00", "North 0 05T01:00", "South 0 05T22:00"]
+    expect final_totals(meg, system) == [1_488_000, 1_200_960, 254_640, 32_400]
+    expect shortfalls_in(meg, system) == [0, 0]
+  })
+}
+
+test "jobs that were done before a late report count the same if they're reported after it"
+    with scenarios {
+  with_server(() => {
+    meg = log_in("meg")
+    system = order_for_reeds_then_gums(meg)
+    work_around(meg, system, "Main 300 02T22:00", "03T21:00")
+    skip_to("04T01:00")
+    report_now(meg, system, "Main 300 02T22:00", "04T01:00", 300)
+    report_now(meg, system, "North 0 05T01:00", "03T22:00", 0)
+    report_now(meg, system, "South 270 05T01:00", "03T22:00", 270)
+    expect job_list(meg, system).first() == "North 180 04T01:00"
+    expect final_totals(meg, system) == [1_488_000, 1_200_960, 254_640, 32_400]
+  })
+}
+
+test "a gate that's shut ahead of its job after a late report stays shut" with scenarios {
+  with_server(() => {
+    meg = log_in("meg")
+    system = order_for_reeds(meg)
+    (at, closing) = each(("03T01:00", "North 0 04T01:00"), ("03T23:00", "North 0 04T23:00"))
+    report_among_others(meg, system, "Main 0 02T22:00", at, 0)
+    report_among_others(meg, system, closing, "04T00:00", 0)
+    expect job_list(meg, system).is_empty()
+  })
+}
+
+// Main is shut 37 hours late, when both North and Cut have been.
+fn shut_main_late_above_cut(manager: TestClient) -> Text {
+  system = order_through_cut(manager, has_gums_order: false)
+  report_among_others(manager, system, "Main 0 02T22:00", "04T11:00", 0)
+  system
+}
+
+test "every gate below a late closing is opened again as the water reaches it" with scenarios {
+  with_server(() => {
+    meg = log_in("meg")
+    system = shut_main_late_above_cut(meg)
+    expect job_list(meg, system)
+      == ["North 450 04T11:00", "Cut 360 04T23:00", "North 0 05T11:00", "Cut 0 05T23:00"]
+    expect final_totals(meg, system) == [1_410_000, 734_400, 324_600, 351_000]
+  })
+}
+
+test "the gate below follows an opening that's late, low or turned down" with scenarios {
+  with_server(() => {
+    meg = log_in("meg")
+    system = shut_main_late_above_cut(meg)
+    (setting, below) = each((450, 360), (500, 360), (200, 160), (0, 0))
+    report_among_others(meg, system, "North 450 04T11:00", "04T13:00", setting)
+    wanted: List<Text> = if below == 0 { [] } else { ["Cut {below} 05T01:00", "Cut 0 05T23:00"] }
+    expect jobs_at_cut(meg, system) == wanted
+    expect job_list(meg, system).has("North 450 04T13:00") == (setting > 450)
+  })
+}
+
+test "a claimed job to open a gate again moves with the water, and stays if there's none"
+    with scenarios {
+  with_server(() => {
+    meg = log_in("meg")
+    system = shut_main_late_above_cut(meg)
+    opening = find_job(meg, system, "Cut 360 04T23:00")
+    _ = meg.post("{opening}/claim", "")
+    (setting, below) = each((450, 360), (0, 0))
+    report_among_others(meg, system, "North 450 04T11:00", "04T13:00", setting)
+    expect meg.get(opening).int_at("setting") == below
+  })
+}
+
+test "a gate that's still open waits for the water from one that's opened again" with scenarios {
+  with_server(() => {
+    meg = log_in("meg")
+    system = order_through_cut(meg, has_gums_order: false)
+    closing = find_job(meg, system, "Cut 0 04T10:00")
+    report_among_others(meg, system, "Main 0 02T22:00", "04T01:00", 0)
+    expect jobs_at_cut(meg, system) == ["Cut 0 05T13:00"]
+    expect meg.get(closing).text_at("due") == march("05T13:00")
+  })
+}
+
+test "a late closing partway down opens the gate below only for water that passed it"
+    with scenarios {
+  with_server(() => {
+    meg = log_in("meg")
+    has_gums_order = each(true, false)
+    system = order_through_cut(meg, has_gums_order)
+    report_among_others(meg, system, "North 0 03T22:00", "04T11:00", 0)
+    if has_gums_order {
+      expect job_list(meg, system) == ["Cut 360 04T11:00", "Cut 0 04T18:00"]
+      expect final_totals(meg, system) == [1_020_000, 799_200, 199_200, 21_600]
+    } else {
+      expect job_list(meg, system).is_empty()
+    }
+  })
+}
+
+// This shows what happens today in the case that NOTES.md has an open question about.
 test "a gate that was raised as planned is corrected at once for a late, low setting above"
     with scenarios {
   with_server(() => {
