@@ -639,3 +639,62 @@ test "after any muddle, an order that follows the others is met in full" (
   modeled = model.run(season.network.channels, season.settings(), season.now)
   expect model.granted(modeled, season.wishes()).last() == 15
 }
+
+// A closing or a lowering that's done late, and may be reported later still.
+data Lapse { earlier_lowerings: Few, lateness: Few, report_delay: Few? }
+
+fn Season.standing(self, gate: Size) -> Int {
+  planning.marks_by_gate(@state, "s", @network)[gate].last()?.setting else 0
+}
+
+// Does the jobs on time up to one that lowers this gate, and then those at the other gates until
+// that one's report comes in. Returns it, and when it was done.
+fn Season.overlook(edit self, gate: Size, lapse: Lapse) -> (SavedJob, Minute)? {
+  jobs = @jobs_at(gate)
+  var lowerings = List<SavedJob>(), setting = @standing(gate)
+  for saved in jobs {
+    if saved.job.setting < setting and saved.job.due > @now { lowerings.push(saved) }
+    setting = saved.job.setting
+  }
+
+  if lowerings.is_empty() { return none }
+  late = lowerings[lapse.earlier_lowerings % lowerings.size]
+  @work_until(late.job.due - 1)
+  at = late.job.due + 1 + lapse.lateness * 3
+  until = at + (lapse.report_delay else 0)
+  while copy @state.jobs.all_by(it => it.due).to_list().first_where(((_, job)) => job.gate != gate)
+        is some(((_, id), job))
+      and job.due <= until {
+    @now = max(@now, job.due)
+    @do_job(id, @now, job.setting)
+  }
+
+  @now = until
+  (late, at)
+}
+
+// Returns how much of the water that passed a gate has been spilled so far.
+fn Season.spilled_so_far(self, gate: Size) -> Int {
+  var total = 0
+  for channel, spilled in model.run(@network.channels, @settings(), @now).spilled {
+    if channel == gate or @is_below(channel, gate) { total += spilled }
+  }
+
+  total
+}
+
+test "once a late closing or lowering is reported, nothing more is spilled below it" (
+  busy: Busy,
+  lapse: Lapse,
+) {
+  set_time_limit(120s)
+  for gate in 0..3 {
+    var season = busy.season()
+    season.now = 20
+    (late, at) = season.overlook(gate, lapse) else continue
+    spilled = season.spilled_so_far(gate)
+    season.do_job(late.id, at, late.job.setting)
+    season.work_until(season.horizon())
+    expect season.spilled_so_far(gate) == spilled and season.state.jobs.size() == 0
+  }
+}
