@@ -1,14 +1,14 @@
 # Notes
 
 ## Open questions about the spec
-- **Should a gate that's already shut be opened again for late water?** Not here. If a late closing
-  is reported after a gate below has been shut as planned, that gate gets no extra job, and the water
-  that it misses is spilled. In README.md's system, shutting Main 27 hours late spills 729,000 units.
-  Two more visits to North would send 648,000 of those on toward Reeds, which didn't order them.
-- **Should a correcting job wait for the water, if the mistake was at a gate above?** Here it's due at
-  once. Say that North is raised on time, and Main's raising is then reported, 25 hours late, as
-  shut. North is to be shut straight away, and the day's ordered water that's still in Main is spilled.
-  It could wait until the last of that has passed, and stand too far open meanwhile.
+- **Should gates be opened again for what a half-done closing lets through?** Not here. "A closing
+  that's done on a second visit" is read as one whose first visit left the gate as it was. If Main is
+  turned from 500 to 200 on time, and only shut a day later, that's a setting that's too high. The jobs
+  below go by the first report, as they did before, and the day's 200 a minute spills.
+- **Should late water go to an order whose opening the late job holds up?** Not here. If South was still
+  to be opened for a new order when Main's late lowering is reported, its job waits for that lowering to
+  reach it, as it did before. The late water goes to North, even if North has to be opened again for it,
+  and the new order is short for those hours.
 
 ## What must always hold
 1. Every unit that was released is delivered, lost, spilled or still traveling.
@@ -24,7 +24,10 @@
 9. A job below isn't moved for water that never comes.
 10. While gates are set as asked, an order or a cancellation doesn't change where the water that has
     already left the storage goes.
-11. A disabled manager can do nothing, even after a restart, and her adjustments stay on record.
+11. If one gate is shut or lowered late, and every other job is done on time and as asked, nothing is
+    spilled below it from the minute that the report comes in.
+12. Opening a gate again takes no water from any order.
+13. A disabled manager can do nothing, even after a restart, and her adjustments stay on record.
 
 ## Other rules
 **People and systems**
@@ -68,14 +71,32 @@
 - After a low setting, the settings below are lowered to match. Branches that were already running
   keep their water first. If a gate is changed to too high a setting and then corrected to too low a
   one, the jobs below stay as they were, for the water that has passed.
-- A gate that was shut early stays shut, unless an order then starts or is canceled within the
-  hours that it cut off. The orders that still stand are released again from that time.
+- Late water aside, a gate that was shut early stays shut, unless an order then starts or is canceled
+  within the hours that it cut off. The orders that still stand are released again from that time.
 - If an order starts or is canceled before the time that an early job was planned for, the jobs for the
   water in between stay as they are, and their `planned` becomes their `due`. After that every gate
   goes by the orders. So one that was opened early may be shut until its own order starts, and one
   that stood too low gets a job to raise it.
 - Canceling an order that a gate was opened early for has that gate shut from the next minute.
 - The manager can do an operator's work. A disabled operator's claims stay until she releases them.
+
+**Late water**
+- When a late closing or lowering is reported, each gate below that has already been shut or lowered
+  gets a job to open it again, and one to put it back when the last of the late water has reached it.
+- The opening is due in the minute that the report comes in, or when the water first reaches that gate,
+  if that's later. Water that has all passed by then gets no job. Nor does a report that an older build
+  took.
+- A gate is opened only for water that would otherwise spill, and no higher than it stood before the
+  step that was late. If several could take it, they're served in the order that they're listed.
+- A gate stays open through a gap or a dip in that water, unless it would take a neighbor's. Then it
+  gets more jobs. A job to open a gate again or put it back has the `planned` of the job before it.
+- An opening that's reported with the setting that the gate already has isn't asked for again. One
+  that's reported low stands, and the gates below follow. A later report of more late water is new.
+- A gate that's shut or lowered ahead of its job after the report has come in stays so. That goes by
+  when it was shut, so one that was shut before then is opened again even if it's reported afterward.
+- After a late, low setting above, a correcting job is due at once, but goes no lower than that gate's
+  share of the water that passed before the low setting. A second job takes it lower when the last of
+  that has passed, and the gates below follow. If none of it is coming, the first job goes all the way.
 
 **Reports**
 - A gate's jobs are reported in order. To clear one that was never done, report it with the setting

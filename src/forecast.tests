@@ -692,8 +692,8 @@ test "once a late closing or lowering is reported, nothing more is spilled below
     var season = busy.season()
     season.now = 20
     (late, at) = season.overlook(gate, lapse) else continue
-    spilled = season.spilled_so_far(gate)
     season.do_job(late.id, at, late.job.setting)
+    spilled = season.spilled_so_far(gate)
     season.work_until(season.horizon())
     expect season.spilled_so_far(gate) == spilled and season.state.jobs.size() == 0
   }

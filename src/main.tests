@@ -840,7 +840,7 @@ test "a gate is only opened again for the water that its neighbor's order leaves
     meg = log_in("meg")
     system = order_for_reeds_then_gums(meg)
     report_among_others(meg, system, "Main 300 02T22:00", "04T01:00", 300)
-    expect job_list(meg, system).filter(job => not job.starts_with("Main"))
+    expect jobs_below_main(meg, system)
       == ["North 180 04T01:00", "North 0 05T01:00", "South 0 05T22:00"]
     expect final_totals(meg, system) == [1_488_000, 1_200_960, 254_640, 32_400]
     expect shortfalls_in(meg, system) == [0, 0]
@@ -942,20 +942,68 @@ test "a late closing partway down opens the gate below only for water that passe
   })
 }
 
-// This shows what happens today in the case that NOTES.md has an open question about.
-test "a gate that was raised as planned is corrected at once for a late, low setting above"
+// Main is to be raised from 250 to 500 at 03T12:00, and North a day later.
+fn order_twice_for_reeds(manager: TestClient) -> Text {
+  system = describe_marshes(manager)
+  for from in ["04T00:00", "05T00:00"] {
+    _ = manager.post("{system}/orders", order_body("Reeds", 180, from, "09T00:00"))
+  }
+
+  system
+}
+
+fn jobs_below_main(client: TestClient, system: Str) -> List<Text> {
+  job_list(client, system).filter(job => not job.starts_with("Main"))
+}
+
+test "a correcting job leaves room for the water that passed before a late, low setting above"
     with scenarios {
   with_server(() => {
     meg = log_in("meg")
-    system = describe_marshes(meg)
-    for from in ["04T00:00", "05T00:00"] {
-      _ = meg.post("{system}/orders", order_body("Reeds", 180, from, "09T00:00"))
+    system = order_twice_for_reeds(meg)
+    (setting, jobs) = each(
+      (0, "North 225 04T12:00, North 0 05T13:00"),
+      (100, "North 225 04T12:00, North 90 05T13:00, North 0 08T12:00"),
+      (250, "North 225 04T12:00, North 0 08T12:00"),
+      (400, "North 360 04T12:00, North 0 08T12:00"),
+    )
+
+    report_among_others(meg, system, "Main 500 03T12:00", "04T13:00", setting)
+    expect jobs_below_main(meg, system).join(", ") == jobs
+    if setting == 0 {
+      expect final_totals(meg, system) == [735_000, 529_200, 205_800, 0]
     }
 
-    // What Main passed before it was shut goes on reaching North until 05T13:00.
-    report_among_others(meg, system, "Main 500 03T12:00", "04T13:00", 0)
+    if setting == 100 {
+      expect final_totals(meg, system) == [1_161_000, 835_920, 325_080, 0]
+    }
+
+    before = jobs_below_main(meg, system)
+    _ = do_next_job(meg, system, "04T13:00", if setting == 400 { 360 } else { 225 })
+    expect jobs_below_main(meg, system) == before[1..]
+  })
+}
+
+test "each branch keeps its share of the water that passed before a low setting" with scenarios {
+  with_server(() => {
+    meg = log_in("meg")
+    system = order_twice_for_reeds(meg)
+    _ = meg.post("{system}/orders", order_body("Gums", 270, "03T18:00", "08T18:00"))
+    report_among_others(meg, system, "Main 800 03T12:00", "04T13:00", 0)
+    expect job_list(meg, system).sorted()
+      == ["North 0 05T13:00", "North 225 04T12:00", "South 0 05T13:00"]
+    expect final_totals(meg, system) == [1_617_000, 1_320_300, 296_700, 0]
+    expect shortfalls_in(meg, system)[2] == 1_163_700
+  })
+}
+
+test "a correcting job goes all the way if the earlier water has passed" with scenarios {
+  with_server(() => {
+    meg = log_in("meg")
+    system = order_twice_for_reeds(meg)
+    work_around(meg, system, "Main 500 03T12:00", "04T13:00")
+    report_now(meg, system, "Main 500 03T12:00", each("03T12:00", "03T13:00"), 0)
     expect job_list(meg, system) == ["North 0 04T12:00"]
-    expect meg.get("{system}/water?at={march("30T00:00")}").int_at("spilled") == 324_000
   })
 }
 

@@ -3,7 +3,10 @@ part proofs/planning
 
 import error
 import server/saved_state { Tx }
+import ./catching
 import ./demand { Order, OverCapacity }
+import ./holds
+import ./late_water { Report }
 import ./minutes
 import ./network { Channel, Flow, Network }
 import ./pins { Pin }
@@ -133,8 +136,9 @@ fn unsettle(edit state: State, system_id: Str, from: Minute) {
     pin = Pin { start: max(at, start), end, flow: setting }
     state.pins.put((system_id, gate, pin.start), pin)
     if at < start { continue }
-    is_open = state.jobs.update((system_id, id), job => { job.planned = at })
-    if not is_open { state.settled_until.put((system_id, id), at) }
+    key: Key = (system_id, id else continue)
+    is_open = state.jobs.update(key, job => { job.planned = at })
+    if not is_open { state.settled_until.put(key, at) }
   }
 }
 
@@ -148,24 +152,43 @@ fn unpin(edit state: State, system_id: Str, from: Minute) {
   }
 }
 
-// An adjustment, or an open job as if it's done when due. Both times are by the release clock.
-data Visit { id: Text, gate: Size, planned: Minute, at: Minute, setting: Flow }
+// An adjustment, or an open job as if it's done when due, as the usual plan counts it. Both times
+// are by the release clock. It has no id if it's a slot that an open job skips.
+data Visit { id: Text?, gate: Size, planned: Minute, at: Minute, setting: Flow }
+
+fn Visit.new(take id: Text?, gate: Size, mark: Mark) -> Visit {
+  Visit { id, gate, planned: mark.planned, at: mark.at, setting: mark.setting }
+}
 
 // Each gate's visits are in turn.
 fn visits_of(state: State, system_id: Str, network: Network) -> List<Visit> {
   travel = List.filled_by(network.channels.size, gate => network.minutes_to_gate(gate))
-  var visits = List<Visit>()
+  var visits = List<Visit>(), marks = List.filled(travel.size, List<Mark>())
   for (key, made) in state.adjustments.all_by(it => it.number).under(system_id).to_list() {
-    Mark { planned, at, setting, .. } = mark_for(state, key, made, travel[made.job.gate])
-    visits.push(Visit { id: key.1, gate: made.job.gate, planned, at, setting })
+    (gate, skips) = (made.job.gate, made.job.detour.skipped.size)
+    add_usual_marks(edit marks[gate], state, key, made, travel[gate])
+    for index, mark in marks[gate].last_items(skips + 1) {
+      visits.push(Visit(if index < skips { skipped_key(key, index).1 } else { key.1 }, gate, mark))
+    }
   }
 
   for (key, job) in state.jobs.all_by(it => it.due).under(system_id).to_list() {
-    Job { gate, planned, due, setting, .. } = job
-    visits.push(Visit { id: key.1, gate, planned, at: due - travel[gate], setting })
+    Job { gate, detour, .. } = job
+    for mark in detour.skipped {
+      visits.push(Visit(none, gate, mark))
+      marks[gate].push(mark)
+    }
+
+    mark = holds.usual_mark(slot_of(job, travel[gate]).as_done(), detour, marks[gate].last())
+    visits.push(Visit(key.1, gate, mark))
+    marks[gate].push(mark)
   }
 
   visits
+}
+
+fn slot_of(job: Job, travel: Int) -> Slot {
+  Slot { planned: job.planned, due: job.due - travel, setting: job.setting, detour: job.detour }
 }
 
 // Returns the latest minute, up to `limit`, that no visit has been moved across.
@@ -241,8 +264,55 @@ pub fn report_job(
   adjustment = Adjustment { number: state.adjustments.count_under(system_id), job, at, setting }
   state.jobs.remove((system_id, id))
   state.adjustments.insert((system_id, id), adjustment)
+  track_late_water(edit state, system_id, id, adjustment, minutes.of(tx.now))
   replan(edit state, edit tx, system_id)
+  forget_late_water(edit state, system_id, minutes.of(tx.now))
   adjustment
+}
+
+// Saves the late water that an adjustment tells of, and what it changes about any other.
+fn track_late_water(edit state: State, system_id: Str, id: Str, made: Adjustment, now: Minute) {
+  Adjustment { job, at, setting, .. } = made
+  if at == job.due and setting == job.setting { return }
+  earlier = state.late_water.all().under(system_id).to_list()
+  if at <= job.due and earlier.is_empty() { return }
+
+  network = network_of(state, system_id)
+  travel = network.minutes_to_gate(job.gate)
+  own = marks_by_gate(state, system_id, network)[job.gate]
+  standing = own.get(own.size - 2)?.setting else 0
+  report = Report { gate: job.gate, job: slot_of(job, travel), at: at - travel, setting, standing }
+
+  marks = usual_marks_by_gate(state, system_id, network)
+  needs = pinned_needs(state, system_id, network, ordered_flows(state, system_id, network))
+  flows = schedule.flows_by_gate(network, needs, marks.map(of_gate => Progress { marks: of_gate }))
+  for (key, late) in earlier {
+    revised = late.after(report, network, flows)
+    if revised != late { state.late_water.put(key, revised) }
+  }
+
+  known = earlier.map(row => row.1)
+  if late_water.of_report(network, flows, marks, known, report, now) is some(late) {
+    state.late_water.put((system_id, id), late)
+  }
+}
+
+// Late water is kept until it has passed every gate, and the jobs up to its end have been reported.
+fn forget_late_water(edit state: State, system_id: Str, now: Minute) {
+  known = state.late_water.all().under(system_id).to_list()
+  if known.is_empty() { return }
+
+  network = network_of(state, system_id)
+  travel = List.filled_by(network.channels.size, gate => network.minutes_to_gate(gate))
+  var settled = now - (travel.max() else 0)
+  for row in state.jobs.all().under(system_id) {
+    Job { gate, due, detour, .. } = row.value()
+    settled = min(settled, detour.skipped.first()?.at else (due - travel[gate]))
+  }
+
+  for (key, late) in known {
+    if late.end < settled { state.late_water.remove(key) }
+  }
 }
 
 // A gate's jobs are reported in order, so that its last adjustment is always how it stands now.
@@ -279,16 +349,26 @@ fn replan(edit state: State, edit tx: Tx, system_id: Str) {
   }
 
   network = network_of(state, system_id)
-  needs = pinned_needs(state, system_id, network, ordered_flows(state, system_id, network))
+  ordered = ordered_flows(state, system_id, network)
+  needs = pinned_needs(state, system_id, network, ordered)
   jobs = jobs_by_gate(state, system_id, network)
-  marks = marks_by_gate(state, system_id, network)
+  marks = usual_marks_by_gate(state, system_id, network)
   gates = List.filled_by(jobs.size, gate => Progress {
     marks: marks[gate],
     claimed: jobs[gate].filter_map(saved => saved.job.claimed_by.map(_ => saved.job.planned)),
   })
 
   travel = List.filled_by(network.channels.size, gate => network.minutes_to_gate(gate))
-  plan = schedule.plan(network, needs, gates)
+  made = marks_by_gate(state, system_id, network)
+  known = state.late_water.all().under(system_id).values()
+  limits = List.filled_by(jobs.size, gate => {
+    // An opening that's overdue stays where it is, but a new one is never for a time that has gone.
+    now = minutes.of(tx.now)
+    earliest = min(now, jobs[gate].first()?.job.due else now) - travel[gate]
+    late_water.limits(known, gate, travel[gate], made[gate].last(), earliest)
+  })
+
+  plan = catching.revise(network, schedule.plan(network, needs, gates), gates, made, limits)
   for gate, slots in plan {
     invariant keeps_claims(old state, state)
     invariant every key: Key {
@@ -371,14 +451,45 @@ pub fn marks_by_gate(state: State, system_id: Str, network: Network) -> List<Lis
   found
 }
 
+// Returns each gate's marks as the usual plan counts them, which is as if it had never been held.
+fn usual_marks_by_gate(state: State, system_id: Str, network: Network) -> List<List<Mark>> {
+  travel = List.filled_by(network.channels.size, gate => network.minutes_to_gate(gate))
+  var found = List.filled(network.channels.size, List<Mark>())
+  for (key, made) in state.adjustments.all_by(it => it.number).under(system_id).to_list() {
+    add_usual_marks(edit found[made.job.gate], state, key, made, travel[made.job.gate])
+  }
+
+  found
+}
+
+// Adds a mark for each slot that an adjustment's job skipped, and then its own.
+fn add_usual_marks(edit marks: List<Mark>, state: State, key: Key, made: Adjustment, travel: Int) {
+  Job { gate, detour, .. } = made.job
+  own = mark_for(state, key, made, travel)
+  for index, mark in detour.skipped {
+    marks.push(as_settled(state, skipped_key(key, index), gate, Mark {
+      ..mark,
+      at: min(mark.at, own.at),
+    }))
+  }
+
+  marks.push(holds.usual_mark(own, detour, marks.last()))
+}
+
+// Returns the key in `settled_until` for a slot that an adjustment's job skipped.
+fn skipped_key(key: Key, index: Int) -> Key { (key.0, "{key.1}/{index}") }
+
 fn mark_for(state: State, key: Key, made: Adjustment, travel: Int) -> Mark {
   // Only what it settles can change, and never when or how the gate was set.
   claim result.setting == made.setting and result.at + travel == made.at
 
   Adjustment { job, at, setting, .. } = made
-  planned = state.settled_until.get(key) else job.planned
-  is_pinned = state.settled_until.has(key) and state.pins.has((key.0, job.gate, planned))
-  Mark { planned, at: at - travel, setting, is_pinned }
+  as_settled(state, key, job.gate, Mark { planned: job.planned, at: at - travel, setting })
+}
+
+fn as_settled(state: State, key: Key, gate: Size, mark: Mark) -> Mark {
+  planned = state.settled_until.get(key) else return mark
+  Mark { ..mark, planned, is_pinned: state.pins.has((key.0, gate, planned)) }
 }
 
 pub data SavedJob { id: Text, job: Job }
@@ -516,7 +627,14 @@ fn fill_slot(
       and state.jobs.row(key) is not none
   }
 
-  revised = Job { gate, planned: slot.planned, due: slot.due + travel, setting: slot.setting }
+  revised = Job {
+    gate,
+    planned: slot.planned,
+    due: slot.due + travel,
+    setting: slot.setting,
+    detour: slot.detour,
+  }
+
   var is_filled = jobs.any(saved => saved.job.claimed_by is not none)
   for index, saved in jobs {
     invariant every key: Key {

@@ -164,6 +164,15 @@ pub fn Series.at_least(self, other: Series) -> Series { @combine(other, (a, b) =
 // Returns what's left of this flow once `other` has taken what it can.
 pub fn Series.less(self, other: Series) -> Series { @combine(other, (a, b) => max(a - b, 0)) }
 
+// Returns the highest of these flows in each minute. They're combined in pairs, to keep that quick.
+pub fn highest(take flows: List<Series>) -> Series {
+  while flows.size > 1 {
+    flows = flows.chunks(2).map(pair => pair[0].at_least(pair[pair.size - 1]))
+  }
+
+  flows.pop() else Series {}
+}
+
 pub spec fn never_falls(times: [Int]) -> Bool {
   every j in 0..times.size {
     every i in 0..j { times[i] <= times[j] }

@@ -2,8 +2,10 @@
 import server/saved_state { Tx }
 import server/store
 import ./demand { Order }
+import ./late_water { LateWater }
 import ./network { Flow, Name, Network }
 import ./pins { Pin }
+import ./schedule { Detour }
 import ./series { Minute }
 
 pub const manager_role = 1  // An operator's role is 0, and each later manager's is higher.
@@ -15,7 +17,14 @@ pub type Key = (Text, Text)  // a system's id, and then the row's own
 
 // An adjustment that's still to be made. `planned` is by the release clock, and `due` by the real
 // one.
-pub data Job { gate: Size, planned: Minute, due: Minute, setting: Flow, claimed_by: Text? = none }
+pub data Job {
+  gate: Size,
+  planned: Minute,
+  due: Minute,
+  setting: Flow,
+  claimed_by: Text? = none,
+  detour: Detour = Detour {},
+}
 
 pub data JobIndexes { due: store.Index<(Text, Minute)> }
 
@@ -52,6 +61,9 @@ pub type State {
   // The plan that was kept for the water that such an adjustment let through, by system, gate and
   // start.
   pub pins: store.Table<(Text, Int, Minute), Pin> = store.Table(),
+
+  // The late water that may still need catching, under the key of the adjustment that ended it.
+  pub late_water: store.Table<Key, LateWater> = store.Table(),
 }
 
 pub State is store.Tables
@@ -148,7 +160,7 @@ pub State is saved_state.Stored {
 
   fn rules(before: State, after: State, edit tx: Tx) {
     // A new table won't compile until it's listed here.
-    State { systems, orders, jobs, adjustments, settled_until: _, pins: _ } = after
+    State { systems, orders, jobs, adjustments, settled_until: _, pins: _, late_water: _ } = after
 
     // Everything else is worked out from a system's channels, so an edit would rewrite the past.
     systems_are_fixed = systems.all_old_rows(before.systems, _ => false)
