@@ -1,13 +1,14 @@
 // Revises the usual plan, so that gates catch late water that it would spill. Every time is by the
 // release clock.
 import ./holds
-import ./network { Channel, Flow, Network }
+import ./network { Channel, max_flow, Network }
 import ./schedule { is_sound, Mark, Progress, Slot }
-import ./series { Series, Step }
+import ./series { Minute, Series, Step }
 
 // What a gate may do about late water.
 pub data Limits {
   ceiling: Series = Series {},  // how far it may be open for water that would spill
+  opens_from: Minute = 0,       // Until then, it isn't opened any further than it stands.
 }
 
 // Returns each gate's slots. The `usual` ones were planned from `gates`, and `made` has the
@@ -19,7 +20,7 @@ pub fn revise(
   made: [List<Mark>],
   limits: [Limits],
 ) -> List<List<Slot>> {
-  held = if limits.all(it => it == Limits {}) {
+  held = if limits.all(it => it.ceiling.steps.is_empty()) {
     List.filled(usual.size, Series {})
   } else {
     settings = List.filled_by(usual.size, gate => {
@@ -64,8 +65,16 @@ fn holds_by_gate(
   var junctions: List<Junction> = [Junction { water: series.unlimited, spare: Series {} }]
   for gate, channel in network.channels {
     edit above = junctions[channel.parent.map(parent => parent + 1) else 0]
-    (usual, ceiling) = (settings[gate], limits[gate].ceiling)
-    extra = ceiling.less(usual).at_most(above.spare)
+    (usual, standing) = (settings[gate], made[gate].last()?.setting else 0)
+    Limits { ceiling, opens_from } = limits[gate]
+    reachable = Series {
+      steps: [
+        Step { at: Int.min_value(), flow: standing },
+        Step { at: opens_from, flow: max_flow },
+      ],
+    }
+
+    extra = ceiling.at_most(reachable).less(usual).at_most(above.spare)
     least = usual.combine(extra, (flow, more) => flow + more)
 
     // While it takes all that reaches it anyway, standing further open harms nobody.

@@ -208,7 +208,7 @@ fn Season.apply(edit self, event: Event) -> Text? {
 // or else before now, is done then.
 fn Season.settings(self, earliest: Minute? = none) -> List<Setting> {
   made = @state.adjustments.all().values().sorted_by(each => each.number)
-  open = @state.jobs.all().values().sorted_by(job => job.planned)
+  open = @state.jobs.all().values().sorted_by(job => (job.planned, job.due))
   made.map(each => Setting { gate: each.job.gate, at: each.at, flow: each.setting })
     + open.map(job => Setting {
       gate: job.gate,
@@ -251,6 +251,23 @@ fn Season.expect_workable_jobs(self) {
   }
 }
 
+// No event alters an adjustment, or takes away a job that it isn't about.
+fn Season.apply_and_check(edit self, event: Event) {
+  before = copy @state
+  finished = @apply(event)
+  for (key, made) in before.adjustments.all().to_list() {
+    expect @state.adjustments.get(key) == made
+  }
+
+  for (key, job) in before.jobs.all().to_list() {
+    if job.claimed_by is not none and finished != key.1 {
+      expect @state.jobs.get(key)?.claimed_by == job.claimed_by
+    }
+  }
+
+  @expect_workable_jobs()
+}
+
 test "whatever happens, the books match the model and the jobs make sense" (
   first: Reach,
   others: List<Reach>,
@@ -260,21 +277,7 @@ test "whatever happens, the books match the model and the jobs make sense" (
   var season = Season(first, others)
   for request in requests { season.order(request) }
 
-  for event in events {
-    before = copy season.state
-    finished = season.apply(event)
-    for (key, made) in before.adjustments.all().to_list() {
-      expect season.state.adjustments.get(key) == made
-    }
-
-    for (key, job) in before.jobs.all().to_list() {
-      if job.claimed_by is not none and finished != key.1 {
-        expect season.state.jobs.get(key)?.claimed_by == job.claimed_by
-      }
-    }
-
-    season.expect_workable_jobs()
-  }
+  for event in events { season.apply_and_check(event) }
 
   season.expect_to_match_model()
 }
@@ -621,6 +624,15 @@ test "whichever jobs were done early, a new order is met in full" (
   expect model.granted(modeled, season.wishes())[position] == wish.flow * (wish.end - wish.start)
 }
 
+fn Season.expect_next_order_to_be_met(edit self) {
+  for pick in 0..@state.orders.size() { @cancel(0) }
+  @now += 1
+  @order(Request { wetland: 0, flow: 0, notice: 0, length: 7 })
+  @work_until(@horizon())
+  modeled = model.run(@network.channels, @settings(), @now)
+  expect model.granted(modeled, @wishes()).last() == 15
+}
+
 test "after any muddle, an order that follows the others is met in full" (
   first: Reach,
   others: List<Reach>,
@@ -632,12 +644,7 @@ test "after any muddle, an order that follows the others is met in full" (
 
   for event in events { _ = season.apply(event) }
 
-  for pick in 0..season.state.orders.size() { season.cancel(0) }
-  season.now += 1
-  season.order(Request { wetland: 0, flow: 0, notice: 0, length: 7 })
-  season.work_until(season.horizon())
-  modeled = model.run(season.network.channels, season.settings(), season.now)
-  expect model.granted(modeled, season.wishes()).last() == 15
+  season.expect_next_order_to_be_met()
 }
 
 // A closing or a lowering that's done late, and may be reported later still.
@@ -697,4 +704,103 @@ test "once a late closing or lowering is reported, nothing more is spilled below
     season.work_until(season.horizon())
     expect season.spilled_so_far(gate) == spilled and season.state.jobs.size() == 0
   }
+}
+
+// Returns a season in which a late closing or lowering has just been reported at this gate.
+fn Busy.after_lapse(self, gate: Size, lapse: Lapse) -> Season? {
+  var season = @season()
+  season.now = 20
+  (late, at) = try season.overlook(gate, lapse)
+  season.do_job(late.id, at, late.job.setting)
+  season
+}
+
+// Returns this season as it would be if no gate were opened for late water.
+fn Season.without_late_water(self) -> Season {
+  var season = copy self
+  for key in @state.late_water.all().keys() { season.state.late_water.remove(key) }
+
+  // Releasing a job replans.
+  if @state.jobs.all().keys().first() is some((_, id)) {
+    season.take_job("olly", id)
+    season.give_up("meg", id)
+  }
+
+  season
+}
+
+// Returns where the water goes in the end, if every open job is done when it's due.
+fn Season.planned_course(self) -> model.Water {
+  model.run(@network.channels, @settings(earliest: 0), 150)
+}
+
+test "opening a gate again takes no water from any order, and goes no higher than it stood" (
+  busy: Busy,
+  lapse: Lapse,
+) {
+  set_time_limit(120s)
+  for gate in 0..3 {
+    var season = busy.season()
+    season.now = 20
+    (late, at) = season.overlook(gate, lapse) else continue
+    season.do_job(late.id, at, late.job.setting)
+
+    without = season.without_late_water()
+    granted = model.granted(season.planned_course(), season.wishes())
+    for i, least in model.granted(without.planned_course(), season.wishes()) {
+      expect granted[i] >= least
+    }
+
+    for job in season.state.jobs.all().values() {
+      before = late.job.planned - 1 + season.network.minutes_to_gate(job.gate)
+      stood = model.inflow_needed(season.network.channels, season.wishes(), job.gate, before)
+      usual =
+        without.settings(earliest: 0).last_where(it => it.gate == job.gate and it.at <= job.due)
+      expect job.setting <= max(stood, usual?.flow else 0)
+    }
+  }
+}
+
+test "the jobs for late water stay as they are while they're done on time" (
+  busy: Busy,
+  lapse: Lapse,
+) {
+  set_time_limit(120s)
+  for gate in 0..3 {
+    var season = busy.after_lapse(gate, Lapse { ..lapse, report_delay: none }) else continue
+    planned = season.settings().sorted_by(it => (it.gate, it.at))
+    season.work_until(season.horizon())
+    expect season.settings().sorted_by(it => (it.gate, it.at)) == planned
+  }
+}
+
+test "an order or a cancellation doesn't change the course of late water" (
+  busy: Busy,
+  lapse: Lapse,
+  pick: Few?,
+  rounds: [(Few, Few, Round); 4],
+) {
+  set_time_limit(120s)
+  var season = busy.after_lapse((pick else 0) % 3, lapse) else return
+  for (minutes, gate, round) in rounds {
+    season.work_until(season.now + minutes / 2)
+    season.visit(gate % busy.reaches.size, round)
+    before = season.course_so_far()
+    season.change_orders(round)
+    expect season.course_so_far() == before
+  }
+}
+
+test "whatever follows a late closing, the jobs make sense and a later order is met in full" (
+  busy: Busy,
+  lapse: Lapse,
+  pick: Few?,
+  events: List<Event>,
+) {
+  set_time_limit(120s)
+  var season = busy.after_lapse((pick else 0) % 3, lapse) else return
+  for event in events { season.apply_and_check(event) }
+
+  season.expect_to_match_model()
+  season.expect_next_order_to_be_met()
 }

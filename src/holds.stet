@@ -89,8 +89,10 @@ pub fn apply(held: Series, usual: [Slot], progress: Progress, last: Mark?) -> Li
 fn changes(held: Series, usual: [Slot], progress: Progress, last: Mark?) -> List<Slot> {
   times = times_since(usual.map(slot => slot.due) + held.times(), last)
   start = times.first() else return []
+
+  // If a gate's first job is extra, it mustn't settle the step of its first usual one.
   before = progress.marks.last()
-    else Mark { planned: min(start, usual.first()?.planned else start), at: start, setting: 0 }
+    else Mark { planned: min(start, usual.first()?.planned else start) - 1, at: start, setting: 0 }
 
   var slots = List<Slot>(), current = last?.setting else 0, claims_served = 0, is_idle = false
   for due in times {

@@ -48,3 +48,10 @@ test "the usual plan only counts an extra job that's too low or holds up the nex
     expect usual_mark(made, detour, previous) == made
   }
 }
+
+test "an extra job that's a gate's first comes before its first step" {
+  usual = [Slot { planned: 35, due: 39, setting: 1 }, Slot { planned: 40, due: 40, setting: 0 }]
+  expect apply(Series.between(37, 39, 1), usual, Progress {}, none)
+      .map(slot => (slot.planned, slot.due, slot.setting))
+    == [(34, 37, 1), (40, 40, 0)]
+}

@@ -115,14 +115,13 @@ pub fn limits(
   for LateWater { step, start, end, reported, shares } in known {
     if end <= reported - travel { continue }
     most = shares[gate].most
-    since = max(start, last?.at else start)
-    ceilings.push(Series.between(max(since, max(told, earliest)), end, most))
+    ceilings.push(Series.between(max(start, last?.at else start), end, most))
 
-    // Until then, it can stay as it is.
-    mark = last else continue
-    from = if mark.planned >= step { mark.at } else { since }
-    ceilings.push(Series.between(from, end, min(most, mark.setting)))
+    // A gate that made this step early can stay as it is until the water comes.
+    if last is some(mark) and mark.planned >= step {
+      ceilings.push(Series.between(mark.at, start, min(most, mark.setting)))
+    }
   }
 
-  Limits { ceiling: series.highest(ceilings) }
+  Limits { ceiling: series.highest(ceilings), opens_from: max(told, earliest) }
 }

@@ -926,6 +926,35 @@ test "a gate that's still open waits for the water from one that's opened again"
   })
 }
 
+test "a lowered gate goes on waiting for late water, whenever the next replan comes"
+    with scenarios {
+  with_server(() => {
+    meg = log_in("meg")
+    system = order_through_cut(meg, has_gums_order: false)
+    _ = meg.post("{system}/orders", order_body("Reeds", 36, "04T11:00", "04T13:00"))
+    report_among_others(meg, system, "Main 500 02T12:00", "02T12:00", 500)
+    for (job, at, setting) in [
+      ("North 450", "03T12:00", 450),
+      ("North 45", "03T22:00", 45),
+      ("North 0", "04T00:00", 0),
+      ("Cut 360", "04T00:00", 360),
+      ("Cut 36", "04T10:00", 36),
+    ] {
+      skip_to(at)
+      report_now(meg, system, "{job} {at}", at, setting)
+    }
+
+    skip_to("04T11:00")
+    report_now(meg, system, "Main 50 02T22:00", "04T11:00", 50)
+    expect jobs_at_cut(meg, system) == ["Cut 360 04T23:00", "Cut 0 05T23:00"]
+
+    // By now, the closing that Cut skips would have been overdue.
+    skip_to("04T15:00")
+    report_now(meg, system, "Main 0 04T11:00", "04T11:00", 0)
+    expect jobs_at_cut(meg, system) == ["Cut 360 04T23:00", "Cut 0 05T23:00"]
+  })
+}
+
 test "a late closing partway down opens the gate below only for water that passed it"
     with scenarios {
   with_server(() => {
