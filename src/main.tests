@@ -972,8 +972,8 @@ test "a late closing partway down opens the gate below only for water that passe
 }
 
 // Main is to be raised from 250 to 500 at 03T12:00, and North a day later.
-fn order_twice_for_reeds(manager: TestClient) -> Text {
-  system = describe_marshes(manager)
+fn order_twice_for_reeds(manager: TestClient, description: Str = marshes) -> Text {
+  system = "/systems/{manager.post("/systems", description).text_at("id")}"
   for from in ["04T00:00", "05T00:00"] {
     _ = manager.post("{system}/orders", order_body("Reeds", 180, from, "09T00:00"))
   }
@@ -1033,6 +1033,21 @@ test "a correcting job goes all the way if the earlier water has passed" with sc
     work_around(meg, system, "Main 500 03T12:00", "04T13:00")
     report_now(meg, system, "Main 500 03T12:00", each("03T12:00", "03T13:00"), 0)
     expect job_list(meg, system) == ["North 0 04T12:00"]
+  })
+}
+
+test "the gate below a correcting job stays open until the earlier water has passed it"
+    with scenarios {
+  with_server(() => {
+    meg = log_in("meg")
+    system =
+      order_twice_for_reeds(meg, `{"name":"Cut","channels":[` + "{main_channel},{north_channels}]}")
+    work_around(meg, system, "Main 500 03T11:00", "04T13:00")
+
+    // In the second case, the last of that water has just passed North.
+    (at, closing) = each(("04T13:00", "Cut 0 06T01:00"), ("03T13:00", "Cut 0 05T01:00"))
+    report_now(meg, system, "Main 500 03T11:00", at, 0)
+    expect jobs_at_cut(meg, system).join(", ") == closing
   })
 }
 
