@@ -654,8 +654,7 @@ fn Season.standing(self, gate: Size) -> Int {
   planning.marks_by_gate(@state, "s", @network)[gate].last()?.setting else 0
 }
 
-// Does the jobs on time up to one that lowers this gate, and then those at the other gates until
-// that one's report comes in. Returns it, and when it was done.
+// Overlooks one of the jobs that lower this gate. Returns it, and when it was done.
 fn Season.overlook(edit self, gate: Size, lapse: Lapse) -> (SavedJob, Minute)? {
   jobs = @jobs_at(gate)
   var lowerings = List<SavedJob>(), setting = @standing(gate)
@@ -666,10 +665,19 @@ fn Season.overlook(edit self, gate: Size, lapse: Lapse) -> (SavedJob, Minute)? {
 
   if lowerings.is_empty() { return none }
   late = lowerings[lapse.earlier_lowerings % lowerings.size]
-  @work_until(late.job.due - 1)
-  at = late.job.due + 1 + lapse.lateness * 3
+  (late, @overlook_job(late.job, lapse))
+}
+
+// Works on time until this job's report comes in, but leaves its gate alone once it's due. Returns
+// when it was done.
+fn Season.overlook_job(edit self, late: Job, lapse: Lapse) -> Minute {
+  @work_until(late.due - 1)
+  at = late.due + 1 + lapse.lateness * 3
   until = at + (lapse.report_delay else 0)
-  while copy @state.jobs.all_by(it => it.due).to_list().first_where(((_, job)) => job.gate != gate)
+  while copy @state.jobs
+          .all_by(it => it.due)
+          .to_list()
+          .first_where(((_, job)) => job.gate != late.gate)
         is some(((_, id), job))
       and job.due <= until {
     @now = max(@now, job.due)
@@ -677,7 +685,7 @@ fn Season.overlook(edit self, gate: Size, lapse: Lapse) -> (SavedJob, Minute)? {
   }
 
   @now = until
-  (late, at)
+  at
 }
 
 // Returns how much of the water that passed a gate has been spilled so far.
@@ -803,4 +811,57 @@ test "whatever follows a late closing, the jobs make sense and a later order is 
 
   season.expect_to_match_model()
   season.expect_next_order_to_be_met()
+}
+
+test "after a late, low setting, no gate is corrected below its share of the earlier water" (
+  busy: Busy,
+  lapse: Lapse,
+  eighths: Few,
+) {
+  set_time_limit(120s)
+  var fresh = busy.season()
+  fresh.now = 20
+  (channels, wishes) = (fresh.network.channels, fresh.wishes())
+  for late in fresh.jobs_at(0).first_items(5) {
+    var season = copy fresh
+    at = season.overlook_job(late.job, lapse)
+    season.do_job(late.id, at, min(season.standing(0), late.job.setting) * eighths / 8)
+
+    // Only that job is late, so any that fell due before its report came in were done on time.
+    while copy season.jobs_at(0).first() is some(next) and next.job.due < season.now {
+      season.do_job(next.id, next.job.due, next.job.setting)
+    }
+
+    settings = season.settings()
+    course = model.run(channels, settings, 150)
+    so_far = model.run(channels, settings, season.now)
+
+    // Nothing more spills, except where a gate that stood too far open took more than its share.
+    for gate, taken in course.taken {
+      travel = season.network.minutes_to_gate(gate)
+      share = model.inflow_needed(channels, wishes, gate, late.job.planned - 1 + travel)
+      if taken[late.job.planned + travel..at + travel].all(flow => flow <= share) {
+        expect course.spilled[gate] == so_far.spilled[gate]
+      }
+    }
+
+    for gate in 1..channels.size {
+      job = (season.jobs_at(gate).first() else continue).job
+      travel = season.network.minutes_to_gate(gate)
+      if job.due > season.last_adjusted(gate) or at + travel <= season.now { continue }
+
+      // Leaving it at its share would get it no more of the water that's reaching it now.
+      needs = [late.job.planned - 1 + travel, season.now].map(
+        minute => model.inflow_needed(channels, wishes, gate, minute)
+      )
+      share = Setting {
+        gate,
+        at: season.now,
+        flow: min(season.standing(gate), min(needs[0], needs[1])),
+      }
+
+      expect model.run(channels, settings + [share], season.now + 1).taken[gate][season.now]
+        <= course.taken[gate][season.now]
+    }
+  }
 }
