@@ -9,6 +9,7 @@ import ./series { Minute, Series, Step }
 pub data Limits {
   ceiling: Series = Series {},  // how far it may be open for water that would spill
   opens_from: Minute = 0,       // Until then, it isn't opened any further than it stands.
+  told: Minute? = none,         // when the last report of late water for it came in
 }
 
 // Returns each gate's slots. The `usual` ones were planned from `gates`, and `made` has the
@@ -65,8 +66,9 @@ fn holds_by_gate(
   var junctions: List<Junction> = [Junction { water: series.unlimited, spare: Series {} }]
   for gate, channel in network.channels {
     edit above = junctions[channel.parent.map(parent => parent + 1) else 0]
-    (usual, standing) = (settings[gate], made[gate].last()?.setting else 0)
-    Limits { ceiling, opens_from } = limits[gate]
+    (usual, last) = (settings[gate], made[gate].last())
+    standing = min(last?.setting else 0, channel.capacity)
+    Limits { ceiling, opens_from, told } = limits[gate]
     reachable = Series {
       steps: [
         Step { at: Int.min_value(), flow: standing },
@@ -81,9 +83,16 @@ fn holds_by_gate(
     most = ceiling
       .combine(above.water.less(least), (flow, passing) => if passing == 0 { flow } else { 0 })
       .at_least(least)
-    held = holds.choose(usual, least, most, made[gate].last(), channel)
+    held = holds.choose(usual, least, most, last, channel)
 
-    taken = above.water.at_most(least)
+    // A correcting job is due at once, but can't be done before the report that calls for it.
+    meanwhile = if last is some(mark) and told is some(until) {
+      Series.between(mark.at, until, standing)
+    } else {
+      Series {}
+    }
+
+    taken = above.water.at_most(least.at_least(meanwhile))
     above = Junction { water: above.water.less(taken), spare: above.spare.less(extra) }
 
     water = schedule.outflow(channel, taken)

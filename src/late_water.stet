@@ -123,5 +123,5 @@ pub fn limits(
     }
   }
 
-  Limits { ceiling: series.highest(ceilings), opens_from: max(told, earliest) }
+  Limits { ceiling: series.highest(ceilings), opens_from: max(told, earliest), told }
 }
