@@ -846,9 +846,8 @@ test "after a late, low setting, no gate is corrected below its share of the ear
     }
 
     for gate in 1..channels.size {
-      job = (season.jobs_at(gate).first() else continue).job
       travel = season.network.minutes_to_gate(gate)
-      if job.due > season.last_adjusted(gate) or at + travel <= season.now { continue }
+      if not late.job.planned <= season.now - travel < at { continue }
 
       // Leaving it at its share would get it no more of the water that's reaching it now.
       needs = [late.job.planned - 1 + travel, season.now].map(

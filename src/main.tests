@@ -1051,6 +1051,30 @@ test "the gate below a correcting job stays open until the earlier water has pas
   })
 }
 
+test "a running order keeps its share after a low setting, though a neighbor has been opened since"
+    with scenarios {
+  with_server(() => {
+    meg = log_in("meg")
+    system = order_for_reeds(meg)
+    _ = meg.post("{system}/orders", order_body("Reeds", 180, "04T10:00", "09T00:00"))
+    _ = meg.post("{system}/orders", order_body("Gums", 540, "04T05:00", "08T18:00"))
+    for (job, at, setting) in [
+      ("Main 500", "02T12:00", 500),
+      ("North 450", "03T12:00", 450),
+      ("North 225", "03T22:00", 225),
+      ("South 540", "03T23:00", 540),
+    ] {
+      skip_to(at)
+      report_now(meg, system, "{job} {at}", at, setting)
+    }
+
+    skip_to("04T01:00")
+    report_now(meg, system, "Main 250 02T22:00", "04T01:00", 0)
+    expect job_list(meg, system).filter(job => job.starts_with("North")) == ["North 0 08T12:00"]
+    expect shortfalls_in(meg, system)[..2] == [0, 0]
+  })
+}
+
 fn restart_with_manager(name: Str) {
   kill()
   start(["MANAGER_NAME={name}", "MANAGER_PASSWORD={name} password"])
