@@ -9,6 +9,9 @@
   to be opened for a new order when Main's late lowering is reported, its job waits for that lowering to
   reach it, as it did before. The late water goes to North, even if North has to be opened again for it,
   and the new order is short for those hours.
+- **Should the gates below catch what a gate took before its correcting job was done?** Not here. After
+  a late, low setting above, North may have been taking South's water for an hour. The gates below North
+  are corrected at once to their own shares, so that hour's excess spills at North's end.
 
 ## What must always hold
 1. Every unit that was released is delivered, lost, spilled or still traveling.
@@ -97,6 +100,7 @@
 - After a late, low setting above, a correcting job is due at once, but goes no lower than that gate's
   share of the water that passed before the low setting. A second job takes it lower when the last of
   that has passed, and the gates below follow. If none of it is coming, the first job goes all the way.
+  It keeps that share for its running orders, even if a neighbor has been opened for a newer one.
 
 **Reports**
 - A gate's jobs are reported in order. To clear one that was never done, report it with the setting

@@ -7,6 +7,7 @@ import ./series { Minute, Series, Step }
 
 // What a gate may do about late water.
 pub data Limits {
+  floor: Series = Series {},    // how much it keeps of the water that reaches it
   ceiling: Series = Series {},  // how far it may be open for water that would spill
   opens_from: Minute = 0,       // Until then, it isn't opened any further than it stands.
   told: Minute? = none,         // when the last report of late water for it came in
@@ -62,46 +63,62 @@ fn holds_by_gate(
   claim result.size == network.channels.size
   claim every gate, held in result { is_sound(held, network.channels[gate]) }
 
-  var found = List<Series>()
+  var found = List<Series>(), kept = copy settings
   var junctions: List<Junction> = [Junction { water: series.unlimited, spare: Series {} }]
   for gate, channel in network.channels {
     edit above = junctions[channel.parent.map(parent => parent + 1) else 0]
-    (usual, last) = (settings[gate], made[gate].last())
-    standing = min(last?.setting else 0, channel.capacity)
-    Limits { ceiling, opens_from, told } = limits[gate]
-    reachable = Series {
-      steps: [
-        Step { at: Int.min_value(), flow: standing },
-        Step { at: opens_from, flow: max_flow },
-      ],
-    }
-
-    extra = ceiling.at_most(reachable).less(usual).at_most(above.spare)
-    least = usual.combine(extra, (flow, more) => flow + more)
-
-    // While it takes all that reaches it anyway, standing further open harms nobody.
-    most = ceiling
-      .combine(above.water.less(least), (flow, passing) => if passing == 0 { flow } else { 0 })
-      .at_least(least)
-    held = holds.choose(usual, least, most, last, channel)
-
-    // A correcting job is due at once, but can't be done before the report that calls for it.
-    meanwhile = if last is some(mark) and told is some(until) {
-      Series.between(mark.at, until, standing)
-    } else {
-      Series {}
-    }
-
-    taken = above.water.at_most(least.at_least(meanwhile))
-    above = Junction { water: above.water.less(taken), spare: above.spare.less(extra) }
+    (held, taken) =
+      above.serve(channel, settings[gate], kept[gate], made[gate].last(), limits[gate])
+    found.push(held)
 
     water = schedule.outflow(channel, taken)
     var spare = copy water
-    for branch in network.branches(gate) { spare = spare.less(settings[branch]) }
+    for branch in network.branches(gate) {
+      kept[branch] = settings[branch].at_least(limits[branch].floor.at_most(spare))
+      spare = spare.less(kept[branch])
+    }
 
     junctions.push(Junction { water, spare })
-    found.push(held)
   }
 
   found
+}
+
+// Gives a gate its turn. `kept` is its `usual` setting, raised to its floor. Returns the setting
+// that it's held at, and the water that it takes.
+fn Junction.serve(
+  edit self,
+  channel: Channel,
+  usual: Series,
+  kept: Series,
+  last: Mark?,
+  limits: Limits,
+) -> (Series, Series) {
+  standing = min(last?.setting else 0, channel.capacity)
+  reachable = Series {
+    steps: [
+      Step { at: Int.min_value(), flow: standing },
+      Step { at: limits.opens_from, flow: max_flow },
+    ],
+  }
+
+  extra = limits.ceiling.at_most(reachable).less(kept).at_most(@spare)
+  least = kept.combine(extra, (flow, more) => flow + more)
+
+  // While it takes all that reaches it anyway, standing further open harms nobody.
+  most = limits.ceiling
+    .combine(@water.less(least), (flow, passing) => if passing == 0 { flow } else { 0 })
+    .at_least(least)
+
+  // A correcting job is due at once, but can't be done before the report that calls for it.
+  meanwhile = if last is some(mark) and limits.told is some(until) {
+    Series.between(mark.at, until, standing)
+  } else {
+    Series {}
+  }
+
+  taken = @water.at_most(least.at_least(meanwhile))
+  @water = @water.less(taken)
+  @spare = @spare.less(extra)
+  (holds.choose(usual, least, most, last, channel), taken)
 }

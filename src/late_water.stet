@@ -3,12 +3,17 @@
 import ./catching { Limits }
 import ./network { Flow, Network }
 import ./schedule { Flows, Mark, Slot }
-import ./series { Minute, Series }
+import ./series { Minute, Series, Step }
 
 // What one gate may take of some late water.
-pub data Share { most: Flow = 0 }
+pub data Share {
+  most: Flow = 0,  // of what would spill
+  kept: Flow = 0,  // for its orders, even though a low setting above has cut its allowance
+}
 
-fn Share.at_most(self, flow: Flow) -> Share { Share { most: min(@most, flow) } }
+fn Share.at_most(self, flow: Flow) -> Share {
+  Share { most: min(@most, flow), kept: min(@kept, flow) }
+}
 
 pub data LateWater {
   step: Minute,  // when the step that was to stop it was planned for
@@ -31,7 +36,7 @@ pub fn of_report(
   report: Report,
   now: Minute,
 ) -> LateWater? {
-  Report { gate, job, at, standing, .. } = report
+  Report { gate, job, at, setting, standing } = report
   if at <= job.due or standing == 0 { return none }
   lowering = next_lowering(flows[gate].inflow, marks[gate])
 
@@ -43,7 +48,10 @@ pub fn of_report(
   shares = List.filled_by(flows.size, below => {
     if below == gate or not network.path_to(below).has(gate) { return Share {} }
     own = lowering.map(planned => stood_before(planned, flows[below].inflow, marks[below])) else 0
-    Share { most: max(own, prolonged.map(late => late.shares[below].most).max() else 0) }
+    Share {
+      most: max(own, prolonged.map(late => late.shares[below].most).max() else 0),
+      kept: if setting < job.setting { min(own, marks[below].last()?.setting else 0) } else { 0 },
+    }
   })
 
   if at <= start or shares.all(share => share.most == 0) { return none }
@@ -102,6 +110,7 @@ pub fn limits(
   gate: Size,
   travel: Int,
   last: Mark?,
+  ordered: Series,
   earliest: Minute,
 ) -> Limits {
   told = known
@@ -111,11 +120,13 @@ pub fn limits(
       .max()
     else return Limits {}
 
-  var ceilings = List<Series>()
+  var ceilings = List<Series>(), floors = List<Series>()
   for LateWater { step, start, end, reported, shares } in known {
     if end <= reported - travel { continue }
-    most = shares[gate].most
-    ceilings.push(Series.between(max(start, last?.at else start), end, most))
+    Share { most, kept } = shares[gate]
+    since = max(start, last?.at else start)
+    ceilings.push(Series.between(since, end, most))
+    floors.push(still_ordered(ordered, since, end, min(kept, last?.setting else 0)))
 
     // A gate that made this step early can stay as it is until the water comes.
     if last is some(mark) and mark.planned >= step {
@@ -123,5 +134,22 @@ pub fn limits(
     }
   }
 
-  Limits { ceiling: series.highest(ceilings), opens_from: max(told, earliest), told }
+  Limits {
+    floor: series.highest(floors),
+    ceiling: series.highest(ceilings),
+    opens_from: max(told, earliest),
+    told,
+  }
+}
+
+// Returns as much of a flow as the orders have needed all along, from `start` until `end`.
+fn still_ordered(ordered: Series, start: Minute, end: Minute, most: Flow) -> Series {
+  if end <= start or most == 0 { return Series {} }
+  var steps = List<Step>(), flow = most
+  for at in [start] + ordered.times_between(start, end) {
+    flow = min(flow, ordered.flow_at(at))
+    steps.push(Step { at, flow })
+  }
+
+  Series { steps: steps + [Step { at: end, flow: 0 }] }
 }

@@ -365,7 +365,7 @@ fn replan(edit state: State, edit tx: Tx, system_id: Str) {
     // An opening that's overdue stays where it is, but a new one is never for a time that has gone.
     now = minutes.of(tx.now)
     earliest = min(now, jobs[gate].first()?.job.due else now) - travel[gate]
-    late_water.limits(known, gate, travel[gate], made[gate].last(), earliest)
+    late_water.limits(known, gate, travel[gate], made[gate].last(), ordered[gate], earliest)
   })
 
   plan = catching.revise(network, schedule.plan(network, needs, gates), gates, made, limits)
