@@ -864,3 +864,37 @@ test "after a late, low setting, no gate is corrected below its share of the ear
     }
   }
 }
+
+test "late water adds no jobs while no gate below has got ahead of it" (
+  busy: Busy,
+  visits: [(Few, Few?); 6],
+) {
+  var season = busy.season()
+  season.now = 20
+  for (lateness, cut) in visits {
+    SavedJob { id, job } = copy season.jobs_at(0).first() else break
+    season.now = max(season.now, job.due + lateness)
+    season.do_job(id, season.now, max(job.setting - (cut else 0), 0))
+    expect season.settings().sorted_by(it => it.gate)
+      == season.without_late_water().settings().sorted_by(it => it.gate)
+  }
+}
+
+test "an opening that's turned down isn't asked for again, and its water is forgotten in the end" (
+  busy: Busy,
+  lapse: Lapse,
+) {
+  set_time_limit(120s)
+  var season = busy.after_lapse(0, lapse) else return
+  for gate in 1..busy.reaches.size {
+    SavedJob { id, job } = copy season.jobs_at(gate).first() else continue
+    standing = season.standing(gate)
+    if not job.detour.is_extra or job.setting < standing { continue }
+    season.do_job(id, season.now, standing)
+    expect not season.jobs_at(gate).any(it => it.job.detour.is_extra and it.job.setting > standing)
+  }
+
+  season.work_until(season.horizon())
+  season.expect_next_order_to_be_met()
+  expect season.state.late_water.size() == 0
+}

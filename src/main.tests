@@ -862,6 +862,33 @@ test "jobs that were done before a late report count the same if they're reporte
   })
 }
 
+test "whichever of three racing reports comes in first, the late water is caught" with scenarios {
+  with_server(() => {
+    meg = log_in("meg")
+    system = order_for_reeds_then_gums(meg)
+    work_around(meg, system, "Main 300 02T22:00", "03T21:00")
+    crew = [meg, add_operator(meg, "olly"), add_operator(meg, "pat")]
+    jobs = ["Main 300 02T22:00", "North 0 03T22:00", "South 270 03T22:00"].map(
+      job => find_job(meg, system, job)
+    )
+    for i, operator in crew { _ = operator.post("{jobs[i]}/claim", "") }
+
+    skip_to("04T01:00")
+    bodies = [
+      report_body("04T01:00", 300),
+      report_body("03T22:00", 0),
+      report_body("03T22:00", 270),
+    ]
+    statuses = simulate(only: [], () => {
+      tasks.map_index(3, i => crew[i].post("{jobs[i]}/report", bodies[i]).status())
+    })
+
+    expect statuses == [200, 200, 200]
+    expect jobs_below_main(meg, system)
+      == ["North 180 04T01:00", "North 0 05T01:00", "South 0 05T22:00"]
+  })
+}
+
 test "a gate that's shut ahead of its job after a late report stays shut" with scenarios {
   with_server(() => {
     meg = log_in("meg")
