@@ -889,9 +889,10 @@ test "an opening that's turned down isn't asked for again, and its water is forg
   for gate in 1..busy.reaches.size {
     SavedJob { id, job } = copy season.jobs_at(gate).first() else continue
     standing = season.standing(gate)
-    if not job.detour.is_extra or job.setting < standing { continue }
+    if job.detour?.is_extra != true or job.setting < standing { continue }
     season.do_job(id, season.now, standing)
-    expect not season.jobs_at(gate).any(it => it.job.detour.is_extra and it.job.setting > standing)
+    expect not season.jobs_at(gate)
+      .any(it => it.job.detour?.is_extra == true and it.job.setting > standing)
   }
 
   season.work_until(season.horizon())

@@ -10,7 +10,7 @@ import ./late_water { Report }
 import ./minutes
 import ./network { Channel, Flow, Network }
 import ./pins { Pin }
-import ./schedule { Mark, Progress, Slot }
+import ./schedule { Detour, Mark, Progress, Slot }
 import ./series { Minute, Series }
 import ./state { Adjustment, holder_of, Job, Key, manager_role, State }
 
@@ -165,7 +165,7 @@ fn visits_of(state: State, system_id: Str, network: Network) -> List<Visit> {
   travel = List.filled_by(network.channels.size, gate => network.minutes_to_gate(gate))
   var visits = List<Visit>(), marks = List.filled(travel.size, List<Mark>())
   for (key, made) in state.adjustments.all_by(it => it.number).under(system_id).to_list() {
-    (gate, skips) = (made.job.gate, made.job.detour.skipped.size)
+    (gate, skips) = (made.job.gate, made.job.detour?.skipped.size else 0)
     add_usual_marks(edit marks[gate], state, key, made, travel[gate])
     for index, mark in marks[gate].last_items(skips + 1) {
       visits.push(Visit(if index < skips { skipped_key(key, index).1 } else { key.1 }, gate, mark))
@@ -173,13 +173,13 @@ fn visits_of(state: State, system_id: Str, network: Network) -> List<Visit> {
   }
 
   for (key, job) in state.jobs.all_by(it => it.due).under(system_id).to_list() {
-    Job { gate, detour, .. } = job
-    for mark in detour.skipped {
+    (gate, slot) = (job.gate, slot_of(job, travel[job.gate]))
+    for mark in slot.detour.skipped {
       visits.push(Visit(none, gate, mark))
       marks[gate].push(mark)
     }
 
-    mark = holds.usual_mark(slot_of(job, travel[gate]).as_done(), detour, marks[gate].last())
+    mark = holds.usual_mark(slot.as_done(), slot.detour, marks[gate].last())
     visits.push(Visit(key.1, gate, mark))
     marks[gate].push(mark)
   }
@@ -188,7 +188,12 @@ fn visits_of(state: State, system_id: Str, network: Network) -> List<Visit> {
 }
 
 fn slot_of(job: Job, travel: Int) -> Slot {
-  Slot { planned: job.planned, due: job.due - travel, setting: job.setting, detour: job.detour }
+  Slot {
+    planned: job.planned,
+    due: job.due - travel,
+    setting: job.setting,
+    detour: job.detour else Detour {},
+  }
 }
 
 // Returns the latest minute, up to `limit`, that no visit has been moved across.
@@ -307,7 +312,7 @@ fn forget_late_water(edit state: State, system_id: Str, now: Minute) {
   var settled = now - (travel.max() else 0)
   for row in state.jobs.all().under(system_id) {
     Job { gate, due, detour, .. } = row.value()
-    settled = min(settled, detour.skipped.first()?.at else (due - travel[gate]))
+    settled = min(settled, detour?.skipped.first()?.at else (due - travel[gate]))
   }
 
   for (key, late) in known {
@@ -464,8 +469,8 @@ fn usual_marks_by_gate(state: State, system_id: Str, network: Network) -> List<L
 
 // Adds a mark for each slot that an adjustment's job skipped, and then its own.
 fn add_usual_marks(edit marks: List<Mark>, state: State, key: Key, made: Adjustment, travel: Int) {
-  Job { gate, detour, .. } = made.job
-  own = mark_for(state, key, made, travel)
+  (gate, own) = (made.job.gate, mark_for(state, key, made, travel))
+  detour = made.job.detour else return marks.push(own)
   for index, mark in detour.skipped {
     marks.push(as_settled(state, skipped_key(key, index), gate, Mark {
       ..mark,
@@ -632,7 +637,7 @@ fn fill_slot(
     planned: slot.planned,
     due: slot.due + travel,
     setting: slot.setting,
-    detour: slot.detour,
+    detour: if slot.detour == Detour {} { none } else { slot.detour },
   }
 
   var is_filled = jobs.any(saved => saved.job.claimed_by is not none)

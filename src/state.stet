@@ -23,7 +23,7 @@ pub data Job {
   due: Minute,
   setting: Flow,
   claimed_by: Text? = none,
-  detour: Detour = Detour {},
+  detour: Detour? = none,  // Most jobs have none, which keeps their rows small.
 }
 
 pub data JobIndexes { due: store.Index<(Text, Minute)> }
