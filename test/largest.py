@@ -3,6 +3,7 @@
 
 PROGRAM is the server's path, and PORT is a free port. By default this fills a chain of 100 channels
 with 50,000 jobs. With the argument `wide`, it puts 5,000 overlapping orders on a broad system.
+With `late` too, it waits a few minutes, so that a closing at the top can be reported late.
 """
 import http.client
 import json
@@ -79,7 +80,7 @@ def check_books(system, at):
 
 # Either way, the orders pass 25,000 gates in all. Each is inside the hours of the one before,
 # except that the last runs through them all, and so revises every job.
-trunk_length, order_count = (4, 5_000) if sys.argv[1:] == ["wide"] else (99, 250)
+trunk_length, order_count = (4, 5_000) if "wide" in sys.argv else (99, 250)
 channels = [channel(i, i - 1 if i else None, False) for i in range(trunk_length)]
 channels += [channel(i, trunk_length - 1, True) for i in range(trunk_length, 100)]
 flow = MAX_FLOW // 2 // order_count
@@ -94,6 +95,35 @@ def order(number):
 
 def hour_of_water(tip, start):
     return {"wetland": name(tip), "flow": flow, "start": timestamp(start), "end": timestamp(start + 60)}
+
+
+def do_job(system, job):
+    call("POST", f"{system}/jobs/{job['id']}/claim")
+    call("POST", f"{system}/jobs/{job['id']}/report", {"at": now(), "setting": job["setting"]})
+
+
+def shut_top_gate_late():
+    """Shuts every gate on one order's way before the top one, and expects each to be opened again."""
+    system = "/systems/" + call("POST", "/systems", {"name": name(2), "channels": channels}, 201)["id"]
+    travel = sum(each["travel_minutes"] for each in channels[: trunk_length + 1])
+    release = int(time.time()) // 60 + 2
+    brief = {**hour_of_water(trunk_length, release + travel), "end": timestamp(release + travel + 1)}
+    call("POST", f"{system}/orders", brief, 201)
+    jobs = call("GET", f"{system}/jobs?limit=500")["items"]
+    closing = jobs.pop(1)
+    for job in jobs:
+        call("POST", f"{system}/jobs/{job['id']}/claim")
+    for job in sorted(jobs, key=lambda each: each["gate"], reverse=True):
+        do_job(system, job)
+    for i in range(1, order_count):
+        call("POST", f"{system}/orders", order(i), 201)
+
+    time.sleep(max(0, (release + 2) * 60 - time.time()))
+    do_job(system, closing)
+    soonest = call("GET", f"{system}/jobs?limit={2 * trunk_length}")["items"]
+    wanted = [(name(i + 1), is_opening) for i in range(trunk_length) for is_opening in [True, False]]
+    assert [(job["gate"], job["setting"] > 0) for job in soonest] == wanted
+    do_job(system, soonest[0])
 
 
 server = start()
@@ -132,6 +162,9 @@ try:
     call("POST", f"{other}/jobs/{early['id']}/report", {"at": now(), "setting": early["setting"]})
     assert call("POST", f"{other}/orders", hour_of_water(99, middle), 201)["shortfall"] == 0
     assert check_books(other, "9999-01-01T00:00:00Z")["spilled"] == 0
+
+    if "late" in sys.argv:
+        shut_top_gate_late()
 
     server.kill()
     server.wait()
