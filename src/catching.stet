@@ -22,6 +22,17 @@ pub fn revise(
   made: [List<Mark>],
   limits: [Limits],
 ) -> List<List<Slot>> {
+  proved require network.channels.size == usual.size == gates.size == made.size == limits.size
+  proved require every gate, slots in usual {
+    schedule.are_workable(slots, gates[gate], network.channels[gate])
+  }
+
+  claim never panics except [holds.untouched]
+  claim result.size == gates.size
+  claim every gate, slots in result {
+    holds.can_follow(slots, made[gate].last(), gates[gate].claimed, network.channels[gate])
+  }
+
   held = if limits.all(it => it.ceiling.steps.is_empty()) {
     List.filled(usual.size, Series {})
   } else {
@@ -33,12 +44,14 @@ pub fn revise(
   }
 
   List.filled_by(usual.size, gate => {
-    holds.apply(held[gate], usual[gate], gates[gate], made[gate].last())
+    holds.apply(held[gate], usual[gate], gates[gate], made[gate].last(), network.channels[gate])
   })
 }
 
 // Returns what a gate can take, as it has really been set and then as the usual plan has it.
 fn usual_settings(made: [Mark], progress: Progress, slots: [Slot], channel: Channel) -> Series {
+  claim never panics
+
   var steps = List<Step>()
   for mark in made + progress.marks.last_items(1) + slots.map(slot => slot.as_done()) {
     at = max(mark.at, steps.last()?.at else mark.at)
@@ -60,6 +73,9 @@ fn holds_by_gate(
   made: [List<Mark>],
   limits: [Limits],
 ) -> List<Series> {
+  proved require settings.size == network.channels.size
+    and made.size == limits.size == settings.size
+  claim never panics
   claim result.size == network.channels.size
   claim every gate, held in result { is_sound(held, network.channels[gate]) }
 
@@ -94,6 +110,9 @@ fn Junction.serve(
   last: Mark?,
   limits: Limits,
 ) -> (Series, Series) {
+  claim never panics
+  claim is_sound(result.0, channel)
+
   standing = min(last?.setting else 0, channel.capacity)
   reachable = Series {
     steps: [
@@ -102,8 +121,8 @@ fn Junction.serve(
     ],
   }
 
-  extra = limits.ceiling.at_most(reachable).less(kept).at_most(@spare)
-  least = kept.combine(extra, (flow, more) => flow + more)
+  available = kept.combine(@spare, (own, spare) => min(own + spare, channel.capacity))
+  least = limits.ceiling.at_most(reachable).at_most(available).at_least(kept)
 
   // While it takes all that reaches it anyway, standing further open harms nobody.
   most = limits.ceiling
@@ -119,6 +138,6 @@ fn Junction.serve(
 
   taken = @water.at_most(least.at_least(meanwhile))
   @water = @water.less(taken)
-  @spare = @spare.less(extra)
+  @spare = @spare.less(least.less(kept))
   (holds.choose(usual, least, most, last, channel), taken)
 }

@@ -4,7 +4,10 @@
 // order depends on. Each job's Detour says what that plan is to count in its place.
 import ./network { Channel, Flow }
 import ./pins { Pin }
-import ./schedule { Detour, is_sound, Mark, Progress, Slot }
+import ./schedule {
+  are_workable, Detour, final_setting, is_sound, keep_their_turn, Mark, Progress, serve_claims,
+  Slot,
+}
 import ./series { in_order, Minute, Series }
 
 // Returns an adjustment as the usual plan counts it, which is straight after `previous`. An extra
@@ -24,6 +27,7 @@ data Leeway { least: Flow, most: Flow }
 // `least` and `most` with as few visits as it can, and leaves it as `usual` once it has no more to
 // catch.
 pub fn choose(usual: Series, least: Series, most: Series, last: Mark?, channel: Channel) -> Series {
+  claim never panics
   claim is_sound(result, channel)
 
   times = times_since(usual.times() + least.times() + most.times(), last)
@@ -48,6 +52,9 @@ pub fn choose(usual: Series, least: Series, most: Series, last: Mark?, channel: 
 // Returns the settings that would do from each of `times` until the end of a hold, if there's one
 // to stay open for.
 fn leeway_ahead(times: [Minute], usual: Series, least: Series, most: Series) -> List<Leeway?> {
+  claim never panics
+  claim result.size == times.size
+
   var found = List<Leeway?>.filled(times.size, none), ahead: Leeway? = none
   for index, at in reverse times {
     here = Leeway { least: least.flow_at(at), most: most.flow_at(at) }
@@ -70,15 +77,41 @@ fn leeway_ahead(times: [Minute], usual: Series, least: Series, most: Series) -> 
 
 // Returns the time of a gate's last adjustment, and then those of `times` that are later.
 fn times_since(take times: List<Minute>, last: Mark?) -> List<Minute> {
+  claim series.rises(result)
+  claim every at in old times { result.last() is some(latest) and at <= latest }
+  claim if last is some(mark) {
+    not result.is_empty() and every at in result { mark.at <= at }
+  }
+
   mark = last else return in_order(times)
   in_order(times.map(at => max(at, mark.at)) + [mark.at])
 }
 
+// What schedule.are_workable says of the usual slots, but of a gate as it really stands.
+pub spec fn can_follow(slots: [Slot], last: Mark?, claimed: [Int], channel: Channel) -> Bool {
+  keep_their_turn(slots, none)
+    and final_setting(slots, last) == 0
+    and serve_claims(slots, claimed)
+    and every slot in slots {
+      slot.setting <= channel.capacity and if last is some(mark) { mark.at <= slot.due }
+    }
+}
+
 // Returns the slots that keep a gate as its `usual` ones would, but never below `held`. `progress`
 // is what the usual ones were planned from, and `last` is how the gate really stands.
-pub fn apply(held: Series, usual: [Slot], progress: Progress, last: Mark?) -> List<Slot> {
+pub fn apply(
+  held: Series,
+  usual: [Slot],
+  progress: Progress,
+  last: Mark?,
+  channel: Channel,
+) -> List<Slot> {
+  proved require is_sound(held, channel), are_workable(usual, progress, channel)
+  claim never panics except [untouched]
+  claim can_follow(result, last, progress.claimed, channel)
+
   if held.steps.is_empty() and last == progress.marks.last() { return usual }
-  slots = changes(held, usual, progress, last)
+  slots = changes(held, usual, progress, last, channel)
   List.filled_by(slots.size, index => Slot {
     ..slots[index],
     detour: detour_for(slots[index].due, slots.get(index - 1)?.due, usual, last),
@@ -86,19 +119,45 @@ pub fn apply(held: Series, usual: [Slot], progress: Progress, last: Mark?) -> Li
 }
 
 // Each slot is for the step of the latest usual one that has fallen due.
-fn changes(held: Series, usual: [Slot], progress: Progress, last: Mark?) -> List<Slot> {
+fn changes(
+  held: Series,
+  usual: [Slot],
+  progress: Progress,
+  last: Mark?,
+  channel: Channel,
+) -> List<Slot> {
+  proved require is_sound(held, channel), are_workable(usual, progress, channel)
+  claim never panics except [untouched]
+  claim can_follow(result, last, progress.claimed, channel)
+
   times = times_since(usual.map(slot => slot.due) + held.times(), last)
   start = times.first() else return []
+  before = progress.marks.last() else untouched(start, usual)
 
-  // If a gate's first job is extra, it mustn't settle the step of its first usual one.
-  before = progress.marks.last()
-    else Mark { planned: min(start, usual.first()?.planned else start) - 1, at: start, setting: 0 }
+  proof schedule.progress_is_in_order(progress)
+  prove every i in 0..usual.size { usual[i].due <= times[times.size - 1] } by {
+    prove (usual.map(slot => slot.due) + held.times())[i] == usual[i].due
+  }
 
+  prove every i in 0..held.steps.size { held.steps[i].at <= times[times.size - 1] } by {
+    prove (usual.map(slot => slot.due) + held.times())[usual.size + i] == held.steps[i].at
+  }
+
+  proof series.final_flow(held, times[times.size - 1])
   var slots = List<Slot>(), current = last?.setting else 0, claims_served = 0, is_idle = false
-  for due in times {
-    begun = usual.partition_point(slot => slot.due <= due)
-    step = if begun == 0 { before } else { usual[begun - 1].as_done() }
-    setting = max(step.setting, held.flow_at(due))
+  for index, due in times {
+    invariant keep_their_turn(slots, none) and current == final_setting(slots, last)
+    invariant every slot in slots { slot.setting <= channel.capacity and times[0] <= slot.due }
+    invariant index == times.size or every slot in slots {
+      slot.due < times[index] and slot.planned <= latest_by(times[index], usual, before).planned
+    }
+
+    invariant claims_served == 0
+      or (slots.last() is some(slot) and progress.claimed[claims_served - 1] <= slot.planned)
+    invariant if index == times.size { current == 0 and claims_served == progress.claimed.size }
+
+    step = latest_by(due, usual, before)
+    setting = max(min(step.setting, channel.capacity), held.flow_at(due))
     claims_reached = progress.claimed.partition_point(claimed => claimed <= step.planned)
     if setting == current and claims_reached <= claims_served { continue }
 
@@ -111,6 +170,18 @@ fn changes(held: Series, usual: [Slot], progress: Progress, last: Mark?) -> List
   }
 
   slots
+}
+
+// Stands in for the last mark of a gate that has none. It's for an earlier step than any usual
+// slot, so that an extra job that comes first doesn't settle one of those.
+fn untouched(start: Minute, usual: [Slot]) -> Mark {
+  Mark { planned: min(start, usual.first()?.planned else start) - 1, at: start, setting: 0 }
+}
+
+// Returns the last of the usual slots that's due by this minute, or else what came before them.
+fn latest_by(minute: Minute, usual: [Slot], before: Mark) -> Mark {
+  begun = usual.partition_point(slot => slot.due <= minute)
+  if begun == 0 { before } else { usual[begun - 1].as_done() }
 }
 
 // `previous` is when the slot before this one is due.

@@ -12,7 +12,7 @@ const shut = Mark { planned: 100, at: 100, setting: 0 }
 fn slots_within(least: [(Int, Int)], most: [(Int, Int)], claimed: [Minute] = []) -> List<Slot> {
   held = choose(flows([(0, 10), (100, 0)]), flows(least), flows(most), opened, chain().channels[0])
   closing = Slot { planned: 100, due: 100, setting: 0 }
-  apply(held, [closing], Progress { marks: [opened], claimed }, opened)
+  apply(held, [closing], Progress { marks: [opened], claimed }, opened, chain().channels[0])
 }
 
 fn due_within(least: [(Int, Int)], most: [(Int, Int)]) -> List<(Int, Int)> {
@@ -51,7 +51,7 @@ test "the usual plan only counts an extra job that's too low or holds up the nex
 
 test "an extra job that's a gate's first comes before its first step" {
   usual = [Slot { planned: 35, due: 39, setting: 1 }, Slot { planned: 40, due: 40, setting: 0 }]
-  expect apply(Series.between(37, 39, 1), usual, Progress {}, none)
+  expect apply(Series.between(37, 39, 1), usual, Progress {}, none, chain().channels[0])
       .map(slot => (slot.planned, slot.due, slot.setting))
     == [(34, 37, 1), (40, 40, 0)]
 }

@@ -398,7 +398,7 @@ fn replan(edit state: State, edit tx: Tx, system_id: Str) {
   }
 
   prove every gate in 0..plan.size {
-    are_workable_at(state, system_id, gate, gates[gate], network.channels[gate])
+    are_workable_at(state, system_id, gate, made[gate].last(), network.channels[gate])
   } by {
     plan_is_saved(
       state,
@@ -406,10 +406,13 @@ fn replan(edit state: State, edit tx: Tx, system_id: Str) {
       gate,
       travel[gate],
       plan[gate],
-      gates[gate],
+      made[gate].last(),
+      gates[gate].claimed,
       network.channels[gate],
     )
   }
+
+  proof gates_are_workable(state, system_id, network, made)
 }
 
 fn ordered_flows(state: State, system_id: Str, network: Network) -> List<Series> {
@@ -458,6 +461,8 @@ pub fn marks_by_gate(state: State, system_id: Str, network: Network) -> List<Lis
 
 // Returns each gate's marks as the usual plan counts them, which is as if it had never been held.
 fn usual_marks_by_gate(state: State, system_id: Str, network: Network) -> List<List<Mark>> {
+  claim result.size == network.channels.size
+
   travel = List.filled_by(network.channels.size, gate => network.minutes_to_gate(gate))
   var found = List.filled(network.channels.size, List<Mark>())
   for (key, made) in state.adjustments.all_by(it => it.number).under(system_id).to_list() {

@@ -55,7 +55,7 @@ spec fn in_sequence(marks: [Mark]) -> Bool {
   }
 }
 
-proof fn progress_is_in_order(progress: Progress) {
+pub proof fn progress_is_in_order(progress: Progress) {
   claim in_sequence(progress.marks)
   claim never_falls(progress.claimed)
 }

@@ -66,17 +66,16 @@ spec fn are_workable_at(
   state: State,
   system_id: Str,
   gate: Int,
-  progress: Progress,
+  last: Mark?,
   channel: Channel,
 ) -> Bool {
-  ((progress.marks.last()?.setting else 0) == 0 or state.has_closing(system_id, gate))
-    and every key: Key {
-      if key.0 == system_id and state.jobs.row(key) is some(job) and job.gate == gate {
-        job.setting <= channel.capacity
-          and state.keeps_turn(system_id, job)
-          and (job.setting == 0 or state.has_closing_after(system_id, job))
-      }
+  ((last?.setting else 0) == 0 or state.has_closing(system_id, gate)) and every key: Key {
+    if key.0 == system_id and state.jobs.row(key) is some(job) and job.gate == gate {
+      job.setting <= channel.capacity
+        and state.keeps_turn(system_id, job)
+        and (job.setting == 0 or state.has_closing_after(system_id, job))
     }
+  }
 }
 
 // What's proved of a gate's slots is then true of its jobs.
@@ -86,10 +85,34 @@ proof fn plan_is_saved(
   gate: Int,
   travel: Int,
   slots: [Slot],
-  progress: Progress,
+  last: Mark?,
+  claimed: [Int],
   channel: Channel,
 ) {
   require carries_out(state, system_id, gate, travel, slots),
-    schedule.are_workable(slots, progress, channel)
-  claim are_workable_at(state, system_id, gate, progress, channel)
+    holds.can_follow(slots, last, claimed, channel)
+  claim are_workable_at(state, system_id, gate, last, channel)
+}
+
+// What's true at each of a system's gates is true of each of its rows.
+proof fn gates_are_workable(state: State, system_id: Str, network: Network, marks: [List<Mark>]) {
+  require state.systems.row(system_id)?.network == network, marks.size == network.channels.size
+  require every gate in 0..marks.size {
+    are_workable_at(state, system_id, gate, marks[gate].last(), network.channels[gate])
+  }
+
+  require every key: Key {
+    if key.0 == system_id and state.jobs.row(key) is some(job) { job.gate < marks.size }
+  }
+
+  require every key: Key {
+    if key.0 == system_id and state.adjustments.row(key) is some(made) {
+      marks.get(made.job.gate)?.last() is some(last)
+        and (last.setting > 0 or state.was_shut_since(system_id, made))
+    }
+  }
+
+  claim every key: Key {
+    if key.0 == system_id { state.is_workable(key) }
+  }
 }
