@@ -51,6 +51,9 @@ api "$system/water?at=$(at '30 hours')"
 - A channel loses `loss_percent` of each minute's inflow, rounded up and counted at its end.
 - A gate takes up to its setting and its channel's capacity. Gates at one junction are served in the
   order that they're listed, and what none of them takes is spilled.
+- If a gate is shut or lowered late, the jobs below it wait for the extra water. Gates that were shut
+  before the report came in get jobs to open them again for what would spill, and to put them back. To
+  turn that water down, report the opening with the setting that the gate already has.
 
 ## Routes
 Everything but `POST /login` and `GET /healthz` needs `Authorization: Bearer TOKEN`. Only a manager
@@ -120,8 +123,9 @@ proved for each system from its next replan on.
 
 **Proved of the plan and the water**
 - Given the flows that the orders need, and each gate's adjustments and claims in order, making a
-  plan never panics, and no job in it is due before its gate's last adjustment. The jobs that are
-  saved are just those in the plan.
+  plan never panics, and no job in it is due before its gate's last adjustment. The same goes for
+  adding the jobs for late water, unless a time is the lowest that an Int holds. Working out each gate's
+  share of that water is only tested. The jobs that are saved are just those in the plan.
 - If the orders change ahead of an early job, the plan up to then is pinned. Each step that isn't
   pinned keeps the flow that the orders need. Choosing what to pin is only tested.
 - When a gate's steps are moved to follow the water, none overtakes another, and each that's still
@@ -151,5 +155,11 @@ proved for each system from its next replan on.
 - However that gate is set, no more is spilled below it than it passed over its jobs' settings.
 - Orders that are placed or canceled between late and early jobs don't change where the water that
   has already left goes, and a new order is met in full.
-- The routes are tested with racing callers, crashes and disk faults, and test/largest.py and
-  slow/wide.sh run the built server at its limits.
+- When one closing or lowering is late and the other gates are worked on time, nothing is spilled below
+  it once its report is in. Opening a gate again takes no water from any order, goes no higher than the
+  gate stood, and isn't asked for again once it's turned down.
+- After a late, low setting at the first gate, no gate is corrected below its orders' share of the
+  earlier water.
+- A manager can disable just the managers who were added before her, and they stay out after a restart.
+- The routes are tested with racing callers, crashes and disk faults, and test/largest.py and the
+  scripts in slow/ run the built server at its limits.
