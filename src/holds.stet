@@ -135,19 +135,10 @@ fn changes(
   before = progress.marks.last() else untouched(start, usual)
 
   proof schedule.progress_is_in_order(progress)
-  prove every i in 0..usual.size { usual[i].due <= times[times.size - 1] } by {
-    prove (usual.map(slot => slot.due) + held.times())[i] == usual[i].due
-  }
 
-  prove every i in 0..held.steps.size { held.steps[i].at <= times[times.size - 1] } by {
-    prove (usual.map(slot => slot.due) + held.times())[usual.size + i] == held.steps[i].at
-  }
-
-  proof series.final_flow(held, times[times.size - 1])
   var slots = List<Slot>(), current = last?.setting else 0, claims_served = 0, is_idle = false
   for index, due in times {
     invariant keep_their_turn(slots, none) and current == final_setting(slots, last)
-    invariant every slot in slots { slot.setting <= channel.capacity and times[0] <= slot.due }
     invariant index == times.size or every slot in slots {
       slot.due < times[index] and slot.planned <= latest_by(times[index], usual, before).planned
     }

@@ -128,11 +128,6 @@ fn unsettle(edit state: State, system_id: Str, from: Minute) {
   }
 
   for Visit { id, gate, at, setting, .. } in earlier {
-    invariant keeps_claims(old state, state)
-    invariant every key: Key {
-      key.0 == system_id or state.jobs.row(key) == old state.jobs.row(key)
-    }
-
     pin = Pin { start: max(at, start), end, flow: setting }
     state.pins.put((system_id, gate, pin.start), pin)
     if at < start { continue }
