@@ -1102,6 +1102,45 @@ test "a running order keeps its share after a low setting, though a neighbor has
   })
 }
 
+// The next three show what happens today in the cases that NOTES.md has open questions about.
+test "no gate is opened again for what a half-done closing lets through" with scenarios {
+  with_server(() => {
+    meg = log_in("meg")
+    system = order_for_reeds(meg)
+    report_among_others(meg, system, "Main 0 02T22:00", "02T22:00", 200)
+    report_among_others(meg, system, "Main 0 02T22:00", "03T22:00", 0)
+    expect job_list(meg, system).is_empty() and final_totals(meg, system)[3] == 259_200
+  })
+}
+
+test "late water doesn't go to an order whose opening the late job holds up" with scenarios {
+  with_server(() => {
+    meg = log_in("meg")
+    system = order_for_reeds(meg)
+    _ = meg.post("{system}/orders", order_body("Gums", 270, "04T10:00", "06T04:00"))
+    work_around(meg, system, "Main 0 02T22:00", "02T22:00")
+    skip_to("04T01:00")
+    report_now(meg, system, "North 450 03T12:00", "03T12:00", 450)
+    report_now(meg, system, "North 0 03T22:00", "03T22:00", 0)
+    report_now(meg, system, "Main 0 02T22:00", "04T01:00", 0)
+    expect jobs_below_main(meg, system).sorted()
+      == ["North 0 05T01:00", "North 450 04T01:00", "South 0 05T22:00", "South 270 05T01:00"]
+    expect shortfalls_in(meg, system) == [0, 340_200]
+  })
+}
+
+test "what a gate took from its neighbor before its correcting job is spilled below it"
+    with scenarios {
+  with_server(() => {
+    meg = log_in("meg")
+    channels = "{main_channel},{north_channels},{south_channel}"
+    system = order_twice_for_reeds(meg, `{"name":"Cut","channels":[` + "{channels}]}")
+    _ = meg.post("{system}/orders", order_body("Gums", 270, "03T17:00", "08T17:00"))
+    report_among_others(meg, system, "Main 800 03T11:00", "04T12:00", 0)
+    expect jobs_at_cut(meg, system) == ["Cut 0 06T00:00"] and final_totals(meg, system)[3] == 10_800
+  })
+}
+
 fn restart_with_manager(name: Str) {
   kill()
   start(["MANAGER_NAME={name}", "MANAGER_PASSWORD={name} password"])
