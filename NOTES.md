@@ -5,10 +5,6 @@
   that's done on a second visit" is read as one whose first visit left the gate as it was. If Main is
   turned from 500 to 200 on time, and only shut a day later, that's a setting that's too high. The jobs
   below go by the first report, as they did before, and the day's 200 a minute spills.
-- **Should late water go to an order whose opening the late job holds up?** Not here. If South was still
-  to be opened for a new order when Main's late lowering is reported, its job waits for that lowering to
-  reach it, as it did before. The late water goes to North, even if North has to be opened again for it,
-  and the new order is short for those hours.
 - **Should the gates below catch what a gate took before its correcting job was done?** Not here. After
   a late, low setting above, North may have been taking South's water for an hour. The gates below North
   are corrected at once to their own shares, so that hour's excess spills at North's end.
@@ -31,6 +27,11 @@
     spilled below it from the minute that the report comes in.
 12. Opening a gate again takes no water from any order.
 13. A disabled manager can do nothing, even after a restart, and her adjustments stay on record.
+14. If every job from then on is done when due and as asked, a make-up is met in full, and no other
+    order gets less for it.
+15. The same shortfall is never ordered twice, even by two requests at once.
+16. If one lowering is late, but holds up no job at its own gate, and all else is done on time and as
+    asked, no order below it is short.
 
 ## Other rules
 **People and systems**
@@ -50,10 +51,20 @@
 - If an order would overfill several channels, the refusal names the last that was described.
 - A canceled order shows its shortened hours. It still counts toward the system's limits.
 
+**Make-ups**
+- A make-up is one unbroken run of what's outstanding, rounded up to whole minutes. It starts in the first
+  minute that isn't too soon and from which all of it fits, but never before the end of its order or of
+  that order's other make-ups that aren't canceled.
+- Each gate that would stand too low for it gets a job to raise it when that water arrives.
+- It never grows or shrinks by itself. If it falls short or is canceled, what it misses is outstanding on
+  the first order again.
+- Canceling an order cancels its make-ups that still have water to leave. If only they have, the order
+  keeps its hours and shows as canceled.
+
 **Jobs**
 - Jobs move when something is reported, and not as time passes. A forecast supposes that each open
   job is done when it's due, or now if it's overdue.
-- Lost time isn't made up. An order is for certain hours, so a late opening moves the openings below
+- Lost time isn't made up unasked. An order is for certain hours, so a late opening moves the openings below
   it but not the closing, and the missed water is reported as a shortfall.
 - The jobs below a gate follow the water that really gets through it, whichever order it was released
   for. After an early opening or raising, they move up to when the extra water first reaches them.
@@ -69,8 +80,10 @@
   even for another order. Those that end up due in the same minute become one.
 - A job that's no longer needed is withdrawn, and gets 404. If it's claimed, it stays with a revised
   setting until it's reported or released.
-- A gate that was set too low stands until its next job, since it may not open any further. One that
-  was set too high gets a correcting job at once.
+- A gate that was set too low stands until its next job, since it may not open any further, or until a
+  manager raises it. One that was set too high gets a correcting job at once.
+- A job to raise a gate is due next minute, for the setting that the gate would have then if it had been
+  set as asked. The gates below follow the extra water. If it's reported low too, that stands.
 - After a low setting, the settings below are lowered to match. Branches that were already running
   keep their water first. If a gate is changed to too high a setting and then corrected to too low a
   one, the jobs below stay as they were, for the water that has passed.
@@ -84,6 +97,9 @@
 - The manager can do an operator's work. A disabled operator's claims stay until she releases them.
 
 **Late water**
+- Late water goes to an order first. A late closing or lowering doesn't hold up an opening or a raising
+  below it whose water is there. The gates that take the late water go down on time to what the orders
+  leave over, and the rest of the way when it has passed.
 - When a late closing or lowering is reported, each gate below that has already been shut or lowered
   gets a job to open it again, and one to put it back when the last of the late water has reached it.
 - The opening is due in the minute that the report comes in, or when the water first reaches that gate,
