@@ -23,6 +23,7 @@ type Event =
   | take_gate(Person, Few)  // all of its jobs that are free
   | give_up(Person, Few)
   | report(Person, Report)
+  | raise(Few)
   | wait(Few)
 
 type Season { state: State, network: Network, now: Minute = 0, changes: Int = 0 }
@@ -163,6 +164,16 @@ fn Season.do_job(edit self, id: Str, at: Minute, setting: Int, volunteer: Person
   })
 }
 
+// Returns the new job, or none if the gate isn't low.
+fn Season.raise(edit self, gate: Size) -> Job? {
+  var job: Job? = none
+  @change("meg", (state, tx) => {
+    job = planning.raise_gate(edit state, edit tx, "s", gate).job
+  }) catch error.Error { status: 409, .. } {}
+
+  job
+}
+
 // Does every job that's due by `until`, on time and as asked, or at once if it's overdue.
 fn Season.work_until(edit self, until: Minute) {
   loop {
@@ -183,6 +194,7 @@ fn Season.apply(edit self, event: Event) -> Text? {
   match event {
     :order(request) => @order(request)
     :cancel(pick) => @cancel(pick)
+    :raise(pick) => _ = @raise(pick % @network.channels.size)
     :wait(minutes) => @now += minutes
     :take_job(person, pick) => @take_job(person.name, try ids.get(pick))
     :take_gate(person, pick) => for saved in @jobs_at(pick % @network.channels.size) {
@@ -673,11 +685,13 @@ fn Season.overlook(edit self, gate: Size, lapse: Lapse) -> (SavedJob, Minute)? {
 fn Season.overlook_job(edit self, late: Job, lapse: Lapse) -> Minute {
   @work_until(late.due - 1)
   at = late.due + 1 + lapse.lateness * 3
-  until = at + (lapse.report_delay else 0)
-  while copy @state.jobs
-          .all_by(it => it.due)
-          .to_list()
-          .first_where(((_, job)) => job.gate != late.gate)
+  @work_elsewhere(late.gate, until: at + (lapse.report_delay else 0))
+  at
+}
+
+// Works on time, except at this gate.
+fn Season.work_elsewhere(edit self, gate: Size, until: Minute) {
+  while copy @state.jobs.all_by(it => it.due).to_list().first_where(((_, job)) => job.gate != gate)
         is some(((_, id), job))
       and job.due <= until {
     @now = max(@now, job.due)
@@ -685,7 +699,6 @@ fn Season.overlook_job(edit self, late: Job, lapse: Lapse) -> Minute {
   }
 
   @now = until
-  at
 }
 
 // Returns how much of the water that passed a gate has been spilled so far.
@@ -898,4 +911,53 @@ test "an opening that's turned down isn't asked for again, and its water is forg
   season.work_until(season.horizon())
   season.expect_next_order_to_be_met()
   expect season.state.late_water.size() == 0
+}
+
+// A job is done too low, and perhaps late or early. The gate is then left for some minutes.
+data Blunder { after: Few, slip: Slip, eighths: Few, wait: Few }
+
+// Returns the season after a blunder at this gate, and as it would be had it been set as asked.
+fn Season.blunder(take self, gate: Size, blunder: Blunder) -> (Season, Season)? {
+  @work_until(@now + blunder.after * 2)
+  @work_elsewhere(gate, until: max(@now, (try @jobs_at(gate).first()).job.due + blunder.slip / 3))
+  SavedJob { id, job } = copy try @jobs_at(gate).first()
+  var as_asked = copy self
+  as_asked.do_job(id, @now, job.setting)
+  as_asked.work_until(@now + blunder.wait)
+  @do_job(id, @now, job.setting * blunder.eighths / 8)
+  @work_elsewhere(gate, until: @now + blunder.wait)
+  (self, as_asked)
+}
+
+// Raises the gate, and expects all to be from then on as if it had been set as asked.
+fn Season.expect_to_recover(edit self, gate: Size, as_asked: Season) {
+  due = @now + 1
+  wanted = as_asked.settings().last_where(it => it.gate == gate and it.at <= due)?.flow else 0
+  is_low = wanted > @standing(gate) and @jobs_at(gate).all(saved => saved.job.due > due)
+  raised = @raise(gate).map(job => (job.due, Int(job.setting)))
+  expect raised == if is_low { some((due, wanted)) } else { none }
+  if not is_low { return }
+
+  // The gates below have their jobs at once, and still have once the new one is reported.
+  release = due - @network.minutes_to_gate(gate)
+  right = as_asked.planned_course()
+  for until in [@now, @horizon()] {
+    @work_until(until)
+    for below, taken in @planned_course().taken {
+      from = release + @network.minutes_to_gate(below)
+      if @is_below(below, gate) { expect taken[from..] == right.taken[below][from..] }
+    }
+  }
+}
+
+test "once a gate is raised, the water goes where it would have if it had been set as asked" (
+  busy: Busy,
+  blunder: Blunder,
+) {
+  set_time_limit(120s)
+  for gate in 0..3 {
+    (season, as_asked) = Season { ..busy.season(), now: 20 }.blunder(gate, blunder) else continue
+    var raised = copy season
+    raised.expect_to_recover(gate, as_asked)
+  }
 }

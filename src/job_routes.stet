@@ -1,12 +1,12 @@
-// The routes for field operators.
+// The routes for jobs, which are mostly for field operators.
 import error
 import json { Json }
 import time { Timestamp }
-import server/http { Request, Response, SignedIn }
+import server/http { Created, Reply, Request, Response, SignedIn, Staff }
 import server/verbs { Verbs }
 import ./forecast
 import ./minutes
-import ./network { Flow, Network }
+import ./network { Flow, Name, Network }
 import ./order_routes { OrderView }
 import ./paging { Listing, PageSize, Wanted }
 import ./planning
@@ -20,6 +20,7 @@ pub fn add_routes(edit router: http.Router<Text>) {
   router.write("POST /systems/:system_id/jobs/:id/release", release)
   router.write("POST /systems/:system_id/jobs/:id/report", report)
   router.read("GET /systems/:system_id/adjustments", list_adjustments)
+  router.write("POST /systems/:system_id/raise", raise)
 }
 
 // `planned` is when the job would be due if every job before it were done on time.
@@ -82,6 +83,17 @@ fn release(caller: SignedIn<Text>, request: Request, system_id: Str, id: Str) ->
   database.write(request, caller, (state, tx) => {
     planning.release_job(edit state, edit tx, system_id, id)
     http.empty(204)
+  })
+}
+
+data LowGate is Json { gate: Name }
+
+fn raise(manager: Staff<Text>, request: Request, system_id: Str, low: LowGate) -> Response {
+  database.write(request, manager, (state, tx) => {
+    network = planning.network_of(state, system_id)
+    gate = error.check_field("gate", network.gate_named(low.gate), "isn't in this system")
+    saved = planning.raise_gate(edit state, edit tx, system_id, gate)
+    Created(view(network, saved.id, saved.job)).respond()
   })
 }
 

@@ -1141,6 +1141,133 @@ test "what a gate took from its neighbor before its correcting job is spilled be
   })
 }
 
+// Orders 360 a minute at Reeds for 14 days, and returns the system's path.
+fn order_long_for_reeds(manager: TestClient) -> Text {
+  system = describe_marshes(manager)
+  expect manager.post("{system}/orders", order_body("Reeds", 360, "04T00:00", "18T00:00")).status()
+    == 201
+  system
+}
+
+fn raise(client: TestClient, system: Str, gate: Str) -> Reply {
+  client.post("{system}/raise", json.object().put("gate", gate).finish())
+}
+
+fn is_refused(reply: Reply, code: Str) -> Bool {
+  reply.status() == 409 and reply.text_at("error") == code
+}
+
+// Main is opened halfway for the long order, and a manager has it raised at 02T18:00.
+fn raise_main(manager: TestClient) -> Text {
+  system = order_long_for_reeds(manager)
+  _ = do_next_job(manager, system, "02T12:00", 250)
+  skip_to("02T17:59")
+  raised = raise(manager, system, "Main")
+  expect raised.status() == 201 and raised.int_at("setting") == 500
+  expect raised.text_at("due") == march("02T18:00")
+  expect manager.get("{system}/jobs/{raised.text_at("id")}").body == raised.body
+  system
+}
+
+test "a gate that was set low is raised, and the gates below follow" with scenarios {
+  with_server(() => {
+    meg = log_in("meg")
+    olly = add_operator(meg, "olly")
+    system = raise_main(meg)
+    expect job_list(meg, system) == [
+      "Main 500 02T18:00", "North 225 03T12:00", "North 450 03T18:00", "Main 0 16T12:00",
+      "North 0 17T12:00",
+    ]
+    jobs = meg.get("{system}/jobs").body
+
+    // Releasing a job replans, from what was saved.
+    kill()
+    start([])
+    job = job_path(olly, system, 0)
+    _ = olly.post("{job}/claim", "")
+    _ = olly.post("{job}/release", "")
+    expect meg.get("{system}/jobs").body == jobs
+    expect_forecast(meg, system, [9_990_000, 7_192_800, 2_797_200], [64_800])
+
+    for gate in ["Main", "North"] { expect is_refused(raise(meg, system, gate), "not_low") }
+    expect raise(olly, system, "Main").status() == 403
+    unknown = raise(meg, system, "Reeds")
+    expect unknown.status() == 400 and unknown.text_at("field") == "gate"
+    expect meg.get("{system}/jobs").body == jobs
+  })
+}
+
+test "a gate that's reported low again stands, until it's raised again" with scenarios {
+  with_server(() => {
+    meg = log_in("meg")
+    system = raise_main(meg)
+    _ = do_next_job(meg, system, "02T18:00", 400)
+    expect job_list(meg, system)
+      == ["North 225 03T12:00", "North 360 03T18:00", "Main 0 16T12:00", "North 0 17T12:00"]
+    expect shortfalls_in(meg, system) == [1_490_400]
+
+    expect raise(meg, system, "Main").int_at("setting") == 500
+    expect job_list(meg, system).has("North 450 03T18:01")
+    _ = do_next_job(meg, system, "02T18:01", 500)
+    expect is_refused(raise(meg, system, "Main"), "not_low")
+  })
+}
+
+test "a gate partway down is raised for the water that it was spilling" with scenarios {
+  with_server(() => {
+    meg = log_in("meg")
+    system = order_long_for_reeds(meg)
+    report_among_others(meg, system, "North 450 03T12:00", "03T12:00", 225)
+    skip_to("04T11:59")
+    expect raise(meg, system, "North").status() == 201
+    expect job_list(meg, system).first() == "North 450 04T12:00"
+    expect shortfalls_in(meg, system) == [259_200]
+    expect final_totals(meg, system) == [10_080_000, 6_998_400, 2_757_600, 324_000]
+  })
+}
+
+test "a gate that was opened early and low is raised next minute" with scenarios {
+  with_server(() => {
+    meg = log_in("meg")
+    system = order_for_reeds(meg)
+    _ = do_next_job(meg, system, "02T09:00", 250)
+    expect raise(meg, system, "Main").status() == 201
+    expect job_list(meg, system) == [
+      "Main 500 02T09:01", "Main 0 02T22:00", "North 225 03T09:00", "North 450 03T09:01",
+      "North 0 03T22:00",
+    ]
+  })
+}
+
+test "a gate isn't raised if its order is over, or the water isn't there" with scenarios {
+  with_server(() => {
+    meg = log_in("meg")
+    unopened = order_for_reeds(meg)
+    _ = do_next_job(meg, unopened, "02T12:00", 0)
+    skip_to("02T21:59")
+    expect is_refused(raise(meg, unopened, "Main"), "not_low")
+
+    // North is set lower than its job asked, but Main turns out to have been lower still.
+    system = describe_marshes(meg)
+    _ = meg.post("{system}/orders", order_body("Reeds", 360, "06T00:00", "18T00:00"))
+    skip_to("05T12:00")
+    report_now(meg, system, "North 450 05T12:00", "05T12:00", 225)
+    report_now(meg, system, "Main 500 04T12:00", "04T12:00", 250)
+    expect is_refused(raise(meg, system, "North"), "not_low")
+  })
+}
+
+test "of several requests to raise a gate, one sends someone" with scenarios {
+  with_server(() => {
+    meg = log_in("meg")
+    system = order_for_reeds(meg)
+    _ = do_next_job(meg, system, "02T12:00", 250)
+    statuses =
+      simulate(only: [], () => tasks.map_index(3, _ => raise(meg, system, "Main").status()))
+    expect statuses.sorted() == [201, 409, 409]
+  })
+}
+
 fn restart_with_manager(name: Str) {
   kill()
   start(["MANAGER_NAME={name}", "MANAGER_PASSWORD={name} password"])
@@ -1234,6 +1361,7 @@ fn set_up_crew(name: Str) -> Customer {
       (operator, "POST /systems"),
       (operator, "POST /people/*"),
       (operator, "POST /systems/:system_id/orders/*"),
+      (operator, "POST /systems/:system_id/raise"),
     ],
   }
 }

@@ -138,6 +138,10 @@ pub fn Network.channel_to(self, wetland: Str) -> Size? {
   @channels.find_where(channel => channel.wetland is some(name) and name == wetland)
 }
 
+pub fn Network.gate_named(self, name: Str) -> Size? {
+  @channels.find_where(channel => channel.name == name)
+}
+
 // Returns the channels that water takes to this one's end, from this one back up to the storage.
 pub fn Network.path_to(self, position: Size) -> List<Size> {
   var path: List<Size> = [position], last = position

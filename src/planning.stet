@@ -1,5 +1,5 @@
 // The changes to a system's orders and jobs. Nothing here knows about requests or replies.
-part proofs/planning
+part proofs/planning, raising
 
 import error
 import server/saved_state { Tx }
@@ -10,9 +10,9 @@ import ./late_water { Report }
 import ./minutes
 import ./network { Channel, Flow, Network }
 import ./pins { Pin }
-import ./schedule { Detour, Mark, Progress, Slot }
+import ./schedule { Detour, Flows, Mark, Progress, Slot }
 import ./series { Minute, Series }
-import ./state { Adjustment, holder_of, Job, Key, manager_role, State }
+import ./state { Adjustment, holder_of, Job, Key, manager_role, Raise, State }
 
 // Every change replans a whole system, so these keep that quick.
 const max_orders = 5_000
@@ -123,6 +123,7 @@ fn unsettle(edit state: State, system_id: Str, from: Minute) {
   unpin(edit state, system_id, from: start)
   if start == end { return }
 
+  forget_raises(edit state, system_id, start)
   for gate in 0..network.channels.size {
     state.pins.put((system_id, gate, start), Pin { start, end, flow: 0 })
   }
@@ -264,6 +265,7 @@ pub fn report_job(
   adjustment = Adjustment { number: state.adjustments.count_under(system_id), job, at, setting }
   state.jobs.remove((system_id, id))
   state.adjustments.insert((system_id, id), adjustment)
+  state.raises.remove((system_id, job.gate))
   track_late_water(edit state, system_id, id, adjustment, minutes.of(tx.now))
   replan(edit state, edit tx, system_id)
   forget_late_water(edit state, system_id, minutes.of(tx.now))
@@ -284,8 +286,7 @@ fn track_late_water(edit state: State, system_id: Str, id: Str, made: Adjustment
   report = Report { gate: job.gate, job: slot_of(job, travel), at: at - travel, setting, standing }
 
   marks = usual_marks_by_gate(state, system_id, network)
-  needs = pinned_needs(state, system_id, network, ordered_flows(state, system_id, network))
-  flows = schedule.flows_by_gate(network, needs, marks.map(of_gate => Progress { marks: of_gate }))
+  flows = flows_of(state, system_id, network, marks)
   for (key, late) in earlier {
     revised = late.after(report, network, flows)
     if revised != late { state.late_water.put(key, revised) }
@@ -422,6 +423,13 @@ fn pinned_needs(state: State, system_id: Str, network: Network, ordered: [Series
   })
 }
 
+fn flows_of(state: State, system_id: Str, network: Network, marks: [List<Mark>]) -> List<Flows> {
+  proved require marks.size == network.channels.size
+
+  needs = pinned_needs(state, system_id, network, ordered_flows(state, system_id, network))
+  schedule.flows_by_gate(network, needs, marks.map(of_gate => Progress { marks: of_gate }))
+}
+
 // Each gate's marks are in the order that they were made.
 pub fn marks_by_gate(state: State, system_id: Str, network: Network) -> List<List<Mark>> {
   claim result.size == network.channels.size
@@ -462,6 +470,10 @@ fn usual_marks_by_gate(state: State, system_id: Str, network: Network) -> List<L
   var found = List.filled(network.channels.size, List<Mark>())
   for (key, made) in state.adjustments.all_by(it => it.number).under(system_id).to_list() {
     add_usual_marks(edit found[made.job.gate], state, key, made, travel[made.job.gate])
+  }
+
+  for ((_, gate), raise) in state.raises.all().under(system_id).to_list() {
+    add_raise(edit found[gate], raise)
   }
 
   found

@@ -48,6 +48,9 @@ pub AdjustmentIndexes is store.Indexes<Key, Adjustment> {
   }
 }
 
+// A step that a manager added to a gate's plan. Both times are by the release clock.
+pub data Raise { planned: Minute, due: Minute }
+
 pub type State {
   pub systems: store.Table<Text, System> = store.Table(),
   pub orders: store.Table<Key, Order> = store.Table(),
@@ -64,6 +67,9 @@ pub type State {
 
   // The late water that may still need catching, under the key of the adjustment that ended it.
   pub late_water: store.Table<Key, LateWater> = store.Table(),
+
+  // By system and gate. Each is kept until its gate's next report.
+  pub raises: store.Table<(Text, Int), Raise> = store.Table(),
 }
 
 pub State is store.Tables
@@ -160,7 +166,16 @@ pub State is saved_state.Stored {
 
   fn rules(before: State, after: State, edit tx: Tx) {
     // A new table won't compile until it's listed here.
-    State { systems, orders, jobs, adjustments, settled_until: _, pins: _, late_water: _ } = after
+    State {
+      systems,
+      orders,
+      jobs,
+      adjustments,
+      settled_until: _,
+      pins: _,
+      late_water: _,
+      raises: _,
+    } = after
 
     // Everything else is worked out from a system's channels, so an edit would rewrite the past.
     systems_are_fixed = systems.all_old_rows(before.systems, _ => false)

@@ -1,0 +1,74 @@
+// Sends someone back to a gate that was set lower than its job asked.
+//
+// A low setting stands until the gate's next step, so raising it only takes another step. The plan
+// counts a raise as a visit that left the gate as it was, and whose step is still to be made.
+part of planning
+
+// Returns the new job, which is due next minute.
+pub fn raise_gate(edit state: State, edit tx: Tx, system_id: Str, gate: Size) -> SavedJob {
+  network = network_of(state, system_id)
+  due = next_minute(tx)
+  latest = last_adjustments(state, system_id, network)
+  low = latest[gate] else fail not_low()
+  is_awaited = jobs_by_gate(state, system_id, network)[gate].any(saved => saved.job.due <= due)
+  if low.setting >= low.job.setting or is_awaited { fail not_low() }
+
+  raise = raise_at(state, system_id, network, gate, due - network.minutes_to_gate(gate))
+  state.raises.put((system_id, gate), raise)
+
+  // A gate below that has already made this step needs to make it again too.
+  for below, marks in usual_marks_by_gate(state, system_id, network) {
+    was_as_asked = latest[below] is some(made) and made.setting == made.job.setting
+    if was_as_asked
+        and marks.last()?.planned == raise.planned
+        and network.path_to(below).has(gate) {
+      state.raises.put((system_id, below), raise)
+    }
+  }
+
+  // The plan says what the gate should have. If that's no more than it has, none of this is saved.
+  replan(edit state, edit tx, system_id)
+  jobs = jobs_by_gate(state, system_id, network)
+  jobs[gate].first_where(saved => saved.job.due == due and saved.job.setting > low.setting)
+    else fail not_low()
+}
+
+fn not_low() -> error.Error {
+  error.conflict("this gate isn't too low, or already has a job that's due", code: "not_low")
+}
+
+fn last_adjustments(state: State, system_id: Str, network: Network) -> List<Adjustment?> {
+  var found = List<Adjustment?>.filled(network.channels.size, none)
+  for made in state.adjustments.all_by(it => it.number).under(system_id).values() {
+    found[made.job.gate] = made
+  }
+
+  found
+}
+
+// A raise is planned for when it's due, unless steps have been moved across that minute. It has to
+// come between the gate's last step and its next, and shares the last if there's no room.
+fn raise_at(state: State, system_id: Str, network: Network, gate: Size, due: Minute) -> Raise {
+  marks = usual_marks_by_gate(state, system_id, network)
+  last = marks[gate].last()?.planned else panic("it was set low")
+  steps = flows_of(state, system_id, network, marks)[gate].allowance.times()
+  jobs = jobs_by_gate(state, system_id, network)[gate].map(saved => saved.job.planned)
+  wanted = max(due, last + 1)
+  latest = (steps.filter(at => at > last) + jobs).min().map(next => max(next - 1, last))
+  Raise { planned: min(wanted, latest else wanted), due }
+}
+
+fn add_raise(edit marks: List<Mark>, raise: Raise) {
+  last = marks.last() else panic("only a gate that has been adjusted is raised")
+  marks.push(Mark { planned: raise.planned, at: max(raise.due, last.at), setting: last.setting })
+  for edit mark in marks {
+    if mark.planned == raise.planned { mark.is_pinned = true }
+  }
+}
+
+// Once the plan is pinned from `start` on, the pins have the raises that are due from then.
+fn forget_raises(edit state: State, system_id: Str, start: Minute) {
+  for (key, raise) in state.raises.all().under(system_id).to_list() {
+    if raise.due >= start { state.raises.remove(key) }
+  }
+}
