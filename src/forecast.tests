@@ -5,6 +5,7 @@ import ./demand { Order, OverCapacity }
 import ./model { Setting, Wish }
 import ./network { Channel, Network }
 import ./planning { SavedJob }
+import ./samples
 import ./state { Job, manager_role, System }
 import ./water { Fate }
 
@@ -597,6 +598,41 @@ test "an order or a cancellation doesn't change the course of the water that has
     season.change_orders(round)
     expect season.course_so_far() == before
   }
+}
+
+// Each order is a channel, a flow, a start and an end.
+fn Season.on(network: Network, orders: [(Int, Int, Int, Int)]) -> Season {
+  var season = Season { state: State {}, network }
+  season.state.systems.insert("s", System { name: "s", network, described_at: 0 })
+  for (channel, flow, start, end) in orders { season.place(channel, flow, start, end) }
+
+  season
+}
+
+fn Season.place(edit self, channel: Size, flow: Int, start: Minute, end: Minute) {
+  @change("meg", (state, tx) => {
+    _ = planning.place_order(edit state, edit tx, "s", Order { channel, flow, start, end })
+  })
+}
+
+// Does a gate's next job at this time, as asked unless there's a `setting`.
+fn Season.do_next(edit self, gate: Size, at: Minute, setting: Int? = none) {
+  SavedJob { id, job } = copy @jobs_at(gate)[0]
+  @now = at
+  @do_job(id, at, setting else job.setting)
+}
+
+test "a gate that was opened again early stays open for late water when the plan is pinned" {
+  (upper, middle, side) = (0, 1, 4)
+  var season = Season.on(samples.forks(), [(side, 5, 10, 20), (2, 3, 40, 50)])
+  season.do_next(upper, 10)
+  for at in [20, 21] { season.do_next(side, at) }
+  season.do_next(upper, 25)
+  for gate in [side, middle] { season.do_next(gate, 25) }
+
+  before = season.course_so_far()
+  season.place(side, 1, 30, 31)
+  expect season.course_so_far() == before
 }
 
 test "however the orders change, none of the water that passes a late or early gate is spilled" (

@@ -3,7 +3,7 @@ part proofs/planning, raising
 
 import error
 import server/saved_state { Tx }
-import ./catching
+import ./catching { Limits }
 import ./demand { Order, OverCapacity }
 import ./holds
 import ./late_water { Report }
@@ -361,14 +361,7 @@ fn replan(edit state: State, edit tx: Tx, system_id: Str) {
 
   travel = List.filled_by(network.channels.size, gate => network.minutes_to_gate(gate))
   made = marks_by_gate(state, system_id, network)
-  known = state.late_water.all().under(system_id).values()
-  limits = List.filled_by(jobs.size, gate => {
-    // An opening that's overdue stays where it is, but a new one is never for a time that has gone.
-    now = minutes.of(tx.now)
-    earliest = min(now, jobs[gate].first()?.job.due else now) - travel[gate]
-    late_water.limits(known, gate, travel[gate], made[gate].last(), ordered[gate], earliest)
-  })
-
+  limits = limits_by_gate(state, system_id, network, ordered, jobs, minutes.of(tx.now))
   plan = catching.revise(network, schedule.plan(network, needs, gates), gates, made, limits)
   for gate, slots in plan {
     invariant keeps_claims(old state, state)
@@ -409,6 +402,44 @@ fn replan(edit state: State, edit tx: Tx, system_id: Str) {
   }
 
   proof gates_are_workable(state, system_id, network, made)
+}
+
+// Returns what each gate may do about late water.
+fn limits_by_gate(
+  state: State,
+  system_id: Str,
+  network: Network,
+  ordered: [Series],
+  jobs: [List<SavedJob>],
+  now: Minute,
+) -> List<Limits> {
+  claim result.size == jobs.size
+
+  known = state.late_water.all().under(system_id).values()
+  if known.is_empty() { return List.filled(jobs.size, Limits {}) }
+  latest = last_adjustments(state, system_id, network)
+  List.filled_by(jobs.size, gate => {
+    // Late water goes by the step that a job was for, even if pins have planned that afresh.
+    travel = network.minutes_to_gate(gate)
+    last = latest[gate].map(made => Mark {
+      planned: made.job.planned,
+      at: made.at - travel,
+      setting: made.setting,
+    })
+
+    // An opening that's overdue stays where it is, but a new one is never for a time that has gone.
+    earliest = min(now, jobs[gate].first()?.job.due else now) - travel
+    late_water.limits(known, gate, travel, last, ordered[gate], earliest)
+  })
+}
+
+fn last_adjustments(state: State, system_id: Str, network: Network) -> List<Adjustment?> {
+  var found = List<Adjustment?>.filled(network.channels.size, none)
+  for made in state.adjustments.all_by(it => it.number).under(system_id).values() {
+    found[made.job.gate] = made
+  }
+
+  found
 }
 
 fn ordered_flows(state: State, system_id: Str, network: Network) -> List<Series> {

@@ -37,15 +37,6 @@ fn not_low() -> error.Error {
   error.conflict("this gate isn't too low, or already has a job that's due", code: "not_low")
 }
 
-fn last_adjustments(state: State, system_id: Str, network: Network) -> List<Adjustment?> {
-  var found = List<Adjustment?>.filled(network.channels.size, none)
-  for made in state.adjustments.all_by(it => it.number).under(system_id).values() {
-    found[made.job.gate] = made
-  }
-
-  found
-}
-
 // A raise is planned for when it's due, unless steps have been moved across that minute. It has to
 // come between the gate's last step and its next, and shares the last if there's no room.
 fn raise_at(state: State, system_id: Str, network: Network, gate: Size, due: Minute) -> Raise {
