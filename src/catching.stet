@@ -1,7 +1,7 @@
 // Revises the usual plan, so that gates catch late water that it would spill. Every time is by the
 // release clock.
 import ./holds
-import ./network { Channel, max_flow, Network }
+import ./network { Channel, Flow, max_flow, Network }
 import ./schedule { is_sound, Mark, Progress, Slot }
 import ./series { Minute, Series, Step }
 
@@ -11,6 +11,11 @@ pub data Limits {
   ceiling: Series = Series {},  // how far it may be open for water that would spill
   opens_from: Minute = 0,       // Until then, it isn't opened any further than it stands.
   told: Minute? = none,         // when the last report of late water for it came in
+  raised: Series = Series {},   // It has a step if a manager has asked for its last job again.
+}
+
+pub fn Limits.raised_to(self, flow: Flow, at: Minute) -> Limits {
+  Limits { ..self, opens_from: max(@opens_from, at), raised: Series { steps: [Step { at, flow }] } }
 }
 
 // Returns each gate's slots. The `usual` ones were planned from `gates`, and `made` has the
@@ -52,8 +57,12 @@ pub fn revise(
 fn usual_settings(made: [Mark], progress: Progress, slots: [Slot], channel: Channel) -> Series {
   claim never panics
 
+  // The usual plan's last mark may be for a raise that's still to come.
+  standing = made.last_items(1)
+    .map(mark => Mark { ..mark, setting: progress.marks.last()?.setting else mark.setting })
+
   var steps = List<Step>()
-  for mark in made + progress.marks.last_items(1) + slots.map(slot => slot.as_done()) {
+  for mark in made + standing + slots.map(slot => slot.as_done()) {
     at = max(mark.at, steps.last()?.at else mark.at)
     steps.push(Step { at, flow: min(mark.setting, channel.capacity) })
   }
@@ -139,5 +148,5 @@ fn Junction.serve(
   taken = @water.at_most(least.at_least(meanwhile))
   @water = @water.less(taken)
   @spare = @spare.less(least.less(kept))
-  (holds.choose(usual, least, most, last, channel), taken)
+  (holds.choose(usual, least, most, last, channel, limits.raised), taken)
 }

@@ -997,3 +997,17 @@ test "once a gate is raised, the water goes where it would have if it had been s
     raised.expect_to_recover(gate, as_asked)
   }
 }
+
+test "a gate that's set low after a late closing above is raised to what it would have had" (
+  busy: Busy,
+  lapse: Lapse,
+  blunder: Blunder,
+) {
+  set_time_limit(120s)
+  late = busy.after_lapse(0, lapse) else return
+  for gate in 1..3 {
+    (season, as_asked) = (copy late).blunder(gate, Blunder { ..blunder, after: 0 }) else continue
+    var raised = copy season
+    raised.expect_to_recover(gate, as_asked)
+  }
+}

@@ -25,17 +25,25 @@ data Leeway { least: Flow, most: Flow }
 
 // Returns the setting that a gate is held at, or 0 while it isn't held. That keeps it between
 // `least` and `most` with as few visits as it can, and leaves it as `usual` once it has no more to
-// catch.
-pub fn choose(usual: Series, least: Series, most: Series, last: Mark?, channel: Channel) -> Series {
+// catch. From `raised` on, it goes on as if it had stood at that flow.
+pub fn choose(
+  usual: Series,
+  least: Series,
+  most: Series,
+  last: Mark?,
+  channel: Channel,
+  raised: Series = Series {},
+) -> Series {
   claim never panics
   claim is_sound(result, channel)
 
-  times = times_since(usual.times() + least.times() + most.times(), last)
+  times = times_since(usual.times() + least.times() + most.times() + raised.times(), last)
   ahead = leeway_ahead(times, usual, least, most)
   var held = List<Pin>(), current = last?.setting else 0
   for index in 1..times.size {
     (start, end) = (times[index - 1], times[index])
     (as_usual, needed) = (usual.flow_at(start), least.flow_at(start))
+    if raised.has_step_at(start) { current = raised.flow_at(start) }
     if ahead[index - 1] is some(leeway) and max(needed, current) > as_usual {
       // As after any job, a gate that was set further open than it need be is corrected at once.
       highest = if start == last?.at { leeway.least } else { leeway.most }

@@ -9,10 +9,27 @@ import ./series { Minute, Series, Step }
 pub data Share {
   most: Flow = 0,  // of what would spill
   kept: Flow = 0,  // for its orders, even though a low setting above has cut its allowance
+  cut: Cut? = none,
 }
 
+// A share's `most` before this gate was set low, which it gets back if the gate is raised.
+pub data Cut { gate: Size, most: Flow }
+
 fn Share.at_most(self, flow: Flow) -> Share {
-  Share { most: min(@most, flow), kept: min(@kept, flow) }
+  Share { most: min(@most, flow), kept: min(@kept, flow), cut: none }
+}
+
+fn Share.cut_by(self, gate: Size, flow: Flow) -> Share {
+  if @most <= flow { return self }
+  Share { ..@at_most(flow), cut: Cut { gate, most: @after_raising(gate).most } }
+}
+
+fn Share.after_raising(self, gate: Size) -> Share {
+  if @cut is some(cut) and cut.gate == gate {
+    Share { ..self, most: cut.most, cut: none }
+  } else {
+    self
+  }
 }
 
 pub data LateWater {
@@ -90,17 +107,23 @@ pub fn LateWater.after(self, report: Report, network: Network, flows: [Flows]) -
   var shares = copy @shares
   if is_low and job.planned < @step {
     for other, edit share in shares {
-      share = share.at_most(flows[other].inflow.flow_at(@step - 1))
+      share = share.cut_by(gate, flows[other].inflow.flow_at(@step - 1))
     }
   }
 
   is_ahead = at < job.due and job.setting < standing
   was_known = @reported <= at + network.minutes_to_gate(gate) or (is_low and job.detour.is_extra)
-  if (is_low or is_ahead) and was_known and @concerns(report) {
-    shares[gate] = shares[gate].at_most(min(setting, job.setting))
+  if was_known and @concerns(report) {
+    if is_ahead { shares[gate] = shares[gate].at_most(job.setting) }
+    if is_low { shares[gate] = shares[gate].cut_by(gate, setting) }
   }
 
   LateWater { ..self, shares }
+}
+
+// Returns this water with the shares that it would have if this gate had been set as asked.
+pub fn LateWater.after_raising(self, gate: Size) -> LateWater {
+  LateWater { ..self, shares: @shares.map(share => share.after_raising(gate)) }
 }
 
 // Returns what a gate may do about all of its system's late water. It isn't opened before
@@ -123,7 +146,7 @@ pub fn limits(
   var ceilings = List<Series>(), floors = List<Series>()
   for LateWater { step, start, end, reported, shares } in known {
     if end <= reported - travel { continue }
-    Share { most, kept } = shares[gate]
+    Share { most, kept, cut: _ } = shares[gate]
     since = max(start, last?.at else start)
     ceilings.push(Series.between(since, end, most))
     floors.push(still_ordered(ordered, since, end, min(kept, last?.setting else 0)))

@@ -1257,6 +1257,23 @@ test "a gate isn't raised if its order is over, or the water isn't there" with s
   })
 }
 
+test "a gate that was opened too little for late water, or not at all, is raised" with scenarios {
+  with_server(() => {
+    meg = log_in("meg")
+    system = shut_main_late_above_cut(meg)
+    report_now(meg, system, "North 450 04T11:00", "04T11:00", each(200, 0))
+    skip_to("04T12:59")
+    expect raise(meg, system, "North").status() == 201
+    expect job_list(meg, system).filter(job => job.starts_with("North"))
+      == ["North 450 04T13:00", "North 0 05T11:00"]
+    expect jobs_at_cut(meg, system).has("Cut 0 05T23:00")
+
+    spilled = meg.get("{system}/water?at={march("04T13:00")}").int_at("spilled")
+    work_around(meg, system, "", until: "06T00:00")
+    expect final_totals(meg, system)[3] == spilled
+  })
+}
+
 test "of several requests to raise a gate, one sends someone" with scenarios {
   with_server(() => {
     meg = log_in("meg")

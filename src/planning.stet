@@ -419,17 +419,21 @@ fn limits_by_gate(
   if known.is_empty() { return List.filled(jobs.size, Limits {}) }
   latest = last_adjustments(state, system_id, network)
   List.filled_by(jobs.size, gate => {
-    // Late water goes by the step that a job was for, even if pins have planned that afresh.
     travel = network.minutes_to_gate(gate)
+    raise = if latest[gate]?.is_low() == true { state.raises.get((system_id, gate)) } else { none }
+
+    // Late water goes by the step that a job was for, even if pins have planned that afresh.
     last = latest[gate].map(made => Mark {
       planned: made.job.planned,
       at: made.at - travel,
-      setting: made.setting,
+      setting: if raise is none { made.setting } else { made.job.setting },
     })
 
     // An opening that's overdue stays where it is, but a new one is never for a time that has gone.
     earliest = min(now, jobs[gate].first()?.job.due else now) - travel
-    late_water.limits(known, gate, travel, last, ordered[gate], earliest)
+    limits = late_water.limits(known, gate, travel, last, ordered[gate], earliest)
+    (some(Raise { due, .. }), some(asked)) = (raise, last) else return limits
+    limits.raised_to(asked.setting, due)
   })
 }
 

@@ -11,7 +11,7 @@ pub fn raise_gate(edit state: State, edit tx: Tx, system_id: Str, gate: Size) ->
   latest = last_adjustments(state, system_id, network)
   low = latest[gate] else fail not_low()
   is_awaited = jobs_by_gate(state, system_id, network)[gate].any(saved => saved.job.due <= due)
-  if low.setting >= low.job.setting or is_awaited { fail not_low() }
+  if not low.is_low() or is_awaited { fail not_low() }
 
   raise = raise_at(state, system_id, network, gate, due - network.minutes_to_gate(gate))
   state.raises.put((system_id, gate), raise)
@@ -24,6 +24,10 @@ pub fn raise_gate(edit state: State, edit tx: Tx, system_id: Str, gate: Size) ->
         and network.path_to(below).has(gate) {
       state.raises.put((system_id, below), raise)
     }
+  }
+
+  for (key, late) in state.late_water.all().under(system_id).to_list() {
+    state.late_water.put(key, late.after_raising(gate))
   }
 
   // The plan says what the gate should have. If that's no more than it has, none of this is saved.

@@ -40,6 +40,8 @@ pub data Adjustment {
   setting: Flow,
 }
 
+pub fn Adjustment.is_low(self) -> Bool { @setting < @job.setting }
+
 pub data AdjustmentIndexes { number: store.Index<(Text, Int)> }
 
 pub AdjustmentIndexes is store.Indexes<Key, Adjustment> {
