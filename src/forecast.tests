@@ -965,17 +965,23 @@ fn Season.blunder(take self, gate: Size, blunder: Blunder) -> (Season, Season)? 
   (self, as_asked)
 }
 
-// Raises the gate, and expects all to be from then on as if it had been set as asked.
-fn Season.expect_to_recover(edit self, gate: Size, as_asked: Season) {
+// Asks for the gate to be raised, and expects the setting that it would have had. Returns whether
+// that got it a job.
+fn Season.raise_like(edit self, gate: Size, as_asked: Season) -> Bool {
   due = @now + 1
   wanted = as_asked.settings().last_where(it => it.gate == gate and it.at <= due)?.flow else 0
   is_low = wanted > @standing(gate) and @jobs_at(gate).all(saved => saved.job.due > due)
   raised = @raise(gate).map(job => (job.due, Int(job.setting)))
   expect raised == if is_low { some((due, wanted)) } else { none }
-  if not is_low { return }
+  is_low
+}
+
+// Raises the gate, and expects all to be from then on as if it had been set as asked.
+fn Season.expect_to_recover(edit self, gate: Size, as_asked: Season) {
+  if not @raise_like(gate, as_asked) { return }
 
   // The gates below have their jobs at once, and still have once the new one is reported.
-  release = due - @network.minutes_to_gate(gate)
+  release = @now + 1 - @network.minutes_to_gate(gate)
   right = as_asked.planned_course()
   for until in [@now, @horizon()] {
     @work_until(until)
@@ -1009,5 +1015,37 @@ test "a gate that's set low after a late closing above is raised to what it woul
     (season, as_asked) = (copy late).blunder(gate, Blunder { ..blunder, after: 0 }) else continue
     var raised = copy season
     raised.expect_to_recover(gate, as_asked)
+  }
+}
+
+// Returns how much is spilled of the water that passes a gate from next minute on.
+fn Season.still_to_spill(self, gate: Size) -> Int {
+  var total = 0
+  for channel, spilled in @planned_course().spilled {
+    if channel != gate and not @is_below(channel, gate) { continue }
+    until = @now + 1 - @network.minutes_to_gate(gate) + @network.minutes_to_end(channel)
+    total += spilled - model.run(@network.channels, @settings(earliest: 0), until).spilled[channel]
+  }
+
+  total
+}
+
+test "a gate is raised just the same if an order has been placed ahead of an early job" (
+  busy: Busy,
+  blunder: Blunder,
+  request: Request,
+) {
+  set_time_limit(120s)
+  for gate in 0..3 {
+    (season, as_asked) = Season { ..busy.season(), now: 20 }.blunder(gate, blunder) else continue
+    var raised = copy season, right = copy as_asked
+    raised.order(request)
+    right.order(request)
+    if not raised.raise_like(gate, right) { continue }
+
+    // Early water that's for nobody's hours may go down the new order's branch, but not spill.
+    (course, as_asked_course) = (raised.planned_course(), right.planned_course())
+    expect course.taken[gate][raised.now + 1..] == as_asked_course.taken[gate][raised.now + 1..]
+    expect raised.still_to_spill(gate) <= right.still_to_spill(gate)
   }
 }

@@ -1239,6 +1239,38 @@ test "a gate that was opened early and low is raised next minute" with scenarios
   })
 }
 
+test "a raise lasts while the plan is pinned, whether it's asked for before or after"
+    with scenarios {
+  with_server(() => {
+    meg = log_in("meg")
+    system = order_for_reeds(meg)
+    _ = do_next_job(meg, system, "02T09:00", 250)
+    is_raised_first = each(true, false)
+    if is_raised_first { expect raise(meg, system, "Main").status() == 201 }
+
+    // This water is to leave at 11:30, and Main was to be opened at 12:00.
+    _ = meg.post("{system}/orders", order_body("Gums", 90, "03T17:30", "03T20:00"))
+    if not is_raised_first { expect raise(meg, system, "Main").status() == 201 }
+    expect job_list(meg, system)[..3]
+      == ["Main 500 02T09:01", "Main 100 02T11:30", "Main 600 02T12:00"]
+    expect job_list(meg, system).has("North 450 03T09:01")
+    expect shortfalls_in(meg, system) == [0, 0] and final_totals(meg, system)[3] == 0
+  })
+}
+
+test "a gate is raised through hours that were pinned for another gate's early job" with scenarios {
+  with_server(() => {
+    meg = log_in("meg")
+    system = order_long_for_reeds(meg)
+    report_among_others(meg, system, "North 450 03T12:00", "03T12:00", 225)
+    report_now(meg, system, "Main 0 16T12:00", "03T12:00", 0)
+    _ = meg.post("{system}/orders", order_body("Gums", 90, "06T06:00", "06T07:00"))
+    expect raise(meg, system, "North").status() == 201
+    expect job_list(meg, system).filter(job => job.starts_with("North"))
+      == ["North 450 03T12:01", "North 0 04T12:00", "North 450 06T00:00", "North 0 17T12:00"]
+  })
+}
+
 test "a gate isn't raised if its order is over, or the water isn't there" with scenarios {
   with_server(() => {
     meg = log_in("meg")

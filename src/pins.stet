@@ -36,3 +36,12 @@ pub fn apply(need: Series, pins: [Pin], channel: Channel) -> Series {
 
   Series { steps }
 }
+
+// Returns the same pins, but split and raised so that none is below `least`.
+pub fn lifted(pins: [Pin], least: Series) -> List<Pin> {
+  series.in_order(pins.map(pin => pin.start) + least.times()).filter_map(start => {
+    pin = try pins[..pins.partition_point(pin => pin.start <= start)].last()
+    if pin.end <= start { return none }
+    Pin { start, end: pin.end, flow: max(pin.flow, least.flow_at(start)) }
+  })
+}

@@ -30,6 +30,8 @@ pub fn raise_gate(edit state: State, edit tx: Tx, system_id: Str, gate: Size) ->
     state.late_water.put(key, late.after_raising(gate))
   }
 
+  lift_pins(edit state, system_id, network, low.job, from: raise.planned)
+
   // The plan says what the gate should have. If that's no more than it has, none of this is saved.
   replan(edit state, edit tx, system_id)
   jobs = jobs_by_gate(state, system_id, network)
@@ -51,6 +53,22 @@ fn raise_at(state: State, system_id: Str, network: Network, gate: Size, due: Min
   wanted = max(due, last + 1)
   latest = (steps.filter(at => at > last) + jobs).min().map(next => max(next - 1, last))
   Raise { planned: min(wanted, latest else wanted), due }
+}
+
+// Pins keep a low setting in the plan, along with what it left for the gates below. This lifts them
+// to what the orders need, until the gate's next job.
+fn lift_pins(edit state: State, system_id: Str, network: Network, low: Job, from: Minute) {
+  if state.pins.count_under(system_id) == 0 { return }
+  next = jobs_by_gate(state, system_id, network)[low.gate].first()?.job.planned
+  for gate, ordered in ordered_flows(state, system_id, network) {
+    if not network.path_to(gate).has(low.gate) { continue }
+    most = if gate == low.gate { low.setting } else { network.channels[gate].capacity }
+    early = Series.between(from, low.planned, ordered.flow_at(low.planned))
+    least = ordered.at_least(early).at_most(Series.between(from, next else Int.max_value(), most))
+    for pin in pins.lifted(state.pins.all().under((system_id, gate)).values(), least) {
+      state.pins.put((system_id, gate, pin.start), pin)
+    }
+  }
 }
 
 fn add_raise(edit marks: List<Mark>, raise: Raise) {
