@@ -95,6 +95,20 @@ pub fn Series.times_between(self, start: Minute, end: Minute) -> List<Minute> {
   later[..later.partition_point(step => step.at < end)].map(step => step.at)
 }
 
+// Returns the first minute, from `earliest` on, that begins this many minutes with no flow. It's
+// none if the flow never stops for that long.
+pub fn Series.first_gap(self, earliest: Minute, minutes: Int) -> Minute? {
+  claim if result is some(start) { start >= earliest }
+
+  var start = earliest
+  for index, step in @steps {
+    if step.at >= start + minutes { break }
+    if step.flow > 0 { start = max(start, (try @steps.get(index + 1)).at) }
+  }
+
+  start
+}
+
 // Returns the same flow, with a step at each of `times` too.
 pub fn Series.with_steps_at(self, times: [Minute]) -> Series {
   claim never panics
