@@ -12,6 +12,7 @@ pub data Order {
   start: Minute,
   end: Minute,
   is_canceled: Bool = false,
+  makes_up: Text? = none,  // the id of the order whose shortfall it's for
 } where start <= end
 
 // Returns what's left of an order that's canceled from this minute on.

@@ -23,6 +23,13 @@ pub fn outlooks(state: State, system_id: Str, now: Minute) -> Map<Text, Outlook>
     }
   }
 
+  for ((_, id), order) in rows {
+    first_id = order.makes_up else continue
+    expected = found.get(id)?.expected else panic("every order has an outlook")
+    edit first = found.get(first_id) else panic("a make-up is for one of its system's orders")
+    first.made_up += expected
+  }
+
   found
 }
 

@@ -1317,6 +1317,156 @@ test "of several requests to raise a gate, one sends someone" with scenarios {
   })
 }
 
+fn order_path(client: TestClient, system: Str, position: Int) -> Text {
+  "{system}/orders/{client.get("{system}/orders").text_at("items.{position}.id")}"
+}
+
+// Makes up the first order.
+fn make_up(client: TestClient, system: Str, body: Str = "") -> Reply {
+  client.post("{order_path(client, system, 0)}/make_up", body)
+}
+
+// Returns a new order's flow and hours, as in "360 04T10:00 04T13:00".
+fn run_in(reply: Reply) -> Text {
+  expect reply.status() == 201
+  hours = ["start", "end"].map(it => copy reply.text_at(it).trim_prefix("2027-03-").first_bytes(8))
+  "{reply.int_at("flow")} {hours.join(" ")}"
+}
+
+// Returns an order's shortfall, what's made up and what's outstanding.
+fn balance(client: TestClient, system: Str, position: Int) -> List<Int> {
+  reply = client.get(order_path(client, system, position))
+  ["shortfall", "made_up", "outstanding"].map(field => reply.int_at(field))
+}
+
+// Main is opened three hours late for the short order.
+fn open_main_late(manager: TestClient) -> Text {
+  system = order_for_reeds(manager)
+  _ = do_next_job(manager, system, "02T15:00", 500)
+  system
+}
+
+test "a shortfall is made up straight after its order, and only once" with scenarios {
+  with_server(() => {
+    meg = log_in("meg")
+    system = open_main_late(meg)
+    listed = meg.get("{system}/orders?outstanding=true")
+    expect listed.int_at("items.0.outstanding") == 64_800
+    expect listed.json_at("items.0.makes_up") == "null"
+    expect make_up(add_operator(meg, "olly"), system).status() == 403
+
+    made = make_up(meg, system, each("", `{}`))
+    expect run_in(made) == "360 04T10:00 04T13:00" and made.text_at("wetland") == "Reeds"
+    expect made.text_at("makes_up") == listed.text_at("items.0.id")
+
+    kill()
+    start([])
+    expect job_list(meg, system) == ["Main 0 03T01:00", "North 450 03T15:00", "North 0 04T01:00"]
+    expect balance(meg, system, 0) == [64_800, 64_800, 0]
+    expect meg.get("{system}/orders?outstanding=true").int_at("items.size") == 0
+    expect final_totals(meg, system) == [300_000, 216_000, 84_000, 0]
+    for position in 0..2 {
+      again = meg.post("{order_path(meg, system, position)}/make_up", "")
+      expect is_refused(again, "nothing_outstanding")
+    }
+  })
+}
+
+test "a make-up is rounded up to whole minutes" with scenarios {
+  with_server(() => {
+    meg = log_in("meg")
+    system = open_main_late(meg)
+    expect run_in(make_up(meg, system, `{"flow":250}`)) == "250 04T10:00 04T14:20"
+    expect balance(meg, system, 0) == [64_800, 65_000, 0]
+  })
+}
+
+test "a make-up waits for room in the channels, or is refused" with scenarios {
+  with_server(() => {
+    meg = log_in("meg")
+    system = open_main_late(meg)
+    _ = meg.post("{system}/orders", order_body("Gums", 540, "04T06:00", "04T16:00"))
+    before = (meg.get("{system}/orders").body, meg.get("{system}/jobs").body)
+
+    late = make_up(meg, system, `{"by":"2027-03-05T00:59:00Z"}`)
+    expect is_refused(late, "too_late") and late.text_at("earliest_end") == march("05T01:00")
+    over = make_up(meg, system, `{"flow":361}`)
+    expect is_refused(over, "over_capacity") and over.text_at("channel") == "North"
+    expect make_up(meg, system, `{"flow":0}`).text_at("field") == "flow"
+    expect meg.post("{system}/orders/nothing/make_up", "").status() == 404
+    expect (meg.get("{system}/orders").body, meg.get("{system}/jobs").body) == before
+
+    (body, run) = each(
+      ("", "360 04T22:00 05T01:00"),
+      (`{"by":"2027-03-05T01:00:00Z"}`, "360 04T22:00 05T01:00"),
+      (`{"flow":180}`, "180 04T10:00 04T16:00"),
+    )
+
+    expect run_in(make_up(meg, system, body)) == run
+    expect_forecast(meg, system, [660_000, 540_000, 120_000], [64_800, 0, 0])
+  })
+}
+
+test "a make-up has to end within ten years" with scenarios {
+  with_server(() => {
+    meg = log_in("meg")
+    rivers = marshes.replace(":1000}", ":10000000}").replace(":600,", ":6000000,")
+    system = "/systems/{meg.post("/systems", rivers).text_at("id")}"
+    _ = meg.post("{system}/orders", order_body("Gums", 5_000_000, "04T00:00", "05T00:00"))
+    _ = do_next_job(meg, system, "02T18:00", 0)
+
+    // The first of these takes 13 years, and the second over 13,000.
+    decade = make_up(meg, system, `{"flow":1000,"by":"2050-01-01T00:00:00Z"}`)
+    expect is_refused(decade, "too_late") and decade.text_at("earliest_end").starts_with("2040-")
+    endless = make_up(meg, system, `{"flow":1}`)
+    expect is_refused(endless, "too_late") and endless.json_at("earliest_end") == "null"
+  })
+}
+
+test "gates that stand low are raised for a make-up, which doesn't shrink later" with scenarios {
+  with_server(() => {
+    meg = log_in("meg")
+    system = order_long_for_reeds(meg)
+    _ = do_next_job(meg, system, "02T12:00", 250)
+    made = make_up(meg, system)
+    expect run_in(made) == "360 18T00:00 25T00:00"
+    expect job_list(meg, system) == [
+      "North 225 03T12:00", "Main 500 16T12:00", "North 450 17T12:00", "Main 0 23T12:00",
+      "North 0 24T12:00",
+    ]
+    expect final_totals(meg, system) == [10_080_000, 7_257_600, 2_822_400, 0]
+
+    skip_to("02T17:59")
+    expect raise(meg, system, "Main").status() == 201
+    expect meg.get(order_path(meg, system, 1)).body == made.body
+    expect balance(meg, system, 0) == [64_800, 3_628_800, 0]
+  })
+}
+
+test "what a make-up misses is outstanding on the first order again" with scenarios {
+  with_server(() => {
+    meg = log_in("meg")
+    system = open_main_late(meg)
+    work_around(meg, system, "", until: "03T00:00")
+    expect run_in(make_up(meg, system)) == "360 04T12:01 04T15:01"
+    _ = do_next_job(meg, system, "03T01:01", 500)
+    expect balance(meg, system, 1) == [21_600, 0, 0]
+    expect balance(meg, system, 0) == [64_800, 43_200, 21_600]
+    expect run_in(make_up(meg, system)) == "360 04T15:01 04T16:01"
+    expect final_totals(meg, system) == [300_000, 216_000, 84_000, 0]
+  })
+}
+
+test "of several requests to make up one shortfall, one orders it" with scenarios {
+  with_server(() => {
+    meg = log_in("meg")
+    system = open_main_late(meg)
+    path = "{order_path(meg, system, 0)}/make_up"
+    statuses = simulate(only: [], () => tasks.map_index(3, _ => meg.post(path, "").status()))
+    expect statuses.sorted() == [201, 409, 409] and balance(meg, system, 0) == [64_800, 64_800, 0]
+  })
+}
+
 fn restart_with_manager(name: Str) {
   kill()
   start(["MANAGER_NAME={name}", "MANAGER_PASSWORD={name} password"])

@@ -2,6 +2,8 @@
 import time { Timestamp }
 import ./series { Minute }
 
+pub const last = 4_223_371_679  // A Timestamp ends with the year 9999.
+
 // Returns the minute that a moment is in.
 pub fn of(moment: Moment) -> Minute { moment.ms().floor_div(60_000) }
 
@@ -18,3 +20,5 @@ test "a time with any offset is read as a minute in UTC" {
   expect exactly(Timestamp.parse("1970-01-01T00:05:01Z")) is none
   expect of(Timestamp.parse("1970-01-01T00:05:59Z").moment()) == 5
 }
+
+expect timestamp(last) == Timestamp.parse("9999-12-31T23:59:00Z")

@@ -7,10 +7,11 @@ import server/saved_state { Tx }
 import server/verbs { Verbs }
 import ./demand { Order, OverCapacity }
 import ./forecast
+import ./make_ups
 import ./minutes
 import ./network { Name, Network, PositiveFlow }
 import ./outlook { Outlook }
-import ./paging { Listing, Wanted }
+import ./paging { Listing, PageSize }
 import ./planning { TooSoon }
 import ./series { Minute }
 import ./state { database, State }
@@ -22,9 +23,10 @@ pub fn add_routes(edit router: http.Router<Text>) {
   router.read("GET /systems/:system_id/orders", list)
   router.read("GET /systems/:system_id/orders/:id", show)
   router.write("POST /systems/:system_id/orders/:id/cancel", cancel)
+  router.write("POST /systems/:system_id/orders/:id/make_up", make_up)
 }
 
-pub data OrderView is Json {
+pub data OrderView {
   id: Text,
   wetland: Text,
   flow: Int,
@@ -35,7 +37,12 @@ pub data OrderView is Json {
   delivered: Int,
   expected: Int,
   shortfall: Int,
+  made_up: Int,
+  outstanding: Int,
+  makes_up: Text?,
 }
+
+pub OrderView is Json { writes_null = true }
 
 pub fn view(network: Network, id: Str, order: Order, outlooks: Map<Text, Outlook>) -> OrderView {
   outlook = outlooks.get(id) else panic("every order has an outlook")
@@ -51,6 +58,9 @@ pub fn view(network: Network, id: Str, order: Order, outlooks: Map<Text, Outlook
     delivered: outlook.delivered,
     expected: outlook.expected,
     shortfall: outlook.shortfall(),
+    made_up: outlook.made_up,
+    outstanding: outlook.outstanding(order),
+    makes_up: order.makes_up,
   }
 }
 
@@ -150,14 +160,68 @@ fn too_soon(earliest_start: Minute) -> Response {
   }))
 }
 
-fn list(_: SignedIn<Text>, request: Request, system_id: Str, wanted: Wanted) -> Listing<OrderView> {
+// `by` is the latest that it may end at the wetland.
+data MakeUp is Json { flow: PositiveFlow? = none, by: Timestamp? = none }
+
+fn make_up(
+  manager: Staff<Text>,
+  request: Request,
+  system_id: Str,
+  id: Str,
+  body: http.Body,
+  given: http.Later<MakeUp>,
+) -> Response {
+  wanted = if body.bytes.is_empty() { MakeUp {} } else { given.read() }
+  database.write(request, manager, (state, tx) => {
+    network = planning.network_of(state, system_id)
+    now = minutes.of(tx.now)
+    order = make_ups.order_for(state, system_id, id, wanted.flow, now) catch OverCapacity(over) {
+      return http.json(409, json.encode(over_capacity_view(network, over)))
+    }
+
+    end = order.end + network.minutes_to_end(order.channel)
+    if end > now + ten_years or (wanted.by is some(by) and end > minutes.of(by.moment())) {
+      return too_late(end)
+    }
+
+    answer_order(edit state, edit tx, system_id, order)
+  })
+}
+
+data TooLateView { error: Text, message: Text, earliest_end: Timestamp? }
+TooLateView is Json { writes_null = true }
+
+// At a small enough flow, the end is too far off to be written as a time.
+fn too_late(earliest_end: Minute) -> Response {
+  http.json(409, json.encode(TooLateView {
+    error: "too_late",
+    message: "the channels have no room for this water to arrive in time",
+    earliest_end: if earliest_end <= minutes.last { minutes.timestamp(earliest_end) } else { none },
+  }))
+}
+
+data WantedOrders is http.Query {
+  from: Text = "",
+  limit: PageSize = 100,
+  outstanding: Bool = false,
+}
+
+fn list(
+  _: SignedIn<Text>,
+  request: Request,
+  system_id: Str,
+  wanted: WantedOrders,
+) -> Listing<OrderView> {
   now = minutes.of(Clock.now())
   database.read(request, state => {
     network = planning.network_of(state, system_id)
     outlooks = forecast.outlooks(state, system_id, now)
     rows = state.orders.all().under(system_id)
-    page =
-      rows.page(wanted.from, wanted.limit, ((_, id), order) => view(network, id, order, outlooks))
+    page = rows.page(wanted.from, wanted.limit, ((_, id), order) => {
+      shown = view(network, id, order, outlooks)
+      if wanted.outstanding and shown.outstanding == 0 { none } else { some(shown) }
+    })
+
     Listing { items: page.items, next: page.next }
   })
 }

@@ -6,11 +6,17 @@ import ./water { Volume }
 // Only water that arrives in an order's hours, and within its flow, counts toward it.
 pub data Outlook {
   ordered: Volume,
-  delivered: Volume,  // so far
-  expected: Volume,   // in the end
+  delivered: Volume,    // so far
+  expected: Volume,     // in the end
+  made_up: Volume = 0,  // what its make-ups expect
 }
 
 pub fn Outlook.shortfall(self) -> Int { @ordered - @expected }
+
+// Returns how much of the shortfall may still be made up.
+pub fn Outlook.outstanding(self, order: Order) -> Volume {
+  if order.is_canceled or order.makes_up is not none { 0 } else { max(@shortfall() - @made_up, 0) }
+}
 
 pub spec fn is_within_order(outlook: Outlook, order: Order) -> Bool {
   outlook.delivered <= outlook.expected <= outlook.ordered == order.flow * (order.end - order.start)
