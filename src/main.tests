@@ -1457,6 +1457,59 @@ test "what a make-up misses is outstanding on the first order again" with scenar
   })
 }
 
+// Returns when an order ends, and whether it's canceled.
+fn ending(client: TestClient, system: Str, position: Int) -> Text {
+  reply = client.get(order_path(client, system, position))
+  "{reply.text_at("end")} {reply.text_at("is_canceled")}"
+}
+
+test "canceling an order cancels its make-up, even if only that has water to leave" with scenarios {
+  with_server(() => {
+    meg = log_in("meg")
+    system = open_main_late(meg)
+    _ = make_up(meg, system)
+    skip_to("02T23:00")
+    expect cancel_first_order(meg, system).status() == 200
+    expect ending(meg, system, 0) == "{march("04T10:00")} true"
+    expect ending(meg, system, 1) == "{march("04T11:01")} true"
+    expect balance(meg, system, 0) == [64_800, 21_960, 0]
+    expect job_list(meg, system) == ["Main 0 02T23:01", "North 450 03T15:00", "North 0 03T23:01"]
+    expect final_totals(meg, system) == [240_500, 173_160, 67_340, 0]
+    expect is_refused(make_up(meg, system), "nothing_outstanding")
+  })
+}
+
+test "canceling a make-up leaves the rest outstanding, and its hours free" with scenarios {
+  with_server(() => {
+    meg = log_in("meg")
+    system = open_main_late(meg)
+    _ = make_up(meg, system)
+    skip_to("02T23:00")
+    expect meg.post("{order_path(meg, system, 1)}/cancel", "").status() == 200
+    expect ending(meg, system, 0) == "{march("04T10:00")} false"
+    expect balance(meg, system, 0) == [64_800, 21_960, 42_840]
+    expect is_refused(cancel_first_order(meg, system), "too_late")
+    expect run_in(make_up(meg, system)) == "360 04T11:01 04T13:00"
+  })
+}
+
+test "canceling an order leaves a make-up whose water has all left" with scenarios {
+  with_server(() => {
+    meg = log_in("meg")
+    system = open_main_late(meg)
+    _ = make_up(meg, system)
+
+    // Main is shut an hour early, and that hour is made up too.
+    _ = do_next_job(meg, system, "03T00:00", 0)
+    expect run_in(make_up(meg, system)) == "360 04T13:00 04T14:00"
+    skip_to("03T00:59")
+    expect cancel_first_order(meg, system).status() == 200
+    expect ending(meg, system, 1) == "{march("04T13:00")} false"
+    expect ending(meg, system, 2) == "{march("04T13:00")} true"
+    expect job_list(meg, system) == ["North 450 03T15:00", "North 0 04T00:00"]
+  })
+}
+
 test "of several requests to make up one shortfall, one orders it" with scenarios {
   with_server(() => {
     meg = log_in("meg")
@@ -1554,6 +1607,14 @@ fn set_up_crew(name: Str) -> Customer {
   _ = operator.post("{job}/claim", "")
   now = time.format(Moment.from_ms(checkpoint().at))
   _ = operator.post("{job}/report", json.object().put("at", now).put("setting", 139).finish())
+
+  // This system's first gate is set low, then made up for and raised.
+  low = order_long_for_reeds(meg)
+  opening = job_path(meg, low, 0)
+  _ = meg.post("{opening}/claim", "")
+  _ = meg.post("{opening}/report", json.object().put("at", now).put("setting", 250).finish())
+  _ = make_up(meg, low, `{"flow":360,"by":"2027-04-01T00:00:00Z"}`)
+  _ = raise(meg, low, "Main")
   Customer {
     people: [meg, operator],
     refused: [

@@ -67,8 +67,8 @@ pub fn has_room_for(network: Network, orders: [Order]) -> Bool {
     and orders.sum(order => network.path_to(order.channel).size) <= max_gate_passes
 }
 
-// Ends an order with the water that is due to leave the storage before the next minute. Returns
-// what's left.
+// Ends an order, and its make-ups, with the water that is due to leave the storage before the next
+// minute. Returns what's left of the order.
 pub fn cancel_order(edit state: State, edit tx: Tx, system_id: Str, id: Str) -> Order {
   claim if succeeds {
     state.orders.row((system_id, id)) == result and result.is_canceled
@@ -80,15 +80,28 @@ pub fn cancel_order(edit state: State, edit tx: Tx, system_id: Str, id: Str) -> 
 
   order = error.found(state.orders.get((system_id, id)))
   if order.is_canceled { return order }
-  if order.end <= next_minute(tx) {
-    fail error.conflict("all of this order's water was due to leave already", code: "too_late")
+  next = next_minute(tx)
+  unfinished = state.orders.all().under(system_id).to_list().filter((((_, other_id), other)) => {
+    (other_id == id or other.makes_up == id) and not other.is_canceled and other.end > next
+  })
+
+  // A gate that was opened early for one is to be shut now, and not when that was to start.
+  from = unfinished
+      .map(((_, other)) => if has_begun(state, system_id, other) {
+        next
+      } else {
+        max(next, other.start)
+      })
+      .min()
+    else fail error.conflict("all of this order's water was due to leave already", code: "too_late")
+
+  for ((_, other_id), other) in unfinished {
+    state.orders.put((system_id, other_id), other.canceled(from: next))
   }
 
-  canceled = order.canceled(from: next_minute(tx))
+  // If only its make-ups had water to leave, this keeps its hours.
+  canceled = order.canceled(from: next)
   state.orders.put((system_id, id), canceled)
-
-  // A gate that was opened early for it is to be shut now, and not when the order was to start.
-  from = if has_begun(state, system_id, order) { next_minute(tx) } else { canceled.end }
   unsettle(edit state, system_id, from)
   replan(edit state, edit tx, system_id)
   canceled
