@@ -1,7 +1,9 @@
 // These tests put generated systems through generated seasons, and compare them with the model.
+import arrays
 import error
 import server/saved_state { Tx }
 import ./demand { Order, OverCapacity }
+import ./make_ups
 import ./model { Setting, Wish }
 import ./network { Channel, Network }
 import ./planning { SavedJob }
@@ -25,6 +27,7 @@ type Event =
   | give_up(Person, Few)
   | report(Person, Report)
   | raise(Few)
+  | make_up(Few, Few?)  // an order that has water outstanding, and a flow
   | wait(Few)
 
 type Season { state: State, network: Network, now: Minute = 0, changes: Int = 0 }
@@ -80,7 +83,9 @@ fn Season.wish(self, order: Order) -> Wish {
 fn Season.wishes(self) -> List<Wish> { @state.orders.all().values().map(order => @wish(order)) }
 
 // A time by which all of the water has arrived.
-fn Season.horizon(self) -> Minute { @now + 120 }
+fn Season.horizon(self) -> Minute {
+  max(@now + 120, (@wishes().map(wish => wish.end).max() else 0) + 1)
+}
 
 // An order has to be refused just when the model finds a channel overfilled.
 fn Season.order(edit self, request: Request) {
@@ -118,6 +123,32 @@ fn Season.cancel(edit self, pick: Few) {
   if orders.is_empty() { return }
   id = orders[pick % orders.size].0.1
   @change("meg", (state, tx) => { _ = planning.cancel_order(edit state, edit tx, "s", id) })
+}
+
+// Returns the ids of the orders that have water outstanding.
+fn Season.outstanding(self) -> List<Text> {
+  by_id = outlooks(@state, "s", @now)
+  @state.orders.all().to_list().filter_map((((_, id), order)) => {
+    if (try by_id.get(id)).outstanding(order) > 0 { id } else { none }
+  })
+}
+
+// Returns whether a make-up was placed. That has to leave nothing outstanding on its order.
+fn Season.make_up(edit self, pick: Few, flow: Few?) -> Bool {
+  ids = @outstanding()
+  id = ids.get(pick % max(ids.size, 1)) else return false
+  now = @now
+  @change("meg", (state, tx) => {
+    order = make_ups.order_for(state, "s", id, flow.map(few => 3 + few * 4), now)
+    _ = planning.place_order(edit state, edit tx, "s", order)
+  }) catch OverCapacity(_) {
+    // The order's own flow did fit.
+    expect flow is not none
+    return false
+  }
+
+  expect not @outstanding().has(id)
+  true
 }
 
 fn Season.jobs_at(self, gate: Size) -> List<planning.SavedJob> {
@@ -196,6 +227,7 @@ fn Season.apply(edit self, event: Event) -> Text? {
     :order(request) => @order(request)
     :cancel(pick) => @cancel(pick)
     :raise(pick) => _ = @raise(pick % @network.channels.size)
+    :make_up(pick, flow) => _ = @make_up(pick, flow)
     :wait(minutes) => @now += minutes
     :take_job(person, pick) => @take_job(person.name, try ids.get(pick))
     :take_gate(person, pick) => for saved in @jobs_at(pick % @network.channels.size) {
@@ -346,6 +378,24 @@ type Slip = Int where -20 <= it <= 20
 
 // A gate partway down needs orders on both sides of it, so these seasons are always full.
 data Busy { reaches: [Reach; 6], requests: [Request; 6] }
+
+// Each word has the four fields of a reach or a request, a digit for each.
+fn Busy.of(reaches: Str, requests: Str) -> Busy {
+  Busy {
+    reaches: arrays.map([0, 1, 2, 3, 4, 5], i => {
+      [parent, travel, loss, capacity] = digits(reaches, i)
+      Reach { parent, travel, loss, capacity }
+    }),
+    requests: arrays.map([0, 1, 2, 3, 4, 5], i => {
+      [wetland, flow, notice, length] = digits(requests, i)
+      Request { wetland, flow, notice, length }
+    }),
+  }
+}
+
+fn digits(words: Str, word: Int) -> [Few; 4] {
+  arrays.map([0, 1, 2, 3], i => Few(words[word * 5 + i] - '0'))
+}
 
 // Time has moved on past all of the jobs, so they can be reported for any minute.
 fn Busy.season(self) -> Season {
@@ -838,10 +888,35 @@ test "an order or a cancellation doesn't change the course of late water" (
   rounds: [(Few, Few, Round); 4],
 ) {
   set_time_limit(120s)
-  var season = busy.after_lapse((pick else 0) % 3, lapse) else return
+  busy.expect_late_water_to_keep_course((pick else 0) % 3, lapse, rounds)
+}
+
+test "late water isn't forgotten while a gate stays open after it, for some more" {
+  rounds: List<(Few, Few, Round)> = [(1, 3, 4, 3), (1, 2, 2, 0), (0, 3, 3, 0), (0, 3, 0, 0)].map(
+    ((gate, jobs, notice, length)) => {
+      request = Request { wetland: 0, flow: 0, notice, length }
+      (Few(6), Few(gate), Round { jobs, minutes_apart: 1, request, canceled: none })
+    }
+  )
+
+  Busy.of("0300 0600 5600 1000 0000 7000", "0020 0002 0052 0072 2064 0002")
+    .expect_late_water_to_keep_course(
+      1,
+      Lapse { earlier_lowerings: 0, lateness: 0, report_delay: 5 },
+      rounds,
+    )
+}
+
+fn Busy.expect_late_water_to_keep_course(
+  self,
+  late_gate: Size,
+  lapse: Lapse,
+  rounds: [(Few, Few, Round)],
+) {
+  var season = @after_lapse(late_gate, lapse) else return
   for (minutes, gate, round) in rounds {
     season.work_until(season.now + minutes / 2)
-    season.visit(gate % busy.reaches.size, round)
+    season.visit(gate % @reaches.size, round)
     before = season.course_so_far()
     season.change_orders(round)
     expect season.course_so_far() == before
@@ -1048,4 +1123,60 @@ test "a gate is raised just the same if an order has been placed ahead of an ear
     expect course.taken[gate][raised.now + 1..] == as_asked_course.taken[gate][raised.now + 1..]
     expect raised.still_to_spill(gate) <= right.still_to_spill(gate)
   }
+}
+
+// Does every job when it's due, or now if it's overdue. Returns what each order has got.
+fn Season.finish(self) -> List<Int> {
+  var season = copy self
+  season.work_until(@horizon())
+  model.granted(model.run(@network.channels, season.settings(), season.now), @wishes())
+}
+
+test "after any muddle, a make-up is met in full and no other order gets less" (
+  busy: Busy,
+  lapse: Lapse?,
+  blunder: (Few, Blunder),
+  events: List<Event>,
+  pick: Few,
+  flow: Few?,
+  is_caught_up: Bool,
+) {
+  set_time_limit(120s)
+  fresh = Season { ..busy.season(), now: 20 }
+  late = if lapse is some(it) { busy.after_lapse(0, it) else fresh } else { fresh }
+  var season = (copy late).blunder(blunder.0 % 3, blunder.1)?.0 else late
+  for event in events.first_items(12) { season.apply_and_check(event) }
+
+  if is_caught_up { season.work_until(season.now) }
+  season.expect_to_make_up(pick, flow, is_caught_up)
+}
+
+test "a make-up that pins the plan doesn't stop a gate from waiting for late water" {
+  var season = Busy.of("0500 0100 1100 0000 2000 0000", "1006 0045 0000 0000 0000 0000")
+      .after_lapse(0, Lapse { earlier_lowerings: 1, lateness: 1, report_delay: none })
+    else panic("the first gate has two lowerings")
+  for (gate, minutes_ago, setting) in [(2, 1, none), (0, 0, none), (1, 1, Few.of(1))] {
+    season.apply_and_check(:report(:olly, Report { gate, minutes_ago, setting }))
+  }
+
+  season.work_until(season.now)
+  season.expect_to_make_up(0, none, is_caught_up: true)
+}
+
+fn Season.expect_to_make_up(take self, pick: Few, flow: Few?, is_caught_up: Bool) {
+  without = copy self
+  var season = self
+  if not season.make_up(pick, flow) { return }
+  wish = season.wishes()[without.state.orders.size()]
+  expected = outlooks(season.state, "s", season.now)
+  for id, before in outlooks(without.state, "s", season.now) {
+    expect (expected.get(id)?.expected else 0) >= before.expected
+  }
+
+  granted = season.finish()
+  expect granted.last() == wish.flow * (wish.end - wish.start)
+
+  // An overdue job can't be done when it's due any more.
+  if not is_caught_up { return }
+  for position, least in without.finish() { expect granted[position] >= least }
 }

@@ -320,8 +320,11 @@ fn forget_late_water(edit state: State, system_id: Str, now: Minute) {
   travel = List.filled_by(network.channels.size, gate => network.minutes_to_gate(gate))
   var settled = now - (travel.max() else 0)
   for row in state.jobs.all().under(system_id) {
-    Job { gate, due, detour, .. } = row.value()
+    Job { gate, planned, due, detour, .. } = row.value()
     settled = min(settled, detour?.skipped.first()?.at else (due - travel[gate]))
+
+    // The gate may be staying open for it, through a gap before some later water.
+    if detour?.is_extra == true { settled = min(settled, planned) }
   }
 
   for (key, late) in known {
@@ -431,13 +434,19 @@ fn limits_by_gate(
   known = state.late_water.all().under(system_id).values()
   if known.is_empty() { return List.filled(jobs.size, Limits {}) }
   latest = last_adjustments(state, system_id, network)
+
+  // Late water goes by the furthest step that a gate has made, though pins may have taken that
+  // back.
+  var furthest = List.filled(jobs.size, Int.min_value())
+  for made in state.adjustments.all().under(system_id).values() {
+    furthest[made.job.gate] = max(furthest[made.job.gate], made.job.planned)
+  }
+
   List.filled_by(jobs.size, gate => {
     travel = network.minutes_to_gate(gate)
     raise = if latest[gate]?.is_low() == true { state.raises.get((system_id, gate)) } else { none }
-
-    // Late water goes by the step that a job was for, even if pins have planned that afresh.
     last = latest[gate].map(made => Mark {
-      planned: made.job.planned,
+      planned: furthest[gate],
       at: made.at - travel,
       setting: if raise is none { made.setting } else { made.job.setting },
     })
