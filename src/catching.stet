@@ -12,6 +12,9 @@ pub data Limits {
   opens_from: Minute = 0,       // Until then, it isn't opened any further than it stands.
   told: Minute? = none,         // when the last report of late water for it came in
   raised: Series = Series {},   // It has a step if a manager has asked for its last job again.
+
+  // While this isn't 0, the gate goes down to what the orders leave, even if it could take no more.
+  contested: Series = Series {},
 }
 
 pub fn Limits.raised_to(self, flow: Flow, at: Minute) -> Limits {
@@ -134,8 +137,9 @@ fn Junction.serve(
   least = limits.ceiling.at_most(reachable).at_most(available).at_least(kept)
 
   // While it takes all that reaches it anyway, standing further open harms nobody.
+  passing = @water.less(least).at_least(least.less(usual).at_most(limits.contested))
   most = limits.ceiling
-    .combine(@water.less(least), (flow, passing) => if passing == 0 { flow } else { 0 })
+    .combine(passing, (flow, passes) => if passes == 0 { flow } else { 0 })
     .at_least(least)
 
   // A correcting job is due at once, but can't be done before the report that calls for it.

@@ -3,6 +3,7 @@ import arrays
 import error
 import server/saved_state { Tx }
 import ./demand { Order, OverCapacity }
+import ./late_water { Share }
 import ./make_ups
 import ./model { Setting, Wish }
 import ./network { Channel, Network }
@@ -539,10 +540,16 @@ test "a gate is only opened sooner or kept open longer for water that it gets" (
             needed = season.needed_up_to(job, since)
             by_then = needed.first_items(max(needed.size - (planned - job.due), 0))
             was_due = by_then.any(flow => flow > setting)
-            expect was_due or needed.any(flow => taken[job.due] > flow)
+
+            // The gate may have had less than its orders need, if that was all the late water left.
+            expect was_due or (needed + [setting]).any(flow => taken[job.due] > flow)
           }
 
-          if job.setting < setting and job.due > planned { expect taken[job.due - 1] > job.setting }
+          // A job may go only part of the way down, to the late water that the orders leave over.
+          if job.setting < setting and job.due > planned {
+            ordered = model.inflow_needed(season.network.channels, season.wishes(), gate, planned)
+            expect taken[job.due - 1] > min(job.setting, ordered)
+          }
         }
 
         setting = job.setting
@@ -822,10 +829,12 @@ fn Busy.after_lapse(self, gate: Size, lapse: Lapse) -> Season? {
   season
 }
 
-// Returns this season as it would be if no gate were opened for late water.
+// Returns this season as it would be if no gate were opened for late water, except for its orders.
 fn Season.without_late_water(self) -> Season {
   var season = copy self
-  for key in @state.late_water.all().keys() { season.state.late_water.remove(key) }
+  for key in @state.late_water.all().keys() {
+    _ = season.state.late_water.update(key, late => late.shares = late.shares.map(_ => Share {}))
+  }
 
   // Releasing a job replans.
   if @state.jobs.all().keys().first() is some((_, id)) {
@@ -989,7 +998,7 @@ test "after a late, low setting, no gate is corrected below its share of the ear
   }
 }
 
-test "late water adds no jobs while no gate below has got ahead of it" (
+test "late water adds no jobs while no gate below has got ahead of it, or has to be raised" (
   busy: Busy,
   visits: [(Few, Few?); 6],
 ) {
@@ -999,6 +1008,7 @@ test "late water adds no jobs while no gate below has got ahead of it" (
     SavedJob { id, job } = copy season.jobs_at(0).first() else break
     season.now = max(season.now, job.due + lateness)
     season.do_job(id, season.now, max(job.setting - (cut else 0), 0))
+    if season.state.late_water.all().values().any(late => late.overran is not none) { return }
     expect season.settings().sorted_by(it => it.gate)
       == season.without_late_water().settings().sorted_by(it => it.gate)
   }
@@ -1047,6 +1057,16 @@ fn Season.raise_like(edit self, gate: Size, as_asked: Season) -> Bool {
   wanted = as_asked.settings().last_where(it => it.gate == gate and it.at <= due)?.flow else 0
   is_low = wanted > @standing(gate) and @jobs_at(gate).all(saved => saved.job.due > due)
   raised = @raise(gate).map(job => (job.due, Int(job.setting)))
+
+  // A gate that's held for late water may stand anywhere that takes the same water. Where that is
+  // depends on the jobs that it would have had in between.
+  had_more_jobs = as_asked.settings().count(it => it.gate == gate and it.at <= due)
+    > @state.adjustments.all().values().count(made => made.job.gate == gate)
+  if is_low and had_more_jobs and @state.late_water.size() > 0 {
+    expect raised?.0 == due
+    return true
+  }
+
   expect raised == if is_low { some((due, wanted)) } else { none }
   is_low
 }
@@ -1179,4 +1199,45 @@ fn Season.expect_to_make_up(take self, pick: Few, flow: Few?, is_caught_up: Bool
   // An overdue job can't be done when it's due any more.
   if not is_caught_up { return }
   for position, least in without.finish() { expect granted[position] >= least }
+}
+
+test "if one lowering is late, but holds up no job at its gate, no order below it is short" (
+  busy: Busy,
+  handover: (Few, Few)?,
+  lapse: Lapse,
+) {
+  set_time_limit(120s)
+  for gate in 0..3 {
+    var season = Season { ..busy.season(), now: 20 }
+    if handover is some((pick, flow)) { season.hand_over(pick, flow) }
+    jobs = season.jobs_at(gate).map(saved => saved.job)
+    (late, at) = season.overlook(gate, lapse) else continue
+    if jobs.any(job => late.job.due < job.due < at) { continue }
+    season.do_job(late.id, at, late.job.setting)
+
+    // The gate's next jobs were done on time too, if they fell due before the report came in.
+    while copy season.jobs_at(gate).first() is some(next) and next.job.due < season.now {
+      season.do_job(next.id, next.job.due, next.job.setting)
+    }
+
+    granted = season.finish()
+    for position, wish in season.wishes() {
+      if season.is_below(wish.channel, gate) {
+        expect granted[position] == wish.flow * (wish.end - wish.start)
+      }
+    }
+  }
+}
+
+// Orders water for each other wetland, to leave as one order's stops.
+fn Season.hand_over(edit self, pick: Few, flow: Few) {
+  orders = @state.orders.all().values()
+  ending = orders.get(pick % max(orders.size, 1)) else return
+  for channel in 0..@network.channels.size {
+    if channel == ending.channel or @network.channels[channel].wetland is none { continue }
+    order = Order { channel, flow: 1 + flow, start: ending.end, end: ending.end + 12 }
+    @change("meg", (state, tx) => {
+      _ = planning.place_order(edit state, edit tx, "s", order)
+    }) catch OverCapacity(_) {}
+  }
 }

@@ -1,8 +1,8 @@
 // Keeps track of the water that passed a gate because it was shut or lowered late, and of what the
 // gates below may do about it. Times are by the release clock, unless they say otherwise.
 import ./catching { Limits }
-import ./network { Flow, Network }
-import ./schedule { Flows, Mark, Slot }
+import ./network { Flow, max_flow, Network }
+import ./schedule { Flows, Mark, Overrun, Progress, Slot }
 import ./series { Minute, Series, Step }
 
 // What one gate may take of some late water.
@@ -36,55 +36,139 @@ pub data LateWater {
   step: Minute,  // when the step that was to stop it was planned for
   start: Minute,
   end: Minute,
-  reported: Minute,     // when its report came in, by the real clock
-  shares: List<Share>,  // by gate
+  reported: Minute,       // when its report came in, by the real clock
+  shares: List<Share>,    // by gate
+  overran: Size? = none,  // the gate that let it through, if that was an Overrun
 }
 
 // A job that has just been reported. `standing` is the setting that its gate had.
 pub data Report { gate: Size, job: Slot, at: Minute, setting: Flow, standing: Flow }
 
-// Returns the late water that a report tells of, if a gate below could take any. `marks` are the
-// usual plan's, and end with the report's own. `now` is by the real clock.
+// Returns the late water that a report tells of, if a gate below could take any, and its Overrun if
+// an order needs some. The marks in `gates` end with the report's own. `now` is by the real clock.
 pub fn of_report(
   network: Network,
+  needs: [Series],
   flows: [Flows],
-  marks: [List<Mark>],
+  gates: [Progress],
   earlier: [LateWater],
   report: Report,
   now: Minute,
-) -> LateWater? {
+) -> (LateWater, Overrun?)? {
+  proved require needs.size == network.channels.size and gates.size == needs.size
+  proved require every gate, need in needs { schedule.is_sound(need, network.channels[gate]) }
+
   Report { gate, job, at, setting, standing } = report
+  Progress { marks, overruns, .. } = gates[gate]
   if at <= job.due or standing == 0 { return none }
-  lowering = next_lowering(flows[gate].inflow, marks[gate])
+  lowering = next_lowering(flows[gate].inflow, marks)
 
   // If the gate was open for late water from above, there's now more of that.
   prolonged = earlier.filter(late => late.concerns(report) and job.due <= late.end)
-  step = try (prolonged.map(late => late.step).min() else lowering)
+  var step = try (prolonged.map(late => late.step).min() else lowering)
+
+  // If an overrun held this job up, the gates below have gone ahead of it, and still have to.
+  goes_on = overruns.last() is some(over) and job.planned <= over.end == job.due
+  if goes_on { step = min(step, job.due) }
   start = if prolonged.is_empty() and step > job.planned { max(step, job.due) } else { job.due }
+
+  // This water goes by what the gate was set to, and not by what it let through in an overrun
+  // before.
+  var before = copy gates
+  before[gate].overruns.retain(over => over.end < (lowering else at))
+  released = if before[gate].overruns == overruns {
+    copy flows
+  } else {
+    schedule.flows_by_gate(network, needs, before)
+  }
 
   shares = List.filled_by(flows.size, below => {
     if below == gate or not network.path_to(below).has(gate) { return Share {} }
-    own = lowering.map(planned => stood_before(planned, flows[below].inflow, marks[below])) else 0
+    made = gates[below].marks
+    own = lowering.map(planned => stood_before(planned, released[below].inflow, made)) else 0
     Share {
       most: max(own, prolonged.map(late => late.shares[below].most).max() else 0),
-      kept: if setting < job.setting { min(own, marks[below].last()?.setting else 0) } else { 0 },
+      kept: if setting < job.setting { min(own, made.last()?.setting else 0) } else { 0 },
     }
   })
 
-  if at <= start or shares.all(share => share.most == 0) { return none }
-  LateWater { step, start, end: at, reported: now, shares }
+  if at <= start { return none }
+  late = LateWater { step, start, end: at, reported: now, shares }
+  is_lowering = job.setting < standing
+    or (lowering is some(planned)
+      and planned <= job.planned
+      and flows[gate].allowance.flow_at(planned) < standing)
+  if not goes_on and not (is_lowering and late.is_needed(report, network, needs, flows)) {
+    return if shares.all(share => share.most == 0) { none } else { (late, none) }
+  }
+
+  // An overrun takes in any earlier visits that left the gate as it was.
+  since = if prolonged.is_empty() { marks[last_change(marks)].at } else { start }
+  flow = flow_for_orders(report, step, network, flows, gates)
+  overrun = Overrun { step, start: min(start, max(step, since)), end: at, flow }
+  (LateWater { ..late, start: overrun.start, overran: gate }, overrun)
+}
+
+// The orders below an overrun share what the gate stood at. But once a gate below has been opened
+// for more than that, nobody is sent to take it back.
+fn flow_for_orders(
+  report: Report,
+  step: Minute,
+  network: Network,
+  flows: [Flows],
+  gates: [Progress],
+) -> Flow {
+  Report { gate, standing, .. } = report
+  short = flows[gate].allowance.steps.first_where(it => it.at >= step and it.flow > standing)
+    else return standing
+  made = network.gates_below(gate).filter_map(below => gates[below].marks.last()?.planned)
+  if made.any(planned => planned >= short.at) { max_flow } else { standing }
+}
+
+// Whether an order could go short if the gates below just stayed as they stood until this had
+// passed.
+fn LateWater.is_needed(
+  self,
+  report: Report,
+  network: Network,
+  needs: [Series],
+  flows: [Flows],
+) -> Bool {
+  until = max(@end, report.job.planned + 1)
+  var open_wetlands = 0
+  for gate in network.gates_below(report.gate) {
+    share = @shares[gate]
+    steps = flows[gate].allowance.times_between(@step - 1, until)
+    if steps.any(at => needs[gate].flow_at(at) > share.most) { return true }
+    if share.most > 0 and network.channels[gate].wetland is not none { open_wetlands += 1 }
+  }
+
+  // Only the first gate is sure to pass all that it stood open for. At any other, the gates that
+  // are to be lowered could take a running order's part.
+  report.gate > 0 and open_wetlands > 1 and needs[report.gate].flow_at(@step) > 0
 }
 
 // Returns the step that was to lower a gate from how it stood before its last mark. That may be one
 // that had run into the mark's job, or one that the job held up.
 fn next_lowering(inflow: Series, marks: [Mark]) -> Minute? {
-  (earlier, last) = (marks[..marks.size - 1], marks[marks.size - 1])
-  standing = (try earlier.last()).setting
-  change = earlier[earlier.find_last_where(mark => mark.setting != standing).map(i => i + 1) else 0]
+  if marks.size < 2 { return none }
+  changed = last_change(marks)
+
+  // A job that took several visits goes by the first of them.
+  var first = marks.size - 1
+  while first > changed + 1 and marks[first].planned <= marks[first - 1].at { first -= 1 }
+
+  change = marks[changed]
   flow = inflow.flow_at(change.planned)
-  kept = inflow.steps.last_where(step => step.at < last.planned and step.flow >= flow)
+  kept = inflow.steps.last_where(step => step.at < marks[first].planned and step.flow >= flow)
   since = max(change.planned, kept?.at else change.planned)
   inflow.steps.first_where(step => step.at > since and step.flow < flow)?.at
+}
+
+// Returns the position of the mark that set a gate as it stood before its last one.
+fn last_change(marks: [Mark]) -> Size {
+  earlier = marks[..marks.size - 1]
+  earlier.find_last_where(mark => mark.setting != earlier.last()?.setting).map(i => i + 1) else 0
 }
 
 // Returns how far a gate stood open before a step, or is going to if it hasn't got that far.
@@ -126,16 +210,36 @@ pub fn LateWater.after_raising(self, gate: Size) -> LateWater {
   LateWater { ..self, shares: @shares.map(share => share.after_raising(gate)) }
 }
 
+// Returns a flow for the minutes of an overrun in which a gate's orders need more than its share.
+pub fn contested(known: [LateWater], network: Network, ordered: [Series]) -> Series {
+  series.highest(known.flat_map(late => {
+    below = late.overran.map(gate => network.gates_below(gate)) else []
+    during = Series.between(late.start, late.end, max_flow)
+    below.map(gate => {
+      ordered[gate].at_most(during)
+        .less(Series.between(late.start, late.end, late.shares[gate].most))
+    })
+  }))
+}
+
 // Returns what a gate may do about all of its system's late water. It isn't opened before
 // `earliest`, or before the last report that concerns it came in.
+//
+// Below an overrun, the usual plan has stopped waiting for the water. So the gate's overdue jobs
+// have to catch it, whenever the report came in.
 pub fn limits(
   known: [LateWater],
+  network: Network,
   gate: Size,
-  travel: Int,
   last: Mark?,
   ordered: Series,
+  contested: Series,
   earliest: Minute,
 ) -> Limits {
+  travel = network.minutes_to_gate(gate)
+  sources = known.filter_map(late => late.overran)
+  gives_way = network.path_to(gate)[1..].any(above => sources.has(above))
+  feeds_overrun = sources.any(source => network.path_to(source).has(gate))
   told = known
       .filter_map(late => {
         if late.shares[gate].most > 0 { late.reported - travel } else { none }
@@ -144,8 +248,9 @@ pub fn limits(
     else return Limits {}
 
   var ceilings = List<Series>(), floors = List<Series>()
-  for LateWater { step, start, end, reported, shares } in known {
-    if end <= reported - travel { continue }
+  var opens_from = if gives_way { earliest } else { max(told, earliest) }
+  for LateWater { step, start, end, reported, shares, overran: _ } in known {
+    if end <= reported - travel and not gives_way { continue }
     Share { most, kept, cut: _ } = shares[gate]
     since = max(start, last?.at else start)
     ceilings.push(Series.between(since, end, most))
@@ -154,14 +259,17 @@ pub fn limits(
     // A gate that made this step early can stay as it is until the water comes.
     if last is some(mark) and mark.planned >= step {
       ceilings.push(Series.between(mark.at, start, min(most, mark.setting)))
+    } else if gives_way and most > 0 {
+      opens_from = min(opens_from, since)
     }
   }
 
   Limits {
     floor: series.highest(floors),
     ceiling: series.highest(ceilings),
-    opens_from: max(told, earliest),
-    told,
+    opens_from,
+    told: if gives_way or feeds_overrun { none } else { told },
+    contested: if gives_way { contested } else { Series {} },
   }
 }
 

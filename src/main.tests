@@ -855,8 +855,8 @@ test "jobs that were done before a late report count the same if they're reporte
     work_around(meg, system, "Main 300 02T22:00", "03T21:00")
     skip_to("04T01:00")
     report_now(meg, system, "Main 300 02T22:00", "04T01:00", 300)
-    report_now(meg, system, "North 0 05T01:00", "03T22:00", 0)
-    report_now(meg, system, "South 270 05T01:00", "03T22:00", 270)
+    report_now(meg, system, "North 180 03T22:00", "03T22:00", 0)
+    report_now(meg, system, "South 270 03T22:00", "03T22:00", 270)
     expect job_list(meg, system).first() == "North 180 04T01:00"
     expect final_totals(meg, system) == [1_488_000, 1_200_960, 254_640, 32_400]
   })
@@ -1102,18 +1102,44 @@ test "a running order keeps its share after a low setting, though a neighbor has
   })
 }
 
-// The next three show what happens today in the cases that NOTES.md has open questions about.
-test "no gate is opened again for what a half-done closing lets through" with scenarios {
+test "a late lowering doesn't hold up the order that takes over its water" with scenarios {
   with_server(() => {
     meg = log_in("meg")
     system = order_for_reeds(meg)
-    report_among_others(meg, system, "Main 0 02T22:00", "02T22:00", 200)
-    report_among_others(meg, system, "Main 0 02T22:00", "03T22:00", 0)
-    expect job_list(meg, system).is_empty() and final_totals(meg, system)[3] == 259_200
+    _ = meg.post("{system}/orders", order_body("Gums", 270, "04T04:00", "04T14:00"))
+    opening = find_job(meg, system, "South 270 03T22:00")
+    report_among_others(meg, system, "Main 300 02T22:00", "03T01:00", 300)
+    expect jobs_at(meg, system, "North")
+      == ["North 450 03T12:00", "North 180 03T22:00", "North 0 04T01:00"]
+    expect jobs_at(meg, system, "South") == ["South 270 03T22:00", "South 0 04T08:00"]
+    expect find_job(meg, system, "South 270 03T22:00") == opening
+    for until in ["03T01:00", "05T00:00"] {
+      kill()
+      start([])
+      work_around(meg, system, "", until)
+      expect_forecast(meg, system, [516_000, 403_920, 112_080], [0, 0])
+    }
   })
 }
 
-test "late water doesn't go to an order whose opening the late job holds up" with scenarios {
+fn jobs_at(client: TestClient, system: Str, gate: Str) -> List<Text> {
+  job_list(client, system).filter(job => job.starts_with(gate))
+}
+
+test "every gate that takes late water goes down on time, whichever branch is listed first"
+    with scenarios {
+  with_server(() => {
+    meg = log_in("meg")
+    system = order_through_cut(meg, has_gums_order: false, is_south_first: each(true, false))
+    _ = meg.post("{system}/orders", order_body("Gums", 270, "04T04:00", "04T14:00"))
+    report_among_others(meg, system, "Main 300 02T22:00", "03T01:00", 300)
+    expect jobs_at(meg, system, "North")[1..] == ["North 180 03T22:00", "North 0 04T01:00"]
+    expect jobs_at_cut(meg, system)[1..] == ["Cut 144 04T10:00", "Cut 0 04T13:00"]
+    expect_forecast(meg, system, [516_000, 403_920, 112_080], [0, 0])
+  })
+}
+
+test "late water goes to an order whose own job at the late gate is held up" with scenarios {
   with_server(() => {
     meg = log_in("meg")
     system = order_for_reeds(meg)
@@ -1123,9 +1149,58 @@ test "late water doesn't go to an order whose opening the late job holds up" wit
     report_now(meg, system, "North 450 03T12:00", "03T12:00", 450)
     report_now(meg, system, "North 0 03T22:00", "03T22:00", 0)
     report_now(meg, system, "Main 0 02T22:00", "04T01:00", 0)
-    expect jobs_below_main(meg, system).sorted()
-      == ["North 0 05T01:00", "North 450 04T01:00", "South 0 05T22:00", "South 270 05T01:00"]
-    expect shortfalls_in(meg, system) == [0, 340_200]
+    expect jobs_below_main(meg, system).sorted() == [
+      "North 0 05T01:00", "North 180 04T04:00", "North 450 04T01:00", "South 0 05T22:00",
+      "South 270 04T04:00",
+    ]
+    expect shortfalls_in(meg, system) == [0, 0]
+  })
+}
+
+test "an order that needs more than the late water gets what the running orders leave"
+    with scenarios {
+  with_server(() => {
+    meg = log_in("meg")
+    system = describe_marshes(meg)
+    for body in [
+      order_body("Gums", 180, "03T18:00", "05T00:00"),
+      order_body("Gums", 270, "03T18:00", "04T04:00"),
+      order_body("Reeds", 360, "04T11:00", "04T20:00"),
+    ] {
+      expect meg.post("{system}/orders", body).status() == 201
+    }
+
+    // Main stays at 500, though it was to go to 200 and then to 700.
+    _ = do_next_job(meg, system, "02T12:00", 500)
+    _ = do_next_job(meg, system, "03T01:00", 200)
+    expect jobs_at(meg, system, "North")
+      == ["North 270 03T23:00", "North 450 04T01:00", "North 0 04T08:00"]
+    expect shortfalls_in(meg, system) == [0, 0, 120 * 144] and final_totals(meg, system)[3] == 0
+  })
+}
+
+test "the shares of a late, low setting stay as they are once its late water has passed"
+    with scenarios {
+  with_server(() => {
+    meg = log_in("meg")
+    system = order_through_cut(meg, has_gums_order: false, is_south_first: true)
+    _ = meg.post("{system}/orders", order_body("Reeds", 180, "04T11:00", "09T00:00"))
+    _ = meg.post("{system}/orders", order_body("Gums", 180, "04T04:00", "09T00:00"))
+    report_among_others(meg, system, "Main 450 02T22:00", "03T01:00", 250)
+    before = (final_totals(meg, system), shortfalls_in(meg, system))
+    work_around(meg, system, "", until: "10T00:00")
+    expect (final_totals(meg, system), shortfalls_in(meg, system)) == before and before.0[3] == 0
+  })
+}
+
+// The next two show what happens today in the cases that NOTES.md has open questions about.
+test "no gate is opened again for what a half-done closing lets through" with scenarios {
+  with_server(() => {
+    meg = log_in("meg")
+    system = order_for_reeds(meg)
+    report_among_others(meg, system, "Main 0 02T22:00", "02T22:00", 200)
+    report_among_others(meg, system, "Main 0 02T22:00", "03T22:00", 0)
+    expect job_list(meg, system).is_empty() and final_totals(meg, system)[3] == 259_200
   })
 }
 

@@ -153,6 +153,13 @@ pub fn Network.path_to(self, position: Size) -> List<Size> {
   path
 }
 
+// Returns the gates that this one's water can reach.
+pub fn Network.gates_below(self, position: Size) -> List<Size> {
+  List<Size>
+    .filled_by(@channels.size, gate => gate)
+    .filter(gate => @path_to(gate)[1..].has(position))
+}
+
 // Returns how long water takes from the storage to this channel's end.
 pub fn Network.minutes_to_end(self, position: Size) -> Int {
   @path_to(position).sum(step => @channels[step].travel_minutes)

@@ -10,8 +10,8 @@ import ./late_water { Report }
 import ./minutes
 import ./network { Channel, Flow, Network }
 import ./pins { Pin }
-import ./schedule { Detour, Flows, Mark, Progress, Slot }
-import ./series { Minute, Series }
+import ./schedule { Detour, Mark, Progress, Slot }
+import ./series { Minute, Series, Step }
 import ./state { Adjustment, holder_of, Job, Key, manager_role, Raise, State }
 
 // Every change replans a whole system, so these keep that quick.
@@ -298,17 +298,19 @@ fn track_late_water(edit state: State, system_id: Str, id: Str, made: Adjustment
   standing = own.get(own.size - 2)?.setting else 0
   report = Report { gate: job.gate, job: slot_of(job, travel), at: at - travel, setting, standing }
 
-  marks = usual_marks_by_gate(state, system_id, network)
-  flows = flows_of(state, system_id, network, marks)
+  needs = pinned_needs(state, system_id, network, ordered_flows(state, system_id, network))
+  gates = progress_by_gate(state, system_id, network)
+  flows = schedule.flows_by_gate(network, needs, gates)
   for (key, late) in earlier {
     revised = late.after(report, network, flows)
     if revised != late { state.late_water.put(key, revised) }
   }
 
   known = earlier.map(row => row.1)
-  if late_water.of_report(network, flows, marks, known, report, now) is some(late) {
-    state.late_water.put((system_id, id), late)
-  }
+  (late, overrun) =
+    late_water.of_report(network, needs, flows, gates, known, report, now) else return
+  state.late_water.put((system_id, id), late)
+  if overrun is some(over) { state.overruns.put((system_id, job.gate, over.end), over) }
 }
 
 // Late water is kept until it has passed every gate, and the jobs up to its end have been reported.
@@ -370,13 +372,17 @@ fn replan(edit state: State, edit tx: Tx, system_id: Str) {
   needs = pinned_needs(state, system_id, network, ordered)
   jobs = jobs_by_gate(state, system_id, network)
   marks = usual_marks_by_gate(state, system_id, network)
+  made = marks_by_gate(state, system_id, network)
+  has_overrun =
+    state.late_water.all().under(system_id).values().any(late => late.overran is not none)
   gates = List.filled_by(jobs.size, gate => Progress {
     marks: marks[gate],
     claimed: jobs[gate].filter_map(saved => saved.job.claimed_by.map(_ => saved.job.planned)),
+    overruns: state.overruns.all().under((system_id, gate)).values(),
+    as_set: if has_overrun { as_set(made[gate], network.channels[gate]) } else { Series {} },
   })
 
   travel = List.filled_by(network.channels.size, gate => network.minutes_to_gate(gate))
-  made = marks_by_gate(state, system_id, network)
   limits = limits_by_gate(state, system_id, network, ordered, jobs, minutes.of(tx.now))
   plan = catching.revise(network, schedule.plan(network, needs, gates), gates, made, limits)
   for gate, slots in plan {
@@ -420,6 +426,11 @@ fn replan(edit state: State, edit tx: Tx, system_id: Str) {
   proof gates_are_workable(state, system_id, network, made)
 }
 
+fn as_set(made: [Mark], channel: Channel) -> Series {
+  steps = made.map(mark => Step { at: mark.at, flow: min(mark.setting, channel.capacity) })
+  Series { steps: steps + made.last_items(1).map(mark => Step { at: mark.at, flow: 0 }) }
+}
+
 // Returns what each gate may do about late water.
 fn limits_by_gate(
   state: State,
@@ -434,6 +445,7 @@ fn limits_by_gate(
   known = state.late_water.all().under(system_id).values()
   if known.is_empty() { return List.filled(jobs.size, Limits {}) }
   latest = last_adjustments(state, system_id, network)
+  contested = late_water.contested(known, network, ordered)
 
   // Late water goes by the furthest step that a gate has made, though pins may have taken that
   // back.
@@ -453,7 +465,7 @@ fn limits_by_gate(
 
     // An opening that's overdue stays where it is, but a new one is never for a time that has gone.
     earliest = min(now, jobs[gate].first()?.job.due else now) - travel
-    limits = late_water.limits(known, gate, travel, last, ordered[gate], earliest)
+    limits = late_water.limits(known, network, gate, last, ordered[gate], contested, earliest)
     (some(Raise { due, .. }), some(asked)) = (raise, last) else return limits
     limits.raised_to(asked.setting, due)
   })
@@ -480,11 +492,15 @@ fn pinned_needs(state: State, system_id: Str, network: Network, ordered: [Series
   })
 }
 
-fn flows_of(state: State, system_id: Str, network: Network, marks: [List<Mark>]) -> List<Flows> {
-  proved require marks.size == network.channels.size
+// Leaves out the claims, which don't change any flow.
+fn progress_by_gate(state: State, system_id: Str, network: Network) -> List<Progress> {
+  claim result.size == network.channels.size
 
-  needs = pinned_needs(state, system_id, network, ordered_flows(state, system_id, network))
-  schedule.flows_by_gate(network, needs, marks.map(of_gate => Progress { marks: of_gate }))
+  marks = usual_marks_by_gate(state, system_id, network)
+  List.filled_by(marks.size, gate => Progress {
+    marks: marks[gate],
+    overruns: state.overruns.all().under((system_id, gate)).values(),
+  })
 }
 
 // Each gate's marks are in the order that they were made.

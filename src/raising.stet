@@ -46,9 +46,10 @@ fn not_low() -> error.Error {
 // A raise is planned for when it's due, unless steps have been moved across that minute. It has to
 // come between the gate's last step and its next, and shares the last if there's no room.
 fn raise_at(state: State, system_id: Str, network: Network, gate: Size, due: Minute) -> Raise {
-  marks = usual_marks_by_gate(state, system_id, network)
-  last = marks[gate].last()?.planned else panic("it was set low")
-  steps = flows_of(state, system_id, network, marks)[gate].allowance.times()
+  gates = progress_by_gate(state, system_id, network)
+  last = gates[gate].marks.last()?.planned else panic("it was set low")
+  needs = pinned_needs(state, system_id, network, ordered_flows(state, system_id, network))
+  steps = schedule.flows_by_gate(network, needs, gates)[gate].allowance.times()
   jobs = jobs_by_gate(state, system_id, network)[gate].map(saved => saved.job.planned)
   wanted = max(due, last + 1)
   latest = (steps.filter(at => at > last) + jobs).min().map(next => max(next - 1, last))

@@ -4,6 +4,8 @@
 // down the channels that way, as far as it changes the water that gets through, and the gates below
 // make it when it gets to them. Steps never overtake each other, so a delay can't bring together
 // two flows that only fit a channel in turn.
+//
+// The exception is an Overrun, whose steps go down the channels on time.
 import ./demand { fits }
 import ./network { Channel, Flow, max_flow, Network }
 import ./series {
@@ -35,11 +37,25 @@ pub data Mark {
   is_pinned: Bool = false,
 }
 
+// A gate let `flow` through from `start` until `end`, though it was to be lowered, and an order
+// below it needed some of that water. So the gates below keep to their orders, as far as the water
+// goes, and catching.stet shares out what that leaves. `step` is when the lowering was planned for.
+pub data Overrun { step: Minute, start: Minute, end: Minute, flow: Flow }
+
+// Returns the first of a gate's overruns that hasn't ended by this minute.
+fn first_after(overruns: [Overrun], minute: Minute) -> Overrun? {
+  overruns.get(overruns.partition_point(over => over.end <= minute))
+}
+
 // What has happened at one gate. Its jobs are reported in turn, so both lists are in order, and the
 // claimed jobs come after the marks.
 pub data Progress {
   marks: List<Mark> = [],
-  claimed: List<Minute> = [],  // when each of its claimed jobs was planned for
+  claimed: List<Minute> = [],    // when each of its claimed jobs was planned for
+  overruns: List<Overrun> = [],  // in the order that they ended
+
+  // How it was really set up to its last adjustment, if it may have been held open past its marks.
+  as_set: Series = Series {},
 }
   where (every i in 1..marks.size {
     marks[i - 1].planned <= marks[i].planned and marks[i - 1].at <= marks[i].at
@@ -111,6 +127,23 @@ pub data Flows {
   inflow: Series,     // how much of that it lets through
 }
 
+// Returns the inflow that the gates below go by. In an overrun, that's what the gate's standing
+// setting let through of its allowance, whatever it was set to afterward.
+fn Flows.onward(self, overruns: [Overrun]) -> Series {
+  claim never panics
+  claim if is_strict(@inflow.steps) { is_strict(result.steps) }
+
+  if overruns.is_empty() { return @inflow }
+  edges = overruns.flat_map(over => [max(over.step, over.start), over.end])
+  steps = @inflow.with_steps_at(edges).steps.map(step => {
+    over = first_after(overruns, step.at) else return step
+    if step.at < max(over.step, over.start) { return step }
+    Step { ..step, flow: min(@allowance.flow_at(step.at), over.flow) }
+  })
+
+  Series { steps }
+}
+
 spec fn are_flows_for(flows: Flows, progress: Progress, channel: Channel) -> Bool {
   is_sound(flows.allowance, channel)
     and is_within(flows.inflow, flows.allowance)
@@ -130,16 +163,18 @@ pub fn flows_by_gate(network: Network, needs: [Series], gates: [Progress]) -> Li
     invariant found.size == gate and allowances.size == needs.size
     invariant every i in 0..needs.size { is_sound(allowances[i], network.channels[i]) }
 
-    Progress { marks, claimed } = gates[gate]
+    Progress { marks, claimed, overruns, .. } = gates[gate]
     allowance = allowances[gate].with_steps_at(marks.map(mark => mark.planned) + claimed)
     inflow = expected_inflow(allowance, marks)
 
     branches = network.branches(gate)
     wanted = branches.map(branch => needs[branch])
-    shares = sharing.allowances(supply(channel, inflow, needs[gate], wanted), wanted)
+    flows = Flows { allowance, inflow }
+    shares =
+      sharing.allowances(supply(channel, flows.onward(overruns), needs[gate], wanted), wanted)
     for index, share in shares { allowances[branches[index]] = share }
 
-    found.push(Flows { allowance, inflow })
+    found.push(flows)
   }
 
   found
@@ -160,13 +195,14 @@ pub fn plan(network: Network, needs: [Series], gates: [Progress]) -> List<List<S
     invariant slots.size == gate and feeds.size == gate + 1
 
     edit feed = feeds[channel.parent.map(parent => parent + 1) else 0]
-    Flows { allowance, inflow } = flows[gate]
+    allowance = flows[gate].allowance
     marks = gates[gate].marks
     slots.push(slots_for(allowance, feed.arrivals(allowance, marks.last()), gates[gate]))
 
     // The gates that come after this one go by its open jobs being done when due.
     visits = marks + slots[gate].map(slot => slot.as_done())
-    below = feed.branch_off(channel, inflow, feed.arrivals(allowance, none), visits)
+    below =
+      feed.branch_off(channel, flows[gate], feed.arrivals(allowance, none), visits, gates[gate])
     feeds.push(below)
   }
 
@@ -191,12 +227,13 @@ fn Feed.arrivals(self, allowance: Series, last: Mark?) -> List<Passing> {
 fn Feed.branch_off(
   edit self,
   channel: Channel,
-  inflow: Series,
+  flows: Flows,
   arrivals: [Passing],
   visits: [Mark],
+  progress: Progress,
 ) -> Feed {
-  proved require is_strict(inflow.steps) and ends_shut(inflow.steps), in_turn(arrivals)
-  proved require in_sequence(visits) and end_with(visits, inflow)
+  proved require is_strict(flows.inflow.steps) and ends_shut(flows.inflow.steps), in_turn(arrivals)
+  proved require in_sequence(visits) and end_with(visits, flows.inflow)
   claim never panics
 
   room = Series {
@@ -204,9 +241,16 @@ fn Feed.branch_off(
   }
 
   taken = @water.at_most(room)
-  @water = @water.less(room)
+  Progress { overruns, as_set, .. } = progress
+  @water = if as_set.steps.is_empty() {
+    @water.less(room)
+  } else {
+    @water.less(room.at_least(as_set))
+  }
 
-  made = setting_times(inflow, arrivals, visits)
+  inflow = flows.onward(overruns)
+  var made = setting_times(flows.inflow, arrivals, visits)
+  if not overruns.is_empty() { made = without_waiting(inflow, arrivals, made, overruns) }
   Feed {
     water: outflow(channel, taken),
     passings: timing.follow(inflow, arrivals, made, taken),
@@ -434,6 +478,34 @@ fn setting_times(inflow: Series, arrivals: [Passing], visits: [Mark]) -> List<Pa
     }
 
     flow = step.flow
+  }
+
+  timing.passings(inflow, times)
+}
+
+// Returns when a gate counts as set for each step, if none waits for the end of an overrun.
+fn without_waiting(
+  inflow: Series,
+  arrivals: [Passing],
+  made: [Passing],
+  overruns: [Overrun],
+) -> List<Passing> {
+  proved require is_strict(inflow.steps), in_turn(arrivals), in_turn(made)
+  claim never panics
+  claim in_turn(result)
+
+  var times = List<Minute>(), previous = Int.min_value()
+  for index, step in inflow.steps {
+    invariant times.size == index and never_falls(times) and every at in times { at <= previous }
+
+    (ready, at) = (max(previous, passing_time(arrivals, step.at)), passing_time(made, step.at))
+    previous = if first_after(overruns, ready) is some(over) and over.end <= at {
+      max(ready, over.start)
+    } else {
+      max(previous, at)
+    }
+
+    times.push(previous)
   }
 
   timing.passings(inflow, times)

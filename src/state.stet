@@ -5,7 +5,7 @@ import ./demand { Order }
 import ./late_water { LateWater }
 import ./network { Flow, Name, Network }
 import ./pins { Pin }
-import ./schedule { Detour }
+import ./schedule { Detour, Overrun }
 import ./series { Minute }
 
 pub const manager_role = 1  // An operator's role is 0, and each later manager's is higher.
@@ -69,6 +69,9 @@ pub type State {
 
   // The late water that may still need catching, under the key of the adjustment that ended it.
   pub late_water: store.Table<Key, LateWater> = store.Table(),
+
+  // By system, gate and end. They outlast their water, since later shares can depend on them.
+  pub overruns: store.Table<(Text, Int, Minute), Overrun> = store.Table(),
 
   // By system and gate. Each is kept until its gate's next report.
   pub raises: store.Table<(Text, Int), Raise> = store.Table(),
@@ -176,6 +179,7 @@ pub State is saved_state.Stored {
       settled_until: _,
       pins: _,
       late_water: _,
+      overruns: _,
       raises: _,
     } = after
 
