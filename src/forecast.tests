@@ -692,6 +692,16 @@ test "a gate that was opened again early stays open for late water when the plan
   expect season.course_so_far() == before
 }
 
+test "the late water that a gate stays open for doesn't become its own when the plan is pinned" {
+  (upper, left, side) = (0, 2, 4)
+  var season = Season.on(samples.forks(), [(left, 10, 10, 20), (side, 6, 20, 40)])
+  for at in [10, 25, 26] { season.do_next(upper, at) }
+  season.place(side, 1, 30, 31)
+  expect season.jobs_at(left).map(saved => (saved.job.due, Int(saved.job.setting)))
+    == [(30, 10), (40, 4), (45, 0)]
+  expect season.state.pins.all().under(("s", left)).values().all(pin => pin.flow == 0)
+}
+
 test "however the orders change, none of the water that passes a late or early gate is spilled" (
   busy: Busy,
   other_gate: Few?,
@@ -1075,8 +1085,12 @@ fn Season.raise_like(edit self, gate: Size, as_asked: Season) -> Bool {
 fn Season.expect_to_recover(edit self, gate: Size, as_asked: Season) {
   if not @raise_like(gate, as_asked) { return }
 
+  // Water that comes early goes to whichever branch is listed first, so it only mustn't spill.
+  expect @still_to_spill(gate) <= as_asked.still_to_spill(gate)
+  low = planning.marks_by_gate(@state, "s", @network)[gate].last() else panic("it was set low")
+  release = max(@now + 1 - @network.minutes_to_gate(gate), low.planned)
+
   // The gates below have their jobs at once, and still have once the new one is reported.
-  release = @now + 1 - @network.minutes_to_gate(gate)
   right = as_asked.planned_course()
   for until in [@now, @horizon()] {
     @work_until(until)

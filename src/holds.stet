@@ -122,7 +122,7 @@ pub fn apply(
   slots = changes(held, usual, progress, last, channel)
   List.filled_by(slots.size, index => Slot {
     ..slots[index],
-    detour: detour_for(slots[index].due, slots.get(index - 1)?.due, usual, last),
+    detour: detour_for(slots[index], slots.get(index - 1)?.due, usual, last),
   })
 }
 
@@ -184,11 +184,16 @@ fn latest_by(minute: Minute, usual: [Slot], before: Mark) -> Mark {
 }
 
 // `previous` is when the slot before this one is due.
-fn detour_for(due: Minute, previous: Minute?, usual: [Slot], last: Mark?) -> Detour {
+fn detour_for(own: Slot, previous: Minute?, usual: [Slot], last: Mark?) -> Detour {
+  due = own.due
   begun = usual.partition_point(slot => slot.due <= due)
   passed = previous.map(at => usual[..begun].partition_point(slot => slot.due <= at)) else 0
   is_usual = begun > passed and (usual[begun - 1].due == due or last?.at == due)
   skipped = usual[passed..if is_usual { begun - 1 } else { begun }].map(slot => slot.as_done())
-  if is_usual { return Detour { skipped } }
+  if is_usual {
+    setting = usual[begun - 1].setting
+    return Detour { skipped, usual: if setting < own.setting { setting } else { none } }
+  }
+
   Detour { skipped, is_extra: true, next_due: usual.get(begun)?.due }
 }

@@ -67,8 +67,9 @@ pub fn of_report(
   prolonged = earlier.filter(late => late.concerns(report) and job.due <= late.end)
   var step = try (prolonged.map(late => late.step).min() else lowering)
 
-  // If an overrun held this job up, the gates below have gone ahead of it, and still have to.
-  goes_on = overruns.last() is some(over) and job.planned <= over.end == job.due
+  // If an overrun held this job up, here or above, the gates below have gone ahead of it already.
+  goes_on = (overruns.last() is some(over) and job.planned <= over.end == job.due)
+    or (job.setting < standing and prolonged.any(late => late.overran is not none))
   if goes_on { step = min(step, job.due) }
   start = if prolonged.is_empty() and step > job.planned { max(step, job.due) } else { job.due }
 

@@ -188,7 +188,8 @@ fn visits_of(state: State, system_id: Str, network: Network) -> List<Visit> {
       marks[gate].push(mark)
     }
 
-    mark = holds.usual_mark(slot.as_done(), slot.detour, marks[gate].last())
+    done = Mark { ..slot.as_done(), setting: slot.detour.usual else slot.setting }
+    mark = holds.usual_mark(done, slot.detour, marks[gate].last())
     visits.push(Visit(key.1, gate, mark))
     marks[gate].push(mark)
   }

@@ -22,6 +22,7 @@ pub data Detour {
   skipped: List<Mark> = [],  // the usual slots before it that the gate is held open through
   is_extra: Bool = false,    // No usual slot is due with it.
   next_due: Minute? = none,  // when the next usual slot is due, if it's extra
+  usual: Flow? = none,       // the setting of the usual slot that's due with it, if that's lower
 }
 
 pub fn Slot.as_done(self) -> Mark { Mark { planned: @planned, at: @due, setting: @setting } }
