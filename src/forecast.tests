@@ -819,11 +819,25 @@ test "once a late closing or lowering is reported, nothing more is spilled below
   lapse: Lapse,
 ) {
   set_time_limit(120s)
+  busy.expect_late_water_to_be_caught(lapse)
+}
+
+test "a gate doesn't take one late job's water while it waits for the next one's" {
+  Busy.of("0300 0000 0000 4000 1000 0000", "1035 0002 0002 6030 0103 0020")
+    .expect_late_water_to_be_caught(Lapse { earlier_lowerings: 0, lateness: 4, report_delay: 1 })
+}
+
+test "a gate that an overrun kept low is opened further for the next late job's water" {
+  var season = Busy.of("0000 0000 0000 0000 0000 0000", "0020 0020 0020 0020 0170 0030").season()
+  season.slip_jobs(0, [10, 1])
+  season.slip_jobs(1, [0])
+  season.slip_jobs(0, [1])
+  expect season.spilled_below(0) == 0
+}
+
+fn Busy.expect_late_water_to_be_caught(self, lapse: Lapse) {
   for gate in 0..3 {
-    var season = busy.season()
-    season.now = 20
-    (late, at) = season.overlook(gate, lapse) else continue
-    season.do_job(late.id, at, late.job.setting)
+    var season = @after_lapse(gate, lapse) else continue
     spilled = season.spilled_so_far(gate)
     season.work_until(season.horizon())
     expect season.spilled_so_far(gate) == spilled and season.state.jobs.size() == 0

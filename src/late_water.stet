@@ -55,9 +55,6 @@ pub fn of_report(
   report: Report,
   now: Minute,
 ) -> (LateWater, Overrun?)? {
-  proved require needs.size == network.channels.size and gates.size == needs.size
-  proved require every gate, need in needs { schedule.is_sound(need, network.channels[gate]) }
-
   Report { gate, job, at, setting, standing } = report
   Progress { marks, overruns, .. } = gates[gate]
   if at <= job.due or standing == 0 { return none }
@@ -73,20 +70,16 @@ pub fn of_report(
   if goes_on { step = min(step, job.due) }
   start = if prolonged.is_empty() and step > job.planned { max(step, job.due) } else { job.due }
 
-  // This water goes by what the gate was set to, and not by what it let through in an overrun
-  // before.
-  var before = copy gates
-  before[gate].overruns.retain(over => over.end < (lowering else at))
-  released = if before[gate].overruns == overruns {
-    copy flows
-  } else {
-    schedule.flows_by_gate(network, needs, before)
-  }
-
+  // An overrun may have kept the gates below lower than this gate has stood since.
+  were_kept_low = overruns.any(over => over.end >= (lowering else at) and over.flow < standing)
   shares = List.filled_by(flows.size, below => {
     if below == gate or not network.path_to(below).has(gate) { return Share {} }
     made = gates[below].marks
-    own = lowering.map(planned => stood_before(planned, released[below].inflow, made)) else 0
+    own = lowering.map(planned => {
+      if were_kept_low { return needs[below].flow_at(planned - 1) }
+      stood_before(planned, flows[below].inflow, made)
+    }) else 0
+
     Share {
       most: max(own, prolonged.map(late => late.shares[below].most).max() else 0),
       kept: if setting < job.setting { min(own, made.last()?.setting else 0) } else { 0 },
@@ -238,9 +231,10 @@ pub fn limits(
   earliest: Minute,
 ) -> Limits {
   travel = network.minutes_to_gate(gate)
-  sources = known.filter_map(late => late.overran)
-  gives_way = network.path_to(gate)[1..].any(above => sources.has(above))
-  feeds_overrun = sources.any(source => network.path_to(source).has(gate))
+  above = network.path_to(gate)[1..]
+  overrun_ends = known.filter_map(late => if above.has(try late.overran) { late.end } else { none })
+  gives_way = not overrun_ends.is_empty()
+  feeds_overrun = known.any(late => late.overran is some(it) and network.path_to(it).has(gate))
   told = known
       .filter_map(late => {
         if late.shares[gate].most > 0 { late.reported - travel } else { none }
@@ -257,9 +251,11 @@ pub fn limits(
     ceilings.push(Series.between(since, end, most))
     floors.push(still_ordered(ordered, since, end, min(kept, last?.setting else 0)))
 
-    // A gate that made this step early can stay as it is until the water comes.
+    // A gate that made this step early can stay as it is until the water comes. But it can't in an
+    // earlier overrun, whose water the gates below it may have no share of.
     if last is some(mark) and mark.planned >= step {
-      ceilings.push(Series.between(mark.at, start, min(most, mark.setting)))
+      from = max(mark.at, overrun_ends.filter(at => at <= start).max() else mark.at)
+      ceilings.push(Series.between(from, start, min(most, mark.setting)))
     } else if gives_way and most > 0 {
       opens_from = min(opens_from, since)
     }
