@@ -138,9 +138,15 @@ fn Junction.serve(
 
   // While it takes all that reaches it anyway, standing further open harms nobody.
   passing = @water.less(least).at_least(least.less(usual).at_most(limits.contested))
-  most = limits.ceiling
+  var most = limits.ceiling
     .combine(passing, (flow, passes) => if passes == 0 { flow } else { 0 })
     .at_least(least)
+
+  // Nor is a gate that has had a job for this water sent back for minutes that have gone since.
+  if last is some(mark) and (limits.told else mark.at) <= mark.at < limits.opens_from {
+    gone = Series.between(mark.at + 1, limits.opens_from, standing)
+    most = most.at_least(limits.ceiling.at_most(gone))
+  }
 
   // A correcting job is due at once, but can't be done before the report that calls for it.
   meanwhile = if last is some(mark) and limits.told is some(until) {

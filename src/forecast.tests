@@ -906,8 +906,17 @@ test "the jobs for late water stay as they are while they're done on time" (
   lapse: Lapse,
 ) {
   set_time_limit(120s)
+  busy.expect_jobs_to_stay(lapse)
+}
+
+test "a gate isn't sent back for minutes that have gone, once its neighbor has been shut again" {
+  Busy.of("0000 0400 0000 0000 1000 6010", "0062 3005 0172 0070 0000 6150")
+    .expect_jobs_to_stay(Lapse { earlier_lowerings: 0, lateness: 2, report_delay: none })
+}
+
+fn Busy.expect_jobs_to_stay(self, lapse: Lapse) {
   for gate in 0..3 {
-    var season = busy.after_lapse(gate, Lapse { ..lapse, report_delay: none }) else continue
+    var season = @after_lapse(gate, Lapse { ..lapse, report_delay: none }) else continue
     planned = season.settings().sorted_by(it => (it.gate, it.at))
     season.work_until(season.horizon())
     expect season.settings().sorted_by(it => (it.gate, it.at)) == planned
