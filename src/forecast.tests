@@ -1146,8 +1146,17 @@ test "a gate that's set low after a late closing above is raised to what it woul
   for gate in 1..3 {
     (season, as_asked) = (copy late).blunder(gate, Blunder { ..blunder, after: 0 }) else continue
     var raised = copy season
-    raised.expect_to_recover(gate, as_asked)
+    raised.expect_same_water(gate, as_asked)
   }
+}
+
+// Raises the gate, and expects it to pass as much as if it had been set as asked, and none to
+// spill. With other jobs out of time too, the branches below may share that differently.
+fn Season.expect_same_water(edit self, gate: Size, as_asked: Season) {
+  if not @raise_like(gate, as_asked) { return }
+  (taken, wanted) = (@planned_course().taken[gate], as_asked.planned_course().taken[gate])
+  expect taken[@now + 1..] == wanted[@now + 1..]
+  expect @still_to_spill(gate) <= as_asked.still_to_spill(gate)
 }
 
 // Returns how much is spilled of the water that passes a gate from next minute on.
@@ -1173,12 +1182,7 @@ test "a gate is raised just the same if an order has been placed ahead of an ear
     var raised = copy season, right = copy as_asked
     raised.order(request)
     right.order(request)
-    if not raised.raise_like(gate, right) { continue }
-
-    // Early water that's for nobody's hours may go down the new order's branch, but not spill.
-    (course, as_asked_course) = (raised.planned_course(), right.planned_course())
-    expect course.taken[gate][raised.now + 1..] == as_asked_course.taken[gate][raised.now + 1..]
-    expect raised.still_to_spill(gate) <= right.still_to_spill(gate)
+    raised.expect_same_water(gate, right)
   }
 }
 

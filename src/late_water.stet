@@ -199,9 +199,25 @@ pub fn LateWater.after(self, report: Report, network: Network, flows: [Flows]) -
   LateWater { ..self, shares }
 }
 
-// Returns this water with the shares that it would have if this gate had been set as asked.
-pub fn LateWater.after_raising(self, gate: Size) -> LateWater {
-  LateWater { ..self, shares: @shares.map(share => share.after_raising(gate)) }
+// Returns this water with the shares that it would have if a gate's job for `planned` had been done
+// as asked.
+pub fn LateWater.after_raising(
+  self,
+  gate: Size,
+  planned: Minute,
+  network: Network,
+  ordered: [Series],
+) -> LateWater {
+  var shares = @shares.map(share => share.after_raising(gate))
+
+  // If it was low before this water was known of, it had a low share from the start.
+  if planned < @step and @overran is some(source) and network.gates_below(source).has(gate) {
+    for other in [gate] + network.gates_below(gate) {
+      shares[other].most = max(shares[other].most, ordered[other].flow_at(@step - 1))
+    }
+  }
+
+  LateWater { ..self, shares }
 }
 
 // Returns a flow for the minutes of an overrun in which a gate's orders need more than its share.

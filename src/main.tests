@@ -1381,6 +1381,20 @@ test "a gate that was opened too little for late water, or not at all, is raised
   })
 }
 
+test "a gate that's raised ahead of some late water takes all that the orders leave"
+    with scenarios {
+  with_server(() => {
+    meg = log_in("meg")
+    system = order_long_for_reeds(meg)
+    _ = meg.post("{system}/orders", order_body("Gums", 90, "17T18:00", "18T00:00"))
+    report_among_others(meg, system, "North 450 03T12:00", "03T12:00", 225)
+    report_among_others(meg, system, "Main 100 16T12:00", "16T15:00", 100)
+    expect raise(meg, system, "North").status() == 201
+    expect jobs_at(meg, system, "North")
+      == ["North 450 16T15:01", "North 360 17T12:00", "North 0 17T15:00"]
+  })
+}
+
 test "of several requests to raise a gate, one sends someone" with scenarios {
   with_server(() => {
     meg = log_in("meg")

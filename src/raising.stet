@@ -13,7 +13,8 @@ pub fn raise_gate(edit state: State, edit tx: Tx, system_id: Str, gate: Size) ->
   is_awaited = jobs_by_gate(state, system_id, network)[gate].any(saved => saved.job.due <= due)
   if not low.is_low() or is_awaited { fail not_low() }
 
-  raise = raise_at(state, system_id, network, gate, due - network.minutes_to_gate(gate))
+  ordered = ordered_flows(state, system_id, network)
+  raise = raise_at(state, system_id, network, ordered, gate, due - network.minutes_to_gate(gate))
   state.raises.put((system_id, gate), raise)
 
   // A gate below that has already made this step needs to make it again too.
@@ -27,10 +28,10 @@ pub fn raise_gate(edit state: State, edit tx: Tx, system_id: Str, gate: Size) ->
   }
 
   for (key, late) in state.late_water.all().under(system_id).to_list() {
-    state.late_water.put(key, late.after_raising(gate))
+    state.late_water.put(key, late.after_raising(gate, low.job.planned, network, ordered))
   }
 
-  lift_pins(edit state, system_id, network, low.job, from: raise.planned)
+  lift_pins(edit state, system_id, network, ordered, low.job, from: raise.planned)
 
   // The plan says what the gate should have. If that's no more than it has, none of this is saved.
   replan(edit state, edit tx, system_id)
@@ -45,10 +46,17 @@ fn not_low() -> error.Error {
 
 // A raise is planned for when it's due, unless steps have been moved across that minute. It has to
 // come between the gate's last step and its next, and shares the last if there's no room.
-fn raise_at(state: State, system_id: Str, network: Network, gate: Size, due: Minute) -> Raise {
+fn raise_at(
+  state: State,
+  system_id: Str,
+  network: Network,
+  ordered: [Series],
+  gate: Size,
+  due: Minute,
+) -> Raise {
   gates = progress_by_gate(state, system_id, network)
   last = gates[gate].marks.last()?.planned else panic("it was set low")
-  needs = pinned_needs(state, system_id, network, ordered_flows(state, system_id, network))
+  needs = pinned_needs(state, system_id, network, ordered)
   steps = schedule.flows_by_gate(network, needs, gates)[gate].allowance.times()
   jobs = jobs_by_gate(state, system_id, network)[gate].map(saved => saved.job.planned)
   wanted = max(due, last + 1)
@@ -58,14 +66,21 @@ fn raise_at(state: State, system_id: Str, network: Network, gate: Size, due: Min
 
 // Pins keep a low setting in the plan, along with what it left for the gates below. This lifts them
 // to what the orders need, until the gate's next job.
-fn lift_pins(edit state: State, system_id: Str, network: Network, low: Job, from: Minute) {
+fn lift_pins(
+  edit state: State,
+  system_id: Str,
+  network: Network,
+  ordered: [Series],
+  low: Job,
+  from: Minute,
+) {
   if state.pins.count_under(system_id) == 0 { return }
   next = jobs_by_gate(state, system_id, network)[low.gate].first()?.job.planned
-  for gate, ordered in ordered_flows(state, system_id, network) {
+  for gate, need in ordered {
     if not network.path_to(gate).has(low.gate) { continue }
     most = if gate == low.gate { low.setting } else { network.channels[gate].capacity }
-    early = Series.between(from, low.planned, ordered.flow_at(low.planned))
-    least = ordered.at_least(early).at_most(Series.between(from, next else Int.max_value(), most))
+    early = Series.between(from, low.planned, need.flow_at(low.planned))
+    least = need.at_least(early).at_most(Series.between(from, next else Int.max_value(), most))
     for pin in pins.lifted(state.pins.all().under((system_id, gate)).values(), least) {
       state.pins.put((system_id, gate, pin.start), pin)
     }
