@@ -1146,7 +1146,15 @@ test "a gate that's set low after a late closing above is raised to what it woul
   for gate in 1..3 {
     (season, as_asked) = (copy late).blunder(gate, Blunder { ..blunder, after: 0 }) else continue
     var raised = copy season
-    raised.expect_same_water(gate, as_asked)
+
+    // The gates below an early opening don't move up for late water that a gate above is held open
+    // for.
+    made = planning.marks_by_gate(season.state, "s", season.network)[gate]
+    if made.any(mark => mark.planned > season.now + 1 - season.network.minutes_to_gate(gate)) {
+      _ = raised.raise_like(gate, as_asked)
+    } else {
+      raised.expect_same_water(gate, as_asked)
+    }
   }
 }
 
