@@ -12,6 +12,8 @@ pub fn ledger(state: State, system_id: Str, now: Minute, until: Minute) -> Ledge
 
 // Returns the outlook for each of a system's orders, by its id.
 pub fn outlooks(state: State, system_id: Str, now: Minute) -> Map<Text, Outlook> {
+  claim succeeds == (state.systems.row(system_id) is not none)
+
   network = planning.network_of(state, system_id)
   rows = state.orders.all().under(system_id).to_list()
   var found = Map<Text, Outlook>()

@@ -1095,7 +1095,7 @@ fn Season.raise_like(edit self, gate: Size, as_asked: Season) -> Bool {
   // depends on the jobs that it would have had in between.
   had_more_jobs = as_asked.settings().count(it => it.gate == gate and it.at <= due)
     > @state.adjustments.all().values().count(made => made.job.gate == gate)
-  if is_low and had_more_jobs and @state.late_water.size() > 0 {
+  if (is_low or raised is not none) and had_more_jobs and @state.late_water.size() > 0 {
     expect raised?.0 == due
     return true
   }

@@ -112,6 +112,8 @@ fn answer_order(edit state: State, edit tx: Tx, system_id: Str, order: Order) ->
     any id: Text { state.orders.row((system_id, id)) == order }
   }
 
+  claim if succeeds { planning.keeps_rules(old state, state, system_id) }
+
   network = planning.network_of(state, system_id)
   id = planning.place_order(edit state, edit tx, system_id, order) catch e {
     return match e {

@@ -42,6 +42,7 @@ pub fn place_order(edit state: State, edit tx: Tx, system_id: Str, order: Order)
     network_found is some(found) and demand.is_overfilled(found, orders_wanted, over)
   }
 
+  claim keeps_rules(old state, state, system_id)
   claim if fails TooSoon(_) { order.start < next_minute(old tx) }
   claim if fails error.Error(_) and network_found is some(found) {
     not has_room_for(found, orders_wanted)
@@ -96,6 +97,10 @@ pub fn cancel_order(edit state: State, edit tx: Tx, system_id: Str, id: Str) -> 
     else fail error.conflict("all of this order's water was due to leave already", code: "too_late")
 
   for ((_, other_id), other) in unfinished {
+    invariant every key: Key {
+      key.0 == system_id or state.orders.row(key) == old state.orders.row(key)
+    }
+
     state.orders.put((system_id, other_id), other.canceled(from: next))
   }
 

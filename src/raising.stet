@@ -54,6 +54,9 @@ fn raise_at(
   gate: Size,
   due: Minute,
 ) -> Raise {
+  proved require ordered.size == network.channels.size
+  proved require every other, need in ordered { schedule.is_sound(need, network.channels[other]) }
+
   gates = progress_by_gate(state, system_id, network)
   last = gates[gate].marks.last()?.planned else panic("it was set low")
   needs = pinned_needs(state, system_id, network, ordered)

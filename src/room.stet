@@ -1,6 +1,7 @@
 // Finds when the channels have room for another order. Every time is by the release clock.
 import ./demand { Order }
 import ./network { Network }
+import ./schedule
 import ./series { Series }
 
 // Returns `wanted`, put off until the first minute from which all of it fits beside `orders`. It
@@ -33,9 +34,8 @@ fn spare_flow(network: Network, needs: [Series], position: Size) -> Series {
   var spare = series.unlimited
   for gate in reverse network.path_to(position) {
     channel = network.channels[gate]
-    spare = spare.combine(needs[gate], (more, needed) => {
-      channel.outflow_from(min(needed + more, channel.capacity)) - channel.outflow_from(needed)
-    })
+    most = spare.combine(needs[gate], (more, needed) => min(needed + more, channel.capacity))
+    spare = schedule.outflow(channel, most).less(schedule.outflow(channel, needs[gate]))
   }
 
   spare

@@ -95,15 +95,53 @@ pub fn Series.times_between(self, start: Minute, end: Minute) -> List<Minute> {
   later[..later.partition_point(step => step.at < end)].map(step => step.at)
 }
 
+pub spec fn is_gap(steps: [Step], start: Int, minutes: Int) -> Bool {
+  every minute in start..start + minutes { flow_in(steps, minute) == 0 }
+}
+
 // Returns the first minute, from `earliest` on, that begins this many minutes with no flow. It's
 // none if the flow never stops for that long.
 pub fn Series.first_gap(self, earliest: Minute, minutes: Int) -> Minute? {
-  claim if result is some(start) { start >= earliest }
+  claim if result is some(start) { start >= earliest and is_gap(@steps, start, minutes) }
+  claim if result is some(start) and is_strict(@steps) and minutes > 0 {
+    every sooner in earliest..start { not is_gap(@steps, sooner, minutes) }
+  }
 
+  proof steps_ascend(self)
   var start = earliest
   for index, step in @steps {
+    invariant every minute: Minute {
+      if start <= minute and (index == @steps.size or minute < @steps[index].at) {
+        flow_in(@steps, minute) == 0
+      }
+    }
+
+    invariant if is_strict(@steps) and minutes > 0 {
+      every sooner in earliest..start { not is_gap(@steps, sooner, minutes) }
+    }
+
+    prove every minute: Minute {
+      if step.at <= minute and (index + 1 == @steps.size or minute < @steps[index + 1].at) {
+        flow_in(@steps, minute) == step.flow
+      }
+    } by {
+      if step.at <= minute and (index + 1 == @steps.size or minute < @steps[index + 1].at) {
+        flow_after(@steps, index + 1, minute)
+      }
+    }
+
     if step.at >= start + minutes { break }
-    if step.flow > 0 { start = max(start, (try @steps.get(index + 1)).at) }
+    if step.flow == 0 { continue }
+    next = try @steps.get(index + 1)
+
+    // A run that starts before the next step would meet this one.
+    prove every sooner in start..next.at {
+      not is_strict(@steps) or minutes <= 0 or not is_gap(@steps, sooner, minutes)
+    } by {
+      if is_strict(@steps) { flow_after(@steps, index + 1, max(sooner, step.at)) }
+    }
+
+    start = max(start, next.at)
   }
 
   start

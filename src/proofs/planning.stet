@@ -30,6 +30,20 @@ spec fn keeps_claims(before: State, after: State) -> Bool {
   }
 }
 
+// What the store's rules ask of a change to one system's orders.
+pub spec fn keeps_rules(before: State, after: State, system_id: Str) -> Bool {
+  keeps_claims(before, after)
+    and (every key: Key {
+      after.orders.row(key) == before.orders.row(key)
+        or (key.0 == system_id and after.orders_fit(system_id))
+    })
+    and (every key: Key {
+      (key.0 == system_id and after.is_workable(key)) or after.jobs.row(key) == before.jobs.row(key)
+    })
+    and ((every key: Key { after.jobs.row(key) == before.jobs.row(key) })
+      or every key: Key { key.0 != system_id or after.is_workable(key) })
+}
+
 // No job has changed but those at this gate.
 spec fn only_revises(before: State, after: State, system_id: Str, gate: Int) -> Bool {
   every key: Key {
