@@ -126,18 +126,38 @@ def shut_top_gate_late():
     do_job(system, soonest[0])
 
 
+def overrun_at_top_gate():
+    """Shuts the top gate so late that the next order has begun, and expects that to get the water."""
+    system = "/systems/" + call("POST", "/systems", {"name": name(3), "channels": channels}, 201)["id"]
+    for i in range(2, order_count):
+        call("POST", f"{system}/orders", order(i), 201)
+    travel = sum(each["travel_minutes"] for each in channels[: trunk_length + 1])
+    release = int(time.time()) // 60 + 2
+    brief = {**hour_of_water(trunk_length, release + travel), "end": timestamp(release + travel + 1)}
+    call("POST", f"{system}/orders", brief, 201)
+    larger = {**hour_of_water(trunk_length, release + travel + 2), "flow": 2 * flow}
+    call("POST", f"{system}/orders", larger, 201)
+    opening, closing, raising = call("GET", f"{system}/jobs?limit=3")["items"]
+    do_job(system, opening)
+
+    time.sleep(max(0, (release + 3) * 60 - time.time()))
+    do_job(system, closing)
+    do_job(system, raising)
+    below = [job for job in call("GET", f"{system}/jobs?limit=20")["items"] if job["gate"] == name(1)]
+    assert all(job["setting"] > 0 for job in below[:2]) and below[2]["setting"] == 0
+    assert check_books(system, "9999-01-01T00:00:00Z")["spilled"] == 0
+
+
 server = start()
 try:
     token = call("POST", "/login", LOGIN)["token"]
     system = "/systems/" + call("POST", "/systems", {"name": name(0), "channels": channels}, 201)["id"]
-    placed = [call("POST", f"{system}/orders", order(i), 201) for i in range(order_count)]
+    placed = [call("POST", f"{system}/orders", order(i), 201) for i in range(1, order_count)]
     assert all(each["shortfall"] == 0 for each in placed)
-    assert call("POST", f"{system}/orders", order(0), 409)["error"] == "too_many_orders"
 
     end = check_books(system, "9999-01-01T00:00:00Z")
     assert end["delivered"] == sum(each["ordered"] for each in placed) and end["spilled"] == 0
     assert check_books(system, timestamp(middle))["traveling"] > 0
-    assert len(call("GET", f"{system}/orders?limit=500")["items"]) == min(order_count, 500)
     assert call("GET", f"{system}/jobs?mine=true")["items"] == []
 
     job = call("GET", f"{system}/jobs?limit=500")["items"][0]
@@ -146,6 +166,17 @@ try:
     done = {"at": now(), "setting": job["setting"] // 2}
     report = call("POST", f"{system}/jobs/{job['id']}/report", done)
     assert report["orders"][0]["shortfall"] > 0
+
+    # A make-up is the last order that the system has room for.
+    [short] = call("GET", f"{system}/orders?outstanding=true&limit=500")["items"]
+    made_up = call("POST", f"{system}/orders/{short['id']}/make_up", status=201)
+    assert made_up["expected"] == made_up["ordered"] >= short["outstanding"]
+    assert call("POST", f"{system}/orders", order(0), 409)["error"] == "too_many_orders"
+    assert len(call("GET", f"{system}/orders?limit=500")["items"]) == min(order_count, 500)
+    call("POST", f"{system}/orders/{made_up['id']}/cancel")
+    assert call("POST", f"{system}/orders/{short['id']}/make_up", status=409)["error"] == "too_many_orders"
+    assert call("POST", f"{system}/raise", {"gate": name(0)}, 201)["setting"] == job["setting"]
+
     call("POST", f"{system}/orders/{placed[-1]['id']}/cancel")
     check_books(system, timestamp(middle))
     jobs = call("GET", f"{system}/jobs?limit=500")
@@ -165,6 +196,7 @@ try:
 
     if "late" in sys.argv:
         shut_top_gate_late()
+        overrun_at_top_gate()
 
     server.kill()
     server.wait()
