@@ -1,5 +1,4 @@
 // These tests put generated systems through generated seasons, and compare them with the model.
-import arrays
 import error
 import server/saved_state { Tx }
 import ./demand { Order, OverCapacity }
@@ -382,20 +381,29 @@ data Busy { reaches: [Reach; 6], requests: [Request; 6] }
 
 // Each word has the four fields of a reach or a request, a digit for each.
 fn Busy.of(reaches: Str, requests: Str) -> Busy {
-  Busy {
-    reaches: arrays.map([0, 1, 2, 3, 4, 5], i => {
-      [parent, travel, loss, capacity] = digits(reaches, i)
-      Reach { parent, travel, loss, capacity }
-    }),
-    requests: arrays.map([0, 1, 2, 3, 4, 5], i => {
-      [wetland, flow, notice, length] = digits(requests, i)
-      Request { wetland, flow, notice, length }
-    }),
+  var busy = Busy { reaches: [Reach.of(reaches, 0); 6], requests: [Request.of(requests, 0); 6] }
+  for word in 1..6 {
+    busy.reaches[word] = Reach.of(reaches, word)
+    busy.requests[word] = Request.of(requests, word)
   }
+
+  busy
+}
+
+fn Reach.of(words: Str, word: Int) -> Reach {
+  [parent, travel, loss, capacity] = digits(words, word)
+  Reach { parent, travel, loss, capacity }
+}
+
+fn Request.of(words: Str, word: Int) -> Request {
+  [wetland, flow, notice, length] = digits(words, word)
+  Request { wetland, flow, notice, length }
 }
 
 fn digits(words: Str, word: Int) -> [Few; 4] {
-  arrays.map([0, 1, 2, 3], i => Few(words[word * 5 + i] - '0'))
+  var found: [Few; 4] = [0; 4]
+  for place in 0..4 { found[place] = Few(words[word * 5 + place] - '0') }
+  found
 }
 
 // Time has moved on past all of the jobs, so they can be reported for any minute.
