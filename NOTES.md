@@ -58,6 +58,8 @@
 - Each gate that would stand too low for it gets a job to raise it when that water arrives.
 - It never grows or shrinks by itself. If it falls short or is canceled, what it misses is outstanding on
   the first order again.
+- `by` may have seconds. If the `earliest_end` is after the year 9999, it's null.
+- The refusals come in this order: `nothing_outstanding`, `over_capacity`, `too_late`, `too_many_orders`.
 - Canceling an order cancels its make-ups that still have water to leave. If only they have, the order
   keeps its hours and shows as canceled.
 
@@ -68,8 +70,8 @@
   it but not the closing, and the missed water is reported as a shortfall.
 - The jobs below a gate follow the water that really gets through it, whichever order it was released
   for. After an early opening or raising, they move up to when the extra water first reaches them.
-  After a late closing or lowering, they move back to when the last of it has. A gate that gets none
-  of the extra water keeps its jobs where they are.
+  After a late closing or lowering, they move back to when the last of it has, unless an order needs that
+  water. A gate that gets none of the extra water keeps its jobs where they are.
 - To tell what gets through, the other gates are taken as they've been reported, and their open jobs
   as done when due. Water that a gate takes from its neighbor is that neighbor's shortfall.
 - An early closing or lowering moves the ones below it up too.
@@ -84,6 +86,10 @@
   manager raises it. One that was set too high gets a correcting job at once.
 - A job to raise a gate is due next minute, for the setting that the gate would have then if it had been
   set as asked. The gates below follow the extra water. If it's reported low too, that stands.
+- A gate that was opened too little for late water, or turned it down, can be raised for that too. Its job
+  may be for a higher setting than the water needs, if that takes no more.
+- If the orders have changed ahead of an early job, a gate that's raised in between goes no higher than
+  the orders that stand now need.
 - After a low setting, the settings below are lowered to match. Branches that were already running
   keep their water first. If a gate is changed to too high a setting and then corrected to too low a
   one, the jobs below stay as they were, for the water that has passed.
@@ -99,7 +105,11 @@
 **Late water**
 - Late water goes to an order first. A late closing or lowering doesn't hold up an opening or a raising
   below it whose water is there. The gates that take the late water go down on time to what the orders
-  leave over, and the rest of the way when it has passed.
+  leave over, and the rest of the way when it has passed. A report that an older build took stays as it
+  was planned then.
+- If the orders need more than the late water, those that were running keep theirs, and a new one is opened
+  for the rest until its own water comes. If its gate was opened before the report came in, it stays so.
+- A late raising still holds up the openings below it, even where the water changes branch just then.
 - When a late closing or lowering is reported, each gate below that has already been shut or lowered
   gets a job to open it again, and one to put it back when the last of the late water has reached it.
 - The opening is due in the minute that the report comes in, or when the water first reaches that gate,
@@ -107,10 +117,12 @@
   took.
 - A gate is opened only for water that would otherwise spill, and no higher than it stood before the
   step that was late. If several could take it, they're served in the order that they're listed.
-- A gate stays open through a gap or a dip in that water, unless it would take a neighbor's. Then it
-  gets more jobs. A job to open a gate again or put it back has the `planned` of the job before it.
-- An opening that's reported with the setting that the gate already has isn't asked for again. One
-  that's reported low stands, and the gates below follow. A later report of more late water is new.
+- A gate stays open through a gap or a dip in that water, unless it would take a neighbor's or an order
+  has taken part of it. Then it gets more jobs.
+- A job to open a gate again or put it back has the `planned` of the job before it.
+- An opening that's reported with the setting that the gate already has isn't asked for again, unless a
+  manager raises it. One that's reported low stands, and the gates below follow. A later report of more
+  late water is new.
 - A gate that's shut or lowered ahead of its job after the report has come in stays so. That goes by
   when it was shut, so one that was shut before then is opened again even if it's reported afterward.
 - After a late, low setting above, a correcting job is due at once, but goes no lower than that gate's

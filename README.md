@@ -4,7 +4,8 @@ An HTTP service that turns wetland water orders into timed gate adjustments for 
 manager describes a branching channel system, and orders a flow at a wetland for certain hours. The
 service works backward to the jobs at each gate. Operators claim those, and report the time and the
 setting that they really used. The service then moves the jobs downstream, and says what each order
-will get and how far short that is.
+will get and how far short that is. The manager can send someone back to a gate that was set too low,
+and make up the water that an order has missed.
 
 ## Running it
 
@@ -54,6 +55,8 @@ api "$system/water?at=$(at '30 hours')"
 - If a gate is shut or lowered late, the jobs below it wait for the extra water. Gates that were shut
   before the report came in get jobs to open them again for what would spill, and to put them back. To
   turn that water down, report the opening with the setting that the gate already has.
+- Late water goes to an order first. The gates that take it go down on time to what the orders leave
+  over, and the rest of the way when it has passed.
 
 ## Routes
 Everything but `POST /login` and `GET /healthz` needs `Authorization: Bearer TOKEN`. Only a manager
@@ -68,8 +71,10 @@ may use the routes marked *. S stands for `/systems/:id`.
 | `POST /systems` * | `name`, `channels` | Describes a channel system |
 | `GET /systems`, `GET S` | | Lists the systems, or shows one |
 | `POST S/orders` * | `wetland`, `flow`, `start`, `end` | Orders water for those hours at the wetland |
-| `GET S/orders`, `GET S/orders/:id` | | Gives the volume `ordered`, `delivered` so far and `expected`, and the `shortfall` |
-| `POST S/orders/:id/cancel` * | | Ends an order with the water that was already due to leave |
+| `GET S/orders`, `GET S/orders/:id` | `?outstanding=true` for those with some | Gives the volume `ordered`, `delivered` so far and `expected`, and the `shortfall`. Its make-ups expect `made_up`, which leaves `outstanding` |
+| `POST S/orders/:id/make_up` * | `flow` and `by`, both optional | Orders what's outstanding as soon as it fits, to end by `by`. The new order's `makes_up` is this one's id |
+| `POST S/orders/:id/cancel` * | | Ends an order and its make-ups with the water that was already due to leave |
+| `POST S/raise` * | `gate` | Gives a job, due next minute, to raise a gate that was set lower than its job asked |
 | `GET S/jobs`, `GET S/jobs/:id` | `?mine=true` for your own | Gives the open jobs, soonest first |
 | `POST S/jobs/:id/claim`, `POST S/jobs/:id/release` | | Takes a job, or gives it up. The manager can release anyone's |
 | `POST S/jobs/:id/report` | `at`, `setting` | Records the adjustment, replans, and shows the orders that it served |
@@ -81,11 +86,13 @@ A write that repeats an `Idempotency-Key` header isn't done twice.
 
 A refusal has an `error` and a `message`, and a 400 names its `field`. An order gets 409
 `over_capacity`, with the `channel`, its `capacity`, the flow `needed` and the time `at`, or 409
-`too_soon`, with the `earliest_start`.
+`too_soon`, with the `earliest_start`. A make-up gets 409 `nothing_outstanding`, `over_capacity` if its
+flow wouldn't fit even alone, or `too_late`, with the `earliest_end`. A gate gets 409 `not_low` if it
+should be no higher than it stands, or has a job due by next minute.
 
 **Limits.** There can be 1,000 systems of 100 channels. A channel carries up to 100,000,000 units a
 minute, and takes up to a year. Over its life, a system takes 5,000 orders, which may pass 25,000
-gates between them. An order has to end within ten years.
+gates between them. An order has to end within ten years. A make-up counts as an order.
 
 ## What's checked
 The proofs take the store's library on trust. Unless it says otherwise, each is about the calls that
@@ -116,7 +123,10 @@ proved for each system from its next replan on.
   capacity, and a flow over that which it would really need. Turning the request into an order, the
   times that travel adds, and the tests for "in time" and for the limits are only tested.
 - An order that gets 201 is saved. A cancellation saves just the part of it that was to leave the
-  storage before the next minute. Reading the clock is only tested.
+  storage before the next minute. Reading the clock, and canceling its make-ups, are only tested.
+- A make-up's length is the fewest whole minutes that hold a given volume, and waiting for room only moves
+  it later. The search for room finds the first gap that's long enough. Working out what's outstanding,
+  the earliest start and the minutes that have no room is only tested.
 - What's worked out as delivered to an order is at most what's expected, and that's at most what was
   ordered, so a shortfall is never negative. That those amounts are right, and get into the reply, is
   only tested.
@@ -141,7 +151,7 @@ proved for each system from its next replan on.
 - Before a change is saved: only a manager orders water, an order is for one of its system's
   wetlands, a job that's reported is no longer open, and there are at most 1,000 systems.
 - At each replan: a gate's adjustments are in order, and its claimed jobs come after them.
-- In each forecast: a gate's settings are in order of time.
+- In each forecast, and each replan while late water is going to an order: a gate's settings are in order of time.
 
 **Only tested**
 - Generated systems and seasons are compared with a plain minute-by-minute model: which orders are
@@ -160,6 +170,12 @@ proved for each system from its next replan on.
   gate stood, and isn't asked for again once it's turned down.
 - After a late, low setting at the first gate, no gate is corrected below its orders' share of the
   earlier water.
+- If one lowering is late, but holds up no job at its gate, no order below it is short.
+- A gate that's raised gets the setting that it would have had, or for late water one that takes as much.
+  If it's the only gate that was set wrong or out of time, no more spills below it from then on than would have.
+- After any mix of jobs and orders, a make-up is met in full, leaves nothing outstanding, and takes
+  nothing from another order. It starts in the first minute that the model has room for it. Of several
+  requests at once, one orders it.
 - A manager can disable just the managers who were added before her, and they stay out after a restart.
 - The routes are tested with racing callers, crashes and disk faults, and test/largest.py and the
   scripts in slow/ run the built server at its limits.

@@ -3,7 +3,8 @@
 
 PROGRAM is the server's path, and PORT is a free port. By default this fills a chain of 100 channels
 with 50,000 jobs. With the argument `wide`, it puts 5,000 overlapping orders on a broad system.
-With `late` too, it waits a few minutes, so that a closing at the top can be reported late.
+With `late` too, it waits a few minutes, so that a closing at the top can be reported late: once
+with the gates below already shut, and once with an order that needs the water.
 """
 import http.client
 import json
