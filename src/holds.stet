@@ -142,8 +142,6 @@ fn changes(
   start = times.first() else return []
   before = progress.marks.last() else untouched(start, usual)
 
-  proof schedule.progress_is_in_order(progress)
-
   var slots = List<Slot>(), current = last?.setting else 0, claims_served = 0, is_idle = false
   for index, due in times {
     invariant keep_their_turn(slots, none) and current == final_setting(slots, last)

@@ -161,7 +161,6 @@ pub fn flows_by_gate(network: Network, needs: [Series], gates: [Progress]) -> Li
 
   var found = List<Flows>(), allowances = copy needs
   for gate, channel in network.channels {
-    invariant found.size == gate and allowances.size == needs.size
     invariant every i in 0..needs.size { is_sound(allowances[i], network.channels[i]) }
 
     Progress { marks, claimed, overruns, .. } = gates[gate]

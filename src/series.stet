@@ -116,6 +116,7 @@ pub fn Series.first_gap(self, earliest: Minute, minutes: Int) -> Minute? {
       }
     }
 
+    // Every start that has been passed over meets some flow.
     invariant if is_strict(@steps) and minutes > 0 {
       every sooner in earliest..start { not is_gap(@steps, sooner, minutes) }
     }

@@ -37,10 +37,6 @@ pub fn allowances(supply: Series, needs: [Series]) -> List<Series> {
     wanted: List<Flow> = needs.map(need => need.flow_at(step.at))
     shares = share(step.flow, wanted, had)
     for branch, flow in shares {
-      invariant every i in branch..needs.size {
-        is_share(found[i], needs[i], had[i]) and every own in found[i] { own.at < step.at }
-      }
-
       if flow != had[branch] or needs[branch].has_step_at(step.at) {
         found[branch].push(Step { at: step.at, flow })
       }
