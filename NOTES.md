@@ -1,6 +1,8 @@
 # Notes
 
 ## Open questions about the spec
+- **Which setting should the list of adjustments show once it's put right?** Both. An adjustment is never
+  altered, so its `setting` stays as it was typed, and it gains a `corrected_to`, which is the one that counts.
 - **Should gates be opened again for what a half-done closing lets through?** Not here. "A closing
   that's done on a second visit" is read as one whose first visit left the gate as it was. If Main is
   turned from 500 to 200 on time, and only shut a day later, that's a setting that's too high. The jobs
@@ -13,7 +15,8 @@
 1. Every unit that was released is delivered, lost, spilled or still traveling.
 2. An order that would overfill a channel is refused with that channel's name, and no job asks for
    more than its channel can carry.
-3. An adjustment that has been made is never altered or forgotten.
+3. An adjustment that has been made is never altered or forgotten. A setting that's put right is kept
+   beside it.
 4. If every job is done on time and as asked, each wetland gets exactly what was ordered.
 5. When a job is done late, the jobs below it wait for the water, and I'm told the shortfall.
 6. No gate is left open without a job to close it.
@@ -32,6 +35,8 @@
 15. The same shortfall is never ordered twice, even by two requests at once.
 16. If one lowering is late, but holds up no job at its own gate, and all else is done on time and as
     asked, no order below it is short.
+17. A report that's put right in the minute that it came in, with nothing else done in between, leaves
+    the same jobs (ids aside), shortfalls and totals as if it had been typed right.
 
 ## Other rules
 **People and systems**
@@ -134,8 +139,17 @@
 - A gate's jobs are reported in order. To clear one that was never done, report it with the setting
   that the gate already had. If that leaves the gate too far open, it gets a correcting job.
 - A report's reply shows only the orders below its gate. A neighbor's shortfall is in its own order.
-- A mistaken report can't be corrected. That would alter an adjustment that has been made.
 - A report's time is rounded down to the minute. It can't be in the future, before that gate's last
   adjustment, or before the system was described.
 - A setting over the channel's capacity is recorded. At the first gate, the excess counts as released
   and spilled.
+
+**Putting a setting right**
+- Only a gate's latest adjustment can be put right, by its operator or a manager, and never its time. The
+  refusals come in this order: 400, 404, 403, `not_latest`.
+- The jobs, the shortfalls and the totals go by the right setting, as from the time that the gate was set.
+  A make-up that has been ordered stays as it is.
+- A gate below that has been set since, no lower than its job asked, and is now too low gets a job to raise
+  it, due next minute. The gates below it follow the extra water. It gets none if its next job is due by then.
+- A gate below that was set lower than its job asked stands, until a manager raises it.
+- A manager's job to raise the gate is withdrawn if the gate turns out not to be low.
