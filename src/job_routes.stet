@@ -11,7 +11,7 @@ import ./order_routes { OrderView }
 import ./paging { Listing, PageSize, Wanted }
 import ./planning
 import ./series { Minute }
-import ./state { Adjustment, database, Job, State }
+import ./state { Adjustment, database, Job, Key, State }
 
 pub fn add_routes(edit router: http.Router<Text>) {
   router.read("GET /systems/:system_id/jobs", list)
@@ -20,6 +20,7 @@ pub fn add_routes(edit router: http.Router<Text>) {
   router.write("POST /systems/:system_id/jobs/:id/release", release)
   router.write("POST /systems/:system_id/jobs/:id/report", report)
   router.read("GET /systems/:system_id/adjustments", list_adjustments)
+  router.write("POST /systems/:system_id/adjustments/:id/correct", correct)
   router.write("POST /systems/:system_id/raise", raise)
 }
 
@@ -97,13 +98,26 @@ fn raise(manager: Staff<Text>, request: Request, system_id: Str, low: LowGate) -
   })
 }
 
-data AdjustmentView is Json { job: JobView, at: Timestamp, setting: Int, minutes_late: Int }
+// `setting` is as it was reported. `corrected_to` is left out unless that has been put right.
+data AdjustmentView is Json {
+  job: JobView,
+  at: Timestamp,
+  setting: Int,
+  corrected_to: Flow?,
+  minutes_late: Int,
+}
 
-fn adjustment_view(network: Network, id: Str, adjustment: Adjustment) -> AdjustmentView {
+fn adjustment_view(
+  state: State,
+  network: Network,
+  key: Key,
+  adjustment: Adjustment,
+) -> AdjustmentView {
   AdjustmentView {
-    job: view(network, id, adjustment.job),
+    job: view(network, key.1, adjustment.job),
     at: minutes.timestamp(adjustment.at),
     setting: adjustment.setting,
+    corrected_to: state.corrections.get(key),
     minutes_late: adjustment.at - adjustment.job.due,
   }
 }
@@ -121,11 +135,35 @@ fn report(
   database.write(request, caller, (state, tx) => {
     at = minutes.of(done.at.moment())
     adjustment = planning.report_job(edit state, edit tx, system_id, id, at, done.setting)
-    http.json_of(200, ReportView {
-      adjustment: adjustment_view(planning.network_of(state, system_id), id, adjustment),
-      orders: orders_served(state, system_id, adjustment, minutes.of(tx.now)),
-    })
+    http.json_of(200, report_view(state, system_id, id, adjustment, minutes.of(tx.now)))
   })
+}
+
+data Correction is Json { setting: Flow }
+
+fn correct(
+  caller: SignedIn<Text>,
+  request: Request,
+  system_id: Str,
+  id: Str,
+  right: Correction,
+) -> Response {
+  database.write(request, caller, (state, tx) => {
+    adjustment = planning.correct_report(edit state, edit tx, system_id, id, right.setting)
+    http.json_of(200, report_view(state, system_id, id, adjustment, minutes.of(tx.now)))
+  })
+}
+
+fn report_view(state: State, system_id: Str, id: Str, made: Adjustment, now: Minute) -> ReportView {
+  ReportView {
+    adjustment: adjustment_view(
+      state,
+      planning.network_of(state, system_id),
+      (system_id, id),
+      made,
+    ),
+    orders: orders_served(state, system_id, made, now),
+  }
 }
 
 // Returns the orders whose water was to pass the gate when the adjustment was planned for, when it
@@ -150,8 +188,11 @@ fn list_adjustments(
   database.read(request, state => {
     network = planning.network_of(state, system_id)
     rows = state.adjustments.all_by(it => it.number).under(system_id)
-    page =
-      rows.page(wanted.from, wanted.limit, ((_, id), made) => adjustment_view(network, id, made))
+    page = rows.page(
+      wanted.from,
+      wanted.limit,
+      (key, made) => adjustment_view(state, network, key, made),
+    )
     Listing { items: page.items, next: page.next }
   })
 }

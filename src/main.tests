@@ -1609,6 +1609,171 @@ test "of several requests to make up one shortfall, one orders it" with scenario
   })
 }
 
+fn correct_job(client: TestClient, system: Str, id: Str, setting: Int) -> Reply {
+  client.post("{system}/adjustments/{id}/correct", json.object().put("setting", setting).finish())
+}
+
+// Puts right the adjustment at this position in the list.
+fn correct(client: TestClient, system: Str, position: Int, setting: Int) -> Reply {
+  id = client.get("{system}/adjustments").text_at("items.{position}.job.id")
+  correct_job(client, system, id, setting)
+}
+
+// Main's opening for the long order is reported on time, with this setting.
+fn open_main_as(manager: TestClient, setting: Int) -> Text {
+  system = order_long_for_reeds(manager)
+  _ = do_next_job(manager, system, "02T12:00", setting)
+  system
+}
+
+fn expect_main_open_as_asked(client: TestClient, system: Str) {
+  expect job_list(client, system) == ["North 450 03T12:00", "Main 0 16T12:00", "North 0 17T12:00"]
+  expect_forecast(client, system, [10_080_000, 7_257_600, 2_822_400], [0])
+  expect client.get("{system}/water?at={march("02T18:00")}").int_at("released") == 180_000
+}
+
+test "a setting that was typed too low is put right, and its report stays on record"
+    with scenarios {
+  with_server(() => {
+    meg = log_in("meg")
+    system = open_main_as(meg, 50)
+    skip_to("02T18:00")
+    expect shortfalls_in(meg, system) == [6_531_840]
+    typed = meg.get("{system}/adjustments").json_at("items.0")
+    reply = correct(meg, system, 0, 500)
+    expect reply.status() == 200 and reply.int_at("orders.0.shortfall") == 0
+    expect_main_open_as_asked(meg, system)
+    jobs = meg.get("{system}/jobs").body
+
+    kill()
+    start([])
+    expect_main_open_as_asked(meg, system)
+    expect correct(meg, system, 0, 500).body == reply.body
+    expect_main_open_as_asked(meg, system)
+    expect meg.get("{system}/jobs").body == jobs
+    expect meg.get("{system}/adjustments").json_at("items.0")
+      == typed.replace(`"setting":50,`, `"setting":50,"corrected_to":500,`)
+  })
+}
+
+test "a setting that was typed too high is put right, and nothing was spilled" with scenarios {
+  with_server(() => {
+    meg = log_in("meg")
+    system = open_main_as(meg, 5_000)
+    skip_to("02T18:00")
+    expect final_totals(meg, system)[3] == 1_602_000
+    expect correct(meg, system, 0, 500).status() == 200
+    expect_main_open_as_asked(meg, system)
+  })
+}
+
+test "a gate that turns out to be low can be raised" with scenarios {
+  with_server(() => {
+    meg = log_in("meg")
+    system = open_main_as(meg, 500)
+    skip_to("02T17:59")
+    expect correct(meg, system, 0, 250).int_at("orders.0.shortfall") == 3_628_800
+    expect job_list(meg, system).first() == "North 225 03T12:00"
+    expect raise(meg, system, "Main").status() == 201
+    expect job_list(meg, system).first() == "Main 500 02T18:00"
+    expect_forecast(meg, system, [9_990_000, 7_192_800, 2_797_200], [64_800])
+  })
+}
+
+test "a gate that turns out to be high gets a correcting job, until it's put right again"
+    with scenarios {
+  with_server(() => {
+    meg = log_in("meg")
+    system = open_main_as(meg, 500)
+    skip_to("02T14:00")
+    expect correct(meg, system, 0, 600).status() == 200
+    expect job_list(meg, system).first() == "Main 500 02T12:00"
+    expect final_totals(meg, system) == [10_092_000, 7_257_600, 2_823_600, 10_800]
+    expect correct(meg, system, 0, 500).status() == 200
+    expect_main_open_as_asked(meg, system)
+  })
+}
+
+test "a make-up keeps its hours when the shortfall turns out to be a typing slip" with scenarios {
+  with_server(() => {
+    meg = log_in("meg")
+    system = open_main_as(meg, 500)
+    _ = do_next_job(meg, system, "03T12:00", 45)
+    expect run_in(make_up(meg, system)) == "360 18T00:00 30T14:24"
+    ordered = meg.get(order_path(meg, system, 1)).body
+    expect correct(meg, system, 1, 450).status() == 200
+    expect meg.get(order_path(meg, system, 1)).body == ordered
+    expect balance(meg, system, 0) == [0, 6_531_840, 0]
+  })
+}
+
+test "only its operator or a manager puts a report right, and only a gate's latest" with scenarios {
+  with_server(() => {
+    meg = log_in("meg")
+    (olly, pat) = (add_operator(meg, "olly"), add_operator(meg, "pat"))
+    system = order_long_for_reeds(meg)
+    _ = do_next_job(olly, system, "02T12:00", 50)
+    for setting in [500, 50] { expect correct(pat, system, 0, setting).status() == 403 }
+    for setting in [-1, 100_000_001] {
+      refused = correct(olly, system, 0, setting)
+      expect refused.status() == 400 and refused.text_at("field") == "setting"
+    }
+
+    for id in [meg.get("{system}/jobs").text_at("items.0.id"), "unknown"] {
+      expect correct_job(olly, system, id, 500).status() == 404
+    }
+
+    opening = meg.get("{system}/adjustments").text_at("items.0.job.id")
+    expect correct_job(meg, describe_marshes(meg), opening, 500).status() == 404
+    timed = olly.post("{system}/adjustments/{opening}/correct", report_body("02T11:00", 500))
+    expect timed.status() == 400 and shortfalls_in(meg, system) == [6_531_840]
+
+    expect correct(meg, system, 0, 400).status() == 200
+    expect correct(olly, system, 0, 500).status() == 200
+    report_among_others(olly, system, "Main 0 16T12:00", "16T12:00", 0)
+    for setting in [400, 500] {
+      expect is_refused(correct(olly, system, 0, setting), "not_latest")
+    }
+  })
+}
+
+test "a gate that turns out not to be shut gets a job to shut it" with scenarios {
+  with_server(() => {
+    meg = log_in("meg")
+    system = order_for_reeds(meg)
+    work_around(meg, system, "", until: "05T00:00")
+    expect correct(meg, system, 1, 50).status() == 200
+    expect job_list(meg, system) == ["Main 0 02T22:00"]
+  })
+}
+
+test "a gate that turns out to have been opened early is shut when its order is canceled"
+    with scenarios {
+  with_server(() => {
+    meg = log_in("meg")
+    system = order_for_reeds(meg)
+    _ = do_next_job(meg, system, "02T09:00", 0)
+    expect correct(meg, system, 0, 500).status() == 200
+    skip_to("02T09:59")
+    _ = cancel_first_order(meg, system)
+    expect job_list(meg, system) == ["Main 0 02T10:00", "North 450 03T09:00", "North 0 03T10:00"]
+  })
+}
+
+test "whatever fails, racing corrections leave the jobs for the one that counts" with scenarios {
+  with_server(() => {
+    meg = log_in("meg")
+    system = open_main_as(meg, 50)
+    id = meg.get("{system}/adjustments").text_at("items.0.job.id")
+    replies = simulate(() => tasks.map_index(2, i => correct_job(meg, system, id, 400 + 100 * i)))
+
+    counts = meg.get("{system}/water?at={march("02T12:01")}").int_at("released")
+    expect [400, 500].has(counts)
+      or (counts == 50 and not replies.any(reply => reply.end is :status(200)))
+    expect job_list(meg, system).first() == "North {counts * 9 / 10} 03T12:00"
+  })
+}
+
 fn restart_with_manager(name: Str) {
   kill()
   start(["MANAGER_NAME={name}", "MANAGER_PASSWORD={name} password"])
@@ -1697,11 +1862,12 @@ fn set_up_crew(name: Str) -> Customer {
   now = time.format(Moment.from_ms(checkpoint().at))
   _ = operator.post("{job}/report", json.object().put("at", now).put("setting", 139).finish())
 
-  // This system's first gate is set low, then made up for and raised.
+  // This system's first gate is set low, then put right, made up for and raised.
   low = order_long_for_reeds(meg)
   opening = job_path(meg, low, 0)
   _ = meg.post("{opening}/claim", "")
   _ = meg.post("{opening}/report", json.object().put("at", now).put("setting", 250).finish())
+  _ = correct(meg, low, 0, 200)
   _ = make_up(meg, low, `{"flow":360,"by":"2027-04-01T00:00:00Z"}`)
   _ = raise(meg, low, "Main")
   Customer {

@@ -1,5 +1,5 @@
 // The changes to a system's orders and jobs. Nothing here knows about requests or replies.
-part proofs/planning, raising
+part correcting, proofs/planning, raising
 
 import error
 import server/saved_state { Tx }
@@ -115,8 +115,10 @@ pub fn cancel_order(edit state: State, edit tx: Tx, system_id: Str, id: Str) -> 
 // Whether a gate has been opened for the order, which may have been well before its start.
 fn has_begun(state: State, system_id: Str, order: Order) -> Bool {
   path = network_of(state, system_id).path_to(order.channel)
-  state.adjustments.all().under(system_id).values().any(made => {
-    made.setting > 0 and order.start <= made.job.planned < order.end and path.has(made.job.gate)
+  state.adjustments.all().under(system_id).to_list().any(((key, made)) => {
+    order.start <= made.job.planned < order.end
+      and path.has(made.job.gate)
+      and state.corrected(key, made).setting > 0
   })
 }
 
@@ -479,8 +481,8 @@ fn limits_by_gate(
 
 fn last_adjustments(state: State, system_id: Str, network: Network) -> List<Adjustment?> {
   var found = List<Adjustment?>.filled(network.channels.size, none)
-  for made in state.adjustments.all_by(it => it.number).under(system_id).values() {
-    found[made.job.gate] = made
+  for (key, made) in state.adjustments.all_by(it => it.number).under(system_id).to_list() {
+    found[made.job.gate] = state.corrected(key, made)
   }
 
   found
@@ -576,10 +578,10 @@ fn add_usual_marks(edit marks: List<Mark>, state: State, key: Key, made: Adjustm
 fn skipped_key(key: Key, index: Int) -> Key { (key.0, "{key.1}/{index}") }
 
 fn mark_for(state: State, key: Key, made: Adjustment, travel: Int) -> Mark {
-  // Only what it settles can change, and never when or how the gate was set.
-  claim result.setting == made.setting and result.at + travel == made.at
+  // A replan can change what it settles, but never when or how the gate was set.
+  claim result.setting == state.setting_of(key, made) and result.at + travel == made.at
 
-  Adjustment { job, at, setting, .. } = made
+  Adjustment { job, at, setting, .. } = state.corrected(key, made)
   as_settled(state, key, job.gate, Mark { planned: job.planned, at: at - travel, setting })
 }
 

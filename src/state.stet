@@ -37,7 +37,7 @@ pub data Adjustment {
   number: Size,  // how many of its system's adjustments were reported before it
   job: Job,      // as it stood when it was reported
   at: Minute,
-  setting: Flow,
+  setting: Flow,  // as it was typed, so plan by `State.corrected`
 }
 
 pub fn Adjustment.is_low(self) -> Bool { @setting < @job.setting }
@@ -58,6 +58,9 @@ pub type State {
   pub orders: store.Table<Key, Order> = store.Table(),
   pub jobs: store.Table<Key, Job, store.InMemory, JobIndexes> = store.Table(),
   pub adjustments: store.Table<Key, Adjustment, store.InMemory, AdjustmentIndexes> = store.Table(),
+
+  // The right setting of an adjustment whose report was mistyped, under the same key.
+  pub corrections: store.Table<Key, Flow> = store.Table(),
 
   // An adjustment settles its gate's steps up to its job's `planned`. If the orders changed ahead
   // of an early one, this has the time that it, and those around it, settle them up to instead.
@@ -87,6 +90,17 @@ pub fn State.orders_of(self, system_id: Str) -> List<Order> {
   }
 
   @orders.all().under(system_id).values()
+}
+
+// Returns an adjustment with the setting that counts.
+pub fn State.corrected(self, key: Key, made: Adjustment) -> Adjustment {
+  claim result == Adjustment { ..made, setting: @setting_of(key, made) }
+
+  Adjustment { ..made, setting: @corrections.get(key) else made.setting }
+}
+
+pub spec fn State.setting_of(self, key: Key, made: Adjustment) -> Flow {
+  @corrections.row(key) else made.setting
 }
 
 pub fn State.orders_fit(self, system_id: Str) -> Bool {
@@ -129,7 +143,7 @@ pub spec fn State.keeps_turn(self, system_id: Str, job: Job) -> Bool {
 // Whatever opens a gate, be it a job or an adjustment, is followed by something that shuts it.
 pub spec fn State.gets_shut(self, key: Key) -> Bool {
   (if @jobs.row(key) is some(job) and job.setting > 0 { @has_closing_after(key.0, job) })
-    and if @adjustments.row(key) is some(made) and made.setting > 0 {
+    and if @adjustments.row(key) is some(made) and @setting_of(key, made) > 0 {
       @has_closing(key.0, made.job.gate) or @was_shut_since(key.0, made)
     }
 }
@@ -159,7 +173,7 @@ pub spec fn State.was_shut_since(self, system_id: Str, made: Adjustment) -> Bool
     key.0 == system_id
       and @adjustments.row(key) is some(later)
       and later.job.gate == made.job.gate
-      and later.setting == 0
+      and @setting_of(key, later) == 0
       and later.number >= made.number
   }
 }
@@ -176,6 +190,7 @@ pub State is saved_state.Stored {
       orders,
       jobs,
       adjustments,
+      corrections,
       settled_until: _,
       pins: _,
       late_water: _,
@@ -206,6 +221,14 @@ pub State is saved_state.Stored {
     tx.guard_rule("a job that's reported is no longer open", reported_once)
 
     is_manager = tx.role >= manager_role
+    corrected_by_reporter = corrections.all_changes(before.corrections, (key, _, _) => {
+      adjustments.get(key) is some(made) and (is_manager or made.job.claimed_by == tx.user_id)
+    })
+
+    kept_corrected_by_reporter =
+      tx.keeps_rule("a report is put right by its operator or a manager", corrected_by_reporter)
+    proved require kept_corrected_by_reporter
+
     manager_orders = orders.all_changes(before.orders, (_, _, _) => is_manager)
     tx.guard_rule("only a manager orders water", manager_orders)
 

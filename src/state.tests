@@ -18,11 +18,18 @@ fn creek() -> System {
 
 const opening = Job { gate: 0, planned: 0, due: 0, setting: 100 }
 const closing = Job { gate: 0, planned: 10, due: 10, setting: 0 }
-const made = Adjustment { number: 0, job: opening, at: 5, setting: 90 }
+
+const made = Adjustment {
+  number: 0,
+  job: Job { ..opening, claimed_by: "olly" },
+  at: 5,
+  setting: 90,
+}
+
 const order = Order { channel: 0, flow: 1, start: 0, end: 1 }
 
 // Returns the rule that stops `user_id` from making this edit to a State that has the system "s".
-// Meg is its manager, Olly has claimed the jobs "held" and "next", and "done" has been reported.
+// Meg is its manager, Olly has claimed the jobs "held" and "next", and has reported "done".
 fn broken_rule(user_id: Str, make_edit: fn(edit State)) -> Text? {
   var before = State {}
   before.systems.insert("s", creek())
@@ -121,6 +128,12 @@ test "a job is reported once, by the operator who claimed it" {
     ..made,
     number: 1,
   }))
+}
+
+test "a report is put right by its operator or a manager" {
+  expect is_allowed(each("olly", "meg"), state => state.corrections.put(("s", "done"), 9))
+  expect not is_allowed("pat", state => state.corrections.put(("s", "done"), 9))
+  expect not is_allowed("meg", state => state.corrections.put(("s", "held"), 9))
 }
 
 const claim_rule = "a claim lasts until its job is reported or released"
