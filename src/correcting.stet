@@ -28,6 +28,49 @@ pub fn correct_report(
 
   if state.corrected(key, typed).setting == setting { return typed }
   state.corrections.put(key, setting)
+  made = state.corrected(key, typed)
+  if not made.is_low() { state.raises.remove((system_id, made.job.gate)) }
+  misled = misled_gates(state, system_id, network, made)
+  for gate in misled { state.raises.remove((system_id, gate)) }
+
   replan(edit state, edit tx, system_id)
+  raise_if_low(edit state, edit tx, system_id, network, misled)
   typed
+}
+
+// Returns the gates below an adjustment that may have been asked for too little because of its
+// report. One that was set lower still may not open any further, and one that shares a manager's
+// raise of the gate above waits for that water.
+fn misled_gates(state: State, system_id: Str, network: Network, made: Adjustment) -> List<Size> {
+  latest = last_adjustments(state, system_id, network)
+  raise = state.raises.get((system_id, made.job.gate))
+  network.gates_below(made.job.gate).filter(gate => {
+    latest[gate] is some(later)
+      and later.number > made.number
+      and not later.is_low()
+      and (raise is none or state.raises.get((system_id, gate)) != raise)
+  })
+}
+
+// Gives a job, due next minute, to each of these gates that stands lower than its last step now
+// calls for, unless it has one by then.
+fn raise_if_low(edit state: State, edit tx: Tx, system_id: Str, network: Network, misled: [Size]) {
+  if misled.is_empty() { return }
+  due = next_minute(tx)
+  latest = last_adjustments(state, system_id, network)
+  jobs = jobs_by_gate(state, system_id, network)
+  needs = pinned_needs(state, system_id, network, ordered_flows(state, system_id, network))
+  gates = progress_by_gate(state, system_id, network)
+  flows = schedule.flows_by_gate(network, needs, gates)
+
+  // The lower gates go first, so that one that shares a raise above it waits for that water.
+  for gate in reverse misled {
+    last = gates[gate].marks.last() else panic("it has been set since the report")
+    if last.setting >= flows[gate].allowance.flow_at(last.planned) { continue }
+    if jobs[gate].any(saved => saved.job.due <= due) { continue }
+    raise = raise_at(due - network.minutes_to_gate(gate), gates[gate], flows[gate], jobs[gate])
+    save_raise(edit state, system_id, network, gates, latest, gate, raise)
+  }
+
+  replan(edit state, edit tx, system_id)
 }

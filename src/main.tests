@@ -1760,6 +1760,95 @@ test "a gate that turns out to have been opened early is shut when its order is 
   })
 }
 
+// Main's opening is reported as 50, and North is set to this when its job asks for 45.
+fn open_north_as(manager: TestClient, setting: Int) -> Text {
+  system = open_main_as(manager, 50)
+  _ = do_next_job(manager, system, "03T12:00", setting)
+  skip_to("03T17:59")
+  system
+}
+
+test "a gate that was set by a mistyped report gets a job to raise it" with scenarios {
+  with_server(() => {
+    meg = log_in("meg")
+    system = open_north_as(meg, 45)
+    expect correct(meg, system, 0, 500).int_at("orders.0.shortfall") == 116_640
+    expect job_list(meg, system) == ["North 450 03T18:00", "Main 0 16T12:00", "North 0 17T12:00"]
+    for until in ["03T17:59", "19T00:00"] {
+      kill()
+      start([])
+      work_around(meg, system, "", until)
+      expect final_totals(meg, system) == [10_080_000, 7_140_960, 2_793_240, 145_800]
+      expect shortfalls_in(meg, system) == [116_640]
+    }
+  })
+}
+
+test "the job to raise a gate below goes by the last correction" with scenarios {
+  with_server(() => {
+    meg = log_in("meg")
+    system = open_north_as(meg, 45)
+    _ = correct(meg, system, 0, 400)
+
+    // The operator of a claimed job may have been there already, so that stays where it is.
+    (is_claimed, due) = each((false, "03T19:00"), (true, "03T18:00"))
+    if is_claimed { _ = meg.post("{job_path(meg, system, 0)}/claim", "") }
+    skip_to("03T18:59")
+    _ = correct(meg, system, 0, 500)
+    expect jobs_at(meg, system, "North") == ["North 450 {due}", "North 0 17T12:00"]
+
+    _ = meg.post("{job_path(meg, system, 0)}/release", "")
+    _ = correct(meg, system, 0, 20)
+    expect jobs_at(meg, system, "North") == ["North 18 03T12:00", "North 0 17T12:00"]
+    _ = correct(meg, system, 0, 50)
+    expect jobs_at(meg, system, "North") == ["North 0 17T12:00"]
+  })
+}
+
+test "a gate below that was set lower than it was asked is left for a manager to raise"
+    with scenarios {
+  with_server(() => {
+    meg = log_in("meg")
+    (setting, is_left) = each((40, true), (100, false))
+    system = open_north_as(meg, setting)
+    _ = correct(meg, system, 0, 500)
+    expect (raise(meg, system, "North").status() == 201) == is_left
+    expect jobs_at(meg, system, "North") == ["North 450 03T18:00", "North 0 17T12:00"]
+  })
+}
+
+test "the gates below a raised one follow the extra water, set yet or not" with scenarios {
+  with_server(() => {
+    meg = log_in("meg")
+    described =
+      meg.post("/systems", `{"name":"Cut","channels":[` + "{main_channel},{north_channels}]}")
+    system = "/systems/{described.text_at("id")}"
+    _ = meg.post("{system}/orders", order_body("Reeds", 360, "04T01:00", "18T01:00"))
+    _ = do_next_job(meg, system, "02T12:00", 50)
+    work_around(meg, system, "", until: "03T14:59")
+    is_set = each(true, false)
+    if is_set { report_now(meg, system, "Cut 36 04T00:00", "03T14:59", 36) }
+    _ = correct(meg, system, 0, 500)
+    expect jobs_at(meg, system, "North") == ["North 450 03T15:00", "North 0 17T12:00"]
+    expect jobs_at_cut(meg, system).last_items(2) == ["Cut 360 04T03:00", "Cut 0 18T00:00"]
+    expect jobs_at_cut(meg, system).size == if is_set { 2 } else { 3 }
+  })
+}
+
+test "a manager's raise is withdrawn if the gate wasn't low, and kept if it was" with scenarios {
+  with_server(() => {
+    meg = log_in("meg")
+    system = raise_main(meg)
+    _ = correct(meg, system, 0, 400)
+    expect job_list(meg, system)[..3]
+      == ["Main 500 02T18:00", "North 360 03T12:00", "North 450 03T18:00"]
+    _ = correct(meg, system, 0, 600)
+    expect job_list(meg, system)[..2] == ["Main 500 02T12:00", "North 450 03T12:00"]
+    _ = correct(meg, system, 0, 500)
+    expect_main_open_as_asked(meg, system)
+  })
+}
+
 test "whatever fails, racing corrections leave the jobs for the one that counts" with scenarios {
   with_server(() => {
     meg = log_in("meg")

@@ -10,7 +10,7 @@ import ./late_water { Report }
 import ./minutes
 import ./network { Channel, Flow, Network }
 import ./pins { Pin }
-import ./schedule { Detour, Mark, Progress, Slot }
+import ./schedule { Detour, Flows, Mark, Progress, Slot }
 import ./series { Minute, Series, Step }
 import ./state { Adjustment, holder_of, Job, Key, manager_role, Raise, State }
 

@@ -10,22 +10,14 @@ pub fn raise_gate(edit state: State, edit tx: Tx, system_id: Str, gate: Size) ->
   due = next_minute(tx)
   latest = last_adjustments(state, system_id, network)
   low = latest[gate] else fail not_low()
-  is_awaited = jobs_by_gate(state, system_id, network)[gate].any(saved => saved.job.due <= due)
-  if not low.is_low() or is_awaited { fail not_low() }
+  open = jobs_by_gate(state, system_id, network)[gate]
+  if not low.is_low() or open.any(saved => saved.job.due <= due) { fail not_low() }
 
   ordered = ordered_flows(state, system_id, network)
-  raise = raise_at(state, system_id, network, ordered, gate, due - network.minutes_to_gate(gate))
-  state.raises.put((system_id, gate), raise)
-
-  // A gate below that has already made this step needs to make it again too.
-  for below, marks in usual_marks_by_gate(state, system_id, network) {
-    was_as_asked = latest[below] is some(made) and made.setting == made.job.setting
-    if was_as_asked
-        and marks.last()?.planned == raise.planned
-        and network.path_to(below).has(gate) {
-      state.raises.put((system_id, below), raise)
-    }
-  }
+  gates = progress_by_gate(state, system_id, network)
+  flows = schedule.flows_by_gate(network, pinned_needs(state, system_id, network, ordered), gates)
+  raise = raise_at(due - network.minutes_to_gate(gate), gates[gate], flows[gate], open)
+  save_raise(edit state, system_id, network, gates, latest, gate, raise)
 
   for (key, late) in state.late_water.all().under(system_id).to_list() {
     state.late_water.put(key, late.after_raising(gate, low.job.planned, network, ordered))
@@ -46,25 +38,31 @@ fn not_low() -> error.Error {
 
 // A raise is planned for when it's due, unless steps have been moved across that minute. It has to
 // come between the gate's last step and its next, and shares the last if there's no room.
-fn raise_at(
-  state: State,
+fn raise_at(due: Minute, progress: Progress, flows: Flows, jobs: [SavedJob]) -> Raise {
+  last = progress.marks.last()?.planned else panic("it has been set")
+  steps = flows.allowance.times().filter(at => at > last) + jobs.map(saved => saved.job.planned)
+  wanted = max(due, last + 1)
+  latest = steps.min().map(next => max(next - 1, last))
+  Raise { planned: min(wanted, latest else wanted), due }
+}
+
+// A gate below that has already made the raise's step needs to make it again too.
+fn save_raise(
+  edit state: State,
   system_id: Str,
   network: Network,
-  ordered: [Series],
+  gates: [Progress],
+  latest: [Adjustment?],
   gate: Size,
-  due: Minute,
-) -> Raise {
-  proved require ordered.size == network.channels.size
-  proved require every other, need in ordered { schedule.is_sound(need, network.channels[other]) }
-
-  gates = progress_by_gate(state, system_id, network)
-  last = gates[gate].marks.last()?.planned else panic("it was set low")
-  needs = pinned_needs(state, system_id, network, ordered)
-  steps = schedule.flows_by_gate(network, needs, gates)[gate].allowance.times()
-  jobs = jobs_by_gate(state, system_id, network)[gate].map(saved => saved.job.planned)
-  wanted = max(due, last + 1)
-  latest = (steps.filter(at => at > last) + jobs).min().map(next => max(next - 1, last))
-  Raise { planned: min(wanted, latest else wanted), due }
+  raise: Raise,
+) {
+  state.raises.put((system_id, gate), raise)
+  for below in network.gates_below(gate) {
+    was_as_asked = latest[below] is some(made) and made.setting == made.job.setting
+    if was_as_asked and gates[below].marks.last()?.planned == raise.planned {
+      state.raises.put((system_id, below), raise)
+    }
+  }
 }
 
 // Pins keep a low setting in the plan, along with what it left for the gates below. This lifts them

@@ -50,7 +50,7 @@ pub AdjustmentIndexes is store.Indexes<Key, Adjustment> {
   }
 }
 
-// A step that a manager added to a gate's plan. Both times are by the release clock.
+// A step that was added to the plan of a gate that's too low. Both times are by the release clock.
 pub data Raise { planned: Minute, due: Minute }
 
 pub type State {
