@@ -152,4 +152,6 @@
 - A gate below that has been set since, no lower than its job asked, and is now too low gets a job to raise
   it, due next minute. The gates below it follow the extra water. It gets none if its next job is due by then.
 - A gate below that was set lower than its job asked stands, until a manager raises it.
+- Each gate's share of late water goes by the right setting too. Whether a late job holds up the gates
+  below it stays as it was decided when its report came in, unless rule 17 applies.
 - A manager's job to raise the gate is withdrawn if the gate turns out not to be low.

@@ -26,16 +26,64 @@ pub fn correct_report(
     fail error.conflict("this gate has been adjusted since", code: "not_latest")
   }
 
-  if state.corrected(key, typed).setting == setting { return typed }
+  mistaken = state.corrected(key, typed)
+  if mistaken.setting == setting { return typed }
+  before = course_of(state, system_id, network)
   state.corrections.put(key, setting)
   made = state.corrected(key, typed)
   if not made.is_low() { state.raises.remove((system_id, made.job.gate)) }
   misled = misled_gates(state, system_id, network, made)
   for gate in misled { state.raises.remove((system_id, gate)) }
 
+  now = minutes.of(tx.now)
+  correct_late_water(edit state, key, network, mistaken, before, now)
   replan(edit state, edit tx, system_id)
   raise_if_low(edit state, edit tx, system_id, network, misled)
+  forget_late_water(edit state, system_id, now)
   typed
+}
+
+// Brings the shares of late water into line with the right setting. `before` is the course that the
+// `mistaken` one gave. The water itself wasn't let through by that setting, so none is taken back.
+fn correct_late_water(
+  edit state: State,
+  key: Key,
+  network: Network,
+  mistaken: Adjustment,
+  before: Course,
+  now: Minute,
+) {
+  (system_id, gate) = (key.0, mistaken.job.gate)
+  report = report_of(state, system_id, network, state.corrected(key, mistaken))
+  course = course_of(state, system_id, network)
+  ordered = ordered_flows(state, system_id, network)
+
+  var earlier = List<LateWater>()
+  for (other, known) in state.late_water.all().under(system_id).to_list() {
+    source = state.adjustments.get(other) else panic("late water is kept under its adjustment")
+    var late = known
+    if source.number < mistaken.number {
+      if mistaken.is_low() { late = late.without_cuts_by(gate) }
+      earlier.push(late)
+      late = late.after(report, network, course.flows)
+    } else if source.number > mistaken.number {
+      late = late.following(network.gates_below(source.job.gate), before, course)
+    }
+
+    if state.raises.has((system_id, gate)) {
+      late = late.after_raising(gate, mistaken.job.planned, network, ordered)
+    }
+
+    state.late_water.put(other, late)
+  }
+
+  // Once it's pinned, the plan no longer shows that the job was late.
+  if state.settled_until.has(key) { return }
+  Course { needs, gates, flows } = course
+  found = late_water.of_report(network, needs, flows, gates, earlier, report, now)?.0
+  if late_water.corrected(state.late_water.get(key), found) is some(own) {
+    state.late_water.put(key, own)
+  }
 }
 
 // Returns the gates below an adjustment that may have been asked for too little because of its
@@ -53,24 +101,28 @@ fn misled_gates(state: State, system_id: Str, network: Network, made: Adjustment
 }
 
 // Gives a job, due next minute, to each of these gates that stands lower than its last step now
-// calls for, unless it has one by then.
+// calls for, unless it makes another step by then.
 fn raise_if_low(edit state: State, edit tx: Tx, system_id: Str, network: Network, misled: [Size]) {
   if misled.is_empty() { return }
   due = next_minute(tx)
   latest = last_adjustments(state, system_id, network)
   jobs = jobs_by_gate(state, system_id, network)
-  needs = pinned_needs(state, system_id, network, ordered_flows(state, system_id, network))
-  gates = progress_by_gate(state, system_id, network)
-  flows = schedule.flows_by_gate(network, needs, gates)
+  Course { gates, flows, .. } = course_of(state, system_id, network)
 
   // The lower gates go first, so that one that shares a raise above it waits for that water.
   for gate in reverse misled {
     last = gates[gate].marks.last() else panic("it has been set since the report")
     if last.setting >= flows[gate].allowance.flow_at(last.planned) { continue }
-    if jobs[gate].any(saved => saved.job.due <= due) { continue }
+    if jobs[gate].any(saved => saved.job.due <= due and makes_a_step(saved.job)) { continue }
     raise = raise_at(due - network.minutes_to_gate(gate), gates[gate], flows[gate], jobs[gate])
     save_raise(edit state, system_id, network, gates, latest, gate, raise)
   }
 
   replan(edit state, edit tx, system_id)
+}
+
+// A job that's only for late water leaves the usual plan's setting as it was.
+fn makes_a_step(job: Job) -> Bool {
+  detour = job.detour else return true
+  not detour.is_extra or not detour.skipped.is_empty()
 }

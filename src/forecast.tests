@@ -8,7 +8,7 @@ import ./model { Setting, Wish }
 import ./network { Channel, Network }
 import ./planning { SavedJob }
 import ./samples
-import ./state { Job, manager_role, System }
+import ./state { Adjustment, Job, manager_role, System }
 import ./water { Fate }
 
 // The numbers are small, so that orders overlap, tie and fill their channels.
@@ -27,10 +27,17 @@ type Event =
   | give_up(Person, Few)
   | report(Person, Report)
   | raise(Few)
-  | make_up(Few, Few?)  // an order that has water outstanding, and a flow
+  | correct(Few, Handiwork)  // a gate's latest adjustment
+  | make_up(Few, Few?)       // an order that has water outstanding, and a flow
   | wait(Few)
 
-type Season { state: State, network: Network, now: Minute = 0, changes: Int = 0 }
+type Season {
+  state: State,
+  network: Network,
+  now: Minute = 0,
+  changes: Int = 0,
+  right_settings: Map<Text, Int> = Map(),  // by the id of each report that has been put right
+}
 
 fn Season.new(first: Reach, others: [Reach]) -> Season {
   var channels = List<Channel>()
@@ -206,6 +213,21 @@ fn Season.raise(edit self, gate: Size) -> Job? {
   job
 }
 
+// Returns a gate's latest adjustment, and its id.
+fn Season.latest(self, gate: Size) -> (Text, Adjustment)? {
+  rows = @state.adjustments.all_by(it => it.number).to_list()
+  (key, made) = try rows.last_where(((_, it)) => it.job.gate == gate)
+  (key.1, made)
+}
+
+fn Season.correct(edit self, id: Str, setting: Int) {
+  @change("meg", (state, tx) => {
+    _ = planning.correct_report(edit state, edit tx, "s", id, setting)
+  })
+
+  @right_settings[id] = setting
+}
+
 // Does every job that's due by `until`, on time and as asked, or at once if it's overdue.
 fn Season.work_until(edit self, until: Minute) {
   loop {
@@ -227,6 +249,10 @@ fn Season.apply(edit self, event: Event) -> Text? {
     :order(request) => @order(request)
     :cancel(pick) => @cancel(pick)
     :raise(pick) => _ = @raise(pick % @network.channels.size)
+    :correct(pick, handiwork) => {
+      (id, made) = try @latest(pick % @network.channels.size)
+      @correct(id, handiwork.setting(made.job, standing: made.setting))
+    }
     :make_up(pick, flow) => _ = @make_up(pick, flow)
     :wait(minutes) => @now += minutes
     :take_job(person, pick) => @take_job(person.name, try ids.get(pick))
@@ -252,9 +278,13 @@ fn Season.apply(edit self, event: Event) -> Text? {
 // Every adjustment that has been made, and then every open job. One that's due before `earliest`,
 // or else before now, is done then.
 fn Season.settings(self, earliest: Minute? = none) -> List<Setting> {
-  made = @state.adjustments.all().values().sorted_by(each => each.number)
+  made = @state.adjustments.all().to_list().sorted_by(((_, each)) => each.number)
   open = @state.jobs.all().values().sorted_by(job => (job.planned, job.due))
-  made.map(each => Setting { gate: each.job.gate, at: each.at, flow: each.setting })
+  made.map((((_, id), each)) => Setting {
+    gate: each.job.gate,
+    at: each.at,
+    flow: @right_settings.get(id) else each.setting,
+  })
     + open.map(job => Setting {
       gate: job.gate,
       at: max(job.due, earliest else @now),
@@ -493,6 +523,16 @@ fn Season.spilled_below(self, gate: Size) -> Int {
 
 type Handiwork = as_asked | as_it_was | shut | over(Few) | under(Few)
 
+fn Handiwork.setting(self, job: Job, standing: Int) -> Int {
+  match self {
+    :as_asked => job.setting
+    :as_it_was => standing
+    :shut => 0
+    :over(amount) => job.setting + amount
+    :under(amount) => max(job.setting - amount, 0)
+  }
+}
+
 test "however a gate is set, nothing is spilled below it but what it passed over its jobs' settings" (
   busy: Busy,
   pick: Few,
@@ -504,13 +544,7 @@ test "however a gate is set, nothing is spilled below it but what it passed over
       SavedJob { id, job } = copy season.jobs_at(gate).first() else break
       at = season.slipped(job, slip)
       excess += too_much * (at - season.last_adjusted(gate))
-      setting = match handiwork {
-        :as_asked => job.setting
-        :as_it_was => standing
-        :shut => 0
-        :over(amount) => job.setting + amount
-        :under(amount) => max(job.setting - amount, 0)
-      }
+      setting = handiwork.setting(job, standing)
 
       // A visit that leaves the gate as it was only makes its job late.
       if setting != standing { too_much = max(setting - job.setting, 0) }
@@ -1296,5 +1330,63 @@ fn Season.hand_over(edit self, pick: Few, flow: Few) {
     @change("meg", (state, tx) => {
       _ = planning.place_order(edit state, edit tx, "s", order)
     }) catch OverCapacity(_) {}
+  }
+}
+
+// A gate's next job is done a little late or early, and reported with the wrong setting.
+data Typo { after: Few, slip: Slip, minutes_ago: Few, typed: Handiwork, right: Handiwork }
+
+// Two seasons that differ in how the report `id` was typed. `setting` is the right one.
+data Twins { mistyped: Season, right: Season, id: Text, setting: Int }
+
+fn Season.mistype(take self, gate: Size, typo: Typo) -> Twins? {
+  @work_until(@now + typo.after * 2)
+  @work_elsewhere(gate, until: max(@now, (try @jobs_at(gate).first()).job.due + typo.slip / 2))
+  SavedJob { id, job } = copy try @jobs_at(gate).first()
+  at = max(@now - typo.minutes_ago / 2, @last_adjusted(gate))
+  (typed, setting) =
+    (typo.typed.setting(job, @standing(gate)), typo.right.setting(job, @standing(gate)))
+  if typed == setting { return none }
+  var right = copy self
+  right.do_job(id, at, setting)
+  @do_job(id, at, typed)
+  Twins { mistyped: self, right, id, setting }
+}
+
+// Returns how much is spilled at the end of a gate's channel from next minute on.
+fn Season.still_to_spill_at_end(self, gate: Size) -> Int {
+  so_far = model.run(@network.channels, @settings(earliest: 0), @now + 1)
+  @planned_course().spilled[gate] - so_far.spilled[gate]
+}
+
+test "once a report is put right, no more is spilled below it than if it had been typed right" (
+  busy: Busy,
+  typo: Typo,
+  minutes: Few,
+) {
+  set_time_limit(120s)
+  busy.expect_correction_to_restore(typo, minutes)
+}
+
+test "a gate that's open for late water isn't put back to what a mistyped report left it" {
+  typo = Typo { after: 1, slip: 4, minutes_ago: 0, typed: :under(1), right: :as_asked }
+  Busy.of("0100 0000 0000 0000 0000 0000", "0000 1001 6003 0000 0000 0000")
+    .expect_correction_to_restore(typo, minutes: 0)
+}
+
+fn Busy.expect_correction_to_restore(self, typo: Typo, minutes: Few) {
+  for gate in 0..3 {
+    var twins = Season { ..@season(), now: 20 }.mistype(gate, typo) else continue
+    until = twins.right.now + minutes
+    if twins.right.jobs_at(gate).any(saved => saved.job.due <= until) { continue }
+    twins.right.work_elsewhere(gate, until)
+    twins.mistyped.work_elsewhere(gate, until)
+    twins.mistyped.correct(twins.id, twins.setting)
+
+    // If a gate was shut in between, the branches below it may share the water differently.
+    Twins { mistyped, right, .. } = twins
+    mistyped.expect_workable_jobs()
+    expect mistyped.still_to_spill_at_end(gate) <= right.still_to_spill_at_end(gate)
+    expect mistyped.still_to_spill(gate) <= right.still_to_spill(gate)
   }
 }

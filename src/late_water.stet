@@ -2,7 +2,7 @@
 // gates below may do about it. Times are by the release clock, unless they say otherwise.
 import ./catching { Limits }
 import ./network { Flow, max_flow, Network }
-import ./schedule { Flows, Mark, Overrun, Progress, Slot }
+import ./schedule { Course, Flows, Mark, Overrun, Progress, Slot }
 import ./series { Minute, Series, Step }
 
 // What one gate may take of some late water.
@@ -218,6 +218,40 @@ pub fn LateWater.after_raising(
   }
 
   LateWater { ..self, shares }
+}
+
+pub fn LateWater.without_cuts_by(self, gate: Size) -> LateWater {
+  LateWater { ..self, shares: @shares.map(share => share.after_raising(gate)) }
+}
+
+// Returns this water once an earlier report has been put right. Those of the gates `below` it whose
+// shares are how they stood in one course get how they stand in the other.
+pub fn LateWater.following(self, below: [Size], mistaken: Course, right: Course) -> LateWater {
+  var shares = copy @shares
+  for gate in below {
+    stood = stood_before(@step, mistaken.flows[gate].inflow, mistaken.gates[gate].marks)
+    if shares[gate].most == stood and shares[gate].cut is none {
+      shares[gate].most = stood_before(@step, right.flows[gate].inflow, right.gates[gate].marks)
+    }
+  }
+
+  LateWater { ..self, shares }
+}
+
+// Returns a report's own late water once it has been put right. `found` is what it would tell of if
+// it came in now. What was `known` may go by water that has been forgotten since, so that stays,
+// unless a low setting has made more of it late. An overrun is never added afterward.
+pub fn corrected(known: LateWater?, found: LateWater?) -> LateWater? {
+  if found is some(late) and late.overran is none and known?.overran is none {
+    if late.step < (known?.step else Int.max_value()) { return late }
+  }
+
+  var own = try known
+  for gate, edit share in own.shares {
+    share.kept = min(found?.shares[gate].kept else 0, share.most)
+  }
+
+  own
 }
 
 // Returns a flow for the minutes of an overrun in which a gate's orders need more than its share.

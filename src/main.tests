@@ -1849,6 +1849,60 @@ test "a manager's raise is withdrawn if the gate wasn't low, and kept if it was"
   })
 }
 
+test "a late setting that turns out to be low leaves room for the water that passed before it"
+    with scenarios {
+  with_server(() => {
+    meg = log_in("meg")
+    system = order_twice_for_reeds(meg)
+    report_among_others(meg, system, "Main 500 03T12:00", "04T13:00", each(500, 0))
+    skip_to("04T14:00")
+    _ = correct(meg, system, 3, 100)
+    expect jobs_below_main(meg, system)
+      == ["North 225 04T12:00", "North 90 05T13:00", "North 0 08T12:00"]
+    _ = correct(meg, system, 3, 500)
+    expect jobs_below_main(meg, system) == ["North 0 08T12:00"]
+  })
+}
+
+test "a late closing that's put right keeps the jobs for its late water" with scenarios {
+  with_server(() => {
+    meg = log_in("meg")
+    system = order_for_reeds(meg)
+    report_among_others(meg, system, "Main 0 02T22:00", "04T01:00", 10)
+    skip_to("04T02:00")
+    expect correct(meg, system, 3, 0).status() == 200
+    expect job_list(meg, system) == ["North 450 04T01:00", "North 0 05T01:00"]
+  })
+}
+
+test "an opening for late water is taken up or turned down by its right setting" with scenarios {
+  with_server(() => {
+    meg = log_in("meg")
+    system = shut_main_late(meg)
+    report_now(meg, system, "North 450 04T01:00", "04T01:00", 45)
+    skip_to("04T02:00")
+    for (setting, jobs) in [(450, "North 0 05T01:00"), (0, ""), (450, "North 0 05T01:00")] {
+      expect correct(meg, system, 4, setting).status() == 200
+      expect job_list(meg, system).join(", ") == jobs
+    }
+
+    expect final_totals(meg, system) == [1_110_000, 734_400, 294_600, 81_000]
+  })
+}
+
+test "a gate's share of later late water goes by its right setting" with scenarios {
+  with_server(() => {
+    meg = log_in("meg")
+    system = order_long_for_reeds(meg)
+    _ = meg.post("{system}/orders", order_body("Gums", 90, "17T18:00", "18T00:00"))
+    report_among_others(meg, system, "North 450 03T12:00", "03T12:00", 45)
+    report_among_others(meg, system, "Main 100 16T12:00", "16T15:00", 100)
+    expect correct(meg, system, 1, 450).status() == 200
+    expect jobs_at(meg, system, "North") == ["North 360 17T12:00", "North 0 17T15:00"]
+    expect_forecast(meg, system, [10_188_000, 7_341_840, 2_846_160], [0, 0])
+  })
+}
+
 test "whatever fails, racing corrections leave the jobs for the one that counts" with scenarios {
   with_server(() => {
     meg = log_in("meg")

@@ -6,11 +6,11 @@ import server/saved_state { Tx }
 import ./catching { Limits }
 import ./demand { Order, OverCapacity }
 import ./holds
-import ./late_water { Report }
+import ./late_water { LateWater, Report }
 import ./minutes
 import ./network { Channel, Flow, Network }
 import ./pins { Pin }
-import ./schedule { Detour, Flows, Mark, Progress, Slot }
+import ./schedule { Course, Detour, Flows, Mark, Progress, Slot }
 import ./series { Minute, Series, Step }
 import ./state { Adjustment, holder_of, Job, Key, manager_role, Raise, State }
 
@@ -301,14 +301,8 @@ fn track_late_water(edit state: State, system_id: Str, id: Str, made: Adjustment
   if at <= job.due and earlier.is_empty() { return }
 
   network = network_of(state, system_id)
-  travel = network.minutes_to_gate(job.gate)
-  own = marks_by_gate(state, system_id, network)[job.gate]
-  standing = own.get(own.size - 2)?.setting else 0
-  report = Report { gate: job.gate, job: slot_of(job, travel), at: at - travel, setting, standing }
-
-  needs = pinned_needs(state, system_id, network, ordered_flows(state, system_id, network))
-  gates = progress_by_gate(state, system_id, network)
-  flows = schedule.flows_by_gate(network, needs, gates)
+  report = report_of(state, system_id, network, made)
+  Course { needs, gates, flows } = course_of(state, system_id, network)
   for (key, late) in earlier {
     revised = late.after(report, network, flows)
     if revised != late { state.late_water.put(key, revised) }
@@ -319,6 +313,22 @@ fn track_late_water(edit state: State, system_id: Str, id: Str, made: Adjustment
     late_water.of_report(network, needs, flows, gates, known, report, now) else return
   state.late_water.put((system_id, id), late)
   if overrun is some(over) { state.overruns.put((system_id, job.gate, over.end), over) }
+}
+
+// `made` is its gate's latest adjustment.
+fn report_of(state: State, system_id: Str, network: Network, made: Adjustment) -> Report {
+  Adjustment { job, at, setting, .. } = made
+  travel = network.minutes_to_gate(job.gate)
+  own = marks_by_gate(state, system_id, network)[job.gate]
+  standing = own.get(own.size - 2)?.setting else 0
+  Report { gate: job.gate, job: slot_of(job, travel), at: at - travel, setting, standing }
+}
+
+fn course_of(state: State, system_id: Str, network: Network) -> Course {
+  needs = pinned_needs(state, system_id, network, ordered_flows(state, system_id, network))
+  gates = progress_by_gate(state, system_id, network)
+  flows = schedule.flows_by_gate(network, needs, gates)
+  Course { needs, gates, flows }
 }
 
 // Late water is kept until it has passed every gate, and the jobs up to its end have been reported.

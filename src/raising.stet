@@ -14,8 +14,7 @@ pub fn raise_gate(edit state: State, edit tx: Tx, system_id: Str, gate: Size) ->
   if not low.is_low() or open.any(saved => saved.job.due <= due) { fail not_low() }
 
   ordered = ordered_flows(state, system_id, network)
-  gates = progress_by_gate(state, system_id, network)
-  flows = schedule.flows_by_gate(network, pinned_needs(state, system_id, network, ordered), gates)
+  Course { gates, flows, .. } = course_of(state, system_id, network)
   raise = raise_at(due - network.minutes_to_gate(gate), gates[gate], flows[gate], open)
   save_raise(edit state, system_id, network, gates, latest, gate, raise)
 

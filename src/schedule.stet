@@ -128,6 +128,9 @@ pub data Flows {
   inflow: Series,     // how much of that it lets through
 }
 
+// What each gate needs, how it has been set, and what gets through it.
+pub data Course { needs: List<Series>, gates: List<Progress>, flows: List<Flows> }
+
 // Returns the inflow that the gates below go by. In an overrun, that's what the gate's standing
 // setting let through of its allowance, whatever it was set to afterward.
 fn Flows.onward(self, overruns: [Overrun]) -> Series {
