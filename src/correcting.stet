@@ -28,9 +28,29 @@ pub fn correct_report(
 
   mistaken = state.corrected(key, typed)
   if mistaken.setting == setting { return typed }
+  if undo_report(edit state, system_id, id, minutes.of(tx.now)) {
+    state.corrections.put(key, setting)
+    plan_for_report(edit state, edit tx, system_id, id, state.corrected(key, typed))
+  } else {
+    correct_afterward(edit state, edit tx, key, network, mistaken, setting)
+  }
+
+  typed
+}
+
+// Puts a report right once time has passed, or other work has gone by its `mistaken` setting.
+fn correct_afterward(
+  edit state: State,
+  edit tx: Tx,
+  key: Key,
+  network: Network,
+  mistaken: Adjustment,
+  setting: Flow,
+) {
+  system_id = key.0
   before = course_of(state, system_id, network)
   state.corrections.put(key, setting)
-  made = state.corrected(key, typed)
+  made = state.corrected(key, mistaken)
   if not made.is_low() { state.raises.remove((system_id, made.job.gate)) }
   misled = misled_gates(state, system_id, network, made)
   for gate in misled { state.raises.remove((system_id, gate)) }
@@ -40,7 +60,6 @@ pub fn correct_report(
   replan(edit state, edit tx, system_id)
   raise_if_low(edit state, edit tx, system_id, network, misled)
   forget_late_water(edit state, system_id, now)
-  typed
 }
 
 // Brings the shares of late water into line with the right setting. `before` is the course that the

@@ -1390,3 +1390,48 @@ fn Busy.expect_correction_to_restore(self, typo: Typo, minutes: Few) {
     expect mistyped.still_to_spill(gate) <= right.still_to_spill(gate)
   }
 }
+
+// Returns each gate's open jobs, without their ids.
+fn Season.open_jobs(self) -> List<List<Job>> {
+  planning.jobs_by_gate(@state, "s", @network).map(jobs => jobs.map(saved => saved.job))
+}
+
+fn Season.expect_to_be_like(self, other: Season) {
+  expect @open_jobs() == other.open_jobs()
+  expect outlooks(@state, "s", @now) == outlooks(other.state, "s", @now)
+  for until in [@now, @horizon()] {
+    (own, others) = (ledger(@state, "s", @now, until), ledger(other.state, "s", @now, until))
+    expect own.released == others.released and own.channels == others.channels
+  }
+}
+
+test "after any muddle, a report that's put right at once is as if it had been typed right" (
+  busy: Busy,
+  lapse: Lapse?,
+  events: List<Event>,
+  claimed: [Bool; 6],
+  typo: Typo,
+  second_slip: Few?,
+) {
+  set_time_limit(120s)
+  fresh = Season { ..busy.season(), now: 20 }
+  var season = if lapse is some(it) { busy.after_lapse(0, it) else fresh } else { fresh }
+  for event in events.first_items(8) { _ = season.apply(event) }
+
+  for gate, is_claimed in claimed {
+    if is_claimed { _ = season.apply(:take_gate(:pat, Few(gate))) }
+  }
+
+  for gate in 0..3 {
+    Twins { mistyped, right, id, setting } = (copy season).mistype(gate, typo) else continue
+    var corrected = copy mistyped, typed_right = copy right
+    if second_slip is some(few) { corrected.correct(id, few * few) }
+    corrected.correct(id, setting)
+    corrected.expect_to_be_like(typed_right)
+
+    // Nothing is left of the mistake to show later.
+    corrected.work_until(right.now + 5)
+    typed_right.work_until(right.now + 5)
+    corrected.expect_to_be_like(typed_right)
+  }
+}

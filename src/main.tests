@@ -1903,6 +1903,41 @@ test "a gate's share of later late water goes by its right setting" with scenari
   })
 }
 
+test "a report that's put right at once gives back the jobs that it took, even after a restart"
+    with scenarios {
+  with_server(() => {
+    meg = log_in("meg")
+    system = shut_main_late_above_cut(meg)
+    skip_to("05T00:00")
+    jobs = jobs_at_cut(meg, system)
+    ids = jobs.map(job => find_job(meg, system, job))
+    report_now(meg, system, "North 450 04T11:00", "04T11:00", 0)
+    expect jobs_at_cut(meg, system).is_empty()
+
+    kill()
+    start([])
+    last = meg.get("{system}/adjustments").int_at("items.size") - 1
+    for setting in [45, 0, 450] { expect correct(meg, system, last, setting).status() == 200 }
+    expect jobs_at_cut(meg, system) == ["Cut 360 04T23:00", "Cut 0 05T23:00"]
+    expect jobs.map(job => find_job(meg, system, job)) == ids
+  })
+}
+
+test "a job that's claimed between a report and its correction stays with its operator"
+    with scenarios {
+  with_server(() => {
+    meg = log_in("meg")
+    olly = add_operator(meg, "olly")
+    system = open_main_as(meg, 5_000)
+    job = job_path(olly, system, 0)
+    _ = olly.post("{job}/claim", "")
+    expect correct(meg, system, 0, 500).status() == 200
+    expect olly.get("{system}/jobs?mine=true").json_at("items.0") == olly.get(job).body
+    expect olly.post("{job}/release", "").status() == 204
+    expect_main_open_as_asked(meg, system)
+  })
+}
+
 test "whatever fails, racing corrections leave the jobs for the one that counts" with scenarios {
   with_server(() => {
     meg = log_in("meg")

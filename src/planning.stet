@@ -1,8 +1,9 @@
 // The changes to a system's orders and jobs. Nothing here knows about requests or replies.
-part correcting, proofs/planning, raising
+part correcting, proofs/planning, raising, undoing
 
 import error
 import server/saved_state { Tx }
+import server/store
 import ./catching { Limits }
 import ./demand { Order, OverCapacity }
 import ./holds
@@ -12,7 +13,7 @@ import ./network { Channel, Flow, Network }
 import ./pins { Pin }
 import ./schedule { Course, Detour, Flows, Mark, Progress, Slot }
 import ./series { Minute, Series, Step }
-import ./state { Adjustment, holder_of, Job, Key, manager_role, Raise, State }
+import ./state { Adjustment, holder_of, Job, Key, manager_role, Raise, State, Undo }
 
 // Every change replans a whole system, so these keep that quick.
 const max_orders = 5_000
@@ -287,9 +288,7 @@ pub fn report_job(
   state.jobs.remove((system_id, id))
   state.adjustments.insert((system_id, id), adjustment)
   state.raises.remove((system_id, job.gate))
-  track_late_water(edit state, system_id, id, adjustment, minutes.of(tx.now))
-  replan(edit state, edit tx, system_id)
-  forget_late_water(edit state, system_id, minutes.of(tx.now))
+  plan_for_report(edit state, edit tx, system_id, id, adjustment)
   adjustment
 }
 
@@ -386,6 +385,7 @@ fn replan(edit state: State, edit tx: Tx, system_id: Str) {
   }
 
   network = network_of(state, system_id)
+  state.undos.remove(system_id)
   ordered = ordered_flows(state, system_id, network)
   needs = pinned_needs(state, system_id, network, ordered)
   jobs = jobs_by_gate(state, system_id, network)

@@ -53,6 +53,15 @@ pub AdjustmentIndexes is store.Indexes<Key, Adjustment> {
 // A step that was added to the plan of a gate that's too low. Both times are by the release clock.
 pub data Raise { planned: Minute, due: Minute }
 
+// The rows that a report's replanning changed, as they were before. Those that it added are none.
+pub data Undo {
+  id: Text,  // the report's
+  reported: Minute,
+  jobs: List<(Key, Job?)>,
+  late_water: List<(Key, LateWater?)>,
+  overruns: List<((Text, Int, Minute), Overrun?)>,
+}
+
 pub type State {
   pub systems: store.Table<Text, System> = store.Table(),
   pub orders: store.Table<Key, Order> = store.Table(),
@@ -78,6 +87,9 @@ pub type State {
 
   // By system and gate. Each is kept until its gate's next report.
   pub raises: store.Table<(Text, Int), Raise> = store.Table(),
+
+  // By system, if its last replan was for a report.
+  pub undos: store.Table<Text, Undo> = store.Table(),
 }
 
 pub State is store.Tables
@@ -196,6 +208,7 @@ pub State is saved_state.Stored {
       late_water: _,
       overruns: _,
       raises: _,
+      undos: _,
     } = after
 
     // Everything else is worked out from a system's channels, so an edit would rewrite the past.
