@@ -154,4 +154,7 @@
 - A gate below that was set lower than its job asked stands, until a manager raises it.
 - Each gate's share of late water goes by the right setting too. Whether a late job holds up the gates
   below it stays as it was decided when its report came in, unless rule 17 applies.
+- If the orders have changed ahead of an early job since the report, the water that the gate really let
+  through is shared out among the orders that its job was for. The branches may get other parts of it
+  than if it had been typed right.
 - A manager's job to raise the gate is withdrawn if the gate turns out not to be low.

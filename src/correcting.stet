@@ -56,6 +56,7 @@ fn correct_afterward(
   for gate in misled { state.raises.remove((system_id, gate)) }
 
   now = minutes.of(tx.now)
+  repin(edit state, key, network, mistaken, setting, next_minute(tx))
   correct_late_water(edit state, key, network, mistaken, before, now)
   replan(edit state, edit tx, system_id)
   raise_if_low(edit state, edit tx, system_id, network, misled)

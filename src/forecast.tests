@@ -1363,9 +1363,10 @@ test "once a report is put right, no more is spilled below it than if it had bee
   busy: Busy,
   typo: Typo,
   minutes: Few,
+  round: Round?,
 ) {
   set_time_limit(120s)
-  busy.expect_correction_to_restore(typo, minutes)
+  busy.expect_correction_to_restore(typo, minutes, round)
 }
 
 test "a gate that's open for late water isn't put back to what a mistyped report left it" {
@@ -1374,9 +1375,14 @@ test "a gate that's open for late water isn't put back to what a mistyped report
     .expect_correction_to_restore(typo, minutes: 0)
 }
 
-fn Busy.expect_correction_to_restore(self, typo: Typo, minutes: Few) {
+fn Busy.expect_correction_to_restore(self, typo: Typo, minutes: Few, round: Round? = none) {
   for gate in 0..3 {
     var twins = Season { ..@season(), now: 20 }.mistype(gate, typo) else continue
+    if round is some(it) {
+      twins.right.change_orders(it)
+      twins.mistyped.change_orders(it)
+    }
+
     until = twins.right.now + minutes
     if twins.right.jobs_at(gate).any(saved => saved.job.due <= until) { continue }
     twins.right.work_elsewhere(gate, until)

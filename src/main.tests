@@ -1938,6 +1938,50 @@ test "a job that's claimed between a report and its correction stays with its op
   })
 }
 
+test "an early opening is put right after an order has been placed ahead of it" with scenarios {
+  with_server(() => {
+    meg = log_in("meg")
+    system = order_for_reeds(meg)
+    (typed, right) = each((50, 500), (0, 500), (500, 250), (5_000, 250))
+    _ = do_next_job(meg, system, "02T09:00", typed)
+
+    // This water is to leave at 11:30, and Main was to be opened at 12:00.
+    _ = meg.post("{system}/orders", order_body("Gums", 90, "03T17:30", "03T20:00"))
+    skip_to("02T10:00")
+    expect correct(meg, system, 0, right).status() == 200
+    expect jobs_at(meg, system, "Main")[..2] == ["Main 100 02T11:30", "Main 600 02T12:00"]
+    expect jobs_at(meg, system, "North")[..2]
+      == ["North {right * 9 / 10} 03T09:00", "North 0 03T11:30"]
+    expect shortfalls_in(meg, system) == [0, 0] and final_totals(meg, system)[3] == 0
+  })
+}
+
+test "an early opening is put right after its order has been canceled" with scenarios {
+  with_server(() => {
+    meg = log_in("meg")
+    system = order_for_reeds(meg)
+    _ = do_next_job(meg, system, "02T09:00", each(50, 0))
+    skip_to("02T09:59")
+    _ = cancel_first_order(meg, system)
+    expect correct(meg, system, 0, 500).status() == 200
+    expect job_list(meg, system) == ["Main 0 02T10:00", "North 450 03T09:00", "North 0 03T10:00"]
+  })
+}
+
+test "a gate below is raised through hours that were pinned by a mistyped report" with scenarios {
+  with_server(() => {
+    meg = log_in("meg")
+    system = open_north_as(meg, 45)
+    _ = meg.post("{system}/orders", order_body("Gums", 90, "20T06:00", "20T07:00"))
+    report_now(meg, system, "South 90 20T00:00", "03T17:59", 90)
+    _ = meg.post("{system}/orders", order_body("Gums", 90, "19T06:00", "19T07:00"))
+    expect correct(meg, system, 0, 500).status() == 200
+    expect jobs_at(meg, system, "Main").first() == "Main 0 16T12:00"
+    expect jobs_at(meg, system, "North") == ["North 450 03T18:00", "North 0 17T12:00"]
+    expect shortfalls_in(meg, system) == [116_640, 0, 0]
+  })
+}
+
 test "whatever fails, racing corrections leave the jobs for the one that counts" with scenarios {
   with_server(() => {
     meg = log_in("meg")

@@ -38,10 +38,15 @@ pub fn apply(need: Series, pins: [Pin], channel: Channel) -> Series {
 }
 
 // Returns the same pins, but split and raised so that none is below `least`.
-pub fn lifted(pins: [Pin], least: Series) -> List<Pin> {
-  series.in_order(pins.map(pin => pin.start) + least.times()).filter_map(start => {
+pub fn lifted(pins: [Pin], least: Series) -> List<Pin> { mixed(pins, least, (a, b) => max(a, b)) }
+
+// Returns the same pins, but split and lowered so that none is above `most`.
+pub fn lowered(pins: [Pin], most: Series) -> List<Pin> { mixed(pins, most, (a, b) => min(a, b)) }
+
+fn mixed(pins: [Pin], other: Series, mix: fn(Flow, Flow) -> Flow) -> List<Pin> {
+  series.in_order(pins.map(pin => pin.start) + other.times()).filter_map(start => {
     pin = try pins[..pins.partition_point(pin => pin.start <= start)].last()
     if pin.end <= start { return none }
-    Pin { start, end: pin.end, flow: max(pin.flow, least.flow_at(start)) }
+    Pin { start, end: pin.end, flow: mix(pin.flow, other.flow_at(start)) }
   })
 }

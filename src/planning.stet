@@ -1,5 +1,5 @@
 // The changes to a system's orders and jobs. Nothing here knows about requests or replies.
-part correcting, proofs/planning, raising, undoing
+part correcting, proofs/planning, raising, repinning, undoing
 
 import error
 import server/saved_state { Tx }
@@ -9,10 +9,11 @@ import ./demand { Order, OverCapacity }
 import ./holds
 import ./late_water { LateWater, Report }
 import ./minutes
-import ./network { Channel, Flow, Network }
+import ./network { Channel, Flow, max_flow, Network }
 import ./pins { Pin }
 import ./schedule { Course, Detour, Flows, Mark, Progress, Slot }
 import ./series { Minute, Series, Step }
+import ./sharing
 import ./state { Adjustment, holder_of, Job, Key, manager_role, Raise, State, Undo }
 
 // Every change replans a whole system, so these keep that quick.
