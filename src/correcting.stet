@@ -15,6 +15,18 @@ pub fn correct_report(
       and state.setting_of((system_id, id), result) == setting
   }
 
+  claim if succeeds {
+    result.job.claimed_by == (old tx).user_id or (old tx).role >= manager_role
+  }
+
+  claim state.corrections.differs_only_at(old state.corrections, (system_id, id))
+  claim if succeeds {
+    is_replanned(old state, state, system_id) or every other: Key {
+      state.jobs.row(other) == old state.jobs.row(other)
+        and state.corrections.row(other) == old state.corrections.row(other)
+    }
+  }
+
   key: Key = (system_id, id)
   typed = error.found(state.adjustments.get(key))
   if typed.job.claimed_by != tx.user_id and tx.role < manager_role {
@@ -28,38 +40,44 @@ pub fn correct_report(
 
   mistaken = state.corrected(key, typed)
   if mistaken.setting == setting { return typed }
+  before = course_of(state, system_id, network)
+  state.corrections.put(key, setting)
   if undo_report(edit state, system_id, id, minutes.of(tx.now)) {
-    state.corrections.put(key, setting)
     plan_for_report(edit state, edit tx, system_id, id, state.corrected(key, typed))
   } else {
-    correct_afterward(edit state, edit tx, key, network, mistaken, setting)
+    correct_afterward(edit state, edit tx, key, network, mistaken, before)
   }
 
   typed
 }
 
 // Puts a report right once time has passed, or other work has gone by its `mistaken` setting.
+// `before` is the course that this gave.
 fn correct_afterward(
   edit state: State,
   edit tx: Tx,
   key: Key,
   network: Network,
   mistaken: Adjustment,
-  setting: Flow,
+  before: Course,
 ) {
+  claim if succeeds { is_replanned(old state, state, key.0) }
+
   system_id = key.0
-  before = course_of(state, system_id, network)
-  state.corrections.put(key, setting)
   made = state.corrected(key, mistaken)
   if not made.is_low() { state.raises.remove((system_id, made.job.gate)) }
   misled = misled_gates(state, system_id, network, made)
   for gate in misled { state.raises.remove((system_id, gate)) }
 
   now = minutes.of(tx.now)
-  repin(edit state, key, network, mistaken, setting, next_minute(tx))
+  repin(edit state, key, network, mistaken, made.setting, now + 1)
   correct_late_water(edit state, key, network, mistaken, before, now)
   replan(edit state, edit tx, system_id)
-  raise_if_low(edit state, edit tx, system_id, network, misled)
+  if not misled.is_empty() {
+    raise_if_low(edit state, system_id, network, misled, now + 1)
+    replan(edit state, edit tx, system_id)
+  }
+
   forget_late_water(edit state, system_id, now)
 }
 
@@ -120,11 +138,9 @@ fn misled_gates(state: State, system_id: Str, network: Network, made: Adjustment
   })
 }
 
-// Gives a job, due next minute, to each of these gates that stands lower than its last step now
-// calls for, unless it makes another step by then.
-fn raise_if_low(edit state: State, edit tx: Tx, system_id: Str, network: Network, misled: [Size]) {
-  if misled.is_empty() { return }
-  due = next_minute(tx)
+// Adds a raise for each of these gates that stands lower than its last step now calls for, unless
+// it makes another step by the time that's `due`.
+fn raise_if_low(edit state: State, system_id: Str, network: Network, misled: [Size], due: Minute) {
   latest = last_adjustments(state, system_id, network)
   jobs = jobs_by_gate(state, system_id, network)
   Course { gates, flows, .. } = course_of(state, system_id, network)
@@ -137,8 +153,6 @@ fn raise_if_low(edit state: State, edit tx: Tx, system_id: Str, network: Network
     raise = raise_at(due - network.minutes_to_gate(gate), gates[gate], flows[gate], jobs[gate])
     save_raise(edit state, system_id, network, gates, latest, gate, raise)
   }
-
-  replan(edit state, edit tx, system_id)
 }
 
 // A job that's only for late water leaves the usual plan's setting as it was.

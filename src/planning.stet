@@ -81,6 +81,8 @@ pub fn cancel_order(edit state: State, edit tx: Tx, system_id: Str, id: Str) -> 
     result == was.canceled(from: next_minute(old tx))
   }
 
+  claim if succeeds { keeps_rules(old state, state, system_id) }
+
   order = error.found(state.orders.get((system_id, id)))
   if order.is_canceled { return order }
   next = next_minute(tx)

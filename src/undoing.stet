@@ -7,6 +7,8 @@ part of planning
 
 // Replans for an adjustment that has just been saved, in a way that `undo_report` can take back.
 fn plan_for_report(edit state: State, edit tx: Tx, system_id: Str, id: Str, made: Adjustment) {
+  claim if succeeds { is_replanned(old state, state, system_id) }
+
   (jobs, known, overruns) = (copy state.jobs, copy state.late_water, copy state.overruns)
   now = minutes.of(tx.now)
   track_late_water(edit state, system_id, id, made, now)

@@ -30,6 +30,17 @@ spec fn keeps_claims(before: State, after: State) -> Bool {
   }
 }
 
+// One system's jobs have been made to follow its plan, and no other's have changed.
+spec fn is_replanned(before: State, after: State, system_id: Str) -> Bool {
+  keeps_claims(before, after) and every key: Key {
+    if key.0 == system_id {
+      after.is_workable(key)
+    } else {
+      after.jobs.row(key) == before.jobs.row(key)
+    }
+  }
+}
+
 // What the store's rules ask of a change to one system's orders.
 pub spec fn keeps_rules(before: State, after: State, system_id: Str) -> Bool {
   keeps_claims(before, after)
