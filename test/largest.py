@@ -103,6 +103,25 @@ def do_job(system, job):
     call("POST", f"{system}/jobs/{job['id']}/report", {"at": now(), "setting": job["setting"]})
 
 
+def correct(system, job, setting):
+    return call("POST", f"{system}/adjustments/{job['id']}/correct", {"setting": setting})
+
+
+def correct_above_set_gates(system, top):
+    """Sets the gates below by the top one's low report, and expects each to be raised once that's put right."""
+    firsts = {}
+    for job in call("GET", f"{system}/jobs?limit=500")["items"]:
+        firsts.setdefault(job["gate"], job)
+    below = [firsts[name(i)] for i in range(1, trunk_length)]
+    for job in below:
+        do_job(system, job)
+    assert correct(system, top, top["setting"])["orders"][0]["shortfall"] == 0
+    soonest = call("GET", f"{system}/jobs?limit={len(below)}")["items"]
+    assert [job["gate"] for job in soonest] == [job["gate"] for job in below]
+    assert all(raised["setting"] > job["setting"] for raised, job in zip(soonest, below))
+    assert soonest[0]["due"] <= timestamp(int(time.time()) // 60 + 1)
+
+
 def shut_top_gate_late():
     """Shuts every gate on one order's way before the top one, and expects each to be opened again."""
     system = "/systems/" + call("POST", "/systems", {"name": name(2), "channels": channels}, 201)["id"]
@@ -125,6 +144,9 @@ def shut_top_gate_late():
     wanted = [(name(i + 1), is_opening) for i in range(trunk_length) for is_opening in [True, False]]
     assert [(job["gate"], job["setting"] > 0) for job in soonest] == wanted
     do_job(system, soonest[0])
+    for setting in [1, 0]:
+        correct(system, closing, setting)
+    assert call("GET", f"{system}/jobs?limit={2 * trunk_length - 1}")["items"] == soonest[1:]
 
 
 def overrun_at_top_gate():
@@ -143,6 +165,8 @@ def overrun_at_top_gate():
 
     time.sleep(max(0, (release + 3) * 60 - time.time()))
     do_job(system, closing)
+    for setting in [1, 0]:
+        correct(system, closing, setting)
     do_job(system, raising)
     below = [job for job in call("GET", f"{system}/jobs?limit=20")["items"] if job["gate"] == name(1)]
     assert all(job["setting"] > 0 for job in below[:2]) and below[2]["setting"] == 0
@@ -167,6 +191,8 @@ try:
     done = {"at": now(), "setting": job["setting"] // 2}
     report = call("POST", f"{system}/jobs/{job['id']}/report", done)
     assert report["orders"][0]["shortfall"] > 0
+    assert correct(system, job, job["setting"])["orders"][0]["shortfall"] == 0
+    assert correct(system, job, done["setting"])["orders"] == report["orders"]
 
     # A make-up is the last order that the system has room for.
     [short] = call("GET", f"{system}/orders?outstanding=true&limit=500")["items"]
@@ -177,8 +203,11 @@ try:
     call("POST", f"{system}/orders/{made_up['id']}/cancel")
     assert call("POST", f"{system}/orders/{short['id']}/make_up", status=409)["error"] == "too_many_orders"
     assert call("POST", f"{system}/raise", {"gate": name(0)}, 201)["setting"] == job["setting"]
+    correct_above_set_gates(system, job)
 
     call("POST", f"{system}/orders/{placed[-1]['id']}/cancel")
+    for setting in [done["setting"], job["setting"]]:
+        correct(system, job, setting)
     check_books(system, timestamp(middle))
     jobs = call("GET", f"{system}/jobs?limit=500")
 
@@ -202,7 +231,8 @@ try:
     server.kill()
     server.wait()
     server = start()
-    assert call("GET", f"{system}/adjustments")["items"] == [report["adjustment"]]
+    made = call("GET", f"{system}/adjustments")["items"]
+    assert made[0] == {**report["adjustment"], "corrected_to": job["setting"]} and len(made) == trunk_length
     assert call("GET", f"{system}/jobs?limit=500") == jobs
 
     server.terminate()
