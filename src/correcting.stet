@@ -65,16 +65,22 @@ fn correct_afterward(
 
   system_id = key.0
   made = state.corrected(key, mistaken)
-  if not made.is_low() { state.raises.remove((system_id, made.job.gate)) }
-  misled = misled_gates(state, system_id, network, made)
+
+  // The gate itself may have been misled too, by a report above it that has been put right since.
+  var misled = List<Size>()
+  if not made.is_low() {
+    state.raises.remove((system_id, made.job.gate))
+    misled.push(made.job.gate)
+  }
+
+  misled += misled_gates(state, system_id, network, made)
   for gate in misled { state.raises.remove((system_id, gate)) }
 
   now = minutes.of(tx.now)
   repin(edit state, key, network, mistaken, made.setting, now + 1)
   correct_late_water(edit state, key, network, mistaken, before, now)
   replan(edit state, edit tx, system_id)
-  if not misled.is_empty() {
-    raise_if_low(edit state, system_id, network, misled, now + 1)
+  if raise_if_low(edit state, system_id, network, misled, now + 1) {
     replan(edit state, edit tx, system_id)
   }
 
@@ -139,20 +145,30 @@ fn misled_gates(state: State, system_id: Str, network: Network, made: Adjustment
 }
 
 // Adds a raise for each of these gates that stands lower than its last step now calls for, unless
-// it makes another step by the time that's `due`.
-fn raise_if_low(edit state: State, system_id: Str, network: Network, misled: [Size], due: Minute) {
+// it makes another step by the time that's `due`. Returns whether there were any.
+fn raise_if_low(
+  edit state: State,
+  system_id: Str,
+  network: Network,
+  misled: [Size],
+  due: Minute,
+) -> Bool {
   latest = last_adjustments(state, system_id, network)
   jobs = jobs_by_gate(state, system_id, network)
   Course { gates, flows, .. } = course_of(state, system_id, network)
 
   // The lower gates go first, so that one that shares a raise above it waits for that water.
+  var has_raised = false
   for gate in reverse misled {
-    last = gates[gate].marks.last() else panic("it has been set since the report")
+    last = gates[gate].marks.last() else panic("it has been set")
     if last.setting >= flows[gate].allowance.flow_at(last.planned) { continue }
     if jobs[gate].any(saved => saved.job.due <= due and makes_a_step(saved.job)) { continue }
     raise = raise_at(due - network.minutes_to_gate(gate), gates[gate], flows[gate], jobs[gate])
     save_raise(edit state, system_id, network, gates, latest, gate, raise)
+    has_raised = true
   }
+
+  has_raised
 }
 
 // A job that's only for late water leaves the usual plan's setting as it was.

@@ -1817,6 +1817,20 @@ test "a gate below that was set lower than it was asked is left for a manager to
   })
 }
 
+test "a gate below is raised whichever of the two reports is put right first" with scenarios {
+  with_server(() => {
+    meg = log_in("meg")
+    (typed, right) = each((45, 100), (450, 45), (40, 45))
+    system = open_north_as(meg, typed)
+    corrections = [(0, 500), (1, right)]
+    for (position, setting) in each(copy corrections[..], corrections.reversed()) {
+      expect correct(meg, system, position, setting).status() == 200
+    }
+
+    expect jobs_at(meg, system, "North") == ["North 450 03T18:00", "North 0 17T12:00"]
+  })
+}
+
 test "the gates below a raised one follow the extra water, set yet or not" with scenarios {
   with_server(() => {
     meg = log_in("meg")
