@@ -1996,6 +1996,22 @@ test "a gate below is raised through hours that were pinned by a mistyped report
   })
 }
 
+test "a setting that turns out to be low isn't pinned through the next order's hours"
+    with scenarios {
+  with_server(() => {
+    meg = log_in("meg")
+    system = order_for_reeds(meg)
+    _ = meg.post("{system}/orders", order_body("Reeds", 360, "04T10:00", "04T20:00"))
+    _ = do_next_job(meg, system, "02T12:00", 500)
+    _ = meg.post("{system}/orders", order_body("Gums", 90, "20T06:00", "20T07:00"))
+    report_now(meg, system, "South 90 20T00:00", "02T12:00", 90)
+    _ = meg.post("{system}/orders", order_body("Gums", 90, "19T06:00", "19T07:00"))
+    expect correct(meg, system, 0, 250).status() == 200
+    expect job_list(meg, system).has("Main 500 02T22:00")
+    expect shortfalls_in(meg, system) == [108_000, 0, 0, 0]
+  })
+}
+
 test "whatever fails, racing corrections leave the jobs for the one that counts" with scenarios {
   with_server(() => {
     meg = log_in("meg")

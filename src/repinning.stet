@@ -20,18 +20,30 @@ fn repin(
   (was, right) = (min(mistaken.setting, asked), min(setting, asked))
   if was == right { return }
   mark = mark_for(state, key, mistaken, network.minutes_to_gate(top))
-  (start, end) = pinned_at(was, state.pins.all().under((system_id, top)).values(), mark) else return
+  (start, last) =
+    pinned_at(was, state.pins.all().under((system_id, top)).values(), mark) else return
+
+  // A low setting only stands until the orders' next step.
+  ordered = ordered_flows(state, system_id, network)
+  step = max(mark.planned, mistaken.job.planned)
+  end = ordered[top].times_between(step, last).first() else last
+  if end <= start { return }
 
   during = Series.between(start, end, max_flow)
-  var wanted = pinned_needs(state, system_id, network, ordered_flows(state, system_id, network))
-  if right > was {
-    // The extra water is for the orders, and not for a gate that only stands open ahead of one.
-    latest = last_adjustments(state, system_id, network)
-    for gate, need in needs_served(state.orders_of(system_id), network, mistaken, start, next) {
+  var wanted = pinned_needs(state, system_id, network, ordered)
+
+  // The water is for the orders, and not for a gate that only stands open ahead of one.
+  latest = last_adjustments(state, system_id, network)
+  for gate, need in needs_served(state.orders_of(system_id), network, mistaken, start, next) {
+    var room = copy wanted[gate]
+    if right > was {
       from = lifted_from(start, latest[gate], mistaken, next - network.minutes_to_gate(gate))
-      room = wanted[gate].at_least(Series.between(from else end, end, max_flow))
-      wanted[gate] = wanted[gate].less(during).at_least(need.at_most(room).at_most(during))
+      room = room.at_least(Series.between(from else end, end, max_flow))
+    } else if gate == top {
+      continue
     }
+
+    wanted[gate] = wanted[gate].less(during).at_least(need.at_most(room).at_most(during))
   }
 
   shares = shared_below(network, top, wanted, Series.between(start, end, right), during)
@@ -40,7 +52,9 @@ fn repin(
     revised = if right > was {
       pins.lifted(own, shares[gate].at_most(during))
     } else {
-      pins.lowered(own, shares[gate].at_least(series.unlimited.less(during)))
+      short =
+        wanted[gate].combine(shares[gate], (all, part) => if part < all { max_flow } else { 0 })
+      pins.lowered(own, series.unlimited.less(short.at_most(during)).at_least(shares[gate]))
     }
 
     for pin in revised { state.pins.put((system_id, gate, pin.start), pin) }
