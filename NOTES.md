@@ -151,9 +151,12 @@
   A make-up that has been ordered stays as it is.
 - A gate below that has been set since, no lower than its job asked, and is now too low gets a job to raise
   it, due next minute. The gates below it follow the extra water. It gets none if its next job is due by then.
-- A gate below that was set lower than its job asked stands, until a manager raises it.
+- A gate below that was set lower than its job asked stands, until a manager raises it. If its own report
+  is then put right to no lower than that job, it gets the job to raise it.
+- Each correction gives those jobs afresh, except that a claimed one keeps its time.
 - Each gate's share of late water goes by the right setting too. Whether a late job holds up the gates
-  below it stays as it was decided when its report came in, unless rule 17 applies.
+  below it stays as it was decided when its report came in, unless rule 17 applies. A report that an
+  older build took is always put right as if its minute had passed.
 - If the orders have changed ahead of an early job since the report, the water that the gate really let
   through is shared out among the orders that its job was for. The branches may get other parts of it
   than if it had been typed right.

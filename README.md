@@ -5,7 +5,7 @@ manager describes a branching channel system, and orders a flow at a wetland for
 service works backward to the jobs at each gate. Operators claim those, and report the time and the
 setting that they really used. The service then moves the jobs downstream, and says what each order
 will get and how far short that is. The manager can send someone back to a gate that was set too low,
-and make up the water that an order has missed.
+and make up the water that an order has missed. A mistyped setting can be put right afterward.
 
 ## Running it
 
@@ -57,6 +57,8 @@ api "$system/water?at=$(at '30 hours')"
   turn that water down, report the opening with the setting that the gate already has.
 - Late water goes to an order first. The gates that take it go down on time to what the orders leave
   over, and the rest of the way when it has passed.
+- A setting that's put right counts from when the gate was set. A gate below that was set by the mistaken
+  report gets a job to raise it next minute, or a correcting job if it's too high.
 
 ## Routes
 Everything but `POST /login` and `GET /healthz` needs `Authorization: Bearer TOKEN`. Only a manager
@@ -78,7 +80,8 @@ may use the routes marked *. S stands for `/systems/:id`.
 | `GET S/jobs`, `GET S/jobs/:id` | `?mine=true` for your own | Gives the open jobs, soonest first |
 | `POST S/jobs/:id/claim`, `POST S/jobs/:id/release` | | Takes a job, or gives it up. The manager can release anyone's |
 | `POST S/jobs/:id/report` | `at`, `setting` | Records the adjustment, replans, and shows the orders that it served |
-| `GET S/adjustments` | | Lists what has been done |
+| `GET S/adjustments` | | Lists what has been done, with each `setting` as it was reported. One that has been put right also has `corrected_to` |
+| `POST S/adjustments/:job/correct` | `setting` | Puts right a gate's latest report, for its operator or a manager. It replans, and replies as a report does |
 | `GET S/water` | `?at=` for the past or a forecast | Gives the water `released`, `delivered`, `lost`, `spilled` and `traveling` |
 
 A list has `items` and `next`. Pass `next` as `?from=` for more, and `?limit=` for up to 500 at once.
@@ -88,7 +91,8 @@ A refusal has an `error` and a `message`, and a 400 names its `field`. An order 
 `over_capacity`, with the `channel`, its `capacity`, the flow `needed` and the time `at`, or 409
 `too_soon`, with the `earliest_start`. A make-up gets 409 `nothing_outstanding`, `over_capacity` if its
 flow wouldn't fit even alone, or `too_late`, with the `earliest_end`. A gate gets 409 `not_low` if it
-should be no higher than it stands, or has a job due by next minute.
+should be no higher than it stands, or has a job due by next minute. A correction gets 409 `not_latest`
+if its gate has been adjusted since.
 
 **Limits.** There can be 1,000 systems of 100 channels. A channel carries up to 100,000,000 units a
 minute, and takes up to a year. Over its life, a system takes 5,000 orders, which may pass 25,000
@@ -101,8 +105,10 @@ finish.
 **Proved of the saved data, for every route**
 - No route alters or removes an adjustment that has been saved, or a system. A report is saved with
   the minute and the setting that it gave. Reading those from the request is only tested.
+- Only a report's operator or a manager puts it right, and the setting that they give is the one that's
+  saved beside it. That it has to be the gate's latest is only tested.
 - No gate is left open without a job to close it: a job that opens one has a later job that shuts
-  it, and so does an adjustment, unless the gate has been shut since.
+  it, and so does an adjustment, unless the gate has been shut since. That goes by the right settings.
 - A gate's jobs are due in the order that they were planned for, and none asks for more than its
   channel can carry.
 - Nobody takes a job that's someone else's, and only its operator can report it. Replanning never
@@ -111,7 +117,7 @@ finish.
 - A system's orders fit its channels. That's checked on every replan, and the proof is that no route
   changes the orders without the check. What's left after a cancellation always fits.
 
-The second and third are proved for a store that starts empty. If an older build saved the data, they're
+The third and fourth are proved for a store that starts empty. If an older build saved the data, they're
 proved for each system from its next replan on.
 
 **Proved of orders**
@@ -176,6 +182,9 @@ proved for each system from its next replan on.
 - After any mix of jobs and orders, a make-up is met in full, leaves nothing outstanding, and takes
   nothing from another order. It starts in the first minute that the model has room for it. Of several
   requests at once, one orders it.
+- After any mix of jobs and orders, a report that's put right at once leaves the same jobs, shortfalls and
+  totals as if it had been typed right. If the other gates are worked as asked and it's put right later,
+  no more spills below it from then on than would have. The model's water goes by the right settings.
 - A manager can disable just the managers who were added before her, and they stay out after a restart.
 - The routes are tested with racing callers, crashes and disk faults, and test/largest.py and the
   scripts in slow/ run the built server at its limits.
