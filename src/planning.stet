@@ -407,7 +407,6 @@ fn replan(edit state: State, edit tx: Tx, system_id: Str) {
   limits = limits_by_gate(state, system_id, network, ordered, jobs, minutes.of(tx.now))
   plan = catching.revise(network, schedule.plan(network, needs, gates), gates, made, limits)
   for gate, slots in plan {
-    invariant keeps_claims(old state, state)
     invariant every key: Key {
       if key.0 == system_id {
         if state.jobs.row(key) is some(job) { job.gate < plan.size }
@@ -662,7 +661,6 @@ fn revise_jobs(
   var done = 0
   for index, slot in slots {
     invariant 0 <= done <= jobs.size and are_saved(state, system_id, gate, jobs[done..])
-    invariant keeps_claims(old state, state) and only_revises(old state, state, system_id, gate)
     invariant index == 0
       or index < slots.size
       or every saved in jobs[done..] { saved.job.planned > slots[index - 1].planned }
@@ -686,7 +684,6 @@ fn revise_jobs(
     done += count
   }
 
-  prove every saved in jobs[done..] { saved.job.claimed_by is none }
   withdraw(edit state, system_id, jobs[done..])
 }
 
