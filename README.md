@@ -106,7 +106,7 @@ finish.
 - No route alters or removes an adjustment that has been saved, or a system. A report is saved with
   the minute and the setting that it gave. Reading those from the request is only tested.
 - Only a report's operator or a manager puts it right, and the setting that they give is the one that's
-  saved beside it. That it has to be the gate's latest is only tested.
+  saved beside it. Reading that from the request, and refusing all but a gate's latest, are only tested.
 - No gate is left open without a job to close it: a job that opens one has a later job that shuts
   it, and so does an adjustment, unless the gate has been shut since. That goes by the right settings.
 - A gate's jobs are due in the order that they were planned for, and none asks for more than its
