@@ -100,7 +100,8 @@ gates between them. An order has to end within ten years. A make-up counts as an
 
 ## What's checked
 The proofs take the store's library on trust. Unless it says otherwise, each is about the calls that
-finish.
+finish. None of them says that the jobs deliver what was ordered, or that no water spills. Whether each
+job has the right time and setting is only tested.
 
 **Proved of the saved data, for every route**
 - No route alters or removes an adjustment that has been saved, or a system. A report is saved with
@@ -112,13 +113,13 @@ finish.
 - A gate's jobs are due in the order that they were planned for, and none asks for more than its
   channel can carry.
 - Nobody takes a job that's someone else's, and only its operator can report it. Replanning never
-  takes it away. A change ends at most one claim, only its operator or the manager can make that
-  change, and an order or a cancellation ends none.
+  takes it away, though it may change its time and setting. Only that operator or a manager ends a
+  claim, one at a time, and never by an order or a cancellation.
 - A system's orders fit its channels. That's checked on every replan, and the proof is that no route
   changes the orders without the check. What's left after a cancellation always fits.
 
-The third and fourth are proved for a store that starts empty. If an older build saved the data, they're
-proved for each system from its next replan on.
+If an older build saved the data, the rules on open gates and on a gate's jobs are proved for each system
+only from its next replan on.
 
 **Proved of orders**
 - In every minute, the flow that's worked out for a gate is what the orders below it need, with each
@@ -129,27 +130,27 @@ proved for each system from its next replan on.
   capacity, and a flow over that which it would really need. Turning the request into an order, the
   times that travel adds, and the tests for "in time" and for the limits are only tested.
 - An order that gets 201 is saved. A cancellation saves just the part of it that was to leave the
-  storage before the next minute. Reading the clock, and canceling its make-ups, are only tested.
+  storage before the next minute. Reading the clock, canceling its make-ups and leaving the other orders
+  alone are only tested.
 - A make-up's length is the fewest whole minutes that hold a given volume, and waiting for room only moves
-  it later. The search for room finds the first gap that's long enough. Working out what's outstanding,
-  the earliest start and the minutes that have no room is only tested.
+  it later. That it's for what's outstanding, and starts in the first minute with room, is only tested.
 - What's worked out as delivered to an order is at most what's expected, and that's at most what was
   ordered, so a shortfall is never negative. That those amounts are right, and get into the reply, is
   only tested.
 
 **Proved of the plan and the water**
-- Given the flows that the orders need, and each gate's adjustments and claims in order, making a
-  plan never panics, and no job in it is due before its gate's last adjustment. The same goes for
-  adding the jobs for late water, unless a time is the lowest that an Int holds. Working out each gate's
-  share of that water is only tested. The jobs that are saved are just those in the plan.
-- If the orders change ahead of an early job, the plan up to then is pinned. Each step that isn't
-  pinned keeps the flow that the orders need. Choosing what to pin is only tested.
-- When a gate's steps are moved to follow the water, none overtakes another, and each that's still
-  to be made stays between its usual time and the time that it really arrives. Leaving aside the
-  gate's own adjustments, it catches as much water in every minute as it would by those real times.
-  Working out those two times, and the water that comes, is only tested.
-- When one minute's water is shared among branches, none is allowed more than it needs, and none is
-  left short while there's water over. How much there is to share is only tested.
+- Given the flows that the orders need, and each gate's adjustments and claims in order, making a plan never
+  panics for any real dates, and no job in it is due before its gate's last adjustment. The jobs that are
+  saved are just those in the plan. The rest of a replan, such as sharing out late water, is only tested.
+- If the orders change ahead of an early job, some hours keep their old flows. In the other hours, each
+  change of flow is the one that the orders need. Choosing those hours is only tested.
+- When a gate's changes of flow are moved to follow late or early water, they keep their order. Each stays
+  between its usual time and the time that its water arrives. A gate that has never been adjusted then
+  catches as much as if it had kept to the water's times. For any other gate that's only tested, and so is
+  working out those times and how much water comes.
+- When a low setting leaves too little for the branches below, no branch's share of a minute's water is
+  more than it needs, and none is short while some is left over. Working out how much there is, and
+  turning the shares into jobs, are only tested.
 - In every reply from `GET S/water`, the water released equals what's delivered, lost, spilled and
   traveling. That each of those five amounts is right is only tested.
 
