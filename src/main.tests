@@ -2026,6 +2026,76 @@ test "whatever fails, racing corrections leave the jobs for the one that counts"
   })
 }
 
+fn place(manager: TestClient, system: Str, wetland: Str, flow: Int, from: Str, until: Str) {
+  expect manager.post("{system}/orders", order_body(wetland, flow, from, until)).status() == 201
+}
+
+// Claims one job of `job_list`, and returns its path.
+fn claim_job(operator: TestClient, system: Str, job: Str) -> Text {
+  path = find_job(operator, system, job)
+  expect operator.post("{path}/claim", "").status() == 200
+  path
+}
+
+// Main's opening is claimed, and then an order at 02T11:56 changes it from 500 to 800. Returns the
+// paths of the system and the job.
+fn change_claimed_opening(manager: TestClient) -> (Text, Text) {
+  system = order_long_for_reeds(manager)
+  opening = claim_job(manager, system, "Main 500 02T12:00")
+  skip_to("02T11:56")
+  place(manager, system, "Gums", 270, "03T18:00", "17T18:00")
+  skip_to("02T11:58")
+  (system, opening)
+}
+
+fn expect_both_orders_met(client: TestClient, system: Str) {
+  expect job_list(client, system).sorted() == [
+    "Main 0 16T12:00", "Main 800 02T12:00", "North 0 17T12:00", "North 450 03T11:55",
+    "South 0 17T12:00", "South 270 03T12:00",
+  ]
+  expect_forecast(client, system, [16_130_500, 12_702_600, 3_427_900], [0, 0])
+}
+
+test "an early job was done as asked, though an order changes it before its report" with scenarios {
+  with_server(() => {
+    meg = log_in("meg")
+    (system, opening) = change_claimed_opening(meg)
+    if each(false, true) {
+      kill()
+      start([])
+    }
+
+    expect meg.post("{opening}/report", report_body("02T11:55", 500)).status() == 200
+    expect_both_orders_met(meg, system)
+  })
+}
+
+test "a job is low at its old setting, if an order changes it before the work" with scenarios {
+  with_server(() => {
+    meg = log_in("meg")
+    (system, opening) = change_claimed_opening(meg)
+    expect meg.post("{opening}/report", report_body("02T11:57", 500)).status() == 200
+    expect shortfalls_in(meg, system) == [0, 5_443_200]
+    expect raise(meg, system, "Main").int_at("setting") == 800
+  })
+}
+
+test "an early job's water is caught, though a cancellation changes it before its report"
+    with scenarios {
+  with_server(() => {
+    meg = log_in("meg")
+    system = order_long_for_reeds(meg)
+    opening = claim_job(meg, system, "Main 500 02T12:00")
+    skip_to("02T11:00")
+    expect cancel_first_order(meg, system).status() == 200
+    expect meg.post("{opening}/report", report_body("02T06:00", 500)).status() == 200
+    expect job_list(meg, system) == ["Main 0 02T11:01", "North 450 03T06:00", "North 0 03T11:01"]
+    _ = do_next_job(meg, system, "02T11:01", 0)
+    expect job_list(meg, system) == ["North 450 03T06:00", "North 0 03T11:01"]
+    expect final_totals(meg, system) == [150_500, 108_360, 42_140, 0]
+  })
+}
+
 fn restart_with_manager(name: Str) {
   kill()
   start(["MANAGER_NAME={name}", "MANAGER_PASSWORD={name} password"])
