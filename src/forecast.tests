@@ -1441,3 +1441,54 @@ test "after any muddle, a report that's put right at once is as if it had been t
     corrected.expect_to_be_like(typed_right)
   }
 }
+
+// Claimed jobs are done as asked, whenever they're due. The orders then change once or twice, with
+// some minutes after each change, before the reports come in.
+data Backlog { after: Few, visits: [(Few?, Few); 3], changes: [(Round, Few); 2], size: Few }
+
+// A job that has been done, but may not have been reported.
+data Work { id: Text, at: Minute, setting: Int }
+
+// Returns the work, and the season as it would be if each report had come in at once.
+fn Season.fall_behind(edit self, backlog: Backlog) -> (List<Work>, Season) {
+  @work_until(@now + backlog.after)
+  for gate in 0..3 { _ = @apply(:take_gate(:olly, gate)) }
+
+  var prompt = copy self, done = List<Work>()
+  for (gate, minutes) in backlog.visits.first_items(1 + backlog.size % 3) {
+    SavedJob { id, job } = copy prompt.jobs_at((gate else 0) % 3).first() else continue
+
+    // Until a report comes in, the other operators can't know how it changes their jobs.
+    first = @jobs_at(job.gate).first_where(saved => done.all(work => work.id != saved.id))
+    if first?.id != id or first?.job.setting != job.setting { continue }
+    prompt.do_job(id, prompt.now, job.setting)
+    done.push(Work { id, at: prompt.now, setting: job.setting })
+    prompt.now += minutes % 3
+  }
+
+  @now = prompt.now
+  (done, prompt)
+}
+
+test "water that has left takes one course, whether its reports come before or after the orders" (
+  busy: Busy,
+  backlog: Backlog,
+) {
+  set_time_limit(120s)
+  var season = Season { ..busy.season(), now: 20 }
+  (done, prompt) = season.fall_behind(backlog)
+  now = season.now
+  var reported = copy prompt
+  for (round, minutes) in backlog.changes.first_items(1 + backlog.size % 2) {
+    season.change_orders(round)
+    reported.change_orders(round)
+    season.now += minutes / 2
+    reported.now = season.now
+  }
+
+  for Work { id, at, setting } in done { season.do_job(id, at, setting) }
+
+  season.expect_workable_jobs()
+  expect Season { ..copy season, now }.course_so_far()
+    == Season { ..copy reported, now }.course_so_far()
+}
