@@ -24,8 +24,8 @@
 8. If one gate's jobs are done late or early at the settings asked for, and the jobs below it are then
    done as asked, none of the water that passed that gate is spilled.
 9. A job below isn't moved for water that never comes.
-10. While gates are set as asked, an order or a cancellation doesn't change where the water that has
-    already left the storage goes.
+10. While gates are set as their claimed jobs asked at the time, an order or a cancellation doesn't change
+    where the water that has already left the storage goes, whether the report comes in before it or after.
 11. If one gate is shut or lowered late, and every other job is done on time and as asked, nothing is
     spilled below it from the minute that the report comes in.
 12. Opening a gate again takes no water from any order.
@@ -138,6 +138,11 @@
 **Reports**
 - A gate's jobs are reported in order. To clear one that was never done, report it with the setting
   that the gate already had. If that leaves the gate too far open, it gets a correcting job.
+- A claimed job that was done at the setting that it asked for at that time was done as asked, even if an
+  order or a cancellation has since changed it. If the work and the change fall in one minute, either setting
+  counts. Any other setting, or a change that an older build made, goes by the job as it stands.
+- Such a report doesn't wait for jobs that were added ahead of its own after the work. It's refused if one of
+  those has been done since. The list of adjustments shows its job as it stood when it was reported.
 - A report's reply shows only the orders below its gate. A neighbor's shortfall is in its own order.
 - A report's time is rounded down to the minute. It can't be in the future, before that gate's last
   adjustment, or before the system was described.

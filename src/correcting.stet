@@ -43,9 +43,9 @@ pub fn correct_report(
   before = course_of(state, system_id, network)
   state.corrections.put(key, setting)
   if undo_report(edit state, system_id, id, minutes.of(tx.now)) {
-    plan_for_report(edit state, edit tx, system_id, id, state.corrected(key, typed))
+    plan_for_report(edit state, edit tx, system_id, id, typed)
   } else {
-    correct_afterward(edit state, edit tx, key, network, mistaken, before)
+    correct_afterward(edit state, edit tx, key, network, typed, mistaken, before)
   }
 
   typed
@@ -58,13 +58,17 @@ fn correct_afterward(
   edit tx: Tx,
   key: Key,
   network: Network,
+  typed: Adjustment,
   mistaken: Adjustment,
   before: Course,
 ) {
   claim if succeeds { is_replanned(old state, state, key.0) }
 
   system_id = key.0
-  made = state.corrected(key, mistaken)
+
+  // The right setting may be one that its job asked for before the orders changed.
+  version = if state.settled_until.has(key) { none } else { choose_version(edit state, key) }
+  made = state.corrected(key, typed)
 
   // The gate itself may have been misled too, by a report above it that has been put right since.
   var misled = List<Size>()
@@ -78,7 +82,8 @@ fn correct_afterward(
 
   now = minutes.of(tx.now)
   repin(edit state, key, network, mistaken, made.setting, now + 1)
-  correct_late_water(edit state, key, network, mistaken, before, now)
+  correct_late_water(edit state, key, network, made, mistaken, before, now)
+  if version is some(done) { pin_in_hindsight(edit state, edit tx, key, done) }
   replan(edit state, edit tx, system_id)
   if raise_if_low(edit state, system_id, network, misled, now + 1) {
     replan(edit state, edit tx, system_id)
@@ -93,12 +98,13 @@ fn correct_late_water(
   edit state: State,
   key: Key,
   network: Network,
+  made: Adjustment,
   mistaken: Adjustment,
   before: Course,
   now: Minute,
 ) {
   (system_id, gate) = (key.0, mistaken.job.gate)
-  report = report_of(state, system_id, network, state.corrected(key, mistaken))
+  report = report_of(state, system_id, network, made)
   course = course_of(state, system_id, network)
   ordered = ordered_flows(state, system_id, network)
 

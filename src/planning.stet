@@ -1,5 +1,5 @@
 // The changes to a system's orders and jobs. Nothing here knows about requests or replies.
-part correcting, proofs/planning, raising, repinning, undoing
+part backdating, correcting, proofs/planning, raising, repinning, undoing
 
 import error
 import server/saved_state { Tx }
@@ -14,7 +14,9 @@ import ./pins { Pin }
 import ./schedule { Course, Detour, Flows, Mark, Progress, Slot }
 import ./series { Minute, Series, Step }
 import ./sharing
-import ./state { Adjustment, holder_of, Job, Key, manager_role, Raise, State, Undo }
+import ./state {
+  Adjustment, holder_of, Job, Key, manager_role, Raise, Replaced, Revision, State, Undo,
+}
 
 // Every change replans a whole system, so these keep that quick.
 const max_orders = 5_000
@@ -60,8 +62,7 @@ pub fn place_order(edit state: State, edit tx: Tx, system_id: Str, order: Order)
   _ = demand.needs(network, orders)  // This fails if a channel would be overfilled.
   id = tx.new_id()
   state.orders.insert((system_id, id), order)
-  unsettle(edit state, system_id, order.start)
-  replan(edit state, edit tx, system_id)
+  plan_for_orders(edit state, edit tx, system_id, order.start, [(id, none)])
   id
 }
 
@@ -91,8 +92,9 @@ pub fn cancel_order(edit state: State, edit tx: Tx, system_id: Str, id: Str) -> 
   })
 
   // A gate that was opened early for one is to be shut now, and not when that was to start.
+  (network, made) = (network_of(state, system_id), adjustments_of(state, system_id))
   from = unfinished
-      .map(((_, other)) => if has_begun(state, system_id, other) {
+      .map(((_, other)) => if made.any(it => begins(it, other, network)) {
         next
       } else {
         max(next, other.start)
@@ -111,27 +113,28 @@ pub fn cancel_order(edit state: State, edit tx: Tx, system_id: Str, id: Str) -> 
   // If only its make-ups had water to leave, this keeps its hours.
   canceled = order.canceled(from: next)
   state.orders.put((system_id, id), canceled)
-  unsettle(edit state, system_id, from)
-  replan(edit state, edit tx, system_id)
+  before: List<(Text, Order?)> = unfinished.map(((key, other)) => (key.1, some(other)))
+  plan_for_orders(edit state, edit tx, system_id, from, before)
   canceled
 }
 
-// Whether a gate has been opened for the order, which may have been well before its start.
-fn has_begun(state: State, system_id: Str, order: Order) -> Bool {
-  path = network_of(state, system_id).path_to(order.channel)
-  state.adjustments.all().under(system_id).to_list().any(((key, made)) => {
-    order.start <= made.job.planned < order.end
-      and path.has(made.job.gate)
-      and state.corrected(key, made).setting > 0
-  })
+// Whether this opened a gate for the order, which may have been well before its start.
+fn begins(made: Adjustment, order: Order, network: Network) -> Bool {
+  order.start <= made.job.planned < order.end
+    and made.setting > 0
+    and network.path_to(order.channel).has(made.job.gate)
+}
+
+fn adjustments_of(state: State, system_id: Str) -> List<Adjustment> {
+  state.adjustments.all()
+    .under(system_id)
+    .to_list()
+    .map(((key, made)) => state.corrected(key, made))
 }
 
 // Lets the plan change from the minute `from` on, even at a gate whose jobs were done ahead of it.
 // Otherwise a gate that was shut a week early would get no jobs for that week.
-//
-// Steps never overtake each other, so those visits are planned afresh for when they really are, as
-// are any that they passed. The plan for those minutes is pinned, so that its water keeps its jobs.
-fn unsettle(edit state: State, system_id: Str, from: Minute) {
+fn unsettle(edit state: State, system_id: Str, from: Minute) -> Replaced {
   claim keeps_claims(old state, state)
   claim every key: Key {
     key.0 == system_id or state.jobs.row(key) == old state.jobs.row(key)
@@ -142,24 +145,51 @@ fn unsettle(edit state: State, system_id: Str, from: Minute) {
 
   // A late visit is only after `from` if the clock has been set back.
   end = max(from, visits.filter(it => it.at > it.planned).map(it => it.at + 1).max() else from)
-  earlier = visits.filter(visit => visit.at < end)
-  start = last_clear_minute(earlier, end)
-  unpin(edit state, system_id, from: start)
-  if start == end { return }
+  pin_visits(edit state, system_id, network, visits, since: end, end: end)
+}
 
-  forget_raises(edit state, system_id, start)
+// Steps never overtake each other, so the visits that were moved ahead of `end` are planned afresh
+// for when they really are, as are any that they passed. The plan for those minutes is pinned, so
+// that its water keeps its jobs. The pins start no later than `since`.
+fn pin_visits(
+  edit state: State,
+  system_id: Str,
+  network: Network,
+  visits: [Visit],
+  since: Minute,
+  end: Minute,
+) -> Replaced {
+  claim keeps_claims(old state, state)
+  claim every key: Key {
+    key.0 == system_id or state.jobs.row(key) == old state.jobs.row(key)
+  }
+
+  earlier = visits.filter(visit => visit.at < end)
+  start = last_clear_minute(earlier, since)
+  var replaced = Replaced { start, pins: pins_from(state, system_id, start) }
+  unpin(edit state, system_id, from: start)
+  if start == end { return replaced }
+
+  replaced.raises = forget_raises(edit state, system_id, start)
   for gate in 0..network.channels.size {
     state.pins.put((system_id, gate, start), Pin { start, end, flow: 0 })
   }
 
-  for Visit { id, gate, at, setting, .. } in earlier {
+  for Visit { id, gate, planned, at, setting } in earlier {
     pin = Pin { start: max(at, start), end, flow: setting }
     state.pins.put((system_id, gate, pin.start), pin)
     if at < start { continue }
     key: Key = (system_id, id else continue)
-    is_open = state.jobs.update(key, job => { job.planned = at })
-    if not is_open { state.settled_until.put(key, at) }
+    set_planned(edit state, key, at)
+    replaced.planned.push((key.1, planned))
   }
+
+  replaced
+}
+
+fn set_planned(edit state: State, key: Key, planned: Minute) {
+  is_open = state.jobs.update(key, job => { job.planned = planned })
+  if not is_open { state.settled_until.put(key, planned) }
 }
 
 fn unpin(edit state: State, system_id: Str, from: Minute) {
@@ -286,10 +316,10 @@ pub fn report_job(
     fail error.with_field(reason, "at")
   }
 
-  check_turn(state, system_id, job, at)
   adjustment = Adjustment { number: state.adjustments.count_under(system_id), job, at, setting }
   state.jobs.remove((system_id, id))
   state.adjustments.insert((system_id, id), adjustment)
+  check_turn(state, (system_id, id), adjustment)  // If this fails, none of it is saved.
   state.raises.remove((system_id, job.gate))
   plan_for_report(edit state, edit tx, system_id, id, adjustment)
   adjustment
@@ -355,23 +385,31 @@ fn forget_late_water(edit state: State, system_id: Str, now: Minute) {
 }
 
 // A gate's jobs are reported in order, so that its last adjustment is always how it stands now.
-fn check_turn(state: State, system_id: Str, job: Job, at: Minute) {
-  for row in state.jobs.all().under(system_id) {
-    other = row.value()
-    if other.gate == job.gate and (other.planned, other.due) < (job.planned, job.due) {
-      fail error.conflict(
-        "an earlier job at this gate has to be reported first",
-        code: "earlier_job",
-      )
-    }
+// Work that was done before the orders changed doesn't wait for the jobs that they added.
+fn check_turn(state: State, key: Key, made: Adjustment) {
+  if not jobs_ahead(state, key.0, made.job).is_empty() and version_done(state, key, made) is none {
+    fail error.conflict("an earlier job at this gate has to be reported first", code: "earlier_job")
   }
 
-  for row in state.adjustments.all().under(system_id) {
-    made = row.value()
-    if made.job.gate == job.gate and made.at > at {
+  for row in state.adjustments.all().under(key.0) {
+    other = row.value()
+    if other.job.gate == made.job.gate and other.at > made.at {
       fail error.conflict("this gate has been adjusted since that time", code: "adjusted_since")
     }
   }
+}
+
+// Returns the open jobs that come before this one at its gate.
+fn jobs_ahead(state: State, system_id: Str, job: Job) -> List<SavedJob> {
+  var found = List<SavedJob>()
+  for row in state.jobs.all().under(system_id) {
+    other = row.value()
+    if other.gate == job.gate and (other.planned, other.due) < (job.planned, job.due) {
+      found.push(SavedJob { id: row.key().1, job: other })
+    }
+  }
+
+  found
 }
 
 // Brings a system's jobs into line with its orders, and with the adjustments that have been made.

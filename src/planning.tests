@@ -18,7 +18,10 @@ test "the jobs for one step keep their ids as they move, and as others come and 
 test "the jobs for one step are reported in the order that they're due" {
   var state = State {}
   _ = revise(edit state, [(10, 4), (20, 0)], change: 1)
-  jobs = state.jobs.all_by(it => it.due).values()
-  check_turn(state, "s", jobs[0], 30)
-  expect check_turn(state, "s", jobs[1], 30) fails error.Error { status: 409, .. }
+  made = state.jobs
+    .all_by(it => it.due)
+    .values()
+    .map(job => Adjustment { number: 0, job, at: 30, setting: job.setting })
+  check_turn(state, ("s", "first"), made[0])
+  expect check_turn(state, ("s", "second"), made[1]) fails error.Error { status: 409, .. }
 }

@@ -95,9 +95,11 @@ fn add_raise(edit marks: List<Mark>, raise: Raise) {
   }
 }
 
-// Once the plan is pinned from `start` on, the pins have the raises that are due from then.
-fn forget_raises(edit state: State, system_id: Str, start: Minute) {
-  for (key, raise) in state.raises.all().under(system_id).to_list() {
-    if raise.due >= start { state.raises.remove(key) }
-  }
+// Once the plan is pinned from `start` on, the pins have the raises that are due from then. Returns
+// those, by gate.
+fn forget_raises(edit state: State, system_id: Str, start: Minute) -> List<(Size, Raise)> {
+  due = state.raises.all().under(system_id).to_list().filter(((_, raise)) => raise.due >= start)
+  for (key, _) in due { state.raises.remove(key) }
+
+  due.map(((key, raise)) => (Size(key.1), raise))
 }

@@ -53,6 +53,23 @@ pub AdjustmentIndexes is store.Indexes<Key, Adjustment> {
 // A step that was added to the plan of a gate that's too low. Both times are by the release clock.
 pub data Raise { planned: Minute, due: Minute }
 
+// What pinning the plan from `start` on replaced.
+pub data Replaced {
+  start: Minute,
+  pins: List<(Size, Pin)>,             // by gate
+  raises: List<(Size, Raise)> = [],    // by gate
+  planned: List<(Text, Minute)> = [],  // by the id of each job or adjustment
+}
+
+// A change to the orders, or to the pins that one made. `at` is by the real clock.
+pub data Revision {
+  at: Minute,
+  from: Minute,  // when it took effect, by the release clock
+  replaced: Replaced,
+  orders: List<(Text, Order?)> = [],  // as they were, by id. One that it added is none.
+  asked: List<(Text, Flow)> = [],     // each claimed job's setting until then, if it affected any
+}
+
 // The rows that a report's replanning changed, as they were before. Those that it added are none.
 pub data Undo {
   id: Text,  // the report's
@@ -60,6 +77,10 @@ pub data Undo {
   jobs: List<(Key, Job?)>,
   late_water: List<(Key, LateWater?)>,
   overruns: List<((Text, Int, Minute), Overrun?)>,
+  settled_until: List<(Key, Minute?)> = [],
+  pins: List<((Text, Int, Minute), Pin?)> = [],
+  raises: List<((Text, Int), Raise?)> = [],
+  revisions: List<(Key, Revision?)> = [],
 }
 
 pub type State {
@@ -70,6 +91,13 @@ pub type State {
 
   // The right setting of an adjustment whose report was mistyped, under the same key.
   pub corrections: store.Table<Key, Flow> = store.Table(),
+
+  // What an adjustment's job asked for when it was done, if the orders changed before its report.
+  pub asked: store.Table<Key, Flow> = store.Table(),
+
+  // The changes to the orders that a claimed job may have been done before. Each has a lower id
+  // than the jobs that it added.
+  pub revisions: store.Table<Key, Revision> = store.Table(),
 
   // An adjustment settles its gate's steps up to its job's `planned`. If the orders changed ahead
   // of an early one, this has the time that it, and those around it, settle them up to instead.
@@ -104,11 +132,16 @@ pub fn State.orders_of(self, system_id: Str) -> List<Order> {
   @orders.all().under(system_id).values()
 }
 
-// Returns an adjustment with the setting that counts.
+// Returns an adjustment with the settings that count, for itself and for its job.
 pub fn State.corrected(self, key: Key, made: Adjustment) -> Adjustment {
-  claim result == Adjustment { ..made, setting: @setting_of(key, made) }
+  claim result == Adjustment {
+    ..made,
+    job: Job { ..made.job, setting: @asked.row(key) else made.job.setting },
+    setting: @setting_of(key, made),
+  }
 
-  Adjustment { ..made, setting: @corrections.get(key) else made.setting }
+  job = Job { ..made.job, setting: @asked.get(key) else made.job.setting }
+  Adjustment { ..made, job, setting: @corrections.get(key) else made.setting }
 }
 
 pub spec fn State.setting_of(self, key: Key, made: Adjustment) -> Flow {
@@ -203,6 +236,8 @@ pub State is saved_state.Stored {
       jobs,
       adjustments,
       corrections,
+      asked: _,
+      revisions: _,
       settled_until: _,
       pins: _,
       late_water: _,

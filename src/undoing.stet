@@ -9,17 +9,23 @@ part of planning
 fn plan_for_report(edit state: State, edit tx: Tx, system_id: Str, id: Str, made: Adjustment) {
   claim if succeeds { is_replanned(old state, state, system_id) }
 
-  (jobs, known, overruns) = (copy state.jobs, copy state.late_water, copy state.overruns)
-  now = minutes.of(tx.now)
-  track_late_water(edit state, system_id, id, made, now)
+  key: Key = (system_id, id)
+  (before, now) = (copy state, minutes.of(tx.now))
+  version = choose_version(edit state, key)
+  track_late_water(edit state, system_id, id, state.corrected(key, made), now)
+  if version is some(done) { pin_in_hindsight(edit state, edit tx, key, done) }
   replan(edit state, edit tx, system_id)
   forget_late_water(edit state, system_id, now)
   state.undos.put(system_id, Undo {
     id,
     reported: now,
-    jobs: old_rows(jobs, state.jobs),
-    late_water: old_rows(known, state.late_water),
-    overruns: old_rows(overruns, state.overruns),
+    jobs: old_rows(before.jobs, state.jobs),
+    late_water: old_rows(before.late_water, state.late_water),
+    overruns: old_rows(before.overruns, state.overruns),
+    settled_until: old_rows(before.settled_until, state.settled_until),
+    pins: old_rows(before.pins, state.pins),
+    raises: old_rows(before.raises, state.raises),
+    revisions: old_rows(before.revisions, state.revisions),
   })
 }
 
@@ -37,8 +43,14 @@ fn old_rows<K: store.SavedKey, V: Copy + Owned + Equal, By: store.Indexes<K, V>>
   rows
 }
 
-// Returns false, and does nothing, unless the report came in this minute and nothing has been
-// replanned since. The system has to be replanned afterward.
+fn restore<K: store.SavedKey, V: Copy + Owned>(edit table: store.Table<K, V>, rows: [(K, V?)]) {
+  for (key, was) in rows {
+    if was is some(row) { table.put(key, row) } else { table.remove(key) }
+  }
+}
+
+// Returns false, and does nothing, unless nothing has been replanned since the report, and it
+// either came in this minute or pinned the plan. The system has to be replanned afterward.
 fn undo_report(edit state: State, system_id: Str, id: Str, now: Minute) -> Bool {
   claim keeps_claims(old state, state)
   claim every key: Key {
@@ -46,7 +58,13 @@ fn undo_report(edit state: State, system_id: Str, id: Str, now: Minute) -> Bool 
   }
 
   undo = state.undos.get(system_id) else return false
-  if undo.id != id or undo.reported != now { return false }
+  if undo.id != id or (undo.reported != now and undo.pins.is_empty()) { return false }
+
+  // A job that has been claimed since may be for a step that only those pins have.
+  if not undo.pins.is_empty()
+      and undo.jobs.any(((key, was)) => holder_of(state.jobs.get(key)) != holder_of(was)) {
+    return false
+  }
 
   for ((_, job_id), was) in undo.jobs {
     // A job that has been claimed since stays with its operator.
@@ -55,13 +73,11 @@ fn undo_report(edit state: State, system_id: Str, id: Str, now: Minute) -> Bool 
     if was is some(job) { state.jobs.put(key, job) } else { state.jobs.remove(key) }
   }
 
-  for (key, was) in undo.late_water {
-    if was is some(late) { state.late_water.put(key, late) } else { state.late_water.remove(key) }
-  }
-
-  for (key, was) in undo.overruns {
-    if was is some(over) { state.overruns.put(key, over) } else { state.overruns.remove(key) }
-  }
-
+  restore(edit state.late_water, undo.late_water)
+  restore(edit state.overruns, undo.overruns)
+  restore(edit state.settled_until, undo.settled_until)
+  restore(edit state.pins, undo.pins)
+  restore(edit state.raises, undo.raises)
+  restore(edit state.revisions, undo.revisions)
   true
 }

@@ -1,0 +1,272 @@
+// Takes a report of work that was done before the orders changed, as if it had come in first.
+//
+// A change pins the plan for the water that an early job let through, but only if it knows of that
+// job. So what it replaced is kept, for as long as a claimed job may turn out to have been done.
+part of planning
+
+// Replans for a change to the orders, which takes effect at `from`. `orders` are the rows that it
+// changed, as they were.
+fn plan_for_orders(
+  edit state: State,
+  edit tx: Tx,
+  system_id: Str,
+  from: Minute,
+  take orders: List<(Text, Order?)>,
+) {
+  claim succeeds == (state.systems.row(system_id) is not none)
+  claim if succeeds {
+    state.orders_fit(system_id) and is_replanned(old state, state, system_id)
+  }
+
+  (id, jobs) = (tx.new_id(), copy state.jobs)
+  replaced = unsettle(edit state, system_id, from)
+  replan(edit state, edit tx, system_id)
+
+  // A claimed job is affected if it or one ahead of it has changed, or if the plan has been pinned.
+  var asked = List<(Text, Flow)>(), changed_gates = Set<Size>(), affects_a_claim = false
+  for (key, job) in state.jobs.all_by(it => it.due).under(system_id).to_list() {
+    was = jobs.get(key)?.setting
+    if was != job.setting or replaced.start < from { changed_gates.add(job.gate) }
+    if job.claimed_by is none { continue }
+    asked.push((key.1, was else panic("replanning claims no job")))
+    if changed_gates.has(job.gate) { affects_a_claim = true }
+  }
+
+  forget_revisions(edit state, system_id)
+  if not affects_a_claim {
+    if state.revisions.count_under(system_id) == 0 { return }
+    asked.clear()
+  }
+
+  revision = Revision { at: minutes.of(tx.now), from, replaced, orders, asked }
+  state.revisions.put((system_id, id), revision)
+}
+
+// Revisions are kept from the first whose job may still be reported, or put right.
+fn forget_revisions(edit state: State, system_id: Str) {
+  if state.revisions.count_under(system_id) == 0 { return }
+  latest = last_adjustments(state, system_id, network_of(state, system_id))
+  for (key, revision) in state.revisions.all().under(system_id).to_list() {
+    is_needed = revision.asked.any(((id, _)) => {
+      made = state.adjustments.get((system_id, id))
+        else return holder_of(state.jobs.get((system_id, id))) is not none
+      latest[made.job.gate]?.number == made.number
+    })
+
+    if is_needed { return }
+    state.revisions.remove(key)
+  }
+}
+
+// A job asked for `setting` until the revision with this id, in the minute `revised`. That one and
+// those after it change the plan from the minute `from` on.
+data Version { setting: Flow, until: Text, revised: Minute, from: Minute }
+
+// Returns the earlier version of its job that an adjustment goes by, and saves what that asked for.
+fn choose_version(edit state: State, key: Key) -> Version? {
+  typed = state.adjustments.get(key) else panic("it has been reported")
+  right = Adjustment { ..typed, setting: state.corrected(key, typed).setting }
+  var version = version_done(state, key, right)
+
+  // A report that went ahead of newer jobs stays ahead of them, however it's put right.
+  if version is none
+      and state.asked.get(key) is some(setting)
+      and not jobs_ahead(state, key.0, typed.job).is_empty() {
+    version = version_done(state, key, Adjustment { ..typed, setting })
+  }
+
+  if version is some(done) { state.asked.put(key, done.setting) } else { state.asked.remove(key) }
+  version
+}
+
+// Returns the version of its job that an adjustment carried out, if that has been revised since.
+// It has to have been the job's turn, but any job that has been added ahead of it doesn't count.
+fn version_done(state: State, key: Key, made: Adjustment) -> Version? {
+  system_id = key.0
+  revisions = state.revisions.all().under(system_id).to_list().filter(((_, it)) => it.at >= made.at)
+  if revisions.is_empty() { return none }
+  ahead = jobs_ahead(state, system_id, made.job)
+  var is_current = ahead.is_empty() and made.setting == made.job.setting
+  if is_current and made.at >= made.job.due { return none }
+
+  // Every version that the job had in the minute of the work counts, including its present one.
+  var found: Size? = none
+  for index, (_, revision) in revisions {
+    (_, setting) = revision.asked.first_where(((job_id, _)) => job_id == key.1) else continue
+    if setting == made.setting and found is none { found = index }
+    if revision.at > made.at {
+      is_current = false
+      break
+    }
+  }
+
+  if is_current { return none }
+  since = revisions[try found..]
+  (until, from) = (since[0].0.1, first_revised(state, system_id, since.map(row => row.1)))
+  if ahead.any(saved => saved.id < until or saved.job.planned < from) { return none }
+  Version { setting: made.setting, until, revised: since[0].1.at, from }
+}
+
+// Returns the first minute that these revisions would have changed, had every report been in.
+fn first_revised(state: State, system_id: Str, revisions: [Revision]) -> Minute {
+  (network, made) = (network_of(state, system_id), adjustments_of(state, system_id))
+  var from = Int.max_value()
+  for revision in revisions {
+    from = min(from, revision.from)
+    if from <= revision.at + 1 { continue }
+    for (_, was) in revision.orders {
+      canceled = was else continue
+      if made.any(it => it.at <= revision.at and begins(it, canceled, network)) {
+        from = revision.at + 1
+      }
+    }
+  }
+
+  from
+}
+
+// Pins the plan as it would have been if this adjustment had been known of when the orders changed.
+fn pin_in_hindsight(edit state: State, edit tx: Tx, key: Key, version: Version) {
+  claim keeps_claims(old state, state)
+  claim every other: Key {
+    other.0 == key.0 or state.jobs.row(other) == old state.jobs.row(other)
+  }
+
+  (system_id, from) = (key.0, version.from)
+  network = network_of(state, system_id)
+  var past = copy state
+
+  // allow(lost-edit): only the plan that this gives is wanted.
+  take_back_work(edit past, key, version)
+  since = take_back_revisions(edit past, system_id, version)
+  keep_in_turn(edit past, system_id, network)
+  replan(edit past, edit tx, system_id)
+
+  // A job that has been done late since keeps its step inside the pins.
+  settled = visits_of(state, system_id, network).filter(visit => visit.planned < from)
+  inside = Set.of(settled.filter_map(visit => visit.id))
+  var visits = visits_of(past, system_id, network)
+  for edit visit in visits {
+    if visit.planned < from or (visit.id is some(id) and inside.has(id)) {
+      visit.at = min(visit.at, from - 1)
+    }
+
+    row: Key = (system_id, copy visit.id else continue)
+    if past.jobs.has(row) and not state.jobs.has(row) { visit.id = none }
+  }
+
+  later_pins = pins_from(state, system_id, from)
+  replaced = pin_visits(edit state, system_id, network, visits, since, end: from)
+  put_pins(edit state, system_id, later_pins)
+  for (gate, raise) in replaced.raises {
+    if not past.raises.has((system_id, gate)) { state.raises.put((system_id, gate), raise) }
+  }
+
+  keep_in_turn(edit state, system_id, network)
+  state.revisions.put((system_id, tx.new_id()), Revision { at: minutes.of(tx.now), from, replaced })
+}
+
+// Takes out the adjustments, raises and jobs that went by the revised orders.
+fn take_back_work(edit past: State, own: Key, version: Version) {
+  (system_id, from) = (own.0, version.from)
+  network = network_of(past, system_id)
+
+  var gone_on = Set<Size>()
+  for (key, made) in past.adjustments.all().under(system_id).to_list() {
+    planned = past.settled_until.get(key) else made.job.planned
+    due = made.job.due - network.minutes_to_gate(made.job.gate)
+    if key != own and made.at >= version.revised and min(planned, due) >= from {
+      past.adjustments.remove(key)
+      gone_on.add(made.job.gate)
+    }
+  }
+
+  for (key, job) in past.jobs.all().under(system_id).to_list() {
+    is_new = key.1 > version.until and job.planned >= from
+    if is_new or gone_on.has(job.gate) { past.jobs.remove(key) }
+  }
+
+  for (row, raise) in past.raises.all().under(system_id).to_list() {
+    if gone_on.has(row.1) or min(raise.planned, raise.due) >= from { past.raises.remove(row) }
+  }
+}
+
+// Puts back the orders, and the pins. Returns the minute from which those are to be made again.
+fn take_back_revisions(edit past: State, system_id: Str, version: Version) -> Minute {
+  rows = past.revisions.all().under(system_id).to_list()
+  revisions = rows.filter(((key, _)) => key.1 >= version.until).map(row => row.1)
+  present = copy past.pins
+  for revision in reverse revisions {
+    restore(edit past.orders, revision.orders.map(((id, was)) => ((system_id, id), was)))
+    unpin(edit past, system_id, revision.replaced.start)
+    put_pins(edit past, system_id, revision.replaced.pins)
+  }
+
+  // If later work has been pinned too, the old orders don't account for its water. So that stays.
+  has_pinned_later_work = revisions[1..].any(
+    revision => revision.replaced.planned.any(((id, _)) => {
+      past.adjustments.get((system_id, id)) is some(made) and made.at >= version.revised
+    })
+  )
+
+  if has_pinned_later_work {
+    later = pins_from(past, system_id, version.from)
+    past.pins = present
+    unpin(edit past, system_id, version.from)
+    put_pins(edit past, system_id, later)
+    return version.from
+  }
+
+  var since = version.from
+  for Revision { replaced, .. } in reverse revisions {
+    for (id, planned) in replaced.planned { set_planned(edit past, (system_id, id), planned) }
+
+    since = min(since, replaced.start)
+  }
+
+  jobs = jobs_by_gate(past, system_id, network_of(past, system_id))
+  for (gate, raise) in revisions.flat_map(revision => revision.replaced.raises) {
+    is_open = jobs[gate].any(saved => saved.job.planned == raise.planned)
+    if is_open { past.raises.put((system_id, gate), raise) }
+  }
+
+  since
+}
+
+// A job that was added under one set of pins mustn't come before its gate's last step under
+// another.
+fn keep_in_turn(edit state: State, system_id: Str, network: Network) {
+  var last = List.filled(network.channels.size, Int.min_value())
+  for Visit { id, gate, planned, .. } in visits_of(state, system_id, network) {
+    key: Key = (system_id, id else continue)
+    if state.jobs.has(key) { break }
+    if planned < last[gate] { state.settled_until.put(key, last[gate]) }
+    last[gate] = max(last[gate], planned)
+  }
+
+  for ((_, gate), raise) in state.raises.all().under(system_id).to_list() {
+    last[gate] = max(last[gate], raise.planned)
+    state.raises.put((system_id, gate), Raise { ..raise, planned: last[gate] })
+  }
+
+  for ((_, id), job) in state.jobs.all().under(system_id).to_list() {
+    if job.planned < last[job.gate] { set_planned(edit state, (system_id, id), last[job.gate]) }
+  }
+}
+
+// Returns the part of each pin that's from this minute on, with its gate.
+fn pins_from(state: State, system_id: Str, from: Minute) -> List<(Size, Pin)> {
+  var found = List<(Size, Pin)>()
+  for ((_, gate, _), pin) in state.pins.all().under(system_id).to_list() {
+    if pin.start <= from and found.last()?.0 == gate { _ = found.pop() }
+    if pin.end > from {
+      found.push((gate, Pin { ..pin, start: max(pin.start, from) }))
+    }
+  }
+
+  found
+}
+
+fn put_pins(edit state: State, system_id: Str, pinned: [(Size, Pin)]) {
+  for (gate, pin) in pinned { state.pins.put((system_id, gate, pin.start), pin) }
+}
