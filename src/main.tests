@@ -2174,6 +2174,43 @@ test "whichever of an order and an early job's report wins their race, both orde
   })
 }
 
+// Returns the path of a system with Main, North, Cut and South.
+fn describe_cut(manager: TestClient) -> Text {
+  body = `{"name":"Cut","channels":[` + "{main_channel},{north_channels},{south_channel}]}"
+  "/systems/{manager.post("/systems", body).text_at("id")}"
+}
+
+// Reports one job of `job_list` at the given time, and leaves the others alone.
+fn report_at(operator: TestClient, system: Str, job: Str, at: Str, setting: Int) {
+  skip_to(at)
+  report_now(operator, system, job, at, setting)
+}
+
+test "the gate below follows the second of two claimed jobs that ran together" with scenarios {
+  with_server(() => {
+    meg = log_in("meg")
+    (olly, pat) = (add_operator(meg, "olly"), add_operator(meg, "pat"))
+    system = describe_cut(meg)
+    for from in ["04T01:00", "04T02:00"] { place(meg, system, "Reeds", 180, from, "18T01:00") }
+    opening = claim_job(olly, system, "North 225 03T12:00")
+    raising = claim_job(pat, system, "North 450 03T13:00")
+    for setting in [250, 500] { _ = do_next_job(meg, system, "02T14:00", setting) }
+
+    skip_to("03T14:00")
+    expect olly.post("{opening}/report", report_body("03T14:00", 225)).status() == 200
+    report_at(meg, system, "Cut 180 04T02:00", "04T02:00", 180)
+    expect is_refused(raise(meg, system, "Cut"), "not_low")
+    skip_to("04T08:00")
+    expect pat.post("{raising}/report", report_body("04T08:00", 450)).status() == 200
+    expect jobs_at_cut(meg, system) == ["Cut 360 04T20:00", "Cut 0 18T00:00"]
+    for until in ["04T08:00", "19T00:00"] {
+      work_around(meg, system, "", until)
+      expect shortfalls_in(meg, system) == [21_600, 205_200]
+      expect final_totals(meg, system) == [10_020_000, 7_020_000, 2_757_000, 243_000]
+    }
+  })
+}
+
 fn restart_with_manager(name: Str) {
   kill()
   start(["MANAGER_NAME={name}", "MANAGER_PASSWORD={name} password"])
