@@ -1492,3 +1492,41 @@ test "water that has left takes one course, whether its reports come before or a
   expect Season { ..copy season, now }.course_so_far()
     == Season { ..copy reported, now }.course_so_far()
 }
+
+// Returns a season whose orders all run for long enough to be recovered.
+fn Busy.long_season(self) -> Season {
+  var season = Season { ..Season(@reaches[0], @reaches[1..]), now: 20 }
+  for order in @season().state.orders.all().values() {
+    season.change("meg", (state, tx) => {
+      _ = planning.place_order(edit state, edit tx, "s", Order { ..order, end: order.end + 40 })
+    }) catch OverCapacity(_) {}
+  }
+
+  season
+}
+
+test "however often a gate is set for one step, the gates below follow what it lets through" (
+  busy: Busy,
+  lateness: Few,
+  visits: [(Few, Few); 4],
+) {
+  set_time_limit(120s)
+  for gate in 0..3 {
+    var season = busy.long_season()
+    _ = season.apply(:take_gate(:pat, gate))
+
+    // A late start runs the claimed jobs together. Each is then done as asked, or lower.
+    due = (season.jobs_at(0).first() else return).job.due
+    season.do_next(0, due + lateness * 2)
+    for (minutes, cut) in visits {
+      next = (season.jobs_at(gate).first() else break).job.due
+      season.work_elsewhere(gate, until: max(season.now + minutes, next))
+      SavedJob { id, job } = copy season.jobs_at(gate)[0]
+      if job.setting < season.standing(gate) { break }
+      season.do_job(id, season.now, max(job.setting - cut, season.standing(gate)))
+      if season.jobs_at(gate).all(saved => saved.job.due > season.now) {
+        expect season.still_to_spill(gate) == 0
+      }
+    }
+  }
+}
