@@ -91,6 +91,8 @@
   manager raises it. One that was set too high gets a correcting job at once.
 - A job to raise a gate is due next minute, for the setting that the gate would have then if it had been
   set as asked. The gates below follow the extra water. If it's reported low too, that stands.
+- If claimed jobs have run together, and one takes the gate higher than another left it, the gates below
+  follow the extra water as they do after a raise.
 - A gate that was opened too little for late water, or turned it down, can be raised for that too. Its job
   may be for a higher setting than the water needs, if that takes no more.
 - If the orders have changed ahead of an early job, a gate that's raised in between goes no higher than

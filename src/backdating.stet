@@ -233,27 +233,6 @@ fn take_back_revisions(edit past: State, system_id: Str, version: Version) -> Mi
   since
 }
 
-// A job that was added under one set of pins mustn't come before its gate's last step under
-// another.
-fn keep_in_turn(edit state: State, system_id: Str, network: Network) {
-  var last = List.filled(network.channels.size, Int.min_value())
-  for Visit { id, gate, planned, .. } in visits_of(state, system_id, network) {
-    key: Key = (system_id, id else continue)
-    if state.jobs.has(key) { break }
-    if planned < last[gate] { state.settled_until.put(key, last[gate]) }
-    last[gate] = max(last[gate], planned)
-  }
-
-  for ((_, gate), raise) in state.raises.all().under(system_id).to_list() {
-    last[gate] = max(last[gate], raise.planned)
-    state.raises.put((system_id, gate), Raise { ..raise, planned: last[gate] })
-  }
-
-  for ((_, id), job) in state.jobs.all().under(system_id).to_list() {
-    if job.planned < last[job.gate] { set_planned(edit state, (system_id, id), last[job.gate]) }
-  }
-}
-
 // Returns the part of each pin that's from this minute on, with its gate.
 fn pins_from(state: State, system_id: Str, from: Minute) -> List<(Size, Pin)> {
   var found = List<(Size, Pin)>()

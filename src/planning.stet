@@ -192,6 +192,26 @@ fn set_planned(edit state: State, key: Key, planned: Minute) {
   if not is_open { state.settled_until.put(key, planned) }
 }
 
+// Once some of a gate's visits have been planned afresh, moves up any that they have overtaken.
+fn keep_in_turn(edit state: State, system_id: Str, network: Network) {
+  var last = List.filled(network.channels.size, Int.min_value())
+  for Visit { id, gate, planned, .. } in visits_of(state, system_id, network) {
+    key: Key = (system_id, id else continue)
+    if state.jobs.has(key) { break }
+    if planned < last[gate] { state.settled_until.put(key, last[gate]) }
+    last[gate] = max(last[gate], planned)
+  }
+
+  for ((_, gate), raise) in state.raises.all().under(system_id).to_list() {
+    last[gate] = max(last[gate], raise.planned)
+    state.raises.put((system_id, gate), Raise { ..raise, planned: last[gate] })
+  }
+
+  for ((_, id), job) in state.jobs.all().under(system_id).to_list() {
+    if job.planned < last[job.gate] { set_planned(edit state, (system_id, id), last[job.gate]) }
+  }
+}
+
 fn unpin(edit state: State, system_id: Str, from: Minute) {
   for (key, pin) in state.pins.all().under(system_id).to_list() {
     if pin.start >= from {

@@ -45,6 +45,30 @@ fn raise_at(due: Minute, progress: Progress, flows: Flows, jobs: [SavedJob]) -> 
   Raise { planned: min(wanted, latest else wanted), due }
 }
 
+// If a gate was set low and then higher for one step, as when claimed jobs have run together, the
+// second visit was a raise. So it gets a step of its own, which the gates below can follow.
+fn count_as_raise(edit state: State, key: Key, gate: Size) {
+  claim keeps_claims(old state, state)
+  claim every other: Key {
+    other.0 == key.0 or state.jobs.row(other) == old state.jobs.row(other)
+  }
+
+  (system_id, network) = (key.0, network_of(state, key.0))
+  marks = usual_marks_by_gate(state, system_id, network)
+  [low, own] = marks[gate].last_items(2) else return
+  if low.planned != own.planned or low.setting >= own.setting or low.is_pinned { return }
+  Course { gates, flows, .. } = course_of(state, system_id, network)
+  if low.setting >= flows[gate].allowance.flow_at(low.planned) { return }
+
+  later = jobs_by_gate(state, system_id, network)[gate].filter(it => it.job.planned > own.planned)
+  raise = raise_at(own.at, gates[gate], flows[gate], later)
+  latest = last_adjustments(state, system_id, network)
+  save_raise(edit state, system_id, network, gates, latest, gate, raise)
+  state.raises.remove((system_id, gate))
+  state.settled_until.put(key, raise.planned)
+  keep_in_turn(edit state, system_id, network)
+}
+
 // A gate below that has already made the raise's step needs to make it again too.
 fn save_raise(
   edit state: State,

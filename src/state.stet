@@ -101,6 +101,7 @@ pub type State {
 
   // An adjustment settles its gate's steps up to its job's `planned`. If the orders changed ahead
   // of an early one, this has the time that it, and those around it, settle them up to instead.
+  // It also has the step of a second visit that raised a gate.
   pub settled_until: store.Table<Key, Minute> = store.Table(),
 
   // The plan that was kept for the water that such an adjustment let through, by system, gate and
