@@ -2211,6 +2211,37 @@ test "the gate below follows the second of two claimed jobs that ran together" w
   })
 }
 
+// North's 225 is typed as 22 and Cut is set to match. That's put right once Main's lowering has
+// been reported late.
+fn correct_north_in_late_water(manager: TestClient) -> Text {
+  system = describe_cut(manager)
+  for until in ["18T01:00", "05T01:00"] { place(manager, system, "Reeds", 180, "04T01:00", until) }
+  report_at(manager, system, "Main 500 02T12:00", "02T12:00", 500)
+  report_at(manager, system, "North 450 03T12:00", "03T12:00", 450)
+  report_at(manager, system, "Cut 360 04T00:00", "04T00:00", 360)
+  report_at(manager, system, "North 225 04T12:00", "04T12:00", 22)
+  report_at(manager, system, "Cut 17 05T00:00", "05T00:00", 17)
+  skip_to("05T01:00")
+  report_now(manager, system, "Main 250 03T12:00", "04T03:00", 250)
+  expect correct(manager, system, 3, 225).status() == 200
+  system
+}
+
+test "doing a job for late water as asked doesn't bring back a mistake that was put right"
+    with scenarios {
+  with_server(() => {
+    meg = log_in("meg")
+    system = correct_north_in_late_water(meg)
+    for is_reported in [false, true] {
+      if is_reported { report_now(meg, system, "Cut 360 05T01:00", "05T01:00", 360) }
+      expect shortfalls_in(meg, system) == [9_780, 0]
+      expect final_totals(meg, system) == [5_625_000, 3_899_820, 1_539_900, 185_280]
+    }
+
+    expect jobs_at_cut(meg, system) == ["Cut 180 05T15:00", "Cut 0 18T00:00"]
+  })
+}
+
 fn restart_with_manager(name: Str) {
   kill()
   start(["MANAGER_NAME={name}", "MANAGER_PASSWORD={name} password"])
