@@ -1530,3 +1530,59 @@ test "however often a gate is set for one step, the gates below follow what it l
     }
   }
 }
+
+fn Season.shortfalls(self) -> List<Int> {
+  outlooks(@state, "s", @now).values().map(outlook => outlook.shortfall())
+}
+
+// Does every job as asked. One that's done when it's due may leave no order shorter than it was.
+fn Season.expect_no_setback(take self) {
+  while copy @state.jobs.all().to_list().min_by(((_, it)) => (it.due, it.gate, it.planned))
+      is some(((_, id), job)) {
+    @now = max(@now, job.due)
+    before = @shortfalls()
+    @do_job(id, @now, job.setting)
+    if job.due < @now { continue }
+    for position, shortfall in @shortfalls() { expect shortfall <= before[position] }
+  }
+}
+
+// The first gate's lowering is overlooked, and meanwhile a gate below it is lowered too far.
+data Tangle { lowering: Few, eighths: Few, lateness: Few, report_delay: Few }
+
+// Returns the season once the late lowering has been reported, and the id of the low report.
+fn Busy.tangle(self, gate: Size, tangle: Tangle) -> (Season, Text)? {
+  var season = @long_season()
+  ends = season.state.orders.all().values().map(order => order.end)
+  step = try ends.get(tangle.lowering % max(ends.size, 1))
+  late = copy try season.jobs_at(0).first_where(saved => saved.job.planned == step)
+  low = copy try season.jobs_at(gate).first_where(saved => saved.job.planned == step)
+  season.work_until(late.job.due - 1)
+  season.work_elsewhere(0, until: low.job.due - 1)
+  season.do_next(gate, low.job.due, low.job.setting * tangle.eighths / 8)
+
+  at = late.job.due + 1 + tangle.lateness * 2
+  season.work_elsewhere(0, until: max(season.now, at) + tangle.report_delay / 2)
+  season.do_job(late.id, at, late.job.setting)
+  (season, low.id)
+}
+
+test "a job that's done when it's due and as asked makes no shortfall larger" (
+  busy: Busy,
+  tangle: Tangle,
+  is_put_right: Bool,
+  events: List<Event>,
+) {
+  set_time_limit(120s)
+  for gate in 1..3 {
+    (tangled, id) = busy.tangle(gate, tangle) else continue
+    var season = copy tangled
+    if is_put_right and season.latest(gate) is some((latest, made)) and latest == id {
+      season.correct(id, made.job.setting)
+    }
+
+    for event in events.first_items(4) { _ = season.apply(event) }
+
+    season.expect_no_setback()
+  }
+}
