@@ -37,6 +37,8 @@
     asked, no order below it is short.
 17. A report that's put right in the minute that it came in, with nothing else done in between, leaves
     the same jobs (ids aside), shortfalls and totals as if it had been typed right.
+18. Reporting a job in the minute that it's due, as done then and as asked, makes no order's shortfall
+    larger than it was just before.
 
 ## Other rules
 **People and systems**

@@ -21,6 +21,11 @@ pub fn Limits.raised_to(self, flow: Flow, at: Minute) -> Limits {
   Limits { ..self, opens_from: max(@opens_from, at), raised: Series { steps: [Step { at, flow }] } }
 }
 
+// A gate that has stood open for late water has had it, so that can't be shared out again.
+pub fn Limits.having_stood(take self, open: Series) -> Limits {
+  Limits { ..self, floor: @floor.at_least(open.at_most(@ceiling)) }
+}
+
 // Returns each gate's slots. The `usual` ones were planned from `gates`, and `made` has the
 // adjustments as they really were.
 pub fn revise(

@@ -84,7 +84,7 @@ fn correct_afterward(
   repin(edit state, key, network, mistaken, made.setting, now + 1)
   correct_late_water(edit state, key, network, made, mistaken, before, now)
   if version is some(done) { pin_in_hindsight(edit state, edit tx, key, done) }
-  count_as_raise(edit state, key, made.job.gate)
+  count_as_raise(edit state, key, made.job)
   replan(edit state, edit tx, system_id)
   if raise_if_low(edit state, system_id, network, misled, now + 1) {
     replan(edit state, edit tx, system_id)

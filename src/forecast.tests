@@ -1574,14 +1574,30 @@ test "a job that's done when it's due and as asked makes no shortfall larger" (
   events: List<Event>,
 ) {
   set_time_limit(120s)
+  busy.expect_no_setback(tangle, is_put_right, events.first_items(4))
+}
+
+test "the late water that a gate has had isn't shared out again when its neighbor's job is done" {
+  tangle = Tangle { lowering: 7, eighths: 0, lateness: 2, report_delay: 6 }
+  Busy.of("0400 0100 5200 0000 1000 7000", "4002 0000 1000 2002 0000 0000")
+    .expect_no_setback(tangle, is_put_right: true)
+}
+
+test "claiming a low gate's jobs for late water doesn't add one for its last step" {
+  tangle = Tangle { lowering: 0, eighths: 2, lateness: 1, report_delay: 4 }
+  Busy.of("0600 0100 0000 4000 1000 3000", "2045 0000 0000 0000 4176 0000")
+    .expect_no_setback(tangle, is_put_right: false, events: [:take_gate(:meg, 1)])
+}
+
+fn Busy.expect_no_setback(self, tangle: Tangle, is_put_right: Bool, events: [Event] = []) {
   for gate in 1..3 {
-    (tangled, id) = busy.tangle(gate, tangle) else continue
+    (tangled, id) = @tangle(gate, tangle) else continue
     var season = copy tangled
     if is_put_right and season.latest(gate) is some((latest, made)) and latest == id {
       season.correct(id, made.job.setting)
     }
 
-    for event in events.first_items(4) { _ = season.apply(event) }
+    for event in events { _ = season.apply(event) }
 
     season.expect_no_setback()
   }

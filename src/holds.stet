@@ -16,8 +16,7 @@ pub fn usual_mark(made: Mark, detour: Detour, previous: Mark?) -> Mark {
   if not detour.is_extra { return made }
   before = previous else Mark { ..made, setting: 0 }
   is_in_the_way = detour.next_due is some(due) and made.at > due
-  if made.setting < before.setting or is_in_the_way { return made }
-  Mark { ..before, planned: made.planned }
+  if made.setting < before.setting or is_in_the_way { made } else { before }
 }
 
 // The settings that would do for a while.

@@ -340,7 +340,7 @@ pub fn report_job(
   state.jobs.remove((system_id, id))
   state.adjustments.insert((system_id, id), adjustment)
   check_turn(state, (system_id, id), adjustment)  // If this fails, none of it is saved.
-  state.raises.remove((system_id, job.gate))
+  if not is_raise_to_come(state, system_id, job) { state.raises.remove((system_id, job.gate)) }
   plan_for_report(edit state, edit tx, system_id, id, adjustment)
   adjustment
 }
@@ -458,6 +458,7 @@ fn replan(edit state: State, edit tx: Tx, system_id: Str) {
     marks: marks[gate],
     claimed: jobs[gate].filter_map(saved => saved.job.claimed_by.map(_ => saved.job.planned)),
     overruns: state.overruns.all().under((system_id, gate)).values(),
+    stands: is_left_standing(marks[gate].last(), made[gate].last(), jobs[gate]),
     as_set: if has_overrun { as_set(made[gate], network.channels[gate]) } else { Series {} },
   })
 
@@ -504,6 +505,18 @@ fn replan(edit state: State, edit tx: Tx, system_id: Str) {
   proof gates_are_workable(state, system_id, network, made)
 }
 
+// Whether nobody has claimed a job to make a gate's last step again. `usual` is its last mark as
+// the usual plan counts it, and `real` as it was.
+fn is_left_standing(usual: Mark?, real: Mark?, jobs: [SavedJob]) -> Bool {
+  jobs.all(saved => {
+    Job { planned, setting, claimed_by, .. } = saved.job
+    if claimed_by is none or planned != usual?.planned { return true }
+
+    // Once an opening is turned down, the job that was to put the gate back has nothing to do.
+    not makes_a_step(saved.job) or (usual != real and setting == real?.setting)
+  })
+}
+
 fn as_set(made: [Mark], channel: Channel) -> Series {
   steps = made.map(mark => Step { at: mark.at, flow: min(mark.setting, channel.capacity) })
   Series { steps: steps + made.last_items(1).map(mark => Step { at: mark.at, flow: 0 }) }
@@ -543,7 +556,11 @@ fn limits_by_gate(
 
     // An opening that's overdue stays where it is, but a new one is never for a time that has gone.
     earliest = min(now, jobs[gate].first()?.job.due else now) - travel
-    limits = late_water.limits(known, network, gate, last, ordered[gate], contested, earliest)
+    var limits = late_water.limits(known, network, gate, last, ordered[gate], contested, earliest)
+    if latest[gate] is some(made) and made.setting <= made.job.setting {
+      limits = limits.having_stood(Series.between(made.at - travel, earliest, made.setting))
+    }
+
     (some(Raise { due, .. }), some(asked)) = (raise, last) else return limits
     limits.raised_to(asked.setting, due)
   })

@@ -39,7 +39,7 @@ fn not_low() -> error.Error {
 // come between the gate's last step and its next, and shares the last if there's no room.
 fn raise_at(due: Minute, progress: Progress, flows: Flows, jobs: [SavedJob]) -> Raise {
   last = progress.marks.last()?.planned else panic("it has been set")
-  steps = flows.allowance.times().filter(at => at > last) + jobs.map(saved => saved.job.planned)
+  steps = (flows.allowance.times() + jobs.map(saved => saved.job.planned)).filter(at => at > last)
   wanted = max(due, last + 1)
   latest = steps.min().map(next => max(next - 1, last))
   Raise { planned: min(wanted, latest else wanted), due }
@@ -47,25 +47,30 @@ fn raise_at(due: Minute, progress: Progress, flows: Flows, jobs: [SavedJob]) -> 
 
 // If a gate was set low and then higher for one step, as when claimed jobs have run together, the
 // second visit was a raise. So it gets a step of its own, which the gates below can follow.
-fn count_as_raise(edit state: State, key: Key, gate: Size) {
+fn count_as_raise(edit state: State, key: Key, job: Job) {
   claim keeps_claims(old state, state)
   claim every other: Key {
     other.0 == key.0 or state.jobs.row(other) == old state.jobs.row(other)
   }
 
-  (system_id, network) = (key.0, network_of(state, key.0))
-  marks = usual_marks_by_gate(state, system_id, network)
-  [low, own] = marks[gate].last_items(2) else return
+  (system_id, gate, network) = (key.0, job.gate, network_of(state, key.0))
+
+  // If the gate is open for late water, the visit that counts is the first slot that its job
+  // skipped.
+  skips = job.detour?.skipped.size else 0
+  marks = usual_marks_by_gate(state, system_id, network)[gate]
+  low = marks.get(marks.size - skips - 2) else return
+  own = marks[marks.size - skips - 1]
   if low.planned != own.planned or low.setting >= own.setting or low.is_pinned { return }
   Course { gates, flows, .. } = course_of(state, system_id, network)
   if low.setting >= flows[gate].allowance.flow_at(low.planned) { return }
 
-  later = jobs_by_gate(state, system_id, network)[gate].filter(it => it.job.planned > own.planned)
-  raise = raise_at(own.at, gates[gate], flows[gate], later)
+  open = jobs_by_gate(state, system_id, network)[gate]
+  raise = raise_at(own.at, gates[gate], flows[gate], open)
   latest = last_adjustments(state, system_id, network)
   save_raise(edit state, system_id, network, gates, latest, gate, raise)
   state.raises.remove((system_id, gate))
-  state.settled_until.put(key, raise.planned)
+  state.settled_until.put(if skips > 0 { skipped_key(key, 0) } else { key }, raise.planned)
   keep_in_turn(edit state, system_id, network)
 }
 
@@ -86,6 +91,8 @@ fn save_raise(
       state.raises.put((system_id, below), raise)
     }
   }
+
+  keep_in_turn(edit state, system_id, network)
 }
 
 // Pins keep a low setting in the plan, along with what it left for the gates below. This lifts them
@@ -109,6 +116,16 @@ fn lift_pins(
       state.pins.put((system_id, gate, pin.start), pin)
     }
   }
+}
+
+// Whether this job was only for late water, and leaves its gate's raise to a later one.
+fn is_raise_to_come(state: State, system_id: Str, done: Job) -> Bool {
+  raise = state.raises.get((system_id, done.gate)) else return false
+  not makes_a_step(done) and state.jobs.all().under(system_id).values().any(job => {
+    job.gate == done.gate
+      and makes_a_step(job)
+      and (job.detour?.skipped.first()?.planned else job.planned) == raise.planned
+  })
 }
 
 fn add_raise(edit marks: List<Mark>, raise: Raise) {

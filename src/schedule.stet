@@ -55,6 +55,9 @@ pub data Progress {
   claimed: List<Minute> = [],    // when each of its claimed jobs was planned for
   overruns: List<Overrun> = [],  // in the order that they ended
 
+  // Its claimed jobs for the last mark's step are only for late water, so they don't raise it.
+  stands: Bool = false,
+
   // How it was really set up to its last adjustment, if it may have been held open past its marks.
   as_set: Series = Series {},
 }
@@ -63,6 +66,16 @@ pub data Progress {
   })
     and (every i in 1..claimed.size { claimed[i - 1] <= claimed[i] })
     and (marks.is_empty() or claimed.is_empty() or marks[marks.size - 1].planned <= claimed[0])
+
+// Returns what a job asks for, if its step allows this flow.
+fn Progress.setting_for(self, planned: Minute, flow: Flow) -> Flow {
+  last = @marks.last() else return flow
+  if @stands and planned == last.planned and not last.is_pinned {
+    min(flow, last.setting)
+  } else {
+    flow
+  }
+}
 
 spec fn in_sequence(marks: [Mark]) -> Bool {
   every j in 0..marks.size {
@@ -299,7 +312,7 @@ fn slots_for(allowance: Series, arrivals: [Passing], progress: Progress) -> List
   claim serve_claims(result, progress.claimed)
   claim every slot in result {
     has_step(allowance.steps, slot.planned)
-      and slot.setting == flow_in(allowance.steps, slot.planned)
+      and slot.setting == progress.setting_for(slot.planned, flow_in(allowance.steps, slot.planned))
   }
 
   last = progress.marks.last()
@@ -319,7 +332,7 @@ fn slots_for(allowance: Series, arrivals: [Passing], progress: Progress) -> List
 
     due = due_time(planned, arrivals, last)
     if points.get(index + 1) is some(next) and due_time(next, arrivals, last) == due { continue }
-    setting = allowance.flow_at(planned)
+    setting = progress.setting_for(planned, allowance.flow_at(planned))
     claims_reached = progress.claimed.partition_point(claimed => claimed <= planned)
     if setting != current or claims_reached > claims_served {
       slots.push(Slot { planned, due, setting })

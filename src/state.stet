@@ -114,7 +114,7 @@ pub type State {
   // By system, gate and end. They outlast their water, since later shares can depend on them.
   pub overruns: store.Table<(Text, Int, Minute), Overrun> = store.Table(),
 
-  // By system and gate. Each is kept until its gate's next report.
+  // By system and gate. Each is kept until a job for its step is reported.
   pub raises: store.Table<(Text, Int), Raise> = store.Table(),
 
   // By system, if its last replan was for a report.

@@ -14,7 +14,7 @@ fn plan_for_report(edit state: State, edit tx: Tx, system_id: Str, id: Str, made
   version = choose_version(edit state, key)
   track_late_water(edit state, system_id, id, state.corrected(key, made), now)
   if version is some(done) { pin_in_hindsight(edit state, edit tx, key, done) }
-  count_as_raise(edit state, key, made.job.gate)
+  count_as_raise(edit state, key, made.job)
   replan(edit state, edit tx, system_id)
   forget_late_water(edit state, system_id, now)
   state.undos.put(system_id, Undo {
