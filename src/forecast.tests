@@ -1602,3 +1602,28 @@ fn Busy.expect_no_setback(self, tangle: Tangle, is_put_right: Bool, events: [Eve
     season.expect_no_setback()
   }
 }
+
+test "a raise adds no job in the past, and an order in the same minute is met in full" (
+  busy: Busy,
+  blunder: Blunder,
+  rounds: [(Few, Few, Round); 2],
+  request: Request,
+) {
+  set_time_limit(120s)
+  for gate in 0..2 {
+    var season = (busy.long_season().blunder(gate, blunder) else continue).0
+    for (pick, minutes, round) in rounds {
+      season.visit(gate + 1 + pick % 4, round)
+      season.change_orders(round)
+      season.work_elsewhere(gate, until: season.now + minutes)
+    }
+
+    if season.raise(gate) is none { continue }
+    expect season.state.jobs.all().values().all(job => job.due > season.now)
+
+    position = season.state.orders.size()
+    season.order(Request { ..request, notice: 0 })
+    expect (season.finish().get(position) else continue)
+      == season.wishes()[position].flow * (1 + request.length * 2)
+  }
+}
