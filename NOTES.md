@@ -97,6 +97,8 @@
   follow the extra water as they do after a raise.
 - A gate that was opened too little for late water, or turned it down, can be raised for that too. Its job
   may be for a higher setting than the water needs, if that takes no more.
+- A raise doesn't open a gate below that was shut or lowered early. If an order has already given that gate a
+  job to open again, one for another branch doesn't bring it forward while the raise is still to be made.
 - If the orders have changed ahead of an early job, a gate that's raised in between goes no higher than
   the orders that stand now need.
 - After a low setting, the settings below are lowered to match. Branches that were already running

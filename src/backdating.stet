@@ -5,13 +5,14 @@
 part of planning
 
 // Replans for a change to the orders, which takes effect at `from`. `orders` are the rows that it
-// changed, as they were.
+// changed, as they were. Of the pins from then on, only those that are `kept` stay.
 fn plan_for_orders(
   edit state: State,
   edit tx: Tx,
   system_id: Str,
   from: Minute,
   take orders: List<(Text, Order?)>,
+  kept: [(Size, Pin)] = [],
 ) {
   claim succeeds == (state.systems.row(system_id) is not none)
   claim if succeeds {
@@ -20,6 +21,7 @@ fn plan_for_orders(
 
   (id, jobs) = (tx.new_id(), copy state.jobs)
   replaced = unsettle(edit state, system_id, from)
+  put_pins(edit state, system_id, kept)
   replan(edit state, edit tx, system_id)
 
   // A claimed job is affected if it or one ahead of it has changed, or if the plan has been pinned.

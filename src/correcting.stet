@@ -163,6 +163,7 @@ fn raise_if_low(
   latest = last_adjustments(state, system_id, network)
   jobs = jobs_by_gate(state, system_id, network)
   Course { gates, flows, .. } = course_of(state, system_id, network)
+  passed = steps_passed(state, system_id, network, due)
 
   // The lower gates go first, so that one that shares a raise above it waits for that water.
   var has_raised = false
@@ -170,7 +171,13 @@ fn raise_if_low(
     last = gates[gate].marks.last() else panic("it has been set")
     if last.setting >= flows[gate].allowance.flow_at(last.planned) { continue }
     if jobs[gate].any(saved => saved.job.due <= due and makes_a_step(saved.job)) { continue }
-    raise = raise_at(due - network.minutes_to_gate(gate), gates[gate], flows[gate], jobs[gate])
+    raise = raise_at(
+      due - network.minutes_to_gate(gate),
+      gates[gate],
+      flows[gate],
+      jobs[gate],
+      passed[gate],
+    )
     save_raise(edit state, system_id, network, gates, latest, gate, raise)
     has_raised = true
   }

@@ -2242,21 +2242,27 @@ test "doing a job for late water as asked doesn't bring back a mistake that was 
   })
 }
 
+// Main is set low, North is shut early, and a later order has North opened again. Main is then
+// raised.
+fn raise_main_above_shut_north(manager: TestClient) -> Text {
+  system = describe_marshes(manager)
+  place(manager, system, "Gums", 270, "03T18:00", "04T04:00")
+  place(manager, system, "Reeds", 360, "04T00:00", "18T00:00")
+  _ = do_next_job(manager, system, "02T15:00", 800)
+  _ = do_next_job(manager, system, "02T22:00", 250)
+  report_among_others(manager, system, "North 0 17T12:00", "05T00:00", 0)
+  skip_to("05T06:00")
+  place(manager, system, "Gums", 90, "10T00:00", "11T00:00")
+  skip_to("05T12:00")
+  expect raise(manager, system, "Main").status() == 201
+  system
+}
+
 test "a raise leaves alone a gate that was shut early, and a make-up beside it is met in full"
     with scenarios {
   with_server(() => {
     meg = log_in("meg")
-    system = describe_marshes(meg)
-    place(meg, system, "Gums", 270, "03T18:00", "04T04:00")
-    place(meg, system, "Reeds", 360, "04T00:00", "18T00:00")
-    _ = do_next_job(meg, system, "02T15:00", 800)
-    _ = do_next_job(meg, system, "02T22:00", 250)
-    report_among_others(meg, system, "North 0 17T12:00", "05T00:00", 0)
-    skip_to("05T06:00")
-    place(meg, system, "Gums", 90, "10T00:00", "11T00:00")
-
-    skip_to("05T12:00")
-    expect raise(meg, system, "Main").status() == 201
+    system = raise_main_above_shut_north(meg)
     expect jobs_at(meg, system, "North") == ["North 450 09T18:00", "North 0 17T12:00"]
     made = make_up(meg, system)
     expect run_in(made) == "270 06T18:01 06T21:01" and made.int_at("shortfall") == 0

@@ -62,7 +62,8 @@ pub fn place_order(edit state: State, edit tx: Tx, system_id: Str, order: Order)
   _ = demand.needs(network, orders)  // This fails if a channel would be overfilled.
   id = tx.new_id()
   state.orders.insert((system_id, id), order)
-  plan_for_orders(edit state, edit tx, system_id, order.start, [(id, none)])
+  kept = pins_left_by_raises(state, system_id, network, order)
+  plan_for_orders(edit state, edit tx, system_id, order.start, [(id, none)], kept)
   id
 }
 

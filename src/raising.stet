@@ -15,14 +15,15 @@ pub fn raise_gate(edit state: State, edit tx: Tx, system_id: Str, gate: Size) ->
 
   ordered = ordered_flows(state, system_id, network)
   Course { gates, flows, .. } = course_of(state, system_id, network)
-  raise = raise_at(due - network.minutes_to_gate(gate), gates[gate], flows[gate], open)
+  passed = steps_passed(state, system_id, network, due)[gate]
+  raise = raise_at(due - network.minutes_to_gate(gate), gates[gate], flows[gate], open, passed)
   save_raise(edit state, system_id, network, gates, latest, gate, raise)
 
   for (key, late) in state.late_water.all().under(system_id).to_list() {
     state.late_water.put(key, late.after_raising(gate, low.job.planned, network, ordered))
   }
 
-  lift_pins(edit state, system_id, network, ordered, low.job, from: raise.planned)
+  lift_pins(edit state, system_id, network, ordered, latest, low.job, from: raise.planned)
 
   // The plan says what the gate should have. If that's no more than it has, none of this is saved.
   replan(edit state, edit tx, system_id)
@@ -36,13 +37,44 @@ fn not_low() -> error.Error {
 }
 
 // A raise is planned for when it's due, unless steps have been moved across that minute. It has to
-// come between the gate's last step and its next, and shares the last if there's no room.
-fn raise_at(due: Minute, progress: Progress, flows: Flows, jobs: [SavedJob]) -> Raise {
+// come between the gate's last step and the next that hasn't `passed`, and shares the last if
+// there's no room.
+fn raise_at(
+  due: Minute,
+  progress: Progress,
+  flows: Flows,
+  jobs: [SavedJob],
+  passed: Minute? = none,
+) -> Raise {
   last = progress.marks.last()?.planned else panic("it has been set")
-  steps = (flows.allowance.times() + jobs.map(saved => saved.job.planned)).filter(at => at > last)
+  steps = flows.allowance.times().filter(at => at > (passed else last))
+    + jobs.map(saved => saved.job.planned).filter(at => at > last)
   wanted = max(due, last + 1)
   latest = steps.min().map(next => max(next - 1, last))
   Raise { planned: min(wanted, latest else wanted), due }
+}
+
+// Returns the last step that passes each gate by `due`, by the real clock, with no job since its
+// last adjustment. A low setting that has been pinned has such steps.
+fn steps_passed(state: State, system_id: Str, network: Network, due: Minute) -> List<Minute?> {
+  needs = pinned_needs(state, system_id, network, ordered_flows(state, system_id, network))
+  gates = progress_by_gate(state, system_id, network)
+
+  // A claimed step always gets a slot, which says when it arrives.
+  probes = List.filled_by(gates.size, gate => {
+    last = gates[gate].marks.last() else return gates[gate]
+    until = due + 1 - network.minutes_to_gate(gate)
+    Progress { ..gates[gate], claimed: needs[gate].times_between(last.planned, until) }
+  })
+
+  plan = schedule.plan(network, needs, probes)
+  List.filled_by(plan.size, gate => {
+    (slots, standing) = (plan[gate], gates[gate].marks.last()?.setting)
+    until = due + 1 - network.minutes_to_gate(gate)
+    next =
+      slots.find_where(slot => slot.setting != standing or max(slot.planned, slot.due) >= until)
+    slots[..next else slots.size].last()?.planned
+  })
 }
 
 // If a gate was set low and then higher for one step, as when claimed jobs have run together, the
@@ -102,20 +134,67 @@ fn lift_pins(
   system_id: Str,
   network: Network,
   ordered: [Series],
+  latest: [Adjustment?],
   low: Job,
   from: Minute,
 ) {
   if state.pins.count_under(system_id) == 0 { return }
-  next = jobs_by_gate(state, system_id, network)[low.gate].first()?.job.planned
+  next = jobs_by_gate(state, system_id, network).map(jobs => {
+    jobs.first_where(saved => saved.job.planned > from)?.job.planned else Int.max_value()
+  })
+
   for gate, need in ordered {
     if not network.path_to(gate).has(low.gate) { continue }
     most = if gate == low.gate { low.setting } else { network.channels[gate].capacity }
     early = Series.between(from, low.planned, need.flow_at(low.planned))
-    least = need.at_least(early).at_most(Series.between(from, next else Int.max_value(), most))
+    var least = need.at_least(early).at_most(Series.between(from, next[low.gate], most))
+
+    // A gate on the way that was shut or lowered early stays so, until its own next job.
+    for other in network.path_to(gate) {
+      if other == low.gate { break }
+      planned = latest[other]?.job.planned else continue
+      cut_off = Series.between(from, min(planned, next[other]), max_flow - need.flow_at(planned))
+      least = least.at_most(series.unlimited.less(cut_off))
+    }
+
     for pin in pins.lifted(state.pins.all().under((system_id, gate)).values(), least) {
       state.pins.put((system_id, gate, pin.start), pin)
     }
   }
+}
+
+// Returns the pins that a new order leaves in place. While a raise is still to be made, the gates
+// below it that were shut or lowered early keep their jobs, unless the order is for them.
+fn pins_left_by_raises(
+  state: State,
+  system_id: Str,
+  network: Network,
+  order: Order,
+) -> List<(Size, Pin)> {
+  if state.raises.count_under(system_id) == 0 or state.pins.count_under(system_id) == 0 {
+    return []
+  }
+
+  latest = last_adjustments(state, system_id, network)
+  ordered = ordered_flows(state, system_id, network)
+  pinned = pins_from(state, system_id, order.start)
+  var kept = List<(Size, Pin)>(), is_left = List<Bool>()
+  for gate, channel in network.channels {
+    is_shut_early = latest[gate] is some(made)
+      and made.job.planned > order.start
+      and ordered[gate].flow_at(made.job.planned) < ordered[gate].flow_at(order.start)
+    is_below_raise = network.path_to(gate)[1..].any(above => state.raises.has((system_id, above)))
+    is_left.push(
+      (channel.parent is some(parent) and is_left[parent])
+        or (is_shut_early and is_below_raise and not network.path_to(order.channel).has(gate))
+    )
+
+    if not is_left[gate] { continue }
+    own = pinned.filter_map(((other, pin)) => if other == gate { some(pin) } else { none })
+    kept += pins.lowered(own, ordered[gate]).map(pin => (gate, pin))
+  }
+
+  kept
 }
 
 // Whether this job was only for late water, and leaves its gate's raise to a later one.
