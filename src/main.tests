@@ -2272,6 +2272,61 @@ test "a raise leaves alone a gate that was shut early, and a make-up beside it i
   })
 }
 
+// North is set to 100 where 225 was asked, and then Main's lowering is reported three hours late.
+fn set_north_low_in_late_water(manager: TestClient) -> Text {
+  system = describe_marshes(manager)
+  for until in ["18T00:00", "05T00:00"] { place(manager, system, "Reeds", 180, "04T00:00", until) }
+  report_at(manager, system, "Main 500 02T12:00", "02T12:00", 500)
+  report_at(manager, system, "North 450 03T12:00", "03T12:00", 450)
+  report_at(manager, system, "North 225 04T12:00", "04T12:00", 100)
+  skip_to("04T12:30")
+  report_now(manager, system, "Main 250 03T12:00", "03T15:00", 250)
+  system
+}
+
+test "a low gate is put back to what it should have had after late water" with scenarios {
+  with_server(() => {
+    meg = log_in("meg")
+    system = set_north_low_in_late_water(meg)
+    jobs: List<Text> = ["North 450 04T12:30", "North 225 04T15:00", "North 0 17T12:00"]
+    expect jobs_at(meg, system, "North") == jobs
+    paths = jobs.map(job => find_job(meg, system, job))
+    if each(false, true) {
+      for job in jobs { _ = claim_job(meg, system, job) }
+    }
+
+    for done, until in ["04T12:30", "04T15:00", "04T15:00"] {
+      expect jobs_at(meg, system, "North") == jobs[done..]
+      expect find_job(meg, system, jobs[done]) == paths[done]
+      expect shortfalls_in(meg, system) == [3_000, 0]
+      expect final_totals(meg, system) == [5_445_000, 3_912_000, 1_522_500, 10_500]
+      kill()
+      start([])
+      work_around(meg, system, "", until)
+    }
+  })
+}
+
+test "a low gate that's put back low, or turns late water down, stands until it's raised"
+    with scenarios {
+  with_server(() => {
+    meg = log_in("meg")
+    system = set_north_low_in_late_water(meg)
+    is_turned_down = each(false, true)
+    _ = do_next_job(meg, system, "04T12:30", if is_turned_down { 100 } else { 450 })
+    if not is_turned_down { _ = do_next_job(meg, system, "04T15:00", 100) }
+    expect jobs_at(meg, system, "North") == ["North 0 17T12:00"]
+
+    skip_to("05T09:00")
+    expect raise(meg, system, "North").status() == 201
+    expect jobs_at(meg, system, "North") == ["North 225 05T09:01", "North 0 17T12:00"]
+    expect shortfalls_in(meg, system) == [if is_turned_down { 126_100 } else { 111_100 }, 0]
+    if not is_turned_down {
+      expect final_totals(meg, system) == [5_445_000, 3_803_900, 1_495_475, 145_625]
+    }
+  })
+}
+
 fn restart_with_manager(name: Str) {
   kill()
   start(["MANAGER_NAME={name}", "MANAGER_PASSWORD={name} password"])
