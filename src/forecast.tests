@@ -1627,3 +1627,40 @@ test "a raise adds no job in the past, and an order in the same minute is met in
       == season.wishes()[position].flow * (1 + request.length * 2)
   }
 }
+
+// Whether a gate stands too low for its orders next minute, while water spills there. That leaves
+// out a gate whose orders are cut off by a job that was done early, or wait for one that's overdue.
+fn Season.is_starved(self, gate: Size) -> Bool {
+  (channels, next) = (@network.channels, @now + 1)
+  parent = channels[gate].parent else return false
+  if model.inflow_needed(channels, @wishes(), gate, next) <= @standing(gate) { return false }
+  spilled = [next, next + 1].map(until => model.run(channels, @settings(), until).spilled[parent])
+  release = next - @network.minutes_to_gate(gate)
+  spilled[0] < spilled[1]
+    and @state.jobs.all().values().all(job => job.due > @now)
+    and @state.adjustments.all().values().all(made => {
+      made.job.gate != gate or made.job.planned <= release or made.at >= made.job.due
+    })
+}
+
+// Does every job on time. In between, any gate that's starved has to be one that can be raised.
+fn Season.expect_none_stuck_low(take self) {
+  for minutes in [0, 1, 2, 4, 8] {
+    @work_until(@now + minutes)
+    for gate in 1..@network.channels.size {
+      if not @is_starved(gate) or @jobs_at(gate).any(it => it.job.due <= @now + 1) { continue }
+      var raised = copy self
+      expect raised.raise(gate) is not none
+    }
+  }
+}
+
+test "a gate that's too low for its orders can be raised, if their water is spilling there" (
+  busy: Busy,
+  tangle: Tangle,
+) {
+  set_time_limit(120s)
+  for gate in 1..3 {
+    (busy.tangle(gate, tangle) else continue).0.expect_none_stuck_low()
+  }
+}
