@@ -130,7 +130,11 @@
   step that was late. If several could take it, they're served in the order that they're listed.
 - A gate stays open through a gap or a dip in that water, unless it would take a neighbor's or an order
   has taken part of it. Then it gets more jobs.
-- A job to open a gate again or put it back has the `planned` of the job before it.
+- The job that puts a low gate back asks for the setting that the gate would have then if it had been set
+  as asked, and the gates below follow. If it's reported low too, or the opening is turned down, the low
+  setting stands until a manager raises it.
+- A job to open a gate again or put it back has the `planned` of the job before it. At a gate that's to be
+  raised, or put back from a low setting, it has that job's instead.
 - An opening that's reported with the setting that the gate already has isn't asked for again, unless a
   manager raises it. One that's reported low stands, and the gates below follow. A later report of more
   late water is new.

@@ -184,9 +184,3 @@ fn raise_if_low(
 
   has_raised
 }
-
-// A job that's only for late water leaves the usual plan's setting as it was.
-fn makes_a_step(job: Job) -> Bool {
-  detour = job.detour else return true
-  not detour.is_extra or not detour.skipped.is_empty()
-}

@@ -2211,9 +2211,8 @@ test "the gate below follows the second of two claimed jobs that ran together" w
   })
 }
 
-// North's 225 is typed as 22 and Cut is set to match. That's put right once Main's lowering has
-// been reported late.
-fn correct_north_in_late_water(manager: TestClient) -> Text {
+// North's 225 is typed as 22 and Cut is set to match. Main's lowering is then reported late.
+fn mistype_north_in_late_water(manager: TestClient) -> Text {
   system = describe_cut(manager)
   for until in ["18T01:00", "05T01:00"] { place(manager, system, "Reeds", 180, "04T01:00", until) }
   report_at(manager, system, "Main 500 02T12:00", "02T12:00", 500)
@@ -2223,7 +2222,6 @@ fn correct_north_in_late_water(manager: TestClient) -> Text {
   report_at(manager, system, "Cut 17 05T00:00", "05T00:00", 17)
   skip_to("05T01:00")
   report_now(manager, system, "Main 250 03T12:00", "04T03:00", 250)
-  expect correct(manager, system, 3, 225).status() == 200
   system
 }
 
@@ -2231,7 +2229,8 @@ test "doing a job for late water as asked doesn't bring back a mistake that was 
     with scenarios {
   with_server(() => {
     meg = log_in("meg")
-    system = correct_north_in_late_water(meg)
+    system = mistype_north_in_late_water(meg)
+    expect correct(meg, system, 3, 225).status() == 200
     for is_reported in [false, true] {
       if is_reported { report_now(meg, system, "Cut 360 05T01:00", "05T01:00", 360) }
       expect shortfalls_in(meg, system) == [9_780, 0]
@@ -2324,6 +2323,35 @@ test "a low gate that's put back low, or turns late water down, stands until it'
     if not is_turned_down {
       expect final_totals(meg, system) == [5_445_000, 3_803_900, 1_495_475, 145_625]
     }
+  })
+}
+
+test "a claimed job to put a low gate back doesn't raise it once the opening is turned down"
+    with scenarios {
+  with_server(() => {
+    meg = log_in("meg")
+    system = set_north_low_in_late_water(meg)
+    put_back = claim_job(meg, system, "North 225 04T15:00")
+    _ = do_next_job(meg, system, "04T12:30", 100)
+    for day in ["20", "21"] {
+      expect meg.get(put_back).int_at("setting") == 100
+      place(meg, system, "Gums", 90, "{day}T00:00", "{day}T01:00")
+    }
+
+    expect meg.post("{put_back}/report", report_body("04T12:30", 100)).status() == 200
+    expect raise(meg, system, "North").status() == 201
+  })
+}
+
+test "the gate below follows a low gate that's put back" with scenarios {
+  with_server(() => {
+    meg = log_in("meg")
+    system = mistype_north_in_late_water(meg)
+    expect jobs_at(meg, system, "North")[..2] == ["North 450 05T01:00", "North 225 05T03:00"]
+    expect jobs_at_cut(meg, system) == ["Cut 360 05T13:00", "Cut 180 05T15:00", "Cut 0 18T00:00"]
+    before = final_totals(meg, system)
+    work_around(meg, system, "", until: "19T00:00")
+    expect final_totals(meg, system) == before
   })
 }
 

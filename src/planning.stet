@@ -1,5 +1,5 @@
 // The changes to a system's orders and jobs. Nothing here knows about requests or replies.
-part backdating, correcting, proofs/planning, raising, repinning, undoing
+part backdating, correcting, proofs/planning, putting_back, raising, repinning, undoing
 
 import error
 import server/saved_state { Tx }
@@ -171,7 +171,7 @@ fn pin_visits(
   unpin(edit state, system_id, from: start)
   if start == end { return replaced }
 
-  replaced.raises = forget_raises(edit state, system_id, start)
+  replaced.raises = forget_raises(edit state, system_id, network, start)
   for gate in 0..network.channels.size {
     state.pins.put((system_id, gate, start), Pin { start, end, flow: 0 })
   }
@@ -258,6 +258,14 @@ fn visits_of(state: State, system_id: Str, network: Network) -> List<Visit> {
 
   visits
 }
+
+// Returns the setting that the usual plan has after a job, or none if it's only for late water.
+fn usual_setting(job: Job) -> Flow? {
+  detour = job.detour else return job.setting
+  if detour.is_extra { detour.skipped.last()?.setting } else { detour.usual else job.setting }
+}
+
+fn makes_a_step(job: Job) -> Bool { usual_setting(job) is not none }
 
 fn slot_of(job: Job, travel: Int) -> Slot {
   Slot {
@@ -448,24 +456,11 @@ fn replan(edit state: State, edit tx: Tx, system_id: Str) {
 
   network = network_of(state, system_id)
   state.undos.remove(system_id)
-  ordered = ordered_flows(state, system_id, network)
-  needs = pinned_needs(state, system_id, network, ordered)
+  plan_put_backs(edit state, system_id, network, minutes.of(tx.now))
   jobs = jobs_by_gate(state, system_id, network)
-  marks = usual_marks_by_gate(state, system_id, network)
-  made = marks_by_gate(state, system_id, network)
-  has_overrun =
-    state.late_water.all().under(system_id).values().any(late => late.overran is not none)
-  gates = List.filled_by(jobs.size, gate => Progress {
-    marks: marks[gate],
-    claimed: jobs[gate].filter_map(saved => saved.job.claimed_by.map(_ => saved.job.planned)),
-    overruns: state.overruns.all().under((system_id, gate)).values(),
-    stands: is_left_standing(marks[gate].last(), made[gate].last(), jobs[gate]),
-    as_set: if has_overrun { as_set(made[gate], network.channels[gate]) } else { Series {} },
-  })
-
+  spec made = marks_by_gate(state, system_id, network)
   travel = List.filled_by(network.channels.size, gate => network.minutes_to_gate(gate))
-  limits = limits_by_gate(state, system_id, network, ordered, jobs, minutes.of(tx.now))
-  plan = catching.revise(network, schedule.plan(network, needs, gates), gates, made, limits)
+  plan = plan_for(state, system_id, network, jobs, minutes.of(tx.now))
   for gate, slots in plan {
     invariant every key: Key {
       if key.0 == system_id {
@@ -482,7 +477,7 @@ fn replan(edit state: State, edit tx: Tx, system_id: Str) {
     invariant every later in gate..plan.size { are_jobs_at(state, system_id, later, jobs[later]) }
 
     prove every saved in jobs[gate] {
-      saved.job.claimed_by is none or gates[gate].claimed.has(saved.job.planned)
+      saved.job.claimed_by is none or claimed_steps(jobs[gate]).has(saved.job.planned)
     }
 
     revise_jobs(edit state, edit tx, system_id, gate, travel[gate], jobs[gate], slots)
@@ -498,7 +493,7 @@ fn replan(edit state: State, edit tx: Tx, system_id: Str) {
       travel[gate],
       plan[gate],
       made[gate].last(),
-      gates[gate].claimed,
+      claimed_steps(jobs[gate]),
       network.channels[gate],
     )
   }
@@ -506,15 +501,53 @@ fn replan(edit state: State, edit tx: Tx, system_id: Str) {
   proof gates_are_workable(state, system_id, network, made)
 }
 
+// Returns each gate's slots.
+fn plan_for(
+  state: State,
+  system_id: Str,
+  network: Network,
+  jobs: [List<SavedJob>],
+  now: Minute,
+) -> List<List<Slot>> {
+  proved require jobs.size == network.channels.size
+  claim demand.fit(network, state.orders_of(system_id)) and result.size == jobs.size
+  claim every gate, slots in result {
+    last = marks_by_gate(state, system_id, network)[gate].last()
+    holds.can_follow(slots, last, claimed_steps(jobs[gate]), network.channels[gate])
+  }
+
+  ordered = ordered_flows(state, system_id, network)
+  needs = pinned_needs(state, system_id, network, ordered)
+  marks = usual_marks_by_gate(state, system_id, network)
+  made = marks_by_gate(state, system_id, network)
+  has_overrun =
+    state.late_water.all().under(system_id).values().any(late => late.overran is not none)
+  gates = List.filled_by(jobs.size, gate => Progress {
+    marks: marks[gate],
+    claimed: claimed_steps(jobs[gate]),
+    overruns: state.overruns.all().under((system_id, gate)).values(),
+    stands: is_left_standing(marks[gate].last(), made[gate].last(), jobs[gate]),
+    as_set: if has_overrun { as_set(made[gate], network.channels[gate]) } else { Series {} },
+  })
+
+  limits = limits_by_gate(state, system_id, network, ordered, jobs, now)
+  catching.revise(network, schedule.plan(network, needs, gates), gates, made, limits)
+}
+
+fn claimed_steps(jobs: [SavedJob]) -> List<Minute> {
+  jobs.filter_map(saved => saved.job.claimed_by.map(_ => saved.job.planned))
+}
+
 // Whether nobody has claimed a job to make a gate's last step again. `usual` is its last mark as
 // the usual plan counts it, and `real` as it was.
 fn is_left_standing(usual: Mark?, real: Mark?, jobs: [SavedJob]) -> Bool {
   jobs.all(saved => {
-    Job { planned, setting, claimed_by, .. } = saved.job
+    Job { planned, claimed_by, detour, .. } = saved.job
     if claimed_by is none or planned != usual?.planned { return true }
 
-    // Once an opening is turned down, the job that was to put the gate back has nothing to do.
-    not makes_a_step(saved.job) or (usual != real and setting == real?.setting)
+    // A job for late water keeps a slot while it's claimed, though that leaves the gate as it was.
+    setting = usual_setting(saved.job) else return true
+    setting == usual?.setting and (detour is not none or usual != real)
   })
 }
 
@@ -537,6 +570,7 @@ fn limits_by_gate(
   known = state.late_water.all().under(system_id).values()
   if known.is_empty() { return List.filled(jobs.size, Limits {}) }
   latest = last_adjustments(state, system_id, network)
+  low = jobs_to_redo(state, system_id, network)
   contested = late_water.contested(known, network, ordered)
 
   // Late water goes by the furthest step that a gate has made, though pins may have taken that
@@ -548,11 +582,12 @@ fn limits_by_gate(
 
   List.filled_by(jobs.size, gate => {
     travel = network.minutes_to_gate(gate)
-    raise = if latest[gate]?.is_low() == true { state.raises.get((system_id, gate)) } else { none }
+    raise = state.raises.get((system_id, gate))
+    redone = if raise?.puts_back == false { low[gate]?.setting } else { none }
     last = latest[gate].map(made => Mark {
       planned: furthest[gate],
       at: made.at - travel,
-      setting: if raise is none { made.setting } else { made.job.setting },
+      setting: redone else made.setting,
     })
 
     // An opening that's overdue stays where it is, but a new one is never for a time that has gone.
@@ -562,8 +597,8 @@ fn limits_by_gate(
       limits = limits.having_stood(Series.between(made.at - travel, earliest, made.setting))
     }
 
-    (some(Raise { due, .. }), some(asked)) = (raise, last) else return limits
-    limits.raised_to(asked.setting, due)
+    (some(Raise { due, .. }), some(asked)) = (raise, redone) else return limits
+    limits.raised_to(asked, due)
   })
 }
 

@@ -9,9 +9,10 @@ pub fn raise_gate(edit state: State, edit tx: Tx, system_id: Str, gate: Size) ->
   network = network_of(state, system_id)
   due = next_minute(tx)
   latest = last_adjustments(state, system_id, network)
-  low = latest[gate] else fail not_low()
+  made = latest[gate] else fail not_low()
+  low = jobs_to_redo(state, system_id, network)[gate] else fail not_low()
   open = jobs_by_gate(state, system_id, network)[gate]
-  if not low.is_low() or open.any(saved => saved.job.due <= due) { fail not_low() }
+  if open.any(saved => saved.job.due <= due) { fail not_low() }
 
   ordered = ordered_flows(state, system_id, network)
   Course { gates, flows, .. } = course_of(state, system_id, network)
@@ -20,20 +21,52 @@ pub fn raise_gate(edit state: State, edit tx: Tx, system_id: Str, gate: Size) ->
   save_raise(edit state, system_id, network, gates, latest, gate, raise)
 
   for (key, late) in state.late_water.all().under(system_id).to_list() {
-    state.late_water.put(key, late.after_raising(gate, low.job.planned, network, ordered))
+    state.late_water.put(key, late.after_raising(gate, low.planned, network, ordered))
   }
 
-  lift_pins(edit state, system_id, network, ordered, latest, low.job, from: raise.planned)
+  lift_pins(edit state, system_id, network, latest, low, from: raise.planned)
 
   // The plan says what the gate should have. If that's no more than it has, none of this is saved.
   replan(edit state, edit tx, system_id)
   jobs = jobs_by_gate(state, system_id, network)
-  jobs[gate].first_where(saved => saved.job.due == due and saved.job.setting > low.setting)
+  jobs[gate].first_where(saved => saved.job.due == due and saved.job.setting > made.setting)
     else fail not_low()
 }
 
 fn not_low() -> error.Error {
   error.conflict("this gate isn't too low, or already has a job that's due", code: "not_low")
+}
+
+// Returns the job that a manager may have done again at each gate, because it was set too low.
+fn jobs_to_redo(state: State, system_id: Str, network: Network) -> List<Job?> {
+  var found = low_jobs(state, system_id, network)
+  for gate, latest in last_adjustments(state, system_id, network) {
+    if latest is some(made) and made.is_low() { found[gate] = made.job }
+  }
+
+  found
+}
+
+// Returns the job for each gate's last step, if the gate has been left lower than that asked. Both
+// go by the usual plan, so catching late water in between makes no difference.
+fn low_jobs(state: State, system_id: Str, network: Network) -> List<Job?> {
+  var found = List<Job?>.filled(network.channels.size, none)
+  var left_at = List<Flow>.filled(network.channels.size, 0)
+  for (key, made) in state.adjustments.all_by(it => it.number).under(system_id).to_list() {
+    Adjustment { job, setting, .. } = state.corrected(key, made)
+    asked = usual_setting(job) else continue
+
+    // A claimed job may have been kept with nothing to do.
+    if found[job.gate]?.planned == job.planned and asked == left_at[job.gate] { continue }
+    found[job.gate] = Job { ..job, setting: asked }
+    left_at[job.gate] = setting
+  }
+
+  for gate, marks in usual_marks_by_gate(state, system_id, network) {
+    if (marks.last()?.setting else 0) >= (found[gate]?.setting else 0) { found[gate] = none }
+  }
+
+  found
 }
 
 // A raise is planned for when it's due, unless steps have been moved across that minute. It has to
@@ -93,7 +126,7 @@ fn count_as_raise(edit state: State, key: Key, job: Job) {
   marks = usual_marks_by_gate(state, system_id, network)[gate]
   low = marks.get(marks.size - skips - 2) else return
   own = marks[marks.size - skips - 1]
-  if low.planned != own.planned or low.setting >= own.setting or low.is_pinned { return }
+  if low.planned != marks.last()?.planned or low.setting >= own.setting or low.is_pinned { return }
   Course { gates, flows, .. } = course_of(state, system_id, network)
   if low.setting >= flows[gate].allowance.flow_at(low.planned) { return }
 
@@ -133,7 +166,6 @@ fn lift_pins(
   edit state: State,
   system_id: Str,
   network: Network,
-  ordered: [Series],
   latest: [Adjustment?],
   low: Job,
   from: Minute,
@@ -143,7 +175,7 @@ fn lift_pins(
     jobs.first_where(saved => saved.job.planned > from)?.job.planned else Int.max_value()
   })
 
-  for gate, need in ordered {
+  for gate, need in ordered_flows(state, system_id, network) {
     if not network.path_to(gate).has(low.gate) { continue }
     most = if gate == low.gate { low.setting } else { network.channels[gate].capacity }
     early = Series.between(from, low.planned, need.flow_at(low.planned))
@@ -217,9 +249,32 @@ fn add_raise(edit marks: List<Mark>, raise: Raise) {
 
 // Once the plan is pinned from `start` on, the pins have the raises that are due from then. Returns
 // those, by gate.
-fn forget_raises(edit state: State, system_id: Str, start: Minute) -> List<(Size, Raise)> {
-  due = state.raises.all().under(system_id).to_list().filter(((_, raise)) => raise.due >= start)
-  for (key, _) in due { state.raises.remove(key) }
+fn forget_raises(
+  edit state: State,
+  system_id: Str,
+  network: Network,
+  start: Minute,
+) -> List<(Size, Raise)> {
+  due = state.raises.all().under(system_id).to_list().filter_map(((key, raise)) => {
+    if raise.due >= start { some((Size(key.1), raise)) } else { none }
+  })
 
-  due.map(((key, raise)) => (Size(key.1), raise))
+  drop_raises(edit state, system_id, network, due)
+  due
+}
+
+// A job for late water that had the step of one of these raises goes back to its gate's last.
+fn drop_raises(edit state: State, system_id: Str, network: Network, raises: [(Size, Raise)]) {
+  if raises.is_empty() { return }
+  for (gate, _) in raises { state.raises.remove((system_id, gate)) }
+
+  marks = usual_marks_by_gate(state, system_id, network)
+  jobs = jobs_by_gate(state, system_id, network)
+  for (gate, raise) in raises {
+    last = marks[gate].last() else panic("only a gate that has been adjusted is raised")
+    for SavedJob { id, job } in jobs[gate] {
+      if makes_a_step(job) { break }
+      if job.planned == raise.planned { set_planned(edit state, (system_id, id), last.planned) }
+    }
+  }
 }

@@ -51,7 +51,11 @@ pub AdjustmentIndexes is store.Indexes<Key, Adjustment> {
 }
 
 // A step that was added to the plan of a gate that's too low. Both times are by the release clock.
-pub data Raise { planned: Minute, due: Minute }
+pub data Raise {
+  planned: Minute,
+  due: Minute,
+  puts_back: Bool = false,  // It's only there because the gate has to be put back after late water.
+}
 
 // What pinning the plan from `start` on replaced.
 pub data Replaced {

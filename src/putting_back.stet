@@ -1,0 +1,68 @@
+// Puts a low gate back to the setting that it should have had, once it has caught some late water.
+//
+// Someone has to go there anyway, so that visit counts as a raise. Whether there is one, and when,
+// depends on the late water. So each replan works it out afresh, from a plan that has no such
+// raise.
+part of planning
+
+fn plan_put_backs(edit state: State, system_id: Str, network: Network, now: Minute) {
+  claim keeps_claims(old state, state)
+  claim every key: Key {
+    key.0 == system_id or state.jobs.row(key) == old state.jobs.row(key)
+  }
+
+  withdraw_put_backs(edit state, system_id, network)
+  if state.late_water.count_under(system_id) == 0 { return }
+  low = low_jobs(state, system_id, network)
+  if low.all(job => job is none) { return }
+
+  // A claim would give a gate's last step a slot, as if that were to be made again.
+  jobs = jobs_by_gate(state, system_id, network).map(own => {
+    own.map(saved => SavedJob { ..saved, job: Job { ..saved.job, claimed_by: none } })
+  })
+
+  latest = last_adjustments(state, system_id, network)
+  Course { gates, flows, .. } = course_of(state, system_id, network)
+  for gate, slots in plan_for(state, system_id, network, jobs, now) {
+    (some(job), some(made)) = (low[gate], latest[gate]) else continue
+    last = gates[gate].marks.last() else panic("it has been set")
+    asked = if last.is_pinned { job.setting } else { flows[gate].allowance.flow_at(last.planned) }
+    if last.setting >= asked or state.raises.has((system_id, gate)) { continue }
+
+    due = put_back_time(slots, made.setting, asked) else continue
+    passed = if state.pins.count_under(system_id) == 0 {
+      none
+    } else {
+      steps_passed(state, system_id, network, due + network.minutes_to_gate(gate))[gate]
+    }
+
+    raise = Raise { ..raise_at(due, gates[gate], flows[gate], jobs[gate], passed), puts_back: true }
+    save_raise(edit state, system_id, network, gates, latest, gate, raise)
+    lift_pins(edit state, system_id, network, latest, job, from: raise.planned)
+  }
+}
+
+// Returns when a job for late water would first lower a gate to less than it was `asked` for, if
+// that's before its next step.
+fn put_back_time(slots: [Slot], standing: Flow, asked: Flow) -> Minute? {
+  for index, slot in slots {
+    if not slot.detour.is_extra or not slot.detour.skipped.is_empty() { break }
+    if slot.setting < min(slots.get(index - 1)?.setting else standing, asked) { return slot.due }
+  }
+
+  none
+}
+
+// Their jobs are then only for late water again.
+fn withdraw_put_backs(edit state: State, system_id: Str, network: Network) {
+  rows = state.raises.all().under(system_id).to_list().filter(((_, raise)) => raise.puts_back)
+  if rows.is_empty() { return }
+  for ((_, id), job) in state.jobs.all().under(system_id).to_list() {
+    raise = state.raises.get((system_id, job.gate)) else continue
+    if raise.puts_back and raise.planned == job.planned {
+      _ = state.jobs.update((system_id, id), it => { it.detour = Detour { is_extra: true } })
+    }
+  }
+
+  drop_raises(edit state, system_id, network, rows.map(((key, raise)) => (Size(key.1), raise)))
+}
