@@ -39,6 +39,8 @@
     the same jobs (ids aside), shortfalls and totals as if it had been typed right.
 18. Reporting a job in the minute that it's due, as done then and as asked, makes no order's shortfall
     larger than it was just before.
+19. If a low setting has left a gate open too little for its orders, and the water that they need is
+    spilling there, a manager can raise it, unless it has a job due by next minute.
 
 ## Other rules
 **People and systems**
@@ -95,6 +97,9 @@
   set as asked. The gates below follow the extra water. If it's reported low too, that stands.
 - If claimed jobs have run together, and one takes the gate higher than another left it, the gates below
   follow the extra water as they do after a raise.
+- A gate that's short because of another's low setting can be raised for water that's spilling at it, such as
+  a neighbor's unused share. It takes that as it would late water, up to what its orders need, until they
+  need less. It gives the water back if the neighbor is raised.
 - A gate that was opened too little for late water, or turned it down, can be raised for that too. Its job
   may be for a higher setting than the water needs, if that takes no more.
 - A raise doesn't open a gate below that was shut or lowered early. If an order has already given that gate a

@@ -10,6 +10,13 @@ pub fn ledger(state: State, system_id: Str, now: Minute, until: Minute) -> Ledge
   water.ledger(planning.network_of(state, system_id), settings(state, system_id, now), until)
 }
 
+// Whether any water is to spill at a channel's end next minute.
+pub fn spills_next(state: State, system_id: Str, now: Minute, channel: Size) -> Bool {
+  spilled =
+    [now + 1, now + 2].map(until => ledger(state, system_id, now, until).channels[channel].spilled)
+  spilled[0] < spilled[1]
+}
+
 // Returns the outlook for each of a system's orders, by its id.
 pub fn outlooks(state: State, system_id: Str, now: Minute) -> Map<Text, Outlook> {
   claim succeeds == (state.systems.row(system_id) is not none)

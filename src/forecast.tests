@@ -1658,9 +1658,19 @@ fn Season.expect_none_stuck_low(take self) {
 test "a gate that's too low for its orders can be raised, if their water is spilling there" (
   busy: Busy,
   tangle: Tangle,
+  blunders: [(Few, Blunder); 3],
 ) {
   set_time_limit(120s)
   for gate in 1..3 {
     (busy.tangle(gate, tangle) else continue).0.expect_none_stuck_low()
   }
+
+  // A gate may also be left short by the low settings of those above it and beside it.
+  var season = busy.long_season()
+  for (gate, blunder) in blunders {
+    on_time = Blunder { ..blunder, slip: 0 }
+    season = ((copy season).blunder(gate % 4, on_time) else continue).0
+  }
+
+  season.expect_none_stuck_low()
 }

@@ -2355,6 +2355,30 @@ test "the gate below follows a low gate that's put back" with scenarios {
   })
 }
 
+test "a gate that a low setting above left short is raised for what its neighbor spills"
+    with scenarios {
+  with_server(() => {
+    meg = log_in("meg")
+    system = order_long_for_reeds(meg)
+    place(meg, system, "Gums", 270, "03T18:00", "17T18:00")
+    _ = do_next_job(meg, system, "02T12:00", 500)
+    expect is_refused(raise(meg, system, "South"), "not_low")
+
+    // All 450 was to be North's.
+    _ = do_next_job(meg, system, "03T12:00", 200)
+    expect raise(meg, system, "South").status() == 201
+    expect jobs_at(meg, system, "South") == ["South 250 03T12:01", "South 0 17T12:00"]
+    _ = do_next_job(meg, system, "03T12:01", 250)
+    expect final_totals(meg, system)[3] == 250
+
+    skip_to("05T12:00")
+    expect correct(meg, system, 1, 190).status() == 200
+    work_around(meg, system, "", until: "05T12:00")
+    expect raise(meg, system, "North").int_at("setting") == 450
+    expect jobs_at(meg, system, "South").last() == "South 0 05T12:01"
+  })
+}
+
 fn restart_with_manager(name: Str) {
   kill()
   start(["MANAGER_NAME={name}", "MANAGER_PASSWORD={name} password"])

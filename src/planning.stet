@@ -6,8 +6,9 @@ import server/saved_state { Tx }
 import server/store
 import ./catching { Limits }
 import ./demand { Order, OverCapacity }
+import ./forecast
 import ./holds
-import ./late_water { LateWater, Report }
+import ./late_water { LateWater, Report, Share }
 import ./minutes
 import ./network { Channel, Flow, max_flow, Network }
 import ./pins { Pin }

@@ -38,7 +38,7 @@ fn plan_put_backs(edit state: State, system_id: Str, network: Network, now: Minu
 
     raise = Raise { ..raise_at(due, gates[gate], flows[gate], jobs[gate], passed), puts_back: true }
     save_raise(edit state, system_id, network, gates, latest, gate, raise)
-    lift_pins(edit state, system_id, network, latest, job, from: raise.planned)
+    lift_pins(edit state, system_id, network, job, from: raise.planned)
   }
 }
 

@@ -8,12 +8,45 @@ part of planning
 pub fn raise_gate(edit state: State, edit tx: Tx, system_id: Str, gate: Size) -> SavedJob {
   network = network_of(state, system_id)
   due = next_minute(tx)
-  latest = last_adjustments(state, system_id, network)
-  made = latest[gate] else fail not_low()
-  low = jobs_to_redo(state, system_id, network)[gate] else fail not_low()
   open = jobs_by_gate(state, system_id, network)[gate]
   if open.any(saved => saved.job.due <= due) { fail not_low() }
 
+  // The plan says what the gate should have. If that's no more than it has, none of this is saved.
+  if jobs_to_redo(state, system_id, network)[gate] is some(low) {
+    redo_job(edit state, system_id, network, low, open, due)
+    replan(edit state, edit tx, system_id)
+    if raising_job(state, system_id, network, gate, due) is some(job) { return job }
+  }
+
+  spill = spill_for(state, system_id, network, gate, due) else fail not_low()
+  state.late_water.put((system_id, tx.new_id()), spill)
+  replan(edit state, edit tx, system_id)
+  raising_job(state, system_id, network, gate, due) else fail not_low()
+}
+
+fn raising_job(
+  state: State,
+  system_id: Str,
+  network: Network,
+  gate: Size,
+  due: Minute,
+) -> SavedJob? {
+  standing = last_adjustments(state, system_id, network)[gate]?.setting else 0
+  jobs = jobs_by_gate(state, system_id, network)
+  jobs[gate].first_where(saved => saved.job.due == due and saved.job.setting > standing)
+}
+
+// Adds a step for a gate to be set as its `low` job asked. `open` are its other jobs.
+fn redo_job(
+  edit state: State,
+  system_id: Str,
+  network: Network,
+  low: Job,
+  open: [SavedJob],
+  due: Minute,
+) {
+  gate = low.gate
+  latest = last_adjustments(state, system_id, network)
   ordered = ordered_flows(state, system_id, network)
   Course { gates, flows, .. } = course_of(state, system_id, network)
   passed = steps_passed(state, system_id, network, due)[gate]
@@ -24,13 +57,71 @@ pub fn raise_gate(edit state: State, edit tx: Tx, system_id: Str, gate: Size) ->
     state.late_water.put(key, late.after_raising(gate, low.planned, network, ordered))
   }
 
-  lift_pins(edit state, system_id, network, latest, low, from: raise.planned)
+  lift_pins(edit state, system_id, network, low, from: raise.planned)
+}
 
-  // The plan says what the gate should have. If that's no more than it has, none of this is saved.
-  replan(edit state, edit tx, system_id)
+// A low setting may leave a gate short while water spills beside it, as when a neighbor doesn't
+// take its share. Returns that as late water, of which the gate and those below it may take what
+// their orders need. `due` is by the real clock.
+fn spill_for(
+  state: State,
+  system_id: Str,
+  network: Network,
+  gate: Size,
+  due: Minute,
+) -> LateWater? {
+  parent = try network.channels[gate].parent
+  start = due - network.minutes_to_gate(gate)
+  ordered = ordered_flows(state, system_id, network)
+
+  // A gate that's only waiting for a late opening above isn't low.
+  Course { gates, flows, .. } = course_of(state, system_id, network)
+  last = gates[gate].marks.last()?.planned else Int.min_value()
+  standing = Series.between(min(last, start), max(last, start) + 1, max_flow)
+  if ordered[gate].less(flows[gate].inflow).at_most(standing).steps.is_empty() { return none }
+  if not forecast.spills_next(state, system_id, due - 1, parent) { return none }
+
+  needs = still_needed(state, system_id, network, ordered, top: none, from: start)
+  wanted = needs[gate].flow_at(start)
+  end = (try needs[gate].steps.first_where(step => step.at > start and step.flow < wanted)).at
+  shares = List.filled_by(needs.size, other => Share {
+    most: if network.path_to(other).has(gate) { needs[other].flow_at(start) } else { 0 },
+  })
+
+  LateWater { step: start, start, end, reported: due, shares }
+}
+
+// Returns what the orders need at each gate, less what has been cut off `from` this minute on. A
+// gate on the way from `top` that was shut or lowered early stays so, until its own next job.
+fn still_needed(
+  state: State,
+  system_id: Str,
+  network: Network,
+  ordered: [Series],
+  top: Size?,
+  from: Minute,
+) -> List<Series> {
+  latest = last_adjustments(state, system_id, network)
   jobs = jobs_by_gate(state, system_id, network)
-  jobs[gate].first_where(saved => saved.job.due == due and saved.job.setting > made.setting)
-    else fail not_low()
+  List.filled_by(ordered.size, gate => {
+    var need = copy ordered[gate]
+    for other in network.path_to(gate) {
+      if other == top { break }
+      made = latest[other] else continue
+      (since, planned) = (max(from, made.at - network.minutes_to_gate(other)), made.job.planned)
+      if planned <= since { continue }
+      until = min(planned, step_after(from, jobs[other]))
+      cut_off = Series.between(since, until, max_flow - ordered[gate].flow_at(planned))
+      need = need.at_most(series.unlimited.less(cut_off))
+    }
+
+    need
+  })
+}
+
+// Returns the first step after this minute that one of a gate's jobs is for.
+fn step_after(minute: Minute, jobs: [SavedJob]) -> Minute {
+  jobs.first_where(saved => saved.job.planned > minute)?.job.planned else Int.max_value()
 }
 
 fn not_low() -> error.Error {
@@ -162,33 +253,19 @@ fn save_raise(
 
 // Pins keep a low setting in the plan, along with what it left for the gates below. This lifts them
 // to what the orders need, until the gate's next job.
-fn lift_pins(
-  edit state: State,
-  system_id: Str,
-  network: Network,
-  latest: [Adjustment?],
-  low: Job,
-  from: Minute,
-) {
+fn lift_pins(edit state: State, system_id: Str, network: Network, low: Job, from: Minute) {
   if state.pins.count_under(system_id) == 0 { return }
-  next = jobs_by_gate(state, system_id, network).map(jobs => {
-    jobs.first_where(saved => saved.job.planned > from)?.job.planned else Int.max_value()
+  next = step_after(from, jobs_by_gate(state, system_id, network)[low.gate])
+
+  // If the job was early, its water is for the orders that it was planned for.
+  ordered = ordered_flows(state, system_id, network).map(need => {
+    need.at_least(Series.between(from, low.planned, need.flow_at(low.planned)))
   })
 
-  for gate, need in ordered_flows(state, system_id, network) {
+  for gate, need in still_needed(state, system_id, network, ordered, low.gate, from) {
     if not network.path_to(gate).has(low.gate) { continue }
     most = if gate == low.gate { low.setting } else { network.channels[gate].capacity }
-    early = Series.between(from, low.planned, need.flow_at(low.planned))
-    var least = need.at_least(early).at_most(Series.between(from, next[low.gate], most))
-
-    // A gate on the way that was shut or lowered early stays so, until its own next job.
-    for other in network.path_to(gate) {
-      if other == low.gate { break }
-      planned = latest[other]?.job.planned else continue
-      cut_off = Series.between(from, min(planned, next[other]), max_flow - need.flow_at(planned))
-      least = least.at_most(series.unlimited.less(cut_off))
-    }
-
+    least = need.at_most(Series.between(from, next, most))
     for pin in pins.lifted(state.pins.all().under((system_id, gate)).values(), least) {
       state.pins.put((system_id, gate, pin.start), pin)
     }

@@ -113,6 +113,7 @@ pub type State {
   pub pins: store.Table<(Text, Int, Minute), Pin> = store.Table(),
 
   // The late water that may still need catching, under the key of the adjustment that ended it.
+  // Water that a gate was raised for because it was spilling is here too, under a key of its own.
   pub late_water: store.Table<Key, LateWater> = store.Table(),
 
   // By system, gate and end. They outlast their water, since later shares can depend on them.
