@@ -2271,6 +2271,19 @@ test "a raise leaves alone a gate that was shut early, and a make-up beside it i
   })
 }
 
+test "a raise leaves alone a gate that was shut early, though its next order starts as the last ends"
+    with scenarios {
+  with_server(() => {
+    meg = log_in("meg")
+    system = open_main_as(meg, 250)
+    report_among_others(meg, system, "North 0 17T12:00", "05T00:00", 0)
+    place(meg, system, "Reeds", 360, "18T00:00", "19T00:00")
+    expect raise(meg, system, "Main").status() == 201
+    expect jobs_at(meg, system, "North") == ["North 450 17T12:00", "North 0 18T12:00"]
+    expect is_refused(raise(meg, system, "North"), "not_low")
+  })
+}
+
 // North is set to 100 where 225 was asked, and then Main's lowering is reported three hours late.
 fn set_north_low_in_late_water(manager: TestClient) -> Text {
   system = describe_marshes(manager)

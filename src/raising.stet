@@ -111,7 +111,8 @@ fn still_needed(
       (since, planned) = (max(from, made.at - network.minutes_to_gate(other)), made.job.planned)
       if planned <= since { continue }
       until = min(planned, step_after(from, jobs[other]))
-      cut_off = Series.between(since, until, max_flow - ordered[gate].flow_at(planned))
+      left = if made.job.setting == 0 { 0 } else { ordered[gate].flow_at(planned) }
+      cut_off = Series.between(since, until, max_flow - left)
       need = need.at_most(series.unlimited.less(cut_off))
     }
 
