@@ -19,6 +19,7 @@ fn plan_for_orders(
     state.orders_fit(system_id) and is_replanned(old state, state, system_id)
   }
 
+  network = network_of(state, system_id)
   (id, jobs) = (tx.new_id(), copy state.jobs)
   replaced = unsettle(edit state, system_id, from)
   put_pins(edit state, system_id, kept)
@@ -34,7 +35,7 @@ fn plan_for_orders(
     if changed_gates.has(job.gate) { affects_a_claim = true }
   }
 
-  forget_revisions(edit state, system_id)
+  forget_revisions(edit state, system_id, network)
   if not affects_a_claim {
     if state.revisions.count_under(system_id) == 0 { return }
     asked.clear()
@@ -45,9 +46,9 @@ fn plan_for_orders(
 }
 
 // Revisions are kept from the first whose job may still be reported, or put right.
-fn forget_revisions(edit state: State, system_id: Str) {
+fn forget_revisions(edit state: State, system_id: Str, network: Network) {
   if state.revisions.count_under(system_id) == 0 { return }
-  latest = last_adjustments(state, system_id, network_of(state, system_id))
+  latest = last_adjustments(state, system_id, network)
   for (key, revision) in state.revisions.all().under(system_id).to_list() {
     is_needed = revision.asked.any(((id, _)) => {
       made = state.adjustments.get((system_id, id))
@@ -129,10 +130,7 @@ fn first_revised(state: State, system_id: Str, revisions: [Revision]) -> Minute 
 
 // Pins the plan as it would have been if this adjustment had been known of when the orders changed.
 fn pin_in_hindsight(edit state: State, edit tx: Tx, key: Key, version: Version) {
-  claim keeps_claims(old state, state)
-  claim every other: Key {
-    other.0 == key.0 or state.jobs.row(other) == old state.jobs.row(other)
-  }
+  claim only_moves_jobs(old state, state, key.0)
 
   (system_id, from) = (key.0, version.from)
   network = network_of(state, system_id)

@@ -137,10 +137,7 @@ fn adjustments_of(state: State, system_id: Str) -> List<Adjustment> {
 // Lets the plan change from the minute `from` on, even at a gate whose jobs were done ahead of it.
 // Otherwise a gate that was shut a week early would get no jobs for that week.
 fn unsettle(edit state: State, system_id: Str, from: Minute) -> Replaced {
-  claim keeps_claims(old state, state)
-  claim every key: Key {
-    key.0 == system_id or state.jobs.row(key) == old state.jobs.row(key)
-  }
+  claim only_moves_jobs(old state, state, system_id)
 
   network = network_of(state, system_id)
   visits = visits_of(state, system_id, network)
@@ -161,10 +158,7 @@ fn pin_visits(
   since: Minute,
   end: Minute,
 ) -> Replaced {
-  claim keeps_claims(old state, state)
-  claim every key: Key {
-    key.0 == system_id or state.jobs.row(key) == old state.jobs.row(key)
-  }
+  claim only_moves_jobs(old state, state, system_id)
 
   earlier = visits.filter(visit => visit.at < end)
   start = last_clear_minute(earlier, since)
@@ -190,12 +184,16 @@ fn pin_visits(
 }
 
 fn set_planned(edit state: State, key: Key, planned: Minute) {
+  claim only_moves_jobs(old state, state, key.0)
+
   is_open = state.jobs.update(key, job => { job.planned = planned })
   if not is_open { state.settled_until.put(key, planned) }
 }
 
 // Once some of a gate's visits have been planned afresh, moves up any that they have overtaken.
 fn keep_in_turn(edit state: State, system_id: Str, network: Network) {
+  claim only_moves_jobs(old state, state, system_id)
+
   var last = List.filled(network.channels.size, Int.min_value())
   for Visit { id, gate, planned, .. } in visits_of(state, system_id, network) {
     key: Key = (system_id, id else continue)
@@ -334,6 +332,27 @@ pub fn report_job(
       and result.at == at
       and result.setting == setting
       and old state.jobs.row((system_id, id)) == result.job
+  }
+
+  // It was the caller's job, and that's the only claim that ends.
+  claim if succeeds {
+    old state.adjustments.row((system_id, id)) is none
+      and state.adjustments.differs_only_at(old state.adjustments, (system_id, id))
+      and result.job.claimed_by == (old tx).user_id
+      and every key: Key {
+        holder_of(state.jobs.row(key))
+          == if key == (system_id, id) { none } else { holder_of(old state.jobs.row(key)) }
+      }
+  }
+
+  claim if succeeds {
+    every key: Key {
+      if key.0 == system_id {
+        state.is_workable(key)
+      } else {
+        state.jobs.row(key) == old state.jobs.row(key)
+      }
+    }
   }
 
   job = open_job(state, system_id, id)

@@ -6,10 +6,7 @@
 part of planning
 
 fn plan_put_backs(edit state: State, system_id: Str, network: Network, now: Minute) {
-  claim keeps_claims(old state, state)
-  claim every key: Key {
-    key.0 == system_id or state.jobs.row(key) == old state.jobs.row(key)
-  }
+  claim only_moves_jobs(old state, state, system_id)
 
   withdraw_put_backs(edit state, system_id, network)
   if state.late_water.count_under(system_id) == 0 { return }
@@ -24,6 +21,8 @@ fn plan_put_backs(edit state: State, system_id: Str, network: Network, now: Minu
   latest = last_adjustments(state, system_id, network)
   Course { gates, flows, .. } = course_of(state, system_id, network)
   for gate, slots in plan_for(state, system_id, network, jobs, now) {
+    invariant only_moves_jobs(old state, state, system_id)
+
     (some(job), some(made)) = (low[gate], latest[gate]) else continue
     last = gates[gate].marks.last() else panic("it has been set")
     asked = if last.is_pinned { job.setting } else { flows[gate].allowance.flow_at(last.planned) }
@@ -55,6 +54,8 @@ fn put_back_time(slots: [Slot], standing: Flow, asked: Flow) -> Minute? {
 
 // Their jobs are then only for late water again.
 fn withdraw_put_backs(edit state: State, system_id: Str, network: Network) {
+  claim only_moves_jobs(old state, state, system_id)
+
   rows = state.raises.all().under(system_id).to_list().filter(((_, raise)) => raise.puts_back)
   if rows.is_empty() { return }
   for ((_, id), job) in state.jobs.all().under(system_id).to_list() {

@@ -6,6 +6,8 @@ part of planning
 
 // Returns the new job, which is due next minute.
 pub fn raise_gate(edit state: State, edit tx: Tx, system_id: Str, gate: Size) -> SavedJob {
+  claim if succeeds { is_replanned(old state, state, system_id) }
+
   network = network_of(state, system_id)
   due = next_minute(tx)
   open = jobs_by_gate(state, system_id, network)[gate]
@@ -45,6 +47,8 @@ fn redo_job(
   open: [SavedJob],
   due: Minute,
 ) {
+  claim only_moves_jobs(old state, state, system_id)
+
   gate = low.gate
   latest = last_adjustments(state, system_id, network)
   ordered = ordered_flows(state, system_id, network)
@@ -205,10 +209,7 @@ fn steps_passed(state: State, system_id: Str, network: Network, due: Minute) -> 
 // If a gate was set low and then higher for one step, as when claimed jobs have run together, the
 // second visit was a raise. So it gets a step of its own, which the gates below can follow.
 fn count_as_raise(edit state: State, key: Key, job: Job) {
-  claim keeps_claims(old state, state)
-  claim every other: Key {
-    other.0 == key.0 or state.jobs.row(other) == old state.jobs.row(other)
-  }
+  claim only_moves_jobs(old state, state, key.0)
 
   (system_id, gate, network) = (key.0, job.gate, network_of(state, key.0))
 
@@ -241,6 +242,8 @@ fn save_raise(
   gate: Size,
   raise: Raise,
 ) {
+  claim only_moves_jobs(old state, state, system_id)
+
   state.raises.put((system_id, gate), raise)
   for below in network.gates_below(gate) {
     was_as_asked = latest[below] is some(made) and made.setting == made.job.setting
@@ -333,6 +336,8 @@ fn forget_raises(
   network: Network,
   start: Minute,
 ) -> List<(Size, Raise)> {
+  claim only_moves_jobs(old state, state, system_id)
+
   due = state.raises.all().under(system_id).to_list().filter_map(((key, raise)) => {
     if raise.due >= start { some((Size(key.1), raise)) } else { none }
   })
@@ -343,6 +348,8 @@ fn forget_raises(
 
 // A job for late water that had the step of one of these raises goes back to its gate's last.
 fn drop_raises(edit state: State, system_id: Str, network: Network, raises: [(Size, Raise)]) {
+  claim only_moves_jobs(old state, state, system_id)
+
   if raises.is_empty() { return }
   for (gate, _) in raises { state.raises.remove((system_id, gate)) }
 

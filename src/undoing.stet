@@ -53,10 +53,7 @@ fn restore<K: store.SavedKey, V: Copy + Owned>(edit table: store.Table<K, V>, ro
 // Returns false, and does nothing, unless nothing has been replanned since the report, and it
 // either came in this minute or pinned the plan. The system has to be replanned afterward.
 fn undo_report(edit state: State, system_id: Str, id: Str, now: Minute) -> Bool {
-  claim keeps_claims(old state, state)
-  claim every key: Key {
-    key.0 == system_id or state.jobs.row(key) == old state.jobs.row(key)
-  }
+  claim only_moves_jobs(old state, state, system_id)
 
   undo = state.undos.get(system_id) else return false
   if undo.id != id or (undo.reported != now and undo.pins.is_empty()) { return false }

@@ -30,6 +30,13 @@ spec fn keeps_claims(before: State, after: State) -> Bool {
   }
 }
 
+// No claim has changed, and nor has any other system's job.
+spec fn only_moves_jobs(before: State, after: State, system_id: Str) -> Bool {
+  keeps_claims(before, after) and every key: Key {
+    key.0 == system_id or after.jobs.row(key) == before.jobs.row(key)
+  }
+}
+
 // One system's jobs have been made to follow its plan, and no other's have changed.
 spec fn is_replanned(before: State, after: State, system_id: Str) -> Bool {
   keeps_claims(before, after) and every key: Key {
