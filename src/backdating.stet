@@ -20,29 +20,45 @@ fn plan_for_orders(
   }
 
   network = network_of(state, system_id)
-  (id, jobs) = (tx.new_id(), copy state.jobs)
+  (id, before) = (tx.new_id(), copy state)
   replaced = unsettle(edit state, system_id, from)
   put_pins(edit state, system_id, kept)
   replan(edit state, edit tx, system_id)
 
-  // A claimed job is affected if it or one ahead of it has changed, or if the plan has been pinned.
-  var asked = List<(Text, Flow)>(), changed_gates = Set<Size>(), affects_a_claim = false
-  for (key, job) in state.jobs.all_by(it => it.due).under(system_id).to_list() {
-    was = jobs.get(key)?.setting
-    if was != job.setting or replaced.start < from { changed_gates.add(job.gate) }
-    if job.claimed_by is none { continue }
-    asked.push((key.1, was else panic("replanning claims no job")))
-    if changed_gates.has(job.gate) { affects_a_claim = true }
-  }
-
   forget_revisions(edit state, system_id, network)
-  if not affects_a_claim {
-    if state.revisions.count_under(system_id) == 0 { return }
-    asked.clear()
-  }
-
+  asked = claims_affected(before, state, system_id, is_pinned: replaced.start < from)
+  if asked.is_empty() and state.revisions.count_under(system_id) == 0 { return }
   revision = Revision { at: minutes.of(tx.now), from, replaced, orders, asked }
   state.revisions.put((system_id, id), revision)
+}
+
+// Returns what each claimed job asked for `before` a change, if that affected any. It did if it
+// pinned the plan, or altered a gate's jobs up to a claimed one.
+fn claims_affected(
+  before: State,
+  after: State,
+  system_id: Str,
+  is_pinned: Bool,
+) -> List<(Text, Flow)> {
+  var asked = List<(Text, Flow)>(), last_due = Map<Size, Minute>()
+  for row in before.jobs.all().under(system_id) {
+    job = row.value()
+    if job.claimed_by is none { continue }
+    asked.push((row.key().1, job.setting))
+    due = after.jobs.get(row.key())?.due else panic("replanning keeps a claimed job")
+    last_due[job.gate] = max(due, last_due.get(job.gate) else due)
+  }
+
+  if is_pinned or asked.is_empty() { return asked }
+  for row in after.jobs.all().under(system_id) {
+    job = row.value()
+    if job.due <= (last_due.get(job.gate) else continue)
+        and before.jobs.get(row.key())?.setting != job.setting {
+      return asked
+    }
+  }
+
+  []
 }
 
 // Revisions are kept from the first whose job may still be reported, or put right.

@@ -29,12 +29,7 @@ fn plan_put_backs(edit state: State, system_id: Str, network: Network, now: Minu
     if last.setting >= asked or state.raises.has((system_id, gate)) { continue }
 
     due = put_back_time(slots, made.setting, asked) else continue
-    passed = if state.pins.count_under(system_id) == 0 {
-      none
-    } else {
-      steps_passed(state, system_id, network, due + network.minutes_to_gate(gate))[gate]
-    }
-
+    passed = steps_passed(state, system_id, network, due + network.minutes_to_gate(gate))[gate]
     raise = Raise { ..raise_at(due, gates[gate], flows[gate], jobs[gate], passed), puts_back: true }
     save_raise(edit state, system_id, network, gates, latest, gate, raise)
     lift_pins(edit state, system_id, network, job, from: raise.planned)

@@ -184,8 +184,12 @@ fn raise_at(
 }
 
 // Returns the last step that passes each gate by `due`, by the real clock, with no job since its
-// last adjustment. A low setting that has been pinned has such steps.
+// last adjustment. A low gate only has such steps if its setting has been pinned.
 fn steps_passed(state: State, system_id: Str, network: Network, due: Minute) -> List<Minute?> {
+  if state.pins.count_under(system_id) == 0 {
+    return List<Minute?>.filled(network.channels.size, none)
+  }
+
   needs = pinned_needs(state, system_id, network, ordered_flows(state, system_id, network))
   gates = progress_by_gate(state, system_id, network)
 

@@ -3,8 +3,9 @@
 
 PROGRAM is the server's path, and PORT is a free port. By default this fills a chain of 100 channels
 with 50,000 jobs. With the argument `wide`, it puts 5,000 overlapping orders on a broad system.
-With `late` too, it waits a few minutes, so that a closing at the top can be reported late: once
-with the gates below already shut, and once with an order that needs the water.
+With `late` too, it waits a few minutes, so that a closing at the top can be reported late: with
+the gates below already shut, with an order that needs the water, and with a low gate below it.
+Either argument adds a report that comes in after all the other orders have changed its job.
 """
 import http.client
 import json
@@ -103,6 +104,10 @@ def do_job(system, job):
     call("POST", f"{system}/jobs/{job['id']}/report", {"at": now(), "setting": job["setting"]})
 
 
+def jobs_at(system, gate):
+    return [job for job in call("GET", f"{system}/jobs?limit=20")["items"] if job["gate"] == name(gate)]
+
+
 def correct(system, job, setting):
     return call("POST", f"{system}/adjustments/{job['id']}/correct", {"setting": setting})
 
@@ -120,6 +125,22 @@ def correct_above_set_gates(system, top):
     assert [job["gate"] for job in soonest] == [job["gate"] for job in below]
     assert all(raised["setting"] > job["setting"] for raised, job in zip(soonest, below))
     assert soonest[0]["due"] <= timestamp(int(time.time()) // 60 + 1)
+
+
+def report_after_orders():
+    """Opens the top gate years early, and reports that once every other order has changed its job."""
+    system = "/systems/" + call("POST", "/systems", {"name": name(4), "channels": channels}, 201)["id"]
+    call("POST", f"{system}/orders", order(order_count - 2), 201)
+    opening = call("GET", f"{system}/jobs")["items"][0]
+    call("POST", f"{system}/jobs/{opening['id']}/claim")
+    done = {"at": now(), "setting": opening["setting"]}
+    for i in range(order_count - 2):
+        call("POST", f"{system}/orders", order(i), 201)
+    call("POST", f"{system}/jobs/{opening['id']}/report", done)
+    for setting in [1, opening["setting"]]:
+        correct(system, opening, setting)
+    assert call("GET", f"{system}/orders?outstanding=true")["items"] == []
+    assert check_books(system, "9999-01-01T00:00:00Z")["spilled"] == 0
 
 
 def shut_top_gate_late():
@@ -168,9 +189,30 @@ def overrun_at_top_gate():
     for setting in [1, 0]:
         correct(system, closing, setting)
     do_job(system, raising)
-    below = [job for job in call("GET", f"{system}/jobs?limit=20")["items"] if job["gate"] == name(1)]
+    below = jobs_at(system, 1)
     assert all(job["setting"] > 0 for job in below[:2]) and below[2]["setting"] == 0
     assert check_books(system, "9999-01-01T00:00:00Z")["spilled"] == 0
+
+
+def put_back_low_gate():
+    """Lowers the second gate too far and then the top one late, and expects the second to be put right."""
+    near = [{**channels[0], "travel_minutes": 1}] + channels[1:]
+    system = "/systems/" + call("POST", "/systems", {"name": name(5), "channels": near}, 201)["id"]
+    for i in range(2, order_count):
+        call("POST", f"{system}/orders", order(i), 201)
+    travel = sum(each["travel_minutes"] for each in near[: trunk_length + 1])
+    release = int(time.time()) // 60 + 2
+    hour = hour_of_water(trunk_length, release + travel)
+    for body in [hour, {**hour, "end": timestamp(release + travel + 1)}]:
+        call("POST", f"{system}/orders", body, 201)
+    top, second = jobs_at(system, 0), jobs_at(system, 1)
+    for job in [top[0], second[0], {**second[1], "setting": 1}]:
+        do_job(system, job)
+
+    time.sleep(max(0, (release + 2) * 60 - time.time()))
+    do_job(system, top[1])
+    assert [job["setting"] for job in jobs_at(system, 1)[:2]] == [job["setting"] for job in second[:2]]
+    do_job(system, jobs_at(system, 1)[0])
 
 
 server = start()
@@ -203,6 +245,7 @@ try:
     call("POST", f"{system}/orders/{made_up['id']}/cancel")
     assert call("POST", f"{system}/orders/{short['id']}/make_up", status=409)["error"] == "too_many_orders"
     assert call("POST", f"{system}/raise", {"gate": name(0)}, 201)["setting"] == job["setting"]
+    assert call("POST", f"{system}/raise", {"gate": name(1)}, 409)["error"] == "not_low"
     correct_above_set_gates(system, job)
 
     call("POST", f"{system}/orders/{placed[-1]['id']}/cancel")
@@ -224,9 +267,12 @@ try:
     assert call("POST", f"{other}/orders", hour_of_water(99, middle), 201)["shortfall"] == 0
     assert check_books(other, "9999-01-01T00:00:00Z")["spilled"] == 0
 
+    if sys.argv[1:]:
+        report_after_orders()
     if "late" in sys.argv:
         shut_top_gate_late()
         overrun_at_top_gate()
+        put_back_low_gate()
 
     server.kill()
     server.wait()
