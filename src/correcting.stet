@@ -111,7 +111,8 @@ fn correct_late_water(
 
   var earlier = List<LateWater>()
   for (other, known) in state.late_water.all().under(system_id).to_list() {
-    source = state.adjustments.get(other) else continue  // It's a spill that a gate was raised for.
+    if known.is_for_orders { continue }
+    source = state.adjustments.get(other) else panic("late water is kept under its adjustment")
     var late = known
     if source.number < mistaken.number {
       if mistaken.is_low() { late = late.without_cuts_by(gate) }

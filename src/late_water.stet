@@ -39,6 +39,9 @@ pub data LateWater {
   reported: Minute,       // when its report came in, by the real clock
   shares: List<Share>,    // by gate
   overran: Size? = none,  // the gate that let it through, if that was an Overrun
+
+  // It's a spill that a gate was raised for, which is only taken while the orders need it.
+  is_for_orders: Bool = false,
 }
 
 // A job that has just been reported. `standing` is the setting that its gate had.
@@ -294,11 +297,17 @@ pub fn limits(
 
   var ceilings = List<Series>(), floors = List<Series>()
   var opens_from = if gives_way { earliest } else { max(told, earliest) }
-  for LateWater { step, start, end, reported, shares, overran: _ } in known {
+  for LateWater { step, start, end, reported, shares, overran: _, is_for_orders } in known {
     if end <= reported - travel and not gives_way { continue }
     Share { most, kept, cut: _ } = shares[gate]
     since = max(start, last?.at else start)
-    ceilings.push(Series.between(since, end, most))
+    ceilings.push(
+      if is_for_orders {
+        still_ordered(ordered, since, end, most)
+      } else {
+        Series.between(since, end, most)
+      }
+    )
     floors.push(still_ordered(ordered, since, end, min(kept, last?.setting else 0)))
 
     // A gate that made this step early can stay as it is until the water comes. But it can't in an

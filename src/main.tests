@@ -2387,6 +2387,12 @@ test "a gate that a low setting above left short is raised for what its neighbor
     skip_to("05T12:00")
     expect correct(meg, system, 1, 190).status() == 200
     work_around(meg, system, "", until: "05T12:00")
+    if each(false, true) {
+      expect meg.post("{order_path(meg, system, 1)}/cancel", "").status() == 200
+      expect jobs_at(meg, system, "South").last() == "South 0 06T12:01"
+      return
+    }
+
     expect raise(meg, system, "North").int_at("setting") == 450
     expect jobs_at(meg, system, "South").last() == "South 0 05T12:01"
   })

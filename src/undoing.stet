@@ -50,16 +50,19 @@ fn restore<K: store.SavedKey, V: Copy + Owned>(edit table: store.Table<K, V>, ro
   }
 }
 
-// Returns false, and does nothing, unless nothing has been replanned since the report, and it
-// either came in this minute or pinned the plan. The system has to be replanned afterward.
+// Returns false, and does nothing, if there has been a replan since the report. So it does once the
+// report's minute has passed, unless it was backdated and told of no late water. The system has to
+// be replanned afterward.
 fn undo_report(edit state: State, system_id: Str, id: Str, now: Minute) -> Bool {
   claim only_moves_jobs(old state, state, system_id)
 
   undo = state.undos.get(system_id) else return false
-  if undo.id != id or (undo.reported != now and undo.pins.is_empty()) { return false }
+  was_backdated = not undo.revisions.is_empty()
+  is_timeless = was_backdated and undo.late_water.is_empty()
+  if undo.id != id or (undo.reported != now and not is_timeless) { return false }
 
-  // A job that has been claimed since may be for a step that only those pins have.
-  if not undo.pins.is_empty()
+  // A job that has been claimed since may be for a step that only the report's pins have.
+  if was_backdated
       and undo.jobs.any(((key, was)) => holder_of(state.jobs.get(key)) != holder_of(was)) {
     return false
   }
