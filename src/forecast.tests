@@ -1628,6 +1628,17 @@ test "a raise adds no job in the past, and an order in the same minute is met in
   }
 }
 
+test "no job sends a low gate back to less than its orders need" (busy: Busy, tangle: Tangle) {
+  set_time_limit(120s)
+  for gate in 1..3 {
+    (season, _) = busy.tangle(gate, tangle) else continue
+    for SavedJob { job, .. } in season.jobs_at(gate) {
+      expect job.setting
+        >= model.inflow_needed(season.network.channels, season.wishes(), gate, job.due)
+    }
+  }
+}
+
 // Whether a gate stands too low for its orders next minute, while water spills there. That leaves
 // out a gate whose orders are cut off by a job that was done early, or wait for one that's overdue.
 fn Season.is_starved(self, gate: Size) -> Bool {
