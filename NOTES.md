@@ -1,15 +1,12 @@
 # Notes
 
 ## Open questions about the spec
-- **Which setting should the list of adjustments show once it's put right?** Both. An adjustment is never
-  altered, so its `setting` stays as it was typed, and it gains a `corrected_to`, which is the one that counts.
-- **Should gates be opened again for what a half-done closing lets through?** Not here. "A closing
-  that's done on a second visit" is read as one whose first visit left the gate as it was. If Main is
-  turned from 500 to 200 on time, and only shut a day later, that's a setting that's too high. The jobs
-  below go by the first report, as they did before, and the day's 200 a minute spills.
-- **Should the gates below catch what a gate took before its correcting job was done?** Not here. After
-  a late, low setting above, North may have been taking South's water for an hour. The gates below North
-  are corrected at once to their own shares, so that hour's excess spills at North's end.
+- **Should an order that follows a raise open a gate that was shut early?** Not while the raise is still to be
+  made, if the order is for another branch and the gate already has a job to open again. The ticket's case 7
+  asks for that, but Main then releases Reeds' water for three days while North is shut, and 450 a minute
+  spills. At any other time, an order within those hours opens North again.
+- **Should a report wait for a job that was added ahead of its own after the work?** No, since refusing it would
+  spill its water, against rule 10. Once that job has been done, it gets `adjusted_since`, as before.
 
 ## What must always hold
 1. Every unit that was released is delivered, lost, spilled or still traveling.
@@ -86,7 +83,8 @@
 - An early closing or lowering moves the ones below it up too.
 - A job that's reported with the setting that the gate already had, and then put right by its
   correcting job, moves the jobs below just as one late report would. After any other setting that's
-  too high, they go by the first report, and the excess may be spilled.
+  too high, they go by the first report, and the excess may be spilled. So no gate is opened again for what a
+  half-done closing lets through.
 - A gate's jobs keep their order, so a late one also holds up any that fell due there in the meantime,
   even for another order. Those that end up due in the same minute become one.
 - A job that's no longer needed is withdrawn, and gets 404. If it's claimed, it stays with a revised
@@ -137,7 +135,8 @@
   has taken part of it. Then it gets more jobs.
 - The job that puts a low gate back asks for the setting that the gate would have then if it had been set
   as asked, and the gates below follow. If it's reported low too, or the opening is turned down, the low
-  setting stands until a manager raises it.
+  setting stands until a manager raises it. But in hours whose jobs stay as they are because the orders changed
+  ahead of an early job, turning the opening down doesn't withdraw that job.
 - A job to open a gate again or put it back has the `planned` of the job before it. At a gate that's to be
   raised, or put back from a low setting, it has that job's instead.
 - An opening that's reported with the setting that the gate already has isn't asked for again, unless a
@@ -149,6 +148,8 @@
   share of the water that passed before the low setting. A second job takes it lower when the last of
   that has passed, and the gates below follow. If none of it is coming, the first job goes all the way.
   It keeps that share for its running orders, even if a neighbor has been opened for a newer one.
+- The gates below a correcting job are corrected at once to their own shares. So what that gate took from a
+  neighbor in the meantime spills at its channel's end.
 
 **Reports**
 - A gate's jobs are reported in order. To clear one that was never done, report it with the setting
@@ -167,6 +168,7 @@
 **Putting a setting right**
 - Only a gate's latest adjustment can be put right, by its operator or a manager, and never its time. The
   refusals come in this order: 400, 404, 403, `not_latest`.
+- The list of adjustments shows the `setting` as it was typed, and the one that counts as `corrected_to`.
 - The jobs, the shortfalls and the totals go by the right setting, as from the time that the gate was set.
   A make-up that has been ordered stays as it is.
 - A gate below that has been set since, no lower than its job asked, and is now too low gets a job to raise

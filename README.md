@@ -57,6 +57,9 @@ api "$system/water?at=$(at '30 hours')"
   turn that water down, report the opening with the setting that the gate already has.
 - Late water goes to an order first. The gates that take it go down on time to what the orders leave
   over, and the rest of the way when it has passed.
+- A gate that was set low, and is then opened for late water, is put back to the setting that it should have had.
+- A claimed job that was done as it asked at the time was done as asked, even if an order or a cancellation
+  changes it before the report comes in.
 - A setting that's put right counts from when the gate was set. A gate below that was set by the mistaken
   report gets a job to raise it next minute, or a correcting job if it's too high.
 
@@ -76,7 +79,7 @@ may use the routes marked *. S stands for `/systems/:id`.
 | `GET S/orders`, `GET S/orders/:id` | `?outstanding=true` for those with some | Gives the volume `ordered`, `delivered` so far and `expected`, and the `shortfall`. Its make-ups expect `made_up`, which leaves `outstanding` |
 | `POST S/orders/:id/make_up` * | `flow` and `by`, both optional | Orders what's outstanding as soon as it fits, to end by `by`. The new order's `makes_up` is this one's id |
 | `POST S/orders/:id/cancel` * | | Ends an order and its make-ups with the water that was already due to leave |
-| `POST S/raise` * | `gate` | Gives a job, due next minute, to raise a gate that was set lower than its job asked |
+| `POST S/raise` * | `gate` | Gives a job, due next minute, to raise a gate that was set lower than its job asked, or that a low setting has left short while water spills there |
 | `GET S/jobs`, `GET S/jobs/:id` | `?mine=true` for your own | Gives the open jobs, soonest first |
 | `POST S/jobs/:id/claim`, `POST S/jobs/:id/release` | | Takes a job, or gives it up. The manager can release anyone's |
 | `POST S/jobs/:id/report` | `at`, `setting` | Records the adjustment, replans, and shows the orders that it served |
@@ -172,6 +175,8 @@ only from its next replan on.
 - However that gate is set, no more is spilled below it than it passed over its jobs' settings.
 - Orders that are placed or canceled between late and early jobs don't change where the water that
   has already left goes, and a new order is met in full.
+- If claimed jobs are done as asked, that water takes the same course whether they're reported before
+  the orders change or after.
 - When one closing or lowering is late and the other gates are worked on time, nothing is spilled below
   it once its report is in. Opening a gate again takes no water from any order, goes no higher than the
   gate stood, and isn't asked for again once it's turned down.
@@ -180,6 +185,11 @@ only from its next replan on.
 - If one lowering is late, but holds up no job at its gate, no order below it is short.
 - A gate that's raised gets the setting that it would have had, or for late water one that takes as much.
   If it's the only gate that was set wrong or out of time, no more spills below it from then on than would have.
+- A raise adds no job in the past, and an order in the same minute is met in full. If a gate is set several
+  times for one step, the gates below follow what it lets through.
+- After a low setting below a late lowering, no job sends that gate back to less than its orders need, and a
+  job that's done when it's due and as asked makes no shortfall larger.
+- While no job is overdue, a gate that low settings have left short can be raised if water is spilling there.
 - After any mix of jobs and orders, a make-up is met in full, leaves nothing outstanding, and takes
   nothing from another order. It starts in the first minute that the model has room for it. Of several
   requests at once, one orders it.

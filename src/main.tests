@@ -1193,7 +1193,6 @@ test "the shares of a late, low setting stay as they are once its late water has
   })
 }
 
-// The next two show what happens today in the cases that NOTES.md has open questions about.
 test "no gate is opened again for what a half-done closing lets through" with scenarios {
   with_server(() => {
     meg = log_in("meg")
