@@ -187,11 +187,13 @@ fn take_back_work(edit past: State, own: Key, version: Version) {
   (system_id, from) = (own.0, version.from)
   network = network_of(past, system_id)
 
+  // Any other work at the reported gate came first, even if that was in the minute of the change.
+  own_gate = past.adjustments.get(own)?.job.gate
   var gone_on = Set<Size>()
   for (key, made) in past.adjustments.all().under(system_id).to_list() {
     planned = past.settled_until.get(key) else made.job.planned
     due = made.job.due - network.minutes_to_gate(made.job.gate)
-    if key != own and made.at >= version.revised and min(planned, due) >= from {
+    if made.job.gate != own_gate and made.at >= version.revised and min(planned, due) >= from {
       past.adjustments.remove(key)
       gone_on.add(made.job.gate)
     }

@@ -1475,7 +1475,18 @@ test "water that has left takes one course, whether its reports come before or a
   backlog: Backlog,
 ) {
   set_time_limit(120s)
-  var season = Season { ..busy.season(), now: 20 }
+  busy.expect_one_course(backlog)
+}
+
+test "a gate's earlier job in the minute of a change stays ahead of one that's backdated" {
+  round = Round { jobs: 0, minutes_apart: 0, request: Request.of("0010", 0), canceled: none }
+  changes: [(Round, Few); 2] = [(Round { ..round, canceled: 0 }, 0), (round, 0)]
+  Busy.of("0000 0000 0000 0000 0000 0000", "0000 0000 0000 0000 0010 0000")
+    .expect_one_course(Backlog { after: 1, visits: [(none, 0); 3], changes, size: 7 })
+}
+
+fn Busy.expect_one_course(self, backlog: Backlog) {
+  var season = Season { ..@season(), now: 20 }
   (done, prompt) = season.fall_behind(backlog)
   now = season.now
   var reported = copy prompt
