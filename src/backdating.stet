@@ -28,8 +28,19 @@ fn plan_for_orders(
   forget_revisions(edit state, system_id, network)
   asked = claims_affected(before, state, system_id, is_pinned: replaced.start < from)
   if asked.is_empty() and state.revisions.count_under(system_id) == 0 { return }
-  revision = Revision { at: minutes.of(tx.now), from, replaced, orders, asked }
-  state.revisions.put((system_id, id), revision)
+  revision = revision_now(state, tx, system_id, from, replaced)
+  state.revisions.put((system_id, id), Revision { ..revision, orders, asked })
+}
+
+fn revision_now(
+  state: State,
+  tx: Tx,
+  system_id: Str,
+  from: Minute,
+  take replaced: Replaced,
+) -> Revision {
+  reports = state.adjustments.count_under(system_id)
+  Revision { at: minutes.of(tx.now), reports, from, replaced }
 }
 
 // Returns what each claimed job asked for `before` a change, if that affected any. It did if it
@@ -77,9 +88,17 @@ fn forget_revisions(edit state: State, system_id: Str, network: Network) {
   }
 }
 
-// A job asked for `setting` until the revision with this id, in the minute `revised`. That one and
-// those after it change the plan from the minute `from` on.
-data Version { setting: Flow, until: Text, revised: Minute, from: Minute }
+// A job asked for `setting` until `revision`, whose id is `until`. That one and those after it
+// change the plan from the minute `from` on.
+data Version { setting: Flow, until: Text, revision: Revision, from: Minute }
+
+// Whether an adjustment was made after this version had been replaced. Within that minute, it was
+// unless it had been reported already, or was just what its job had asked for.
+fn Version.ended_before(self, id: Str, made: Adjustment) -> Bool {
+  Revision { at, reports, asked, .. } = @revision
+  if made.at != at { return made.at > at }
+  made.number >= reports and not asked.any(job => job.0 == id and job.1 == made.setting)
+}
 
 // Returns the earlier version of its job that an adjustment goes by, and saves what that asked for.
 fn choose_version(edit state: State, key: Key) -> Version? {
@@ -106,7 +125,11 @@ fn version_done(state: State, key: Key, made: Adjustment) -> Version? {
   if revisions.is_empty() { return none }
   ahead = jobs_ahead(state, system_id, made.job)
   var is_current = ahead.is_empty() and made.setting == made.job.setting
-  if is_current and made.at >= made.job.due { return none }
+  if is_current and made.at == made.job.due { return none }
+
+  // Any pins since have taken it as done when due, so they're made again even if it's unchanged.
+  if revisions.any(((_, it)) => it.replaced.start < it.from) { is_current = false }
+  if is_current and made.at > made.job.due { return none }
 
   // Every version that the job had in the minute of the work counts, including its present one.
   var found: Size? = none
@@ -123,7 +146,7 @@ fn version_done(state: State, key: Key, made: Adjustment) -> Version? {
   since = revisions[try found..]
   (until, from) = (since[0].0.1, first_revised(state, system_id, since.map(row => row.1)))
   if ahead.any(saved => saved.id < until or saved.job.planned < from) { return none }
-  Version { setting: made.setting, until, revised: since[0].1.at, from }
+  Version { setting: made.setting, until, revision: since[0].1, from }
 }
 
 // Returns the first minute that these revisions would have changed, had every report been in.
@@ -150,17 +173,15 @@ fn pin_in_hindsight(edit state: State, edit tx: Tx, key: Key, version: Version) 
 
   (system_id, from) = (key.0, version.from)
   network = network_of(state, system_id)
-  var past = copy state
+  var (past, since) = rewound(state, key, version)
 
   // allow(lost-edit): only the plan that this gives is wanted.
-  take_back_work(edit past, key, version)
-  since = take_back_revisions(edit past, system_id, version)
-  keep_in_turn(edit past, system_id, network)
   replan(edit past, edit tx, system_id)
 
   // A job that has been done late since keeps its step inside the pins.
   settled = visits_of(state, system_id, network).filter(visit => visit.planned < from)
-  inside = Set.of(settled.filter_map(visit => visit.id))
+  done = settled.filter_map(visit => visit.id).filter(id => state.adjustments.has((system_id, id)))
+  inside = Set.of(done)
   var visits = visits_of(past, system_id, network)
   for edit visit in visits {
     if visit.planned < from or (visit.id is some(id) and inside.has(id)) {
@@ -179,7 +200,33 @@ fn pin_in_hindsight(edit state: State, edit tx: Tx, key: Key, version: Version) 
   }
 
   keep_in_turn(edit state, system_id, network)
-  state.revisions.put((system_id, tx.new_id()), Revision { at: minutes.of(tx.now), from, replaced })
+  revision = revision_now(state, tx, system_id, from, replaced)
+  state.revisions.put((system_id, tx.new_id()), revision)
+}
+
+// Saves the late water that this adjustment would have told of, going by the plan at the time.
+fn track_in_hindsight(
+  edit state: State,
+  key: Key,
+  version: Version,
+  made: Adjustment,
+  now: Minute,
+) {
+  var (past, _) = rewound(state, key, version)
+
+  // allow(lost-edit): the rows that this changes are copied back.
+  track_late_water(edit past, key.0, key.1, made, now)
+  restore(edit state.late_water, old_rows(past.late_water, state.late_water))
+  restore(edit state.overruns, old_rows(past.overruns, state.overruns))
+}
+
+// Returns the state without the changes since this version, and the first minute that they pinned.
+fn rewound(state: State, key: Key, version: Version) -> (State, Minute) {
+  var past = copy state
+  take_back_work(edit past, key, version)
+  since = take_back_revisions(edit past, key.0, version)
+  keep_in_turn(edit past, key.0, network_of(state, key.0))
+  (past, since)
 }
 
 // Takes out the adjustments, raises and jobs that went by the revised orders.
@@ -193,7 +240,9 @@ fn take_back_work(edit past: State, own: Key, version: Version) {
   for (key, made) in past.adjustments.all().under(system_id).to_list() {
     planned = past.settled_until.get(key) else made.job.planned
     due = made.job.due - network.minutes_to_gate(made.job.gate)
-    if made.job.gate != own_gate and made.at >= version.revised and min(planned, due) >= from {
+    if made.job.gate != own_gate
+        and min(planned, due) >= from
+        and version.ended_before(key.1, past.corrected(key, made)) {
       past.adjustments.remove(key)
       gone_on.add(made.job.gate)
     }
@@ -223,7 +272,9 @@ fn take_back_revisions(edit past: State, system_id: Str, version: Version) -> Mi
   // If later work has been pinned too, the old orders don't account for its water. So that stays.
   has_pinned_later_work = revisions[1..].any(
     revision => revision.replaced.planned.any(((id, _)) => {
-      past.adjustments.get((system_id, id)) is some(made) and made.at >= version.revised
+      key: Key = (system_id, id)
+      past.adjustments.get(key) is some(made)
+        and version.ended_before(id, past.corrected(key, made))
     })
   )
 

@@ -1449,8 +1449,12 @@ data Backlog { after: Few, visits: [(Few?, Few); 3], changes: [(Round, Few); 2],
 // A job that has been done, but may not have been reported.
 data Work { id: Text, at: Minute, setting: Int }
 
-// Returns the work, and the season as it would be if each report had come in at once.
-fn Season.fall_behind(edit self, backlog: Backlog) -> (List<Work>, Season) {
+fn Season.asks_for(self, work: Work) -> Bool {
+  @state.jobs.get(("s", work.id)) is some(job) and job.setting == work.setting
+}
+
+// Returns the work, which could have been reported as it was done.
+fn Season.fall_behind(edit self, backlog: Backlog) -> List<Work> {
   @work_until(@now + backlog.after)
   for gate in 0..3 { _ = @apply(:take_gate(:olly, gate)) }
 
@@ -1467,7 +1471,7 @@ fn Season.fall_behind(edit self, backlog: Backlog) -> (List<Work>, Season) {
   }
 
   @now = prompt.now
-  (done, prompt)
+  done
 }
 
 test "water that has left takes one course, whether its reports come before or after the orders" (
@@ -1485,15 +1489,46 @@ test "a gate's earlier job in the minute of a change stays ahead of one that's b
     .expect_one_course(Backlog { after: 1, visits: [(none, 0); 3], changes, size: 7 })
 }
 
+test "work in the minute of a change is taken as it was, when another gate's is backdated" {
+  (reaches, requests, after, (first, minutes, second), size) = each(
+    ("0000 0000 0000 0000 0000 0000", "0000 0000 0000 0000 6020 0000", 2, (2, 1, 2), 2),
+    ("0000 0000 0000 2000 0000 0000", "0000 0000 0000 1010 0000 0000", 0, (2, 2, 1), 1),
+    ("0000 0000 1000 0000 0000 0000", "0000 0001 0110 0000 0000 0000", 1, (1, 0, 1), 1),
+  )
+
+  round = Round { jobs: 0, minutes_apart: 0, request: Request.of("0000", 0), canceled: none }
+  visits: [(Few?, Few); 3] = [(Few(first), Few(minutes)), (Few(second), 0), (none, 0)]
+  Busy.of(reaches, requests)
+    .expect_one_course(Backlog { after, visits, changes: [(round, 0); 2], size })
+}
+
+test "a backdated report shares out its late water by the plan as it was before any pins" {
+  round = Round { jobs: 0, minutes_apart: 0, request: Request.of("0000", 0), canceled: none }
+  visits: [(Few?, Few); 3] = [(1, 2), (none, 0), (none, 0)]
+  Busy.of("0100 0000 0000 0000 0000 0000", "0022 1021 0000 0000 0000 0000")
+    .expect_one_course(Backlog { after: 7, visits, changes: [(round, 0); 2], size: 1 })
+}
+
 fn Busy.expect_one_course(self, backlog: Backlog) {
   var season = Season { ..@season(), now: 20 }
-  (done, prompt) = season.fall_behind(backlog)
+  done = season.fall_behind(backlog)
   now = season.now
-  var reported = copy prompt
+  var reported = copy season
+  for Work { id, at, setting } in done { reported.do_job(id, at, setting) }
+
   for (round, minutes) in backlog.changes.first_items(1 + backlog.size % 2) {
-    season.change_orders(round)
+    // If a job is changed back in the minute of its work, the report can't say which came first.
+    var changed = copy season
+    changed.change_orders(round)
+    if done.any(it => it.at == season.now and changed.asks_for(it) and not season.asks_for(it)) {
+      break
+    }
+
+    season = changed
     reported.change_orders(round)
-    season.now += minutes / 2
+
+    // Late water that passes before its report comes in is missed, whatever the orders do.
+    if reported.state.late_water.size() == 0 { season.now += minutes / 2 }
     reported.now = season.now
   }
 

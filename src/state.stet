@@ -68,7 +68,8 @@ pub data Replaced {
 // A change to the orders, or to the pins that one made. `at` is by the real clock.
 pub data Revision {
   at: Minute,
-  from: Minute,  // when it took effect, by the release clock
+  reports: Size,  // how many its system had had by then
+  from: Minute,   // when it took effect, by the release clock
   replaced: Replaced,
   orders: List<(Text, Order?)> = [],  // as they were, by id. One that it added is none.
   asked: List<(Text, Flow)> = [],     // each claimed job's setting until then, if it affected any

@@ -12,8 +12,14 @@ fn plan_for_report(edit state: State, edit tx: Tx, system_id: Str, id: Str, made
   key: Key = (system_id, id)
   (before, now) = (copy state, minutes.of(tx.now))
   version = choose_version(edit state, key)
-  track_late_water(edit state, system_id, id, state.corrected(key, made), now)
-  if version is some(done) { pin_in_hindsight(edit state, edit tx, key, done) }
+  right = state.corrected(key, made)
+  if version is some(done) {
+    track_in_hindsight(edit state, key, done, right, now)
+    pin_in_hindsight(edit state, edit tx, key, done)
+  } else {
+    track_late_water(edit state, system_id, id, right, now)
+  }
+
   count_as_raise(edit state, key, made.job)
   replan(edit state, edit tx, system_id)
   forget_late_water(edit state, system_id, now)
