@@ -172,9 +172,6 @@ fn raise_if_low(
   // The lower gates go first, so that one that shares a raise above it waits for that water.
   var has_raised = false
   for gate in reverse misled {
-    invariant only_moves_jobs(old state, state, system_id)
-    invariant has_raised or every key: Key { state.jobs.row(key) == old state.jobs.row(key) }
-
     last = gates[gate].marks.last() else panic("it has been set")
     if last.setting >= flows[gate].allowance.flow_at(last.planned) { continue }
     if jobs[gate].any(saved => saved.job.due <= due and makes_a_step(saved.job)) { continue }

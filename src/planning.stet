@@ -482,6 +482,7 @@ fn replan(edit state: State, edit tx: Tx, system_id: Str) {
   travel = List.filled_by(network.channels.size, gate => network.minutes_to_gate(gate))
   plan = plan_for(state, system_id, network, jobs, minutes.of(tx.now))
   for gate, slots in plan {
+    // This system's jobs are all at its own gates, and no other system's are touched.
     invariant every key: Key {
       if key.0 == system_id {
         if state.jobs.row(key) is some(job) { job.gate < plan.size }

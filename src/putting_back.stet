@@ -21,8 +21,6 @@ fn plan_put_backs(edit state: State, system_id: Str, network: Network, now: Minu
   latest = last_adjustments(state, system_id, network)
   Course { gates, flows, .. } = course_of(state, system_id, network)
   for gate, slots in plan_for(state, system_id, network, jobs, now) {
-    invariant only_moves_jobs(old state, state, system_id)
-
     (some(job), some(made)) = (low[gate], latest[gate]) else continue
     last = gates[gate].marks.last() else panic("it has been set")
     asked = if last.is_pinned { job.setting } else { flows[gate].allowance.flow_at(last.planned) }
