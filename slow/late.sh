@@ -1,5 +1,5 @@
 #!/bin/sh
-# Opens 99 gates again in the longest system, which takes a few minutes. Its arguments are the built
+# Opens 99 gates again in the longest system, which takes 15 minutes. Its arguments are the built
 # server's path, and a free port.
 set -e
 PROGRAM=$(realpath "$1")

@@ -1,5 +1,5 @@
 #!/bin/sh
-# Fills a broad system with 5,000 orders, which takes a few minutes. Its arguments are the built
+# Fills a broad system with 5,000 orders, which takes half an hour. Its arguments are the built
 # server's path, and a free port.
 set -e
 PROGRAM=$(realpath "$1")
