@@ -1,12 +1,7 @@
 # Notes
 
 ## Open questions about the spec
-- **Should an order that follows a raise open a gate that was shut early?** Not while the raise is still to be
-  made, if the order is for another branch and the gate already has a job to open again. The ticket's case 7
-  asks for that, but Main then releases Reeds' water for three days while North is shut, and 450 a minute
-  spills. At any other time, an order within those hours opens North again.
-- **Should a report wait for a job that was added ahead of its own after the work?** No, since refusing it would
-  spill its water, against rule 10. Once that job has been done, it gets `adjusted_since`, as before.
+None.
 
 ## What must always hold
 1. Every unit that was released is delivered, lost, spilled or still traveling.
@@ -102,6 +97,8 @@
   may be for a higher setting than the water needs, if that takes no more.
 - A raise doesn't open a gate below that was shut or lowered early. If an order has already given that gate a
   job to open again, one for another branch doesn't bring it forward while the raise is still to be made.
+  That holds even if its water is then released and spills. At any other time, an order within those hours
+  opens the gate again.
 - If the orders have changed ahead of an early job, a gate that's raised in between goes no higher than
   the orders that stand now need.
 - After a low setting, the settings below are lowered to match. Branches that were already running
@@ -157,8 +154,9 @@
 - A claimed job that was done at the setting that it asked for at that time was done as asked, even if an
   order or a cancellation has since changed it. If the work and the change fall in one minute, either setting
   counts. Any other setting, or a change that an older build made, goes by the job as it stands.
-- Such a report doesn't wait for jobs that were added ahead of its own after the work. It's refused if one of
-  those has been done since. The list of adjustments shows its job as it stood when it was reported.
+- Such a report doesn't wait for jobs that were added ahead of its own after the work, since refusing it would
+  spill its water. It gets `adjusted_since` if one of those has been done since. The list of adjustments shows
+  its job as it stood when it was reported.
 - A report's reply shows only the orders below its gate. A neighbor's shortfall is in its own order.
 - A report's time is rounded down to the minute. It can't be in the future, before that gate's last
   adjustment, or before the system was described.
