@@ -2284,11 +2284,24 @@ test "a raise leaves alone a gate that was shut early, though its next order sta
 }
 
 // North is set to 100 where 225 was asked, and then Main's lowering is reported three hours late.
-fn set_north_low_in_late_water(manager: TestClient) -> Text {
-  system = describe_marshes(manager)
-  for until in ["18T00:00", "05T00:00"] { place(manager, system, "Reeds", 180, "04T00:00", until) }
+// North had been opened to `stood`. With `has_cut`, Cut is opened below it.
+fn set_north_low_in_late_water(
+  manager: TestClient,
+  stood: Int = 450,
+  has_cut: Bool = false,
+) -> Text {
+  system = if has_cut { describe_cut(manager) } else { describe_marshes(manager) }
+  hour = if has_cut { "01:00" } else { "00:00" }
+  for day in ["18", "05"] {
+    place(manager, system, "Reeds", 180, "04T{hour}", "{day}T{hour}")
+  }
+
   report_at(manager, system, "Main 500 02T12:00", "02T12:00", 500)
-  report_at(manager, system, "North 450 03T12:00", "03T12:00", 450)
+  report_at(manager, system, "North 450 03T12:00", "03T12:00", stood)
+  if has_cut {
+    report_at(manager, system, "Cut 360 04T00:00", "04T00:00", 360)
+  }
+
   report_at(manager, system, "North 225 04T12:00", "04T12:00", 100)
   skip_to("04T12:30")
   report_now(manager, system, "Main 250 03T12:00", "03T15:00", 250)
@@ -2364,6 +2377,26 @@ test "the gate below follows a low gate that's put back" with scenarios {
     before = final_totals(meg, system)
     work_around(meg, system, "", until: "19T00:00")
     expect final_totals(meg, system) == before
+  })
+}
+
+// Reports North's opening for that late water with this setting, and returns the job's id.
+fn type_opening(operator: TestClient, system: Str, setting: Int) -> Text {
+  do_next_job(operator, system, "04T12:30", setting).text_at("adjustment.job.id")
+}
+
+test "a low gate's opening is put right to less than the gate stood at" with scenarios {
+  with_server(() => {
+    meg = log_in("meg")
+    system = set_north_low_in_late_water(meg, stood: 200)
+    expect jobs_at(meg, system, "North")[0] == "North 200 04T12:30"
+    opening = type_opening(meg, system, 2_000)
+    skip_to("04T12:35")
+    expect correct_job(meg, system, opening, 0).status() == 200
+    expect jobs_at(meg, system, "North").is_empty()
+    expect jobs_at(meg, system, "Main") == ["Main 0 16T12:00"]
+    expect shortfalls_in(meg, system) == [3_396_000, 259_200]
+    expect final_totals(meg, system) == [5_445_000, 232_800, 602_700, 4_609_500]
   })
 }
 
