@@ -5,7 +5,7 @@ import ./demand { Order, OverCapacity }
 import ./late_water { Share }
 import ./make_ups
 import ./model { Setting, Wish }
-import ./network { Channel, Network }
+import ./network { Channel, max_flow, Network }
 import ./planning { SavedJob }
 import ./samples
 import ./state { Adjustment, Job, manager_role, System }
@@ -1596,8 +1596,9 @@ fn Season.expect_no_setback(take self) {
 // The first gate's lowering is overlooked, and meanwhile a gate below it is lowered too far.
 data Tangle { lowering: Few, eighths: Few, lateness: Few, report_delay: Few }
 
-// Returns the season once the late lowering has been reported, and the id of the low report.
-fn Busy.tangle(self, gate: Size, tangle: Tangle) -> (Season, Text)? {
+// Returns the season once the late lowering has been reported, and the id of the low report. The
+// gate may already have been low, at `stood` eighths of what it was asked.
+fn Busy.tangle(self, gate: Size, tangle: Tangle, stood: Few? = none) -> (Season, Text)? {
   var season = @long_season()
   ends = season.state.orders.all().values().map(order => order.end)
   step = try ends.get(tangle.lowering % max(ends.size, 1))
@@ -1605,6 +1606,11 @@ fn Busy.tangle(self, gate: Size, tangle: Tangle) -> (Season, Text)? {
   low = copy try season.jobs_at(gate).first_where(saved => saved.job.planned == step)
   season.work_until(late.job.due - 1)
   season.work_elsewhere(0, until: low.job.due - 1)
+  if stood is some(eighths) and season.latest(gate) is some((id, made)) {
+    season.correct(id, made.setting * eighths / 8)
+    if season.jobs_at(gate).first()?.id != low.id { return none }
+  }
+
   season.do_next(gate, low.job.due, low.job.setting * tangle.eighths / 8)
 
   at = late.job.due + 1 + tangle.lateness * 2
@@ -1730,4 +1736,46 @@ test "a gate that's too low for its orders can be raised, if their water is spil
   }
 
   season.expect_none_stuck_low()
+}
+
+// A low gate's next job is for late water. It's reported when it's due, as `typed`.
+data Opening { tangle: Tangle, stood: Few?, is_claimed: Bool, typed: Handiwork }
+
+// Returns the season as that job falls due, and the job. `is_claimed` goes for the later ones too.
+fn Busy.before_opening(self, gate: Size, opening: Opening) -> (Season, SavedJob)? {
+  var season = (try @tangle(gate, opening.tangle, opening.stood)).0
+  season.work_elsewhere(gate, until: max(season.now, (try season.jobs_at(gate).first()).job.due))
+  if opening.is_claimed { _ = season.apply(:take_gate(:pat, Few(gate))) }
+  saved = copy try season.jobs_at(gate).first()
+  if saved.job.detour is none or saved.job.setting <= season.standing(gate) { return none }
+  (season, saved)
+}
+
+// Puts right each gate's latest report, both at once and a minute later.
+fn Season.expect_any_correction_to_work(self) {
+  for gate in 0..@network.channels.size {
+    (id, made) = @latest(gate) else continue
+    for setting in [0, made.job.setting / 2, made.job.setting, max_flow] {
+      for minutes in 0..2 {
+        var season = Season { ..copy self, now: @now + minutes }
+        season.correct(id, setting)
+        season.expect_workable_jobs()
+      }
+    }
+  }
+}
+
+test "a gate's latest report can be put right to any setting" (
+  busy: Busy,
+  opening: Opening,
+  events: List<Event>,
+) {
+  set_time_limit(120s)
+  for gate in 1..3 {
+    var (season, saved) = busy.before_opening(gate, opening) else continue
+    season.do_job(saved.id, season.now, opening.typed.setting(saved.job, season.standing(gate)))
+    for event in events.first_items(3) { _ = season.apply(event) }
+
+    season.expect_any_correction_to_work()
+  }
 }
