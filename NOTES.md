@@ -33,6 +33,7 @@ None.
     larger than it was just before.
 19. If a low setting has left a gate open too little for its orders, and the water that they need is
     spilling there, a manager can raise it, unless it has a job due by next minute.
+20. Putting right a gate's latest report, to any setting that's allowed, never gets a server error.
 
 ## Other rules
 **People and systems**

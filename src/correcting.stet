@@ -71,11 +71,8 @@ fn correct_afterward(
   made = state.corrected(key, typed)
 
   // The gate itself may have been misled too, by a report above it that has been put right since.
-  var misled = List<Size>()
-  if not made.is_low() {
-    state.raises.remove((system_id, made.job.gate))
-    misled.push(made.job.gate)
-  }
+  var misled: List<Size> = if made.is_low() { [] } else { [made.job.gate] }
+  revise_raise(edit state, key, network, made, is_low: made.is_low())
 
   misled += misled_gates(state, system_id, network, made)
   for gate in misled { state.raises.remove((system_id, gate)) }
@@ -91,6 +88,54 @@ fn correct_afterward(
   }
 
   forget_late_water(edit state, system_id, now)
+}
+
+// A gate only keeps its raise while it's low.
+//
+// A job for late water only counts as a step if it left its gate lower than the usual plan has it.
+// So putting one right can move the gate's last step, and what was planned from that has to follow.
+fn revise_raise(edit state: State, key: Key, network: Network, made: Adjustment, is_low: Bool) {
+  claim only_moves_jobs(old state, state, key.0)
+
+  (system_id, gate) = (key.0, made.job.gate)
+  travel = network.minutes_to_gate(gate)
+  raise = state.raises.get((system_id, gate))
+  if not is_low { state.raises.remove((system_id, gate)) }
+  if not made.job.is_extra() { return }
+
+  // Such a job has the step of any raise that was planned before it.
+  own = mark_for(state, key, made, travel).planned
+  if is_low and raise?.planned == own { return keep_in_turn(edit state, system_id, network) }
+
+  state.raises.remove((system_id, gate))
+  return_to_last_step(edit state, system_id, network, gate, max(own, raise?.planned else own))
+
+  // If the gate still has to be put back, the next replan sees to that.
+  if is_low and raise is some(asked) and not asked.puts_back {
+    _ = plan_raise(edit state, system_id, network, gate, asked.due + travel)
+  }
+}
+
+// Makes a gate's jobs for the steps up to `planned` into jobs for late water after its last step.
+fn return_to_last_step(
+  edit state: State,
+  system_id: Str,
+  network: Network,
+  gate: Size,
+  planned: Minute,
+) {
+  claim only_moves_jobs(old state, state, system_id)
+
+  last = usual_marks_by_gate(state, system_id, network)[gate].last() else panic("it has been set")
+  for SavedJob { id, job } in jobs_by_gate(state, system_id, network)[gate] {
+    if job.planned > planned { break }
+    _ = state.jobs.update((system_id, id), it => {
+      it.planned = last.planned
+      it.detour = Detour { is_extra: true }
+    })
+  }
+
+  keep_in_turn(edit state, system_id, network)
 }
 
 // Brings the shares of late water into line with the right setting. `before` is the course that the

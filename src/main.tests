@@ -2391,9 +2391,12 @@ test "a low gate's opening is put right to less than the gate stood at" with sce
     system = set_north_low_in_late_water(meg, stood: 200)
     expect jobs_at(meg, system, "North")[0] == "North 200 04T12:30"
     opening = type_opening(meg, system, 2_000)
-    skip_to("04T12:35")
+    is_claimed = each(false, true)
+    if is_claimed { _ = claim_job(meg, system, "North 225 04T12:30") }
+    if each(false, true) { skip_to("04T12:35") }
     expect correct_job(meg, system, opening, 0).status() == 200
-    expect jobs_at(meg, system, "North").is_empty()
+    expect jobs_at(meg, system, "North").join("")
+      == if is_claimed { "North 0 04T12:30" } else { "" }
     expect jobs_at(meg, system, "Main") == ["Main 0 16T12:00"]
     expect shortfalls_in(meg, system) == [3_396_000, 259_200]
     expect final_totals(meg, system) == [5_445_000, 232_800, 602_700, 4_609_500]

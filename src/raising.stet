@@ -15,7 +15,7 @@ pub fn raise_gate(edit state: State, edit tx: Tx, system_id: Str, gate: Size) ->
 
   // The plan says what the gate should have. If that's no more than it has, none of this is saved.
   if jobs_to_redo(state, system_id, network)[gate] is some(low) {
-    redo_job(edit state, system_id, network, low, open, due)
+    redo_job(edit state, system_id, network, low, due)
     replan(edit state, edit tx, system_id)
     if raising_job(state, system_id, network, gate, due) is some(job) { return job }
   }
@@ -38,30 +38,36 @@ fn raising_job(
   jobs[gate].first_where(saved => saved.job.due == due and saved.job.setting > standing)
 }
 
-// Adds a step for a gate to be set as its `low` job asked. `open` are its other jobs.
-fn redo_job(
+// Adds a step for a gate to be set as its `low` job asked.
+fn redo_job(edit state: State, system_id: Str, network: Network, low: Job, due: Minute) {
+  claim only_moves_jobs(old state, state, system_id)
+
+  raise = plan_raise(edit state, system_id, network, low.gate, due)
+  ordered = ordered_flows(state, system_id, network)
+  for (key, late) in state.late_water.all().under(system_id).to_list() {
+    state.late_water.put(key, late.after_raising(low.gate, low.planned, network, ordered))
+  }
+
+  lift_pins(edit state, system_id, network, low, from: raise.planned)
+}
+
+// Saves a manager's raise, which is `due` by the real clock.
+fn plan_raise(
   edit state: State,
   system_id: Str,
   network: Network,
-  low: Job,
-  open: [SavedJob],
+  gate: Size,
   due: Minute,
-) {
+) -> Raise {
   claim only_moves_jobs(old state, state, system_id)
 
-  gate = low.gate
+  open = jobs_by_gate(state, system_id, network)[gate]
   latest = last_adjustments(state, system_id, network)
-  ordered = ordered_flows(state, system_id, network)
   Course { gates, flows, .. } = course_of(state, system_id, network)
   passed = steps_passed(state, system_id, network, due)[gate]
   raise = raise_at(due - network.minutes_to_gate(gate), gates[gate], flows[gate], open, passed)
   save_raise(edit state, system_id, network, gates, latest, gate, raise)
-
-  for (key, late) in state.late_water.all().under(system_id).to_list() {
-    state.late_water.put(key, late.after_raising(gate, low.planned, network, ordered))
-  }
-
-  lift_pins(edit state, system_id, network, low, from: raise.planned)
+  raise
 }
 
 // A low setting may leave a gate short while water spills beside it, as when a neighbor doesn't

@@ -26,6 +26,9 @@ pub data Job {
   detour: Detour? = none,  // Most jobs have none, which keeps their rows small.
 }
 
+// Whether it's only for late water.
+pub fn Job.is_extra(self) -> Bool { @detour?.is_extra == true }
+
 pub data JobIndexes { due: store.Index<(Text, Minute)> }
 
 pub JobIndexes is store.Indexes<Key, Job> {

@@ -67,8 +67,10 @@ fn undo_report(edit state: State, system_id: Str, id: Str, now: Minute) -> Bool 
   is_timeless = was_backdated and undo.late_water.is_empty()
   if undo.id != id or (undo.reported != now and not is_timeless) { return false }
 
-  // A job that has been claimed since may be for a step that only the report's pins have.
-  if was_backdated
+  // A job that has been claimed since may be for a step that only the report's pins have, or that
+  // was only there to put its gate back.
+  is_extra = state.adjustments.get((system_id, id))?.job.is_extra() == true
+  if (was_backdated or is_extra)
       and undo.jobs.any(((key, was)) => holder_of(state.jobs.get(key)) != holder_of(was)) {
     return false
   }
