@@ -2403,6 +2403,123 @@ test "a low gate's opening is put right to less than the gate stood at" with sce
   })
 }
 
+fn expect_opening_turned_down(client: TestClient, system: Str) {
+  expect jobs_at(client, system, "North") == ["North 0 17T12:00"]
+  expect jobs_at(client, system, "Main") == ["Main 0 16T12:00"]
+  expect shortfalls_in(client, system) == [1_872_000, 0]
+  expect final_totals(client, system) == [5_445_000, 2_016_000, 1_048_500, 2_380_500]
+}
+
+test "a low gate's opening that's put right to how it stood is turned down, until it's raised"
+    with scenarios {
+  with_server(() => {
+    meg = log_in("meg")
+    system = set_north_low_in_late_water(meg)
+    opening = type_opening(meg, system, 450)
+    if each(false, true) {
+      kill()
+      start([])
+    }
+
+    skip_to(each("04T12:35", "05T08:00"))
+    expect correct_job(meg, system, opening, 100).status() == 200
+    expect_opening_turned_down(meg, system)
+
+    skip_to("05T09:00")
+    expect raise(meg, system, "North").status() == 201
+    expect jobs_at(meg, system, "North") == ["North 225 05T09:01", "North 0 17T12:00"]
+    expect shortfalls_in(meg, system) == [126_100, 0]
+  })
+}
+
+test "a low gate's opening that's put right to less than it asked stands" with scenarios {
+  with_server(() => {
+    meg = log_in("meg")
+    system = set_north_low_in_late_water(meg)
+    opening = type_opening(meg, system, 450)
+    skip_to("04T12:35")
+    expect correct_job(meg, system, opening, 300).status() == 200
+    expect jobs_at(meg, system, "North") == ["North 225 04T15:00", "North 0 17T12:00"]
+    expect shortfalls_in(meg, system) == [3_000, 0]
+    expect final_totals(meg, system) == [5_445_000, 3_894_000, 1_518_000, 33_000]
+  })
+}
+
+test "the gate below follows an opening that turns out to have been turned down" with scenarios {
+  with_server(() => {
+    meg = log_in("meg")
+    system = set_north_low_in_late_water(meg, has_cut: true)
+    opening = type_opening(meg, system, 4_500)
+    skip_to("04T12:35")
+    expect correct_job(meg, system, opening, 100).status() == 200
+    expect_opening_turned_down(meg, system)
+    expect jobs_at_cut(meg, system) == ["Cut 80 05T00:00", "Cut 0 18T00:00"]
+  })
+}
+
+test "a low gate is put back if its opening turns out to have been as asked" with scenarios {
+  with_server(() => {
+    meg = log_in("meg")
+    system = set_north_low_in_late_water(meg)
+    opening = type_opening(meg, system, 4_500)
+    skip_to("04T12:35")
+    expect correct_job(meg, system, opening, 450).status() == 200
+    expect jobs_at(meg, system, "North") == ["North 225 04T15:00", "North 0 17T12:00"]
+    expect shortfalls_in(meg, system) == [3_000, 0]
+    expect final_totals(meg, system) == [5_445_000, 3_912_000, 1_522_500, 10_500]
+  })
+}
+
+test "a manager's raise stays when the opening is put right, while the gate is low" with scenarios {
+  with_server(() => {
+    meg = log_in("meg")
+    system = set_north_low_in_late_water(meg)
+    opening = type_opening(meg, system, 45)
+    skip_to("04T12:34")
+    expect raise(meg, system, "North").status() == 201
+    if each(false, true) { skip_to("04T12:35") }
+    expect correct_job(meg, system, opening, 100).status() == 200
+    expect jobs_at(meg, system, "North")
+      == ["North 450 04T12:35", "North 225 04T15:00", "North 0 17T12:00"]
+    expect shortfalls_in(meg, system) == [3_500, 0]
+    expect final_totals(meg, system) == [5_445_000, 3_910_600, 1_522_150, 12_250]
+  })
+}
+
+test "an opening stays turned down, though an earlier correction had its gate raised"
+    with scenarios {
+  with_server(() => {
+    meg = log_in("meg")
+    system = set_north_low_in_late_water(meg)
+    opening = type_opening(meg, system, 4_500)
+    skip_to("04T12:32")
+    expect correct_job(meg, system, opening, 450).status() == 200
+    if each(false, true) {
+      for setting in [260, 250] { expect correct(meg, system, 3, setting).status() == 200 }
+    }
+
+    skip_to("04T12:35")
+    expect correct_job(meg, system, opening, 100).status() == 200
+    expect_opening_turned_down(meg, system)
+  })
+}
+
+test "a manager's raise stays while the gate is low, even if its opening was as asked"
+    with scenarios {
+  with_server(() => {
+    meg = log_in("meg")
+    system = set_north_low_in_late_water(meg, stood: 200)
+    opening = type_opening(meg, system, 200)
+    skip_to("04T12:34")
+    expect raise(meg, system, "North").status() == 201
+    skip_to("04T12:35")
+    for setting in [0, 200, 100] {
+      expect correct_job(meg, system, opening, setting).status() == 200
+      expect jobs_at(meg, system, "North") == ["North 225 04T12:35", "North 0 17T12:00"]
+    }
+  })
+}
+
 test "a gate that a low setting above left short is raised for what its neighbor spills"
     with scenarios {
   with_server(() => {
