@@ -1779,3 +1779,54 @@ test "a gate's latest report can be put right to any setting" (
     season.expect_any_correction_to_work()
   }
 }
+
+// Returns how a gate's jobs will set it from now on, leaving out any that change nothing.
+fn Season.changes_ahead(self, gate: Size) -> List<Setting> {
+  var changes = List<Setting>()
+  for SavedJob { job, .. } in @jobs_at(gate) {
+    at = max(job.due, @now)
+    if changes.last()?.at == at { _ = changes.pop() }
+    if job.setting != (changes.last()?.flow else @standing(gate)) {
+      changes.push(Setting { gate, at, flow: job.setting })
+    }
+  }
+
+  changes
+}
+
+// A minute later, a report is put right to a setting that's still wrong.
+type Afterthought = own(Handiwork) | first_gate(Few)
+
+test "an opening that's put right to less than it asked counts as if it had been typed so" (
+  busy: Busy,
+  opening: Opening,
+  eighths: Few?,
+  afterthoughts: List<Afterthought>,
+) {
+  set_time_limit(120s)
+  for gate in 1..3 {
+    var (season, saved) = busy.before_opening(gate, opening) else continue
+    (job, standing) = (copy saved.job, season.standing(gate))
+    setting = eighths.map(it => job.setting * it / 8) else standing
+    var right = copy season
+    right.do_job(saved.id, right.now, setting)
+    season.do_job(saved.id, season.now, opening.typed.setting(job, standing))
+    for afterthought in afterthoughts.first_items(2) {
+      season.now += 1
+      right.now += 1
+      match afterthought {
+        :own(handiwork) => season.correct(saved.id, handiwork.setting(job, standing))
+        :first_gate(excess) => {
+          (id, made) = season.latest(0) else panic("it was lowered late")
+          season.correct(id, made.job.setting + excess)
+          right.correct(id, made.job.setting + excess)
+        }
+      }
+    }
+
+    season.now += 1
+    right.now += 1
+    season.correct(saved.id, setting)
+    expect season.changes_ahead(gate) == right.changes_ahead(gate)
+  }
+}
