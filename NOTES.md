@@ -34,6 +34,8 @@ None.
 19. If a low setting has left a gate open too little for its orders, and the water that they need is
     spilling there, a manager can raise it, unless it has a job due by next minute.
 20. Putting right a gate's latest report, to any setting that's allowed, never gets a server error.
+21. Putting an opening for late water right to less than it asked doesn't send anyone to make that opening
+    again, unless a manager raises the gate or more late water is reported.
 
 ## Other rules
 **People and systems**
@@ -181,4 +183,8 @@ None.
 - If the orders have changed ahead of an early job since the report, the water that the gate really let
   through is shared out among the orders that its job was for. The branches may get other parts of it
   than if it had been typed right.
-- A manager's job to raise the gate is withdrawn if the gate turns out not to be low.
+- An opening for late water that's put right to less than it asked counts as turned down, or as reported low,
+  however much later that is. The gates below follow. A job to raise the gate that only came of an earlier
+  correction is withdrawn.
+- A manager's job to raise the gate keeps its time while the gate is lower than that opening or its last step
+  asked. It's withdrawn if the gate turns out not to be low.

@@ -70,10 +70,11 @@ fn correct_afterward(
   version = if state.settled_until.has(key) { none } else { choose_version(edit state, key) }
   made = state.corrected(key, typed)
 
-  // The gate itself may have been misled too, by a report above it that has been put right since.
-  var misled: List<Size> = if made.is_low() { [] } else { [made.job.gate] }
-  revise_raise(edit state, key, network, made, is_low: made.is_low())
+  low = jobs_to_redo(state, system_id, network)[made.job.gate]
+  revise_raise(edit state, key, network, made, is_low: made.setting < (low?.setting else 0))
 
+  // The gate itself may have been misled too, by a report above it that has been put right since.
+  var misled: List<Size> = if low is none { [made.job.gate] } else { [] }
   misled += misled_gates(state, system_id, network, made)
   for gate in misled { state.raises.remove((system_id, gate)) }
 
@@ -90,28 +91,28 @@ fn correct_afterward(
   forget_late_water(edit state, system_id, now)
 }
 
-// A gate only keeps its raise while it's low.
-//
-// A job for late water only counts as a step if it left its gate lower than the usual plan has it.
-// So putting one right can move the gate's last step, and what was planned from that has to follow.
+// A gate only keeps its raise while it's low. Nor does it keep one that it only got because its
+// opening for late water seemed to have been made.
 fn revise_raise(edit state: State, key: Key, network: Network, made: Adjustment, is_low: Bool) {
   claim only_moves_jobs(old state, state, key.0)
 
   (system_id, gate) = (key.0, made.job.gate)
   travel = network.minutes_to_gate(gate)
   raise = state.raises.get((system_id, gate))
-  if not is_low { state.raises.remove((system_id, gate)) }
+  went_by_report = raise?.follows_after is some(reports) and reports > made.number
+  stays = is_low and not (went_by_report and made.job.detour is not none)
+  if not stays { state.raises.remove((system_id, gate)) }
   if not made.job.is_extra() { return }
 
-  // Such a job has the step of any raise that was planned before it.
+  // This job only counts as a step if it left its gate lower than the usual plan has it. So the
+  // gate's last step may have moved, and whatever was planned from that has to follow.
   own = mark_for(state, key, made, travel).planned
-  if is_low and raise?.planned == own { return keep_in_turn(edit state, system_id, network) }
-
+  if stays and raise?.planned == own { return keep_in_turn(edit state, system_id, network) }
   state.raises.remove((system_id, gate))
   return_to_last_step(edit state, system_id, network, gate, max(own, raise?.planned else own))
 
   // If the gate still has to be put back, the next replan sees to that.
-  if is_low and raise is some(asked) and not asked.puts_back {
+  if stays and raise is some(asked) and asked.was_asked_for() {
     _ = plan_raise(edit state, system_id, network, gate, asked.due + travel)
   }
 }
@@ -167,7 +168,7 @@ fn correct_late_water(
       late = late.following(network.gates_below(source.job.gate), before, course)
     }
 
-    if state.raises.has((system_id, gate)) {
+    if state.raises.get((system_id, gate))?.was_asked_for() == true {
       late = late.after_raising(gate, mistaken.job.planned, network, ordered)
     }
 
@@ -188,12 +189,12 @@ fn correct_late_water(
 // raise of the gate above waits for that water.
 fn misled_gates(state: State, system_id: Str, network: Network, made: Adjustment) -> List<Size> {
   latest = last_adjustments(state, system_id, network)
-  raise = state.raises.get((system_id, made.job.gate))
+  raised_at = state.raises.get((system_id, made.job.gate))?.due
   network.gates_below(made.job.gate).filter(gate => {
     latest[gate] is some(later)
       and later.number > made.number
       and not later.is_low()
-      and (raise is none or state.raises.get((system_id, gate)) != raise)
+      and (raised_at is none or state.raises.get((system_id, gate))?.due != raised_at)
   })
 }
 
@@ -227,7 +228,8 @@ fn raise_if_low(
       jobs[gate],
       passed[gate],
     )
-    save_raise(edit state, system_id, network, gates, latest, gate, raise)
+    follower = as_follower(state, system_id, raise)
+    save_raise(edit state, system_id, network, gates, latest, gate, follower)
     has_raised = true
   }
 

@@ -1804,9 +1804,27 @@ test "an opening that's put right to less than it asked counts as if it had been
   afterthoughts: List<Afterthought>,
 ) {
   set_time_limit(120s)
+  busy.expect_opening_to_stand(opening, eighths, afterthoughts)
+}
+
+test "a claimed closing doesn't open a low gate whose opening was turned down" {
+  tangle = Tangle { lowering: 0, eighths: 0, lateness: 5, report_delay: 0 }
+  opening = Opening { tangle, stood: none, is_claimed: true, typed: :as_asked }
+  Busy.of("0000 0300 5000 0000 2000 0000", "7054 1077 0000 0000 0000 0000")
+    .expect_opening_to_stand(opening, eighths: none)
+}
+
+// The right setting is some `eighths` of what was asked, or else how the gate stood.
+fn Busy.expect_opening_to_stand(
+  self,
+  opening: Opening,
+  eighths: Few?,
+  afterthoughts: [Afterthought] = [],
+) {
   for gate in 1..3 {
-    var (season, saved) = busy.before_opening(gate, opening) else continue
+    var (season, saved) = @before_opening(gate, opening) else continue
     (job, standing) = (copy saved.job, season.standing(gate))
+    known = season.state.late_water.all().values()
     setting = eighths.map(it => job.setting * it / 8) else standing
     var right = copy season
     right.do_job(saved.id, right.now, setting)
@@ -1827,6 +1845,13 @@ test "an opening that's put right to less than it asked counts as if it had been
     season.now += 1
     right.now += 1
     season.correct(saved.id, setting)
-    expect season.changes_ahead(gate) == right.changes_ahead(gate)
+    end = (known.map(late => late.end).min() else 0) + season.network.minutes_to_gate(gate)
+    expect season.jobs_at(gate)
+      .all(it => it.job.due >= end or not it.job.is_extra() or it.job.setting <= setting)
+
+    // A second late job's water has an opening of its own, which either report may leave out.
+    if known.size == 1 {
+      expect season.changes_ahead(gate) == right.changes_ahead(gate)
+    }
   }
 }

@@ -258,11 +258,16 @@ fn save_raise(
   for below in network.gates_below(gate) {
     was_as_asked = latest[below] is some(made) and made.setting == made.job.setting
     if was_as_asked and gates[below].marks.last()?.planned == raise.planned {
-      state.raises.put((system_id, below), raise)
+      state.raises.put((system_id, below), as_follower(state, system_id, raise))
     }
   }
 
   keep_in_turn(edit state, system_id, network)
+}
+
+// Returns a raise for a gate at which nobody asked for it.
+fn as_follower(state: State, system_id: Str, raise: Raise) -> Raise {
+  Raise { ..raise, follows_after: state.adjustments.count_under(system_id) }
 }
 
 // Pins keep a low setting in the plan, along with what it left for the gates below. This lifts them
@@ -320,10 +325,12 @@ fn pins_left_by_raises(
   kept
 }
 
-// Whether this job was only for late water, and leaves its gate's raise to a later one.
+// Whether this job was only for late water, and leaves its gate's raise to a later one. It always
+// leaves one that puts the gate back, which the next replan withdraws if there's no need for it.
 fn is_raise_to_come(state: State, system_id: Str, done: Job) -> Bool {
   raise = state.raises.get((system_id, done.gate)) else return false
-  not makes_a_step(done) and state.jobs.all().under(system_id).values().any(job => {
+  if makes_a_step(done) { return false }
+  raise.puts_back or state.jobs.all().under(system_id).values().any(job => {
     job.gate == done.gate
       and makes_a_step(job)
       and (job.detour?.skipped.first()?.planned else job.planned) == raise.planned

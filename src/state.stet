@@ -58,7 +58,13 @@ pub data Raise {
   planned: Minute,
   due: Minute,
   puts_back: Bool = false,  // It's only there because the gate has to be put back after late water.
+
+  // If it only follows from a raise or a correction above, how many reports there had been by then.
+  follows_after: Size? = none,
 }
+
+// Whether a manager asked for it at this gate.
+pub fn Raise.was_asked_for(self) -> Bool { not @puts_back and @follows_after is none }
 
 // What pinning the plan from `start` on replaced.
 pub data Replaced {
