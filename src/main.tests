@@ -2368,6 +2368,22 @@ test "a claimed job to put a low gate back doesn't raise it once the opening is 
   })
 }
 
+test "a claimed job to put a low gate back doesn't raise it after an opening that left it lower"
+    with scenarios {
+  with_server(() => {
+    meg = log_in("meg")
+    system = set_north_low_in_late_water(meg)
+    put_back = claim_job(meg, system, "North 225 04T15:00")
+    opening = type_opening(meg, system, each(450, 100, 50))
+    skip_to("04T12:35")
+    expect correct_job(meg, system, opening, 50).status() == 200
+    for day in ["20", "21"] {
+      expect meg.get(put_back).int_at("setting") == 50
+      place(meg, system, "Gums", 90, "{day}T00:00", "{day}T01:00")
+    }
+  })
+}
+
 test "the gate below follows a low gate that's put back" with scenarios {
   with_server(() => {
     meg = log_in("meg")
