@@ -1850,8 +1850,12 @@ fn Busy.expect_opening_to_stand(
       .all(it => it.job.due >= end or not it.job.is_extra() or it.job.setting <= setting)
 
     // A second late job's water has an opening of its own, which either report may leave out.
-    if known.size == 1 {
-      expect season.changes_ahead(gate) == right.changes_ahead(gate)
-    }
+    if known.size > 1 { continue }
+    changes = season.changes_ahead(gate)
+    expect changes == right.changes_ahead(gate)
+
+    // An order for long afterward has the system replanned, but changes none of that.
+    season.place(season.network.channels.size - 1, 1, 200, 201)
+    expect season.changes_ahead(gate).filter(change => change.at < 200) == changes
   }
 }
