@@ -541,13 +541,14 @@ fn plan_for(
   needs = pinned_needs(state, system_id, network, ordered)
   marks = usual_marks_by_gate(state, system_id, network)
   made = marks_by_gate(state, system_id, network)
+  latest = last_adjustments(state, system_id, network)
   has_overrun =
     state.late_water.all().under(system_id).values().any(late => late.overran is not none)
   gates = List.filled_by(jobs.size, gate => Progress {
     marks: marks[gate],
     claimed: claimed_steps(jobs[gate]),
     overruns: state.overruns.all().under((system_id, gate)).values(),
-    stands: is_left_standing(marks[gate].last(), made[gate].last(), jobs[gate]),
+    stands: is_left_standing(marks[gate].last(), made[gate].last(), latest[gate], jobs[gate]),
     as_set: if has_overrun { as_set(made[gate], network.channels[gate]) } else { Series {} },
   })
 
@@ -560,15 +561,16 @@ fn claimed_steps(jobs: [SavedJob]) -> List<Minute> {
 }
 
 // Whether nobody has claimed a job to make a gate's last step again. `usual` is its last mark as
-// the usual plan counts it, and `real` as it was.
-fn is_left_standing(usual: Mark?, real: Mark?, jobs: [SavedJob]) -> Bool {
+// the usual plan counts it, and `real` is how its `latest` adjustment really was.
+fn is_left_standing(usual: Mark?, real: Mark?, latest: Adjustment?, jobs: [SavedJob]) -> Bool {
+  has_strayed = usual != real or latest?.job.detour is not none
   jobs.all(saved => {
     Job { planned, claimed_by, detour, .. } = saved.job
     if claimed_by is none or planned != usual?.planned { return true }
 
     // A job for late water keeps a slot while it's claimed, though that leaves the gate as it was.
     setting = usual_setting(saved.job) else return true
-    setting == usual?.setting and (detour is not none or usual != real)
+    setting == usual?.setting and (detour is not none or has_strayed)
   })
 }
 
