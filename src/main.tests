@@ -2461,6 +2461,23 @@ test "a low gate's opening that's put right to less than it asked stands" with s
   })
 }
 
+test "a low gate is put back if its opening is put right after the late water has passed"
+    with scenarios {
+  with_server(() => {
+    meg = log_in("meg")
+    system = set_north_low_in_late_water(meg)
+    opening = type_opening(meg, system, 450)
+    skip_to("05T09:00")
+    for setting in [100, 300] {
+      expect correct_job(meg, system, opening, setting).status() == 200
+    }
+
+    expect jobs_at(meg, system, "North").map(job => job.first_bytes(9))
+      == ["North 225", "North 0 1"]
+    expect shortfalls_in(meg, system) == [3_000, 0]
+  })
+}
+
 test "the gate below follows an opening that turns out to have been turned down" with scenarios {
   with_server(() => {
     meg = log_in("meg")
@@ -2563,6 +2580,27 @@ test "a gate that a low setting above left short is raised for what its neighbor
 
     expect raise(meg, system, "North").int_at("setting") == 450
     expect jobs_at(meg, system, "South").last() == "South 0 05T12:01"
+  })
+}
+
+test "an opening for a neighbor's spill stands once it's put right to less than it asked"
+    with scenarios {
+  with_server(() => {
+    meg = log_in("meg")
+    system = order_long_for_reeds(meg)
+    place(meg, system, "Gums", 270, "03T18:00", "17T18:00")
+    _ = do_next_job(meg, system, "02T12:00", 500)
+    _ = do_next_job(meg, system, "03T12:00", 200)
+    expect raise(meg, system, "South").status() == 201
+    _ = do_next_job(meg, system, "03T12:01", 250)
+
+    skip_to("03T12:05")
+    for setting in [100, 250, 100] {
+      expect correct(meg, system, 2, setting).status() == 200
+      expect jobs_at(meg, system, "South") == ["South 0 17T12:00"]
+    }
+
+    expect raise(meg, system, "South").int_at("setting") == 250
   })
 }
 
