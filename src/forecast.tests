@@ -1738,17 +1738,17 @@ test "a gate that's too low for its orders can be raised, if their water is spil
   season.expect_none_stuck_low()
 }
 
-// A low gate's next job is for late water. It's reported when it's due, as `typed`.
-data Opening { tangle: Tangle, stood: Few?, is_claimed: Bool, typed: Handiwork }
+// A low gate's next job is to open it for late water. `is_claimed` goes for its later jobs too.
+data Opening { tangle: Tangle, stood: Few?, is_claimed: Bool }
 
-// Returns the season as that job falls due, and the job. `is_claimed` goes for the later ones too.
-fn Busy.before_opening(self, gate: Size, opening: Opening) -> (Season, SavedJob)? {
+// Returns the season as that job falls due.
+fn Busy.before_opening(self, gate: Size, opening: Opening) -> Season? {
   var season = (try @tangle(gate, opening.tangle, opening.stood)).0
   season.work_elsewhere(gate, until: max(season.now, (try season.jobs_at(gate).first()).job.due))
   if opening.is_claimed { _ = season.apply(:take_gate(:pat, Few(gate))) }
-  saved = copy try season.jobs_at(gate).first()
-  if saved.job.detour is none or saved.job.setting <= season.standing(gate) { return none }
-  (season, saved)
+  job = copy (try season.jobs_at(gate).first()).job
+  if job.detour is none or job.setting <= season.standing(gate) { return none }
+  season
 }
 
 // Puts right each gate's latest report, both at once and a minute later.
@@ -1768,12 +1768,17 @@ fn Season.expect_any_correction_to_work(self) {
 test "a gate's latest report can be put right to any setting" (
   busy: Busy,
   opening: Opening,
+  typed: Handiwork,
   events: List<Event>,
 ) {
   set_time_limit(120s)
   for gate in 1..3 {
-    var (season, saved) = busy.before_opening(gate, opening) else continue
-    season.do_job(saved.id, season.now, opening.typed.setting(saved.job, season.standing(gate)))
+    var season = busy.before_opening(gate, opening) else continue
+    season.do_next(
+      gate,
+      season.now,
+      typed.setting(season.jobs_at(gate)[0].job, season.standing(gate)),
+    )
     for event in events.first_items(3) { _ = season.apply(event) }
 
     season.expect_any_correction_to_work()
@@ -1794,68 +1799,100 @@ fn Season.changes_ahead(self, gate: Size) -> List<Setting> {
   changes
 }
 
-// A minute later, a report is put right to a setting that's still wrong.
-type Afterthought = own(Handiwork) | first_gate(Few)
+// A report is put right to a setting that's still wrong, perhaps once its water has passed.
+type Afterthought = own(Handiwork) | first_gate(Few) | much_later
+
+// The right setting is some `eighths` of what was asked, or else how the gate stood.
+data Mistake { typed: Handiwork, eighths: Few?, afterthoughts: List<Afterthought> = [] }
 
 test "an opening that's put right to less than it asked counts as if it had been typed so" (
   busy: Busy,
   opening: Opening,
-  eighths: Few?,
-  afterthoughts: List<Afterthought>,
+  mistake: Mistake,
 ) {
   set_time_limit(120s)
-  busy.expect_opening_to_stand(opening, eighths, afterthoughts)
+  for gate in 1..3 {
+    (busy.before_opening(gate, opening) else continue).expect_to_stand(gate, mistake)
+  }
 }
 
 test "a claimed closing doesn't open a low gate whose opening was turned down" {
   tangle = Tangle { lowering: 0, eighths: 0, lateness: 5, report_delay: 0 }
-  opening = Opening { tangle, stood: none, is_claimed: true, typed: :as_asked }
-  Busy.of("0000 0300 5000 0000 2000 0000", "7054 1077 0000 0000 0000 0000")
-    .expect_opening_to_stand(opening, eighths: none)
+  season = Busy.of("0000 0300 5000 0000 2000 0000", "7054 1077 0000 0000 0000 0000")
+      .before_opening(2, Opening { tangle, stood: none, is_claimed: true })
+    else panic("the gate is to be opened")
+  season.expect_to_stand(2, Mistake { typed: :as_asked, eighths: none })
 }
 
-// The right setting is some `eighths` of what was asked, or else how the gate stood.
-fn Busy.expect_opening_to_stand(
-  self,
-  opening: Opening,
-  eighths: Few?,
-  afterthoughts: [Afterthought] = [],
+test "an opening for a spill that's put right to less counts as if it had been typed so" (
+  busy: Busy,
+  eighths: [Few; 2],
+  is_early: Bool,
+  mistake: Mistake,
 ) {
-  for gate in 1..3 {
-    var (season, saved) = @before_opening(gate, opening) else continue
-    (job, standing) = (copy saved.job, season.standing(gate))
-    known = season.state.late_water.all().values()
-    setting = eighths.map(it => job.setting * it / 8) else standing
-    var right = copy season
-    right.do_job(saved.id, right.now, setting)
-    season.do_job(saved.id, season.now, opening.typed.setting(job, standing))
-    for afterthought in afterthoughts.first_items(2) {
-      season.now += 1
-      right.now += 1
-      match afterthought {
-        :own(handiwork) => season.correct(saved.id, handiwork.setting(job, standing))
-        :first_gate(excess) => {
-          (id, made) = season.latest(0) else panic("it was lowered late")
-          season.correct(id, made.job.setting + excess)
-          right.correct(id, made.job.setting + excess)
-        }
+  set_time_limit(120s)
+
+  // Once every order is running, the first two gates turn out to be low.
+  var low = busy.long_season()
+  low.work_until(36)
+  for gate, part in eighths {
+    (id, made) = low.latest(gate) else return
+    low.correct(id, made.setting * part / 8)
+  }
+
+  low.work_until(low.now + 20)
+  for gate in 2..busy.reaches.size {
+    var season = copy low
+    if season.raise(gate) is none { continue }
+    if not is_early { season.now += 1 }
+    season.expect_to_stand(gate, mistake)
+  }
+}
+
+// Reports a gate's next job by mistake, and puts that right to less than it asked.
+fn Season.expect_to_stand(take self, gate: Size, mistake: Mistake) {
+  SavedJob { id, job } = copy @jobs_at(gate)[0]
+  standing = @standing(gate)
+  known = @state.late_water.all().values()
+  passed = known.map(late => late.end).min() else 0
+  setting = mistake.eighths.map(it => job.setting * it / 8) else standing
+  var right = copy self
+  right.do_job(id, @now, setting)
+  @do_job(id, @now, mistake.typed.setting(job, standing))
+  for afterthought in mistake.afterthoughts.first_items(3) {
+    @now += 1
+    right.now = @now
+    match afterthought {
+      :own(handiwork) => @correct(id, handiwork.setting(job, standing))
+      :first_gate(excess) => {
+        (first, made) = @latest(0) else panic("it has been opened")
+        @correct(first, made.setting + excess)
+        right.correct(first, made.setting + excess)
+      }
+      :much_later => {
+        @correct(id, standing)
+        travel = List.filled_by(@network.channels.size, it => @network.minutes_to_gate(it))
+        until = max(@now, passed + (travel.max() else 0) + 1)
+        @work_elsewhere(gate, until)
+        right.work_elsewhere(gate, until)
+        @correct(id, 0)
       }
     }
-
-    season.now += 1
-    right.now += 1
-    season.correct(saved.id, setting)
-    end = (known.map(late => late.end).min() else 0) + season.network.minutes_to_gate(gate)
-    expect season.jobs_at(gate)
-      .all(it => it.job.due >= end or not it.job.is_extra() or it.job.setting <= setting)
-
-    // A second late job's water has an opening of its own, which either report may leave out.
-    if known.size > 1 { continue }
-    changes = season.changes_ahead(gate)
-    expect changes == right.changes_ahead(gate)
-
-    // An order for long afterward has the system replanned, but changes none of that.
-    season.place(season.network.channels.size - 1, 1, 200, 201)
-    expect season.changes_ahead(gate).filter(change => change.at < 200) == changes
   }
+
+  @now += 1
+  right.now = @now
+  @correct(id, setting)
+  end = passed + @network.minutes_to_gate(gate)
+  expect @jobs_at(gate)
+    .all(it => it.job.due >= end or not it.job.is_extra() or it.job.setting <= setting)
+
+  // A second late job's water has an opening of its own, which either report may leave out.
+  if known.size > 1 { return }
+  changes = @changes_ahead(gate)
+  expect changes == right.changes_ahead(gate)
+
+  // An order for long afterward has the system replanned, but changes none of that.
+  @place(@network.channels.size - 1, 1, 300, 301)
+  expect @changes_ahead(gate).filter(change => change.at < 300) == changes
 }

@@ -2592,7 +2592,8 @@ test "an opening for a neighbor's spill stands once it's put right to less than 
     _ = do_next_job(meg, system, "02T12:00", 500)
     _ = do_next_job(meg, system, "03T12:00", 200)
     expect raise(meg, system, "South").status() == 201
-    _ = do_next_job(meg, system, "03T12:01", 250)
+    _ = do_next_job(meg, system, "03T12:01", each(250, 100))
+    expect jobs_at(meg, system, "South") == ["South 0 17T12:00"]
 
     skip_to("03T12:05")
     for setting in [100, 250, 100] {
