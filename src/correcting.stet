@@ -157,15 +157,18 @@ fn correct_late_water(
 
   var earlier = List<LateWater>()
   for (other, known) in state.late_water.all().under(system_id).to_list() {
-    if known.is_for_orders { continue }
-    source = state.adjustments.get(other) else panic("late water is kept under its adjustment")
+    // A spill has no adjustment. It came first if it's older than this job, or than its work.
+    source = state.adjustments.get(other)
+    is_earlier =
+      source.map(it => it.number < made.number) else (other < key or known.reported <= made.at)
+    if known.is_for_orders and not is_earlier { continue }
     var late = known
-    if source.number < mistaken.number {
+    if is_earlier {
       if mistaken.is_low() { late = late.without_cuts_by(gate) }
       earlier.push(late)
       late = late.after(report, network, course.flows)
-    } else if source.number > mistaken.number {
-      late = late.following(network.gates_below(source.job.gate), before, course)
+    } else if source is some(later) and later.number > made.number {
+      late = late.following(network.gates_below(later.job.gate), before, course)
     }
 
     if state.raises.get((system_id, gate))?.was_asked_for() == true {

@@ -186,7 +186,9 @@ pub fn LateWater.after(self, report: Report, network: Network, flows: [Flows]) -
   Report { gate, job, at, setting, standing } = report
   is_low = setting < job.setting
   var shares = copy @shares
-  if is_low and job.planned < @step {
+
+  // A gate was low before any spill that it's opened for, so that job's step says nothing new.
+  if is_low and job.planned < @step and not (@is_for_orders and job.detour.is_extra) {
     for other, edit share in shares {
       share = share.cut_by(gate, flows[other].inflow.flow_at(@step - 1))
     }
