@@ -9,7 +9,8 @@ fn plan_put_backs(edit state: State, system_id: Str, network: Network, now: Minu
   claim only_moves_jobs(old state, state, system_id)
 
   withdraw_put_backs(edit state, system_id, network)
-  if state.late_water.count_under(system_id) == 0 { return }
+  has_late_water = state.late_water.count_under(system_id) > 0
+  if not has_late_water and not is_any_held_open(state, system_id, network) { return }
   low = low_jobs(state, system_id, network)
   if low.all(job => job is none) { return }
 
@@ -32,6 +33,15 @@ fn plan_put_backs(edit state: State, system_id: Str, network: Network, now: Minu
     save_raise(edit state, system_id, network, gates, latest, gate, raise)
     lift_pins(edit state, system_id, network, job, from: raise.planned)
   }
+}
+
+// Whether a gate stands further open than its usual plan has it. One can once its late water has
+// been forgotten, if its opening is put right then.
+fn is_any_held_open(state: State, system_id: Str, network: Network) -> Bool {
+  usual = usual_marks_by_gate(state, system_id, network)
+  last_adjustments(state, system_id, network).any(latest => {
+    latest is some(made) and made.setting > (usual[made.job.gate].last()?.setting else 0)
+  })
 }
 
 // Returns when a job for late water would first lower a gate to less than it was `asked` for, if
