@@ -145,6 +145,9 @@ only from its next replan on.
 - Given the flows that the orders need, and each gate's adjustments and claims in order, making a plan never
   panics for any real dates, and no job in it is due before its gate's last adjustment. The jobs that are
   saved are just those in the plan. The rest of a replan, such as sharing out late water, is only tested.
+- Before late water is shared out, each job in a plan asks for just the flow that's allowed at its step. The one
+  exception is a low gate's claimed job for late water, which asks for the setting that the gate has. Telling
+  which jobs those are is only tested.
 - If the orders change ahead of an early job, some hours keep their old flows. In the other hours, each
   change of flow is the one that the orders need. Choosing those hours is only tested.
 - When a gate's changes of flow are moved to follow late or early water, they keep their order. Each stays

@@ -310,9 +310,22 @@ fn slots_for(allowance: Series, arrivals: [Passing], progress: Progress) -> List
   claim keep_their_turn(result, progress.marks.last())
   claim final_setting(result, progress.marks.last()) == 0
   claim serve_claims(result, progress.claimed)
+
+  // A job asks for just the flow that its step allows. The one exception is a low gate's claimed
+  // job for late water, which leaves the gate as it stands.
   claim every slot in result {
+    allowed = flow_in(allowance.steps, slot.planned)
     has_step(allowance.steps, slot.planned)
-      and slot.setting == progress.setting_for(slot.planned, flow_in(allowance.steps, slot.planned))
+      and if progress.stands
+          and progress.claimed.has(slot.planned)
+          and progress.marks.last() is some(mark)
+          and mark.planned == slot.planned
+          and mark.setting < allowed
+          and not mark.is_pinned {
+            slot.setting == mark.setting
+          } else {
+            slot.setting == allowed
+          }
   }
 
   last = progress.marks.last()
