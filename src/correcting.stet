@@ -188,16 +188,19 @@ fn correct_late_water(
 }
 
 // Returns the gates below an adjustment that may have been asked for too little because of its
-// report. One that was set lower still may not open any further, and one that shares a manager's
-// raise of the gate above waits for that water.
+// report. One that was set lower still may not open any further, one that a manager has raised
+// keeps that job, and one that shares her raise of the gate above waits for that water.
 fn misled_gates(state: State, system_id: Str, network: Network, made: Adjustment) -> List<Size> {
   latest = last_adjustments(state, system_id, network)
   raised_at = state.raises.get((system_id, made.job.gate))?.due
+  low = jobs_to_redo(state, system_id, network)
   network.gates_below(made.job.gate).filter(gate => {
+    raise = state.raises.get((system_id, gate))
+    if low[gate] is not none and raise?.was_asked_for() == true { return false }
     latest[gate] is some(later)
       and later.number > made.number
       and not later.is_low()
-      and (raised_at is none or state.raises.get((system_id, gate))?.due != raised_at)
+      and (raised_at is none or raise?.due != raised_at)
   })
 }
 

@@ -2546,6 +2546,10 @@ test "a manager's raise stays while the gate is low, even if its opening was as 
     skip_to("04T12:34")
     expect raise(meg, system, "North").status() == 201
     skip_to("04T12:35")
+    if each(false, true) {
+      for setting in [260, 250] { expect correct(meg, system, 3, setting).status() == 200 }
+    }
+
     for setting in [0, 200, 100] {
       expect correct_job(meg, system, opening, setting).status() == 200
       expect jobs_at(meg, system, "North") == ["North 225 04T12:35", "North 0 17T12:00"]
