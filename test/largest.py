@@ -212,7 +212,16 @@ def put_back_low_gate():
     time.sleep(max(0, (release + 2) * 60 - time.time()))
     do_job(system, top[1])
     assert [job["setting"] for job in jobs_at(system, 1)[:2]] == [job["setting"] for job in second[:2]]
-    do_job(system, jobs_at(system, 1)[0])
+    opening = jobs_at(system, 1)[0]
+    do_job(system, opening)
+
+    # The opening turns out to have been turned down, and then to have shut the gate.
+    time.sleep(60 - time.time() % 60)
+    for setting in [MAX_FLOW, 1, 0]:
+        correct(system, opening, setting)
+        if setting <= 1:
+            assert all(job["setting"] == 0 for job in jobs_at(system, 1) if job["due"] <= now())
+    assert call("POST", f"{system}/raise", {"gate": name(1)}, 201)["setting"] == second[1]["setting"]
 
 
 server = start()
