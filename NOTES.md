@@ -1,7 +1,12 @@
 # Notes
 
 ## Open questions about the spec
-None.
+- **Does turning down one opening also turn down the next late job's water?** No. If two late jobs had been
+  reported before an opening is turned down or put right, the second one's water may still get an opening of
+  its own. Rule 21 is taken to be about the first. Whether it does can depend on how the report was first typed.
+- **Should putting an opening right withdraw the job to put its gate back, in hours whose jobs stay as they are
+  because the orders changed ahead of an early job?** It doesn't, just as turning it down doesn't. That job
+  can't be told from a manager's raise by then, and hers has to stay.
 
 ## What must always hold
 1. Every unit that was released is delivered, lost, spilled or still traveling.
@@ -184,7 +189,8 @@ None.
   through is shared out among the orders that its job was for. The branches may get other parts of it
   than if it had been typed right.
 - An opening for late water that's put right to less than it asked counts as turned down, or as reported low,
-  however much later that is. The gates below follow. A job to raise the gate that only came of an earlier
-  correction is withdrawn.
-- A manager's job to raise the gate keeps its time while the gate is lower than that opening or its last step
+  however much later that is. The gates below follow. That goes for an opening for a spill too.
+- Unless a manager asked for it at that gate, a job to raise it that was added since such an opening's report is
+  withdrawn. One that an older build added after a correction counts as hers.
+- A manager's job to raise the gate keeps its time while the gate is lower than its opening or its last step
   asked. It's withdrawn if the gate turns out not to be low.

@@ -62,6 +62,7 @@ api "$system/water?at=$(at '30 hours')"
   changes it before the report comes in.
 - A setting that's put right counts from when the gate was set. A gate below that was set by the mistaken
   report gets a job to raise it next minute, or a correcting job if it's too high.
+- An opening for late water that's put right to less than it asked counts as turned down, or as reported low.
 
 ## Routes
 Everything but `POST /login` and `GET /healthz` needs `Authorization: Bearer TOKEN`. Only a manager
@@ -199,6 +200,11 @@ only from its next replan on.
 - After any mix of jobs and orders, a report that's put right at once leaves the same jobs, shortfalls and
   totals as if it had been typed right. If the other gates are worked as asked and it's put right later,
   no more spills below it from then on than would have. The model's water goes by the right settings.
+- Once a low gate has been opened for late water, any gate's latest report can be put right to 0, to half or all
+  of what it asked, or to the largest setting, with no server error.
+- If that opening, or one for a spill, is put right to less than it asked, it isn't asked for again. If only one
+  job was late, the gate has the jobs that it would if it had been typed so. For the gates below, and for a
+  manager's raise in between, there are only examples.
 - A manager can disable just the managers who were added before her, and they stay out after a restart.
 - The routes are tested with racing callers, crashes and disk faults, and test/largest.py and the
   scripts in slow/ run the built server at its limits.
