@@ -12,10 +12,11 @@ fn with_server(scenario: fn()) {
   scenarios.run(main, settings: ["MANAGER_NAME=meg", "MANAGER_PASSWORD=meg password"], scenario)
 }
 
-fn log_in(name: Str) -> TestClient {
-  as_user(name)
-    .with_login(anonymous().post("/login", "name={name}&password={name}+password", :form))
+fn send_login(name: Str) -> Reply {
+  anonymous().post("/login", "name={name}&password={name}+password", :form)
 }
+
+fn log_in(name: Str) -> TestClient { as_user(name).with_login(send_login(name)) }
 
 fn add_operator(manager: TestClient, name: Str) -> TestClient {
   body = json.object().put("name", name).put("password", "{name} password").finish()
@@ -177,6 +178,18 @@ test "an order that would overfill a channel is refused with its name, and isn't
   })
 }
 
+test "an order that would overfill several channels is refused with the last that was described"
+    with scenarios {
+  with_server(() => {
+    meg = log_in("meg")
+    refused =
+      meg.post("{describe_marshes(meg)}/orders", order_body("Reeds", 800, "04T00:00", "04T10:00"))
+    expect is_refused(refused, "over_capacity") and refused.text_at("channel") == "North"
+    expect refused.int_at("capacity") == 450 and refused.int_at("needed") == 1_000
+    expect refused.text_at("at") == march("03T12:00")
+  })
+}
+
 test "of several orders that race for the same room, one gets it" with scenarios {
   with_server(() => {
     meg = log_in("meg")
@@ -238,6 +251,21 @@ test "orders become jobs, worked backward from the wetlands" with scenarios {
   })
 }
 
+test "a page has from 1 to 500 jobs" with scenarios {
+  with_server(() => {
+    meg = log_in("meg")
+    system = order_for_reeds(meg)
+    for (limit, size) in [(1, 1), (500, 4)] {
+      expect meg.get("{system}/jobs?limit={limit}").int_at("items.size") == size
+    }
+
+    for limit in [0, 501] {
+      refused = meg.get("{system}/jobs?limit={limit}")
+      expect refused.status() == 400 and refused.text_at("field") == "limit"
+    }
+  })
+}
+
 test "when operators race for a job, one gets it" with scenarios {
   with_server(() => {
     meg = log_in("meg")
@@ -265,6 +293,19 @@ test "a job is released by its operator or by the manager" with scenarios {
       and pat.post("{job}/claim", "").status() == 200
     expect meg.post("{job}/release", "").status() == 204
       and meg.get(job).json_at("claimed_by") == "null"
+  })
+}
+
+test "a disabled operator keeps a job until the manager releases it" with scenarios {
+  with_server(() => {
+    meg = log_in("meg")
+    olly = add_operator(meg, "olly")
+    job = claim_job(olly, order_for_reeds(meg), "Main 500 02T12:00")
+    expect disable(meg, "olly").status() == 204
+    expect meg.get(job).text_at("claimed_by") == person(meg, "olly", "id")
+    expect is_refused(meg.post("{job}/claim", ""), "claimed")
+    expect meg.post("{job}/release", "").status() == 204
+    expect meg.post("{job}/claim", "").status() == 200
   })
 }
 
@@ -325,6 +366,38 @@ test "a report has to be the holder's, in turn, and for a time that has come" wi
       == "already_reported"
     expect olly.post("{closing}/report", report_body("02T11:59", 0)).text_at("error")
       == "adjusted_since"
+  })
+}
+
+test "a report's time may have any offset, and is rounded down to the minute" with scenarios {
+  with_server(() => {
+    meg = log_in("meg")
+    system = order_for_reeds(meg)
+    opening = claim_job(meg, system, "Main 500 02T12:00")
+    skip_to("02T13:00")
+    reply = meg.post("{opening}/report", `{"at":"2027-03-02T23:00:45+10:30","setting":500}`)
+    expect reply.text_at("adjustment.at") == march("02T12:30")
+    expect reply.int_at("adjustment.minutes_late") == 30
+    expect jobs_at(meg, system, "North").first() == "North 450 03T12:30"
+    expect_forecast(meg, system, [285_000, 205_200, 79_800], [10_800])
+  })
+}
+
+test "a report's reply leaves out the neighbor that its gate took water from" with scenarios {
+  with_server(() => {
+    meg = log_in("meg")
+    system = describe_marshes(meg)
+    place(meg, system, "Reeds", 180, "04T00:00", "04T10:00")
+    place(meg, system, "Gums", 270, "03T18:00", "04T04:00")
+    report_at(meg, system, "Main 550 02T12:00", "02T12:00", 550)
+    report_at(meg, system, "Main 0 02T22:00", "02T22:00", 0)
+    report_at(meg, system, "South 270 03T12:00", "03T12:00", 270)
+    opening = claim_job(meg, system, "North 225 03T12:00")
+    skip_to("03T13:00")
+    reply = meg.post("{opening}/report", report_body("03T12:00", 450))
+    expect reply.int_at("orders.size") == 1 and reply.text_at("orders.0.wetland") == "Reeds"
+    expect jobs_at(meg, system, "North").first() == "North 225 03T12:00"
+    expect_forecast(meg, system, [330_000, 267_300, 62_700], [0, 13_500])
   })
 }
 
@@ -2283,6 +2356,26 @@ test "a raise leaves alone a gate that was shut early, though its next order sta
   })
 }
 
+test "once a raise has been made, an order for another branch opens a gate that was shut early"
+    with scenarios {
+  with_server(() => {
+    meg = log_in("meg")
+    system = open_main_as(meg, 250)
+    report_at(meg, system, "North 225 03T12:00", "03T12:00", 225)
+    report_at(meg, system, "North 0 17T12:00", "05T00:00", 0)
+    skip_to("05T12:00")
+    expect raise(meg, system, "Main").status() == 201
+    report_at(meg, system, "Main 500 05T12:01", "05T12:01", 500)
+    expect jobs_at(meg, system, "North").is_empty()
+
+    skip_to("06T00:00")
+    place(meg, system, "Gums", 90, "10T00:00", "11T00:00")
+    expect jobs_at(meg, system, "North") == ["North 450 09T18:00", "North 0 17T12:00"]
+    expect shortfalls_in(meg, system) == [2_851_200, 0]
+    expect final_totals(meg, system) == [9_143_750, 4_536_000, 2_015_975, 2_591_775]
+  })
+}
+
 // North is set to 100 where 225 was asked, and then Main's lowering is reported three hours late.
 // North had been opened to `stood`. With `has_cut`, Cut is opened below it.
 fn set_north_low_in_late_water(
@@ -2628,8 +2721,14 @@ fn disable(client: TestClient, name: Str) -> Reply {
   client.post("/people/{person(client, name, "id")}/disable", "")
 }
 
-fn can_log_in(name: Str) -> Bool {
-  anonymous().post("/login", "name={name}&password={name}+password", :form).status() == 200
+fn can_log_in(name: Str) -> Bool { send_login(name).status() == 200 }
+
+test "an operator's role is 0, and each manager's is one above the last" with scenarios {
+  with_server(() => {
+    _ = add_operator(log_in("meg"), "olly")
+    restart_with_manager("nell")
+    expect ["olly", "meg", "nell"].map(name => send_login(name).int_at("role")) == [0, 1, 2]
+  })
 }
 
 test "a new manager shuts out the old one, whose adjustments stay on record" with scenarios {
