@@ -1,5 +1,6 @@
 // The changes to a system's orders and jobs. Nothing here knows about requests or replies.
-part backdating, correcting, proofs/planning, putting_back, raising, repinning, undoing
+part planning/backdating, planning/correcting, planning/jobs, planning/marks, planning/putting_back
+part planning/raising, planning/repinning, planning/undoing, proofs/planning
 
 import error
 import server/saved_state { Tx }
@@ -127,13 +128,6 @@ fn begins(made: Adjustment, order: Order, network: Network) -> Bool {
     and network.path_to(order.channel).has(made.job.gate)
 }
 
-fn adjustments_of(state: State, system_id: Str) -> List<Adjustment> {
-  state.adjustments.all()
-    .under(system_id)
-    .to_list()
-    .map(((key, made)) => state.corrected(key, made))
-}
-
 // Lets the plan change from the minute `from` on, even at a gate whose jobs were done ahead of it.
 // Otherwise a gate that was shut a week early would get no jobs for that week.
 fn unsettle(edit state: State, system_id: Str, from: Minute) -> Replaced {
@@ -256,23 +250,6 @@ fn visits_of(state: State, system_id: Str, network: Network) -> List<Visit> {
   }
 
   visits
-}
-
-// Returns the setting that the usual plan has after a job, or none if it's only for late water.
-fn usual_setting(job: Job) -> Flow? {
-  detour = job.detour else return job.setting
-  if detour.is_extra { detour.skipped.last()?.setting } else { detour.usual else job.setting }
-}
-
-fn makes_a_step(job: Job) -> Bool { usual_setting(job) is not none }
-
-fn slot_of(job: Job, travel: Int) -> Slot {
-  Slot {
-    planned: job.planned,
-    due: job.due - travel,
-    setting: job.setting,
-    detour: job.detour else Detour {},
-  }
 }
 
 // Returns the latest minute, up to `limit`, that no visit has been moved across.
@@ -448,19 +425,6 @@ fn check_turn(state: State, key: Key, made: Adjustment) {
   }
 }
 
-// Returns the open jobs that come before this one at its gate.
-fn jobs_ahead(state: State, system_id: Str, job: Job) -> List<SavedJob> {
-  var found = List<SavedJob>()
-  for row in state.jobs.all().under(system_id) {
-    other = row.value()
-    if other.gate == job.gate and (other.planned, other.due) < (job.planned, job.due) {
-      found.push(SavedJob { id: row.key().1, job: other })
-    }
-  }
-
-  found
-}
-
 // Brings a system's jobs into line with its orders, and with the adjustments that have been made.
 fn replan(edit state: State, edit tx: Tx, system_id: Str) {
   claim succeeds == (state.systems.row(system_id) is not none)
@@ -556,10 +520,6 @@ fn plan_for(
   catching.revise(network, schedule.plan(network, needs, gates), gates, made, limits)
 }
 
-fn claimed_steps(jobs: [SavedJob]) -> List<Minute> {
-  jobs.filter_map(saved => saved.job.claimed_by.map(_ => saved.job.planned))
-}
-
 // Whether nobody has claimed a job to make a gate's last step again. `usual` is its last mark as
 // the usual plan counts it, and `real` is how its `latest` adjustment really was.
 fn is_left_standing(usual: Mark?, real: Mark?, latest: Adjustment?, jobs: [SavedJob]) -> Bool {
@@ -625,15 +585,6 @@ fn limits_by_gate(
   })
 }
 
-fn last_adjustments(state: State, system_id: Str, network: Network) -> List<Adjustment?> {
-  var found = List<Adjustment?>.filled(network.channels.size, none)
-  for (key, made) in state.adjustments.all_by(it => it.number).under(system_id).to_list() {
-    found[made.job.gate] = state.corrected(key, made)
-  }
-
-  found
-}
-
 fn ordered_flows(state: State, system_id: Str, network: Network) -> List<Series> {
   orders = state.orders_of(system_id)
   demand.needs(network, orders) catch _ { panic("the saved orders fit the channels") }
@@ -655,262 +606,4 @@ fn progress_by_gate(state: State, system_id: Str, network: Network) -> List<Prog
     marks: marks[gate],
     overruns: state.overruns.all().under((system_id, gate)).values(),
   })
-}
-
-// Each gate's marks are in the order that they were made.
-pub fn marks_by_gate(state: State, system_id: Str, network: Network) -> List<List<Mark>> {
-  claim result.size == network.channels.size
-  claim every key: Key {
-    if key.0 == system_id and state.adjustments.row(key) is some(made) {
-      result.get(made.job.gate)?.last() is some(last)
-        and (last.setting > 0 or state.was_shut_since(system_id, made))
-    }
-  }
-
-  travel = List.filled_by(network.channels.size, gate => network.minutes_to_gate(gate))
-  var found = List.filled(network.channels.size, List<Mark>())
-  rows = state.adjustments.all_by(it => it.number).under(system_id).to_list()
-  prove every j in 0..rows.size {
-    every i in 0..j { rows[i].1.number <= rows[j].1.number }
-  }
-
-  for index, (key, made) in rows {
-    invariant found.size == network.channels.size
-    invariant every i in 0..index {
-      found.get(rows[i].1.job.gate)?.last() is some(last)
-        and (last.setting > 0 or state.was_shut_since(system_id, rows[i].1))
-    }
-
-    prove key.0 == system_id and state.adjustments.row(key) == made
-    prove every i in 0..index { rows[i].1.number <= made.number }
-    found[made.job.gate].push(mark_for(state, key, made, travel[made.job.gate]))
-  }
-
-  found
-}
-
-// Returns each gate's marks as the usual plan counts them, which is as if it had never been held.
-fn usual_marks_by_gate(state: State, system_id: Str, network: Network) -> List<List<Mark>> {
-  claim result.size == network.channels.size
-
-  travel = List.filled_by(network.channels.size, gate => network.minutes_to_gate(gate))
-  var found = List.filled(network.channels.size, List<Mark>())
-  for (key, made) in state.adjustments.all_by(it => it.number).under(system_id).to_list() {
-    add_usual_marks(edit found[made.job.gate], state, key, made, travel[made.job.gate])
-  }
-
-  for ((_, gate), raise) in state.raises.all().under(system_id).to_list() {
-    add_raise(edit found[gate], raise)
-  }
-
-  found
-}
-
-// Adds a mark for each slot that an adjustment's job skipped, and then its own.
-fn add_usual_marks(edit marks: List<Mark>, state: State, key: Key, made: Adjustment, travel: Int) {
-  (gate, own) = (made.job.gate, mark_for(state, key, made, travel))
-  detour = made.job.detour else return marks.push(own)
-  for index, mark in detour.skipped {
-    marks.push(as_settled(state, skipped_key(key, index), gate, Mark {
-      ..mark,
-      at: min(mark.at, own.at),
-    }))
-  }
-
-  marks.push(holds.usual_mark(own, detour, marks.last()))
-}
-
-// Returns the key in `settled_until` for a slot that an adjustment's job skipped.
-fn skipped_key(key: Key, index: Int) -> Key { (key.0, "{key.1}/{index}") }
-
-fn mark_for(state: State, key: Key, made: Adjustment, travel: Int) -> Mark {
-  // A replan can change what it settles, but never when or how the gate was set.
-  claim result.setting == state.setting_of(key, made) and result.at + travel == made.at
-
-  Adjustment { job, at, setting, .. } = state.corrected(key, made)
-  as_settled(state, key, job.gate, Mark { planned: job.planned, at: at - travel, setting })
-}
-
-fn as_settled(state: State, key: Key, gate: Size, mark: Mark) -> Mark {
-  planned = state.settled_until.get(key) else return mark
-  Mark { ..mark, planned, is_pinned: state.pins.has((key.0, gate, planned)) }
-}
-
-pub data SavedJob { id: Text, job: Job }
-
-// Each gate's jobs are in the order that they were planned for, and then by when they're due.
-pub fn jobs_by_gate(state: State, system_id: Str, network: Network) -> List<List<SavedJob>> {
-  claim result.size == network.channels.size
-  claim every gate, jobs in result { are_jobs_at(state, system_id, gate, jobs) }
-  claim every key: Key {
-    if key.0 == system_id and state.jobs.row(key) is some(job) { job.gate < result.size }
-  }
-
-  var found = List.filled(network.channels.size, List<SavedJob>())
-  for row in state.jobs.all().under(system_id) {
-    invariant found.size == network.channels.size
-    invariant every jobs in found {
-      every saved in jobs { not _rest.rows_left().has((system_id, saved.id)) }
-    }
-
-    invariant every gate, jobs in found { are_saved(state, system_id, gate, jobs) }
-    invariant every key: Key {
-      if key.0 == system_id and state.jobs.row(key) is some(job) {
-        (job.gate < found.size and lists(found[job.gate], key.1)) or _rest.rows_left().has(key)
-      }
-    }
-
-    job = row.value()
-    found[job.gate].push(SavedJob { id: row.key().1, job })
-  }
-
-  for edit jobs in found {
-    jobs.sort_by_int(saved => saved.job.due)
-    jobs.sort_by_int(saved => saved.job.planned)
-  }
-
-  found
-}
-
-// Gives each of a gate's slots a job. A job keeps its id for as long as its slot is needed. If
-// steps have run together into one slot, the jobs that are claimed take it over.
-fn revise_jobs(
-  edit state: State,
-  edit tx: Tx,
-  system_id: Str,
-  gate: Size,
-  travel: Int,
-  jobs: [SavedJob],
-  slots: [Slot],
-) {
-  proved require are_jobs_at(state, system_id, gate, jobs)
-  proved require every saved in jobs {
-    saved.job.claimed_by is none
-      or (slots.last() is some(slot) and saved.job.planned <= slot.planned)
-  }
-
-  claim keeps_claims(old state, state) and only_revises(old state, state, system_id, gate)
-  claim carries_out(state, system_id, gate, travel, slots)
-
-  var done = 0
-  for index, slot in slots {
-    invariant 0 <= done <= jobs.size and are_saved(state, system_id, gate, jobs[done..])
-    invariant index == 0
-      or index < slots.size
-      or every saved in jobs[done..] { saved.job.planned > slots[index - 1].planned }
-    invariant every key: Key {
-      if key.0 == system_id and state.jobs.row(key) is some(job) and job.gate == gate {
-        lists(jobs[done..], key.1) or any i in 0..index { fills(job, gate, travel, slots[i]) }
-      }
-    }
-
-    invariant every i in 0..index {
-      any key: Key {
-        key.0 == system_id
-          and state.jobs.row(key) is some(job)
-          and fills(job, gate, travel, slots[i])
-          and not lists(jobs[done..], key.1)
-      }
-    }
-
-    count = count_for_first(jobs[done..], slots[index..], travel)
-    fill_slot(edit state, edit tx, system_id, gate, travel, jobs[done..done + count], slot)
-    done += count
-  }
-
-  withdraw(edit state, system_id, jobs[done..])
-}
-
-// Returns how many of `jobs` go to the first of `slots`. If its step has several slots, that step's
-// jobs take one each, or go by when they're due if the numbers differ.
-fn count_for_first(jobs: [SavedJob], slots: [Slot], travel: Int) -> Size {
-  claim result <= jobs.size
-  claim if slots.size == 1 and jobs.sorted((a, b) => a.job.planned < b.job.planned) {
-    every saved in jobs[result..] { saved.job.planned > slots[0].planned }
-  }
-
-  Slot { planned, due, .. } = slots[0]
-  reached = jobs.partition_point(saved => saved.job.planned <= planned)
-  if slots.get(1)?.planned != planned { return reached }
-
-  earlier = jobs[..reached].partition_point(saved => saved.job.planned < planned)
-  own = jobs[earlier..reached]
-  if own.size == 1 + slots[1..].partition_point(slot => slot.planned <= planned) {
-    return earlier + 1
-  }
-
-  earlier + own.partition_point(saved => saved.job.due <= due + travel)
-}
-
-// Revises `jobs` to fill one slot, and withdraws those that it doesn't need. If none is left, it
-// adds one.
-fn fill_slot(
-  edit state: State,
-  edit tx: Tx,
-  system_id: Str,
-  gate: Size,
-  travel: Int,
-  jobs: [SavedJob],
-  slot: Slot,
-) {
-  proved require are_saved(state, system_id, gate, jobs)
-  claim keeps_claims(old state, state)
-  claim every key: Key {
-    if key.0 == system_id and (lists(jobs, key.1) or old state.jobs.row(key) is none) {
-      if state.jobs.row(key) is some(job) { fills(job, gate, travel, slot) }
-    } else {
-      state.jobs.row(key) == old state.jobs.row(key)
-    }
-  }
-
-  claim any key: Key {
-    key.0 == system_id
-      and (lists(jobs, key.1) or old state.jobs.row(key) is none)
-      and state.jobs.row(key) is not none
-  }
-
-  revised = Job {
-    gate,
-    planned: slot.planned,
-    due: slot.due + travel,
-    setting: slot.setting,
-    detour: if slot.detour == Detour {} { none } else { slot.detour },
-  }
-
-  var is_filled = jobs.any(saved => saved.job.claimed_by is not none)
-  for index, saved in jobs {
-    invariant every key: Key {
-      if key.0 == system_id and lists(jobs[..index], key.1) {
-        if state.jobs.row(key) is some(job) { fills(job, gate, travel, slot) }
-      } else {
-        state.jobs.row(key) == old state.jobs.row(key)
-      }
-    }
-
-    invariant if is_filled {
-      any i in 0..jobs.size {
-        state.jobs.row((system_id, jobs[i].id)) is not none
-          and (i < index or jobs[i].job.claimed_by is not none)
-      }
-    }
-
-    if saved.job.claimed_by is not none or (not is_filled and saved.job.planned == slot.planned) {
-      kept = Job { ..revised, claimed_by: saved.job.claimed_by }
-      if kept != saved.job { state.jobs.put((system_id, saved.id), kept) }
-      is_filled = true
-    } else {
-      state.jobs.remove((system_id, saved.id))
-    }
-  }
-
-  if not is_filled { state.jobs.insert((system_id, tx.new_id()), revised) }
-}
-
-fn withdraw(edit state: State, system_id: Str, jobs: [SavedJob]) {
-  claim every key: Key {
-    state.jobs.row(key)
-      == if key.0 == system_id and lists(jobs, key.1) { none } else { old state.jobs.row(key) }
-  }
-
-  for saved in jobs { state.jobs.remove((system_id, saved.id)) }
 }
