@@ -139,54 +139,6 @@ fn return_to_last_step(
   keep_in_turn(edit state, system_id, network)
 }
 
-// Brings the shares of late water into line with the right setting. `before` is the course that the
-// `mistaken` one gave. The water itself wasn't let through by that setting, so none is taken back.
-fn correct_late_water(
-  edit state: State,
-  key: Key,
-  network: Network,
-  made: Adjustment,
-  mistaken: Adjustment,
-  before: Course,
-  now: Minute,
-) {
-  (system_id, gate) = (key.0, mistaken.job.gate)
-  report = report_of(state, system_id, network, made)
-  course = course_of(state, system_id, network)
-  ordered = ordered_flows(state, system_id, network)
-
-  var earlier = List<LateWater>()
-  for (other, known) in state.late_water.all().under(system_id).to_list() {
-    // A spill has no adjustment. It came first if it's older than this job, or than its work.
-    source = state.adjustments.get(other)
-    is_earlier =
-      source.map(it => it.number < made.number) else (other < key or known.reported <= made.at)
-    if known.is_for_orders and not is_earlier { continue }
-    var late = known
-    if is_earlier {
-      if mistaken.is_low() { late = late.without_cuts_by(gate) }
-      earlier.push(late)
-      late = late.after(report, network, course.flows)
-    } else if source is some(later) and later.number > made.number {
-      late = late.following(network.gates_below(later.job.gate), before, course)
-    }
-
-    if state.raises.get((system_id, gate))?.was_asked_for() == true {
-      late = late.after_raising(gate, mistaken.job.planned, network, ordered)
-    }
-
-    state.late_water.put(other, late)
-  }
-
-  // Once it's pinned, the plan no longer shows that the job was late.
-  if state.settled_until.has(key) { return }
-  Course { needs, gates, flows } = course
-  found = late_water.of_report(network, needs, flows, gates, earlier, report, now)?.0
-  if late_water.corrected(state.late_water.get(key), found) is some(own) {
-    state.late_water.put(key, own)
-  }
-}
-
 // Returns the gates below an adjustment that may have been asked for too little because of its
 // report. One that was set lower still may not open any further, one that a manager has raised
 // keeps that job, and one that shares her raise of the gate above waits for that water.
