@@ -21,8 +21,7 @@ fn plan_for_orders(
 
   network = network_of(state, system_id)
   (id, before) = (tx.new_id(), copy state)
-  replaced = unsettle(edit state, system_id, from)
-  put_pins(edit state, system_id, kept)
+  replaced = pin_for_orders(edit state, system_id, from, kept)
   replan(edit state, edit tx, system_id)
 
   forget_revisions(edit state, system_id, network)
@@ -192,9 +191,7 @@ fn pin_in_hindsight(edit state: State, edit tx: Tx, key: Key, version: Version) 
     if past.jobs.has(row) and not state.jobs.has(row) { visit.id = none }
   }
 
-  later_pins = pins_from(state, system_id, from)
-  replaced = pin_visits(edit state, system_id, network, visits, since, end: from)
-  put_pins(edit state, system_id, later_pins)
+  replaced = pin_backdated(edit state, system_id, network, visits, since, end: from)
   for (gate, raise) in replaced.raises {
     if not past.raises.has((system_id, gate)) { state.raises.put((system_id, gate), raise) }
   }
@@ -262,11 +259,8 @@ fn take_back_work(edit past: State, own: Key, version: Version) {
 fn take_back_revisions(edit past: State, system_id: Str, version: Version) -> Minute {
   rows = past.revisions.all().under(system_id).to_list()
   revisions = rows.filter(((key, _)) => key.1 >= version.until).map(row => row.1)
-  present = copy past.pins
   for revision in reverse revisions {
     restore(edit past.orders, revision.orders.map(((id, was)) => ((system_id, id), was)))
-    unpin(edit past, system_id, revision.replaced.start)
-    put_pins(edit past, system_id, revision.replaced.pins)
   }
 
   // If later work has been pinned too, the old orders don't account for its water. So that stays.
@@ -278,13 +272,9 @@ fn take_back_revisions(edit past: State, system_id: Str, version: Version) -> Mi
     })
   )
 
-  if has_pinned_later_work {
-    later = pins_from(past, system_id, version.from)
-    past.pins = present
-    unpin(edit past, system_id, version.from)
-    put_pins(edit past, system_id, later)
-    return version.from
-  }
+  only_from = if has_pinned_later_work { some(version.from) } else { none }
+  take_back_pins(edit past, system_id, revisions, only_from)
+  if has_pinned_later_work { return version.from }
 
   var since = version.from
   for Revision { replaced, .. } in reverse revisions {
@@ -300,21 +290,4 @@ fn take_back_revisions(edit past: State, system_id: Str, version: Version) -> Mi
   }
 
   since
-}
-
-// Returns the part of each pin that's from this minute on, with its gate.
-fn pins_from(state: State, system_id: Str, from: Minute) -> List<(Size, Pin)> {
-  var found = List<(Size, Pin)>()
-  for ((_, gate, _), pin) in state.pins.all().under(system_id).to_list() {
-    if pin.start <= from and found.last()?.0 == gate { _ = found.pop() }
-    if pin.end > from {
-      found.push((gate, Pin { ..pin, start: max(pin.start, from) }))
-    }
-  }
-
-  found
-}
-
-fn put_pins(edit state: State, system_id: Str, pinned: [(Size, Pin)]) {
-  for (gate, pin) in pinned { state.pins.put((system_id, gate, pin.start), pin) }
 }

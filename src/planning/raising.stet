@@ -270,61 +270,6 @@ fn as_follower(state: State, system_id: Str, raise: Raise) -> Raise {
   Raise { ..raise, follows_after: state.adjustments.count_under(system_id) }
 }
 
-// Pins keep a low setting in the plan, along with what it left for the gates below. This lifts them
-// to what the orders need, until the gate's next job.
-fn lift_pins(edit state: State, system_id: Str, network: Network, low: Job, from: Minute) {
-  if state.pins.count_under(system_id) == 0 { return }
-  next = step_after(from, jobs_by_gate(state, system_id, network)[low.gate])
-
-  // If the job was early, its water is for the orders that it was planned for.
-  ordered = ordered_flows(state, system_id, network).map(need => {
-    need.at_least(Series.between(from, low.planned, need.flow_at(low.planned)))
-  })
-
-  for gate, need in still_needed(state, system_id, network, ordered, low.gate, from) {
-    if not network.path_to(gate).has(low.gate) { continue }
-    most = if gate == low.gate { low.setting } else { network.channels[gate].capacity }
-    least = need.at_most(Series.between(from, next, most))
-    for pin in pins.lifted(state.pins.all().under((system_id, gate)).values(), least) {
-      state.pins.put((system_id, gate, pin.start), pin)
-    }
-  }
-}
-
-// Returns the pins that a new order leaves in place. While a raise is still to be made, the gates
-// below it that were shut or lowered early keep their jobs, unless the order is for them.
-fn pins_left_by_raises(
-  state: State,
-  system_id: Str,
-  network: Network,
-  order: Order,
-) -> List<(Size, Pin)> {
-  if state.raises.count_under(system_id) == 0 or state.pins.count_under(system_id) == 0 {
-    return []
-  }
-
-  latest = last_adjustments(state, system_id, network)
-  ordered = ordered_flows(state, system_id, network)
-  pinned = pins_from(state, system_id, order.start)
-  var kept = List<(Size, Pin)>(), is_left = List<Bool>()
-  for gate, channel in network.channels {
-    is_shut_early = latest[gate] is some(made)
-      and made.job.planned > order.start
-      and ordered[gate].flow_at(made.job.planned) < ordered[gate].flow_at(order.start)
-    is_below_raise = network.path_to(gate)[1..].any(above => state.raises.has((system_id, above)))
-    is_left.push(
-      (channel.parent is some(parent) and is_left[parent])
-        or (is_shut_early and is_below_raise and not network.path_to(order.channel).has(gate))
-    )
-
-    if not is_left[gate] { continue }
-    own = pinned.filter_map(((other, pin)) => if other == gate { some(pin) } else { none })
-    kept += pins.lowered(own, ordered[gate]).map(pin => (gate, pin))
-  }
-
-  kept
-}
-
 // Whether this job was only for late water, and leaves its gate's raise to a later one. It always
 // leaves one that puts the gate back, which the next replan withdraws if there's no need for it.
 fn is_raise_to_come(state: State, system_id: Str, done: Job) -> Bool {
