@@ -161,6 +161,11 @@ pub fn needs(network: Network, orders: [Order]) -> List<Series> {
   inflows
 }
 
+// Returns `needs` for orders that are known to fit, as a system's saved orders do.
+pub fn needs_of_accepted(network: Network, orders: [Order]) -> List<Series> {
+  needs(network, orders) catch _ { panic("these orders fit the channels") }
+}
+
 pub fn can_carry(network: Network, orders: [Order]) -> Bool {
   claim result == fit(network, orders)
 

@@ -169,3 +169,10 @@ pub fn Network.minutes_to_end(self, position: Size) -> Int {
 pub fn Network.minutes_to_gate(self, position: Size) -> Int {
   @minutes_to_end(position) - @channels[position].travel_minutes
 }
+
+// Returns `minutes_to_gate` for each gate.
+pub fn Network.minutes_to_gates(self) -> List<Int> {
+  claim result.size == @channels.size
+
+  List.filled_by(@channels.size, gate => @minutes_to_gate(gate))
+}

@@ -17,7 +17,7 @@ pub fn first_fit(network: Network, orders: [Order], wanted: Order) -> Order {
   claim succeeds == demand.fit(network, [wanted])
 
   _ = demand.needs(network, [wanted])
-  needs = demand.needs(network, orders) catch _ { panic("the saved orders fit the channels") }
+  needs = demand.needs_of_accepted(network, orders)
   lacking = series.unlimited.combine(
     spare_flow(network, needs, wanted.channel),
     (_, spare) => max(wanted.flow - spare, 0),

@@ -27,7 +27,7 @@ pub fn marks_by_gate(state: State, system_id: Str, network: Network) -> List<Lis
     }
   }
 
-  travel = List.filled_by(network.channels.size, gate => network.minutes_to_gate(gate))
+  travel = network.minutes_to_gates()
   var found = List.filled(network.channels.size, List<Mark>())
   rows = state.adjustments.all_by(it => it.number).under(system_id).to_list()
   prove every j in 0..rows.size {
@@ -53,7 +53,7 @@ pub fn marks_by_gate(state: State, system_id: Str, network: Network) -> List<Lis
 fn usual_marks_by_gate(state: State, system_id: Str, network: Network) -> List<List<Mark>> {
   claim result.size == network.channels.size
 
-  travel = List.filled_by(network.channels.size, gate => network.minutes_to_gate(gate))
+  travel = network.minutes_to_gates()
   var found = List.filled(network.channels.size, List<Mark>())
   for (key, made) in state.adjustments.all_by(it => it.number).under(system_id).to_list() {
     add_usual_marks(edit found[made.job.gate], state, key, made, travel[made.job.gate])

@@ -19,7 +19,7 @@ fn replan(edit state: State, edit tx: Tx, system_id: Str) {
   plan_put_backs(edit state, system_id, network, minutes.of(tx.now))
   jobs = jobs_by_gate(state, system_id, network)
   spec made = marks_by_gate(state, system_id, network)
-  travel = List.filled_by(network.channels.size, gate => network.minutes_to_gate(gate))
+  travel = network.minutes_to_gates()
   plan = plan_for(state, system_id, network, jobs, minutes.of(tx.now))
   for gate, slots in plan {
     // This system's jobs are all at its own gates, and no other system's are touched.
@@ -79,16 +79,15 @@ fn plan_for(
 
   ordered = ordered_flows(state, system_id, network)
   needs = pinned_needs(state, system_id, network, ordered)
-  marks = usual_marks_by_gate(state, system_id, network)
+  usual = progress_by_gate(state, system_id, network)
   made = marks_by_gate(state, system_id, network)
   latest = last_adjustments(state, system_id, network)
   has_overrun =
     state.late_water.all().under(system_id).values().any(late => late.overran is not none)
   gates = List.filled_by(jobs.size, gate => Progress {
-    marks: marks[gate],
+    ..usual[gate],
     claimed: claimed_steps(jobs[gate]),
-    overruns: state.overruns.all().under((system_id, gate)).values(),
-    stands: is_left_standing(marks[gate].last(), made[gate].last(), latest[gate], jobs[gate]),
+    stands: is_left_standing(usual[gate].marks.last(), made[gate].last(), latest[gate], jobs[gate]),
     as_set: if has_overrun { as_set(made[gate], network.channels[gate]) } else { Series {} },
   })
 
@@ -123,8 +122,7 @@ fn course_of(state: State, system_id: Str, network: Network) -> Course {
 }
 
 fn ordered_flows(state: State, system_id: Str, network: Network) -> List<Series> {
-  orders = state.orders_of(system_id)
-  demand.needs(network, orders) catch _ { panic("the saved orders fit the channels") }
+  demand.needs_of_accepted(network, state.orders_of(system_id))
 }
 
 fn pinned_needs(state: State, system_id: Str, network: Network, ordered: [Series]) -> List<Series> {

@@ -26,16 +26,13 @@ fn needs_served(
   // Orders are listed as they were placed, so any beyond the job's setting came after it.
   count = List<Size>.filled_by(early.size, index => index).partition_point(index => {
     demand.can_carry(network, early[..index + 1])
-      and needs_of(network, early[..index])[gate].flow_at(start) < setting
+      and demand.needs_of_accepted(network, early[..index])[gate].flow_at(start) < setting
   })
 
-  (before, after) = (needs_of(network, early[..count]), needs_of(network, orders))
+  before = demand.needs_of_accepted(network, early[..count])
+  after = demand.needs_of_accepted(network, orders)
   on_time = Series.between(planned, Int.max_value(), max_flow)
   List.filled_by(after.size, below => before[below].at_least(after[below].at_most(on_time)))
-}
-
-fn needs_of(network: Network, orders: [Order]) -> List<Series> {
-  demand.needs(network, orders) catch _ { panic("these orders fit the channels") }
 }
 
 // Returns the minute from which a gate may get more of the water. One that has been set since the

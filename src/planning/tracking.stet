@@ -39,7 +39,7 @@ fn forget_late_water(edit state: State, system_id: Str, now: Minute) {
   if known.is_empty() { return }
 
   network = network_of(state, system_id)
-  travel = List.filled_by(network.channels.size, gate => network.minutes_to_gate(gate))
+  travel = network.minutes_to_gates()
   var settled = now - (travel.max() else 0)
   for row in state.jobs.all().under(system_id) {
     Job { gate, planned, due, detour, .. } = row.value()

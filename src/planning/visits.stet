@@ -11,7 +11,7 @@ fn Visit.new(take id: Text?, gate: Size, mark: Mark) -> Visit {
 
 // Each gate's visits are in turn.
 fn visits_of(state: State, system_id: Str, network: Network) -> List<Visit> {
-  travel = List.filled_by(network.channels.size, gate => network.minutes_to_gate(gate))
+  travel = network.minutes_to_gates()
   var visits = List<Visit>(), marks = List.filled(travel.size, List<Mark>())
   for (key, made) in state.adjustments.all_by(it => it.number).under(system_id).to_list() {
     (gate, skips) = (made.job.gate, made.job.detour?.skipped.size else 0)
