@@ -43,6 +43,7 @@ pub data Adjustment {
   setting: Flow,  // as it was typed, so plan by `State.corrected`
 }
 
+// Whether the gate was set lower than its job asked. That's all that "low" means.
 pub fn Adjustment.is_low(self) -> Bool { @setting < @job.setting }
 
 pub data AdjustmentIndexes { number: store.Index<(Text, Int)> }

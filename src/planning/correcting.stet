@@ -70,11 +70,11 @@ fn correct_afterward(
   version = if state.settled_until.has(key) { none } else { choose_version(edit state, key) }
   made = state.corrected(key, typed)
 
-  low = jobs_to_redo(state, system_id, network)[made.job.gate]
-  revise_raise(edit state, key, network, made, is_low: made.setting < (low?.setting else 0))
+  to_redo = jobs_to_redo(state, system_id, network)[made.job.gate]
+  revise_raise(edit state, key, network, made, to_redo)
 
   // The gate itself may have been misled too, by a report above it that has been put right since.
-  var misled: List<Size> = if low is none { [made.job.gate] } else { [] }
+  var misled: List<Size> = if to_redo is none { [made.job.gate] } else { [] }
   misled += misled_gates(state, system_id, network, made)
   for gate in misled { state.raises.remove((system_id, gate)) }
 
@@ -84,23 +84,24 @@ fn correct_afterward(
   if version is some(done) { pin_in_hindsight(edit state, edit tx, key, done) }
   count_as_raise(edit state, key, made.job)
   replan(edit state, edit tx, system_id)
-  if raise_if_low(edit state, system_id, network, misled, now + 1) {
+  if raise_misled_gates(edit state, system_id, network, misled, now + 1) {
     replan(edit state, edit tx, system_id)
   }
 
   forget_late_water(edit state, system_id, now)
 }
 
-// A gate only keeps its raise while it's low. Nor does it keep one that it only got because its
-// opening for late water seemed to have been made.
-fn revise_raise(edit state: State, key: Key, network: Network, made: Adjustment, is_low: Bool) {
+// A gate only keeps its raise while it stands below its job `to_redo`. Nor does it keep one that it
+// only got because its opening for late water seemed to have been made.
+fn revise_raise(edit state: State, key: Key, network: Network, made: Adjustment, to_redo: Job?) {
   claim only_moves_jobs(old state, state, key.0)
 
   (system_id, gate) = (key.0, made.job.gate)
   travel = network.minutes_to_gate(gate)
   raise = state.raises.get((system_id, gate))
   went_by_report = raise?.follows_after is some(reports) and reports > made.number
-  stays = is_low and not (went_by_report and made.job.detour is not none)
+  stays = made.setting < (to_redo?.setting else 0)
+    and not (went_by_report and made.job.detour is not none)
   if not stays { state.raises.remove((system_id, gate)) }
   if not made.job.is_extra() { return }
 
@@ -145,10 +146,10 @@ fn return_to_last_step(
 fn misled_gates(state: State, system_id: Str, network: Network, made: Adjustment) -> List<Size> {
   latest = last_adjustments(state, system_id, network)
   raised_at = state.raises.get((system_id, made.job.gate))?.due
-  low = jobs_to_redo(state, system_id, network)
+  to_redo = jobs_to_redo(state, system_id, network)
   network.gates_below(made.job.gate).filter(gate => {
     raise = state.raises.get((system_id, gate))
-    if low[gate] is not none and raise?.was_asked_for() == true { return false }
+    if to_redo[gate] is not none and raise?.was_asked_for() == true { return false }
     latest[gate] is some(later)
       and later.number > made.number
       and not later.is_low()
@@ -158,7 +159,7 @@ fn misled_gates(state: State, system_id: Str, network: Network, made: Adjustment
 
 // Adds a raise for each of these gates that stands lower than its last step now calls for, unless
 // it makes another step by the time that's `due`. Returns whether there were any.
-fn raise_if_low(
+fn raise_misled_gates(
   edit state: State,
   system_id: Str,
   network: Network,

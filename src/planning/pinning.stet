@@ -131,18 +131,18 @@ fn pins_left_by_raises(
 
 // Pins keep a low setting in the plan, along with what it left for the gates below. This lifts them
 // to what the orders need, until the gate's next job.
-fn lift_pins(edit state: State, system_id: Str, network: Network, low: Job, from: Minute) {
+fn lift_pins(edit state: State, system_id: Str, network: Network, redone: Job, from: Minute) {
   if state.pins.count_under(system_id) == 0 { return }
-  next = step_after(from, jobs_by_gate(state, system_id, network)[low.gate])
+  next = step_after(from, jobs_by_gate(state, system_id, network)[redone.gate])
 
   // If the job was early, its water is for the orders that it was planned for.
   ordered = ordered_flows(state, system_id, network).map(need => {
-    need.at_least(Series.between(from, low.planned, need.flow_at(low.planned)))
+    need.at_least(Series.between(from, redone.planned, need.flow_at(redone.planned)))
   })
 
-  for gate, need in still_needed(state, system_id, network, ordered, low.gate, from) {
-    if not network.path_to(gate).has(low.gate) { continue }
-    most = if gate == low.gate { low.setting } else { network.channels[gate].capacity }
+  for gate, need in still_needed(state, system_id, network, ordered, redone.gate, from) {
+    if not network.path_to(gate).has(redone.gate) { continue }
+    most = if gate == redone.gate { redone.setting } else { network.channels[gate].capacity }
     least = need.at_most(Series.between(from, next, most))
     for pin in pins.lifted(state.pins.all().under((system_id, gate)).values(), least) {
       state.pins.put((system_id, gate, pin.start), pin)

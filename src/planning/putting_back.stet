@@ -11,8 +11,8 @@ fn plan_put_backs(edit state: State, system_id: Str, network: Network, now: Minu
   withdraw_put_backs(edit state, system_id, network)
   has_late_water = state.late_water.count_under(system_id) > 0
   if not has_late_water and not is_any_held_open(state, system_id, network) { return }
-  low = low_jobs(state, system_id, network)
-  if low.all(job => job is none) { return }
+  unmet = unmet_steps(state, system_id, network)
+  if unmet.all(job => job is none) { return }
 
   // A claim would give a gate's last step a slot, as if that were to be made again.
   jobs = jobs_by_gate(state, system_id, network).map(own => {
@@ -22,7 +22,7 @@ fn plan_put_backs(edit state: State, system_id: Str, network: Network, now: Minu
   latest = last_adjustments(state, system_id, network)
   Course { gates, flows, .. } = course_of(state, system_id, network)
   for gate, slots in plan_for(state, system_id, network, jobs, now) {
-    (some(job), some(made)) = (low[gate], latest[gate]) else continue
+    (some(job), some(made)) = (unmet[gate], latest[gate]) else continue
     last = gates[gate].marks.last() else panic("it has been set")
     asked = if last.is_pinned { job.setting } else { flows[gate].allowance.flow_at(last.planned) }
     if last.setting >= asked or state.raises.has((system_id, gate)) { continue }

@@ -14,8 +14,8 @@ pub fn raise_gate(edit state: State, edit tx: Tx, system_id: Str, gate: Size) ->
   if open.any(saved => saved.job.due <= due) { fail not_low() }
 
   // The plan says what the gate should have. If that's no more than it has, none of this is saved.
-  if jobs_to_redo(state, system_id, network)[gate] is some(low) {
-    redo_job(edit state, system_id, network, low, due)
+  if jobs_to_redo(state, system_id, network)[gate] is some(to_redo) {
+    redo_job(edit state, system_id, network, to_redo, due)
     replan(edit state, edit tx, system_id)
     if raising_job(state, system_id, network, gate, due) is some(job) { return job }
   }
@@ -38,17 +38,17 @@ fn raising_job(
   jobs[gate].first_where(saved => saved.job.due == due and saved.job.setting > standing)
 }
 
-// Adds a step for a gate to be set as its `low` job asked.
-fn redo_job(edit state: State, system_id: Str, network: Network, low: Job, due: Minute) {
+// Adds a step for a gate to be set as this job asked.
+fn redo_job(edit state: State, system_id: Str, network: Network, job: Job, due: Minute) {
   claim only_moves_jobs(old state, state, system_id)
 
-  raise = plan_raise(edit state, system_id, network, low.gate, due)
+  raise = plan_raise(edit state, system_id, network, job.gate, due)
   ordered = ordered_flows(state, system_id, network)
   for (key, late) in state.late_water.all().under(system_id).to_list() {
-    state.late_water.put(key, late.after_raising(low.gate, low.planned, network, ordered))
+    state.late_water.put(key, late.after_raising(job.gate, job.planned, network, ordered))
   }
 
-  lift_pins(edit state, system_id, network, low, from: raise.planned)
+  lift_pins(edit state, system_id, network, job, from: raise.planned)
 }
 
 // Saves a manager's raise, which is `due` by the real clock.
@@ -139,9 +139,10 @@ fn not_low() -> error.Error {
   error.conflict("this gate isn't too low, or already has a job that's due", code: "not_low")
 }
 
-// Returns the job that a manager may have done again at each gate, because it was set too low.
+// Returns the job that a manager may have done again at each gate. That's its latest if that was
+// set low, and otherwise the one for its unmet step.
 fn jobs_to_redo(state: State, system_id: Str, network: Network) -> List<Job?> {
-  var found = low_jobs(state, system_id, network)
+  var found = unmet_steps(state, system_id, network)
   for gate, latest in last_adjustments(state, system_id, network) {
     if latest is some(made) and made.is_low() { found[gate] = made.job }
   }
@@ -149,9 +150,9 @@ fn jobs_to_redo(state: State, system_id: Str, network: Network) -> List<Job?> {
   found
 }
 
-// Returns the job for each gate's last step, if the gate has been left lower than that asked. Both
-// go by the usual plan, so catching late water in between makes no difference.
-fn low_jobs(state: State, system_id: Str, network: Network) -> List<Job?> {
+// Returns the job for each gate's last step, if the gate has been left with less than that asked.
+// Both go by the usual plan, so a step stays unmet while its gate is opened for late water.
+fn unmet_steps(state: State, system_id: Str, network: Network) -> List<Job?> {
   var found = List<Job?>.filled(network.channels.size, none)
   var left_at = List<Flow>.filled(network.channels.size, 0)
   for (key, made) in state.adjustments.all_by(it => it.number).under(system_id).to_list() {

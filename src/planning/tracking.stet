@@ -68,7 +68,7 @@ fn limits_by_gate(
   known = state.late_water.all().under(system_id).values()
   if known.is_empty() { return List.filled(jobs.size, Limits {}) }
   latest = last_adjustments(state, system_id, network)
-  low = jobs_to_redo(state, system_id, network)
+  to_redo = jobs_to_redo(state, system_id, network)
   contested = late_water.contested(known, network, ordered)
 
   // Late water goes by the furthest step that a gate has made, though pins may have taken that
@@ -81,7 +81,7 @@ fn limits_by_gate(
   List.filled_by(jobs.size, gate => {
     travel = network.minutes_to_gate(gate)
     raise = state.raises.get((system_id, gate))
-    redone = if raise?.puts_back == false { low[gate]?.setting } else { none }
+    redone = if raise?.puts_back == false { to_redo[gate]?.setting } else { none }
     last = latest[gate].map(made => Mark {
       planned: furthest[gate],
       at: made.at - travel,
