@@ -1,6 +1,10 @@
 // The changes to a system's orders and jobs. Nothing here knows about requests or replies.
 part planning/backdating, planning/correcting, planning/jobs, planning/marks, planning/pinning
-part planning/putting_back, planning/raising, planning/replanning, planning/resharing
+part planning/putting_back
+part planning/raises
+part planning/raising
+part planning/replanning
+part planning/resharing
 part planning/tracking, planning/undoing, planning/visits, proofs/planning
 
 import error

@@ -114,7 +114,7 @@ fn revise_raise(edit state: State, key: Key, network: Network, made: Adjustment,
 
   // If the gate still has to be put back, the next replan sees to that.
   if stays and raise is some(asked) and asked.was_asked_for() {
-    _ = plan_raise(edit state, system_id, network, gate, asked.due + travel)
+    _ = add_managers_raise(edit state, system_id, network, gate, asked.due + travel)
   }
 }
 
@@ -169,26 +169,17 @@ fn raise_misled_gates(
   claim only_moves_jobs(old state, state, system_id)
   claim result or every key: Key { state.jobs.row(key) == old state.jobs.row(key) }
 
-  latest = last_adjustments(state, system_id, network)
-  jobs = jobs_by_gate(state, system_id, network)
-  Course { gates, flows, .. } = course_of(state, system_id, network)
+  survey = Survey(state, system_id, network)
   passed = steps_passed(state, system_id, network, due)
 
   // The lower gates go first, so that one that shares a raise above it waits for that water.
   var has_raised = false
   for gate in reverse misled {
-    last = gates[gate].marks.last() else panic("it has been set")
-    if last.setting >= flows[gate].allowance.flow_at(last.planned) { continue }
-    if jobs[gate].any(saved => saved.job.due <= due and makes_a_step(saved.job)) { continue }
-    raise = raise_at(
-      due - network.minutes_to_gate(gate),
-      gates[gate],
-      flows[gate],
-      jobs[gate],
-      passed[gate],
-    )
-    follower = as_follower(state, system_id, raise)
-    save_raise(edit state, system_id, network, gates, latest, gate, follower)
+    last = survey.last_mark(gate)
+    if last.setting >= survey.allowed(gate, last.planned) { continue }
+    if survey.jobs[gate].any(saved => saved.job.due <= due and makes_a_step(saved.job)) { continue }
+    release = due - network.minutes_to_gate(gate)
+    _ = add_raise(edit state, system_id, survey, gate, release, passed[gate], :correction)
     has_raised = true
   }
 

@@ -60,7 +60,7 @@ fn usual_marks_by_gate(state: State, system_id: Str, network: Network) -> List<L
   }
 
   for ((_, gate), raise) in state.raises.all().under(system_id).to_list() {
-    add_raise(edit found[gate], raise)
+    add_raise_mark(edit found[gate], raise)
   }
 
   found
@@ -78,6 +78,15 @@ fn add_usual_marks(edit marks: List<Mark>, state: State, key: Key, made: Adjustm
   }
 
   marks.push(holds.usual_mark(own, detour, marks.last()))
+}
+
+// A raise counts as a visit that left the gate as it was, and whose step is still to be made.
+fn add_raise_mark(edit marks: List<Mark>, raise: Raise) {
+  last = marks.last() else panic("only a gate that has been adjusted is raised")
+  marks.push(Mark { planned: raise.planned, at: max(raise.due, last.at), setting: last.setting })
+  for edit mark in marks {
+    if mark.planned == raise.planned { mark.is_pinned = true }
+  }
 }
 
 fn mark_for(state: State, key: Key, made: Adjustment, travel: Int) -> Mark {

@@ -15,23 +15,21 @@ fn plan_put_backs(edit state: State, system_id: Str, network: Network, now: Minu
   if unmet.all(job => job is none) { return }
 
   // A claim would give a gate's last step a slot, as if that were to be made again.
-  jobs = jobs_by_gate(state, system_id, network).map(own => {
+  survey = Survey(state, system_id, network)
+  unclaimed = survey.jobs.map(own => {
     own.map(saved => SavedJob { ..saved, job: Job { ..saved.job, claimed_by: none } })
   })
 
-  latest = last_adjustments(state, system_id, network)
-  Course { gates, flows, .. } = course_of(state, system_id, network)
-  for gate, slots in plan_for(state, system_id, network, jobs, now) {
-    (some(job), some(made)) = (unmet[gate], latest[gate]) else continue
-    last = gates[gate].marks.last() else panic("it has been set")
-    asked = if last.is_pinned { job.setting } else { flows[gate].allowance.flow_at(last.planned) }
+  for gate, slots in plan_for(state, system_id, network, unclaimed, now) {
+    (some(job), some(made)) = (unmet[gate], survey.latest[gate]) else continue
+    last = survey.last_mark(gate)
+    asked = if last.is_pinned { job.setting } else { survey.allowed(gate, last.planned) }
     if last.setting >= asked or state.raises.has((system_id, gate)) { continue }
 
     due = put_back_time(slots, made.setting, asked) else continue
     passed = steps_passed(state, system_id, network, due + network.minutes_to_gate(gate))[gate]
-    raise = Raise { ..raise_at(due, gates[gate], flows[gate], jobs[gate], passed), puts_back: true }
-    save_raise(edit state, system_id, network, gates, latest, gate, raise)
-    lift_pins(edit state, system_id, network, job, from: raise.planned)
+    step = add_raise(edit state, system_id, survey, gate, due, passed, :put_back)
+    lift_pins(edit state, system_id, network, job, from: step)
   }
 }
 

@@ -1,7 +1,5 @@
-// Sends someone back to a gate that was set lower than its job asked.
-//
-// A low setting stands until the gate's next step, so raising it only takes another step. The plan
-// counts a raise as a visit that left the gate as it was, and whose step is still to be made.
+// Lets a manager send someone back to a gate. That's to redo a job that got less than it asked, or
+// else to take water that's spilling there.
 part of planning
 
 // Returns the new job, which is due next minute.
@@ -42,32 +40,29 @@ fn raising_job(
 fn redo_job(edit state: State, system_id: Str, network: Network, job: Job, due: Minute) {
   claim only_moves_jobs(old state, state, system_id)
 
-  raise = plan_raise(edit state, system_id, network, job.gate, due)
+  step = add_managers_raise(edit state, system_id, network, job.gate, due)
   ordered = ordered_flows(state, system_id, network)
   for (key, late) in state.late_water.all().under(system_id).to_list() {
     state.late_water.put(key, late.after_raising(job.gate, job.planned, network, ordered))
   }
 
-  lift_pins(edit state, system_id, network, job, from: raise.planned)
+  lift_pins(edit state, system_id, network, job, from: step)
 }
 
-// Saves a manager's raise, which is `due` by the real clock.
-fn plan_raise(
+// Saves a manager's raise, which is `due` by the real clock, and returns its step.
+fn add_managers_raise(
   edit state: State,
   system_id: Str,
   network: Network,
   gate: Size,
   due: Minute,
-) -> Raise {
+) -> Minute {
   claim only_moves_jobs(old state, state, system_id)
 
-  open = jobs_by_gate(state, system_id, network)[gate]
-  latest = last_adjustments(state, system_id, network)
-  Course { gates, flows, .. } = course_of(state, system_id, network)
+  survey = Survey(state, system_id, network)
   passed = steps_passed(state, system_id, network, due)[gate]
-  raise = raise_at(due - network.minutes_to_gate(gate), gates[gate], flows[gate], open, passed)
-  save_raise(edit state, system_id, network, gates, latest, gate, raise)
-  raise
+  release = due - network.minutes_to_gate(gate)
+  add_raise(edit state, system_id, survey, gate, release, passed, :manager)
 }
 
 // A low setting may leave a gate short while water spills beside it, as when a neighbor doesn't
@@ -170,159 +165,4 @@ fn unmet_steps(state: State, system_id: Str, network: Network) -> List<Job?> {
   }
 
   found
-}
-
-// A raise is planned for when it's due, unless steps have been moved across that minute. It has to
-// come between the gate's last step and the next that hasn't `passed`, and shares the last if
-// there's no room.
-fn raise_at(
-  due: Minute,
-  progress: Progress,
-  flows: Flows,
-  jobs: [SavedJob],
-  passed: Minute? = none,
-) -> Raise {
-  last = progress.marks.last()?.planned else panic("it has been set")
-  steps = flows.allowance.times().filter(at => at > (passed else last))
-    + jobs.map(saved => saved.job.planned).filter(at => at > last)
-  wanted = max(due, last + 1)
-  latest = steps.min().map(next => max(next - 1, last))
-  Raise { planned: min(wanted, latest else wanted), due }
-}
-
-// Returns the last step that passes each gate by `due`, by the real clock, with no job since its
-// last adjustment. A low gate only has such steps if its setting has been pinned.
-fn steps_passed(state: State, system_id: Str, network: Network, due: Minute) -> List<Minute?> {
-  if state.pins.count_under(system_id) == 0 {
-    return List<Minute?>.filled(network.channels.size, none)
-  }
-
-  needs = pinned_needs(state, system_id, network, ordered_flows(state, system_id, network))
-  gates = progress_by_gate(state, system_id, network)
-
-  // A claimed step always gets a slot, which says when it arrives.
-  probes = List.filled_by(gates.size, gate => {
-    last = gates[gate].marks.last() else return gates[gate]
-    until = due + 1 - network.minutes_to_gate(gate)
-    Progress { ..gates[gate], claimed: needs[gate].times_between(last.planned, until) }
-  })
-
-  plan = schedule.plan(network, needs, probes)
-  List.filled_by(plan.size, gate => {
-    (slots, standing) = (plan[gate], gates[gate].marks.last()?.setting)
-    until = due + 1 - network.minutes_to_gate(gate)
-    next =
-      slots.find_where(slot => slot.setting != standing or max(slot.planned, slot.due) >= until)
-    slots[..next else slots.size].last()?.planned
-  })
-}
-
-// If a gate was set low and then higher for one step, as when claimed jobs have run together, the
-// second visit was a raise. So it gets a step of its own, which the gates below can follow.
-fn count_as_raise(edit state: State, key: Key, job: Job) {
-  claim only_moves_jobs(old state, state, key.0)
-
-  (system_id, gate, network) = (key.0, job.gate, network_of(state, key.0))
-
-  // If the gate is open for late water, the visit that counts is the first slot that its job
-  // skipped.
-  skips = job.detour?.skipped.size else 0
-  marks = usual_marks_by_gate(state, system_id, network)[gate]
-  low = marks.get(marks.size - skips - 2) else return
-  own = marks[marks.size - skips - 1]
-  if low.planned != marks.last()?.planned or low.setting >= own.setting or low.is_pinned { return }
-  Course { gates, flows, .. } = course_of(state, system_id, network)
-  if low.setting >= flows[gate].allowance.flow_at(low.planned) { return }
-
-  open = jobs_by_gate(state, system_id, network)[gate]
-  raise = raise_at(own.at, gates[gate], flows[gate], open)
-  latest = last_adjustments(state, system_id, network)
-  save_raise(edit state, system_id, network, gates, latest, gate, raise)
-  state.raises.remove((system_id, gate))
-  state.settled_until.put(if skips > 0 { skipped_key(key, 0) } else { key }, raise.planned)
-  keep_in_turn(edit state, system_id, network)
-}
-
-// A gate below that has already made the raise's step needs to make it again too.
-fn save_raise(
-  edit state: State,
-  system_id: Str,
-  network: Network,
-  gates: [Progress],
-  latest: [Adjustment?],
-  gate: Size,
-  raise: Raise,
-) {
-  claim only_moves_jobs(old state, state, system_id)
-
-  state.raises.put((system_id, gate), raise)
-  for below in network.gates_below(gate) {
-    was_as_asked = latest[below] is some(made) and made.setting == made.job.setting
-    if was_as_asked and gates[below].marks.last()?.planned == raise.planned {
-      state.raises.put((system_id, below), as_follower(state, system_id, raise))
-    }
-  }
-
-  keep_in_turn(edit state, system_id, network)
-}
-
-// Returns a raise for a gate at which nobody asked for it.
-fn as_follower(state: State, system_id: Str, raise: Raise) -> Raise {
-  Raise { ..raise, follows_after: state.adjustments.count_under(system_id) }
-}
-
-// Whether this job was only for late water, and leaves its gate's raise to a later one. It always
-// leaves one that puts the gate back, which the next replan withdraws if there's no need for it.
-fn is_raise_to_come(state: State, system_id: Str, done: Job) -> Bool {
-  raise = state.raises.get((system_id, done.gate)) else return false
-  if makes_a_step(done) { return false }
-  raise.puts_back or state.jobs.all().under(system_id).values().any(job => {
-    job.gate == done.gate
-      and makes_a_step(job)
-      and (job.detour?.skipped.first()?.planned else job.planned) == raise.planned
-  })
-}
-
-fn add_raise(edit marks: List<Mark>, raise: Raise) {
-  last = marks.last() else panic("only a gate that has been adjusted is raised")
-  marks.push(Mark { planned: raise.planned, at: max(raise.due, last.at), setting: last.setting })
-  for edit mark in marks {
-    if mark.planned == raise.planned { mark.is_pinned = true }
-  }
-}
-
-// Once the plan is pinned from `start` on, the pins have the raises that are due from then. Returns
-// those, by gate.
-fn forget_raises(
-  edit state: State,
-  system_id: Str,
-  network: Network,
-  start: Minute,
-) -> List<(Size, Raise)> {
-  claim only_moves_jobs(old state, state, system_id)
-
-  due = state.raises.all().under(system_id).to_list().filter_map(((key, raise)) => {
-    if raise.due >= start { some((Size(key.1), raise)) } else { none }
-  })
-
-  drop_raises(edit state, system_id, network, due)
-  due
-}
-
-// A job for late water that had the step of one of these raises goes back to its gate's last.
-fn drop_raises(edit state: State, system_id: Str, network: Network, raises: [(Size, Raise)]) {
-  claim only_moves_jobs(old state, state, system_id)
-
-  if raises.is_empty() { return }
-  for (gate, _) in raises { state.raises.remove((system_id, gate)) }
-
-  marks = usual_marks_by_gate(state, system_id, network)
-  jobs = jobs_by_gate(state, system_id, network)
-  for (gate, raise) in raises {
-    last = marks[gate].last() else panic("only a gate that has been adjusted is raised")
-    for SavedJob { id, job } in jobs[gate] {
-      if makes_a_step(job) { break }
-      if job.planned == raise.planned { set_planned(edit state, (system_id, id), last.planned) }
-    }
-  }
 }
