@@ -91,53 +91,40 @@ fn correct_afterward(
   forget_late_water(edit state, system_id, now)
 }
 
-// A gate only keeps its raise while it stands below its job `to_redo`. Nor does it keep one that it
-// only got because its opening for late water seemed to have been made.
+// Decides what becomes of the corrected gate's own raise. It stays if it's still needed, and still
+// comes after the gate's last step. If only that step has moved, a manager's raise is added afresh.
 fn revise_raise(edit state: State, key: Key, network: Network, made: Adjustment, to_redo: Job?) {
   claim only_moves_jobs(old state, state, key.0)
 
   (system_id, gate) = (key.0, made.job.gate)
   travel = network.minutes_to_gate(gate)
   raise = state.raises.get((system_id, gate))
-  went_by_report = raise?.follows_after is some(reports) and reports > made.number
-  stays = made.setting < (to_redo?.setting else 0)
-    and not (went_by_report and made.job.detour is not none)
-  if not stays { state.raises.remove((system_id, gate)) }
-  if not made.job.is_extra() { return }
+  is_needed = raise is some(it) and is_raise_needed(it, made, to_redo)
 
-  // This job only counts as a step if it left its gate lower than the usual plan has it. So the
-  // gate's last step may have moved, and whatever was planned from that has to follow.
-  own = mark_for(state, key, made, travel).planned
-  if stays and raise?.planned == own { return keep_in_turn(edit state, system_id, network) }
-  state.raises.remove((system_id, gate))
-  return_to_last_step(edit state, system_id, network, gate, max(own, raise?.planned else own))
+  // A job for late water only counts as a step if it left its gate lower than the usual plan has
+  // it. So putting it right may move the gate's last step, unless it shares the raise's.
+  step = mark_for(state, key, made, travel).planned
+  may_have_moved = made.job.is_extra() and not (is_needed and raise?.planned == step)
+  stays = is_needed and not may_have_moved
+  if not stays { state.raises.remove((system_id, gate)) }
+  if may_have_moved {
+    gone = GoneSteps { gate, first: Int.min_value(), last: max(step, raise?.planned else step) }
+    hand_back_jobs(edit state, system_id, network, [gone])
+  }
+
+  if made.job.is_extra() { keep_in_turn(edit state, system_id, network) }
 
   // If the gate still has to be put back, the next replan sees to that.
-  if stays and raise is some(asked) and asked.was_asked_for() {
+  if is_needed and not stays and raise is some(asked) and asked.was_asked_for() {
     _ = add_managers_raise(edit state, system_id, network, gate, asked.due + travel)
   }
 }
 
-// Makes a gate's jobs for the steps up to `planned` into jobs for late water after its last step.
-fn return_to_last_step(
-  edit state: State,
-  system_id: Str,
-  network: Network,
-  gate: Size,
-  planned: Minute,
-) {
-  claim only_moves_jobs(old state, state, system_id)
-
-  last = usual_marks_by_gate(state, system_id, network)[gate].last() else panic("it has been set")
-  for SavedJob { id, job } in jobs_by_gate(state, system_id, network)[gate] {
-    if job.planned > planned { break }
-    _ = state.jobs.update((system_id, id), it => {
-      it.planned = last.planned
-      it.detour = Detour { is_extra: true }
-    })
-  }
-
-  keep_in_turn(edit state, system_id, network)
+// A gate only needs its raise while it stands below its job `to_redo`. Nor does it need one that it
+// only got because its opening for late water seemed to have been made.
+fn is_raise_needed(raise: Raise, made: Adjustment, to_redo: Job?) -> Bool {
+  went_by_report = raise.follows_after is some(reports) and reports > made.number
+  made.setting < (to_redo?.setting else 0) and not (went_by_report and made.job.detour is not none)
 }
 
 // Returns the gates below an adjustment that may have been asked for too little because of its

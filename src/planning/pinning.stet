@@ -64,7 +64,9 @@ fn pin_visits(
   unpin(edit state, system_id, from: start)
   if start == end { return replaced }
 
-  replaced.raises = forget_raises(edit state, system_id, network, start)
+  // The pins have the steps of the raises that are due in their hours.
+  replaced.raises =
+    withdraw_raises(edit state, system_id, network, raise => raise.due >= start, keeps_steps: true)
   for gate in 0..network.channels.size {
     state.pins.put((system_id, gate, start), Pin { start, end, flow: 0 })
   }

@@ -8,7 +8,7 @@ part of planning
 fn plan_put_backs(edit state: State, system_id: Str, network: Network, now: Minute) {
   claim only_moves_jobs(old state, state, system_id)
 
-  withdraw_put_backs(edit state, system_id, network)
+  _ = withdraw_raises(edit state, system_id, network, raise => raise.puts_back)
   has_late_water = state.late_water.count_under(system_id) > 0
   if not has_late_water and not is_any_held_open(state, system_id, network) { return }
   unmet = unmet_steps(state, system_id, network)
@@ -51,20 +51,4 @@ fn put_back_time(slots: [Slot], standing: Flow, asked: Flow) -> Minute? {
   }
 
   none
-}
-
-// Their jobs are then only for late water again.
-fn withdraw_put_backs(edit state: State, system_id: Str, network: Network) {
-  claim only_moves_jobs(old state, state, system_id)
-
-  rows = state.raises.all().under(system_id).to_list().filter(((_, raise)) => raise.puts_back)
-  if rows.is_empty() { return }
-  for ((_, id), job) in state.jobs.all().under(system_id).to_list() {
-    raise = state.raises.get((system_id, job.gate)) else continue
-    if raise.puts_back and raise.planned == job.planned {
-      _ = state.jobs.update((system_id, id), it => { it.detour = Detour { is_extra: true } })
-    }
-  }
-
-  drop_raises(edit state, system_id, network, rows.map(((key, raise)) => (Size(key.1), raise)))
 }

@@ -149,38 +149,56 @@ fn is_raise_to_come(state: State, system_id: Str, done: Job) -> Bool {
   })
 }
 
-// Once the plan is pinned from `start` on, the pins have the raises that are due from then. Returns
-// those, by gate.
-fn forget_raises(
+// Withdraws the raises that are `chosen`, and returns them by gate. With `keeps_steps`, their steps
+// are still to be made, so only their jobs for late water are handed back.
+fn withdraw_raises(
   edit state: State,
   system_id: Str,
   network: Network,
-  start: Minute,
+  chosen: fn(Raise) -> Bool,
+  keeps_steps: Bool = false,
 ) -> List<(Size, Raise)> {
   claim only_moves_jobs(old state, state, system_id)
 
-  due = state.raises.all().under(system_id).to_list().filter_map(((key, raise)) => {
-    if raise.due >= start { some((Size(key.1), raise)) } else { none }
+  withdrawn = state.raises.all().under(system_id).to_list().filter_map(((key, raise)) => {
+    if chosen(raise) { some((Size(key.1), raise)) } else { none }
   })
 
-  drop_raises(edit state, system_id, network, due)
-  due
+  for (gate, _) in withdrawn { state.raises.remove((system_id, gate)) }
+
+  gone =
+    withdrawn.map(((gate, raise)) => GoneSteps { gate, first: raise.planned, last: raise.planned })
+  hand_back_jobs(edit state, system_id, network, gone, keeps_steps)
+  withdrawn
 }
 
-// A job for late water that had the step of one of these raises goes back to its gate's last.
-fn drop_raises(edit state: State, system_id: Str, network: Network, raises: [(Size, Raise)]) {
+// The steps from `first` to `last` are no longer in a gate's plan.
+data GoneSteps { gate: Size, first: Minute, last: Minute }
+
+// Makes the jobs for these steps into jobs for late water, which have their gate's last step. It
+// stops at a job that still makes a step, since the later ones come after that instead.
+fn hand_back_jobs(
+  edit state: State,
+  system_id: Str,
+  network: Network,
+  gone: [GoneSteps],
+  keeps_steps: Bool = false,
+) {
   claim only_moves_jobs(old state, state, system_id)
 
-  if raises.is_empty() { return }
-  for (gate, _) in raises { state.raises.remove((system_id, gate)) }
-
+  if gone.is_empty() { return }
   marks = usual_marks_by_gate(state, system_id, network)
   jobs = jobs_by_gate(state, system_id, network)
-  for (gate, raise) in raises {
-    last = marks[gate].last() else panic("only a gate that has been adjusted is raised")
+  for GoneSteps { gate, first, last } in gone {
+    made = marks[gate].last() else panic("only a gate that has been adjusted is raised")
     for SavedJob { id, job } in jobs[gate] {
-      if makes_a_step(job) { break }
-      if job.planned == raise.planned { set_planned(edit state, (system_id, id), last.planned) }
+      is_gone = first <= job.planned <= last
+      if makes_a_step(job) and (keeps_steps or not is_gone) { break }
+      if not is_gone { continue }
+      _ = state.jobs.update((system_id, id), it => {
+        it.planned = made.planned
+        it.detour = Detour { is_extra: true }
+      })
     }
   }
 }
