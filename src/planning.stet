@@ -23,6 +23,7 @@ import ./series { Minute, Series, Step }
 import ./sharing
 import ./state {
   Adjustment, holder_of, Job, Key, manager_role, Raise, Replaced, Revision, State, Undo,
+  was_added_before,
 }
 
 // Every change replans a whole system, so these keep that quick.

@@ -15,6 +15,10 @@ pub data System { name: Name, network: Network, described_at: Minute }
 
 pub type Key = (Text, Text)  // a system's id, and then the row's own
 
+// Whether one row was added before another. Every id comes from `tx.new_id()`, whose ids rise even
+// if the clock goes back. So they can order what happened within one minute, which times can't.
+pub fn was_added_before(id: Str, other_id: Str) -> Bool { id < other_id }
+
 // An adjustment that's still to be made. `planned` is by the release clock, and `due` by the real
 // one.
 pub data Job {
@@ -85,6 +89,13 @@ pub data Revision {
   asked: List<(Text, Flow)> = [],     // each claimed job's setting until then, if it affected any
 }
 
+pub fn Revision.has_pinned(self) -> Bool { @replaced.start < @from }
+
+// Returns what a job asked for until this, if it was claimed.
+pub fn Revision.asked_by(self, job_id: Str) -> Flow? {
+  (try @asked.first_where(job => job.0 == job_id)).1
+}
+
 // The rows that a report's replanning changed, as they were before. Those that it added are none.
 pub data Undo {
   id: Text,  // the report's
@@ -98,6 +109,10 @@ pub data Undo {
   revisions: List<(Key, Revision?)> = [],
 }
 
+// Whether the report went by its job as it was before the orders changed. Only such a report saves
+// a revision, for the pins that it makes again.
+pub fn Undo.was_backdated(self) -> Bool { not @revisions.is_empty() }
+
 pub type State {
   pub systems: store.Table<Text, System> = store.Table(),
   pub orders: store.Table<Key, Order> = store.Table(),
@@ -110,8 +125,8 @@ pub type State {
   // What an adjustment's job asked for when it was done, if the orders changed before its report.
   pub asked: store.Table<Key, Flow> = store.Table(),
 
-  // The changes to the orders that a claimed job may have been done before. Each has a lower id
-  // than the jobs that it added.
+  // The changes to the orders that a claimed job may have been done before. Each gets its id before
+  // the jobs that it adds get theirs.
   pub revisions: store.Table<Key, Revision> = store.Table(),
 
   // An adjustment settles its gate's steps up to its job's `planned`. If the orders changed ahead

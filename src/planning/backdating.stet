@@ -87,16 +87,20 @@ fn forget_revisions(edit state: State, system_id: Str, network: Network) {
   }
 }
 
-// A job asked for `setting` until `revision`, whose id is `until`. That one and those after it
-// change the plan from the minute `from` on.
-data Version { setting: Flow, until: Text, revision: Revision, from: Minute }
+// A job as it was before the orders changed. It asked for `setting` until `revision`. That one and
+// those after it change the plan from the minute `from` on.
+data Version { setting: Flow, revision_id: Text, revision: Revision, from: Minute }
+
+// Whether an open job is only there because of the changes that ended this version.
+fn Version.is_without(self, id: Str, job: Job) -> Bool {
+  was_added_before(@revision_id, id) and job.planned >= @from
+}
 
 // Whether an adjustment was made after this version had been replaced. Within that minute, it was
 // unless it had been reported already, or was just what its job had asked for.
 fn Version.ended_before(self, id: Str, made: Adjustment) -> Bool {
-  Revision { at, reports, asked, .. } = @revision
-  if made.at != at { return made.at > at }
-  made.number >= reports and not asked.any(job => job.0 == id and job.1 == made.setting)
+  if made.at != @revision.at { return made.at > @revision.at }
+  made.number >= @revision.reports and @revision.asked_by(id) != made.setting
 }
 
 // Returns the earlier version of its job that an adjustment goes by, and saves what that asked for.
@@ -119,33 +123,46 @@ fn choose_version(edit state: State, key: Key) -> Version? {
 // Returns the version of its job that an adjustment carried out, if that has been revised since.
 // It has to have been the job's turn, but any job that has been added ahead of it doesn't count.
 fn version_done(state: State, key: Key, made: Adjustment) -> Version? {
-  system_id = key.0
-  revisions = state.revisions.all().under(system_id).to_list().filter(((_, it)) => it.at >= made.at)
-  if revisions.is_empty() { return none }
+  (system_id, id) = (key.0, key.1)
+  rows = state.revisions.all().under(system_id).to_list().filter(((_, it)) => it.at >= made.at)
+  if rows.is_empty() { return none }
+  revisions = rows.map(row => row.1)
   ahead = jobs_ahead(state, system_id, made.job)
-  var is_current = ahead.is_empty() and made.setting == made.job.setting
-  if is_current and made.at == made.job.due { return none }
+  if ahead.is_empty() and goes_by_present_job(revisions, id, made) { return none }
 
-  // Any pins since have taken it as done when due, so they're made again even if it's unchanged.
-  if revisions.any(((_, it)) => it.replaced.start < it.from) { is_current = false }
-  if is_current and made.at > made.job.due { return none }
-
-  // Every version that the job had in the minute of the work counts, including its present one.
-  var found: Size? = none
-  for index, (_, revision) in revisions {
-    (_, setting) = revision.asked.first_where(((job_id, _)) => job_id == key.1) else continue
-    if setting == made.setting and found is none { found = index }
-    if revision.at > made.at {
-      is_current = false
-      break
-    }
+  first = try end_of_version(revisions, id, made)
+  version = Version {
+    setting: made.setting,
+    revision_id: rows[first].0.1,
+    revision: revisions[first],
+    from: first_revised(state, system_id, revisions[first..]),
   }
 
-  if is_current { return none }
-  since = revisions[try found..]
-  (until, from) = (since[0].0.1, first_revised(state, system_id, since.map(row => row.1)))
-  if ahead.any(saved => saved.id < until or saved.job.planned < from) { return none }
-  Version { setting: made.setting, until, revision: since[0].1, from }
+  if ahead.all(saved => version.is_without(saved.id, saved.job)) { version } else { none }
+}
+
+// Whether an adjustment can be planned by its job as it stands, despite the `revisions` since.
+fn goes_by_present_job(revisions: [Revision], id: Str, made: Adjustment) -> Bool {
+  if made.setting != made.job.setting { return false }
+  if made.at == made.job.due { return true }
+
+  // Any pins since have taken it as done when due, so they're made again even if it's unchanged.
+  if revisions.any(it => it.has_pinned()) { return false }
+
+  // A late job needs no pins. An early one does, unless it may have been done after the changes.
+  made.at > made.job.due or not revisions.any(it => it.at > made.at and it.asked_by(id) is not none)
+}
+
+// Returns the position of the first revision until which the job asked for the setting that was
+// made. Every version that it had in the minute of the work counts, but no later one.
+fn end_of_version(revisions: [Revision], id: Str, made: Adjustment) -> Size? {
+  for index, revision in revisions {
+    asked = revision.asked_by(id) else continue
+    if asked == made.setting { return index }
+    if revision.at > made.at { break }
+  }
+
+  none
 }
 
 // Returns the first minute that these revisions would have changed, had every report been in.
@@ -246,8 +263,7 @@ fn take_back_work(edit past: State, own: Key, version: Version) {
   }
 
   for (key, job) in past.jobs.all().under(system_id).to_list() {
-    is_new = key.1 > version.until and job.planned >= from
-    if is_new or gone_on.has(job.gate) { past.jobs.remove(key) }
+    if version.is_without(key.1, job) or gone_on.has(job.gate) { past.jobs.remove(key) }
   }
 
   for (row, raise) in past.raises.all().under(system_id).to_list() {
@@ -257,8 +273,7 @@ fn take_back_work(edit past: State, own: Key, version: Version) {
 
 // Puts back the orders, and the pins. Returns the minute from which those are to be made again.
 fn take_back_revisions(edit past: State, system_id: Str, version: Version) -> Minute {
-  rows = past.revisions.all().under(system_id).to_list()
-  revisions = rows.filter(((key, _)) => key.1 >= version.until).map(row => row.1)
+  revisions = past.revisions.all().under(system_id).from((system_id, version.revision_id)).values()
   for revision in reverse revisions {
     restore(edit past.orders, revision.orders.map(((id, was)) => ((system_id, id), was)))
   }

@@ -120,8 +120,8 @@ fn correct_late_water(
   for (other, known) in state.late_water.all().under(system_id).to_list() {
     // A spill has no adjustment. It came first if it's older than this job, or than its work.
     source = state.adjustments.get(other)
-    is_earlier =
-      source.map(it => it.number < made.number) else (other < key or known.reported <= made.at)
+    is_earlier = source.map(it => it.number < made.number)
+      else (was_added_before(other.1, key.1) or known.reported <= made.at)
     if known.is_for_orders and not is_earlier { continue }
     var late = known
     if is_earlier {

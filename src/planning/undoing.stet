@@ -63,14 +63,13 @@ fn undo_report(edit state: State, system_id: Str, id: Str, now: Minute) -> Bool 
   claim only_moves_jobs(old state, state, system_id)
 
   undo = state.undos.get(system_id) else return false
-  was_backdated = not undo.revisions.is_empty()
-  is_timeless = was_backdated and undo.late_water.is_empty()
+  is_timeless = undo.was_backdated() and undo.late_water.is_empty()
   if undo.id != id or (undo.reported != now and not is_timeless) { return false }
 
   // A job that has been claimed since may be for a step that only the report's pins have, or that
   // was only there to put its gate back.
   is_extra = state.adjustments.get((system_id, id))?.job.is_extra() == true
-  if (was_backdated or is_extra)
+  if (undo.was_backdated() or is_extra)
       and undo.jobs.any(((key, was)) => holder_of(state.jobs.get(key)) != holder_of(was)) {
     return false
   }
