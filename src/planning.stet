@@ -18,7 +18,7 @@ import ./late_water { LateWater, Report, Share }
 import ./minutes
 import ./network { Channel, Flow, max_flow, Network }
 import ./pins { Pin }
-import ./schedule { Course, Detour, Flows, Mark, Progress, Slot }
+import ./schedule { Course, Detour, Flows, Mark, Overrun, Progress, Slot }
 import ./series { Minute, Series, Step }
 import ./sharing
 import ./state {

@@ -218,22 +218,6 @@ fn pin_in_hindsight(edit state: State, edit tx: Tx, key: Key, version: Version) 
   state.revisions.put((system_id, tx.new_id()), revision)
 }
 
-// Saves the late water that this adjustment would have told of, going by the plan at the time.
-fn track_in_hindsight(
-  edit state: State,
-  key: Key,
-  version: Version,
-  made: Adjustment,
-  now: Minute,
-) {
-  var (past, _) = rewound(state, key, version)
-
-  // allow(lost-edit): the rows that this changes are copied back.
-  track_late_water(edit past, key.0, key.1, made, now)
-  restore(edit state.late_water, old_rows(past.late_water, state.late_water))
-  restore(edit state.overruns, old_rows(past.overruns, state.overruns))
-}
-
 // Returns the state without the changes since this version, and the first minute that they pinned.
 fn rewound(state: State, key: Key, version: Version) -> (State, Minute) {
   var past = copy state

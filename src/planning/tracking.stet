@@ -2,26 +2,37 @@
 // has the sums.
 part of planning
 
-// Saves the late water that an adjustment tells of, and what it changes about any other.
-fn track_late_water(edit state: State, system_id: Str, id: Str, made: Adjustment, now: Minute) {
+// The rows of late water that a report adds or revises, and the overrun at its gate if it was one.
+data News { rows: List<(Key, LateWater)> = [], overrun: Overrun? = none }
+
+// Returns the late water that an adjustment tells of, and what it changes about any other.
+fn late_water_news(state: State, key: Key, made: Adjustment, now: Minute) -> News {
   Adjustment { job, at, setting, .. } = made
-  if at == job.due and setting == job.setting { return }
+  if at == job.due and setting == job.setting { return News {} }
+  system_id = key.0
   earlier = state.late_water.all().under(system_id).to_list()
-  if at <= job.due and earlier.is_empty() { return }
+  if at <= job.due and earlier.is_empty() { return News {} }
 
   network = network_of(state, system_id)
   report = report_of(state, system_id, network, made)
   Course { needs, gates, flows } = course_of(state, system_id, network)
-  for (key, late) in earlier {
+  var rows = List<(Key, LateWater)>()
+  for (other, late) in earlier {
     revised = late.after(report, network, flows)
-    if revised != late { state.late_water.put(key, revised) }
+    if revised != late { rows.push((other, revised)) }
   }
 
   known = earlier.map(row => row.1)
-  (late, overrun) =
-    late_water.of_report(network, needs, flows, gates, known, report, now) else return
-  state.late_water.put((system_id, id), late)
-  if overrun is some(over) { state.overruns.put((system_id, job.gate, over.end), over) }
+  (late, overrun) = late_water.of_report(network, needs, flows, gates, known, report, now)
+    else return News { rows }
+  rows.push((key, late))
+  News { rows, overrun }
+}
+
+fn save_late_water(edit state: State, system_id: Str, gate: Size, news: News) {
+  for (key, late) in news.rows { state.late_water.put(key, late) }
+
+  if news.overrun is some(over) { state.overruns.put((system_id, gate, over.end), over) }
 }
 
 // `made` is its gate's latest adjustment.

@@ -13,13 +13,16 @@ fn plan_for_report(edit state: State, edit tx: Tx, system_id: Str, id: Str, made
   (before, now) = (copy state, minutes.of(tx.now))
   version = choose_version(edit state, key)
   right = state.corrected(key, made)
-  if version is some(done) {
-    track_in_hindsight(edit state, key, done, right, now)
-    pin_in_hindsight(edit state, edit tx, key, done)
+
+  // A backdated report's late water goes by the plan as it was at the time of the work.
+  news = if version is some(done) {
+    late_water_news(rewound(state, key, done).0, key, right, now)
   } else {
-    track_late_water(edit state, system_id, id, right, now)
+    late_water_news(state, key, right, now)
   }
 
+  save_late_water(edit state, system_id, made.job.gate, news)
+  if version is some(done) { pin_in_hindsight(edit state, edit tx, key, done) }
   count_as_raise(edit state, key, made.job)
   replan(edit state, edit tx, system_id)
   forget_late_water(edit state, system_id, now)
