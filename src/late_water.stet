@@ -1,5 +1,6 @@
 // Keeps track of the water that passed a gate because it was shut or lowered late, and of what the
 // gates below may do about it. Times are by the release clock, unless they say otherwise.
+import server/store
 import ./catching { Limits }
 import ./network { Flow, max_flow, Network }
 import ./schedule { Course, Flows, Mark, Overrun, Progress, Slot }
@@ -32,6 +33,9 @@ fn Share.after_raising(self, gate: Size) -> Share {
   }
 }
 
+// Water that the usual plan would spill, and that gates may be opened for. It's usually from a late
+// closing or lowering. A spill is kept as one too, since it's shared out and caught in the same
+// way.
 pub data LateWater {
   step: Minute,  // when the step that was to stop it was planned for
   start: Minute,
@@ -40,9 +44,11 @@ pub data LateWater {
   shares: List<Share>,    // by gate
   overran: Size? = none,  // the gate that let it through, if that was an Overrun
 
-  // It's a spill that a gate was raised for, which is only taken while the orders need it.
-  is_for_orders: Bool = false,
+  // A manager raised a gate for it, so it has no report. It's only taken while the orders need it.
+  is_spill: Bool = false,
 }
+
+pub LateWater is store.Row { is_spill as "is_for_orders" }
 
 // A job that has just been reported. `standing` is the setting that its gate had.
 pub data Report { gate: Size, job: Slot, at: Minute, setting: Flow, standing: Flow }
@@ -188,7 +194,7 @@ pub fn LateWater.after(self, report: Report, network: Network, flows: [Flows]) -
   var shares = copy @shares
 
   // A gate was low before any spill that it's opened for, so that job's step says nothing new.
-  if is_low and job.planned < @step and not (@is_for_orders and job.detour.is_extra) {
+  if is_low and job.planned < @step and not (@is_spill and job.detour.is_extra) {
     for other, edit share in shares {
       share = share.cut_by(gate, flows[other].inflow.flow_at(@step - 1))
     }
@@ -299,12 +305,12 @@ pub fn limits(
 
   var ceilings = List<Series>(), floors = List<Series>()
   var opens_from = if gives_way { earliest } else { max(told, earliest) }
-  for LateWater { step, start, end, reported, shares, overran: _, is_for_orders } in known {
+  for LateWater { step, start, end, reported, shares, overran: _, is_spill } in known {
     if end <= reported - travel and not gives_way { continue }
     Share { most, kept, cut: _ } = shares[gate]
     since = max(start, last?.at else start)
     ceilings.push(
-      if is_for_orders {
+      if is_spill {
         still_ordered(ordered, since, end, most)
       } else {
         Series.between(since, end, most)

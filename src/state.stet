@@ -103,11 +103,13 @@ pub data Undo {
   jobs: List<(Key, Job?)>,
   late_water: List<(Key, LateWater?)>,
   overruns: List<((Text, Int, Minute), Overrun?)>,
-  settled_until: List<(Key, Minute?)> = [],
+  moved_steps: List<(Key, Minute?)> = [],
   pins: List<((Text, Int, Minute), Pin?)> = [],
   raises: List<((Text, Int), Raise?)> = [],
   revisions: List<(Key, Revision?)> = [],
 }
+
+pub Undo is store.Row { moved_steps as "settled_until" }
 
 // Whether the report went by its job as it was before the orders changed. Only such a report saves
 // a revision, for the pins that it makes again.
@@ -129,17 +131,16 @@ pub type State {
   // the jobs that it adds get theirs.
   pub revisions: store.Table<Key, Revision> = store.Table(),
 
-  // An adjustment settles its gate's steps up to its job's `planned`. If the orders changed ahead
-  // of an early one, this has the time that it, and those around it, settle them up to instead.
-  // It also has the step of a second visit that raised a gate.
-  pub settled_until: store.Table<Key, Minute> = store.Table(),
+  // The step that a past visit counts as having made, where that's no longer its job's `planned`.
+  // An adjustment can't be altered, so `move_visit` keeps that here, under the visit's key.
+  pub moved_steps: store.Table<Key, Minute> = store.Table(),
 
   // The plan that was kept for the water that such an adjustment let through, by system, gate and
   // start.
   pub pins: store.Table<(Text, Int, Minute), Pin> = store.Table(),
 
-  // The late water that may still need catching, under the key of the adjustment that ended it.
-  // Water that a gate was raised for because it was spilling is here too, under a key of its own.
+  // The late water that may still need catching, under the key of the adjustment that ended it. A
+  // spill has no adjustment, so it gets a new id when its gate is raised.
   pub late_water: store.Table<Key, LateWater> = store.Table(),
 
   // By system, gate and end. They outlast their water, since later shares can depend on them.
@@ -152,7 +153,7 @@ pub type State {
   pub undos: store.Table<Text, Undo> = store.Table(),
 }
 
-pub State is store.Tables
+pub State is store.Tables { moved_steps as "settled_until" }
 
 // Returns a system's orders, in the order that they were placed.
 pub fn State.orders_of(self, system_id: Str) -> List<Order> {
@@ -270,7 +271,7 @@ pub State is saved_state.Stored {
       corrections,
       asked: _,
       revisions: _,
-      settled_until: _,
+      moved_steps: _,
       pins: _,
       late_water: _,
       overruns: _,

@@ -236,7 +236,7 @@ fn take_back_work(edit past: State, own: Key, version: Version) {
   own_gate = past.adjustments.get(own)?.job.gate
   var gone_on = Set<Size>()
   for (key, made) in past.adjustments.all().under(system_id).to_list() {
-    planned = past.settled_until.get(key) else made.job.planned
+    planned = past.moved_steps.get(key) else made.job.planned
     due = made.job.due - network.minutes_to_gate(made.job.gate)
     if made.job.gate != own_gate
         and min(planned, due) >= from
@@ -277,7 +277,7 @@ fn take_back_revisions(edit past: State, system_id: Str, version: Version) -> Mi
 
   var since = version.from
   for Revision { replaced, .. } in reverse revisions {
-    for (id, planned) in replaced.planned { set_planned(edit past, (system_id, id), planned) }
+    for (id, planned) in replaced.planned { move_visit(edit past, (system_id, id), planned) }
 
     since = min(since, replaced.start)
   }

@@ -66,8 +66,9 @@ fn correct_afterward(
 
   system_id = key.0
 
-  // The right setting may be one that its job asked for before the orders changed.
-  version = if state.settled_until.has(key) { none } else { choose_version(edit state, key) }
+  // The right setting may be one that its job asked for before the orders changed. But once its
+  // step has moved, the plan has been built on the version that it had.
+  version = if was_moved(state, key) { none } else { choose_version(edit state, key) }
   made = state.corrected(key, typed)
 
   to_redo = jobs_to_redo(state, system_id, network)[made.job.gate]

@@ -71,7 +71,7 @@ fn add_usual_marks(edit marks: List<Mark>, state: State, key: Key, made: Adjustm
   (gate, own) = (made.job.gate, mark_for(state, key, made, travel))
   detour = made.job.detour else return marks.push(own)
   for index, mark in detour.skipped {
-    marks.push(as_settled(state, skipped_key(key, index), gate, Mark {
+    marks.push(as_moved(state, skipped_key(key, index), gate, Mark {
       ..mark,
       at: min(mark.at, own.at),
     }))
@@ -94,13 +94,10 @@ fn mark_for(state: State, key: Key, made: Adjustment, travel: Int) -> Mark {
   claim result.setting == state.setting_of(key, made) and result.at + travel == made.at
 
   Adjustment { job, at, setting, .. } = state.corrected(key, made)
-  as_settled(state, key, job.gate, Mark { planned: job.planned, at: at - travel, setting })
+  as_moved(state, key, job.gate, Mark { planned: job.planned, at: at - travel, setting })
 }
 
-fn as_settled(state: State, key: Key, gate: Size, mark: Mark) -> Mark {
-  planned = state.settled_until.get(key) else return mark
+fn as_moved(state: State, key: Key, gate: Size, mark: Mark) -> Mark {
+  planned = state.moved_steps.get(key) else return mark
   Mark { ..mark, planned, is_pinned: state.pins.has((key.0, gate, planned)) }
 }
-
-// Returns the key in `settled_until` for a slot that an adjustment's job skipped.
-fn skipped_key(key: Key, index: Int) -> Key { (key.0, "{key.1}/{index}") }

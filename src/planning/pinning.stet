@@ -76,7 +76,7 @@ fn pin_visits(
     state.pins.put((system_id, gate, pin.start), pin)
     if at < start { continue }
     key: Key = (system_id, id else continue)
-    set_planned(edit state, key, at)
+    move_visit(edit state, key, at)
     replaced.planned.push((key.1, planned))
   }
 

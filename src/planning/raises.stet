@@ -133,7 +133,7 @@ fn count_as_raise(edit state: State, key: Key, job: Job) {
   // This gate's raise has been made already, so only the followers' are saved.
   raise = survey.raise_at(gate, own.at)
   add_followers(edit state, system_id, survey, gate, raise)
-  state.settled_until.put(if skips > 0 { skipped_key(key, 0) } else { key }, raise.planned)
+  move_visit(edit state, if skips > 0 { skipped_key(key, 0) } else { key }, raise.planned)
   keep_in_turn(edit state, system_id, network)
 }
 

@@ -93,7 +93,7 @@ fn spill_for(
     most: if network.path_to(other).has(gate) { needs[other].flow_at(start) } else { 0 },
   })
 
-  LateWater { step: start, start, end, reported: due, shares, is_for_orders: true }
+  LateWater { step: start, start, end, reported: due, shares, is_spill: true }
 }
 
 // Returns what the orders need at each gate, less what has been cut off `from` this minute on. A

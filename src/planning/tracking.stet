@@ -129,18 +129,15 @@ fn correct_late_water(
 
   var earlier = List<LateWater>()
   for (other, known) in state.late_water.all().under(system_id).to_list() {
-    // A spill has no adjustment. It came first if it's older than this job, or than its work.
-    source = state.adjustments.get(other)
-    is_earlier = source.map(it => it.number < made.number)
-      else (was_added_before(other.1, key.1) or known.reported <= made.at)
-    if known.is_for_orders and not is_earlier { continue }
+    is_earlier = was_known_before(state, other, known, key, made)
+    if known.is_spill and not is_earlier { continue }
     var late = known
     if is_earlier {
       if mistaken.is_low() { late = late.without_cuts_by(gate) }
       earlier.push(late)
       late = late.after(report, network, course.flows)
-    } else if source is some(later) and later.number > made.number {
-      late = late.following(network.gates_below(later.job.gate), before, course)
+    } else if other != key {
+      late = late.following(network.gates_below(source_of(state, other).job.gate), before, course)
     }
 
     if state.raises.get((system_id, gate))?.was_asked_for() == true {
@@ -150,11 +147,25 @@ fn correct_late_water(
     state.late_water.put(other, late)
   }
 
-  // Once it's pinned, the plan no longer shows that the job was late.
-  if state.settled_until.has(key) { return }
+  // Once its step has moved, the plan no longer shows that the job was late.
+  if was_moved(state, key) { return }
   Course { needs, gates, flows } = course
   found = late_water.of_report(network, needs, flows, gates, earlier, report, now)?.0
   if late_water.corrected(state.late_water.get(key), found) is some(own) {
     state.late_water.put(key, own)
   }
+}
+
+// Whether some late water was known of before the report of `made`. A spill was if it's older than
+// that adjustment's job, or than its work.
+fn was_known_before(state: State, key: Key, late: LateWater, own: Key, made: Adjustment) -> Bool {
+  if late.is_spill {
+    return was_added_before(key.1, own.1) or late.reported <= made.at
+  }
+
+  source_of(state, key).number < made.number
+}
+
+fn source_of(state: State, late_water_key: Key) -> Adjustment {
+  state.adjustments.get(late_water_key) else panic("only a spill has no adjustment")
 }

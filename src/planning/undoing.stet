@@ -32,7 +32,7 @@ fn plan_for_report(edit state: State, edit tx: Tx, system_id: Str, id: Str, made
     jobs: old_rows(before.jobs, state.jobs),
     late_water: old_rows(before.late_water, state.late_water),
     overruns: old_rows(before.overruns, state.overruns),
-    settled_until: old_rows(before.settled_until, state.settled_until),
+    moved_steps: old_rows(before.moved_steps, state.moved_steps),
     pins: old_rows(before.pins, state.pins),
     raises: old_rows(before.raises, state.raises),
     revisions: old_rows(before.revisions, state.revisions),
@@ -86,7 +86,7 @@ fn undo_report(edit state: State, system_id: Str, id: Str, now: Minute) -> Bool 
 
   restore(edit state.late_water, undo.late_water)
   restore(edit state.overruns, undo.overruns)
-  restore(edit state.settled_until, undo.settled_until)
+  restore(edit state.moved_steps, undo.moved_steps)
   restore(edit state.pins, undo.pins)
   restore(edit state.raises, undo.raises)
   restore(edit state.revisions, undo.revisions)

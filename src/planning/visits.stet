@@ -9,6 +9,11 @@ fn Visit.new(take id: Text?, gate: Size, mark: Mark) -> Visit {
   Visit { id, gate, planned: mark.planned, at: mark.at, setting: mark.setting }
 }
 
+// A slot that an adjustment's job skipped is a past visit too, and can be moved by itself. It has
+// no row, so its key is the adjustment's and its position. No real id has a slash, and saved data
+// has these keys, so their form has to stay.
+fn skipped_key(key: Key, index: Int) -> Key { (key.0, "{key.1}/{index}") }
+
 // Each gate's visits are in turn.
 fn visits_of(state: State, system_id: Str, network: Network) -> List<Visit> {
   travel = network.minutes_to_gates()
@@ -47,12 +52,16 @@ fn last_clear_minute(visits: [Visit], limit: Minute) -> Minute {
   minute
 }
 
-fn set_planned(edit state: State, key: Key, planned: Minute) {
+// Has a visit count for another step. That happens when its hours are pinned, when it turns out to
+// have been a raise, and when it has to keep its turn behind one that moved.
+fn move_visit(edit state: State, key: Key, planned: Minute) {
   claim only_moves_jobs(old state, state, key.0)
 
   is_open = state.jobs.update(key, job => { job.planned = planned })
-  if not is_open { state.settled_until.put(key, planned) }
+  if not is_open { state.moved_steps.put(key, planned) }
 }
+
+fn was_moved(state: State, adjustment_key: Key) -> Bool { state.moved_steps.has(adjustment_key) }
 
 // Once some of a gate's visits have been planned afresh, moves up any that they have overtaken.
 fn keep_in_turn(edit state: State, system_id: Str, network: Network) {
@@ -62,7 +71,7 @@ fn keep_in_turn(edit state: State, system_id: Str, network: Network) {
   for Visit { id, gate, planned, .. } in visits_of(state, system_id, network) {
     key: Key = (system_id, id else continue)
     if state.jobs.has(key) { break }
-    if planned < last[gate] { state.settled_until.put(key, last[gate]) }
+    if planned < last[gate] { move_visit(edit state, key, last[gate]) }
     last[gate] = max(last[gate], planned)
   }
 
@@ -72,6 +81,6 @@ fn keep_in_turn(edit state: State, system_id: Str, network: Network) {
   }
 
   for ((_, id), job) in state.jobs.all().under(system_id).to_list() {
-    if job.planned < last[job.gate] { set_planned(edit state, (system_id, id), last[job.gate]) }
+    if job.planned < last[job.gate] { move_visit(edit state, (system_id, id), last[job.gate]) }
   }
 }
