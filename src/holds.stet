@@ -3,12 +3,11 @@
 // The usual plan is made as if no gate were ever held, so that a hold can't move the jobs that an
 // order depends on. Each job's Detour says what that plan is to count in its place.
 import ./network { Channel, Flow }
-import ./pins { Pin }
 import ./schedule {
   are_workable, Detour, final_setting, is_sound, keep_their_turn, Mark, Progress, serve_claims,
   Slot,
 }
-import ./series { in_order, Minute, Series }
+import ./series { in_order, Minute, Series, Step }
 
 // Returns an adjustment as the usual plan counts it, which is straight after `previous`. An extra
 // job changes nothing there, unless it left the gate too low or held up the next usual job.
@@ -38,22 +37,29 @@ pub fn choose(
 
   times = times_since(usual.times() + least.times() + most.times() + raised.times(), last)
   ahead = leeway_ahead(times, usual, least, most)
-  var held = List<Pin>(), current = last?.setting else 0
+  var steps = List<Step>(), current = last?.setting else 0, is_held = false
   for index in 1..times.size {
-    (start, end) = (times[index - 1], times[index])
-    (as_usual, needed) = (usual.flow_at(start), least.flow_at(start))
-    if raised.has_step_at(start) { current = raised.flow_at(start) }
+    invariant series.is_strict(steps) and (is_held or series.ends_shut(steps))
+    invariant every step in steps { step.at < times[index - 1] and step.flow <= channel.capacity }
+
+    at = times[index - 1]
+    (as_usual, needed) = (usual.flow_at(at), least.flow_at(at))
+    if raised.has_step_at(at) { current = raised.flow_at(at) }
     if ahead[index - 1] is some(leeway) and max(needed, current) > as_usual {
       // As after any job, a gate that was set further open than it need be is corrected at once.
-      highest = if start == last?.at { leeway.least } else { leeway.most }
+      highest = if at == last?.at { leeway.least } else { leeway.most }
       if not needed <= current <= highest { current = leeway.least }
-      held.push(Pin { start, end, flow: current })
+      steps.push(Step { at, flow: min(current, channel.capacity) })
+      is_held = true
     } else {
+      if is_held { steps.push(Step { at, flow: 0 }) }
       current = as_usual
+      is_held = false
     }
   }
 
-  pins.apply(Series {}, held, channel)
+  if is_held { steps.push(Step { at: times[times.size - 1], flow: 0 }) }
+  Series { steps }
 }
 
 // Returns the settings that would do from each of `times` until the end of a hold, if there's one
