@@ -15,7 +15,7 @@ import ./water { Fate }
 type Few = Int where 0 <= it <= 7
 data Reach { parent: Few, travel: Few, loss: Few, capacity: Few }
 data Request { wetland: Few, flow: Few, notice: Few, length: Few }
-data Report { gate: Few, minutes_ago: Few, setting: Few? }  // With none, it's set as asked.
+data Errand { gate: Few, minutes_ago: Few, setting: Few? }  // With none, it's set as asked.
 
 type Person = meg | olly | pat  // Meg is the manager.
 
@@ -25,7 +25,7 @@ type Event =
   | take_job(Person, Few)
   | take_gate(Person, Few)  // all of its jobs that are free
   | give_up(Person, Few)
-  | report(Person, Report)
+  | report(Person, Errand)
   | raise(Few)
   | correct(Few, Handiwork)  // a gate's latest adjustment
   | make_up(Few, Few?)       // an order that has water outstanding, and a flow
@@ -1267,7 +1267,7 @@ test "a make-up that pins the plan doesn't stop a gate from waiting for late wat
       .after_lapse(0, Lapse { earlier_lowerings: 1, lateness: 1, report_delay: none })
     else panic("the first gate has two lowerings")
   for (gate, minutes_ago, setting) in [(2, 1, none), (0, 0, none), (1, 1, Few.of(1))] {
-    season.apply_and_check(:report(:olly, Report { gate, minutes_ago, setting }))
+    season.apply_and_check(:report(:olly, Errand { gate, minutes_ago, setting }))
   }
 
   season.work_until(season.now)

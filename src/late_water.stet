@@ -51,7 +51,7 @@ pub data LateWater {
 pub LateWater is store.Row { is_spill as "is_for_orders" }
 
 // A job that has just been reported. `standing` is the setting that its gate had.
-pub data Report { gate: Size, job: Slot, at: Minute, setting: Flow, standing: Flow }
+pub data ReportedJob { gate: Size, job: Slot, at: Minute, setting: Flow, standing: Flow }
 
 // Returns the late water that a report tells of, if a gate below could take any, and its Overrun if
 // an order needs some. The marks in `gates` end with the report's own. `now` is by the real clock.
@@ -61,10 +61,10 @@ pub fn of_report(
   flows: [Flows],
   gates: [Progress],
   earlier: [LateWater],
-  report: Report,
+  report: ReportedJob,
   now: Minute,
 ) -> (LateWater, Overrun?)? {
-  Report { gate, job, at, setting, standing } = report
+  ReportedJob { gate, job, at, setting, standing } = report
   Progress { marks, overruns, .. } = gates[gate]
   if at <= job.due or standing == 0 { return none }
   lowering = next_lowering(flows[gate].inflow, marks)
@@ -115,13 +115,13 @@ pub fn of_report(
 // The orders below an overrun share what the gate stood at. But once a gate below has been opened
 // for more than that, nobody is sent to take it back.
 fn flow_for_orders(
-  report: Report,
+  report: ReportedJob,
   step: Minute,
   network: Network,
   flows: [Flows],
   gates: [Progress],
 ) -> Flow {
-  Report { gate, standing, .. } = report
+  ReportedJob { gate, standing, .. } = report
   short = flows[gate].allowance.steps.first_where(it => it.at >= step and it.flow > standing)
     else return standing
   made = network.gates_below(gate).filter_map(below => gates[below].marks.last()?.planned)
@@ -132,7 +132,7 @@ fn flow_for_orders(
 // passed.
 fn LateWater.is_needed(
   self,
-  report: Report,
+  report: ReportedJob,
   network: Network,
   needs: [Series],
   flows: [Flows],
@@ -182,14 +182,14 @@ fn stood_before(step: Minute, inflow: Series, marks: [Mark]) -> Flow {
 }
 
 // Whether the reported gate has a share, and its job doesn't come before this water.
-fn LateWater.concerns(self, report: Report) -> Bool {
+fn LateWater.concerns(self, report: ReportedJob) -> Bool {
   @shares[report.gate].most > 0 and (@step <= report.job.planned or @start <= report.job.due)
 }
 
 // Returns this water with the shares that a later report leaves. A gate that's set low, or that's
 // lowered ahead of its job, isn't opened again for water that was known of by then.
-pub fn LateWater.after(self, report: Report, network: Network, flows: [Flows]) -> LateWater {
-  Report { gate, job, at, setting, standing } = report
+pub fn LateWater.after(self, report: ReportedJob, network: Network, flows: [Flows]) -> LateWater {
+  ReportedJob { gate, job, at, setting, standing } = report
   is_low = setting < job.setting
   var shares = copy @shares
 

@@ -14,7 +14,7 @@ import ./catching { Limits }
 import ./demand { Order, OverCapacity }
 import ./forecast
 import ./holds
-import ./late_water { LateWater, Report, Share }
+import ./late_water { LateWater, ReportedJob, Share }
 import ./minutes
 import ./network { Channel, Flow, max_flow, Network }
 import ./pins { Pin }

@@ -36,12 +36,12 @@ fn save_late_water(edit state: State, system_id: Str, gate: Size, news: News) {
 }
 
 // `made` is its gate's latest adjustment.
-fn report_of(state: State, system_id: Str, network: Network, made: Adjustment) -> Report {
+fn report_of(state: State, system_id: Str, network: Network, made: Adjustment) -> ReportedJob {
   Adjustment { job, at, setting, .. } = made
   travel = network.minutes_to_gate(job.gate)
   own = marks_by_gate(state, system_id, network)[job.gate]
   standing = own.get(own.size - 2)?.setting else 0
-  Report { gate: job.gate, job: slot_of(job, travel), at: at - travel, setting, standing }
+  ReportedJob { gate: job.gate, job: slot_of(job, travel), at: at - travel, setting, standing }
 }
 
 // Late water is kept until it has passed every gate, and the jobs up to its end have been reported.
