@@ -33,9 +33,11 @@ const marshes = `
   `
 
 // Returns the system's path.
-fn describe_marshes(manager: TestClient) -> Text {
-  "/systems/{manager.post("/systems", marshes).text_at("id")}"
+fn describe(manager: TestClient, description: Str) -> Text {
+  "/systems/{manager.post("/systems", description).text_at("id")}"
 }
+
+fn describe_marshes(manager: TestClient) -> Text { describe(manager, marshes) }
 
 // A scene starts on 2027-03-01, just after 09:00. This takes the rest of a time, as in "03T12:00".
 fn march(day_and_time: Str) -> Text { "2027-03-{day_and_time}:00Z" }
@@ -49,6 +51,19 @@ fn order_body(wetland: Str, flow: Int, from: Str, until: Str) -> Text {
     .finish()
 }
 
+fn place(
+  manager: TestClient,
+  system: Str,
+  wetland: Str,
+  flow: Int,
+  from: Str,
+  until: Str,
+) -> ignorable Reply {
+  reply = manager.post("{system}/orders", order_body(wetland, flow, from, until))
+  expect reply.status() == 201
+  reply
+}
+
 // Returns the open jobs in the order that they're due, as in "Main 500 02T12:00".
 fn job_list(client: TestClient, system: Str) -> List<Text> {
   reply = client.get("{system}/jobs")
@@ -56,6 +71,11 @@ fn job_list(client: TestClient, system: Str) -> List<Text> {
     due = reply.text_at("items.{i}.due").trim_prefix("2027-03-").trim_suffix(":00Z")
     "{reply.text_at("items.{i}.gate")} {reply.int_at("items.{i}.setting")} {due}"
   })
+}
+
+// Returns the part of `job_list` that's at these gates.
+fn jobs_at(client: TestClient, system: Str, gates: [Str]) -> List<Text> {
+  job_list(client, system).filter(job => gates.has(job.cut(' ').0))
 }
 
 // Returns the path of the job at this position in the list.
@@ -66,8 +86,7 @@ fn job_path(client: TestClient, system: Str, position: Int) -> Text {
 // Orders 360 a minute at Reeds for ten hours, and returns the system's path.
 fn order_for_reeds(manager: TestClient) -> Text {
   system = describe_marshes(manager)
-  expect manager.post("{system}/orders", order_body("Reeds", 360, "04T00:00", "04T10:00")).status()
-    == 201
+  place(manager, system, "Reeds", 360, "04T00:00", "04T10:00")
   system
 }
 
@@ -239,8 +258,8 @@ test "orders become jobs, worked backward from the wetlands" with scenarios {
     opening = meg.get("{system}/jobs").text_at("items.0.id")
 
     // This water leaves the storage at the same time, so the two share a job.
-    _ = meg.post("{system}/orders", order_body("Gums", 90, "03T18:00", "03T20:00"))
-    expect job_list(meg, system).filter(job => not job.starts_with("North")) == [
+    place(meg, system, "Gums", 90, "03T18:00", "03T20:00")
+    expect jobs_at(meg, system, ["Main", "South"]) == [
       "Main 600 02T12:00", "Main 500 02T14:00", "Main 0 02T22:00", "South 90 03T12:00",
       "South 0 03T14:00",
     ]
@@ -316,7 +335,7 @@ test "a claimed job outlasts a new plan, until it's released" with scenarios {
     system = order_for_reeds(meg)
     closing = job_path(meg, system, 1)
     _ = olly.post("{closing}/claim", "")
-    _ = meg.post("{system}/orders", order_body("Reeds", 360, "04T10:00", "04T12:00"))
+    place(meg, system, "Reeds", 360, "04T10:00", "04T12:00")
     expect olly.get(closing).int_at("setting") == 500
     expect olly.post("{closing}/release", "").status() == 204 and olly.get(closing).status() == 404
   })
@@ -336,8 +355,7 @@ test "a late job moves the jobs below it, and stays as it was reported" with sce
     expect pat.get(below).text_at("planned") == march("03T12:00")
 
     made = meg.get("{system}/adjustments").json_at("items.0")
-    expect meg.post("{system}/orders", order_body("Gums", 90, "03T22:00", "04T00:00")).status()
-      == 201
+    place(meg, system, "Gums", 90, "03T22:00", "04T00:00")
     _ = do_next_job(olly, system, "02T16:00", 600)
     expect meg.get("{system}/adjustments").json_at("items.0") == made
   })
@@ -378,7 +396,7 @@ test "a report's time may have any offset, and is rounded down to the minute" wi
     reply = meg.post("{opening}/report", `{"at":"2027-03-02T23:00:45+10:30","setting":500}`)
     expect reply.text_at("adjustment.at") == march("02T12:30")
     expect reply.int_at("adjustment.minutes_late") == 30
-    expect jobs_at(meg, system, "North").first() == "North 450 03T12:30"
+    expect jobs_at(meg, system, ["North"]).first() == "North 450 03T12:30"
     expect_forecast(meg, system, [285_000, 205_200, 79_800], [10_800])
   })
 }
@@ -396,7 +414,7 @@ test "a report's reply leaves out the neighbor that its gate took water from" wi
     skip_to("03T13:00")
     reply = meg.post("{opening}/report", report_body("03T12:00", 450))
     expect reply.int_at("orders.size") == 1 and reply.text_at("orders.0.wetland") == "Reeds"
-    expect jobs_at(meg, system, "North").first() == "North 225 03T12:00"
+    expect jobs_at(meg, system, ["North"]).first() == "North 225 03T12:00"
     expect_forecast(meg, system, [330_000, 267_300, 62_700], [0, 13_500])
   })
 }
@@ -452,7 +470,7 @@ test "a late job's report gives the expected delivery and the shortfall" with sc
   with_server(() => {
     meg = log_in("meg")
     system = order_for_reeds(meg)
-    later = meg.post("{system}/orders", order_body("Gums", 90, "09T00:00", "09T01:00"))
+    later = place(meg, system, "Gums", 90, "09T00:00", "09T01:00")
     expect outlook_at(later, "") == [5_400, 0, 5_400, 0]
 
     // Three of the ten hours are missed.
@@ -491,9 +509,9 @@ test "a gate that was shut early still gets jobs for a new order" with scenarios
     made = meg.get("{system}/adjustments").body
 
     // The rest of the first order still stands, so it's released again too.
-    placed = meg.post("{system}/orders", order_body("Gums", 90, "04T00:00", "04T01:00"))
+    placed = place(meg, system, "Gums", 90, "04T00:00", "04T01:00")
     expect placed.int_at("shortfall") == 0 and meg.get("{system}/adjustments").body == made
-    expect job_list(meg, system).filter(job => not job.starts_with("South")) == [
+    expect jobs_at(meg, system, ["Main", "North"]) == [
       "Main 600 02T18:00", "Main 500 02T19:00", "Main 0 02T22:00",
       "North 450 03T12:00", "North 0 03T13:00", "North 450 03T18:00", "North 0 03T22:00",
     ]
@@ -511,7 +529,7 @@ test "a new order keeps the jobs for water that was released early" with scenari
 
     // This water is to leave at 11:30, and Main was to be opened at 12:00.
     skip_to("02T11:00")
-    placed = meg.post("{system}/orders", order_body("Gums", 90, "03T17:30", "03T20:00"))
+    placed = place(meg, system, "Gums", 90, "03T17:30", "03T20:00")
     expect placed.int_at("shortfall") == 0
     expect meg.get(opening).text_at("due") == march("03T09:00")
     expect meg.get(opening).int_at("setting") == 450
@@ -519,7 +537,6 @@ test "a new order keeps the jobs for water that was released early" with scenari
   })
 }
 
-// Reeds is two gates below Main here, so North is partway down.
 const main_channel = `{"name":"Main","travel_minutes":1440,"loss_percent":10,"capacity":2000}`
 const north_channels = `
   {"name":"North","from":"Main","travel_minutes":720,"loss_percent":20,"capacity":500},
@@ -529,26 +546,29 @@ const south_channel = `
   {"name":"South","from":"Main","travel_minutes":360,"loss_percent":0,"capacity":600,"wetland":"Gums"}
   `
 
+// Where South is listed among Main's branches. The first is served first.
+type South = last | first | absent
+
+// Reeds is two gates below Main in this system, so North is partway down.
+fn describe_cut(manager: TestClient, south: South = :last) -> Text {
+  branches = match south {
+    :last => "{north_channels},{south_channel}"
+    :first => "{south_channel},{north_channels}"
+    :absent => north_channels
+  }
+
+  describe(manager, `{"name":"Cut","channels":[` + "{main_channel},{branches}]}")
+}
+
 // North is to be open from 03T12:00 to 03T22:00, and Cut from 04T00:00 to 04T10:00.
 fn order_through_cut(
   manager: TestClient,
   has_gums_order: Bool = true,
-  is_south_first: Bool = false,
+  south: South = :last,
 ) -> Text {
-  branches = if is_south_first {
-    "{south_channel},{north_channels}"
-  } else {
-    "{north_channels},{south_channel}"
-  }
-
-  described = manager.post("/systems", `{"name":"Cut","channels":[` + "{main_channel},{branches}]}")
-  system = "/systems/{described.text_at("id")}"
-  var orders: List<Text> = [order_body("Reeds", 360, "04T01:00", "04T11:00")]
-  if has_gums_order { orders.push(order_body("Gums", 540, "03T16:00", "04T12:00")) }
-  for order in orders {
-    expect manager.post("{system}/orders", order).status() == 201
-  }
-
+  system = describe_cut(manager, south)
+  place(manager, system, "Reeds", 360, "04T01:00", "04T11:00")
+  if has_gums_order { place(manager, system, "Gums", 540, "03T16:00", "04T12:00") }
   system
 }
 
@@ -602,16 +622,12 @@ fn expect_forecast(client: TestClient, system: Str, water: List<Int>, shortfalls
   expect shortfalls_in(client, system) == shortfalls
 }
 
-fn jobs_at_cut(client: TestClient, system: Str) -> List<Text> {
-  job_list(client, system).filter(job => job.starts_with("Cut"))
-}
-
 test "a late closing partway down moves the closing below to the last of the water" with scenarios {
   with_server(() => {
     meg = log_in("meg")
     system = order_through_cut(meg)
     report_among_others(meg, system, "North 0 03T22:00", "04T01:00", 0)
-    expect jobs_at_cut(meg, system) == ["Cut 0 04T13:00"]
+    expect jobs_at(meg, system, ["Cut"]) == ["Cut 0 04T13:00"]
     expect_forecast(meg, system, [1_020_000, 847_800, 172_200], [0, 81_000])
   })
 }
@@ -621,7 +637,7 @@ test "the closing below waits only until the water stops, however late the gate"
     meg = log_in("meg")
     system = order_through_cut(meg)
     report_among_others(meg, system, "North 0 03T22:00", "04T09:00", 0)
-    expect jobs_at_cut(meg, system) == ["Cut 0 04T18:00"]
+    expect jobs_at(meg, system, ["Cut"]) == ["Cut 0 04T18:00"]
     expect_forecast(meg, system, [1_020_000, 820_800, 199_200], [0, 216_000])
   })
 }
@@ -629,9 +645,9 @@ test "the closing below waits only until the water stops, however late the gate"
 test "a late closing moves nothing if its neighbor takes the water first" with scenarios {
   with_server(() => {
     meg = log_in("meg")
-    system = order_through_cut(meg, is_south_first: true)
+    system = order_through_cut(meg, south: :first)
     report_among_others(meg, system, "North 0 03T22:00", "04T01:00", 0)
-    expect jobs_at_cut(meg, system) == ["Cut 0 04T10:00"]
+    expect jobs_at(meg, system, ["Cut"]) == ["Cut 0 04T10:00"]
     expect_forecast(meg, system, [1_020_000, 864_000, 156_000], [0, 0])
   })
 }
@@ -641,7 +657,7 @@ test "a late closing moves nothing if the water had stopped" with scenarios {
     meg = log_in("meg")
     system = order_through_cut(meg, has_gums_order: false)
     report_among_others(meg, system, "North 0 03T22:00", "04T01:00", 0)
-    expect jobs_at_cut(meg, system) == ["Cut 0 04T10:00"]
+    expect jobs_at(meg, system, ["Cut"]) == ["Cut 0 04T10:00"]
     expect_forecast(meg, system, [300_000, 216_000, 84_000], [0])
   })
 }
@@ -652,7 +668,7 @@ test "an early opening partway down moves the opening below to the first of the 
     meg = log_in("meg")
     system = order_through_cut(meg)
     report_among_others(meg, system, "North 450 03T12:00", "03T11:00", 450)
-    expect jobs_at_cut(meg, system) == ["Cut 360 03T23:00", "Cut 0 04T10:00"]
+    expect jobs_at(meg, system, ["Cut"]) == ["Cut 360 03T23:00", "Cut 0 04T10:00"]
     expect_forecast(meg, system, [1_020_000, 858_600, 161_400], [0, 27_000])
   })
 }
@@ -662,7 +678,7 @@ test "the opening below waits until the water starts, however early the gate" wi
     meg = log_in("meg")
     system = order_through_cut(meg)
     report_among_others(meg, system, "North 450 03T12:00", "03T08:00", 450)
-    expect jobs_at_cut(meg, system) == ["Cut 360 03T22:00", "Cut 0 04T10:00"]
+    expect jobs_at(meg, system, ["Cut"]) == ["Cut 360 03T22:00", "Cut 0 04T10:00"]
     expect_forecast(meg, system, [1_020_000, 853_200, 166_800], [0, 54_000])
   })
 }
@@ -714,8 +730,7 @@ test "canceling an order frees its room, and withdraws the jobs that nobody has 
     // Its operator had already opened the gate, so now it has to be shut.
     _ = do_next_job(meg, system, "02T11:00", 500)
     expect job_list(meg, system) == ["Main 0 02T11:00"]
-    expect meg.post("{system}/orders", order_body("Reeds", 360, "04T00:00", "04T10:00")).status()
-      == 201
+    place(meg, system, "Reeds", 360, "04T00:00", "04T10:00")
   })
 }
 
@@ -744,10 +759,8 @@ test "an order is taken after the clock has been set back behind some reports" w
     _ = do_next_job(meg, system, "02T09:00", 500)
     _ = do_next_job(meg, system, "02T23:00", 0)
     skip_to("02T10:00")
-    expect meg.post("{system}/orders", order_body("Gums", 90, "03T17:30", "05T00:00")).status()
-      == 201
-    expect job_list(meg, system).filter(job => job.starts_with("North"))
-      == ["North 450 03T09:00", "North 0 03T23:00"]
+    place(meg, system, "Gums", 90, "03T17:30", "05T00:00")
+    expect jobs_at(meg, system, ["North"]) == ["North 450 03T09:00", "North 0 03T23:00"]
   })
 }
 
@@ -816,7 +829,7 @@ test "canceling in the minute of an adjustment takes nothing from the minute bef
   with_server(() => {
     meg = log_in("meg")
     system = order_for_reeds(meg)
-    _ = meg.post("{system}/orders", order_body("Gums", 90, "03T18:00", "03T20:00"))
+    place(meg, system, "Gums", 90, "03T18:00", "03T20:00")
     _ = do_next_job(meg, system, "02T12:00", 600)
     _ = do_next_job(meg, system, "02T14:00", 500)
     expect cancel_first_order(meg, system).int_at("shortfall") == 0
@@ -866,8 +879,8 @@ test "an opening that's turned down isn't asked for again" with scenarios {
     report_now(meg, system, "North 450 04T01:00", each("04T01:00", "04T00:00"), 0)
     expect job_list(meg, system).is_empty() and final_totals(meg, system)[3] == 729_000
 
-    _ = meg.post("{system}/orders", order_body("Gums", 90, "09T00:00", "09T01:00"))
-    expect not job_list(meg, system).any(job => job.starts_with("North"))
+    place(meg, system, "Gums", 90, "09T00:00", "09T01:00")
+    expect jobs_at(meg, system, ["North"]).is_empty()
   })
 }
 
@@ -904,7 +917,7 @@ test "a gate is opened again for a closing that's done on a second visit" with s
 // This water is to leave the storage from when the water for Reeds stops.
 fn order_for_reeds_then_gums(manager: TestClient) -> Text {
   system = order_for_reeds(manager)
-  _ = manager.post("{system}/orders", order_body("Gums", 270, "04T04:00", "06T04:00"))
+  place(manager, system, "Gums", 270, "04T04:00", "06T04:00")
   system
 }
 
@@ -913,7 +926,7 @@ test "a gate is only opened again for the water that its neighbor's order leaves
     meg = log_in("meg")
     system = order_for_reeds_then_gums(meg)
     report_among_others(meg, system, "Main 300 02T22:00", "04T01:00", 300)
-    expect jobs_below_main(meg, system)
+    expect jobs_at(meg, system, ["North", "South"])
       == ["North 180 04T01:00", "North 0 05T01:00", "South 0 05T22:00"]
     expect final_totals(meg, system) == [1_488_000, 1_200_960, 254_640, 32_400]
     expect shortfalls_in(meg, system) == [0, 0]
@@ -957,7 +970,7 @@ test "whichever of three racing reports comes in first, the late water is caught
     })
 
     expect statuses == [200, 200, 200]
-    expect jobs_below_main(meg, system)
+    expect jobs_at(meg, system, ["North", "South"])
       == ["North 180 04T01:00", "North 0 05T01:00", "South 0 05T22:00"]
   })
 }
@@ -997,7 +1010,7 @@ test "the gate below follows an opening that's late, low or turned down" with sc
     (setting, below) = each((450, 360), (500, 360), (200, 160), (0, 0))
     report_among_others(meg, system, "North 450 04T11:00", "04T13:00", setting)
     wanted: List<Text> = if below == 0 { [] } else { ["Cut {below} 05T01:00", "Cut 0 05T23:00"] }
-    expect jobs_at_cut(meg, system) == wanted
+    expect jobs_at(meg, system, ["Cut"]) == wanted
     expect job_list(meg, system).has("North 450 04T13:00") == (setting > 450)
   })
 }
@@ -1021,7 +1034,7 @@ test "a gate that's still open waits for the water from one that's opened again"
     system = order_through_cut(meg, has_gums_order: false)
     closing = find_job(meg, system, "Cut 0 04T10:00")
     report_among_others(meg, system, "Main 0 02T22:00", "04T01:00", 0)
-    expect jobs_at_cut(meg, system) == ["Cut 0 05T13:00"]
+    expect jobs_at(meg, system, ["Cut"]) == ["Cut 0 05T13:00"]
     expect meg.get(closing).text_at("due") == march("05T13:00")
   })
 }
@@ -1031,7 +1044,7 @@ test "a lowered gate goes on waiting for late water, whenever the next replan co
   with_server(() => {
     meg = log_in("meg")
     system = order_through_cut(meg, has_gums_order: false)
-    _ = meg.post("{system}/orders", order_body("Reeds", 36, "04T11:00", "04T13:00"))
+    place(meg, system, "Reeds", 36, "04T11:00", "04T13:00")
     report_among_others(meg, system, "Main 500 02T12:00", "02T12:00", 500)
     for (job, at, setting) in [
       ("North 450", "03T12:00", 450),
@@ -1046,12 +1059,12 @@ test "a lowered gate goes on waiting for late water, whenever the next replan co
 
     skip_to("04T11:00")
     report_now(meg, system, "Main 50 02T22:00", "04T11:00", 50)
-    expect jobs_at_cut(meg, system) == ["Cut 360 04T23:00", "Cut 0 05T23:00"]
+    expect jobs_at(meg, system, ["Cut"]) == ["Cut 360 04T23:00", "Cut 0 05T23:00"]
 
     // By now, the closing that Cut skips would have been overdue.
     skip_to("04T15:00")
     report_now(meg, system, "Main 0 04T11:00", "04T11:00", 0)
-    expect jobs_at_cut(meg, system) == ["Cut 360 04T23:00", "Cut 0 05T23:00"]
+    expect jobs_at(meg, system, ["Cut"]) == ["Cut 360 04T23:00", "Cut 0 05T23:00"]
   })
 }
 
@@ -1071,25 +1084,17 @@ test "a late closing partway down opens the gate below only for water that passe
   })
 }
 
-// Main is to be raised from 250 to 500 at 03T12:00, and North a day later.
-fn order_twice_for_reeds(manager: TestClient, description: Str = marshes) -> Text {
-  system = "/systems/{manager.post("/systems", description).text_at("id")}"
-  for from in ["04T00:00", "05T00:00"] {
-    _ = manager.post("{system}/orders", order_body("Reeds", 180, from, "09T00:00"))
-  }
-
-  system
-}
-
-fn jobs_below_main(client: TestClient, system: Str) -> List<Text> {
-  job_list(client, system).filter(job => not job.starts_with("Main"))
+// On Marshes, Main is then to be raised from 250 to 500 at 03T12:00, and North a day later.
+fn order_twice_for_reeds(manager: TestClient, system: Str) {
+  for from in ["04T00:00", "05T00:00"] { place(manager, system, "Reeds", 180, from, "09T00:00") }
 }
 
 test "a correcting job leaves room for the water that passed before a late, low setting above"
     with scenarios {
   with_server(() => {
     meg = log_in("meg")
-    system = order_twice_for_reeds(meg)
+    system = describe_marshes(meg)
+    order_twice_for_reeds(meg, system)
     (setting, jobs) = each(
       (0, "North 225 04T12:00, North 0 05T13:00"),
       (100, "North 225 04T12:00, North 90 05T13:00, North 0 08T12:00"),
@@ -1098,7 +1103,7 @@ test "a correcting job leaves room for the water that passed before a late, low 
     )
 
     report_among_others(meg, system, "Main 500 03T12:00", "04T13:00", setting)
-    expect jobs_below_main(meg, system).join(", ") == jobs
+    expect jobs_at(meg, system, ["North", "South"]).join(", ") == jobs
     if setting == 0 {
       expect final_totals(meg, system) == [735_000, 529_200, 205_800, 0]
     }
@@ -1107,17 +1112,18 @@ test "a correcting job leaves room for the water that passed before a late, low 
       expect final_totals(meg, system) == [1_161_000, 835_920, 325_080, 0]
     }
 
-    before = jobs_below_main(meg, system)
+    before = jobs_at(meg, system, ["North", "South"])
     _ = do_next_job(meg, system, "04T13:00", if setting == 400 { 360 } else { 225 })
-    expect jobs_below_main(meg, system) == before[1..]
+    expect jobs_at(meg, system, ["North", "South"]) == before[1..]
   })
 }
 
 test "each branch keeps its share of the water that passed before a low setting" with scenarios {
   with_server(() => {
     meg = log_in("meg")
-    system = order_twice_for_reeds(meg)
-    _ = meg.post("{system}/orders", order_body("Gums", 270, "03T18:00", "08T18:00"))
+    system = describe_marshes(meg)
+    order_twice_for_reeds(meg, system)
+    place(meg, system, "Gums", 270, "03T18:00", "08T18:00")
     report_among_others(meg, system, "Main 800 03T12:00", "04T13:00", 0)
     expect job_list(meg, system).sorted()
       == ["North 0 05T13:00", "North 225 04T12:00", "South 0 05T13:00"]
@@ -1129,7 +1135,8 @@ test "each branch keeps its share of the water that passed before a low setting"
 test "a correcting job goes all the way if the earlier water has passed" with scenarios {
   with_server(() => {
     meg = log_in("meg")
-    system = order_twice_for_reeds(meg)
+    system = describe_marshes(meg)
+    order_twice_for_reeds(meg, system)
     work_around(meg, system, "Main 500 03T12:00", "04T13:00")
     report_now(meg, system, "Main 500 03T12:00", each("03T12:00", "03T13:00"), 0)
     expect job_list(meg, system) == ["North 0 04T12:00"]
@@ -1140,14 +1147,14 @@ test "the gate below a correcting job stays open until the earlier water has pas
     with scenarios {
   with_server(() => {
     meg = log_in("meg")
-    system =
-      order_twice_for_reeds(meg, `{"name":"Cut","channels":[` + "{main_channel},{north_channels}]}")
+    system = describe_cut(meg, south: :absent)
+    order_twice_for_reeds(meg, system)
     work_around(meg, system, "Main 500 03T11:00", "04T13:00")
 
     // In the second case, the last of that water has just passed North.
     (at, closing) = each(("04T13:00", "Cut 0 06T01:00"), ("03T13:00", "Cut 0 05T01:00"))
     report_now(meg, system, "Main 500 03T11:00", at, 0)
-    expect jobs_at_cut(meg, system).join(", ") == closing
+    expect jobs_at(meg, system, ["Cut"]).join(", ") == closing
   })
 }
 
@@ -1156,8 +1163,8 @@ test "a running order keeps its share after a low setting, though a neighbor has
   with_server(() => {
     meg = log_in("meg")
     system = order_for_reeds(meg)
-    _ = meg.post("{system}/orders", order_body("Reeds", 180, "04T10:00", "09T00:00"))
-    _ = meg.post("{system}/orders", order_body("Gums", 540, "04T05:00", "08T18:00"))
+    place(meg, system, "Reeds", 180, "04T10:00", "09T00:00")
+    place(meg, system, "Gums", 540, "04T05:00", "08T18:00")
     for (job, at, setting) in [
       ("Main 500", "02T12:00", 500),
       ("North 450", "03T12:00", 450),
@@ -1170,7 +1177,7 @@ test "a running order keeps its share after a low setting, though a neighbor has
 
     skip_to("04T01:00")
     report_now(meg, system, "Main 250 02T22:00", "04T01:00", 0)
-    expect job_list(meg, system).filter(job => job.starts_with("North")) == ["North 0 08T12:00"]
+    expect jobs_at(meg, system, ["North"]) == ["North 0 08T12:00"]
     expect shortfalls_in(meg, system)[..2] == [0, 0]
   })
 }
@@ -1179,12 +1186,12 @@ test "a late lowering doesn't hold up the order that takes over its water" with 
   with_server(() => {
     meg = log_in("meg")
     system = order_for_reeds(meg)
-    _ = meg.post("{system}/orders", order_body("Gums", 270, "04T04:00", "04T14:00"))
+    place(meg, system, "Gums", 270, "04T04:00", "04T14:00")
     opening = find_job(meg, system, "South 270 03T22:00")
     report_among_others(meg, system, "Main 300 02T22:00", "03T01:00", 300)
-    expect jobs_at(meg, system, "North")
+    expect jobs_at(meg, system, ["North"])
       == ["North 450 03T12:00", "North 180 03T22:00", "North 0 04T01:00"]
-    expect jobs_at(meg, system, "South") == ["South 270 03T22:00", "South 0 04T08:00"]
+    expect jobs_at(meg, system, ["South"]) == ["South 270 03T22:00", "South 0 04T08:00"]
     expect find_job(meg, system, "South 270 03T22:00") == opening
     for until in ["03T01:00", "05T00:00"] {
       kill()
@@ -1195,19 +1202,15 @@ test "a late lowering doesn't hold up the order that takes over its water" with 
   })
 }
 
-fn jobs_at(client: TestClient, system: Str, gate: Str) -> List<Text> {
-  job_list(client, system).filter(job => job.starts_with(gate))
-}
-
 test "every gate that takes late water goes down on time, whichever branch is listed first"
     with scenarios {
   with_server(() => {
     meg = log_in("meg")
-    system = order_through_cut(meg, has_gums_order: false, is_south_first: each(true, false))
-    _ = meg.post("{system}/orders", order_body("Gums", 270, "04T04:00", "04T14:00"))
+    system = order_through_cut(meg, has_gums_order: false, south: each(:first, :last))
+    place(meg, system, "Gums", 270, "04T04:00", "04T14:00")
     report_among_others(meg, system, "Main 300 02T22:00", "03T01:00", 300)
-    expect jobs_at(meg, system, "North")[1..] == ["North 180 03T22:00", "North 0 04T01:00"]
-    expect jobs_at_cut(meg, system)[1..] == ["Cut 144 04T10:00", "Cut 0 04T13:00"]
+    expect jobs_at(meg, system, ["North"])[1..] == ["North 180 03T22:00", "North 0 04T01:00"]
+    expect jobs_at(meg, system, ["Cut"])[1..] == ["Cut 144 04T10:00", "Cut 0 04T13:00"]
     expect_forecast(meg, system, [516_000, 403_920, 112_080], [0, 0])
   })
 }
@@ -1216,13 +1219,13 @@ test "late water goes to an order whose own job at the late gate is held up" wit
   with_server(() => {
     meg = log_in("meg")
     system = order_for_reeds(meg)
-    _ = meg.post("{system}/orders", order_body("Gums", 270, "04T10:00", "06T04:00"))
+    place(meg, system, "Gums", 270, "04T10:00", "06T04:00")
     work_around(meg, system, "Main 0 02T22:00", "02T22:00")
     skip_to("04T01:00")
     report_now(meg, system, "North 450 03T12:00", "03T12:00", 450)
     report_now(meg, system, "North 0 03T22:00", "03T22:00", 0)
     report_now(meg, system, "Main 0 02T22:00", "04T01:00", 0)
-    expect jobs_below_main(meg, system).sorted() == [
+    expect jobs_at(meg, system, ["North", "South"]).sorted() == [
       "North 0 05T01:00", "North 180 04T04:00", "North 450 04T01:00", "South 0 05T22:00",
       "South 270 04T04:00",
     ]
@@ -1235,18 +1238,14 @@ test "an order that needs more than the late water gets what the running orders 
   with_server(() => {
     meg = log_in("meg")
     system = describe_marshes(meg)
-    for body in [
-      order_body("Gums", 180, "03T18:00", "05T00:00"),
-      order_body("Gums", 270, "03T18:00", "04T04:00"),
-      order_body("Reeds", 360, "04T11:00", "04T20:00"),
-    ] {
-      expect meg.post("{system}/orders", body).status() == 201
-    }
+    place(meg, system, "Gums", 180, "03T18:00", "05T00:00")
+    place(meg, system, "Gums", 270, "03T18:00", "04T04:00")
+    place(meg, system, "Reeds", 360, "04T11:00", "04T20:00")
 
     // Main stays at 500, though it was to go to 200 and then to 700.
     _ = do_next_job(meg, system, "02T12:00", 500)
     _ = do_next_job(meg, system, "03T01:00", 200)
-    expect jobs_at(meg, system, "North")
+    expect jobs_at(meg, system, ["North"])
       == ["North 270 03T23:00", "North 450 04T01:00", "North 0 04T08:00"]
     expect shortfalls_in(meg, system) == [0, 0, 120 * 144] and final_totals(meg, system)[3] == 0
   })
@@ -1256,9 +1255,9 @@ test "the shares of a late, low setting stay as they are once its late water has
     with scenarios {
   with_server(() => {
     meg = log_in("meg")
-    system = order_through_cut(meg, has_gums_order: false, is_south_first: true)
-    _ = meg.post("{system}/orders", order_body("Reeds", 180, "04T11:00", "09T00:00"))
-    _ = meg.post("{system}/orders", order_body("Gums", 180, "04T04:00", "09T00:00"))
+    system = order_through_cut(meg, has_gums_order: false, south: :first)
+    place(meg, system, "Reeds", 180, "04T11:00", "09T00:00")
+    place(meg, system, "Gums", 180, "04T04:00", "09T00:00")
     report_among_others(meg, system, "Main 450 02T22:00", "03T01:00", 250)
     before = (final_totals(meg, system), shortfalls_in(meg, system))
     work_around(meg, system, "", until: "10T00:00")
@@ -1280,19 +1279,19 @@ test "what a gate took from its neighbor before its correcting job is spilled be
     with scenarios {
   with_server(() => {
     meg = log_in("meg")
-    channels = "{main_channel},{north_channels},{south_channel}"
-    system = order_twice_for_reeds(meg, `{"name":"Cut","channels":[` + "{channels}]}")
-    _ = meg.post("{system}/orders", order_body("Gums", 270, "03T17:00", "08T17:00"))
+    system = describe_cut(meg)
+    order_twice_for_reeds(meg, system)
+    place(meg, system, "Gums", 270, "03T17:00", "08T17:00")
     report_among_others(meg, system, "Main 800 03T11:00", "04T12:00", 0)
-    expect jobs_at_cut(meg, system) == ["Cut 0 06T00:00"] and final_totals(meg, system)[3] == 10_800
+    expect jobs_at(meg, system, ["Cut"]) == ["Cut 0 06T00:00"]
+      and final_totals(meg, system)[3] == 10_800
   })
 }
 
 // Orders 360 a minute at Reeds for 14 days, and returns the system's path.
 fn order_long_for_reeds(manager: TestClient) -> Text {
   system = describe_marshes(manager)
-  expect manager.post("{system}/orders", order_body("Reeds", 360, "04T00:00", "18T00:00")).status()
-    == 201
+  place(manager, system, "Reeds", 360, "04T00:00", "18T00:00")
   system
 }
 
@@ -1396,7 +1395,7 @@ test "a raise lasts while the plan is pinned, whether it's asked for before or a
     if is_raised_first { expect raise(meg, system, "Main").status() == 201 }
 
     // This water is to leave at 11:30, and Main was to be opened at 12:00.
-    _ = meg.post("{system}/orders", order_body("Gums", 90, "03T17:30", "03T20:00"))
+    place(meg, system, "Gums", 90, "03T17:30", "03T20:00")
     if not is_raised_first { expect raise(meg, system, "Main").status() == 201 }
     expect job_list(meg, system)[..3]
       == ["Main 500 02T09:01", "Main 100 02T11:30", "Main 600 02T12:00"]
@@ -1411,9 +1410,9 @@ test "a gate is raised through hours that were pinned for another gate's early j
     system = order_long_for_reeds(meg)
     report_among_others(meg, system, "North 450 03T12:00", "03T12:00", 225)
     report_now(meg, system, "Main 0 16T12:00", "03T12:00", 0)
-    _ = meg.post("{system}/orders", order_body("Gums", 90, "06T06:00", "06T07:00"))
+    place(meg, system, "Gums", 90, "06T06:00", "06T07:00")
     expect raise(meg, system, "North").status() == 201
-    expect job_list(meg, system).filter(job => job.starts_with("North"))
+    expect jobs_at(meg, system, ["North"])
       == ["North 450 03T12:01", "North 0 04T12:00", "North 450 06T00:00", "North 0 17T12:00"]
   })
 }
@@ -1428,7 +1427,7 @@ test "a gate isn't raised if its order is over, or the water isn't there" with s
 
     // North is set lower than its job asked, but Main turns out to have been lower still.
     system = describe_marshes(meg)
-    _ = meg.post("{system}/orders", order_body("Reeds", 360, "06T00:00", "18T00:00"))
+    place(meg, system, "Reeds", 360, "06T00:00", "18T00:00")
     skip_to("05T12:00")
     report_now(meg, system, "North 450 05T12:00", "05T12:00", 225)
     report_now(meg, system, "Main 500 04T12:00", "04T12:00", 250)
@@ -1443,9 +1442,8 @@ test "a gate that was opened too little for late water, or not at all, is raised
     report_now(meg, system, "North 450 04T11:00", "04T11:00", each(200, 0))
     skip_to("04T12:59")
     expect raise(meg, system, "North").status() == 201
-    expect job_list(meg, system).filter(job => job.starts_with("North"))
-      == ["North 450 04T13:00", "North 0 05T11:00"]
-    expect jobs_at_cut(meg, system).has("Cut 0 05T23:00")
+    expect jobs_at(meg, system, ["North"]) == ["North 450 04T13:00", "North 0 05T11:00"]
+    expect jobs_at(meg, system, ["Cut"]).has("Cut 0 05T23:00")
 
     spilled = meg.get("{system}/water?at={march("04T13:00")}").int_at("spilled")
     work_around(meg, system, "", until: "06T00:00")
@@ -1458,11 +1456,11 @@ test "a gate that's raised ahead of some late water takes all that the orders le
   with_server(() => {
     meg = log_in("meg")
     system = order_long_for_reeds(meg)
-    _ = meg.post("{system}/orders", order_body("Gums", 90, "17T18:00", "18T00:00"))
+    place(meg, system, "Gums", 90, "17T18:00", "18T00:00")
     report_among_others(meg, system, "North 450 03T12:00", "03T12:00", 225)
     report_among_others(meg, system, "Main 100 16T12:00", "16T15:00", 100)
     expect raise(meg, system, "North").status() == 201
-    expect jobs_at(meg, system, "North")
+    expect jobs_at(meg, system, ["North"])
       == ["North 450 16T15:01", "North 360 17T12:00", "North 0 17T15:00"]
   })
 }
@@ -1546,7 +1544,7 @@ test "a make-up waits for room in the channels, or is refused" with scenarios {
   with_server(() => {
     meg = log_in("meg")
     system = open_main_late(meg)
-    _ = meg.post("{system}/orders", order_body("Gums", 540, "04T06:00", "04T16:00"))
+    place(meg, system, "Gums", 540, "04T06:00", "04T16:00")
     before = (meg.get("{system}/orders").body, meg.get("{system}/jobs").body)
 
     late = make_up(meg, system, `{"by":"2027-03-05T00:59:00Z"}`)
@@ -1572,8 +1570,8 @@ test "a make-up has to end within ten years" with scenarios {
   with_server(() => {
     meg = log_in("meg")
     rivers = marshes.replace(":1000}", ":10000000}").replace(":600,", ":6000000,")
-    system = "/systems/{meg.post("/systems", rivers).text_at("id")}"
-    _ = meg.post("{system}/orders", order_body("Gums", 5_000_000, "04T00:00", "05T00:00"))
+    system = describe(meg, rivers)
+    place(meg, system, "Gums", 5_000_000, "04T00:00", "05T00:00")
     _ = do_next_job(meg, system, "02T18:00", 0)
 
     // The first of these takes 13 years, and the second over 13,000.
@@ -1867,13 +1865,13 @@ test "the job to raise a gate below goes by the last correction" with scenarios 
     if is_claimed { _ = meg.post("{job_path(meg, system, 0)}/claim", "") }
     skip_to("03T18:59")
     _ = correct(meg, system, 0, 500)
-    expect jobs_at(meg, system, "North") == ["North 450 {due}", "North 0 17T12:00"]
+    expect jobs_at(meg, system, ["North"]) == ["North 450 {due}", "North 0 17T12:00"]
 
     _ = meg.post("{job_path(meg, system, 0)}/release", "")
     _ = correct(meg, system, 0, 20)
-    expect jobs_at(meg, system, "North") == ["North 18 03T12:00", "North 0 17T12:00"]
+    expect jobs_at(meg, system, ["North"]) == ["North 18 03T12:00", "North 0 17T12:00"]
     _ = correct(meg, system, 0, 50)
-    expect jobs_at(meg, system, "North") == ["North 0 17T12:00"]
+    expect jobs_at(meg, system, ["North"]) == ["North 0 17T12:00"]
   })
 }
 
@@ -1885,7 +1883,7 @@ test "a gate below that was set lower than it was asked is left for a manager to
     system = open_north_as(meg, setting)
     _ = correct(meg, system, 0, 500)
     expect (raise(meg, system, "North").status() == 201) == is_left
-    expect jobs_at(meg, system, "North") == ["North 450 03T18:00", "North 0 17T12:00"]
+    expect jobs_at(meg, system, ["North"]) == ["North 450 03T18:00", "North 0 17T12:00"]
   })
 }
 
@@ -1899,25 +1897,23 @@ test "a gate below is raised whichever of the two reports is put right first" wi
       expect correct(meg, system, position, setting).status() == 200
     }
 
-    expect jobs_at(meg, system, "North") == ["North 450 03T18:00", "North 0 17T12:00"]
+    expect jobs_at(meg, system, ["North"]) == ["North 450 03T18:00", "North 0 17T12:00"]
   })
 }
 
 test "the gates below a raised one follow the extra water, set yet or not" with scenarios {
   with_server(() => {
     meg = log_in("meg")
-    described =
-      meg.post("/systems", `{"name":"Cut","channels":[` + "{main_channel},{north_channels}]}")
-    system = "/systems/{described.text_at("id")}"
-    _ = meg.post("{system}/orders", order_body("Reeds", 360, "04T01:00", "18T01:00"))
+    system = describe_cut(meg, south: :absent)
+    place(meg, system, "Reeds", 360, "04T01:00", "18T01:00")
     _ = do_next_job(meg, system, "02T12:00", 50)
     work_around(meg, system, "", until: "03T14:59")
     is_set = each(true, false)
     if is_set { report_now(meg, system, "Cut 36 04T00:00", "03T14:59", 36) }
     _ = correct(meg, system, 0, 500)
-    expect jobs_at(meg, system, "North") == ["North 450 03T15:00", "North 0 17T12:00"]
-    expect jobs_at_cut(meg, system).last_items(2) == ["Cut 360 04T03:00", "Cut 0 18T00:00"]
-    expect jobs_at_cut(meg, system).size == if is_set { 2 } else { 3 }
+    expect jobs_at(meg, system, ["North"]) == ["North 450 03T15:00", "North 0 17T12:00"]
+    expect jobs_at(meg, system, ["Cut"]).last_items(2) == ["Cut 360 04T03:00", "Cut 0 18T00:00"]
+    expect jobs_at(meg, system, ["Cut"]).size == if is_set { 2 } else { 3 }
   })
 }
 
@@ -1939,14 +1935,15 @@ test "a late setting that turns out to be low leaves room for the water that pas
     with scenarios {
   with_server(() => {
     meg = log_in("meg")
-    system = order_twice_for_reeds(meg)
+    system = describe_marshes(meg)
+    order_twice_for_reeds(meg, system)
     report_among_others(meg, system, "Main 500 03T12:00", "04T13:00", each(500, 0))
     skip_to("04T14:00")
     _ = correct(meg, system, 3, 100)
-    expect jobs_below_main(meg, system)
+    expect jobs_at(meg, system, ["North", "South"])
       == ["North 225 04T12:00", "North 90 05T13:00", "North 0 08T12:00"]
     _ = correct(meg, system, 3, 500)
-    expect jobs_below_main(meg, system) == ["North 0 08T12:00"]
+    expect jobs_at(meg, system, ["North", "South"]) == ["North 0 08T12:00"]
   })
 }
 
@@ -1980,11 +1977,11 @@ test "a gate's share of later late water goes by its right setting" with scenari
   with_server(() => {
     meg = log_in("meg")
     system = order_long_for_reeds(meg)
-    _ = meg.post("{system}/orders", order_body("Gums", 90, "17T18:00", "18T00:00"))
+    place(meg, system, "Gums", 90, "17T18:00", "18T00:00")
     report_among_others(meg, system, "North 450 03T12:00", "03T12:00", 45)
     report_among_others(meg, system, "Main 100 16T12:00", "16T15:00", 100)
     expect correct(meg, system, 1, 450).status() == 200
-    expect jobs_at(meg, system, "North") == ["North 360 17T12:00", "North 0 17T15:00"]
+    expect jobs_at(meg, system, ["North"]) == ["North 360 17T12:00", "North 0 17T15:00"]
     expect_forecast(meg, system, [10_188_000, 7_341_840, 2_846_160], [0, 0])
   })
 }
@@ -1995,16 +1992,16 @@ test "a report that's put right at once gives back the jobs that it took, even a
     meg = log_in("meg")
     system = shut_main_late_above_cut(meg)
     skip_to("05T00:00")
-    jobs = jobs_at_cut(meg, system)
+    jobs = jobs_at(meg, system, ["Cut"])
     ids = jobs.map(job => find_job(meg, system, job))
     report_now(meg, system, "North 450 04T11:00", "04T11:00", 0)
-    expect jobs_at_cut(meg, system).is_empty()
+    expect jobs_at(meg, system, ["Cut"]).is_empty()
 
     kill()
     start([])
     last = meg.get("{system}/adjustments").int_at("items.size") - 1
     for setting in [45, 0, 450] { expect correct(meg, system, last, setting).status() == 200 }
-    expect jobs_at_cut(meg, system) == ["Cut 360 04T23:00", "Cut 0 05T23:00"]
+    expect jobs_at(meg, system, ["Cut"]) == ["Cut 360 04T23:00", "Cut 0 05T23:00"]
     expect jobs.map(job => find_job(meg, system, job)) == ids
   })
 }
@@ -2032,11 +2029,11 @@ test "an early opening is put right after an order has been placed ahead of it" 
     _ = do_next_job(meg, system, "02T09:00", typed)
 
     // This water is to leave at 11:30, and Main was to be opened at 12:00.
-    _ = meg.post("{system}/orders", order_body("Gums", 90, "03T17:30", "03T20:00"))
+    place(meg, system, "Gums", 90, "03T17:30", "03T20:00")
     skip_to("02T10:00")
     expect correct(meg, system, 0, right).status() == 200
-    expect jobs_at(meg, system, "Main")[..2] == ["Main 100 02T11:30", "Main 600 02T12:00"]
-    expect jobs_at(meg, system, "North")[..2]
+    expect jobs_at(meg, system, ["Main"])[..2] == ["Main 100 02T11:30", "Main 600 02T12:00"]
+    expect jobs_at(meg, system, ["North"])[..2]
       == ["North {right * 9 / 10} 03T09:00", "North 0 03T11:30"]
     expect shortfalls_in(meg, system) == [0, 0] and final_totals(meg, system)[3] == 0
   })
@@ -2058,12 +2055,12 @@ test "a gate below is raised through hours that were pinned by a mistyped report
   with_server(() => {
     meg = log_in("meg")
     system = open_north_as(meg, 45)
-    _ = meg.post("{system}/orders", order_body("Gums", 90, "20T06:00", "20T07:00"))
+    place(meg, system, "Gums", 90, "20T06:00", "20T07:00")
     report_now(meg, system, "South 90 20T00:00", "03T17:59", 90)
-    _ = meg.post("{system}/orders", order_body("Gums", 90, "19T06:00", "19T07:00"))
+    place(meg, system, "Gums", 90, "19T06:00", "19T07:00")
     expect correct(meg, system, 0, 500).status() == 200
-    expect jobs_at(meg, system, "Main").first() == "Main 0 16T12:00"
-    expect jobs_at(meg, system, "North") == ["North 450 03T18:00", "North 0 17T12:00"]
+    expect jobs_at(meg, system, ["Main"]).first() == "Main 0 16T12:00"
+    expect jobs_at(meg, system, ["North"]) == ["North 450 03T18:00", "North 0 17T12:00"]
     expect shortfalls_in(meg, system) == [116_640, 0, 0]
   })
 }
@@ -2073,11 +2070,11 @@ test "a setting that turns out to be low isn't pinned through the next order's h
   with_server(() => {
     meg = log_in("meg")
     system = order_for_reeds(meg)
-    _ = meg.post("{system}/orders", order_body("Reeds", 360, "04T10:00", "04T20:00"))
+    place(meg, system, "Reeds", 360, "04T10:00", "04T20:00")
     _ = do_next_job(meg, system, "02T12:00", 500)
-    _ = meg.post("{system}/orders", order_body("Gums", 90, "20T06:00", "20T07:00"))
+    place(meg, system, "Gums", 90, "20T06:00", "20T07:00")
     report_now(meg, system, "South 90 20T00:00", "02T12:00", 90)
-    _ = meg.post("{system}/orders", order_body("Gums", 90, "19T06:00", "19T07:00"))
+    place(meg, system, "Gums", 90, "19T06:00", "19T07:00")
     expect correct(meg, system, 0, 250).status() == 200
     expect job_list(meg, system).has("Main 500 02T22:00")
     expect shortfalls_in(meg, system) == [108_000, 0, 0, 0]
@@ -2096,10 +2093,6 @@ test "whatever fails, racing corrections leave the jobs for the one that counts"
       or (counts == 50 and not replies.any(reply => reply.end is :status(200)))
     expect job_list(meg, system).first() == "North {counts * 9 / 10} 03T12:00"
   })
-}
-
-fn place(manager: TestClient, system: Str, wetland: Str, flow: Int, from: Str, until: Str) {
-  expect manager.post("{system}/orders", order_body(wetland, flow, from, until)).status() == 201
 }
 
 // Claims one job of `job_list`, and returns its path.
@@ -2219,7 +2212,7 @@ test "a report goes ahead of a job that was added after the work, unless that ha
     if is_done {
       expect is_refused(reply, "adjusted_since")
     } else {
-      expect jobs_at(meg, system, "North")[..2] == ["North 450 03T08:00", "North 0 03T10:00"]
+      expect jobs_at(meg, system, ["North"])[..2] == ["North 450 03T08:00", "North 0 03T10:00"]
       expect shortfalls_in(meg, system) == [0, 0] and final_totals(meg, system)[3] == 0
     }
   })
@@ -2246,12 +2239,6 @@ test "whichever of an order and an early job's report wins their race, both orde
   })
 }
 
-// Returns the path of a system with Main, North, Cut and South.
-fn describe_cut(manager: TestClient) -> Text {
-  body = `{"name":"Cut","channels":[` + "{main_channel},{north_channels},{south_channel}]}"
-  "/systems/{manager.post("/systems", body).text_at("id")}"
-}
-
 // Reports one job of `job_list` at the given time, and leaves the others alone.
 fn report_at(operator: TestClient, system: Str, job: Str, at: Str, setting: Int) {
   skip_to(at)
@@ -2274,7 +2261,7 @@ test "the gate below follows the second of two claimed jobs that ran together" w
     expect is_refused(raise(meg, system, "Cut"), "not_low")
     skip_to("04T08:00")
     expect pat.post("{raising}/report", report_body("04T08:00", 450)).status() == 200
-    expect jobs_at_cut(meg, system) == ["Cut 360 04T20:00", "Cut 0 18T00:00"]
+    expect jobs_at(meg, system, ["Cut"]) == ["Cut 360 04T20:00", "Cut 0 18T00:00"]
     for until in ["04T08:00", "19T00:00"] {
       work_around(meg, system, "", until)
       expect shortfalls_in(meg, system) == [21_600, 205_200]
@@ -2309,7 +2296,7 @@ test "doing a job for late water as asked doesn't bring back a mistake that was 
       expect final_totals(meg, system) == [5_625_000, 3_899_820, 1_539_900, 185_280]
     }
 
-    expect jobs_at_cut(meg, system) == ["Cut 180 05T15:00", "Cut 0 18T00:00"]
+    expect jobs_at(meg, system, ["Cut"]) == ["Cut 180 05T15:00", "Cut 0 18T00:00"]
   })
 }
 
@@ -2334,12 +2321,12 @@ test "a raise leaves alone a gate that was shut early, and a make-up beside it i
   with_server(() => {
     meg = log_in("meg")
     system = raise_main_above_shut_north(meg)
-    expect jobs_at(meg, system, "North") == ["North 450 09T18:00", "North 0 17T12:00"]
+    expect jobs_at(meg, system, ["North"]) == ["North 450 09T18:00", "North 0 17T12:00"]
     made = make_up(meg, system)
     expect run_in(made) == "270 06T18:01 06T21:01" and made.int_at("shortfall") == 0
-    expect jobs_at(meg, system, "Main")[..2] == ["Main 800 05T12:01", "Main 500 05T15:01"]
-    expect jobs_at(meg, system, "South")[..2] == ["South 270 06T12:01", "South 0 06T15:01"]
-    expect jobs_at(meg, system, "North") == ["North 450 09T18:00", "North 0 17T12:00"]
+    expect jobs_at(meg, system, ["Main"])[..2] == ["Main 800 05T12:01", "Main 500 05T15:01"]
+    expect jobs_at(meg, system, ["South"])[..2] == ["South 270 06T12:01", "South 0 06T15:01"]
+    expect jobs_at(meg, system, ["North"]) == ["North 450 09T18:00", "North 0 17T12:00"]
   })
 }
 
@@ -2351,7 +2338,7 @@ test "a raise leaves alone a gate that was shut early, though its next order sta
     report_among_others(meg, system, "North 0 17T12:00", "05T00:00", 0)
     place(meg, system, "Reeds", 360, "18T00:00", "19T00:00")
     expect raise(meg, system, "Main").status() == 201
-    expect jobs_at(meg, system, "North") == ["North 450 17T12:00", "North 0 18T12:00"]
+    expect jobs_at(meg, system, ["North"]) == ["North 450 17T12:00", "North 0 18T12:00"]
     expect is_refused(raise(meg, system, "North"), "not_low")
   })
 }
@@ -2366,11 +2353,11 @@ test "once a raise has been made, an order for another branch opens a gate that 
     skip_to("05T12:00")
     expect raise(meg, system, "Main").status() == 201
     report_at(meg, system, "Main 500 05T12:01", "05T12:01", 500)
-    expect jobs_at(meg, system, "North").is_empty()
+    expect jobs_at(meg, system, ["North"]).is_empty()
 
     skip_to("06T00:00")
     place(meg, system, "Gums", 90, "10T00:00", "11T00:00")
-    expect jobs_at(meg, system, "North") == ["North 450 09T18:00", "North 0 17T12:00"]
+    expect jobs_at(meg, system, ["North"]) == ["North 450 09T18:00", "North 0 17T12:00"]
     expect shortfalls_in(meg, system) == [2_851_200, 0]
     expect final_totals(meg, system) == [9_143_750, 4_536_000, 2_015_975, 2_591_775]
   })
@@ -2406,14 +2393,14 @@ test "a low gate is put back to what it should have had after late water" with s
     meg = log_in("meg")
     system = set_north_low_in_late_water(meg)
     jobs: List<Text> = ["North 450 04T12:30", "North 225 04T15:00", "North 0 17T12:00"]
-    expect jobs_at(meg, system, "North") == jobs
+    expect jobs_at(meg, system, ["North"]) == jobs
     paths = jobs.map(job => find_job(meg, system, job))
     if each(false, true) {
       for job in jobs { _ = claim_job(meg, system, job) }
     }
 
     for done, until in ["04T12:30", "04T15:00", "04T15:00"] {
-      expect jobs_at(meg, system, "North") == jobs[done..]
+      expect jobs_at(meg, system, ["North"]) == jobs[done..]
       expect find_job(meg, system, jobs[done]) == paths[done]
       expect shortfalls_in(meg, system) == [3_000, 0]
       expect final_totals(meg, system) == [5_445_000, 3_912_000, 1_522_500, 10_500]
@@ -2432,11 +2419,11 @@ test "a low gate that's put back low, or turns late water down, stands until it'
     is_turned_down = each(false, true)
     _ = do_next_job(meg, system, "04T12:30", if is_turned_down { 100 } else { 450 })
     if not is_turned_down { _ = do_next_job(meg, system, "04T15:00", 100) }
-    expect jobs_at(meg, system, "North") == ["North 0 17T12:00"]
+    expect jobs_at(meg, system, ["North"]) == ["North 0 17T12:00"]
 
     skip_to("05T09:00")
     expect raise(meg, system, "North").status() == 201
-    expect jobs_at(meg, system, "North") == ["North 225 05T09:01", "North 0 17T12:00"]
+    expect jobs_at(meg, system, ["North"]) == ["North 225 05T09:01", "North 0 17T12:00"]
     expect shortfalls_in(meg, system) == [if is_turned_down { 126_100 } else { 111_100 }, 0]
     if not is_turned_down {
       expect final_totals(meg, system) == [5_445_000, 3_803_900, 1_495_475, 145_625]
@@ -2481,8 +2468,9 @@ test "the gate below follows a low gate that's put back" with scenarios {
   with_server(() => {
     meg = log_in("meg")
     system = mistype_north_in_late_water(meg)
-    expect jobs_at(meg, system, "North")[..2] == ["North 450 05T01:00", "North 225 05T03:00"]
-    expect jobs_at_cut(meg, system) == ["Cut 360 05T13:00", "Cut 180 05T15:00", "Cut 0 18T00:00"]
+    expect jobs_at(meg, system, ["North"])[..2] == ["North 450 05T01:00", "North 225 05T03:00"]
+    expect jobs_at(meg, system, ["Cut"])
+      == ["Cut 360 05T13:00", "Cut 180 05T15:00", "Cut 0 18T00:00"]
     before = final_totals(meg, system)
     work_around(meg, system, "", until: "19T00:00")
     expect final_totals(meg, system) == before
@@ -2498,23 +2486,23 @@ test "a low gate's opening is put right to less than the gate stood at" with sce
   with_server(() => {
     meg = log_in("meg")
     system = set_north_low_in_late_water(meg, stood: 200)
-    expect jobs_at(meg, system, "North")[0] == "North 200 04T12:30"
+    expect jobs_at(meg, system, ["North"])[0] == "North 200 04T12:30"
     opening = type_opening(meg, system, 2_000)
     is_claimed = each(false, true)
     if is_claimed { _ = claim_job(meg, system, "North 225 04T12:30") }
     if each(false, true) { skip_to("04T12:35") }
     expect correct_job(meg, system, opening, 0).status() == 200
-    expect jobs_at(meg, system, "North").join("")
+    expect jobs_at(meg, system, ["North"]).join("")
       == if is_claimed { "North 0 04T12:30" } else { "" }
-    expect jobs_at(meg, system, "Main") == ["Main 0 16T12:00"]
+    expect jobs_at(meg, system, ["Main"]) == ["Main 0 16T12:00"]
     expect shortfalls_in(meg, system) == [3_396_000, 259_200]
     expect final_totals(meg, system) == [5_445_000, 232_800, 602_700, 4_609_500]
   })
 }
 
 fn expect_opening_turned_down(client: TestClient, system: Str) {
-  expect jobs_at(client, system, "North") == ["North 0 17T12:00"]
-  expect jobs_at(client, system, "Main") == ["Main 0 16T12:00"]
+  expect jobs_at(client, system, ["North"]) == ["North 0 17T12:00"]
+  expect jobs_at(client, system, ["Main"]) == ["Main 0 16T12:00"]
   expect shortfalls_in(client, system) == [1_872_000, 0]
   expect final_totals(client, system) == [5_445_000, 2_016_000, 1_048_500, 2_380_500]
 }
@@ -2536,7 +2524,7 @@ test "a low gate's opening that's put right to how it stood is turned down, unti
 
     skip_to("05T09:00")
     expect raise(meg, system, "North").status() == 201
-    expect jobs_at(meg, system, "North") == ["North 225 05T09:01", "North 0 17T12:00"]
+    expect jobs_at(meg, system, ["North"]) == ["North 225 05T09:01", "North 0 17T12:00"]
     expect shortfalls_in(meg, system) == [126_100, 0]
   })
 }
@@ -2548,7 +2536,7 @@ test "a low gate's opening that's put right to less than it asked stands" with s
     opening = type_opening(meg, system, 450)
     skip_to("04T12:35")
     expect correct_job(meg, system, opening, 300).status() == 200
-    expect jobs_at(meg, system, "North") == ["North 225 04T15:00", "North 0 17T12:00"]
+    expect jobs_at(meg, system, ["North"]) == ["North 225 04T15:00", "North 0 17T12:00"]
     expect shortfalls_in(meg, system) == [3_000, 0]
     expect final_totals(meg, system) == [5_445_000, 3_894_000, 1_518_000, 33_000]
   })
@@ -2565,7 +2553,7 @@ test "a low gate is put back if its opening is put right after the late water ha
       expect correct_job(meg, system, opening, setting).status() == 200
     }
 
-    expect jobs_at(meg, system, "North").map(job => job.first_bytes(9))
+    expect jobs_at(meg, system, ["North"]).map(job => job.first_bytes(9))
       == ["North 225", "North 0 1"]
     expect shortfalls_in(meg, system) == [3_000, 0]
   })
@@ -2579,7 +2567,7 @@ test "the gate below follows an opening that turns out to have been turned down"
     skip_to("04T12:35")
     expect correct_job(meg, system, opening, 100).status() == 200
     expect_opening_turned_down(meg, system)
-    expect jobs_at_cut(meg, system) == ["Cut 80 05T00:00", "Cut 0 18T00:00"]
+    expect jobs_at(meg, system, ["Cut"]) == ["Cut 80 05T00:00", "Cut 0 18T00:00"]
   })
 }
 
@@ -2590,7 +2578,7 @@ test "a low gate is put back if its opening turns out to have been as asked" wit
     opening = type_opening(meg, system, 4_500)
     skip_to("04T12:35")
     expect correct_job(meg, system, opening, 450).status() == 200
-    expect jobs_at(meg, system, "North") == ["North 225 04T15:00", "North 0 17T12:00"]
+    expect jobs_at(meg, system, ["North"]) == ["North 225 04T15:00", "North 0 17T12:00"]
     expect shortfalls_in(meg, system) == [3_000, 0]
     expect final_totals(meg, system) == [5_445_000, 3_912_000, 1_522_500, 10_500]
   })
@@ -2605,7 +2593,7 @@ test "a manager's raise stays when the opening is put right, while the gate is l
     expect raise(meg, system, "North").status() == 201
     if each(false, true) { skip_to("04T12:35") }
     expect correct_job(meg, system, opening, 100).status() == 200
-    expect jobs_at(meg, system, "North")
+    expect jobs_at(meg, system, ["North"])
       == ["North 450 04T12:35", "North 225 04T15:00", "North 0 17T12:00"]
     expect shortfalls_in(meg, system) == [3_500, 0]
     expect final_totals(meg, system) == [5_445_000, 3_910_600, 1_522_150, 12_250]
@@ -2645,7 +2633,7 @@ test "a manager's raise stays while the gate is low, even if its opening was as 
 
     for setting in [0, 200, 100] {
       expect correct_job(meg, system, opening, setting).status() == 200
-      expect jobs_at(meg, system, "North") == ["North 225 04T12:35", "North 0 17T12:00"]
+      expect jobs_at(meg, system, ["North"]) == ["North 225 04T12:35", "North 0 17T12:00"]
     }
   })
 }
@@ -2662,7 +2650,7 @@ test "a gate that a low setting above left short is raised for what its neighbor
     // All 450 was to be North's.
     _ = do_next_job(meg, system, "03T12:00", 200)
     expect raise(meg, system, "South").status() == 201
-    expect jobs_at(meg, system, "South") == ["South 250 03T12:01", "South 0 17T12:00"]
+    expect jobs_at(meg, system, ["South"]) == ["South 250 03T12:01", "South 0 17T12:00"]
     _ = do_next_job(meg, system, "03T12:01", 250)
     expect final_totals(meg, system)[3] == 250
 
@@ -2671,12 +2659,12 @@ test "a gate that a low setting above left short is raised for what its neighbor
     work_around(meg, system, "", until: "05T12:00")
     if each(false, true) {
       expect meg.post("{order_path(meg, system, 1)}/cancel", "").status() == 200
-      expect jobs_at(meg, system, "South").last() == "South 0 06T12:01"
+      expect jobs_at(meg, system, ["South"]).last() == "South 0 06T12:01"
       return
     }
 
     expect raise(meg, system, "North").int_at("setting") == 450
-    expect jobs_at(meg, system, "South").last() == "South 0 05T12:01"
+    expect jobs_at(meg, system, ["South"]).last() == "South 0 05T12:01"
   })
 }
 
@@ -2690,12 +2678,12 @@ test "an opening for a neighbor's spill stands once it's put right to less than 
     _ = do_next_job(meg, system, "03T12:00", 200)
     expect raise(meg, system, "South").status() == 201
     _ = do_next_job(meg, system, "03T12:01", each(250, 100))
-    expect jobs_at(meg, system, "South") == ["South 0 17T12:00"]
+    expect jobs_at(meg, system, ["South"]) == ["South 0 17T12:00"]
 
     skip_to("03T12:05")
     for setting in [100, 250, 100] {
       expect correct(meg, system, 2, setting).status() == 200
-      expect jobs_at(meg, system, "South") == ["South 0 17T12:00"]
+      expect jobs_at(meg, system, ["South"]) == ["South 0 17T12:00"]
     }
 
     expect raise(meg, system, "South").int_at("setting") == 250
@@ -2789,8 +2777,8 @@ fn set_up_crew(name: Str) -> Customer {
   meg = log_in("meg")
   passwords = json.object().put("password", "{name} password").put("new_password", "{name} secret")
   operator = as_user(name).with_login(add_operator(meg, name).post("/password", passwords.finish()))
-  system = "/systems/{meg.post("/systems", marshes.replace("Marshes", name)).text_at("id")}"
-  _ = meg.post("{system}/orders", order_body("Reeds", 100, "02T21:30", "03T00:00"))
+  system = describe(meg, marshes.replace("Marshes", name))
+  place(meg, system, "Reeds", 100, "02T21:30", "03T00:00")
   job = job_path(operator, system, 0)
   _ = operator.post("{job}/claim", "")
   now = time.format(Moment.from_ms(checkpoint().at))
