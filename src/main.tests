@@ -99,18 +99,28 @@ fn report_body(at: Str, setting: Int) -> Text {
   json.object().put("at", march(at)).put("setting", setting).finish()
 }
 
-// Claims the job at this position in the list, and reports it at the given time.
-fn do_job(operator: TestClient, system: Str, position: Int, at: Str, setting: Int) -> Reply {
-  job = job_path(operator, system, position)
-  expect operator.post("{job}/claim", "").status() == 200
-  skip_to(at)
-  reply = operator.post("{job}/report", report_body(at, setting))
+// When a report comes in. Time moves on to the work, unless it's `now`. With `after_others`, the
+// other jobs that are due by then are done first.
+type Sent = at_once | after_others | now
+
+// Claims the job that `find_job` finds, and reports it as done at the given time.
+fn report(
+  operator: TestClient,
+  system: Str,
+  job: Str,
+  at: Str,
+  setting: Int,
+  sent: Sent = :at_once,
+) -> ignorable Reply {
+  match sent {
+    :at_once => skip_to(at)
+    :after_others => work_until(operator, system, at, except: job)
+    :now => {}
+  }
+
+  reply = operator.post("{claim_job(operator, system, job)}/report", report_body(at, setting))
   expect reply.status() == 200
   reply
-}
-
-fn do_next_job(operator: TestClient, system: Str, at: Str, setting: Int) -> Reply {
-  do_job(operator, system, 0, at, setting)
 }
 
 // Returns what's been released, and how much of it is delivered, lost, spilled and traveling.
@@ -334,7 +344,7 @@ test "a claimed job outlasts a new plan, until it's released" with scenarios {
     olly = add_operator(meg, "olly")
     system = order_for_reeds(meg)
     closing = job_path(meg, system, 1)
-    _ = olly.post("{closing}/claim", "")
+    claim_path(olly, closing)
     place(meg, system, "Reeds", 360, "04T10:00", "04T12:00")
     expect olly.get(closing).int_at("setting") == 500
     expect olly.post("{closing}/release", "").status() == 204 and olly.get(closing).status() == 404
@@ -347,16 +357,16 @@ test "a late job moves the jobs below it, and stays as it was reported" with sce
     (olly, pat) = (add_operator(meg, "olly"), add_operator(meg, "pat"))
     system = order_for_reeds(meg)
     below = job_path(pat, system, 2)
-    _ = pat.post("{below}/claim", "")
+    claim_path(pat, below)
 
-    expect do_next_job(olly, system, "02T15:00", 500).int_at("adjustment.minutes_late") == 180
+    expect report(olly, system, "Main", "02T15:00", 500).int_at("adjustment.minutes_late") == 180
     expect job_list(meg, system) == ["Main 0 02T22:00", "North 450 03T15:00", "North 0 03T22:00"]
     expect pat.get("{system}/jobs?mine=true").text_at("items.0.due") == march("03T15:00")
     expect pat.get(below).text_at("planned") == march("03T12:00")
 
     made = meg.get("{system}/adjustments").json_at("items.0")
     place(meg, system, "Gums", 90, "03T22:00", "04T00:00")
-    _ = do_next_job(olly, system, "02T16:00", 600)
+    report(olly, system, "Main", "02T16:00", 600)
     expect meg.get("{system}/adjustments").json_at("items.0") == made
   })
 }
@@ -370,7 +380,7 @@ test "a report has to be the holder's, in turn, and for a time that has come" wi
     skip_to("02T23:00")
     expect olly.post("{opening}/report", report_body("02T12:00", 500)).text_at("error")
       == "not_claimed"
-    for job in [opening, closing] { _ = olly.post("{job}/claim", "") }
+    for job in [opening, closing] { claim_path(olly, job) }
     expect meg.post("{opening}/report", report_body("02T12:00", 500)).text_at("error")
       == "not_claimed"
     expect olly.post("{closing}/report", report_body("02T22:00", 0)).text_at("error")
@@ -407,9 +417,9 @@ test "a report's reply leaves out the neighbor that its gate took water from" wi
     system = describe_marshes(meg)
     place(meg, system, "Reeds", 180, "04T00:00", "04T10:00")
     place(meg, system, "Gums", 270, "03T18:00", "04T04:00")
-    report_at(meg, system, "Main 550 02T12:00", "02T12:00", 550)
-    report_at(meg, system, "Main 0 02T22:00", "02T22:00", 0)
-    report_at(meg, system, "South 270 03T12:00", "03T12:00", 270)
+    report(meg, system, "Main 550 02T12:00", "02T12:00", 550)
+    report(meg, system, "Main 0 02T22:00", "02T22:00", 0)
+    report(meg, system, "South 270 03T12:00", "03T12:00", 270)
     opening = claim_job(meg, system, "North 225 03T12:00")
     skip_to("03T13:00")
     reply = meg.post("{opening}/report", report_body("03T12:00", 450))
@@ -425,7 +435,7 @@ test "whatever fails, a report and the jobs that it moves are saved together" wi
     meg = log_in("meg")
     system = order_for_reeds(meg)
     job = job_path(meg, system, 0)
-    _ = meg.post("{job}/claim", "")
+    claim_path(meg, job)
     skip_to("02T15:00")
     body = report_body("02T15:00", 500)
     replies = simulate(() => tasks.map_index(2, _ => meg.post("{job}/report", body)))
@@ -448,12 +458,12 @@ test "the water is accounted for in the past, now and in a forecast" with scenar
     skip_to("02T13:00")
     expect totals(meg.get("{system}/water")) == [0, 0, 0, 0, 0]
 
-    _ = do_next_job(meg, system, "02T15:00", 500)
-    _ = do_next_job(meg, system, "02T22:00", 0)
+    report(meg, system, "Main", "02T15:00", 500)
+    report(meg, system, "Main", "02T22:00", 0)
     expect totals(meg.get("{system}/water")) == [210_000, 0, 0, 0, 210_000]
 
     // North's gate is opened an hour after the water gets there.
-    _ = do_next_job(meg, system, "03T16:00", 450)
+    report(meg, system, "North", "03T16:00", 450)
     expect totals(meg.get("{system}/water")) == [210_000, 0, 3_000, 27_000, 180_000]
     expect totals(meg.get("{system}/water?at={march("02T16:00")}")) == [30_000, 0, 0, 0, 30_000]
     expect totals(meg.get(in_the_end)) == [210_000, 129_600, 53_400, 27_000, 0]
@@ -474,14 +484,14 @@ test "a late job's report gives the expected delivery and the shortfall" with sc
     expect outlook_at(later, "") == [5_400, 0, 5_400, 0]
 
     // Three of the ten hours are missed.
-    reported = do_next_job(meg, system, "02T15:00", 500)
+    reported = report(meg, system, "Main", "02T15:00", 500)
     expect reported.int_at("orders.size") == 1
     expect outlook_at(reported, "orders.0.") == [216_000, 0, 151_200, 64_800]
 
     // The rest comes at half the flow.
-    _ = do_next_job(meg, system, "02T22:00", 0)
-    reeds = "{system}/orders/{do_next_job(meg, system, "03T15:00", 225).text_at("orders.0.id")}"
-    _ = do_next_job(meg, system, "03T22:00", 0)
+    report(meg, system, "Main", "02T22:00", 0)
+    reeds = "{system}/orders/{report(meg, system, "North", "03T15:00", 225).text_at("orders.0.id")}"
+    report(meg, system, "North", "03T22:00", 0)
     skip_to("04T04:00")
     expect outlook_at(meg.get(reeds), "") == [216_000, 10_800, 75_600, 140_400]
     expect outlook_at(meg.get("{system}/orders"), "items.1.") == [5_400, 0, 5_400, 0]
@@ -503,8 +513,8 @@ test "a gate that was shut early still gets jobs for a new order" with scenarios
   with_server(() => {
     meg = log_in("meg")
     system = order_for_reeds(meg)
-    _ = do_next_job(meg, system, "02T12:00", 500)
-    _ = do_next_job(meg, system, "02T13:00", 0)
+    report(meg, system, "Main", "02T12:00", 500)
+    report(meg, system, "Main", "02T13:00", 0)
     expect job_list(meg, system) == ["North 450 03T12:00", "North 0 03T13:00"]
     made = meg.get("{system}/adjustments").body
 
@@ -523,8 +533,8 @@ test "a new order keeps the jobs for water that was released early" with scenari
     meg = log_in("meg")
     system = order_for_reeds(meg)
     opening = job_path(meg, system, 2)
-    _ = meg.post("{opening}/claim", "")
-    _ = do_next_job(meg, system, "02T09:00", 500)
+    claim_path(meg, opening)
+    report(meg, system, "Main", "02T09:00", 500)
     expect meg.get(opening).text_at("due") == march("03T09:00")
 
     // This water is to leave at 11:30, and Main was to be opened at 12:00.
@@ -572,36 +582,22 @@ fn order_through_cut(
   system
 }
 
-// Does the jobs that are due by the given time, on time and as asked, except one of `job_list`.
-fn work_around(operator: TestClient, system: Str, job: Str, until: Str) {
+// Does the jobs that are due by the given time, on time and as asked.
+fn work_until(operator: TestClient, system: Str, until: Str, except: Str? = none) {
   loop {
     jobs = job_list(operator, system)
-    position =
-      jobs.find_where(other => other != job and other.last_bytes(until.size) <= until) else break
-    [_, asked, due] = jobs[position].words().list() else panic("a job has three words")
-    _ = do_job(operator, system, position, due, asked.to_int() else panic("that's a setting"))
+    job = jobs.first_where(it => it != except and it.last_bytes(until.size) <= until) else break
+    [_, asked, due] = job.words().list() else panic("a job has three words")
+    report(operator, system, job, due, asked.to_int() else panic("that's a setting"))
   }
 
   skip_to(until)
 }
 
-// Returns the path of one job of `job_list`.
+// Returns the path of a job, which is given as in `job_list`. A gate's name alone is its next job.
 fn find_job(client: TestClient, system: Str, job: Str) -> Text {
-  position = job_list(client, system).find_where(other => other == job) else panic("it's open")
-  job_path(client, system, position)
-}
-
-// Reports one job of `job_list` now, as done at the given time.
-fn report_now(operator: TestClient, system: Str, job: Str, at: Str, setting: Int) {
-  path = find_job(operator, system, job)
-  expect operator.post("{path}/claim", "").status() == 200
-  expect operator.post("{path}/report", report_body(at, setting)).status() == 200
-}
-
-// Reports one job of `job_list` at the given time, after the others that are due by then.
-fn report_among_others(operator: TestClient, system: Str, job: Str, at: Str, setting: Int) {
-  work_around(operator, system, job, until: at)
-  report_now(operator, system, job, at, setting)
+  position = job_list(client, system).find_where(other => other == job or other.cut(' ').0 == job)
+  job_path(client, system, position else panic("it's open"))
 }
 
 // Returns what's released, delivered, lost and spilled in the end.
@@ -626,7 +622,7 @@ test "a late closing partway down moves the closing below to the last of the wat
   with_server(() => {
     meg = log_in("meg")
     system = order_through_cut(meg)
-    report_among_others(meg, system, "North 0 03T22:00", "04T01:00", 0)
+    report(meg, system, "North 0 03T22:00", "04T01:00", 0, sent: :after_others)
     expect jobs_at(meg, system, ["Cut"]) == ["Cut 0 04T13:00"]
     expect_forecast(meg, system, [1_020_000, 847_800, 172_200], [0, 81_000])
   })
@@ -636,7 +632,7 @@ test "the closing below waits only until the water stops, however late the gate"
   with_server(() => {
     meg = log_in("meg")
     system = order_through_cut(meg)
-    report_among_others(meg, system, "North 0 03T22:00", "04T09:00", 0)
+    report(meg, system, "North 0 03T22:00", "04T09:00", 0, sent: :after_others)
     expect jobs_at(meg, system, ["Cut"]) == ["Cut 0 04T18:00"]
     expect_forecast(meg, system, [1_020_000, 820_800, 199_200], [0, 216_000])
   })
@@ -646,7 +642,7 @@ test "a late closing moves nothing if its neighbor takes the water first" with s
   with_server(() => {
     meg = log_in("meg")
     system = order_through_cut(meg, south: :first)
-    report_among_others(meg, system, "North 0 03T22:00", "04T01:00", 0)
+    report(meg, system, "North 0 03T22:00", "04T01:00", 0, sent: :after_others)
     expect jobs_at(meg, system, ["Cut"]) == ["Cut 0 04T10:00"]
     expect_forecast(meg, system, [1_020_000, 864_000, 156_000], [0, 0])
   })
@@ -656,7 +652,7 @@ test "a late closing moves nothing if the water had stopped" with scenarios {
   with_server(() => {
     meg = log_in("meg")
     system = order_through_cut(meg, has_gums_order: false)
-    report_among_others(meg, system, "North 0 03T22:00", "04T01:00", 0)
+    report(meg, system, "North 0 03T22:00", "04T01:00", 0, sent: :after_others)
     expect jobs_at(meg, system, ["Cut"]) == ["Cut 0 04T10:00"]
     expect_forecast(meg, system, [300_000, 216_000, 84_000], [0])
   })
@@ -667,7 +663,7 @@ test "an early opening partway down moves the opening below to the first of the 
   with_server(() => {
     meg = log_in("meg")
     system = order_through_cut(meg)
-    report_among_others(meg, system, "North 450 03T12:00", "03T11:00", 450)
+    report(meg, system, "North 450 03T12:00", "03T11:00", 450, sent: :after_others)
     expect jobs_at(meg, system, ["Cut"]) == ["Cut 360 03T23:00", "Cut 0 04T10:00"]
     expect_forecast(meg, system, [1_020_000, 858_600, 161_400], [0, 27_000])
   })
@@ -677,7 +673,7 @@ test "the opening below waits until the water starts, however early the gate" wi
   with_server(() => {
     meg = log_in("meg")
     system = order_through_cut(meg)
-    report_among_others(meg, system, "North 450 03T12:00", "03T08:00", 450)
+    report(meg, system, "North 450 03T12:00", "03T08:00", 450, sent: :after_others)
     expect jobs_at(meg, system, ["Cut"]) == ["Cut 360 03T22:00", "Cut 0 04T10:00"]
     expect_forecast(meg, system, [1_020_000, 853_200, 166_800], [0, 54_000])
   })
@@ -687,8 +683,8 @@ test "a closing that's done on the second visit moves the closings below it" wit
   with_server(() => {
     meg = log_in("meg")
     system = order_through_cut(meg, has_gums_order: false)
-    report_among_others(meg, system, "Main 0 02T22:00", "02T22:00", 500)
-    report_among_others(meg, system, "Main 0 02T22:00", "03T06:00", 0)
+    report(meg, system, "Main 0 02T22:00", "02T22:00", 500, sent: :after_others)
+    report(meg, system, "Main 0 02T22:00", "03T06:00", 0, sent: :after_others)
     expect job_list(meg, system)
       == ["North 450 03T12:00", "Cut 360 04T00:00", "North 0 04T06:00", "Cut 0 04T18:00"]
     expect_forecast(meg, system, [540_000, 388_800, 151_200], [0])
@@ -702,8 +698,8 @@ test "shutting a gate by its correcting job keeps the jobs for the water that ha
     system = order_for_reeds(meg)
 
     // Nobody goes back for the 10 too many until it's nearly time to shut the gate.
-    _ = do_next_job(meg, system, "02T12:00", 510)
-    shut = do_next_job(meg, system, "02T21:55", 0)
+    report(meg, system, "Main", "02T12:00", 510)
+    shut = report(meg, system, "Main", "02T21:55", 0)
     expect job_list(meg, system).first() == "North 450 03T12:00"
     expect shut.int_at("orders.0.shortfall") == 5 * 360
     expect meg.get("{system}/water?at={march("30T00:00")}").int_at("spilled") == 595 * 9
@@ -720,7 +716,7 @@ test "canceling an order frees its room, and withdraws the jobs that nobody has 
     meg = log_in("meg")
     system = order_for_reeds(meg)
     claimed = job_path(meg, system, 0)
-    _ = meg.post("{claimed}/claim", "")
+    claim_path(meg, claimed)
     for _ in 0..2 {
       expect outlook_at(cancel_first_order(meg, system), "") == [0, 0, 0, 0]
     }
@@ -728,7 +724,7 @@ test "canceling an order frees its room, and withdraws the jobs that nobody has 
     expect job_list(meg, system) == ["Main 0 02T12:00"]
 
     // Its operator had already opened the gate, so now it has to be shut.
-    _ = do_next_job(meg, system, "02T11:00", 500)
+    report(meg, system, "Main", "02T11:00", 500)
     expect job_list(meg, system) == ["Main 0 02T11:00"]
     place(meg, system, "Reeds", 360, "04T00:00", "04T10:00")
   })
@@ -739,7 +735,7 @@ test "canceling an order that was released early shuts its gate, and catches wha
   with_server(() => {
     meg = log_in("meg")
     system = order_for_reeds(meg)
-    _ = do_next_job(meg, system, "02T09:00", 500)
+    report(meg, system, "Main", "02T09:00", 500)
     skip_to("02T09:59")
     expect cancel_first_order(meg, system).status() == 200
 
@@ -747,7 +743,7 @@ test "canceling an order that was released early shuts its gate, and catches wha
     kill()
     start([])
     expect job_list(meg, system) == ["Main 0 02T10:00", "North 450 03T09:00", "North 0 03T10:00"]
-    _ = do_next_job(meg, system, "02T10:30", 0)
+    report(meg, system, "Main", "02T10:30", 0)
     expect job_list(meg, system) == ["North 450 03T09:00", "North 0 03T10:30"]
   })
 }
@@ -756,8 +752,8 @@ test "an order is taken after the clock has been set back behind some reports" w
   with_server(() => {
     meg = log_in("meg")
     system = order_for_reeds(meg)
-    _ = do_next_job(meg, system, "02T09:00", 500)
-    _ = do_next_job(meg, system, "02T23:00", 0)
+    report(meg, system, "Main", "02T09:00", 500)
+    report(meg, system, "Main", "02T23:00", 0)
     skip_to("02T10:00")
     place(meg, system, "Gums", 90, "03T17:30", "05T00:00")
     expect jobs_at(meg, system, ["North"]) == ["North 450 03T09:00", "North 0 03T23:00"]
@@ -797,7 +793,7 @@ test "two operators whose jobs run together each keep theirs, and the gate is sh
     for i, operator in crew { expect operator.post("{jobs[i]}/claim", "").status() == 200 }
 
     // Main is opened after it was to close, so North's opening has run into its closing.
-    _ = do_next_job(meg, system, "02T23:00", 500)
+    report(meg, system, "Main", "02T23:00", 500)
     expect job_list(meg, system) == ["Main 0 02T23:00", "North 0 03T23:00", "North 0 03T23:00"]
 
     // Pat shuts North, and then Olly opens it as he was first asked to.
@@ -812,7 +808,7 @@ test "water that left before its order was canceled is still delivered" with sce
   with_server(() => {
     meg = log_in("meg")
     (system, other) = (order_for_reeds(meg), order_for_reeds(meg))
-    _ = do_next_job(meg, system, "02T12:00", 500)
+    report(meg, system, "Main", "02T12:00", 500)
     skip_to("02T13:59")
     canceled = cancel_first_order(meg, system)
     expect canceled.text_at("end") == march("04T02:00")
@@ -830,8 +826,8 @@ test "canceling in the minute of an adjustment takes nothing from the minute bef
     meg = log_in("meg")
     system = order_for_reeds(meg)
     place(meg, system, "Gums", 90, "03T18:00", "03T20:00")
-    _ = do_next_job(meg, system, "02T12:00", 600)
-    _ = do_next_job(meg, system, "02T14:00", 500)
+    report(meg, system, "Main", "02T12:00", 600)
+    report(meg, system, "Main", "02T14:00", 500)
     expect cancel_first_order(meg, system).int_at("shortfall") == 0
     expect meg.get("{system}/orders").int_at("items.1.shortfall") == 0
   })
@@ -840,7 +836,7 @@ test "canceling in the minute of an adjustment takes nothing from the minute bef
 // Main is shut 27 hours late, when North has been shut for three.
 fn shut_main_late(manager: TestClient) -> Text {
   system = order_for_reeds(manager)
-  report_among_others(manager, system, "Main 0 02T22:00", "04T01:00", 0)
+  report(manager, system, "Main 0 02T22:00", "04T01:00", 0, sent: :after_others)
   system
 }
 
@@ -858,15 +854,15 @@ test "a gate that was shut as planned is opened again for a late closing above" 
     start([])
     closing = job_path(meg, system, 1)
     skip_to("04T02:00")
-    _ = meg.post("{closing}/claim", "")
+    claim_path(meg, closing)
     expect meg.post("{closing}/report", report_body("04T02:00", 0)).text_at("error")
       == "earlier_job"
-    _ = meg.post("{closing}/release", "")
+    expect meg.post("{closing}/release", "").status() == 204
     expect meg.get("{system}/jobs").body == jobs
 
-    report_now(meg, system, "North 450 04T01:00", "04T01:00", 450)
+    report(meg, system, "North 450 04T01:00", "04T01:00", 450, sent: :now)
     expect job_path(meg, system, 0) == closing
-    report_among_others(meg, system, "North 0 05T01:00", "05T01:00", 0)
+    report(meg, system, "North 0 05T01:00", "05T01:00", 0, sent: :after_others)
     expect job_list(meg, system).is_empty()
     expect final_totals(meg, system) == [1_110_000, 734_400, 294_600, 81_000]
   })
@@ -876,7 +872,7 @@ test "an opening that's turned down isn't asked for again" with scenarios {
   with_server(() => {
     meg = log_in("meg")
     system = shut_main_late(meg)
-    report_now(meg, system, "North 450 04T01:00", each("04T01:00", "04T00:00"), 0)
+    report(meg, system, "North 450 04T01:00", each("04T01:00", "04T00:00"), 0, sent: :now)
     expect job_list(meg, system).is_empty() and final_totals(meg, system)[3] == 729_000
 
     place(meg, system, "Gums", 90, "09T00:00", "09T01:00")
@@ -890,8 +886,13 @@ test "a gate is opened again from when the report comes in, if there's any water
     meg = log_in("meg")
     system = order_for_reeds(meg)
     is_in_time = each(true, false)
-    work_around(meg, system, "Main 0 02T22:00", if is_in_time { "03T23:00" } else { "04T01:00" })
-    report_now(meg, system, "Main 0 02T22:00", "03T01:00", 0)
+    work_until(
+      meg,
+      system,
+      if is_in_time { "03T23:00" } else { "04T01:00" },
+      except: "Main 0 02T22:00",
+    )
+    report(meg, system, "Main 0 02T22:00", "03T01:00", 0, sent: :now)
     if is_in_time {
       expect job_list(meg, system) == ["North 450 03T23:00", "North 0 04T01:00"]
       expect final_totals(meg, system) == [390_000, 259_200, 103_800, 27_000]
@@ -906,10 +907,9 @@ test "a gate is opened again for a closing that's done on a second visit" with s
     meg = log_in("meg")
     system = order_for_reeds(meg)
     first_visit = each("02T22:00", "03T23:00")
-    report_among_others(meg, system, "Main 0 02T22:00", first_visit, 500)
-    work_around(meg, system, "Main 0 {first_visit}", "03T22:00")
-    skip_to("04T01:00")
-    report_now(meg, system, "Main 0 {first_visit}", "04T01:00", 0)
+    report(meg, system, "Main 0 02T22:00", first_visit, 500, sent: :after_others)
+    work_until(meg, system, "03T22:00", except: "Main 0 {first_visit}")
+    report(meg, system, "Main 0 {first_visit}", "04T01:00", 0)
     expect job_list(meg, system) == ["North 450 04T01:00", "North 0 05T01:00"]
   })
 }
@@ -925,7 +925,7 @@ test "a gate is only opened again for the water that its neighbor's order leaves
   with_server(() => {
     meg = log_in("meg")
     system = order_for_reeds_then_gums(meg)
-    report_among_others(meg, system, "Main 300 02T22:00", "04T01:00", 300)
+    report(meg, system, "Main 300 02T22:00", "04T01:00", 300, sent: :after_others)
     expect jobs_at(meg, system, ["North", "South"])
       == ["North 180 04T01:00", "North 0 05T01:00", "South 0 05T22:00"]
     expect final_totals(meg, system) == [1_488_000, 1_200_960, 254_640, 32_400]
@@ -938,11 +938,10 @@ test "jobs that were done before a late report count the same if they're reporte
   with_server(() => {
     meg = log_in("meg")
     system = order_for_reeds_then_gums(meg)
-    work_around(meg, system, "Main 300 02T22:00", "03T21:00")
-    skip_to("04T01:00")
-    report_now(meg, system, "Main 300 02T22:00", "04T01:00", 300)
-    report_now(meg, system, "North 180 03T22:00", "03T22:00", 0)
-    report_now(meg, system, "South 270 03T22:00", "03T22:00", 270)
+    work_until(meg, system, "03T21:00", except: "Main 300 02T22:00")
+    report(meg, system, "Main 300 02T22:00", "04T01:00", 300)
+    report(meg, system, "North 180 03T22:00", "03T22:00", 0, sent: :now)
+    report(meg, system, "South 270 03T22:00", "03T22:00", 270, sent: :now)
     expect job_list(meg, system).first() == "North 180 04T01:00"
     expect final_totals(meg, system) == [1_488_000, 1_200_960, 254_640, 32_400]
   })
@@ -952,12 +951,12 @@ test "whichever of three racing reports comes in first, the late water is caught
   with_server(() => {
     meg = log_in("meg")
     system = order_for_reeds_then_gums(meg)
-    work_around(meg, system, "Main 300 02T22:00", "03T21:00")
+    work_until(meg, system, "03T21:00", except: "Main 300 02T22:00")
     crew = [meg, add_operator(meg, "olly"), add_operator(meg, "pat")]
     jobs = ["Main 300 02T22:00", "North 0 03T22:00", "South 270 03T22:00"].map(
       job => find_job(meg, system, job)
     )
-    for i, operator in crew { _ = operator.post("{jobs[i]}/claim", "") }
+    for i, operator in crew { claim_path(operator, jobs[i]) }
 
     skip_to("04T01:00")
     bodies = [
@@ -980,8 +979,8 @@ test "a gate that's shut ahead of its job after a late report stays shut" with s
     meg = log_in("meg")
     system = order_for_reeds(meg)
     (at, closing) = each(("03T01:00", "North 0 04T01:00"), ("03T23:00", "North 0 04T23:00"))
-    report_among_others(meg, system, "Main 0 02T22:00", at, 0)
-    report_among_others(meg, system, closing, "04T00:00", 0)
+    report(meg, system, "Main 0 02T22:00", at, 0, sent: :after_others)
+    report(meg, system, closing, "04T00:00", 0, sent: :after_others)
     expect job_list(meg, system).is_empty()
   })
 }
@@ -989,7 +988,7 @@ test "a gate that's shut ahead of its job after a late report stays shut" with s
 // Main is shut 37 hours late, when both North and Cut have been.
 fn shut_main_late_above_cut(manager: TestClient) -> Text {
   system = order_through_cut(manager, has_gums_order: false)
-  report_among_others(manager, system, "Main 0 02T22:00", "04T11:00", 0)
+  report(manager, system, "Main 0 02T22:00", "04T11:00", 0, sent: :after_others)
   system
 }
 
@@ -1008,7 +1007,7 @@ test "the gate below follows an opening that's late, low or turned down" with sc
     meg = log_in("meg")
     system = shut_main_late_above_cut(meg)
     (setting, below) = each((450, 360), (500, 360), (200, 160), (0, 0))
-    report_among_others(meg, system, "North 450 04T11:00", "04T13:00", setting)
+    report(meg, system, "North 450 04T11:00", "04T13:00", setting, sent: :after_others)
     wanted: List<Text> = if below == 0 { [] } else { ["Cut {below} 05T01:00", "Cut 0 05T23:00"] }
     expect jobs_at(meg, system, ["Cut"]) == wanted
     expect job_list(meg, system).has("North 450 04T13:00") == (setting > 450)
@@ -1021,9 +1020,9 @@ test "a claimed job to open a gate again moves with the water, and stays if ther
     meg = log_in("meg")
     system = shut_main_late_above_cut(meg)
     opening = find_job(meg, system, "Cut 360 04T23:00")
-    _ = meg.post("{opening}/claim", "")
+    claim_path(meg, opening)
     (setting, below) = each((450, 360), (0, 0))
-    report_among_others(meg, system, "North 450 04T11:00", "04T13:00", setting)
+    report(meg, system, "North 450 04T11:00", "04T13:00", setting, sent: :after_others)
     expect meg.get(opening).int_at("setting") == below
   })
 }
@@ -1033,7 +1032,7 @@ test "a gate that's still open waits for the water from one that's opened again"
     meg = log_in("meg")
     system = order_through_cut(meg, has_gums_order: false)
     closing = find_job(meg, system, "Cut 0 04T10:00")
-    report_among_others(meg, system, "Main 0 02T22:00", "04T01:00", 0)
+    report(meg, system, "Main 0 02T22:00", "04T01:00", 0, sent: :after_others)
     expect jobs_at(meg, system, ["Cut"]) == ["Cut 0 05T13:00"]
     expect meg.get(closing).text_at("due") == march("05T13:00")
   })
@@ -1045,7 +1044,7 @@ test "a lowered gate goes on waiting for late water, whenever the next replan co
     meg = log_in("meg")
     system = order_through_cut(meg, has_gums_order: false)
     place(meg, system, "Reeds", 36, "04T11:00", "04T13:00")
-    report_among_others(meg, system, "Main 500 02T12:00", "02T12:00", 500)
+    report(meg, system, "Main 500 02T12:00", "02T12:00", 500, sent: :after_others)
     for (job, at, setting) in [
       ("North 450", "03T12:00", 450),
       ("North 45", "03T22:00", 45),
@@ -1053,17 +1052,15 @@ test "a lowered gate goes on waiting for late water, whenever the next replan co
       ("Cut 360", "04T00:00", 360),
       ("Cut 36", "04T10:00", 36),
     ] {
-      skip_to(at)
-      report_now(meg, system, "{job} {at}", at, setting)
+      report(meg, system, "{job} {at}", at, setting)
     }
 
-    skip_to("04T11:00")
-    report_now(meg, system, "Main 50 02T22:00", "04T11:00", 50)
+    report(meg, system, "Main 50 02T22:00", "04T11:00", 50)
     expect jobs_at(meg, system, ["Cut"]) == ["Cut 360 04T23:00", "Cut 0 05T23:00"]
 
     // By now, the closing that Cut skips would have been overdue.
     skip_to("04T15:00")
-    report_now(meg, system, "Main 0 04T11:00", "04T11:00", 0)
+    report(meg, system, "Main 0 04T11:00", "04T11:00", 0, sent: :now)
     expect jobs_at(meg, system, ["Cut"]) == ["Cut 360 04T23:00", "Cut 0 05T23:00"]
   })
 }
@@ -1074,7 +1071,7 @@ test "a late closing partway down opens the gate below only for water that passe
     meg = log_in("meg")
     has_gums_order = each(true, false)
     system = order_through_cut(meg, has_gums_order)
-    report_among_others(meg, system, "North 0 03T22:00", "04T11:00", 0)
+    report(meg, system, "North 0 03T22:00", "04T11:00", 0, sent: :after_others)
     if has_gums_order {
       expect job_list(meg, system) == ["Cut 360 04T11:00", "Cut 0 04T18:00"]
       expect final_totals(meg, system) == [1_020_000, 799_200, 199_200, 21_600]
@@ -1102,7 +1099,7 @@ test "a correcting job leaves room for the water that passed before a late, low 
       (400, "North 360 04T12:00, North 0 08T12:00"),
     )
 
-    report_among_others(meg, system, "Main 500 03T12:00", "04T13:00", setting)
+    report(meg, system, "Main 500 03T12:00", "04T13:00", setting, sent: :after_others)
     expect jobs_at(meg, system, ["North", "South"]).join(", ") == jobs
     if setting == 0 {
       expect final_totals(meg, system) == [735_000, 529_200, 205_800, 0]
@@ -1113,7 +1110,7 @@ test "a correcting job leaves room for the water that passed before a late, low 
     }
 
     before = jobs_at(meg, system, ["North", "South"])
-    _ = do_next_job(meg, system, "04T13:00", if setting == 400 { 360 } else { 225 })
+    report(meg, system, "North", "04T13:00", if setting == 400 { 360 } else { 225 })
     expect jobs_at(meg, system, ["North", "South"]) == before[1..]
   })
 }
@@ -1124,7 +1121,7 @@ test "each branch keeps its share of the water that passed before a low setting"
     system = describe_marshes(meg)
     order_twice_for_reeds(meg, system)
     place(meg, system, "Gums", 270, "03T18:00", "08T18:00")
-    report_among_others(meg, system, "Main 800 03T12:00", "04T13:00", 0)
+    report(meg, system, "Main 800 03T12:00", "04T13:00", 0, sent: :after_others)
     expect job_list(meg, system).sorted()
       == ["North 0 05T13:00", "North 225 04T12:00", "South 0 05T13:00"]
     expect final_totals(meg, system) == [1_617_000, 1_320_300, 296_700, 0]
@@ -1137,8 +1134,8 @@ test "a correcting job goes all the way if the earlier water has passed" with sc
     meg = log_in("meg")
     system = describe_marshes(meg)
     order_twice_for_reeds(meg, system)
-    work_around(meg, system, "Main 500 03T12:00", "04T13:00")
-    report_now(meg, system, "Main 500 03T12:00", each("03T12:00", "03T13:00"), 0)
+    work_until(meg, system, "04T13:00", except: "Main 500 03T12:00")
+    report(meg, system, "Main 500 03T12:00", each("03T12:00", "03T13:00"), 0, sent: :now)
     expect job_list(meg, system) == ["North 0 04T12:00"]
   })
 }
@@ -1149,11 +1146,11 @@ test "the gate below a correcting job stays open until the earlier water has pas
     meg = log_in("meg")
     system = describe_cut(meg, south: :absent)
     order_twice_for_reeds(meg, system)
-    work_around(meg, system, "Main 500 03T11:00", "04T13:00")
+    work_until(meg, system, "04T13:00", except: "Main 500 03T11:00")
 
     // In the second case, the last of that water has just passed North.
     (at, closing) = each(("04T13:00", "Cut 0 06T01:00"), ("03T13:00", "Cut 0 05T01:00"))
-    report_now(meg, system, "Main 500 03T11:00", at, 0)
+    report(meg, system, "Main 500 03T11:00", at, 0, sent: :now)
     expect jobs_at(meg, system, ["Cut"]).join(", ") == closing
   })
 }
@@ -1171,12 +1168,10 @@ test "a running order keeps its share after a low setting, though a neighbor has
       ("North 225", "03T22:00", 225),
       ("South 540", "03T23:00", 540),
     ] {
-      skip_to(at)
-      report_now(meg, system, "{job} {at}", at, setting)
+      report(meg, system, "{job} {at}", at, setting)
     }
 
-    skip_to("04T01:00")
-    report_now(meg, system, "Main 250 02T22:00", "04T01:00", 0)
+    report(meg, system, "Main 250 02T22:00", "04T01:00", 0)
     expect jobs_at(meg, system, ["North"]) == ["North 0 08T12:00"]
     expect shortfalls_in(meg, system)[..2] == [0, 0]
   })
@@ -1188,7 +1183,7 @@ test "a late lowering doesn't hold up the order that takes over its water" with 
     system = order_for_reeds(meg)
     place(meg, system, "Gums", 270, "04T04:00", "04T14:00")
     opening = find_job(meg, system, "South 270 03T22:00")
-    report_among_others(meg, system, "Main 300 02T22:00", "03T01:00", 300)
+    report(meg, system, "Main 300 02T22:00", "03T01:00", 300, sent: :after_others)
     expect jobs_at(meg, system, ["North"])
       == ["North 450 03T12:00", "North 180 03T22:00", "North 0 04T01:00"]
     expect jobs_at(meg, system, ["South"]) == ["South 270 03T22:00", "South 0 04T08:00"]
@@ -1196,7 +1191,7 @@ test "a late lowering doesn't hold up the order that takes over its water" with 
     for until in ["03T01:00", "05T00:00"] {
       kill()
       start([])
-      work_around(meg, system, "", until)
+      work_until(meg, system, until)
       expect_forecast(meg, system, [516_000, 403_920, 112_080], [0, 0])
     }
   })
@@ -1208,7 +1203,7 @@ test "every gate that takes late water goes down on time, whichever branch is li
     meg = log_in("meg")
     system = order_through_cut(meg, has_gums_order: false, south: each(:first, :last))
     place(meg, system, "Gums", 270, "04T04:00", "04T14:00")
-    report_among_others(meg, system, "Main 300 02T22:00", "03T01:00", 300)
+    report(meg, system, "Main 300 02T22:00", "03T01:00", 300, sent: :after_others)
     expect jobs_at(meg, system, ["North"])[1..] == ["North 180 03T22:00", "North 0 04T01:00"]
     expect jobs_at(meg, system, ["Cut"])[1..] == ["Cut 144 04T10:00", "Cut 0 04T13:00"]
     expect_forecast(meg, system, [516_000, 403_920, 112_080], [0, 0])
@@ -1220,11 +1215,11 @@ test "late water goes to an order whose own job at the late gate is held up" wit
     meg = log_in("meg")
     system = order_for_reeds(meg)
     place(meg, system, "Gums", 270, "04T10:00", "06T04:00")
-    work_around(meg, system, "Main 0 02T22:00", "02T22:00")
+    work_until(meg, system, "02T22:00", except: "Main 0 02T22:00")
     skip_to("04T01:00")
-    report_now(meg, system, "North 450 03T12:00", "03T12:00", 450)
-    report_now(meg, system, "North 0 03T22:00", "03T22:00", 0)
-    report_now(meg, system, "Main 0 02T22:00", "04T01:00", 0)
+    report(meg, system, "North 450 03T12:00", "03T12:00", 450, sent: :now)
+    report(meg, system, "North 0 03T22:00", "03T22:00", 0, sent: :now)
+    report(meg, system, "Main 0 02T22:00", "04T01:00", 0, sent: :now)
     expect jobs_at(meg, system, ["North", "South"]).sorted() == [
       "North 0 05T01:00", "North 180 04T04:00", "North 450 04T01:00", "South 0 05T22:00",
       "South 270 04T04:00",
@@ -1243,8 +1238,8 @@ test "an order that needs more than the late water gets what the running orders 
     place(meg, system, "Reeds", 360, "04T11:00", "04T20:00")
 
     // Main stays at 500, though it was to go to 200 and then to 700.
-    _ = do_next_job(meg, system, "02T12:00", 500)
-    _ = do_next_job(meg, system, "03T01:00", 200)
+    report(meg, system, "Main", "02T12:00", 500)
+    report(meg, system, "Main", "03T01:00", 200)
     expect jobs_at(meg, system, ["North"])
       == ["North 270 03T23:00", "North 450 04T01:00", "North 0 04T08:00"]
     expect shortfalls_in(meg, system) == [0, 0, 120 * 144] and final_totals(meg, system)[3] == 0
@@ -1258,9 +1253,9 @@ test "the shares of a late, low setting stay as they are once its late water has
     system = order_through_cut(meg, has_gums_order: false, south: :first)
     place(meg, system, "Reeds", 180, "04T11:00", "09T00:00")
     place(meg, system, "Gums", 180, "04T04:00", "09T00:00")
-    report_among_others(meg, system, "Main 450 02T22:00", "03T01:00", 250)
+    report(meg, system, "Main 450 02T22:00", "03T01:00", 250, sent: :after_others)
     before = (final_totals(meg, system), shortfalls_in(meg, system))
-    work_around(meg, system, "", until: "10T00:00")
+    work_until(meg, system, "10T00:00")
     expect (final_totals(meg, system), shortfalls_in(meg, system)) == before and before.0[3] == 0
   })
 }
@@ -1269,8 +1264,8 @@ test "no gate is opened again for what a half-done closing lets through" with sc
   with_server(() => {
     meg = log_in("meg")
     system = order_for_reeds(meg)
-    report_among_others(meg, system, "Main 0 02T22:00", "02T22:00", 200)
-    report_among_others(meg, system, "Main 0 02T22:00", "03T22:00", 0)
+    report(meg, system, "Main 0 02T22:00", "02T22:00", 200, sent: :after_others)
+    report(meg, system, "Main 0 02T22:00", "03T22:00", 0, sent: :after_others)
     expect job_list(meg, system).is_empty() and final_totals(meg, system)[3] == 259_200
   })
 }
@@ -1282,7 +1277,7 @@ test "what a gate took from its neighbor before its correcting job is spilled be
     system = describe_cut(meg)
     order_twice_for_reeds(meg, system)
     place(meg, system, "Gums", 270, "03T17:00", "08T17:00")
-    report_among_others(meg, system, "Main 800 03T11:00", "04T12:00", 0)
+    report(meg, system, "Main 800 03T11:00", "04T12:00", 0, sent: :after_others)
     expect jobs_at(meg, system, ["Cut"]) == ["Cut 0 06T00:00"]
       and final_totals(meg, system)[3] == 10_800
   })
@@ -1306,7 +1301,7 @@ fn is_refused(reply: Reply, code: Str) -> Bool {
 // Main is opened halfway for the long order, and a manager has it raised at 02T18:00.
 fn raise_main(manager: TestClient) -> Text {
   system = order_long_for_reeds(manager)
-  _ = do_next_job(manager, system, "02T12:00", 250)
+  report(manager, system, "Main", "02T12:00", 250)
   skip_to("02T17:59")
   raised = raise(manager, system, "Main")
   expect raised.status() == 201 and raised.int_at("setting") == 500
@@ -1330,8 +1325,8 @@ test "a gate that was set low is raised, and the gates below follow" with scenar
     kill()
     start([])
     job = job_path(olly, system, 0)
-    _ = olly.post("{job}/claim", "")
-    _ = olly.post("{job}/release", "")
+    claim_path(olly, job)
+    expect olly.post("{job}/release", "").status() == 204
     expect meg.get("{system}/jobs").body == jobs
     expect_forecast(meg, system, [9_990_000, 7_192_800, 2_797_200], [64_800])
 
@@ -1347,14 +1342,14 @@ test "a gate that's reported low again stands, until it's raised again" with sce
   with_server(() => {
     meg = log_in("meg")
     system = raise_main(meg)
-    _ = do_next_job(meg, system, "02T18:00", 400)
+    report(meg, system, "Main", "02T18:00", 400)
     expect job_list(meg, system)
       == ["North 225 03T12:00", "North 360 03T18:00", "Main 0 16T12:00", "North 0 17T12:00"]
     expect shortfalls_in(meg, system) == [1_490_400]
 
     expect raise(meg, system, "Main").int_at("setting") == 500
     expect job_list(meg, system).has("North 450 03T18:01")
-    _ = do_next_job(meg, system, "02T18:01", 500)
+    report(meg, system, "Main", "02T18:01", 500)
     expect is_refused(raise(meg, system, "Main"), "not_low")
   })
 }
@@ -1363,7 +1358,7 @@ test "a gate partway down is raised for the water that it was spilling" with sce
   with_server(() => {
     meg = log_in("meg")
     system = order_long_for_reeds(meg)
-    report_among_others(meg, system, "North 450 03T12:00", "03T12:00", 225)
+    report(meg, system, "North 450 03T12:00", "03T12:00", 225, sent: :after_others)
     skip_to("04T11:59")
     expect raise(meg, system, "North").status() == 201
     expect job_list(meg, system).first() == "North 450 04T12:00"
@@ -1376,7 +1371,7 @@ test "a gate that was opened early and low is raised next minute" with scenarios
   with_server(() => {
     meg = log_in("meg")
     system = order_for_reeds(meg)
-    _ = do_next_job(meg, system, "02T09:00", 250)
+    report(meg, system, "Main", "02T09:00", 250)
     expect raise(meg, system, "Main").status() == 201
     expect job_list(meg, system) == [
       "Main 500 02T09:01", "Main 0 02T22:00", "North 225 03T09:00", "North 450 03T09:01",
@@ -1390,7 +1385,7 @@ test "a raise lasts while the plan is pinned, whether it's asked for before or a
   with_server(() => {
     meg = log_in("meg")
     system = order_for_reeds(meg)
-    _ = do_next_job(meg, system, "02T09:00", 250)
+    report(meg, system, "Main", "02T09:00", 250)
     is_raised_first = each(true, false)
     if is_raised_first { expect raise(meg, system, "Main").status() == 201 }
 
@@ -1408,8 +1403,8 @@ test "a gate is raised through hours that were pinned for another gate's early j
   with_server(() => {
     meg = log_in("meg")
     system = order_long_for_reeds(meg)
-    report_among_others(meg, system, "North 450 03T12:00", "03T12:00", 225)
-    report_now(meg, system, "Main 0 16T12:00", "03T12:00", 0)
+    report(meg, system, "North 450 03T12:00", "03T12:00", 225, sent: :after_others)
+    report(meg, system, "Main 0 16T12:00", "03T12:00", 0, sent: :now)
     place(meg, system, "Gums", 90, "06T06:00", "06T07:00")
     expect raise(meg, system, "North").status() == 201
     expect jobs_at(meg, system, ["North"])
@@ -1421,16 +1416,15 @@ test "a gate isn't raised if its order is over, or the water isn't there" with s
   with_server(() => {
     meg = log_in("meg")
     unopened = order_for_reeds(meg)
-    _ = do_next_job(meg, unopened, "02T12:00", 0)
+    report(meg, unopened, "Main", "02T12:00", 0)
     skip_to("02T21:59")
     expect is_refused(raise(meg, unopened, "Main"), "not_low")
 
     // North is set lower than its job asked, but Main turns out to have been lower still.
     system = describe_marshes(meg)
     place(meg, system, "Reeds", 360, "06T00:00", "18T00:00")
-    skip_to("05T12:00")
-    report_now(meg, system, "North 450 05T12:00", "05T12:00", 225)
-    report_now(meg, system, "Main 500 04T12:00", "04T12:00", 250)
+    report(meg, system, "North 450 05T12:00", "05T12:00", 225)
+    report(meg, system, "Main 500 04T12:00", "04T12:00", 250, sent: :now)
     expect is_refused(raise(meg, system, "North"), "not_low")
   })
 }
@@ -1439,14 +1433,14 @@ test "a gate that was opened too little for late water, or not at all, is raised
   with_server(() => {
     meg = log_in("meg")
     system = shut_main_late_above_cut(meg)
-    report_now(meg, system, "North 450 04T11:00", "04T11:00", each(200, 0))
+    report(meg, system, "North 450 04T11:00", "04T11:00", each(200, 0), sent: :now)
     skip_to("04T12:59")
     expect raise(meg, system, "North").status() == 201
     expect jobs_at(meg, system, ["North"]) == ["North 450 04T13:00", "North 0 05T11:00"]
     expect jobs_at(meg, system, ["Cut"]).has("Cut 0 05T23:00")
 
     spilled = meg.get("{system}/water?at={march("04T13:00")}").int_at("spilled")
-    work_around(meg, system, "", until: "06T00:00")
+    work_until(meg, system, "06T00:00")
     expect final_totals(meg, system)[3] == spilled
   })
 }
@@ -1457,8 +1451,8 @@ test "a gate that's raised ahead of some late water takes all that the orders le
     meg = log_in("meg")
     system = order_long_for_reeds(meg)
     place(meg, system, "Gums", 90, "17T18:00", "18T00:00")
-    report_among_others(meg, system, "North 450 03T12:00", "03T12:00", 225)
-    report_among_others(meg, system, "Main 100 16T12:00", "16T15:00", 100)
+    report(meg, system, "North 450 03T12:00", "03T12:00", 225, sent: :after_others)
+    report(meg, system, "Main 100 16T12:00", "16T15:00", 100, sent: :after_others)
     expect raise(meg, system, "North").status() == 201
     expect jobs_at(meg, system, ["North"])
       == ["North 450 16T15:01", "North 360 17T12:00", "North 0 17T15:00"]
@@ -1469,7 +1463,7 @@ test "of several requests to raise a gate, one sends someone" with scenarios {
   with_server(() => {
     meg = log_in("meg")
     system = order_for_reeds(meg)
-    _ = do_next_job(meg, system, "02T12:00", 250)
+    report(meg, system, "Main", "02T12:00", 250)
     statuses =
       simulate(only: [], () => tasks.map_index(3, _ => raise(meg, system, "Main").status()))
     expect statuses.sorted() == [201, 409, 409]
@@ -1501,7 +1495,7 @@ fn balance(client: TestClient, system: Str, position: Int) -> List<Int> {
 // Main is opened three hours late for the short order.
 fn open_main_late(manager: TestClient) -> Text {
   system = order_for_reeds(manager)
-  _ = do_next_job(manager, system, "02T15:00", 500)
+  report(manager, system, "Main", "02T15:00", 500)
   system
 }
 
@@ -1572,7 +1566,7 @@ test "a make-up has to end within ten years" with scenarios {
     rivers = marshes.replace(":1000}", ":10000000}").replace(":600,", ":6000000,")
     system = describe(meg, rivers)
     place(meg, system, "Gums", 5_000_000, "04T00:00", "05T00:00")
-    _ = do_next_job(meg, system, "02T18:00", 0)
+    report(meg, system, "Main", "02T18:00", 0)
 
     // The first of these takes 13 years, and the second over 13,000.
     decade = make_up(meg, system, `{"flow":1000,"by":"2050-01-01T00:00:00Z"}`)
@@ -1586,7 +1580,7 @@ test "gates that stand low are raised for a make-up, which doesn't shrink later"
   with_server(() => {
     meg = log_in("meg")
     system = order_long_for_reeds(meg)
-    _ = do_next_job(meg, system, "02T12:00", 250)
+    report(meg, system, "Main", "02T12:00", 250)
     made = make_up(meg, system)
     expect run_in(made) == "360 18T00:00 25T00:00"
     expect job_list(meg, system) == [
@@ -1606,9 +1600,9 @@ test "what a make-up misses is outstanding on the first order again" with scenar
   with_server(() => {
     meg = log_in("meg")
     system = open_main_late(meg)
-    work_around(meg, system, "", until: "03T00:00")
+    work_until(meg, system, "03T00:00")
     expect run_in(make_up(meg, system)) == "360 04T12:01 04T15:01"
-    _ = do_next_job(meg, system, "03T01:01", 500)
+    report(meg, system, "Main", "03T01:01", 500)
     expect balance(meg, system, 1) == [21_600, 0, 0]
     expect balance(meg, system, 0) == [64_800, 43_200, 21_600]
     expect run_in(make_up(meg, system)) == "360 04T15:01 04T16:01"
@@ -1626,7 +1620,7 @@ test "canceling an order cancels its make-up, even if only that has water to lea
   with_server(() => {
     meg = log_in("meg")
     system = open_main_late(meg)
-    _ = make_up(meg, system)
+    expect make_up(meg, system).status() == 201
     skip_to("02T23:00")
     expect cancel_first_order(meg, system).status() == 200
     expect ending(meg, system, 0) == "{march("04T10:00")} true"
@@ -1642,7 +1636,7 @@ test "canceling a make-up leaves the rest outstanding, and its hours free" with 
   with_server(() => {
     meg = log_in("meg")
     system = open_main_late(meg)
-    _ = make_up(meg, system)
+    expect make_up(meg, system).status() == 201
     skip_to("02T23:00")
     expect meg.post("{order_path(meg, system, 1)}/cancel", "").status() == 200
     expect ending(meg, system, 0) == "{march("04T10:00")} false"
@@ -1656,10 +1650,10 @@ test "canceling an order leaves a make-up whose water has all left" with scenari
   with_server(() => {
     meg = log_in("meg")
     system = open_main_late(meg)
-    _ = make_up(meg, system)
+    expect make_up(meg, system).status() == 201
 
     // Main is shut an hour early, and that hour is made up too.
-    _ = do_next_job(meg, system, "03T00:00", 0)
+    report(meg, system, "Main", "03T00:00", 0)
     expect run_in(make_up(meg, system)) == "360 04T13:00 04T14:00"
     skip_to("03T00:59")
     expect cancel_first_order(meg, system).status() == 200
@@ -1692,7 +1686,7 @@ fn correct(client: TestClient, system: Str, position: Int, setting: Int) -> Repl
 // Main's opening for the long order is reported on time, with this setting.
 fn open_main_as(manager: TestClient, setting: Int) -> Text {
   system = order_long_for_reeds(manager)
-  _ = do_next_job(manager, system, "02T12:00", setting)
+  report(manager, system, "Main", "02T12:00", setting)
   system
 }
 
@@ -1768,7 +1762,7 @@ test "a make-up keeps its hours when the shortfall turns out to be a typing slip
   with_server(() => {
     meg = log_in("meg")
     system = open_main_as(meg, 500)
-    _ = do_next_job(meg, system, "03T12:00", 45)
+    report(meg, system, "North", "03T12:00", 45)
     expect run_in(make_up(meg, system)) == "360 18T00:00 30T14:24"
     ordered = meg.get(order_path(meg, system, 1)).body
     expect correct(meg, system, 1, 450).status() == 200
@@ -1782,7 +1776,7 @@ test "only its operator or a manager puts a report right, and only a gate's late
     meg = log_in("meg")
     (olly, pat) = (add_operator(meg, "olly"), add_operator(meg, "pat"))
     system = order_long_for_reeds(meg)
-    _ = do_next_job(olly, system, "02T12:00", 50)
+    report(olly, system, "Main", "02T12:00", 50)
     for setting in [500, 50] { expect correct(pat, system, 0, setting).status() == 403 }
     for setting in [-1, 100_000_001] {
       refused = correct(olly, system, 0, setting)
@@ -1800,7 +1794,7 @@ test "only its operator or a manager puts a report right, and only a gate's late
 
     expect correct(meg, system, 0, 400).status() == 200
     expect correct(olly, system, 0, 500).status() == 200
-    report_among_others(olly, system, "Main 0 16T12:00", "16T12:00", 0)
+    report(olly, system, "Main 0 16T12:00", "16T12:00", 0, sent: :after_others)
     for setting in [400, 500] {
       expect is_refused(correct(olly, system, 0, setting), "not_latest")
     }
@@ -1811,7 +1805,7 @@ test "a gate that turns out not to be shut gets a job to shut it" with scenarios
   with_server(() => {
     meg = log_in("meg")
     system = order_for_reeds(meg)
-    work_around(meg, system, "", until: "05T00:00")
+    work_until(meg, system, "05T00:00")
     expect correct(meg, system, 1, 50).status() == 200
     expect job_list(meg, system) == ["Main 0 02T22:00"]
   })
@@ -1822,10 +1816,10 @@ test "a gate that turns out to have been opened early is shut when its order is 
   with_server(() => {
     meg = log_in("meg")
     system = order_for_reeds(meg)
-    _ = do_next_job(meg, system, "02T09:00", 0)
+    report(meg, system, "Main", "02T09:00", 0)
     expect correct(meg, system, 0, 500).status() == 200
     skip_to("02T09:59")
-    _ = cancel_first_order(meg, system)
+    expect cancel_first_order(meg, system).status() == 200
     expect job_list(meg, system) == ["Main 0 02T10:00", "North 450 03T09:00", "North 0 03T10:00"]
   })
 }
@@ -1833,7 +1827,7 @@ test "a gate that turns out to have been opened early is shut when its order is 
 // Main's opening is reported as 50, and North is set to this when its job asks for 45.
 fn open_north_as(manager: TestClient, setting: Int) -> Text {
   system = open_main_as(manager, 50)
-  _ = do_next_job(manager, system, "03T12:00", setting)
+  report(manager, system, "North", "03T12:00", setting)
   skip_to("03T17:59")
   system
 }
@@ -1847,7 +1841,7 @@ test "a gate that was set by a mistyped report gets a job to raise it" with scen
     for until in ["03T17:59", "19T00:00"] {
       kill()
       start([])
-      work_around(meg, system, "", until)
+      work_until(meg, system, until)
       expect final_totals(meg, system) == [10_080_000, 7_140_960, 2_793_240, 145_800]
       expect shortfalls_in(meg, system) == [116_640]
     }
@@ -1858,19 +1852,19 @@ test "the job to raise a gate below goes by the last correction" with scenarios 
   with_server(() => {
     meg = log_in("meg")
     system = open_north_as(meg, 45)
-    _ = correct(meg, system, 0, 400)
+    expect correct(meg, system, 0, 400).status() == 200
 
     // The operator of a claimed job may have been there already, so that stays where it is.
     (is_claimed, due) = each((false, "03T19:00"), (true, "03T18:00"))
-    if is_claimed { _ = meg.post("{job_path(meg, system, 0)}/claim", "") }
+    if is_claimed { claim_path(meg, job_path(meg, system, 0)) }
     skip_to("03T18:59")
-    _ = correct(meg, system, 0, 500)
+    expect correct(meg, system, 0, 500).status() == 200
     expect jobs_at(meg, system, ["North"]) == ["North 450 {due}", "North 0 17T12:00"]
 
-    _ = meg.post("{job_path(meg, system, 0)}/release", "")
-    _ = correct(meg, system, 0, 20)
+    expect meg.post("{job_path(meg, system, 0)}/release", "").status() == 204
+    expect correct(meg, system, 0, 20).status() == 200
     expect jobs_at(meg, system, ["North"]) == ["North 18 03T12:00", "North 0 17T12:00"]
-    _ = correct(meg, system, 0, 50)
+    expect correct(meg, system, 0, 50).status() == 200
     expect jobs_at(meg, system, ["North"]) == ["North 0 17T12:00"]
   })
 }
@@ -1881,7 +1875,7 @@ test "a gate below that was set lower than it was asked is left for a manager to
     meg = log_in("meg")
     (setting, is_left) = each((40, true), (100, false))
     system = open_north_as(meg, setting)
-    _ = correct(meg, system, 0, 500)
+    expect correct(meg, system, 0, 500).status() == 200
     expect (raise(meg, system, "North").status() == 201) == is_left
     expect jobs_at(meg, system, ["North"]) == ["North 450 03T18:00", "North 0 17T12:00"]
   })
@@ -1906,11 +1900,14 @@ test "the gates below a raised one follow the extra water, set yet or not" with 
     meg = log_in("meg")
     system = describe_cut(meg, south: :absent)
     place(meg, system, "Reeds", 360, "04T01:00", "18T01:00")
-    _ = do_next_job(meg, system, "02T12:00", 50)
-    work_around(meg, system, "", until: "03T14:59")
+    report(meg, system, "Main", "02T12:00", 50)
+    work_until(meg, system, "03T14:59")
     is_set = each(true, false)
-    if is_set { report_now(meg, system, "Cut 36 04T00:00", "03T14:59", 36) }
-    _ = correct(meg, system, 0, 500)
+    if is_set {
+      report(meg, system, "Cut 36 04T00:00", "03T14:59", 36, sent: :now)
+    }
+
+    expect correct(meg, system, 0, 500).status() == 200
     expect jobs_at(meg, system, ["North"]) == ["North 450 03T15:00", "North 0 17T12:00"]
     expect jobs_at(meg, system, ["Cut"]).last_items(2) == ["Cut 360 04T03:00", "Cut 0 18T00:00"]
     expect jobs_at(meg, system, ["Cut"]).size == if is_set { 2 } else { 3 }
@@ -1921,12 +1918,12 @@ test "a manager's raise is withdrawn if the gate wasn't low, and kept if it was"
   with_server(() => {
     meg = log_in("meg")
     system = raise_main(meg)
-    _ = correct(meg, system, 0, 400)
+    expect correct(meg, system, 0, 400).status() == 200
     expect job_list(meg, system)[..3]
       == ["Main 500 02T18:00", "North 360 03T12:00", "North 450 03T18:00"]
-    _ = correct(meg, system, 0, 600)
+    expect correct(meg, system, 0, 600).status() == 200
     expect job_list(meg, system)[..2] == ["Main 500 02T12:00", "North 450 03T12:00"]
-    _ = correct(meg, system, 0, 500)
+    expect correct(meg, system, 0, 500).status() == 200
     expect_main_open_as_asked(meg, system)
   })
 }
@@ -1937,12 +1934,12 @@ test "a late setting that turns out to be low leaves room for the water that pas
     meg = log_in("meg")
     system = describe_marshes(meg)
     order_twice_for_reeds(meg, system)
-    report_among_others(meg, system, "Main 500 03T12:00", "04T13:00", each(500, 0))
+    report(meg, system, "Main 500 03T12:00", "04T13:00", each(500, 0), sent: :after_others)
     skip_to("04T14:00")
-    _ = correct(meg, system, 3, 100)
+    expect correct(meg, system, 3, 100).status() == 200
     expect jobs_at(meg, system, ["North", "South"])
       == ["North 225 04T12:00", "North 90 05T13:00", "North 0 08T12:00"]
-    _ = correct(meg, system, 3, 500)
+    expect correct(meg, system, 3, 500).status() == 200
     expect jobs_at(meg, system, ["North", "South"]) == ["North 0 08T12:00"]
   })
 }
@@ -1951,7 +1948,7 @@ test "a late closing that's put right keeps the jobs for its late water" with sc
   with_server(() => {
     meg = log_in("meg")
     system = order_for_reeds(meg)
-    report_among_others(meg, system, "Main 0 02T22:00", "04T01:00", 10)
+    report(meg, system, "Main 0 02T22:00", "04T01:00", 10, sent: :after_others)
     skip_to("04T02:00")
     expect correct(meg, system, 3, 0).status() == 200
     expect job_list(meg, system) == ["North 450 04T01:00", "North 0 05T01:00"]
@@ -1962,7 +1959,7 @@ test "an opening for late water is taken up or turned down by its right setting"
   with_server(() => {
     meg = log_in("meg")
     system = shut_main_late(meg)
-    report_now(meg, system, "North 450 04T01:00", "04T01:00", 45)
+    report(meg, system, "North 450 04T01:00", "04T01:00", 45, sent: :now)
     skip_to("04T02:00")
     for (setting, jobs) in [(450, "North 0 05T01:00"), (0, ""), (450, "North 0 05T01:00")] {
       expect correct(meg, system, 4, setting).status() == 200
@@ -1978,8 +1975,8 @@ test "a gate's share of later late water goes by its right setting" with scenari
     meg = log_in("meg")
     system = order_long_for_reeds(meg)
     place(meg, system, "Gums", 90, "17T18:00", "18T00:00")
-    report_among_others(meg, system, "North 450 03T12:00", "03T12:00", 45)
-    report_among_others(meg, system, "Main 100 16T12:00", "16T15:00", 100)
+    report(meg, system, "North 450 03T12:00", "03T12:00", 45, sent: :after_others)
+    report(meg, system, "Main 100 16T12:00", "16T15:00", 100, sent: :after_others)
     expect correct(meg, system, 1, 450).status() == 200
     expect jobs_at(meg, system, ["North"]) == ["North 360 17T12:00", "North 0 17T15:00"]
     expect_forecast(meg, system, [10_188_000, 7_341_840, 2_846_160], [0, 0])
@@ -1994,7 +1991,7 @@ test "a report that's put right at once gives back the jobs that it took, even a
     skip_to("05T00:00")
     jobs = jobs_at(meg, system, ["Cut"])
     ids = jobs.map(job => find_job(meg, system, job))
-    report_now(meg, system, "North 450 04T11:00", "04T11:00", 0)
+    report(meg, system, "North 450 04T11:00", "04T11:00", 0, sent: :now)
     expect jobs_at(meg, system, ["Cut"]).is_empty()
 
     kill()
@@ -2013,7 +2010,7 @@ test "a job that's claimed between a report and its correction stays with its op
     olly = add_operator(meg, "olly")
     system = open_main_as(meg, 5_000)
     job = job_path(olly, system, 0)
-    _ = olly.post("{job}/claim", "")
+    claim_path(olly, job)
     expect correct(meg, system, 0, 500).status() == 200
     expect olly.get("{system}/jobs?mine=true").json_at("items.0") == olly.get(job).body
     expect olly.post("{job}/release", "").status() == 204
@@ -2026,7 +2023,7 @@ test "an early opening is put right after an order has been placed ahead of it" 
     meg = log_in("meg")
     system = order_for_reeds(meg)
     (typed, right) = each((50, 500), (0, 500), (500, 250), (5_000, 250))
-    _ = do_next_job(meg, system, "02T09:00", typed)
+    report(meg, system, "Main", "02T09:00", typed)
 
     // This water is to leave at 11:30, and Main was to be opened at 12:00.
     place(meg, system, "Gums", 90, "03T17:30", "03T20:00")
@@ -2043,9 +2040,9 @@ test "an early opening is put right after its order has been canceled" with scen
   with_server(() => {
     meg = log_in("meg")
     system = order_for_reeds(meg)
-    _ = do_next_job(meg, system, "02T09:00", each(50, 0))
+    report(meg, system, "Main", "02T09:00", each(50, 0))
     skip_to("02T09:59")
-    _ = cancel_first_order(meg, system)
+    expect cancel_first_order(meg, system).status() == 200
     expect correct(meg, system, 0, 500).status() == 200
     expect job_list(meg, system) == ["Main 0 02T10:00", "North 450 03T09:00", "North 0 03T10:00"]
   })
@@ -2056,7 +2053,7 @@ test "a gate below is raised through hours that were pinned by a mistyped report
     meg = log_in("meg")
     system = open_north_as(meg, 45)
     place(meg, system, "Gums", 90, "20T06:00", "20T07:00")
-    report_now(meg, system, "South 90 20T00:00", "03T17:59", 90)
+    report(meg, system, "South 90 20T00:00", "03T17:59", 90, sent: :now)
     place(meg, system, "Gums", 90, "19T06:00", "19T07:00")
     expect correct(meg, system, 0, 500).status() == 200
     expect jobs_at(meg, system, ["Main"]).first() == "Main 0 16T12:00"
@@ -2071,9 +2068,9 @@ test "a setting that turns out to be low isn't pinned through the next order's h
     meg = log_in("meg")
     system = order_for_reeds(meg)
     place(meg, system, "Reeds", 360, "04T10:00", "04T20:00")
-    _ = do_next_job(meg, system, "02T12:00", 500)
+    report(meg, system, "Main", "02T12:00", 500)
     place(meg, system, "Gums", 90, "20T06:00", "20T07:00")
-    report_now(meg, system, "South 90 20T00:00", "02T12:00", 90)
+    report(meg, system, "South 90 20T00:00", "02T12:00", 90, sent: :now)
     place(meg, system, "Gums", 90, "19T06:00", "19T07:00")
     expect correct(meg, system, 0, 250).status() == 200
     expect job_list(meg, system).has("Main 500 02T22:00")
@@ -2095,10 +2092,14 @@ test "whatever fails, racing corrections leave the jobs for the one that counts"
   })
 }
 
-// Claims one job of `job_list`, and returns its path.
+fn claim_path(operator: TestClient, path: Str) {
+  expect operator.post("{path}/claim", "").status() == 200
+}
+
+// Claims the job that `find_job` finds, and returns its path.
 fn claim_job(operator: TestClient, system: Str, job: Str) -> Text {
   path = find_job(operator, system, job)
-  expect operator.post("{path}/claim", "").status() == 200
+  claim_path(operator, path)
   path
 }
 
@@ -2155,7 +2156,7 @@ test "an early job's water is caught, though a cancellation changes it before it
     expect cancel_first_order(meg, system).status() == 200
     expect meg.post("{opening}/report", report_body("02T06:00", 500)).status() == 200
     expect job_list(meg, system) == ["Main 0 02T11:01", "North 450 03T06:00", "North 0 03T11:01"]
-    _ = do_next_job(meg, system, "02T11:01", 0)
+    report(meg, system, "Main", "02T11:01", 0)
     expect job_list(meg, system) == ["North 450 03T06:00", "North 0 03T11:01"]
     expect final_totals(meg, system) == [150_500, 108_360, 42_140, 0]
   })
@@ -2207,7 +2208,7 @@ test "a report goes ahead of a job that was added after the work, unless that ha
     skip_to("02T09:00")
     place(meg, system, "Gums", 270, "03T16:00", "17T18:00")
     is_done = each(false, true)
-    if is_done { _ = do_next_job(meg, system, "02T10:00", 300) }
+    if is_done { report(meg, system, "Main", "02T10:00", 300) }
     reply = meg.post("{opening}/report", report_body("02T08:00", 500))
     if is_done {
       expect is_refused(reply, "adjusted_since")
@@ -2239,12 +2240,6 @@ test "whichever of an order and an early job's report wins their race, both orde
   })
 }
 
-// Reports one job of `job_list` at the given time, and leaves the others alone.
-fn report_at(operator: TestClient, system: Str, job: Str, at: Str, setting: Int) {
-  skip_to(at)
-  report_now(operator, system, job, at, setting)
-}
-
 test "the gate below follows the second of two claimed jobs that ran together" with scenarios {
   with_server(() => {
     meg = log_in("meg")
@@ -2253,17 +2248,17 @@ test "the gate below follows the second of two claimed jobs that ran together" w
     for from in ["04T01:00", "04T02:00"] { place(meg, system, "Reeds", 180, from, "18T01:00") }
     opening = claim_job(olly, system, "North 225 03T12:00")
     raising = claim_job(pat, system, "North 450 03T13:00")
-    for setting in [250, 500] { _ = do_next_job(meg, system, "02T14:00", setting) }
+    for setting in [250, 500] { report(meg, system, "Main", "02T14:00", setting) }
 
     skip_to("03T14:00")
     expect olly.post("{opening}/report", report_body("03T14:00", 225)).status() == 200
-    report_at(meg, system, "Cut 180 04T02:00", "04T02:00", 180)
+    report(meg, system, "Cut 180 04T02:00", "04T02:00", 180)
     expect is_refused(raise(meg, system, "Cut"), "not_low")
     skip_to("04T08:00")
     expect pat.post("{raising}/report", report_body("04T08:00", 450)).status() == 200
     expect jobs_at(meg, system, ["Cut"]) == ["Cut 360 04T20:00", "Cut 0 18T00:00"]
     for until in ["04T08:00", "19T00:00"] {
-      work_around(meg, system, "", until)
+      work_until(meg, system, until)
       expect shortfalls_in(meg, system) == [21_600, 205_200]
       expect final_totals(meg, system) == [10_020_000, 7_020_000, 2_757_000, 243_000]
     }
@@ -2274,13 +2269,13 @@ test "the gate below follows the second of two claimed jobs that ran together" w
 fn mistype_north_in_late_water(manager: TestClient) -> Text {
   system = describe_cut(manager)
   for until in ["18T01:00", "05T01:00"] { place(manager, system, "Reeds", 180, "04T01:00", until) }
-  report_at(manager, system, "Main 500 02T12:00", "02T12:00", 500)
-  report_at(manager, system, "North 450 03T12:00", "03T12:00", 450)
-  report_at(manager, system, "Cut 360 04T00:00", "04T00:00", 360)
-  report_at(manager, system, "North 225 04T12:00", "04T12:00", 22)
-  report_at(manager, system, "Cut 17 05T00:00", "05T00:00", 17)
+  report(manager, system, "Main 500 02T12:00", "02T12:00", 500)
+  report(manager, system, "North 450 03T12:00", "03T12:00", 450)
+  report(manager, system, "Cut 360 04T00:00", "04T00:00", 360)
+  report(manager, system, "North 225 04T12:00", "04T12:00", 22)
+  report(manager, system, "Cut 17 05T00:00", "05T00:00", 17)
   skip_to("05T01:00")
-  report_now(manager, system, "Main 250 03T12:00", "04T03:00", 250)
+  report(manager, system, "Main 250 03T12:00", "04T03:00", 250, sent: :now)
   system
 }
 
@@ -2291,7 +2286,10 @@ test "doing a job for late water as asked doesn't bring back a mistake that was 
     system = mistype_north_in_late_water(meg)
     expect correct(meg, system, 3, 225).status() == 200
     for is_reported in [false, true] {
-      if is_reported { report_now(meg, system, "Cut 360 05T01:00", "05T01:00", 360) }
+      if is_reported {
+        report(meg, system, "Cut 360 05T01:00", "05T01:00", 360, sent: :now)
+      }
+
       expect shortfalls_in(meg, system) == [9_780, 0]
       expect final_totals(meg, system) == [5_625_000, 3_899_820, 1_539_900, 185_280]
     }
@@ -2306,9 +2304,9 @@ fn raise_main_above_shut_north(manager: TestClient) -> Text {
   system = describe_marshes(manager)
   place(manager, system, "Gums", 270, "03T18:00", "04T04:00")
   place(manager, system, "Reeds", 360, "04T00:00", "18T00:00")
-  _ = do_next_job(manager, system, "02T15:00", 800)
-  _ = do_next_job(manager, system, "02T22:00", 250)
-  report_among_others(manager, system, "North 0 17T12:00", "05T00:00", 0)
+  report(manager, system, "Main", "02T15:00", 800)
+  report(manager, system, "Main", "02T22:00", 250)
+  report(manager, system, "North 0 17T12:00", "05T00:00", 0, sent: :after_others)
   skip_to("05T06:00")
   place(manager, system, "Gums", 90, "10T00:00", "11T00:00")
   skip_to("05T12:00")
@@ -2335,7 +2333,7 @@ test "a raise leaves alone a gate that was shut early, though its next order sta
   with_server(() => {
     meg = log_in("meg")
     system = open_main_as(meg, 250)
-    report_among_others(meg, system, "North 0 17T12:00", "05T00:00", 0)
+    report(meg, system, "North 0 17T12:00", "05T00:00", 0, sent: :after_others)
     place(meg, system, "Reeds", 360, "18T00:00", "19T00:00")
     expect raise(meg, system, "Main").status() == 201
     expect jobs_at(meg, system, ["North"]) == ["North 450 17T12:00", "North 0 18T12:00"]
@@ -2348,11 +2346,11 @@ test "once a raise has been made, an order for another branch opens a gate that 
   with_server(() => {
     meg = log_in("meg")
     system = open_main_as(meg, 250)
-    report_at(meg, system, "North 225 03T12:00", "03T12:00", 225)
-    report_at(meg, system, "North 0 17T12:00", "05T00:00", 0)
+    report(meg, system, "North 225 03T12:00", "03T12:00", 225)
+    report(meg, system, "North 0 17T12:00", "05T00:00", 0)
     skip_to("05T12:00")
     expect raise(meg, system, "Main").status() == 201
-    report_at(meg, system, "Main 500 05T12:01", "05T12:01", 500)
+    report(meg, system, "Main 500 05T12:01", "05T12:01", 500)
     expect jobs_at(meg, system, ["North"]).is_empty()
 
     skip_to("06T00:00")
@@ -2376,15 +2374,13 @@ fn set_north_low_in_late_water(
     place(manager, system, "Reeds", 180, "04T{hour}", "{day}T{hour}")
   }
 
-  report_at(manager, system, "Main 500 02T12:00", "02T12:00", 500)
-  report_at(manager, system, "North 450 03T12:00", "03T12:00", stood)
-  if has_cut {
-    report_at(manager, system, "Cut 360 04T00:00", "04T00:00", 360)
-  }
+  report(manager, system, "Main 500 02T12:00", "02T12:00", 500)
+  report(manager, system, "North 450 03T12:00", "03T12:00", stood)
+  if has_cut { report(manager, system, "Cut 360 04T00:00", "04T00:00", 360) }
 
-  report_at(manager, system, "North 225 04T12:00", "04T12:00", 100)
+  report(manager, system, "North 225 04T12:00", "04T12:00", 100)
   skip_to("04T12:30")
-  report_now(manager, system, "Main 250 03T12:00", "03T15:00", 250)
+  report(manager, system, "Main 250 03T12:00", "03T15:00", 250, sent: :now)
   system
 }
 
@@ -2406,7 +2402,7 @@ test "a low gate is put back to what it should have had after late water" with s
       expect final_totals(meg, system) == [5_445_000, 3_912_000, 1_522_500, 10_500]
       kill()
       start([])
-      work_around(meg, system, "", until)
+      work_until(meg, system, until)
     }
   })
 }
@@ -2417,8 +2413,8 @@ test "a low gate that's put back low, or turns late water down, stands until it'
     meg = log_in("meg")
     system = set_north_low_in_late_water(meg)
     is_turned_down = each(false, true)
-    _ = do_next_job(meg, system, "04T12:30", if is_turned_down { 100 } else { 450 })
-    if not is_turned_down { _ = do_next_job(meg, system, "04T15:00", 100) }
+    report(meg, system, "North", "04T12:30", if is_turned_down { 100 } else { 450 })
+    if not is_turned_down { report(meg, system, "North", "04T15:00", 100) }
     expect jobs_at(meg, system, ["North"]) == ["North 0 17T12:00"]
 
     skip_to("05T09:00")
@@ -2437,7 +2433,7 @@ test "a claimed job to put a low gate back doesn't raise it once the opening is 
     meg = log_in("meg")
     system = set_north_low_in_late_water(meg)
     put_back = claim_job(meg, system, "North 225 04T15:00")
-    _ = do_next_job(meg, system, "04T12:30", 100)
+    report(meg, system, "North", "04T12:30", 100)
     for day in ["20", "21"] {
       expect meg.get(put_back).int_at("setting") == 100
       place(meg, system, "Gums", 90, "{day}T00:00", "{day}T01:00")
@@ -2472,14 +2468,14 @@ test "the gate below follows a low gate that's put back" with scenarios {
     expect jobs_at(meg, system, ["Cut"])
       == ["Cut 360 05T13:00", "Cut 180 05T15:00", "Cut 0 18T00:00"]
     before = final_totals(meg, system)
-    work_around(meg, system, "", until: "19T00:00")
+    work_until(meg, system, "19T00:00")
     expect final_totals(meg, system) == before
   })
 }
 
 // Reports North's opening for that late water with this setting, and returns the job's id.
 fn type_opening(operator: TestClient, system: Str, setting: Int) -> Text {
-  do_next_job(operator, system, "04T12:30", setting).text_at("adjustment.job.id")
+  report(operator, system, "North", "04T12:30", setting).text_at("adjustment.job.id")
 }
 
 test "a low gate's opening is put right to less than the gate stood at" with scenarios {
@@ -2644,19 +2640,19 @@ test "a gate that a low setting above left short is raised for what its neighbor
     meg = log_in("meg")
     system = order_long_for_reeds(meg)
     place(meg, system, "Gums", 270, "03T18:00", "17T18:00")
-    _ = do_next_job(meg, system, "02T12:00", 500)
+    report(meg, system, "Main", "02T12:00", 500)
     expect is_refused(raise(meg, system, "South"), "not_low")
 
     // All 450 was to be North's.
-    _ = do_next_job(meg, system, "03T12:00", 200)
+    report(meg, system, "North", "03T12:00", 200)
     expect raise(meg, system, "South").status() == 201
     expect jobs_at(meg, system, ["South"]) == ["South 250 03T12:01", "South 0 17T12:00"]
-    _ = do_next_job(meg, system, "03T12:01", 250)
+    report(meg, system, "South", "03T12:01", 250)
     expect final_totals(meg, system)[3] == 250
 
     skip_to("05T12:00")
     expect correct(meg, system, 1, 190).status() == 200
-    work_around(meg, system, "", until: "05T12:00")
+    work_until(meg, system, "05T12:00")
     if each(false, true) {
       expect meg.post("{order_path(meg, system, 1)}/cancel", "").status() == 200
       expect jobs_at(meg, system, ["South"]).last() == "South 0 06T12:01"
@@ -2674,10 +2670,10 @@ test "an opening for a neighbor's spill stands once it's put right to less than 
     meg = log_in("meg")
     system = order_long_for_reeds(meg)
     place(meg, system, "Gums", 270, "03T18:00", "17T18:00")
-    _ = do_next_job(meg, system, "02T12:00", 500)
-    _ = do_next_job(meg, system, "03T12:00", 200)
+    report(meg, system, "Main", "02T12:00", 500)
+    report(meg, system, "North", "03T12:00", 200)
     expect raise(meg, system, "South").status() == 201
-    _ = do_next_job(meg, system, "03T12:01", each(250, 100))
+    report(meg, system, "South", "03T12:01", each(250, 100))
     expect jobs_at(meg, system, ["South"]) == ["South 0 17T12:00"]
 
     skip_to("03T12:05")
@@ -2723,7 +2719,7 @@ test "a new manager shuts out the old one, whose adjustments stay on record" wit
   with_server(() => {
     meg = log_in("meg")
     system = order_for_reeds(meg)
-    _ = do_next_job(meg, system, "02T12:00", 500)
+    report(meg, system, "Main", "02T12:00", 500)
     made = meg.get("{system}/adjustments").body
 
     restart_with_manager("nell")
@@ -2780,16 +2776,16 @@ fn set_up_crew(name: Str) -> Customer {
   system = describe(meg, marshes.replace("Marshes", name))
   place(meg, system, "Reeds", 100, "02T21:30", "03T00:00")
   job = job_path(operator, system, 0)
-  _ = operator.post("{job}/claim", "")
+  claim_path(operator, job)
   now = time.format(Moment.from_ms(checkpoint().at))
   _ = operator.post("{job}/report", json.object().put("at", now).put("setting", 139).finish())
 
   // This system's first gate is set low, then put right, made up for and raised.
   low = order_long_for_reeds(meg)
   opening = job_path(meg, low, 0)
-  _ = meg.post("{opening}/claim", "")
+  claim_path(meg, opening)
   _ = meg.post("{opening}/report", json.object().put("at", now).put("setting", 250).finish())
-  _ = correct(meg, low, 0, 200)
+  expect correct(meg, low, 0, 200).status() == 200
   _ = make_up(meg, low, `{"flow":360,"by":"2027-04-01T00:00:00Z"}`)
   _ = raise(meg, low, "Main")
   Customer {
