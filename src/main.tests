@@ -1,131 +1,23 @@
-// These tests run the real server on a simulated network, disk and clock.
+// These tests run the real server on a simulated network, disk and clock, as do those in scenes/.
 import json
 import tasks
 import time
 import server/access_test { Customer }
 import server/request_search
-import server/scenarios {
-  Reply, TestClient, anonymous, as_user, checkpoint, kill, move_clock, start,
+import server/scenarios { TestClient, anonymous, as_user, checkpoint, kill, move_clock, start }
+import ./scenes/setups {
+  describe_cut, describe_marshes, marshes, open_main_as, order_for_reeds, order_long_for_reeds,
+  order_through_cut, order_twice_for_reeds, raise_main, shut_main_late, shut_main_late_above_cut,
+}
+import ./scenes/steps {
+  add_operator, balance, cancel_first_order, claim_job, claim_path, correct, correct_job, describe,
+  disable, expect_forecast, final_totals, find_job, is_refused, job_list, job_path, jobs_at, log_in,
+  make_up, march, order_body, order_path, outlook_at, person, place, raise, report, report_body,
+  run_in, send_login, shortfalls_in, skip_to, totals, work_until,
 }
 
 fn with_server(scenario: fn()) {
   scenarios.run(main, settings: ["MANAGER_NAME=meg", "MANAGER_PASSWORD=meg password"], scenario)
-}
-
-fn send_login(name: Str) -> Reply {
-  anonymous().post("/login", "name={name}&password={name}+password", :form)
-}
-
-fn log_in(name: Str) -> TestClient { as_user(name).with_login(send_login(name)) }
-
-fn add_operator(manager: TestClient, name: Str) -> TestClient {
-  body = json.object().put("name", name).put("password", "{name} password").finish()
-  expect manager.post("/people", body).status() == 201
-  log_in(name)
-}
-
-// Water takes 36 hours to reach Reeds, and 30 to reach Gums.
-const marshes = `
-  {"name":"Marshes","channels":[
-  {"name":"Main","travel_minutes":1440,"loss_percent":10,"capacity":1000},
-  {"name":"North","from":"Main","travel_minutes":720,"loss_percent":20,"capacity":450,"wetland":"Reeds"},
-  {"name":"South","from":"Main","travel_minutes":360,"loss_percent":0,"capacity":600,"wetland":"Gums"}]}
-  `
-
-// Returns the system's path.
-fn describe(manager: TestClient, description: Str) -> Text {
-  "/systems/{manager.post("/systems", description).text_at("id")}"
-}
-
-fn describe_marshes(manager: TestClient) -> Text { describe(manager, marshes) }
-
-// A scene starts on 2027-03-01, just after 09:00. This takes the rest of a time, as in "03T12:00".
-fn march(day_and_time: Str) -> Text { "2027-03-{day_and_time}:00Z" }
-
-fn order_body(wetland: Str, flow: Int, from: Str, until: Str) -> Text {
-  json.object()
-    .put("wetland", wetland)
-    .put("flow", flow)
-    .put("start", march(from))
-    .put("end", march(until))
-    .finish()
-}
-
-fn place(
-  manager: TestClient,
-  system: Str,
-  wetland: Str,
-  flow: Int,
-  from: Str,
-  until: Str,
-) -> ignorable Reply {
-  reply = manager.post("{system}/orders", order_body(wetland, flow, from, until))
-  expect reply.status() == 201
-  reply
-}
-
-// Returns the open jobs in the order that they're due, as in "Main 500 02T12:00".
-fn job_list(client: TestClient, system: Str) -> List<Text> {
-  reply = client.get("{system}/jobs")
-  List.filled_by(reply.int_at("items.size"), i => {
-    due = reply.text_at("items.{i}.due").trim_prefix("2027-03-").trim_suffix(":00Z")
-    "{reply.text_at("items.{i}.gate")} {reply.int_at("items.{i}.setting")} {due}"
-  })
-}
-
-// Returns the part of `job_list` that's at these gates.
-fn jobs_at(client: TestClient, system: Str, gates: [Str]) -> List<Text> {
-  job_list(client, system).filter(job => gates.has(job.cut(' ').0))
-}
-
-// Returns the path of the job at this position in the list.
-fn job_path(client: TestClient, system: Str, position: Int) -> Text {
-  "{system}/jobs/{client.get("{system}/jobs").text_at("items.{position}.id")}"
-}
-
-// Orders 360 a minute at Reeds for ten hours, and returns the system's path.
-fn order_for_reeds(manager: TestClient) -> Text {
-  system = describe_marshes(manager)
-  place(manager, system, "Reeds", 360, "04T00:00", "04T10:00")
-  system
-}
-
-fn skip_to(day_and_time: Str) {
-  moment = time.parse(march(day_and_time)) else panic("that's a time")
-  move_clock(moment - Moment.from_ms(checkpoint().at))
-}
-
-fn report_body(at: Str, setting: Int) -> Text {
-  json.object().put("at", march(at)).put("setting", setting).finish()
-}
-
-// When a report comes in. Time moves on to the work, unless it's `now`. With `after_others`, the
-// other jobs that are due by then are done first.
-type Sent = at_once | after_others | now
-
-// Claims the job that `find_job` finds, and reports it as done at the given time.
-fn report(
-  operator: TestClient,
-  system: Str,
-  job: Str,
-  at: Str,
-  setting: Int,
-  sent: Sent = :at_once,
-) -> ignorable Reply {
-  match sent {
-    :at_once => skip_to(at)
-    :after_others => work_until(operator, system, at, except: job)
-    :now => {}
-  }
-
-  reply = operator.post("{claim_job(operator, system, job)}/report", report_body(at, setting))
-  expect reply.status() == 200
-  reply
-}
-
-// Returns what's been released, and how much of it is delivered, lost, spilled and traveling.
-fn totals(reply: Reply) -> List<Int> {
-  ["released", "delivered", "lost", "spilled", "traveling"].map(field => reply.int_at(field))
 }
 
 test "the manager describes a system, and it survives a crash" with scenarios {
@@ -471,11 +363,6 @@ test "the water is accounted for in the past, now and in a forecast" with scenar
   })
 }
 
-// Returns an order's volume, and how much of it is delivered, expected and short.
-fn outlook_at(reply: Reply, path: Str) -> List<Int> {
-  ["ordered", "delivered", "expected", "shortfall"].map(field => reply.int_at("{path}{field}"))
-}
-
 test "a late job's report gives the expected delivery and the shortfall" with scenarios {
   with_server(() => {
     meg = log_in("meg")
@@ -545,77 +432,6 @@ test "a new order keeps the jobs for water that was released early" with scenari
     expect meg.get(opening).int_at("setting") == 450
     expect meg.get("{system}/water?at={march("30T00:00")}").int_at("spilled") == 0
   })
-}
-
-const main_channel = `{"name":"Main","travel_minutes":1440,"loss_percent":10,"capacity":2000}`
-const north_channels = `
-  {"name":"North","from":"Main","travel_minutes":720,"loss_percent":20,"capacity":500},
-  {"name":"Cut","from":"North","travel_minutes":60,"loss_percent":0,"capacity":400,"wetland":"Reeds"}
-  `
-const south_channel = `
-  {"name":"South","from":"Main","travel_minutes":360,"loss_percent":0,"capacity":600,"wetland":"Gums"}
-  `
-
-// Where South is listed among Main's branches. The first is served first.
-type South = last | first | absent
-
-// Reeds is two gates below Main in this system, so North is partway down.
-fn describe_cut(manager: TestClient, south: South = :last) -> Text {
-  branches = match south {
-    :last => "{north_channels},{south_channel}"
-    :first => "{south_channel},{north_channels}"
-    :absent => north_channels
-  }
-
-  describe(manager, `{"name":"Cut","channels":[` + "{main_channel},{branches}]}")
-}
-
-// North is to be open from 03T12:00 to 03T22:00, and Cut from 04T00:00 to 04T10:00.
-fn order_through_cut(
-  manager: TestClient,
-  has_gums_order: Bool = true,
-  south: South = :last,
-) -> Text {
-  system = describe_cut(manager, south)
-  place(manager, system, "Reeds", 360, "04T01:00", "04T11:00")
-  if has_gums_order { place(manager, system, "Gums", 540, "03T16:00", "04T12:00") }
-  system
-}
-
-// Does the jobs that are due by the given time, on time and as asked.
-fn work_until(operator: TestClient, system: Str, until: Str, except: Str? = none) {
-  loop {
-    jobs = job_list(operator, system)
-    job = jobs.first_where(it => it != except and it.last_bytes(until.size) <= until) else break
-    [_, asked, due] = job.words().list() else panic("a job has three words")
-    report(operator, system, job, due, asked.to_int() else panic("that's a setting"))
-  }
-
-  skip_to(until)
-}
-
-// Returns the path of a job, which is given as in `job_list`. A gate's name alone is its next job.
-fn find_job(client: TestClient, system: Str, job: Str) -> Text {
-  position = job_list(client, system).find_where(other => other == job or other.cut(' ').0 == job)
-  job_path(client, system, position else panic("it's open"))
-}
-
-// Returns what's released, delivered, lost and spilled in the end.
-fn final_totals(client: TestClient, system: Str) -> List<Int> {
-  var found = totals(client.get("{system}/water?at={march("30T00:00")}"))
-  expect found.pop() == 0
-  found
-}
-
-fn shortfalls_in(client: TestClient, system: Str) -> List<Int> {
-  orders = client.get("{system}/orders")
-  List.filled_by(orders.int_at("items.size"), i => orders.int_at("items.{i}.shortfall"))
-}
-
-// `water` is what's released, delivered and lost in the end. Nothing may be spilled.
-fn expect_forecast(client: TestClient, system: Str, water: List<Int>, shortfalls: List<Int>) {
-  expect final_totals(client, system) == water + [0]
-  expect shortfalls_in(client, system) == shortfalls
 }
 
 test "a late closing partway down moves the closing below to the last of the water" with scenarios {
@@ -704,10 +520,6 @@ test "shutting a gate by its correcting job keeps the jobs for the water that ha
     expect shut.int_at("orders.0.shortfall") == 5 * 360
     expect meg.get("{system}/water?at={march("30T00:00")}").int_at("spilled") == 595 * 9
   })
-}
-
-fn cancel_first_order(manager: TestClient, system: Str) -> Reply {
-  manager.post("{system}/orders/{manager.get("{system}/orders").text_at("items.0.id")}/cancel", "")
 }
 
 test "canceling an order frees its room, and withdraws the jobs that nobody has claimed"
@@ -831,13 +643,6 @@ test "canceling in the minute of an adjustment takes nothing from the minute bef
     expect cancel_first_order(meg, system).int_at("shortfall") == 0
     expect meg.get("{system}/orders").int_at("items.1.shortfall") == 0
   })
-}
-
-// Main is shut 27 hours late, when North has been shut for three.
-fn shut_main_late(manager: TestClient) -> Text {
-  system = order_for_reeds(manager)
-  report(manager, system, "Main 0 02T22:00", "04T01:00", 0, sent: :after_others)
-  system
 }
 
 test "a gate that was shut as planned is opened again for a late closing above" with scenarios {
@@ -985,13 +790,6 @@ test "a gate that's shut ahead of its job after a late report stays shut" with s
   })
 }
 
-// Main is shut 37 hours late, when both North and Cut have been.
-fn shut_main_late_above_cut(manager: TestClient) -> Text {
-  system = order_through_cut(manager, has_gums_order: false)
-  report(manager, system, "Main 0 02T22:00", "04T11:00", 0, sent: :after_others)
-  system
-}
-
 test "every gate below a late closing is opened again as the water reaches it" with scenarios {
   with_server(() => {
     meg = log_in("meg")
@@ -1079,11 +877,6 @@ test "a late closing partway down opens the gate below only for water that passe
       expect job_list(meg, system).is_empty()
     }
   })
-}
-
-// On Marshes, Main is then to be raised from 250 to 500 at 03T12:00, and North a day later.
-fn order_twice_for_reeds(manager: TestClient, system: Str) {
-  for from in ["04T00:00", "05T00:00"] { place(manager, system, "Reeds", 180, from, "09T00:00") }
 }
 
 test "a correcting job leaves room for the water that passed before a late, low setting above"
@@ -1283,33 +1076,6 @@ test "what a gate took from its neighbor before its correcting job is spilled be
   })
 }
 
-// Orders 360 a minute at Reeds for 14 days, and returns the system's path.
-fn order_long_for_reeds(manager: TestClient) -> Text {
-  system = describe_marshes(manager)
-  place(manager, system, "Reeds", 360, "04T00:00", "18T00:00")
-  system
-}
-
-fn raise(client: TestClient, system: Str, gate: Str) -> Reply {
-  client.post("{system}/raise", json.object().put("gate", gate).finish())
-}
-
-fn is_refused(reply: Reply, code: Str) -> Bool {
-  reply.status() == 409 and reply.text_at("error") == code
-}
-
-// Main is opened halfway for the long order, and a manager has it raised at 02T18:00.
-fn raise_main(manager: TestClient) -> Text {
-  system = order_long_for_reeds(manager)
-  report(manager, system, "Main", "02T12:00", 250)
-  skip_to("02T17:59")
-  raised = raise(manager, system, "Main")
-  expect raised.status() == 201 and raised.int_at("setting") == 500
-  expect raised.text_at("due") == march("02T18:00")
-  expect manager.get("{system}/jobs/{raised.text_at("id")}").body == raised.body
-  system
-}
-
 test "a gate that was set low is raised, and the gates below follow" with scenarios {
   with_server(() => {
     meg = log_in("meg")
@@ -1468,28 +1234,6 @@ test "of several requests to raise a gate, one sends someone" with scenarios {
       simulate(only: [], () => tasks.map_index(3, _ => raise(meg, system, "Main").status()))
     expect statuses.sorted() == [201, 409, 409]
   })
-}
-
-fn order_path(client: TestClient, system: Str, position: Int) -> Text {
-  "{system}/orders/{client.get("{system}/orders").text_at("items.{position}.id")}"
-}
-
-// Makes up the first order.
-fn make_up(client: TestClient, system: Str, body: Str = "") -> Reply {
-  client.post("{order_path(client, system, 0)}/make_up", body)
-}
-
-// Returns a new order's flow and hours, as in "360 04T10:00 04T13:00".
-fn run_in(reply: Reply) -> Text {
-  expect reply.status() == 201
-  hours = ["start", "end"].map(it => copy reply.text_at(it).trim_prefix("2027-03-").first_bytes(8))
-  "{reply.int_at("flow")} {hours.join(" ")}"
-}
-
-// Returns an order's shortfall, what's made up and what's outstanding.
-fn balance(client: TestClient, system: Str, position: Int) -> List<Int> {
-  reply = client.get(order_path(client, system, position))
-  ["shortfall", "made_up", "outstanding"].map(field => reply.int_at(field))
 }
 
 // Main is opened three hours late for the short order.
@@ -1671,23 +1415,6 @@ test "of several requests to make up one shortfall, one orders it" with scenario
     statuses = simulate(only: [], () => tasks.map_index(3, _ => meg.post(path, "").status()))
     expect statuses.sorted() == [201, 409, 409] and balance(meg, system, 0) == [64_800, 64_800, 0]
   })
-}
-
-fn correct_job(client: TestClient, system: Str, id: Str, setting: Int) -> Reply {
-  client.post("{system}/adjustments/{id}/correct", json.object().put("setting", setting).finish())
-}
-
-// Puts right the adjustment at this position in the list.
-fn correct(client: TestClient, system: Str, position: Int, setting: Int) -> Reply {
-  id = client.get("{system}/adjustments").text_at("items.{position}.job.id")
-  correct_job(client, system, id, setting)
-}
-
-// Main's opening for the long order is reported on time, with this setting.
-fn open_main_as(manager: TestClient, setting: Int) -> Text {
-  system = order_long_for_reeds(manager)
-  report(manager, system, "Main", "02T12:00", setting)
-  system
 }
 
 fn expect_main_open_as_asked(client: TestClient, system: Str) {
@@ -2090,17 +1817,6 @@ test "whatever fails, racing corrections leave the jobs for the one that counts"
       or (counts == 50 and not replies.any(reply => reply.end is :status(200)))
     expect job_list(meg, system).first() == "North {counts * 9 / 10} 03T12:00"
   })
-}
-
-fn claim_path(operator: TestClient, path: Str) {
-  expect operator.post("{path}/claim", "").status() == 200
-}
-
-// Claims the job that `find_job` finds, and returns its path.
-fn claim_job(operator: TestClient, system: Str, job: Str) -> Text {
-  path = find_job(operator, system, job)
-  claim_path(operator, path)
-  path
 }
 
 // Main's opening is claimed, and then an order at 02T11:56 changes it from 500 to 800. Returns the
@@ -2689,20 +2405,6 @@ test "an opening for a neighbor's spill stands once it's put right to less than 
 fn restart_with_manager(name: Str) {
   kill()
   start(["MANAGER_NAME={name}", "MANAGER_PASSWORD={name} password"])
-}
-
-// Returns a field of someone in the list of people.
-fn person(client: TestClient, name: Str, field: Str) -> Text {
-  people = client.get("/people")
-  for i in 0..people.int_at("items.size") {
-    if people.text_at("items.{i}.name") == name { return people.text_at("items.{i}.{field}") }
-  }
-
-  panic("everyone is listed")
-}
-
-fn disable(client: TestClient, name: Str) -> Reply {
-  client.post("/people/{person(client, name, "id")}/disable", "")
 }
 
 fn can_log_in(name: Str) -> Bool { send_login(name).status() == 200 }
