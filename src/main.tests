@@ -4,396 +4,20 @@ import tasks
 import time
 import server/access_test { Customer }
 import server/request_search
-import server/scenarios { TestClient, anonymous, as_user, checkpoint, kill, move_clock, start }
+import server/scenarios { TestClient, as_user, checkpoint, kill, start }
 import ./scenes/setups {
   describe_cut, describe_marshes, marshes, open_main_as, order_for_reeds, order_long_for_reeds,
   order_through_cut, order_twice_for_reeds, raise_main, shut_main_late, shut_main_late_above_cut,
 }
 import ./scenes/steps {
   add_operator, balance, cancel_first_order, claim_job, claim_path, correct, correct_job, describe,
-  disable, expect_forecast, final_totals, find_job, is_refused, job_list, job_path, jobs_at, log_in,
-  make_up, march, order_body, order_path, outlook_at, person, place, raise, report, report_body,
-  run_in, send_login, shortfalls_in, skip_to, totals, work_until,
+  expect_forecast, final_totals, find_job, is_refused, job_list, job_path, jobs_at, log_in, make_up,
+  march, order_body, order_path, place, raise, report, report_body, run_in, shortfalls_in, skip_to,
+  work_until,
 }
 
-fn with_server(scenario: fn()) {
+pub fn with_server(scenario: fn()) {
   scenarios.run(main, settings: ["MANAGER_NAME=meg", "MANAGER_PASSWORD=meg password"], scenario)
-}
-
-test "the manager describes a system, and it survives a crash" with scenarios {
-  with_server(() => {
-    expect anonymous().post("/systems", marshes).status() == 401
-    meg = log_in("meg").with_header("idempotency-key", "k")
-    created = meg.post("/systems", marshes)
-    expect created.status() == 201 and created.text_at("channels.1.from") == "Main"
-
-    kill()
-    start([])
-    id = created.text_at("id")
-    expect meg.post("/systems", marshes).text_at("id") == id
-    expect meg.get("/systems/{id}").body == created.body
-    expect meg.get("/systems").int_at("items.size") == 1
-  })
-}
-
-test "a bad description is refused, with the field at fault" with scenarios {
-  with_server(() => {
-    meg = log_in("meg")
-    for (good, bad, field) in [
-      (
-        `"from":"Main","travel_minutes":360`,
-        `"from":"Mian","travel_minutes":360`,
-        "channels[2].from",
-      ),
-      (`,"wetland":"Reeds"`, "", "channels[1].wetland"),
-      (`"loss_percent":10`, `"loss_percent":100`, "channels[0].loss_percent"),
-      (`"travel_minutes":720`, `"travel_minutes":-1`, "channels[1].travel_minutes"),
-      (`"capacity":600`, `"capacity":0`, "channels[2].capacity"),
-    ] {
-      reply = meg.post("/systems", marshes.replace(good, bad))
-      expect reply.status() == 400 and reply.text_at("field") == field
-    }
-  })
-}
-
-test "only the manager adds operators and describes systems" with scenarios {
-  with_server(() => {
-    olly = add_operator(log_in("meg"), "olly")
-    expect olly.post("/people", `{"name":"pat","password":"pat password"}`).status() == 403
-    expect olly.post("/systems", marshes).status() == 403
-    expect olly.get("/systems").status() == 200 and anonymous().get("/systems").status() == 401
-  })
-}
-
-test "an operator chooses a new password, and is shut out once disabled" with scenarios {
-  with_server(() => {
-    meg = log_in("meg")
-    first = add_operator(meg, "olly")
-    changed = first.post("/password", `{"password":"olly password","new_password":"only mine now"}`)
-    olly = as_user("olly").with_login(changed)
-    expect first.get("/people").status() == 401 and olly.get("/people").int_at("items.size") == 2
-
-    path = "/people/{changed.text_at("id")}/disable"
-    expect olly.post(path, "").status() == 403 and meg.post(path, "").status() == 204
-    expect olly.get("/people").status() == 401
-  })
-}
-
-test "an order that would overfill a channel is refused with its name, and isn't kept"
-    with scenarios {
-  with_server(() => {
-    meg = log_in("meg")
-    orders = "{describe_marshes(meg)}/orders"
-    placed = meg.post(orders, order_body("Reeds", 360, "04T00:00", "04T10:00"))
-    expect placed.status() == 201 and placed.text_at("start") == march("04T00:00")
-
-    branch = meg.post(orders, order_body("Reeds", 1, "04T09:00", "04T12:00"))
-    expect branch.status() == 409 and branch.text_at("error") == "over_capacity"
-    expect branch.text_at("channel") == "North" and branch.text_at("at") == march("03T21:00")
-
-    // These hours are over before Reeds' begin, but the two orders' water shares the main channel.
-    trunk = meg.post(orders, order_body("Gums", 451, "03T18:00", "03T20:00"))
-    expect trunk.status() == 409 and trunk.text_at("channel") == "Main"
-    expect trunk.int_at("needed") == 1_002 and trunk.int_at("capacity") == 1_000
-    expect meg.get(orders).int_at("items.size") == 1
-  })
-}
-
-test "an order that would overfill several channels is refused with the last that was described"
-    with scenarios {
-  with_server(() => {
-    meg = log_in("meg")
-    refused =
-      meg.post("{describe_marshes(meg)}/orders", order_body("Reeds", 800, "04T00:00", "04T10:00"))
-    expect is_refused(refused, "over_capacity") and refused.text_at("channel") == "North"
-    expect refused.int_at("capacity") == 450 and refused.int_at("needed") == 1_000
-    expect refused.text_at("at") == march("03T12:00")
-  })
-}
-
-test "of several orders that race for the same room, one gets it" with scenarios {
-  with_server(() => {
-    meg = log_in("meg")
-    orders = "{describe_marshes(meg)}/orders"
-    body = order_body("Reeds", 200, "04T00:00", "04T10:00")
-    statuses = simulate(only: [], () => tasks.map_index(3, _ => meg.post(orders, body).status()))
-    expect statuses.sorted() == [201, 409, 409]
-  })
-}
-
-test "an order has to leave time for the water to travel" with scenarios {
-  with_server(() => {
-    meg = log_in("meg")
-    orders = "{describe_marshes(meg)}/orders"
-    refused = meg.post(orders, order_body("Reeds", 10, "02T21:00", "04T00:00"))
-    expect refused.status() == 409 and refused.text_at("earliest_start") == march("02T21:01")
-    expect meg.post(orders, order_body("Reeds", 10, "02T21:01", "04T00:00")).status() == 201
-  })
-}
-
-test "a bad order is refused, with the field at fault" with scenarios {
-  with_server(() => {
-    meg = log_in("meg")
-    orders = "{describe_marshes(meg)}/orders"
-    body = order_body("Reeds", 10, "04T00:00", "05T00:00")
-    for (good, bad, field) in [
-      ("Reeds", "North", "wetland"),
-      (":10", ":0", "flow"),
-      ("04T00:00:00", "04T00:00:30", "start"),
-      ("05T", "04T", "end"),
-      ("2027-03-05", "9999-12-31", "end"),
-    ] {
-      reply = meg.post(orders, body.replace(good, bad))
-      expect reply.status() == 400 and reply.text_at("field") == field
-    }
-
-    expect meg.post("/systems/nowhere/orders", body).status() == 404
-  })
-}
-
-test "orders become jobs, worked backward from the wetlands" with scenarios {
-  with_server(() => {
-    meg = log_in("meg")
-    system = order_for_reeds(meg)
-    expect job_list(meg, system)
-      == ["Main 500 02T12:00", "Main 0 02T22:00", "North 450 03T12:00", "North 0 03T22:00"]
-    opening = meg.get("{system}/jobs").text_at("items.0.id")
-
-    // This water leaves the storage at the same time, so the two share a job.
-    place(meg, system, "Gums", 90, "03T18:00", "03T20:00")
-    expect jobs_at(meg, system, ["Main", "South"]) == [
-      "Main 600 02T12:00", "Main 500 02T14:00", "Main 0 02T22:00", "South 90 03T12:00",
-      "South 0 03T14:00",
-    ]
-    expect meg.get("{system}/jobs/{opening}").int_at("setting") == 600
-
-    first = meg.get("{system}/jobs?limit=2")
-    expect meg.get("{system}/jobs?from={first.text_at("next")}").int_at("items.size") == 5
-  })
-}
-
-test "a page has from 1 to 500 jobs" with scenarios {
-  with_server(() => {
-    meg = log_in("meg")
-    system = order_for_reeds(meg)
-    for (limit, size) in [(1, 1), (500, 4)] {
-      expect meg.get("{system}/jobs?limit={limit}").int_at("items.size") == size
-    }
-
-    for limit in [0, 501] {
-      refused = meg.get("{system}/jobs?limit={limit}")
-      expect refused.status() == 400 and refused.text_at("field") == "limit"
-    }
-  })
-}
-
-test "when operators race for a job, one gets it" with scenarios {
-  with_server(() => {
-    meg = log_in("meg")
-    crew = [add_operator(meg, "olly"), add_operator(meg, "pat"), add_operator(meg, "quin")]
-    system = order_for_reeds(meg)
-    job = job_path(meg, system, 0)
-    statuses =
-      simulate(only: [], () => tasks.map_index(3, i => crew[i].post("{job}/claim", "").status()))
-    expect statuses.sorted() == [200, 409, 409]
-    for i, operator in crew {
-      mine = operator.get("{system}/jobs?mine=true").int_at("items.size")
-      expect mine == if statuses[i] == 200 { 1 } else { 0 }
-    }
-  })
-}
-
-test "a job is released by its operator or by the manager" with scenarios {
-  with_server(() => {
-    meg = log_in("meg")
-    (olly, pat) = (add_operator(meg, "olly"), add_operator(meg, "pat"))
-    job = job_path(meg, order_for_reeds(meg), 0)
-    for _ in 0..2 { expect olly.post("{job}/claim", "").status() == 200 }
-    expect pat.post("{job}/release", "").status() == 403
-    expect olly.post("{job}/release", "").status() == 204
-      and pat.post("{job}/claim", "").status() == 200
-    expect meg.post("{job}/release", "").status() == 204
-      and meg.get(job).json_at("claimed_by") == "null"
-  })
-}
-
-test "a disabled operator keeps a job until the manager releases it" with scenarios {
-  with_server(() => {
-    meg = log_in("meg")
-    olly = add_operator(meg, "olly")
-    job = claim_job(olly, order_for_reeds(meg), "Main 500 02T12:00")
-    expect disable(meg, "olly").status() == 204
-    expect meg.get(job).text_at("claimed_by") == person(meg, "olly", "id")
-    expect is_refused(meg.post("{job}/claim", ""), "claimed")
-    expect meg.post("{job}/release", "").status() == 204
-    expect meg.post("{job}/claim", "").status() == 200
-  })
-}
-
-test "a claimed job outlasts a new plan, until it's released" with scenarios {
-  with_server(() => {
-    meg = log_in("meg")
-    olly = add_operator(meg, "olly")
-    system = order_for_reeds(meg)
-    closing = job_path(meg, system, 1)
-    claim_path(olly, closing)
-    place(meg, system, "Reeds", 360, "04T10:00", "04T12:00")
-    expect olly.get(closing).int_at("setting") == 500
-    expect olly.post("{closing}/release", "").status() == 204 and olly.get(closing).status() == 404
-  })
-}
-
-test "a late job moves the jobs below it, and stays as it was reported" with scenarios {
-  with_server(() => {
-    meg = log_in("meg")
-    (olly, pat) = (add_operator(meg, "olly"), add_operator(meg, "pat"))
-    system = order_for_reeds(meg)
-    below = job_path(pat, system, 2)
-    claim_path(pat, below)
-
-    expect report(olly, system, "Main", "02T15:00", 500).int_at("adjustment.minutes_late") == 180
-    expect job_list(meg, system) == ["Main 0 02T22:00", "North 450 03T15:00", "North 0 03T22:00"]
-    expect pat.get("{system}/jobs?mine=true").text_at("items.0.due") == march("03T15:00")
-    expect pat.get(below).text_at("planned") == march("03T12:00")
-
-    made = meg.get("{system}/adjustments").json_at("items.0")
-    place(meg, system, "Gums", 90, "03T22:00", "04T00:00")
-    report(olly, system, "Main", "02T16:00", 600)
-    expect meg.get("{system}/adjustments").json_at("items.0") == made
-  })
-}
-
-test "a report has to be the holder's, in turn, and for a time that has come" with scenarios {
-  with_server(() => {
-    meg = log_in("meg")
-    olly = add_operator(meg, "olly")
-    system = order_for_reeds(meg)
-    (opening, closing) = (job_path(meg, system, 0), job_path(meg, system, 1))
-    skip_to("02T23:00")
-    expect olly.post("{opening}/report", report_body("02T12:00", 500)).text_at("error")
-      == "not_claimed"
-    for job in [opening, closing] { claim_path(olly, job) }
-    expect meg.post("{opening}/report", report_body("02T12:00", 500)).text_at("error")
-      == "not_claimed"
-    expect olly.post("{closing}/report", report_body("02T22:00", 0)).text_at("error")
-      == "earlier_job"
-    for at in ["02T23:01", "01T08:59"] {
-      expect olly.post("{opening}/report", report_body(at, 500)).text_at("field") == "at"
-    }
-
-    expect olly.post("{opening}/report", report_body("02T12:00", 500)).status() == 200
-    expect olly.post("{opening}/report", report_body("02T12:30", 500)).text_at("error")
-      == "already_reported"
-    expect olly.post("{closing}/report", report_body("02T11:59", 0)).text_at("error")
-      == "adjusted_since"
-  })
-}
-
-test "a report's time may have any offset, and is rounded down to the minute" with scenarios {
-  with_server(() => {
-    meg = log_in("meg")
-    system = order_for_reeds(meg)
-    opening = claim_job(meg, system, "Main 500 02T12:00")
-    skip_to("02T13:00")
-    reply = meg.post("{opening}/report", `{"at":"2027-03-02T23:00:45+10:30","setting":500}`)
-    expect reply.text_at("adjustment.at") == march("02T12:30")
-    expect reply.int_at("adjustment.minutes_late") == 30
-    expect jobs_at(meg, system, ["North"]).first() == "North 450 03T12:30"
-    expect_forecast(meg, system, [285_000, 205_200, 79_800], [10_800])
-  })
-}
-
-test "a report's reply leaves out the neighbor that its gate took water from" with scenarios {
-  with_server(() => {
-    meg = log_in("meg")
-    system = describe_marshes(meg)
-    place(meg, system, "Reeds", 180, "04T00:00", "04T10:00")
-    place(meg, system, "Gums", 270, "03T18:00", "04T04:00")
-    report(meg, system, "Main 550 02T12:00", "02T12:00", 550)
-    report(meg, system, "Main 0 02T22:00", "02T22:00", 0)
-    report(meg, system, "South 270 03T12:00", "03T12:00", 270)
-    opening = claim_job(meg, system, "North 225 03T12:00")
-    skip_to("03T13:00")
-    reply = meg.post("{opening}/report", report_body("03T12:00", 450))
-    expect reply.int_at("orders.size") == 1 and reply.text_at("orders.0.wetland") == "Reeds"
-    expect jobs_at(meg, system, ["North"]).first() == "North 225 03T12:00"
-    expect_forecast(meg, system, [330_000, 267_300, 62_700], [0, 13_500])
-  })
-}
-
-// This runs many times, each with a crash, a power loss or a disk fault at a different point.
-test "whatever fails, a report and the jobs that it moves are saved together" with scenarios {
-  with_server(() => {
-    meg = log_in("meg")
-    system = order_for_reeds(meg)
-    job = job_path(meg, system, 0)
-    claim_path(meg, job)
-    skip_to("02T15:00")
-    body = report_body("02T15:00", 500)
-    replies = simulate(() => tasks.map_index(2, _ => meg.post("{job}/report", body)))
-
-    saved = meg.get("{system}/adjustments").int_at("items.size")
-    expect replies.count(reply => reply.end is :status(200)) <= saved <= 1
-    expect job_list(meg, system)
-      .has(if saved == 1 { "North 450 03T15:00" } else { "North 450 03T12:00" })
-  })
-}
-
-test "the water is accounted for in the past, now and in a forecast" with scenarios {
-  with_server(() => {
-    meg = log_in("meg")
-    system = order_for_reeds(meg)
-    in_the_end = "{system}/water?at=9999-12-31T23:59:59Z"
-    expect totals(meg.get(in_the_end)) == [300_000, 216_000, 84_000, 0, 0]
-
-    // Nothing has been released while the first job is overdue.
-    skip_to("02T13:00")
-    expect totals(meg.get("{system}/water")) == [0, 0, 0, 0, 0]
-
-    report(meg, system, "Main", "02T15:00", 500)
-    report(meg, system, "Main", "02T22:00", 0)
-    expect totals(meg.get("{system}/water")) == [210_000, 0, 0, 0, 210_000]
-
-    // North's gate is opened an hour after the water gets there.
-    report(meg, system, "North", "03T16:00", 450)
-    expect totals(meg.get("{system}/water")) == [210_000, 0, 3_000, 27_000, 180_000]
-    expect totals(meg.get("{system}/water?at={march("02T16:00")}")) == [30_000, 0, 0, 0, 30_000]
-    expect totals(meg.get(in_the_end)) == [210_000, 129_600, 53_400, 27_000, 0]
-    expect meg.get(in_the_end).int_at("channels.1.delivered") == 129_600
-  })
-}
-
-test "a late job's report gives the expected delivery and the shortfall" with scenarios {
-  with_server(() => {
-    meg = log_in("meg")
-    system = order_for_reeds(meg)
-    later = place(meg, system, "Gums", 90, "09T00:00", "09T01:00")
-    expect outlook_at(later, "") == [5_400, 0, 5_400, 0]
-
-    // Three of the ten hours are missed.
-    reported = report(meg, system, "Main", "02T15:00", 500)
-    expect reported.int_at("orders.size") == 1
-    expect outlook_at(reported, "orders.0.") == [216_000, 0, 151_200, 64_800]
-
-    // The rest comes at half the flow.
-    report(meg, system, "Main", "02T22:00", 0)
-    reeds = "{system}/orders/{report(meg, system, "North", "03T15:00", 225).text_at("orders.0.id")}"
-    report(meg, system, "North", "03T22:00", 0)
-    skip_to("04T04:00")
-    expect outlook_at(meg.get(reeds), "") == [216_000, 10_800, 75_600, 140_400]
-    expect outlook_at(meg.get("{system}/orders"), "items.1.") == [5_400, 0, 5_400, 0]
-  })
-}
-
-test "a shortfall grows while a job is overdue" with scenarios {
-  with_server(() => {
-    meg = log_in("meg")
-    system = order_for_reeds(meg)
-    for (now, shortfall) in [("02T12:00", 0), ("02T12:01", 360), ("09T00:00", 216_000)] {
-      skip_to(now)
-      expect meg.get("{system}/orders").int_at("items.0.shortfall") == shortfall
-    }
-  })
 }
 
 test "a gate that was shut early still gets jobs for a new order" with scenarios {
@@ -522,26 +146,6 @@ test "shutting a gate by its correcting job keeps the jobs for the water that ha
   })
 }
 
-test "canceling an order frees its room, and withdraws the jobs that nobody has claimed"
-    with scenarios {
-  with_server(() => {
-    meg = log_in("meg")
-    system = order_for_reeds(meg)
-    claimed = job_path(meg, system, 0)
-    claim_path(meg, claimed)
-    for _ in 0..2 {
-      expect outlook_at(cancel_first_order(meg, system), "") == [0, 0, 0, 0]
-    }
-
-    expect job_list(meg, system) == ["Main 0 02T12:00"]
-
-    // Its operator had already opened the gate, so now it has to be shut.
-    report(meg, system, "Main", "02T11:00", 500)
-    expect job_list(meg, system) == ["Main 0 02T11:00"]
-    place(meg, system, "Reeds", 360, "04T00:00", "04T10:00")
-  })
-}
-
 test "canceling an order that was released early shuts its gate, and catches what has left"
     with scenarios {
   with_server(() => {
@@ -569,79 +173,6 @@ test "an order is taken after the clock has been set back behind some reports" w
     skip_to("02T10:00")
     place(meg, system, "Gums", 90, "03T17:30", "05T00:00")
     expect jobs_at(meg, system, ["North"]) == ["North 450 03T09:00", "North 0 03T23:00"]
-  })
-}
-
-test "jobs that are claimed while their order is canceled are kept, or were gone already"
-    with scenarios {
-  with_server(() => {
-    meg = log_in("meg")
-    crew = [add_operator(meg, "olly"), add_operator(meg, "pat")]
-    system = order_for_reeds(meg)
-    order = "{system}/orders/{meg.get("{system}/orders").text_at("items.0.id")}"
-    jobs = [job_path(meg, system, 0), job_path(meg, system, 3)]
-    statuses = simulate(only: [], () => tasks.map_index(3, i => {
-      if i == 2 { return meg.post("{order}/cancel", "").status() }
-      crew[i].post("{jobs[i]}/claim", "").status()
-    }))
-
-    expect statuses[2] == 200
-    for i, operator in crew {
-      is_held = operator.get("{system}/jobs?mine=true").int_at("items.size") == 1
-      expect statuses[i] == (if is_held { 200 } else { 404 })
-        and meg.get(jobs[i]).status() == statuses[i]
-    }
-
-    expect job_list(meg, system).all(job => job.contains(" 0 "))
-  })
-}
-
-test "two operators whose jobs run together each keep theirs, and the gate is shut" with scenarios {
-  with_server(() => {
-    meg = log_in("meg")
-    crew = [add_operator(meg, "olly"), add_operator(meg, "pat")]
-    system = order_for_reeds(meg)
-    jobs = [job_path(meg, system, 2), job_path(meg, system, 3)]
-    for i, operator in crew { expect operator.post("{jobs[i]}/claim", "").status() == 200 }
-
-    // Main is opened after it was to close, so North's opening has run into its closing.
-    report(meg, system, "Main", "02T23:00", 500)
-    expect job_list(meg, system) == ["Main 0 02T23:00", "North 0 03T23:00", "North 0 03T23:00"]
-
-    // Pat shuts North, and then Olly opens it as he was first asked to.
-    skip_to("03T23:00")
-    expect crew[1].post("{jobs[1]}/report", report_body("03T23:00", 0)).status() == 200
-    expect crew[0].post("{jobs[0]}/report", report_body("03T23:00", 450)).status() == 200
-    expect job_list(meg, system) == ["Main 0 02T23:00", "North 0 03T23:00"]
-  })
-}
-
-test "water that left before its order was canceled is still delivered" with scenarios {
-  with_server(() => {
-    meg = log_in("meg")
-    (system, other) = (order_for_reeds(meg), order_for_reeds(meg))
-    report(meg, system, "Main", "02T12:00", 500)
-    skip_to("02T13:59")
-    canceled = cancel_first_order(meg, system)
-    expect canceled.text_at("end") == march("04T02:00")
-    expect outlook_at(canceled, "") == [43_200, 0, 43_200, 0]
-    expect job_list(meg, system) == ["Main 0 02T14:00", "North 450 03T12:00", "North 0 03T14:00"]
-
-    skip_to("02T21:59")
-    expect cancel_first_order(meg, other).text_at("error") == "too_late"
-  })
-}
-
-test "canceling in the minute of an adjustment takes nothing from the minute before"
-    with scenarios {
-  with_server(() => {
-    meg = log_in("meg")
-    system = order_for_reeds(meg)
-    place(meg, system, "Gums", 90, "03T18:00", "03T20:00")
-    report(meg, system, "Main", "02T12:00", 600)
-    report(meg, system, "Main", "02T14:00", 500)
-    expect cancel_first_order(meg, system).int_at("shortfall") == 0
-    expect meg.get("{system}/orders").int_at("items.1.shortfall") == 0
   })
 }
 
@@ -2399,74 +1930,6 @@ test "an opening for a neighbor's spill stands once it's put right to less than 
     }
 
     expect raise(meg, system, "South").int_at("setting") == 250
-  })
-}
-
-fn restart_with_manager(name: Str) {
-  kill()
-  start(["MANAGER_NAME={name}", "MANAGER_PASSWORD={name} password"])
-}
-
-fn can_log_in(name: Str) -> Bool { send_login(name).status() == 200 }
-
-test "an operator's role is 0, and each manager's is one above the last" with scenarios {
-  with_server(() => {
-    _ = add_operator(log_in("meg"), "olly")
-    restart_with_manager("nell")
-    expect ["olly", "meg", "nell"].map(name => send_login(name).int_at("role")) == [0, 1, 2]
-  })
-}
-
-test "a new manager shuts out the old one, whose adjustments stay on record" with scenarios {
-  with_server(() => {
-    meg = log_in("meg")
-    system = order_for_reeds(meg)
-    report(meg, system, "Main", "02T12:00", 500)
-    made = meg.get("{system}/adjustments").body
-
-    restart_with_manager("nell")
-    nell = log_in("nell")
-    for manager in [meg, nell] {
-      expect manager.post("/systems", marshes).status() == 201
-      refused = disable(manager, "nell")
-      expect refused.status() == 403 and refused.text_at("error") == "outranked"
-    }
-
-    expect disable(nell, "meg").status() == 204
-    for _ in 0..2 {
-      expect meg.get("/people").status() == 401 and not can_log_in("meg")
-      expect person(nell, "meg", "is_disabled") == "true"
-      expect person(nell, "nell", "is_manager") == "true"
-      expect nell.get("{system}/adjustments").body == made
-      restart_with_manager("meg")
-    }
-
-    expect cancel_first_order(nell, system).status() == 200
-  })
-}
-
-test "a manager can disable just those who were added before her, whatever the later starts"
-    with scenarios {
-  set_time_limit(120s)
-  names = ["meg", "zoe", "ada"]
-  (actor, target) = (each(0..3), each(0..3))
-  with_server(() => {
-    // Neither the clock nor being named again changes who came first.
-    for name in ["zoe", "meg", "ada", "zoe"] {
-      move_clock(-1h)
-      restart_with_manager(name)
-    }
-
-    managers = names.map(name => log_in(name))
-    expect disable(managers[actor], names[target]).status()
-      == if target < actor { 204 } else { 403 }
-
-    restart_with_manager(names[target])
-    for i, manager in managers {
-      is_shut_out = i == target and target < actor
-      expect manager.post("/systems", marshes).status() == if is_shut_out { 401 } else { 201 }
-      expect can_log_in(names[i]) != is_shut_out
-    }
   })
 }
 
