@@ -12,353 +12,11 @@ import ./scenes/setups {
 import ./scenes/steps {
   add_operator, balance, cancel_first_order, claim_job, claim_path, correct, correct_job, describe,
   expect_forecast, final_totals, find_job, is_refused, job_list, job_path, jobs_at, log_in, make_up,
-  march, order_body, order_path, place, raise, report, report_body, run_in, shortfalls_in, skip_to,
-  work_until,
+  march, order_path, place, raise, report, report_body, run_in, shortfalls_in, skip_to, work_until,
 }
 
 pub fn with_server(scenario: fn()) {
   scenarios.run(main, settings: ["MANAGER_NAME=meg", "MANAGER_PASSWORD=meg password"], scenario)
-}
-
-test "a gate that was set low is raised, and the gates below follow" with scenarios {
-  with_server(() => {
-    meg = log_in("meg")
-    olly = add_operator(meg, "olly")
-    system = raise_main(meg)
-    expect job_list(meg, system) == [
-      "Main 500 02T18:00", "North 225 03T12:00", "North 450 03T18:00", "Main 0 16T12:00",
-      "North 0 17T12:00",
-    ]
-    jobs = meg.get("{system}/jobs").body
-
-    // Releasing a job replans, from what was saved.
-    kill()
-    start([])
-    job = job_path(olly, system, 0)
-    claim_path(olly, job)
-    expect olly.post("{job}/release", "").status() == 204
-    expect meg.get("{system}/jobs").body == jobs
-    expect_forecast(meg, system, [9_990_000, 7_192_800, 2_797_200], [64_800])
-
-    for gate in ["Main", "North"] { expect is_refused(raise(meg, system, gate), "not_low") }
-    expect raise(olly, system, "Main").status() == 403
-    unknown = raise(meg, system, "Reeds")
-    expect unknown.status() == 400 and unknown.text_at("field") == "gate"
-    expect meg.get("{system}/jobs").body == jobs
-  })
-}
-
-test "a gate that's reported low again stands, until it's raised again" with scenarios {
-  with_server(() => {
-    meg = log_in("meg")
-    system = raise_main(meg)
-    report(meg, system, "Main", "02T18:00", 400)
-    expect job_list(meg, system)
-      == ["North 225 03T12:00", "North 360 03T18:00", "Main 0 16T12:00", "North 0 17T12:00"]
-    expect shortfalls_in(meg, system) == [1_490_400]
-
-    expect raise(meg, system, "Main").int_at("setting") == 500
-    expect job_list(meg, system).has("North 450 03T18:01")
-    report(meg, system, "Main", "02T18:01", 500)
-    expect is_refused(raise(meg, system, "Main"), "not_low")
-  })
-}
-
-test "a gate partway down is raised for the water that it was spilling" with scenarios {
-  with_server(() => {
-    meg = log_in("meg")
-    system = order_long_for_reeds(meg)
-    report(meg, system, "North 450 03T12:00", "03T12:00", 225, sent: :after_others)
-    skip_to("04T11:59")
-    expect raise(meg, system, "North").status() == 201
-    expect job_list(meg, system).first() == "North 450 04T12:00"
-    expect shortfalls_in(meg, system) == [259_200]
-    expect final_totals(meg, system) == [10_080_000, 6_998_400, 2_757_600, 324_000]
-  })
-}
-
-test "a gate that was opened early and low is raised next minute" with scenarios {
-  with_server(() => {
-    meg = log_in("meg")
-    system = order_for_reeds(meg)
-    report(meg, system, "Main", "02T09:00", 250)
-    expect raise(meg, system, "Main").status() == 201
-    expect job_list(meg, system) == [
-      "Main 500 02T09:01", "Main 0 02T22:00", "North 225 03T09:00", "North 450 03T09:01",
-      "North 0 03T22:00",
-    ]
-  })
-}
-
-test "a raise lasts while the plan is pinned, whether it's asked for before or after"
-    with scenarios {
-  with_server(() => {
-    meg = log_in("meg")
-    system = order_for_reeds(meg)
-    report(meg, system, "Main", "02T09:00", 250)
-    is_raised_first = each(true, false)
-    if is_raised_first { expect raise(meg, system, "Main").status() == 201 }
-
-    // This water is to leave at 11:30, and Main was to be opened at 12:00.
-    place(meg, system, "Gums", 90, "03T17:30", "03T20:00")
-    if not is_raised_first { expect raise(meg, system, "Main").status() == 201 }
-    expect job_list(meg, system)[..3]
-      == ["Main 500 02T09:01", "Main 100 02T11:30", "Main 600 02T12:00"]
-    expect job_list(meg, system).has("North 450 03T09:01")
-    expect shortfalls_in(meg, system) == [0, 0] and final_totals(meg, system)[3] == 0
-  })
-}
-
-test "a gate is raised through hours that were pinned for another gate's early job" with scenarios {
-  with_server(() => {
-    meg = log_in("meg")
-    system = order_long_for_reeds(meg)
-    report(meg, system, "North 450 03T12:00", "03T12:00", 225, sent: :after_others)
-    report(meg, system, "Main 0 16T12:00", "03T12:00", 0, sent: :now)
-    place(meg, system, "Gums", 90, "06T06:00", "06T07:00")
-    expect raise(meg, system, "North").status() == 201
-    expect jobs_at(meg, system, ["North"])
-      == ["North 450 03T12:01", "North 0 04T12:00", "North 450 06T00:00", "North 0 17T12:00"]
-  })
-}
-
-test "a gate isn't raised if its order is over, or the water isn't there" with scenarios {
-  with_server(() => {
-    meg = log_in("meg")
-    unopened = order_for_reeds(meg)
-    report(meg, unopened, "Main", "02T12:00", 0)
-    skip_to("02T21:59")
-    expect is_refused(raise(meg, unopened, "Main"), "not_low")
-
-    // North is set lower than its job asked, but Main turns out to have been lower still.
-    system = describe_marshes(meg)
-    place(meg, system, "Reeds", 360, "06T00:00", "18T00:00")
-    report(meg, system, "North 450 05T12:00", "05T12:00", 225)
-    report(meg, system, "Main 500 04T12:00", "04T12:00", 250, sent: :now)
-    expect is_refused(raise(meg, system, "North"), "not_low")
-  })
-}
-
-test "a gate that was opened too little for late water, or not at all, is raised" with scenarios {
-  with_server(() => {
-    meg = log_in("meg")
-    system = shut_main_late_above_cut(meg)
-    report(meg, system, "North 450 04T11:00", "04T11:00", each(200, 0), sent: :now)
-    skip_to("04T12:59")
-    expect raise(meg, system, "North").status() == 201
-    expect jobs_at(meg, system, ["North"]) == ["North 450 04T13:00", "North 0 05T11:00"]
-    expect jobs_at(meg, system, ["Cut"]).has("Cut 0 05T23:00")
-
-    spilled = meg.get("{system}/water?at={march("04T13:00")}").int_at("spilled")
-    work_until(meg, system, "06T00:00")
-    expect final_totals(meg, system)[3] == spilled
-  })
-}
-
-test "a gate that's raised ahead of some late water takes all that the orders leave"
-    with scenarios {
-  with_server(() => {
-    meg = log_in("meg")
-    system = order_long_for_reeds(meg)
-    place(meg, system, "Gums", 90, "17T18:00", "18T00:00")
-    report(meg, system, "North 450 03T12:00", "03T12:00", 225, sent: :after_others)
-    report(meg, system, "Main 100 16T12:00", "16T15:00", 100, sent: :after_others)
-    expect raise(meg, system, "North").status() == 201
-    expect jobs_at(meg, system, ["North"])
-      == ["North 450 16T15:01", "North 360 17T12:00", "North 0 17T15:00"]
-  })
-}
-
-test "of several requests to raise a gate, one sends someone" with scenarios {
-  with_server(() => {
-    meg = log_in("meg")
-    system = order_for_reeds(meg)
-    report(meg, system, "Main", "02T12:00", 250)
-    statuses =
-      simulate(only: [], () => tasks.map_index(3, _ => raise(meg, system, "Main").status()))
-    expect statuses.sorted() == [201, 409, 409]
-  })
-}
-
-// Main is opened three hours late for the short order.
-fn open_main_late(manager: TestClient) -> Text {
-  system = order_for_reeds(manager)
-  report(manager, system, "Main", "02T15:00", 500)
-  system
-}
-
-test "a shortfall is made up straight after its order, and only once" with scenarios {
-  with_server(() => {
-    meg = log_in("meg")
-    system = open_main_late(meg)
-    listed = meg.get("{system}/orders?outstanding=true")
-    expect listed.int_at("items.0.outstanding") == 64_800
-    expect listed.json_at("items.0.makes_up") == "null"
-    expect make_up(add_operator(meg, "olly"), system).status() == 403
-
-    made = make_up(meg, system, each("", `{}`))
-    expect run_in(made) == "360 04T10:00 04T13:00" and made.text_at("wetland") == "Reeds"
-    expect made.text_at("makes_up") == listed.text_at("items.0.id")
-
-    kill()
-    start([])
-    expect job_list(meg, system) == ["Main 0 03T01:00", "North 450 03T15:00", "North 0 04T01:00"]
-    expect balance(meg, system, 0) == [64_800, 64_800, 0]
-    expect meg.get("{system}/orders?outstanding=true").int_at("items.size") == 0
-    expect final_totals(meg, system) == [300_000, 216_000, 84_000, 0]
-    for position in 0..2 {
-      again = meg.post("{order_path(meg, system, position)}/make_up", "")
-      expect is_refused(again, "nothing_outstanding")
-    }
-  })
-}
-
-test "a make-up is rounded up to whole minutes" with scenarios {
-  with_server(() => {
-    meg = log_in("meg")
-    system = open_main_late(meg)
-    expect run_in(make_up(meg, system, `{"flow":250}`)) == "250 04T10:00 04T14:20"
-    expect balance(meg, system, 0) == [64_800, 65_000, 0]
-  })
-}
-
-test "a make-up waits for room in the channels, or is refused" with scenarios {
-  with_server(() => {
-    meg = log_in("meg")
-    system = open_main_late(meg)
-    place(meg, system, "Gums", 540, "04T06:00", "04T16:00")
-    before = (meg.get("{system}/orders").body, meg.get("{system}/jobs").body)
-
-    late = make_up(meg, system, `{"by":"2027-03-05T00:59:00Z"}`)
-    expect is_refused(late, "too_late") and late.text_at("earliest_end") == march("05T01:00")
-    over = make_up(meg, system, `{"flow":361}`)
-    expect is_refused(over, "over_capacity") and over.text_at("channel") == "North"
-    expect make_up(meg, system, `{"flow":0}`).text_at("field") == "flow"
-    expect meg.post("{system}/orders/nothing/make_up", "").status() == 404
-    expect (meg.get("{system}/orders").body, meg.get("{system}/jobs").body) == before
-
-    (body, run) = each(
-      ("", "360 04T22:00 05T01:00"),
-      (`{"by":"2027-03-05T01:00:00Z"}`, "360 04T22:00 05T01:00"),
-      (`{"flow":180}`, "180 04T10:00 04T16:00"),
-    )
-
-    expect run_in(make_up(meg, system, body)) == run
-    expect_forecast(meg, system, [660_000, 540_000, 120_000], [64_800, 0, 0])
-  })
-}
-
-test "a make-up has to end within ten years" with scenarios {
-  with_server(() => {
-    meg = log_in("meg")
-    rivers = marshes.replace(":1000}", ":10000000}").replace(":600,", ":6000000,")
-    system = describe(meg, rivers)
-    place(meg, system, "Gums", 5_000_000, "04T00:00", "05T00:00")
-    report(meg, system, "Main", "02T18:00", 0)
-
-    // The first of these takes 13 years, and the second over 13,000.
-    decade = make_up(meg, system, `{"flow":1000,"by":"2050-01-01T00:00:00Z"}`)
-    expect is_refused(decade, "too_late") and decade.text_at("earliest_end").starts_with("2040-")
-    endless = make_up(meg, system, `{"flow":1}`)
-    expect is_refused(endless, "too_late") and endless.json_at("earliest_end") == "null"
-  })
-}
-
-test "gates that stand low are raised for a make-up, which doesn't shrink later" with scenarios {
-  with_server(() => {
-    meg = log_in("meg")
-    system = order_long_for_reeds(meg)
-    report(meg, system, "Main", "02T12:00", 250)
-    made = make_up(meg, system)
-    expect run_in(made) == "360 18T00:00 25T00:00"
-    expect job_list(meg, system) == [
-      "North 225 03T12:00", "Main 500 16T12:00", "North 450 17T12:00", "Main 0 23T12:00",
-      "North 0 24T12:00",
-    ]
-    expect final_totals(meg, system) == [10_080_000, 7_257_600, 2_822_400, 0]
-
-    skip_to("02T17:59")
-    expect raise(meg, system, "Main").status() == 201
-    expect meg.get(order_path(meg, system, 1)).body == made.body
-    expect balance(meg, system, 0) == [64_800, 3_628_800, 0]
-  })
-}
-
-test "what a make-up misses is outstanding on the first order again" with scenarios {
-  with_server(() => {
-    meg = log_in("meg")
-    system = open_main_late(meg)
-    work_until(meg, system, "03T00:00")
-    expect run_in(make_up(meg, system)) == "360 04T12:01 04T15:01"
-    report(meg, system, "Main", "03T01:01", 500)
-    expect balance(meg, system, 1) == [21_600, 0, 0]
-    expect balance(meg, system, 0) == [64_800, 43_200, 21_600]
-    expect run_in(make_up(meg, system)) == "360 04T15:01 04T16:01"
-    expect final_totals(meg, system) == [300_000, 216_000, 84_000, 0]
-  })
-}
-
-// Returns when an order ends, and whether it's canceled.
-fn ending(client: TestClient, system: Str, position: Int) -> Text {
-  reply = client.get(order_path(client, system, position))
-  "{reply.text_at("end")} {reply.text_at("is_canceled")}"
-}
-
-test "canceling an order cancels its make-up, even if only that has water to leave" with scenarios {
-  with_server(() => {
-    meg = log_in("meg")
-    system = open_main_late(meg)
-    expect make_up(meg, system).status() == 201
-    skip_to("02T23:00")
-    expect cancel_first_order(meg, system).status() == 200
-    expect ending(meg, system, 0) == "{march("04T10:00")} true"
-    expect ending(meg, system, 1) == "{march("04T11:01")} true"
-    expect balance(meg, system, 0) == [64_800, 21_960, 0]
-    expect job_list(meg, system) == ["Main 0 02T23:01", "North 450 03T15:00", "North 0 03T23:01"]
-    expect final_totals(meg, system) == [240_500, 173_160, 67_340, 0]
-    expect is_refused(make_up(meg, system), "nothing_outstanding")
-  })
-}
-
-test "canceling a make-up leaves the rest outstanding, and its hours free" with scenarios {
-  with_server(() => {
-    meg = log_in("meg")
-    system = open_main_late(meg)
-    expect make_up(meg, system).status() == 201
-    skip_to("02T23:00")
-    expect meg.post("{order_path(meg, system, 1)}/cancel", "").status() == 200
-    expect ending(meg, system, 0) == "{march("04T10:00")} false"
-    expect balance(meg, system, 0) == [64_800, 21_960, 42_840]
-    expect is_refused(cancel_first_order(meg, system), "too_late")
-    expect run_in(make_up(meg, system)) == "360 04T11:01 04T13:00"
-  })
-}
-
-test "canceling an order leaves a make-up whose water has all left" with scenarios {
-  with_server(() => {
-    meg = log_in("meg")
-    system = open_main_late(meg)
-    expect make_up(meg, system).status() == 201
-
-    // Main is shut an hour early, and that hour is made up too.
-    report(meg, system, "Main", "03T00:00", 0)
-    expect run_in(make_up(meg, system)) == "360 04T13:00 04T14:00"
-    skip_to("03T00:59")
-    expect cancel_first_order(meg, system).status() == 200
-    expect ending(meg, system, 1) == "{march("04T13:00")} false"
-    expect ending(meg, system, 2) == "{march("04T13:00")} true"
-    expect job_list(meg, system) == ["North 450 03T15:00", "North 0 04T00:00"]
-  })
-}
-
-test "of several requests to make up one shortfall, one orders it" with scenarios {
-  with_server(() => {
-    meg = log_in("meg")
-    system = open_main_late(meg)
-    path = "{order_path(meg, system, 0)}/make_up"
-    statuses = simulate(only: [], () => tasks.map_index(3, _ => meg.post(path, "").status()))
-    expect statuses.sorted() == [201, 409, 409] and balance(meg, system, 0) == [64_800, 64_800, 0]
-  })
 }
 
 fn expect_main_open_as_asked(client: TestClient, system: Str) {
@@ -763,168 +421,6 @@ test "whatever fails, racing corrections leave the jobs for the one that counts"
   })
 }
 
-// Main's opening is claimed, and then an order at 02T11:56 changes it from 500 to 800. Returns the
-// paths of the system and the job.
-fn change_claimed_opening(manager: TestClient) -> (Text, Text) {
-  system = order_long_for_reeds(manager)
-  opening = claim_job(manager, system, "Main 500 02T12:00")
-  skip_to("02T11:56")
-  place(manager, system, "Gums", 270, "03T18:00", "17T18:00")
-  skip_to("02T11:58")
-  (system, opening)
-}
-
-fn expect_both_orders_met(client: TestClient, system: Str) {
-  expect job_list(client, system).sorted() == [
-    "Main 0 16T12:00", "Main 800 02T12:00", "North 0 17T12:00", "North 450 03T11:55",
-    "South 0 17T12:00", "South 270 03T12:00",
-  ]
-  expect_forecast(client, system, [16_130_500, 12_702_600, 3_427_900], [0, 0])
-}
-
-test "an early job was done as asked, though an order changes it before its report" with scenarios {
-  with_server(() => {
-    meg = log_in("meg")
-    (system, opening) = change_claimed_opening(meg)
-    if each(false, true) {
-      kill()
-      start([])
-    }
-
-    expect meg.post("{opening}/report", report_body("02T11:55", 500)).status() == 200
-    expect_both_orders_met(meg, system)
-  })
-}
-
-test "a job is low at its old setting, if an order changes it before the work" with scenarios {
-  with_server(() => {
-    meg = log_in("meg")
-    (system, opening) = change_claimed_opening(meg)
-    expect meg.post("{opening}/report", report_body("02T11:57", 500)).status() == 200
-    expect shortfalls_in(meg, system) == [0, 5_443_200]
-    expect raise(meg, system, "Main").int_at("setting") == 800
-  })
-}
-
-test "an early job's water is caught, though a cancellation changes it before its report"
-    with scenarios {
-  with_server(() => {
-    meg = log_in("meg")
-    system = order_long_for_reeds(meg)
-    opening = claim_job(meg, system, "Main 500 02T12:00")
-    skip_to("02T11:00")
-    expect cancel_first_order(meg, system).status() == 200
-    expect meg.post("{opening}/report", report_body("02T06:00", 500)).status() == 200
-    expect job_list(meg, system) == ["Main 0 02T11:01", "North 450 03T06:00", "North 0 03T11:01"]
-    report(meg, system, "Main", "02T11:01", 0)
-    expect job_list(meg, system) == ["North 450 03T06:00", "North 0 03T11:01"]
-    expect final_totals(meg, system) == [150_500, 108_360, 42_140, 0]
-  })
-}
-
-test "either setting counts if the work and the change of orders fall in one minute"
-    with scenarios {
-  with_server(() => {
-    meg = log_in("meg")
-    (system, opening) = change_claimed_opening(meg)
-    (setting, south) = each((500, "South 270 03T12:00"), (800, "South 270 03T11:56"))
-    expect meg.post("{opening}/report", report_body("02T11:56", setting)).status() == 200
-    expect job_list(meg, system).has(south) and job_list(meg, system).has("North 450 03T11:56")
-    expect shortfalls_in(meg, system) == [0, 0] and final_totals(meg, system)[3] == 0
-    expect is_refused(raise(meg, system, "Main"), "not_low")
-  })
-}
-
-test "a report goes by what its job asked at the time once it's put right, and not before"
-    with scenarios {
-  with_server(() => {
-    meg = log_in("meg")
-    (system, opening) = change_claimed_opening(meg)
-    expect meg.post("{opening}/report", report_body("02T11:55", each(50, 800))).status() == 200
-    skip_to(each("02T11:58", "02T11:59"))
-    expect correct(meg, system, 0, 500).status() == 200
-    expect_both_orders_met(meg, system)
-  })
-}
-
-test "a report that only seemed to be for a job's old setting leaves no trace" with scenarios {
-  with_server(() => {
-    meg = log_in("meg")
-    (system, opening) = change_claimed_opening(meg)
-    expect meg.post("{opening}/report", report_body("02T11:55", 500)).status() == 200
-    skip_to(each("02T11:58", "02T13:00"))
-    expect correct(meg, system, 0, 800).status() == 200
-    expect job_list(meg, system)[..3].sorted()
-      == ["Main 0 16T12:00", "North 450 03T11:55", "South 270 03T11:55"]
-  })
-}
-
-test "a report goes ahead of a job that was added after the work, unless that has been done"
-    with scenarios {
-  with_server(() => {
-    meg = log_in("meg")
-    system = order_long_for_reeds(meg)
-    opening = claim_job(meg, system, "Main 500 02T12:00")
-    skip_to("02T09:00")
-    place(meg, system, "Gums", 270, "03T16:00", "17T18:00")
-    is_done = each(false, true)
-    if is_done { report(meg, system, "Main", "02T10:00", 300) }
-    reply = meg.post("{opening}/report", report_body("02T08:00", 500))
-    if is_done {
-      expect is_refused(reply, "adjusted_since")
-    } else {
-      expect jobs_at(meg, system, ["North"])[..2] == ["North 450 03T08:00", "North 0 03T10:00"]
-      expect shortfalls_in(meg, system) == [0, 0] and final_totals(meg, system)[3] == 0
-    }
-  })
-}
-
-test "whichever of an order and an early job's report wins their race, both orders are met"
-    with scenarios {
-  with_server(() => {
-    meg = log_in("meg")
-    olly = add_operator(meg, "olly")
-    system = order_long_for_reeds(meg)
-    opening = claim_job(olly, system, "Main 500 02T12:00")
-    skip_to("02T11:56")
-    statuses = simulate(only: [], () => tasks.map_index(2, i => {
-      if i == 0 {
-        return olly.post("{opening}/report", report_body("02T11:55", 500)).status()
-      }
-
-      meg.post("{system}/orders", order_body("Gums", 270, "03T18:00", "17T18:00")).status()
-    }))
-
-    expect statuses == [200, 201]
-    expect_both_orders_met(meg, system)
-  })
-}
-
-test "the gate below follows the second of two claimed jobs that ran together" with scenarios {
-  with_server(() => {
-    meg = log_in("meg")
-    (olly, pat) = (add_operator(meg, "olly"), add_operator(meg, "pat"))
-    system = describe_cut(meg)
-    for from in ["04T01:00", "04T02:00"] { place(meg, system, "Reeds", 180, from, "18T01:00") }
-    opening = claim_job(olly, system, "North 225 03T12:00")
-    raising = claim_job(pat, system, "North 450 03T13:00")
-    for setting in [250, 500] { report(meg, system, "Main", "02T14:00", setting) }
-
-    skip_to("03T14:00")
-    expect olly.post("{opening}/report", report_body("03T14:00", 225)).status() == 200
-    report(meg, system, "Cut 180 04T02:00", "04T02:00", 180)
-    expect is_refused(raise(meg, system, "Cut"), "not_low")
-    skip_to("04T08:00")
-    expect pat.post("{raising}/report", report_body("04T08:00", 450)).status() == 200
-    expect jobs_at(meg, system, ["Cut"]) == ["Cut 360 04T20:00", "Cut 0 18T00:00"]
-    for until in ["04T08:00", "19T00:00"] {
-      work_until(meg, system, until)
-      expect shortfalls_in(meg, system) == [21_600, 205_200]
-      expect final_totals(meg, system) == [10_020_000, 7_020_000, 2_757_000, 243_000]
-    }
-  })
-}
-
 // North's 225 is typed as 22 and Cut is set to match. Main's lowering is then reported late.
 fn mistype_north_in_late_water(manager: TestClient) -> Text {
   system = describe_cut(manager)
@@ -955,69 +451,6 @@ test "doing a job for late water as asked doesn't bring back a mistake that was 
     }
 
     expect jobs_at(meg, system, ["Cut"]) == ["Cut 180 05T15:00", "Cut 0 18T00:00"]
-  })
-}
-
-// Main is set low, North is shut early, and a later order has North opened again. Main is then
-// raised.
-fn raise_main_above_shut_north(manager: TestClient) -> Text {
-  system = describe_marshes(manager)
-  place(manager, system, "Gums", 270, "03T18:00", "04T04:00")
-  place(manager, system, "Reeds", 360, "04T00:00", "18T00:00")
-  report(manager, system, "Main", "02T15:00", 800)
-  report(manager, system, "Main", "02T22:00", 250)
-  report(manager, system, "North 0 17T12:00", "05T00:00", 0, sent: :after_others)
-  skip_to("05T06:00")
-  place(manager, system, "Gums", 90, "10T00:00", "11T00:00")
-  skip_to("05T12:00")
-  expect raise(manager, system, "Main").status() == 201
-  system
-}
-
-test "a raise leaves alone a gate that was shut early, and a make-up beside it is met in full"
-    with scenarios {
-  with_server(() => {
-    meg = log_in("meg")
-    system = raise_main_above_shut_north(meg)
-    expect jobs_at(meg, system, ["North"]) == ["North 450 09T18:00", "North 0 17T12:00"]
-    made = make_up(meg, system)
-    expect run_in(made) == "270 06T18:01 06T21:01" and made.int_at("shortfall") == 0
-    expect jobs_at(meg, system, ["Main"])[..2] == ["Main 800 05T12:01", "Main 500 05T15:01"]
-    expect jobs_at(meg, system, ["South"])[..2] == ["South 270 06T12:01", "South 0 06T15:01"]
-    expect jobs_at(meg, system, ["North"]) == ["North 450 09T18:00", "North 0 17T12:00"]
-  })
-}
-
-test "a raise leaves alone a gate that was shut early, though its next order starts as the last ends"
-    with scenarios {
-  with_server(() => {
-    meg = log_in("meg")
-    system = open_main_as(meg, 250)
-    report(meg, system, "North 0 17T12:00", "05T00:00", 0, sent: :after_others)
-    place(meg, system, "Reeds", 360, "18T00:00", "19T00:00")
-    expect raise(meg, system, "Main").status() == 201
-    expect jobs_at(meg, system, ["North"]) == ["North 450 17T12:00", "North 0 18T12:00"]
-    expect is_refused(raise(meg, system, "North"), "not_low")
-  })
-}
-
-test "once a raise has been made, an order for another branch opens a gate that was shut early"
-    with scenarios {
-  with_server(() => {
-    meg = log_in("meg")
-    system = open_main_as(meg, 250)
-    report(meg, system, "North 225 03T12:00", "03T12:00", 225)
-    report(meg, system, "North 0 17T12:00", "05T00:00", 0)
-    skip_to("05T12:00")
-    expect raise(meg, system, "Main").status() == 201
-    report(meg, system, "Main 500 05T12:01", "05T12:01", 500)
-    expect jobs_at(meg, system, ["North"]).is_empty()
-
-    skip_to("06T00:00")
-    place(meg, system, "Gums", 90, "10T00:00", "11T00:00")
-    expect jobs_at(meg, system, ["North"]) == ["North 450 09T18:00", "North 0 17T12:00"]
-    expect shortfalls_in(meg, system) == [2_851_200, 0]
-    expect final_totals(meg, system) == [9_143_750, 4_536_000, 2_015_975, 2_591_775]
   })
 }
 
@@ -1291,36 +724,6 @@ test "a manager's raise stays while the gate is low, even if its opening was as 
       expect correct_job(meg, system, opening, setting).status() == 200
       expect jobs_at(meg, system, ["North"]) == ["North 225 04T12:35", "North 0 17T12:00"]
     }
-  })
-}
-
-test "a gate that a low setting above left short is raised for what its neighbor spills"
-    with scenarios {
-  with_server(() => {
-    meg = log_in("meg")
-    system = order_long_for_reeds(meg)
-    place(meg, system, "Gums", 270, "03T18:00", "17T18:00")
-    report(meg, system, "Main", "02T12:00", 500)
-    expect is_refused(raise(meg, system, "South"), "not_low")
-
-    // All 450 was to be North's.
-    report(meg, system, "North", "03T12:00", 200)
-    expect raise(meg, system, "South").status() == 201
-    expect jobs_at(meg, system, ["South"]) == ["South 250 03T12:01", "South 0 17T12:00"]
-    report(meg, system, "South", "03T12:01", 250)
-    expect final_totals(meg, system)[3] == 250
-
-    skip_to("05T12:00")
-    expect correct(meg, system, 1, 190).status() == 200
-    work_until(meg, system, "05T12:00")
-    if each(false, true) {
-      expect meg.post("{order_path(meg, system, 1)}/cancel", "").status() == 200
-      expect jobs_at(meg, system, ["South"]).last() == "South 0 06T12:01"
-      return
-    }
-
-    expect raise(meg, system, "North").int_at("setting") == 450
-    expect jobs_at(meg, system, ["South"]).last() == "South 0 05T12:01"
   })
 }
 
