@@ -31,6 +31,10 @@ type Event =
   | make_up(Few, Few?)       // an order that has water outstanding, and a flow
   | wait(Few)
 
+// A busy season starts in this minute, and all of its water has arrived by the end.
+const start_of_season = 20
+const end_of_season = 150
+
 type Season {
   state: State,
   network: Network,
@@ -39,9 +43,10 @@ type Season {
   right_settings: Map<Text, Int> = Map(),  // by the id of each report that has been put right
 }
 
-fn Season.new(first: Reach, others: [Reach]) -> Season {
+// Each reach's parent is one of those before it. There are at most six.
+fn network_of(reaches: [Reach]) -> Network {
   var channels = List<Channel>()
-  for position, reach in [first] + others.first_items(5) {
+  for position, reach in reaches.first_items(6) {
     parent: Size? = if position == 0 { none } else { reach.parent % position }
     if parent is some(above) { channels[above].wetland = none }
     channels.push(Channel {
@@ -54,8 +59,15 @@ fn Season.new(first: Reach, others: [Reach]) -> Season {
     })
   }
 
-  var season = Season { state: State {}, network: Network { channels } }
-  season.state.systems.insert("s", System { name: "s", network: season.network, described_at: 0 })
+  Network { channels }
+}
+
+// The orders all have to fit.
+fn Season.new(network: Network, now: Minute = 0, orders: [Order] = []) -> Season {
+  var season = Season { state: State {}, network, now }
+  season.state.systems.insert("s", System { name: "s", network, described_at: 0 })
+  for order in orders { season.place(order) }
+
   season
 }
 
@@ -94,6 +106,10 @@ fn Season.horizon(self) -> Minute {
   max(@now + 120, (@wishes().map(wish => wish.end).max() else 0) + 1)
 }
 
+fn Season.place(edit self, order: Order) {
+  @change("meg", (state, tx) => { _ = planning.place_order(edit state, edit tx, "s", order) })
+}
+
 // An order has to be refused just when the model finds a channel overfilled.
 fn Season.order(edit self, request: Request) {
   channels = @network.channels
@@ -107,9 +123,7 @@ fn Season.order(edit self, request: Request) {
   }
 
   wishes = @wishes() + [@wish(order)]
-  @change("meg", (state, tx) => {
-    _ = planning.place_order(edit state, edit tx, "s", order)
-  }) catch OverCapacity(over) {
+  @place(order) catch OverCapacity(over) {
     at = over.at + @network.minutes_to_gate(over.channel)
     expect model.inflow_needed(channels, wishes, over.channel, at) == over.needed
     expect over.needed > channels[over.channel].capacity
@@ -228,17 +242,28 @@ fn Season.correct(edit self, id: Str, setting: Int) {
   @right_settings[id] = setting
 }
 
-// Does every job that's due by `until`, on time and as asked, or at once if it's overdue.
-fn Season.work_until(edit self, until: Minute) {
+// Does the chosen jobs as asked, soonest first. One that's overdue is done at once, unless it
+// `is_backdated` to when it was due. Jobs that are due together go from the top down, or else by
+// age.
+fn Season.work(
+  edit self,
+  is_chosen: fn(Job) -> Bool,
+  is_top_first: Bool = true,
+  is_backdated: Bool = false,
+) {
   loop {
-    next =
-      @state.jobs.all().to_list().min_by(((_, job)) => (job.due, job.gate, job.planned)) else break
-    ((_, id), job) = copy next
-    if job.due > until { break }
+    chosen = @state.jobs.all().to_list().filter(((_, job)) => is_chosen(job))
+    ((_, id), job) =
+      copy chosen.min_by(((_, it)) => (it.due, if is_top_first { it.gate } else { 0 })) else return
     @now = max(@now, job.due)
-    @do_job(id, @now, job.setting)
+    @do_job(id, if is_backdated { job.due } else { @now }, job.setting)
   }
+}
 
+// Works on time until this minute, perhaps leaving one gate alone. The two take ties in different
+// orders, so that the tests meet both.
+fn Season.work_until(edit self, until: Minute, except: Size? = none) {
+  @work(job => job.gate != except and job.due <= until, is_top_first: except is none)
   @now = until
 }
 
@@ -309,7 +334,7 @@ fn Season.expect_to_match_model(self) {
 
   by_id = outlooks(@state, "s", @now)
   in_order = @state.orders.all().keys().map(key => by_id.get(key.1) else panic("it has an outlook"))
-  so_far = model.run(@network.channels, @settings(), @now)
+  so_far = @so_far()
   in_the_end = model.run(@network.channels, @settings(), @horizon())
   expect in_order.map(outlook => Int(outlook.delivered)) == model.granted(so_far, @wishes())
   expect in_order.map(outlook => Int(outlook.expected)) == model.granted(in_the_end, @wishes())
@@ -349,7 +374,7 @@ test "whatever happens, the books match the model and the jobs make sense" (
   requests: [Request; 3],
   events: List<Event>,
 ) {
-  var season = Season(first, others)
+  var season = Season(network_of([first] + others))
   for request in requests { season.order(request) }
 
   for event in events { season.apply_and_check(event) }
@@ -363,7 +388,7 @@ test "jobs that are done on time deliver exactly what was ordered" (
   rounds: List<(Request, Few, Few?)>,
 ) {
   set_time_limit(120s)
-  var season = Season(first, others)
+  var season = Season(network_of([first] + others))
   for (request, minutes, canceled) in rounds {
     season.order(request)
     season.work_until(season.now + minutes)
@@ -371,7 +396,7 @@ test "jobs that are done on time deliver exactly what was ordered" (
   }
 
   season.work_until(season.horizon())
-  modeled = model.run(season.network.channels, season.settings(), season.now)
+  modeled = season.so_far()
   ordered = season.wishes().map(wish => wish.flow * (wish.end - wish.start))
   expect model.granted(modeled, season.wishes()) == ordered
   expect modeled.delivered.sum(flows => flows.sum()) == ordered.sum() and modeled.spilled.sum() == 0
@@ -384,7 +409,7 @@ test "however late, early or low the releases are, the gates below catch all of 
   requests: [Request; 4],
   slips: [(Few, Few); 8],
 ) {
-  var season = Season(first, others)
+  var season = Season(network_of([first] + others))
   for request in requests { season.order(request) }
 
   season.now = 200
@@ -400,7 +425,7 @@ test "however late, early or low the releases are, the gates below catch all of 
     }
   }
 
-  expect model.run(season.network.channels, season.settings(), season.now).spilled.sum() == 0
+  expect season.so_far().spilled.sum() == 0
 }
 
 // How many minutes after its planned time a job is done.
@@ -436,15 +461,15 @@ fn digits(words: Str, word: Int) -> [Few; 4] {
   found
 }
 
-// Time has moved on past all of the jobs, so they can be reported for any minute.
 fn Busy.season(self) -> Season {
-  var season = Season(@reaches[0], @reaches[1..])
-  season.now = 20
+  var season = Season(network_of(@reaches), now: start_of_season)
   for request in @requests { season.order(request) }
 
-  season.now = 150
   season
 }
+
+// Time has moved on past all of the jobs, so they can be reported for any minute.
+fn Busy.past_season(self) -> Season { Season { ..@season(), now: end_of_season } }
 
 fn Season.is_below(self, gate: Size, above: Size) -> Bool {
   gate != above and @network.path_to(gate).has(above)
@@ -467,23 +492,19 @@ fn Season.slip_jobs(edit self, gate: Size, slips: [Slip]) {
   }
 }
 
-// Does as asked every job that's due before `until` by the release clock, except at one gate.
-fn Season.work_around(edit self, gate: Size, until: Minute) {
-  loop {
-    next = @state.jobs.all()
-        .to_list()
-        .filter(
-          ((_, job)) => job.gate != gate and job.due - @network.minutes_to_gate(job.gate) < until
-        )
-        .min_by(((_, job)) => (job.due, job.gate))
-      else return
-    ((_, id), job) = copy next
-    @do_job(id, job.due, job.setting)
-  }
+// Reports the other gates' jobs that were due before `until`, by the release clock, as done then.
+fn Season.backdate_others(edit self, gate: Size, until: Minute) {
+  travel = @network.minutes_to_gates()
+  @work(job => job.gate != gate and job.due - travel[job.gate] < until, is_backdated: true)
 }
 
-// Returns where the water goes if every open job is done when it's due.
-fn Season.as_due(self) -> model.Water { model.run(@network.channels, @settings(earliest: 0), @now) }
+// Returns where the water has gone by `until`, if every open job is done when it's due.
+fn Season.as_due(self, until: Minute = end_of_season) -> model.Water {
+  model.run(@network.channels, @settings(earliest: 0), until)
+}
+
+// Returns where the water has gone by now.
+fn Season.so_far(self) -> model.Water { model.run(@network.channels, @settings(), @now) }
 
 test "whichever gate is late or early, none of the water that passes it is spilled" (
   busy: Busy,
@@ -492,33 +513,33 @@ test "whichever gate is late or early, none of the water that passes it is spill
 ) {
   set_time_limit(120s)
   for gate in 0..busy.reaches.size {
-    var season = busy.season(), settled = 0
+    var season = busy.past_season(), settled = 0
     for slip in slips {
       job = copy (season.jobs_at(gate).first() else break).job
 
       // The others may get on with their work, up to the first water that this job affects.
       at = season.slipped(job, slip) - season.network.minutes_to_gate(gate)
-      if is_gradual { season.work_around(gate, min(at, settled + 1)) }
+      if is_gradual { season.backdate_others(gate, min(at, settled + 1)) }
       season.slip_jobs(gate, [slip])
       settled = job.planned
     }
 
-    season.work_around(gate, season.now)
+    season.backdate_others(gate, season.now)
     expect season.state.jobs.size() == 0
-    for channel, spilled in season.as_due().spilled {
-      if channel == gate or season.is_below(channel, gate) { expect spilled == 0 }
-    }
+    expect season.spilled_below(gate, season.as_due()) == 0
   }
 }
 
-// Returns how much of the water that passes a gate is spilled, if every open job is done when due.
-fn Season.spilled_below(self, gate: Size) -> Int {
-  var total = 0
-  for channel, spilled in @as_due().spilled {
-    if channel == gate or @is_below(channel, gate) { total += spilled }
-  }
+// Returns the channels that a gate's water goes down, starting with its own.
+fn Season.channels_from(self, gate: Size) -> List<Size> {
+  List<Size>
+    .filled_by(@network.channels.size, it => it)
+    .filter(it => it == gate or @is_below(it, gate))
+}
 
-  total
+// Returns how much of the `water` that passed a gate is spilled.
+fn Season.spilled_below(self, gate: Size, water: model.Water) -> Int {
+  @channels_from(gate).sum(channel => water.spilled[channel])
 }
 
 type Handiwork = as_asked | as_it_was | shut | over(Few) | under(Few)
@@ -539,7 +560,7 @@ test "however a gate is set, nothing is spilled below it but what it passed over
   visits: [(Slip, Handiwork); 8],
 ) {
   for gate in [0, pick % busy.reaches.size] {
-    var season = busy.season(), standing = 0, too_much = 0, excess = 0
+    var season = busy.past_season(), standing = 0, too_much = 0, excess = 0
     for (slip, handiwork) in visits {
       SavedJob { id, job } = copy season.jobs_at(gate).first() else break
       at = season.slipped(job, slip)
@@ -550,7 +571,7 @@ test "however a gate is set, nothing is spilled below it but what it passed over
       if setting != standing { too_much = max(setting - job.setting, 0) }
       standing = setting
       season.do_job(id, at, setting)
-      expect season.spilled_below(gate) <= excess
+      expect season.spilled_below(gate, season.as_due()) <= excess
     }
   }
 }
@@ -568,7 +589,7 @@ test "a gate is only opened sooner or kept open longer for water that it gets" (
   busy: Busy,
   reports: [(Few, List<Slip>); 3],
 ) {
-  var season = busy.season()
+  var season = busy.past_season()
   for (pick, slips) in reports {
     season.slip_jobs(pick % busy.reaches.size, slips)
     for gate, taken in season.as_due().taken {
@@ -607,7 +628,7 @@ test "if a late or early gate passes the same water, the jobs below it stay wher
   slip: Slip,
 ) {
   for gate in 0..busy.reaches.size {
-    var before = busy.season()
+    var before = busy.past_season()
     before.slip_jobs(gate, List.filled(on_time, 0))
     var after = copy before
     after.slip_jobs(gate, [slip])
@@ -634,7 +655,7 @@ test "visits that leave a gate as it was don't change how its job moves the jobs
   visits: [Slip; 3],
 ) {
   for gate in 0..busy.reaches.size {
-    var once = busy.season()
+    var once = busy.past_season()
     once.slip_jobs(gate, earlier.first_items(earlier_count))
     job = copy (once.jobs_at(gate).first() else continue).job
     standing = planning.marks_by_gate(once.state, "s", once.network)[gate].last()?.setting else 0
@@ -680,7 +701,7 @@ fn Season.change_orders(edit self, round: Round) {
 
 // Returns what each gate takes of the water that has left the storage by now, minute by minute.
 fn Season.course_so_far(self) -> List<List<Int>> {
-  taken = model.run(@network.channels, @settings(earliest: 0), @horizon()).taken
+  taken = @as_due(@horizon()).taken
   List.filled_by(taken.size, gate => copy taken[gate][..@now + 1 + @network.minutes_to_gate(gate)])
 }
 
@@ -690,28 +711,12 @@ test "an order or a cancellation doesn't change the course of the water that has
 ) {
   set_time_limit(120s)
   var season = busy.season()
-  season.now = 20
   for (other_gate, round) in rounds {
     season.visit((other_gate else 0) % busy.reaches.size, round)
     before = season.course_so_far()
     season.change_orders(round)
     expect season.course_so_far() == before
   }
-}
-
-// Each order is a channel, a flow, a start and an end.
-fn Season.on(network: Network, orders: [(Int, Int, Int, Int)]) -> Season {
-  var season = Season { state: State {}, network }
-  season.state.systems.insert("s", System { name: "s", network, described_at: 0 })
-  for (channel, flow, start, end) in orders { season.place(channel, flow, start, end) }
-
-  season
-}
-
-fn Season.place(edit self, channel: Size, flow: Int, start: Minute, end: Minute) {
-  @change("meg", (state, tx) => {
-    _ = planning.place_order(edit state, edit tx, "s", Order { channel, flow, start, end })
-  })
 }
 
 // Does a gate's next job at this time, as asked unless there's a `setting`.
@@ -723,22 +728,28 @@ fn Season.do_next(edit self, gate: Size, at: Minute, setting: Int? = none) {
 
 test "a gate that was opened again early stays open for late water when the plan is pinned" {
   (upper, middle, side) = (0, 1, 4)
-  var season = Season.on(samples.forks(), [(side, 5, 10, 20), (2, 3, 40, 50)])
+  var season = Season(samples.forks(), orders: [
+    Order { channel: side, flow: 5, start: 10, end: 20 },
+    Order { channel: 2, flow: 3, start: 40, end: 50 },
+  ])
   season.do_next(upper, 10)
   for at in [20, 21] { season.do_next(side, at) }
   season.do_next(upper, 25)
   for gate in [side, middle] { season.do_next(gate, 25) }
 
   before = season.course_so_far()
-  season.place(side, 1, 30, 31)
+  season.place(Order { channel: side, flow: 1, start: 30, end: 31 })
   expect season.course_so_far() == before
 }
 
 test "the late water that a gate stays open for doesn't become its own when the plan is pinned" {
   (upper, left, side) = (0, 2, 4)
-  var season = Season.on(samples.forks(), [(left, 10, 10, 20), (side, 6, 20, 40)])
+  var season = Season(samples.forks(), orders: [
+    Order { channel: left, flow: 10, start: 10, end: 20 },
+    Order { channel: side, flow: 6, start: 20, end: 40 },
+  ])
   for at in [10, 25, 26] { season.do_next(upper, at) }
-  season.place(side, 1, 30, 31)
+  season.place(Order { channel: side, flow: 1, start: 30, end: 31 })
   expect season.jobs_at(left).map(saved => (saved.job.due, Int(saved.job.setting)))
     == [(30, 10), (40, 4), (45, 0)]
   expect season.state.pins.all().under(("s", left)).values().all(pin => pin.flow == 0)
@@ -751,12 +762,11 @@ test "however the orders change, none of the water that passes a late or early g
 ) {
   set_time_limit(120s)
   var season = busy.season()
-  season.now = 20
   gate = (other_gate else 0) % busy.reaches.size
   for round in rounds {
     season.visit(gate, round)
     season.change_orders(round)
-    expect Season { ..copy season, now: season.horizon() }.spilled_below(gate) == 0
+    expect season.spilled_below(gate, season.as_due(season.horizon())) == 0
   }
 }
 
@@ -767,7 +777,6 @@ test "whichever jobs were done early, a new order is met in full" (
 ) {
   set_time_limit(120s)
   var season = busy.season()
-  season.now = 20
   for (other_gate, round) in rounds {
     season.visit((other_gate else 0) % busy.reaches.size, round)
     season.change_orders(round)
@@ -777,7 +786,7 @@ test "whichever jobs were done early, a new order is met in full" (
   season.order(request)
   wish = season.wishes().get(position) else return
   season.work_until(season.horizon())
-  modeled = model.run(season.network.channels, season.settings(), season.now)
+  modeled = season.so_far()
   expect model.granted(modeled, season.wishes())[position] == wish.flow * (wish.end - wish.start)
 }
 
@@ -786,7 +795,7 @@ fn Season.expect_next_order_to_be_met(edit self) {
   @now += 1
   @order(Request { wetland: 0, flow: 0, notice: 0, length: 7 })
   @work_until(@horizon())
-  modeled = model.run(@network.channels, @settings(), @now)
+  modeled = @so_far()
   expect model.granted(modeled, @wishes()).last() == 15
 }
 
@@ -796,7 +805,7 @@ test "after any muddle, an order that follows the others is met in full" (
   requests: [Request; 3],
   events: List<Event>,
 ) {
-  var season = Season(first, others)
+  var season = Season(network_of([first] + others))
   for request in requests { season.order(request) }
 
   for event in events { _ = season.apply(event) }
@@ -830,30 +839,8 @@ fn Season.overlook(edit self, gate: Size, lapse: Lapse) -> (SavedJob, Minute)? {
 fn Season.overlook_job(edit self, late: Job, lapse: Lapse) -> Minute {
   @work_until(late.due - 1)
   at = late.due + 1 + lapse.lateness * 3
-  @work_elsewhere(late.gate, until: at + (lapse.report_delay else 0))
+  @work_until(at + (lapse.report_delay else 0), except: late.gate)
   at
-}
-
-// Works on time, except at this gate.
-fn Season.work_elsewhere(edit self, gate: Size, until: Minute) {
-  while copy @state.jobs.all_by(it => it.due).to_list().first_where(((_, job)) => job.gate != gate)
-        is some(((_, id), job))
-      and job.due <= until {
-    @now = max(@now, job.due)
-    @do_job(id, @now, job.setting)
-  }
-
-  @now = until
-}
-
-// Returns how much of the water that passed a gate has been spilled so far.
-fn Season.spilled_so_far(self, gate: Size) -> Int {
-  var total = 0
-  for channel, spilled in model.run(@network.channels, @settings(), @now).spilled {
-    if channel == gate or @is_below(channel, gate) { total += spilled }
-  }
-
-  total
 }
 
 test "once a late closing or lowering is reported, nothing more is spilled below it" (
@@ -870,26 +857,26 @@ test "a gate doesn't take one late job's water while it waits for the next one's
 }
 
 test "a gate that an overrun kept low is opened further for the next late job's water" {
-  var season = Busy.of("0000 0000 0000 0000 0000 0000", "0020 0020 0020 0020 0170 0030").season()
+  var season =
+    Busy.of("0000 0000 0000 0000 0000 0000", "0020 0020 0020 0020 0170 0030").past_season()
   season.slip_jobs(0, [10, 1])
   season.slip_jobs(1, [0])
   season.slip_jobs(0, [1])
-  expect season.spilled_below(0) == 0
+  expect season.spilled_below(0, season.as_due()) == 0
 }
 
 fn Busy.expect_late_water_to_be_caught(self, lapse: Lapse) {
   for gate in 0..3 {
     var season = @after_lapse(gate, lapse) else continue
-    spilled = season.spilled_so_far(gate)
+    spilled = season.spilled_below(gate, season.so_far())
     season.work_until(season.horizon())
-    expect season.spilled_so_far(gate) == spilled and season.state.jobs.size() == 0
+    expect season.spilled_below(gate, season.so_far()) == spilled and season.state.jobs.size() == 0
   }
 }
 
 // Returns a season in which a late closing or lowering has just been reported at this gate.
 fn Busy.after_lapse(self, gate: Size, lapse: Lapse) -> Season? {
   var season = @season()
-  season.now = 20
   (late, at) = try season.overlook(gate, lapse)
   season.do_job(late.id, at, late.job.setting)
   season
@@ -911,11 +898,6 @@ fn Season.without_late_water(self) -> Season {
   season
 }
 
-// Returns where the water goes in the end, if every open job is done when it's due.
-fn Season.planned_course(self) -> model.Water {
-  model.run(@network.channels, @settings(earliest: 0), 150)
-}
-
 test "opening a gate again takes no water from any order, and goes no higher than it stood" (
   busy: Busy,
   lapse: Lapse,
@@ -923,15 +905,12 @@ test "opening a gate again takes no water from any order, and goes no higher tha
   set_time_limit(120s)
   for gate in 0..3 {
     var season = busy.season()
-    season.now = 20
     (late, at) = season.overlook(gate, lapse) else continue
     season.do_job(late.id, at, late.job.setting)
 
     without = season.without_late_water()
-    granted = model.granted(season.planned_course(), season.wishes())
-    for i, least in model.granted(without.planned_course(), season.wishes()) {
-      expect granted[i] >= least
-    }
+    granted = model.granted(season.as_due(), season.wishes())
+    for i, least in model.granted(without.as_due(), season.wishes()) { expect granted[i] >= least }
 
     for job in season.state.jobs.all().values() {
       before = late.job.planned - 1 + season.network.minutes_to_gate(job.gate)
@@ -1028,7 +1007,6 @@ test "after a late, low setting, no gate is corrected below its share of the ear
 ) {
   set_time_limit(120s)
   var fresh = busy.season()
-  fresh.now = 20
   (channels, wishes) = (fresh.network.channels, fresh.wishes())
   for late in fresh.jobs_at(0).first_items(5) {
     var season = copy fresh
@@ -1041,7 +1019,7 @@ test "after a late, low setting, no gate is corrected below its share of the ear
     }
 
     settings = season.settings()
-    course = model.run(channels, settings, 150)
+    course = model.run(channels, settings, end_of_season)
     so_far = model.run(channels, settings, season.now)
 
     // Nothing more spills, except where a gate that stood too far open took more than its share.
@@ -1078,7 +1056,6 @@ test "late water adds no jobs while no gate below has got ahead of it, or has to
   visits: [(Few, Few?); 6],
 ) {
   var season = busy.season()
-  season.now = 20
   for (lateness, cut) in visits {
     SavedJob { id, job } = copy season.jobs_at(0).first() else break
     season.now = max(season.now, job.due + lateness)
@@ -1115,13 +1092,13 @@ data Blunder { after: Few, slip: Slip, eighths: Few, wait: Few }
 // Returns the season after a blunder at this gate, and as it would be had it been set as asked.
 fn Season.blunder(take self, gate: Size, blunder: Blunder) -> (Season, Season)? {
   @work_until(@now + blunder.after * 2)
-  @work_elsewhere(gate, until: max(@now, (try @jobs_at(gate).first()).job.due + blunder.slip / 3))
+  @work_until(max(@now, (try @jobs_at(gate).first()).job.due + blunder.slip / 3), except: gate)
   SavedJob { id, job } = copy try @jobs_at(gate).first()
   var as_asked = copy self
   as_asked.do_job(id, @now, job.setting)
   as_asked.work_until(@now + blunder.wait)
   @do_job(id, @now, job.setting * blunder.eighths / 8)
-  @work_elsewhere(gate, until: @now + blunder.wait)
+  @work_until(@now + blunder.wait, except: gate)
   (self, as_asked)
 }
 
@@ -1156,10 +1133,10 @@ fn Season.expect_to_recover(edit self, gate: Size, as_asked: Season) {
   release = max(@now + 1 - @network.minutes_to_gate(gate), low.planned)
 
   // The gates below have their jobs at once, and still have once the new one is reported.
-  right = as_asked.planned_course()
+  right = as_asked.as_due()
   for until in [@now, @horizon()] {
     @work_until(until)
-    for below, taken in @planned_course().taken {
+    for below, taken in @as_due().taken {
       from = release + @network.minutes_to_gate(below)
       if @is_below(below, gate) { expect taken[from..] == right.taken[below][from..] }
     }
@@ -1172,7 +1149,7 @@ test "once a gate is raised, the water goes where it would have if it had been s
 ) {
   set_time_limit(120s)
   for gate in 0..3 {
-    (season, as_asked) = Season { ..busy.season(), now: 20 }.blunder(gate, blunder) else continue
+    (season, as_asked) = busy.season().blunder(gate, blunder) else continue
     var raised = copy season
     raised.expect_to_recover(gate, as_asked)
   }
@@ -1204,21 +1181,17 @@ test "a gate that's set low after a late closing above is raised to what it woul
 // spill. With other jobs out of time too, the branches below may share that differently.
 fn Season.expect_same_water(edit self, gate: Size, as_asked: Season) {
   if not @raise_like(gate, as_asked) { return }
-  (taken, wanted) = (@planned_course().taken[gate], as_asked.planned_course().taken[gate])
+  (taken, wanted) = (@as_due().taken[gate], as_asked.as_due().taken[gate])
   expect taken[@now + 1..] == wanted[@now + 1..]
   expect @still_to_spill(gate) <= as_asked.still_to_spill(gate)
 }
 
 // Returns how much is spilled of the water that passes a gate from next minute on.
 fn Season.still_to_spill(self, gate: Size) -> Int {
-  var total = 0
-  for channel, spilled in @planned_course().spilled {
-    if channel != gate and not @is_below(channel, gate) { continue }
-    until = @now + 1 - @network.minutes_to_gate(gate) + @network.minutes_to_end(channel)
-    total += spilled - model.run(@network.channels, @settings(earliest: 0), until).spilled[channel]
-  }
-
-  total
+  release = @now + 1 - @network.minutes_to_gate(gate)
+  @spilled_below(gate, @as_due()) - @channels_from(gate).sum(channel => {
+    @as_due(release + @network.minutes_to_end(channel)).spilled[channel]
+  })
 }
 
 test "a gate is raised just the same if an order has been placed ahead of an early job" (
@@ -1228,7 +1201,7 @@ test "a gate is raised just the same if an order has been placed ahead of an ear
 ) {
   set_time_limit(120s)
   for gate in 0..3 {
-    (season, as_asked) = Season { ..busy.season(), now: 20 }.blunder(gate, blunder) else continue
+    (season, as_asked) = busy.season().blunder(gate, blunder) else continue
     var raised = copy season, right = copy as_asked
     raised.order(request)
     right.order(request)
@@ -1240,7 +1213,7 @@ test "a gate is raised just the same if an order has been placed ahead of an ear
 fn Season.finish(self) -> List<Int> {
   var season = copy self
   season.work_until(@horizon())
-  model.granted(model.run(@network.channels, season.settings(), season.now), @wishes())
+  model.granted(season.so_far(), @wishes())
 }
 
 test "after any muddle, a make-up is met in full and no other order gets less" (
@@ -1253,7 +1226,7 @@ test "after any muddle, a make-up is met in full and no other order gets less" (
   is_caught_up: Bool,
 ) {
   set_time_limit(120s)
-  fresh = Season { ..busy.season(), now: 20 }
+  fresh = busy.season()
   late = if lapse is some(it) { busy.after_lapse(0, it) else fresh } else { fresh }
   var season = (copy late).blunder(blunder.0 % 3, blunder.1)?.0 else late
   for event in events.first_items(12) { season.apply_and_check(event) }
@@ -1299,7 +1272,7 @@ test "if one lowering is late, but holds up no job at its gate, no order below i
 ) {
   set_time_limit(120s)
   for gate in 0..3 {
-    var season = Season { ..busy.season(), now: 20 }
+    var season = busy.season()
     if handover is some((pick, flow)) { season.hand_over(pick, flow) }
     jobs = season.jobs_at(gate).map(saved => saved.job)
     (late, at) = season.overlook(gate, lapse) else continue
@@ -1327,9 +1300,7 @@ fn Season.hand_over(edit self, pick: Few, flow: Few) {
   for channel in 0..@network.channels.size {
     if channel == ending.channel or @network.channels[channel].wetland is none { continue }
     order = Order { channel, flow: 1 + flow, start: ending.end, end: ending.end + 12 }
-    @change("meg", (state, tx) => {
-      _ = planning.place_order(edit state, edit tx, "s", order)
-    }) catch OverCapacity(_) {}
+    @place(order) catch OverCapacity(_) {}
   }
 }
 
@@ -1341,7 +1312,7 @@ data Twins { mistyped: Season, right: Season, id: Text, setting: Int }
 
 fn Season.mistype(take self, gate: Size, typo: Typo) -> Twins? {
   @work_until(@now + typo.after * 2)
-  @work_elsewhere(gate, until: max(@now, (try @jobs_at(gate).first()).job.due + typo.slip / 2))
+  @work_until(max(@now, (try @jobs_at(gate).first()).job.due + typo.slip / 2), except: gate)
   SavedJob { id, job } = copy try @jobs_at(gate).first()
   at = max(@now - typo.minutes_ago / 2, @last_adjusted(gate))
   (typed, setting) =
@@ -1351,12 +1322,6 @@ fn Season.mistype(take self, gate: Size, typo: Typo) -> Twins? {
   right.do_job(id, at, setting)
   @do_job(id, at, typed)
   Twins { mistyped: self, right, id, setting }
-}
-
-// Returns how much is spilled at the end of a gate's channel from next minute on.
-fn Season.still_to_spill_at_end(self, gate: Size) -> Int {
-  so_far = model.run(@network.channels, @settings(earliest: 0), @now + 1)
-  @planned_course().spilled[gate] - so_far.spilled[gate]
 }
 
 test "once a report is put right, no more is spilled below it than if it had been typed right" (
@@ -1377,7 +1342,7 @@ test "a gate that's open for late water isn't put back to what a mistyped report
 
 fn Busy.expect_correction_to_restore(self, typo: Typo, minutes: Few, round: Round? = none) {
   for gate in 0..3 {
-    var twins = Season { ..@season(), now: 20 }.mistype(gate, typo) else continue
+    var twins = @season().mistype(gate, typo) else continue
     if round is some(it) {
       twins.right.change_orders(it)
       twins.mistyped.change_orders(it)
@@ -1385,14 +1350,16 @@ fn Busy.expect_correction_to_restore(self, typo: Typo, minutes: Few, round: Roun
 
     until = twins.right.now + minutes
     if twins.right.jobs_at(gate).any(saved => saved.job.due <= until) { continue }
-    twins.right.work_elsewhere(gate, until)
-    twins.mistyped.work_elsewhere(gate, until)
+    twins.right.work_until(until, except: gate)
+    twins.mistyped.work_until(until, except: gate)
     twins.mistyped.correct(twins.id, twins.setting)
 
     // If a gate was shut in between, the branches below it may share the water differently.
     Twins { mistyped, right, .. } = twins
     mistyped.expect_workable_jobs()
-    expect mistyped.still_to_spill_at_end(gate) <= right.still_to_spill_at_end(gate)
+    (next, end) = (right.now + 1, end_of_season)
+    expect mistyped.as_due(end).spilled[gate] - mistyped.as_due(next).spilled[gate]
+      <= right.as_due(end).spilled[gate] - right.as_due(next).spilled[gate]
     expect mistyped.still_to_spill(gate) <= right.still_to_spill(gate)
   }
 }
@@ -1420,7 +1387,7 @@ test "after any muddle, a report that's put right at once is as if it had been t
   second_slip: Few?,
 ) {
   set_time_limit(120s)
-  fresh = Season { ..busy.season(), now: 20 }
+  fresh = busy.season()
   var season = if lapse is some(it) { busy.after_lapse(0, it) else fresh } else { fresh }
   for event in events.first_items(8) { _ = season.apply(event) }
 
@@ -1510,7 +1477,7 @@ test "a backdated report shares out its late water by the plan as it was before 
 }
 
 fn Busy.expect_one_course(self, backlog: Backlog) {
-  var season = Season { ..@season(), now: 20 }
+  var season = @season()
   done = season.fall_behind(backlog)
   now = season.now
   var reported = copy season
@@ -1541,11 +1508,9 @@ fn Busy.expect_one_course(self, backlog: Backlog) {
 
 // Returns a season whose orders all run for long enough to be recovered.
 fn Busy.long_season(self) -> Season {
-  var season = Season { ..Season(@reaches[0], @reaches[1..]), now: 20 }
+  var season = Season(network_of(@reaches), now: start_of_season)
   for order in @season().state.orders.all().values() {
-    season.change("meg", (state, tx) => {
-      _ = planning.place_order(edit state, edit tx, "s", Order { ..order, end: order.end + 40 })
-    }) catch OverCapacity(_) {}
+    season.place(Order { ..order, end: order.end + 40 }) catch OverCapacity(_) {}
   }
 
   season
@@ -1566,7 +1531,7 @@ test "however often a gate is set for one step, the gates below follow what it l
     season.do_next(0, due + lateness * 2)
     for (minutes, cut) in visits {
       next = (season.jobs_at(gate).first() else break).job.due
-      season.work_elsewhere(gate, until: max(season.now + minutes, next))
+      season.work_until(max(season.now + minutes, next), except: gate)
       SavedJob { id, job } = copy season.jobs_at(gate)[0]
       if job.setting < season.standing(gate) { break }
       season.do_job(id, season.now, max(job.setting - cut, season.standing(gate)))
@@ -1605,7 +1570,7 @@ fn Busy.tangle(self, gate: Size, tangle: Tangle, stood: Few? = none) -> (Season,
   late = copy try season.jobs_at(0).first_where(saved => saved.job.planned == step)
   low = copy try season.jobs_at(gate).first_where(saved => saved.job.planned == step)
   season.work_until(late.job.due - 1)
-  season.work_elsewhere(0, until: low.job.due - 1)
+  season.work_until(low.job.due - 1, except: 0)
   if stood is some(eighths) and season.latest(gate) is some((id, made)) {
     season.correct(id, made.setting * eighths / 8)
     if season.jobs_at(gate).first()?.id != low.id { return none }
@@ -1614,7 +1579,7 @@ fn Busy.tangle(self, gate: Size, tangle: Tangle, stood: Few? = none) -> (Season,
   season.do_next(gate, low.job.due, low.job.setting * tangle.eighths / 8)
 
   at = late.job.due + 1 + tangle.lateness * 2
-  season.work_elsewhere(0, until: max(season.now, at) + tangle.report_delay / 2)
+  season.work_until(max(season.now, at) + tangle.report_delay / 2, except: 0)
   season.do_job(late.id, at, late.job.setting)
   (season, low.id)
 }
@@ -1667,7 +1632,7 @@ test "a raise adds no job in the past, and an order in the same minute is met in
     for (pick, minutes, round) in rounds {
       season.visit(gate + 1 + pick % 4, round)
       season.change_orders(round)
-      season.work_elsewhere(gate, until: season.now + minutes)
+      season.work_until(season.now + minutes, except: gate)
     }
 
     if season.raise(gate) is none { continue }
@@ -1744,7 +1709,7 @@ data Opening { tangle: Tangle, stood: Few?, is_claimed: Bool }
 // Returns the season as that job falls due.
 fn Busy.before_opening(self, gate: Size, opening: Opening) -> Season? {
   var season = (try @tangle(gate, opening.tangle, opening.stood)).0
-  season.work_elsewhere(gate, until: max(season.now, (try season.jobs_at(gate).first()).job.due))
+  season.work_until(max(season.now, (try season.jobs_at(gate).first()).job.due), except: gate)
   if opening.is_claimed { _ = season.apply(:take_gate(:pat, Few(gate))) }
   job = copy (try season.jobs_at(gate).first()).job
   if job.detour is none or job.setting <= season.standing(gate) { return none }
@@ -1871,10 +1836,10 @@ fn Season.expect_to_stand(take self, gate: Size, mistake: Mistake) {
       }
       :much_later => {
         @correct(id, standing)
-        travel = List.filled_by(@network.channels.size, it => @network.minutes_to_gate(it))
+        travel = @network.minutes_to_gates()
         until = max(@now, passed + (travel.max() else 0) + 1)
-        @work_elsewhere(gate, until)
-        right.work_elsewhere(gate, until)
+        @work_until(until, except: gate)
+        right.work_until(until, except: gate)
         @correct(id, 0)
       }
     }
@@ -1893,6 +1858,6 @@ fn Season.expect_to_stand(take self, gate: Size, mistake: Mistake) {
   expect changes == right.changes_ahead(gate)
 
   // An order for long afterward has the system replanned, but changes none of that.
-  @place(@network.channels.size - 1, 1, 300, 301)
+  @place(Order { channel: @network.channels.size - 1, flow: 1, start: 300, end: 301 })
   expect @changes_ahead(gate).filter(change => change.at < 300) == changes
 }
