@@ -46,15 +46,15 @@ type Season {
 // Each reach's parent is one of those before it. There are at most six.
 fn network_of(reaches: [Reach]) -> Network {
   var channels = List<Channel>()
-  for position, reach in reaches.first_items(6) {
-    parent: Size? = if position == 0 { none } else { reach.parent % position }
+  for position, Reach { parent: pick, travel, loss, capacity } in reaches.first_items(6) {
+    parent: Size? = if position == 0 { none } else { pick % position }
     if parent is some(above) { channels[above].wetland = none }
     channels.push(Channel {
       name: "c{position}",
       parent,
-      travel_minutes: reach.travel,
-      loss_percent: network.Percent.units(reach.loss * 525),
-      capacity: 40 + reach.capacity * 20,
+      travel_minutes: travel,
+      loss_percent: network.Percent.units(loss * 525),
+      capacity: 40 + capacity * 20,
       wetland: "w{position}",
     })
   }
@@ -62,12 +62,18 @@ fn network_of(reaches: [Reach]) -> Network {
   Network { channels }
 }
 
+// For a case that's written out. Each unit of `loss` is 5.25%, and the channel can carry 40.
+fn reach(parent: Few = 0, travel: Few = 0, loss: Few = 0) -> Reach {
+  Reach { parent, travel, loss, capacity: 0 }
+}
+
 // The orders all have to fit.
 fn Season.new(network: Network, now: Minute = 0, orders: [Order] = []) -> Season {
   var season = Season { state: State {}, network, now }
   season.state.systems.insert("s", System { name: "s", network, described_at: 0 })
-  for order in orders { season.place(order) }
+  for order in orders { season.offer(order) }
 
+  expect season.state.orders.size() == orders.size
   season
 }
 
@@ -111,17 +117,8 @@ fn Season.place(edit self, order: Order) {
 }
 
 // An order has to be refused just when the model finds a channel overfilled.
-fn Season.order(edit self, request: Request) {
+fn Season.offer(edit self, order: Order) {
   channels = @network.channels
-  tips = List.filled_by(channels.size, i => i).filter(i => channels[i].wetland is not none)
-  start = @now + 1 + request.notice * 2
-  order = Order {
-    channel: tips[request.wetland % tips.size],
-    flow: 1 + request.flow * 4,
-    start,
-    end: start + 1 + request.length * 2,
-  }
-
   wishes = @wishes() + [@wish(order)]
   @place(order) catch OverCapacity(over) {
     at = over.at + @network.minutes_to_gate(over.channel)
@@ -135,6 +132,18 @@ fn Season.order(edit self, request: Request) {
       expect model.inflow_needed(channels, wishes, position, minute) <= channel.capacity
     }
   }
+}
+
+fn Season.order(edit self, request: Request) {
+  channels = @network.channels
+  tips = List.filled_by(channels.size, i => i).filter(i => channels[i].wetland is not none)
+  start = @now + 1 + request.notice * 2
+  @offer(Order {
+    channel: tips[request.wetland % tips.size],
+    flow: 1 + request.flow * 4,
+    start,
+    end: start + 1 + request.length * 2,
+  })
 }
 
 fn Season.cancel(edit self, pick: Few) {
@@ -433,33 +442,6 @@ type Slip = Int where -20 <= it <= 20
 
 // A gate partway down needs orders on both sides of it, so these seasons are always full.
 data Busy { reaches: [Reach; 6], requests: [Request; 6] }
-
-// Each word has the four fields of a reach or a request, a digit for each.
-fn Busy.of(reaches: Str, requests: Str) -> Busy {
-  var busy = Busy { reaches: [Reach.of(reaches, 0); 6], requests: [Request.of(requests, 0); 6] }
-  for word in 1..6 {
-    busy.reaches[word] = Reach.of(reaches, word)
-    busy.requests[word] = Request.of(requests, word)
-  }
-
-  busy
-}
-
-fn Reach.of(words: Str, word: Int) -> Reach {
-  [parent, travel, loss, capacity] = digits(words, word)
-  Reach { parent, travel, loss, capacity }
-}
-
-fn Request.of(words: Str, word: Int) -> Request {
-  [wetland, flow, notice, length] = digits(words, word)
-  Request { wetland, flow, notice, length }
-}
-
-fn digits(words: Str, word: Int) -> [Few; 4] {
-  var found: [Few; 4] = [0; 4]
-  for place in 0..4 { found[place] = Few(words[word * 5 + place] - '0') }
-  found
-}
 
 fn Busy.season(self) -> Season {
   var season = Season(network_of(@reaches), now: start_of_season)
@@ -848,24 +830,62 @@ test "once a late closing or lowering is reported, nothing more is spilled below
   lapse: Lapse,
 ) {
   set_time_limit(120s)
-  busy.expect_late_water_to_be_caught(lapse)
+  busy.season().expect_late_water_to_be_caught(lapse)
 }
 
 test "a gate doesn't take one late job's water while it waits for the next one's" {
-  Busy.of("0300 0000 0000 4000 1000 0000", "1035 0002 0002 6030 0103 0020")
-    .expect_late_water_to_be_caught(Lapse { earlier_lowerings: 0, lateness: 4, report_delay: 1 })
+  network = network_of([
+    reach(travel: 3),
+    reach(parent: 0),
+    reach(parent: 0),
+    reach(parent: 1),
+    reach(parent: 1),
+    reach(parent: 0),
+  ])
+
+  season = Season(network, now: start_of_season, orders: [
+    Order { channel: 3, flow: 1, start: 27, end: 38 },
+    Order { channel: 2, flow: 1, start: 21, end: 26 },
+    Order { channel: 2, flow: 1, start: 21, end: 26 },
+    Order { channel: 4, flow: 1, start: 27, end: 28 },
+    Order { channel: 2, flow: 5, start: 21, end: 28 },
+    Order { channel: 2, flow: 1, start: 25, end: 26 },
+  ])
+
+  season.expect_late_water_to_be_caught(Lapse {
+    earlier_lowerings: 0,
+    lateness: 4,
+    report_delay: 1,
+  })
 }
 
 test "a gate that an overrun kept low is opened further for the next late job's water" {
-  var season =
-    Busy.of("0000 0000 0000 0000 0000 0000", "0020 0020 0020 0020 0170 0030").past_season()
+  network = network_of([
+    reach(),
+    reach(parent: 0),
+    reach(parent: 0),
+    reach(parent: 0),
+    reach(parent: 0),
+    reach(parent: 0),
+  ])
+
+  var season = Season(network, now: start_of_season, orders: [
+    Order { channel: 1, flow: 1, start: 25, end: 26 },
+    Order { channel: 1, flow: 1, start: 25, end: 26 },
+    Order { channel: 1, flow: 1, start: 25, end: 26 },
+    Order { channel: 1, flow: 1, start: 25, end: 26 },
+    Order { channel: 1, flow: 5, start: 35, end: 36 },
+    Order { channel: 1, flow: 1, start: 27, end: 28 },
+  ])
+
+  season.now = end_of_season
   season.slip_jobs(0, [10, 1])
   season.slip_jobs(1, [0])
   season.slip_jobs(0, [1])
   expect season.spilled_below(0, season.as_due()) == 0
 }
 
-fn Busy.expect_late_water_to_be_caught(self, lapse: Lapse) {
+fn Season.expect_late_water_to_be_caught(self, lapse: Lapse) {
   for gate in 0..3 {
     var season = @after_lapse(gate, lapse) else continue
     spilled = season.spilled_below(gate, season.so_far())
@@ -875,8 +895,8 @@ fn Busy.expect_late_water_to_be_caught(self, lapse: Lapse) {
 }
 
 // Returns a season in which a late closing or lowering has just been reported at this gate.
-fn Busy.after_lapse(self, gate: Size, lapse: Lapse) -> Season? {
-  var season = @season()
+fn Season.after_lapse(self, gate: Size, lapse: Lapse) -> Season? {
+  var season = copy self
   (late, at) = try season.overlook(gate, lapse)
   season.do_job(late.id, at, late.job.setting)
   season
@@ -927,15 +947,32 @@ test "the jobs for late water stay as they are while they're done on time" (
   lapse: Lapse,
 ) {
   set_time_limit(120s)
-  busy.expect_jobs_to_stay(lapse)
+  busy.season().expect_jobs_to_stay(lapse)
 }
 
 test "a gate isn't sent back for minutes that have gone, once its neighbor has been shut again" {
-  Busy.of("0000 0400 0000 0000 1000 6010", "0062 3005 0172 0070 0000 6150")
-    .expect_jobs_to_stay(Lapse { earlier_lowerings: 0, lateness: 2, report_delay: none })
+  network = network_of([
+    reach(),
+    reach(parent: 0, travel: 4),
+    reach(parent: 0),
+    reach(parent: 0),
+    reach(parent: 1),
+    reach(parent: 1, loss: 1),
+  ])
+
+  season = Season(network, now: start_of_season, orders: [
+    Order { channel: 2, flow: 1, start: 33, end: 38 },
+    Order { channel: 5, flow: 1, start: 21, end: 32 },
+    Order { channel: 2, flow: 5, start: 35, end: 40 },
+    Order { channel: 2, flow: 1, start: 35, end: 36 },
+    Order { channel: 2, flow: 1, start: 21, end: 22 },
+    Order { channel: 4, flow: 5, start: 31, end: 32 },
+  ])
+
+  season.expect_jobs_to_stay(Lapse { earlier_lowerings: 0, lateness: 2, report_delay: none })
 }
 
-fn Busy.expect_jobs_to_stay(self, lapse: Lapse) {
+fn Season.expect_jobs_to_stay(self, lapse: Lapse) {
   for gate in 0..3 {
     var season = @after_lapse(gate, Lapse { ..lapse, report_delay: none }) else continue
     planned = season.settings().sorted_by(it => (it.gate, it.at))
@@ -951,10 +988,28 @@ test "an order or a cancellation doesn't change the course of late water" (
   rounds: [(Few, Few, Round); 4],
 ) {
   set_time_limit(120s)
-  busy.expect_late_water_to_keep_course((pick else 0) % 3, lapse, rounds)
+  busy.season().expect_late_water_to_keep_course((pick else 0) % 3, lapse, rounds)
 }
 
 test "late water isn't forgotten while a gate stays open after it, for some more" {
+  network = network_of([
+    reach(travel: 3),
+    reach(parent: 0, travel: 6),
+    reach(parent: 1, travel: 6),
+    reach(parent: 1),
+    reach(parent: 0),
+    reach(parent: 2),
+  ])
+
+  season = Season(network, now: start_of_season, orders: [
+    Order { channel: 3, flow: 1, start: 25, end: 26 },
+    Order { channel: 3, flow: 1, start: 21, end: 26 },
+    Order { channel: 3, flow: 1, start: 31, end: 36 },
+    Order { channel: 3, flow: 1, start: 35, end: 40 },
+    Order { channel: 5, flow: 1, start: 33, end: 42 },
+    Order { channel: 3, flow: 1, start: 21, end: 26 },
+  ])
+
   rounds: List<(Few, Few, Round)> = [(1, 3, 4, 3), (1, 2, 2, 0), (0, 3, 3, 0), (0, 3, 0, 0)].map(
     ((gate, jobs, notice, length)) => {
       request = Request { wetland: 0, flow: 0, notice, length }
@@ -962,15 +1017,11 @@ test "late water isn't forgotten while a gate stays open after it, for some more
     }
   )
 
-  Busy.of("0300 0600 5600 1000 0000 7000", "0020 0002 0052 0072 2064 0002")
-    .expect_late_water_to_keep_course(
-      1,
-      Lapse { earlier_lowerings: 0, lateness: 0, report_delay: 5 },
-      rounds,
-    )
+  lapse = Lapse { earlier_lowerings: 0, lateness: 0, report_delay: 5 }
+  season.expect_late_water_to_keep_course(1, lapse, rounds)
 }
 
-fn Busy.expect_late_water_to_keep_course(
+fn Season.expect_late_water_to_keep_course(
   self,
   late_gate: Size,
   lapse: Lapse,
@@ -979,7 +1030,7 @@ fn Busy.expect_late_water_to_keep_course(
   var season = @after_lapse(late_gate, lapse) else return
   for (minutes, gate, round) in rounds {
     season.work_until(season.now + minutes / 2)
-    season.visit(gate % @reaches.size, round)
+    season.visit(gate % @network.channels.size, round)
     before = season.course_so_far()
     season.change_orders(round)
     expect season.course_so_far() == before
@@ -993,7 +1044,7 @@ test "whatever follows a late closing, the jobs make sense and a later order is 
   events: List<Event>,
 ) {
   set_time_limit(120s)
-  var season = busy.after_lapse((pick else 0) % 3, lapse) else return
+  var season = busy.season().after_lapse((pick else 0) % 3, lapse) else return
   for event in events { season.apply_and_check(event) }
 
   season.expect_to_match_model()
@@ -1071,7 +1122,7 @@ test "an opening that's turned down isn't asked for again, and its water is forg
   lapse: Lapse,
 ) {
   set_time_limit(120s)
-  var season = busy.after_lapse(0, lapse) else return
+  var season = busy.season().after_lapse(0, lapse) else return
   for gate in 1..busy.reaches.size {
     SavedJob { id, job } = copy season.jobs_at(gate).first() else continue
     standing = season.standing(gate)
@@ -1161,7 +1212,7 @@ test "a gate that's set low after a late closing above is raised to what it woul
   blunder: Blunder,
 ) {
   set_time_limit(120s)
-  late = busy.after_lapse(0, lapse) else return
+  late = busy.season().after_lapse(0, lapse) else return
   for gate in 1..3 {
     (season, as_asked) = (copy late).blunder(gate, Blunder { ..blunder, after: 0 }) else continue
     var raised = copy season
@@ -1227,7 +1278,7 @@ test "after any muddle, a make-up is met in full and no other order gets less" (
 ) {
   set_time_limit(120s)
   fresh = busy.season()
-  late = if lapse is some(it) { busy.after_lapse(0, it) else fresh } else { fresh }
+  late = if lapse is some(it) { fresh.after_lapse(0, it) else fresh } else { fresh }
   var season = (copy late).blunder(blunder.0 % 3, blunder.1)?.0 else late
   for event in events.first_items(12) { season.apply_and_check(event) }
 
@@ -1236,9 +1287,26 @@ test "after any muddle, a make-up is met in full and no other order gets less" (
 }
 
 test "a make-up that pins the plan doesn't stop a gate from waiting for late water" {
-  var season = Busy.of("0500 0100 1100 0000 2000 0000", "1006 0045 0000 0000 0000 0000")
-      .after_lapse(0, Lapse { earlier_lowerings: 1, lateness: 1, report_delay: none })
-    else panic("the first gate has two lowerings")
+  network = network_of([
+    reach(travel: 5),
+    reach(parent: 0, travel: 1),
+    reach(parent: 1, travel: 1),
+    reach(parent: 0),
+    reach(parent: 2),
+    reach(parent: 0),
+  ])
+
+  fresh = Season(network, now: start_of_season, orders: [
+    Order { channel: 4, flow: 1, start: 21, end: 34 },
+    Order { channel: 3, flow: 1, start: 29, end: 40 },
+    Order { channel: 3, flow: 1, start: 21, end: 22 },
+    Order { channel: 3, flow: 1, start: 21, end: 22 },
+    Order { channel: 3, flow: 1, start: 21, end: 22 },
+    Order { channel: 3, flow: 1, start: 21, end: 22 },
+  ])
+
+  lapse = Lapse { earlier_lowerings: 1, lateness: 1, report_delay: none }
+  var season = fresh.after_lapse(0, lapse) else panic("the first gate has two lowerings")
   for (gate, minutes_ago, setting) in [(2, 1, none), (0, 0, none), (1, 1, Few.of(1))] {
     season.apply_and_check(:report(:olly, Errand { gate, minutes_ago, setting }))
   }
@@ -1331,18 +1399,35 @@ test "once a report is put right, no more is spilled below it than if it had bee
   round: Round?,
 ) {
   set_time_limit(120s)
-  busy.expect_correction_to_restore(typo, minutes, round)
+  busy.season().expect_correction_to_restore(typo, minutes, round)
 }
 
 test "a gate that's open for late water isn't put back to what a mistyped report left it" {
+  network = network_of([
+    reach(travel: 1),
+    reach(parent: 0),
+    reach(parent: 0),
+    reach(parent: 0),
+    reach(parent: 0),
+    reach(parent: 0),
+  ])
+
+  season = Season(network, now: start_of_season, orders: [
+    Order { channel: 1, flow: 1, start: 21, end: 22 },
+    Order { channel: 2, flow: 1, start: 21, end: 24 },
+    Order { channel: 2, flow: 1, start: 21, end: 28 },
+    Order { channel: 1, flow: 1, start: 21, end: 22 },
+    Order { channel: 1, flow: 1, start: 21, end: 22 },
+    Order { channel: 1, flow: 1, start: 21, end: 22 },
+  ])
+
   typo = Typo { after: 1, slip: 4, minutes_ago: 0, typed: :under(1), right: :as_asked }
-  Busy.of("0100 0000 0000 0000 0000 0000", "0000 1001 6003 0000 0000 0000")
-    .expect_correction_to_restore(typo, minutes: 0)
+  season.expect_correction_to_restore(typo, minutes: 0)
 }
 
-fn Busy.expect_correction_to_restore(self, typo: Typo, minutes: Few, round: Round? = none) {
+fn Season.expect_correction_to_restore(self, typo: Typo, minutes: Few, round: Round? = none) {
   for gate in 0..3 {
-    var twins = @season().mistype(gate, typo) else continue
+    var twins = (copy self).mistype(gate, typo) else continue
     if round is some(it) {
       twins.right.change_orders(it)
       twins.mistyped.change_orders(it)
@@ -1388,7 +1473,7 @@ test "after any muddle, a report that's put right at once is as if it had been t
 ) {
   set_time_limit(120s)
   fresh = busy.season()
-  var season = if lapse is some(it) { busy.after_lapse(0, it) else fresh } else { fresh }
+  var season = if lapse is some(it) { fresh.after_lapse(0, it) else fresh } else { fresh }
   for event in events.first_items(8) { _ = season.apply(event) }
 
   for gate, is_claimed in claimed {
@@ -1412,6 +1497,14 @@ test "after any muddle, a report that's put right at once is as if it had been t
 // Claimed jobs are done as asked, whenever they're due. The orders then change once or twice, with
 // some minutes after each change, before the reports come in.
 data Backlog { after: Few, visits: [(Few?, Few); 3], changes: [(Round, Few); 2], size: Few }
+
+// The smallest order there is, to start next minute.
+const small_order = Round {
+  jobs: 0,
+  minutes_apart: 0,
+  request: Request { wetland: 0, flow: 0, notice: 0, length: 0 },
+  canceled: none,
+}
 
 // A job that has been done, but may not have been reported.
 data Work { id: Text, at: Minute, setting: Int }
@@ -1446,38 +1539,127 @@ test "water that has left takes one course, whether its reports come before or a
   backlog: Backlog,
 ) {
   set_time_limit(120s)
-  busy.expect_one_course(backlog)
+  busy.season().expect_one_course(backlog)
 }
 
 test "a gate's earlier job in the minute of a change stays ahead of one that's backdated" {
-  round = Round { jobs: 0, minutes_apart: 0, request: Request.of("0010", 0), canceled: none }
+  network = network_of([
+    reach(),
+    reach(parent: 0),
+    reach(parent: 0),
+    reach(parent: 0),
+    reach(parent: 0),
+    reach(parent: 0),
+  ])
+
+  season = Season(network, now: start_of_season, orders: [
+    Order { channel: 1, flow: 1, start: 21, end: 22 },
+    Order { channel: 1, flow: 1, start: 21, end: 22 },
+    Order { channel: 1, flow: 1, start: 21, end: 22 },
+    Order { channel: 1, flow: 1, start: 21, end: 22 },
+    Order { channel: 1, flow: 1, start: 23, end: 24 },
+    Order { channel: 1, flow: 1, start: 21, end: 22 },
+  ])
+
+  round = Round { ..small_order, request: Request { ..small_order.request, notice: 1 } }
   changes: [(Round, Few); 2] = [(Round { ..round, canceled: 0 }, 0), (round, 0)]
-  Busy.of("0000 0000 0000 0000 0000 0000", "0000 0000 0000 0000 0010 0000")
-    .expect_one_course(Backlog { after: 1, visits: [(none, 0); 3], changes, size: 7 })
+  season.expect_one_course(Backlog { after: 1, visits: [(none, 0); 3], changes, size: 7 })
+}
+
+test "work in the minute of a change is taken as it was, a minute after its gate's last job" {
+  network = network_of([
+    reach(),
+    reach(parent: 0),
+    reach(parent: 0),
+    reach(parent: 0),
+    reach(parent: 0),
+    reach(parent: 0),
+  ])
+
+  season = Season(network, now: start_of_season, orders: [
+    Order { channel: 1, flow: 1, start: 21, end: 22 },
+    Order { channel: 1, flow: 1, start: 21, end: 22 },
+    Order { channel: 1, flow: 1, start: 21, end: 22 },
+    Order { channel: 1, flow: 1, start: 21, end: 22 },
+    Order { channel: 2, flow: 1, start: 25, end: 26 },
+    Order { channel: 1, flow: 1, start: 21, end: 22 },
+  ])
+
+  visits: [(Few?, Few); 3] = [(2, 1), (2, 0), (none, 0)]
+  season.expect_one_course(Backlog { after: 2, visits, changes: [(small_order, 0); 2], size: 2 })
 }
 
 test "work in the minute of a change is taken as it was, when another gate's is backdated" {
-  (reaches, requests, after, (first, minutes, second), size) = each(
-    ("0000 0000 0000 0000 0000 0000", "0000 0000 0000 0000 6020 0000", 2, (2, 1, 2), 2),
-    ("0000 0000 0000 2000 0000 0000", "0000 0000 0000 1010 0000 0000", 0, (2, 2, 1), 1),
-    ("0000 0000 1000 0000 0000 0000", "0000 0001 0110 0000 0000 0000", 1, (1, 0, 1), 1),
-  )
+  network = network_of([
+    reach(),
+    reach(parent: 0),
+    reach(parent: 0),
+    reach(parent: 2),
+    reach(parent: 0),
+    reach(parent: 0),
+  ])
 
-  round = Round { jobs: 0, minutes_apart: 0, request: Request.of("0000", 0), canceled: none }
-  visits: [(Few?, Few); 3] = [(Few(first), Few(minutes)), (Few(second), 0), (none, 0)]
-  Busy.of(reaches, requests)
-    .expect_one_course(Backlog { after, visits, changes: [(round, 0); 2], size })
+  season = Season(network, now: start_of_season, orders: [
+    Order { channel: 1, flow: 1, start: 21, end: 22 },
+    Order { channel: 1, flow: 1, start: 21, end: 22 },
+    Order { channel: 1, flow: 1, start: 21, end: 22 },
+    Order { channel: 3, flow: 1, start: 23, end: 24 },
+    Order { channel: 1, flow: 1, start: 21, end: 22 },
+    Order { channel: 1, flow: 1, start: 21, end: 22 },
+  ])
+
+  visits: [(Few?, Few); 3] = [(2, 2), (1, 0), (none, 0)]
+  season.expect_one_course(Backlog { after: 0, visits, changes: [(small_order, 0); 2], size: 1 })
+}
+
+test "work in the minute of a change is taken as it was, if it's two jobs at one gate" {
+  network = network_of([
+    reach(),
+    reach(parent: 0),
+    reach(parent: 1),
+    reach(parent: 0),
+    reach(parent: 0),
+    reach(parent: 0),
+  ])
+
+  season = Season(network, now: start_of_season, orders: [
+    Order { channel: 2, flow: 1, start: 21, end: 22 },
+    Order { channel: 2, flow: 1, start: 21, end: 24 },
+    Order { channel: 2, flow: 5, start: 23, end: 24 },
+    Order { channel: 2, flow: 1, start: 21, end: 22 },
+    Order { channel: 2, flow: 1, start: 21, end: 22 },
+    Order { channel: 2, flow: 1, start: 21, end: 22 },
+  ])
+
+  visits: [(Few?, Few); 3] = [(1, 0), (1, 0), (none, 0)]
+  season.expect_one_course(Backlog { after: 1, visits, changes: [(small_order, 0); 2], size: 1 })
 }
 
 test "a backdated report shares out its late water by the plan as it was before any pins" {
-  round = Round { jobs: 0, minutes_apart: 0, request: Request.of("0000", 0), canceled: none }
+  network = network_of([
+    reach(travel: 1),
+    reach(parent: 0),
+    reach(parent: 0),
+    reach(parent: 0),
+    reach(parent: 0),
+    reach(parent: 0),
+  ])
+
+  season = Season(network, now: start_of_season, orders: [
+    Order { channel: 1, flow: 1, start: 25, end: 30 },
+    Order { channel: 2, flow: 1, start: 25, end: 28 },
+    Order { channel: 1, flow: 1, start: 21, end: 22 },
+    Order { channel: 1, flow: 1, start: 21, end: 22 },
+    Order { channel: 1, flow: 1, start: 21, end: 22 },
+    Order { channel: 1, flow: 1, start: 21, end: 22 },
+  ])
+
   visits: [(Few?, Few); 3] = [(1, 2), (none, 0), (none, 0)]
-  Busy.of("0100 0000 0000 0000 0000 0000", "0022 1021 0000 0000 0000 0000")
-    .expect_one_course(Backlog { after: 7, visits, changes: [(round, 0); 2], size: 1 })
+  season.expect_one_course(Backlog { after: 7, visits, changes: [(small_order, 0); 2], size: 1 })
 }
 
-fn Busy.expect_one_course(self, backlog: Backlog) {
-  var season = @season()
+fn Season.expect_one_course(self, backlog: Backlog) {
+  var season = copy self
   done = season.fall_behind(backlog)
   now = season.now
   var reported = copy season
@@ -1563,8 +1745,8 @@ data Tangle { lowering: Few, eighths: Few, lateness: Few, report_delay: Few }
 
 // Returns the season once the late lowering has been reported, and the id of the low report. The
 // gate may already have been low, at `stood` eighths of what it was asked.
-fn Busy.tangle(self, gate: Size, tangle: Tangle, stood: Few? = none) -> (Season, Text)? {
-  var season = @long_season()
+fn Season.tangle(self, gate: Size, tangle: Tangle, stood: Few? = none) -> (Season, Text)? {
+  var season = copy self
   ends = season.state.orders.all().values().map(order => order.end)
   step = try ends.get(tangle.lowering % max(ends.size, 1))
   late = copy try season.jobs_at(0).first_where(saved => saved.job.planned == step)
@@ -1591,22 +1773,56 @@ test "a job that's done when it's due and as asked makes no shortfall larger" (
   events: List<Event>,
 ) {
   set_time_limit(120s)
-  busy.expect_no_setback(tangle, is_put_right, events.first_items(4))
+  busy.long_season().expect_no_setback_after(tangle, is_put_right, events.first_items(4))
 }
 
 test "the late water that a gate has had isn't shared out again when its neighbor's job is done" {
+  network = network_of([
+    reach(travel: 4),
+    reach(parent: 0, travel: 1),
+    reach(parent: 1, travel: 2),
+    reach(parent: 0),
+    reach(parent: 1),
+    reach(parent: 2),
+  ])
+
+  season = Season(network, now: start_of_season, orders: [
+    Order { channel: 4, flow: 1, start: 21, end: 66 },
+    Order { channel: 3, flow: 1, start: 21, end: 62 },
+    Order { channel: 4, flow: 1, start: 21, end: 62 },
+    Order { channel: 5, flow: 1, start: 21, end: 66 },
+    Order { channel: 3, flow: 1, start: 21, end: 62 },
+    Order { channel: 3, flow: 1, start: 21, end: 62 },
+  ])
+
   tangle = Tangle { lowering: 7, eighths: 0, lateness: 2, report_delay: 6 }
-  Busy.of("0400 0100 5200 0000 1000 7000", "4002 0000 1000 2002 0000 0000")
-    .expect_no_setback(tangle, is_put_right: true)
+  season.expect_no_setback_after(tangle, is_put_right: true)
 }
 
 test "claiming a low gate's jobs for late water doesn't add one for its last step" {
+  network = network_of([
+    reach(travel: 6),
+    reach(parent: 0, travel: 1),
+    reach(parent: 0),
+    reach(parent: 1),
+    reach(parent: 1),
+    reach(parent: 3),
+  ])
+
+  season = Season(network, now: start_of_season, orders: [
+    Order { channel: 5, flow: 1, start: 29, end: 80 },
+    Order { channel: 2, flow: 1, start: 21, end: 62 },
+    Order { channel: 2, flow: 1, start: 21, end: 62 },
+    Order { channel: 2, flow: 1, start: 21, end: 62 },
+    Order { channel: 4, flow: 5, start: 35, end: 88 },
+    Order { channel: 2, flow: 1, start: 21, end: 62 },
+  ])
+
   tangle = Tangle { lowering: 0, eighths: 2, lateness: 1, report_delay: 4 }
-  Busy.of("0600 0100 0000 4000 1000 3000", "2045 0000 0000 0000 4176 0000")
-    .expect_no_setback(tangle, is_put_right: false, events: [:take_gate(:meg, 1)])
+  season.expect_no_setback_after(tangle, is_put_right: false, events: [:take_gate(:meg, 1)])
 }
 
-fn Busy.expect_no_setback(self, tangle: Tangle, is_put_right: Bool, events: [Event] = []) {
+fn Season.expect_no_setback_after(self, tangle: Tangle, is_put_right: Bool, events: [Event] = []) {
   for gate in 1..3 {
     (tangled, id) = @tangle(gate, tangle) else continue
     var season = copy tangled
@@ -1648,7 +1864,7 @@ test "a raise adds no job in the past, and an order in the same minute is met in
 test "no job sends a low gate back to less than its orders need" (busy: Busy, tangle: Tangle) {
   set_time_limit(120s)
   for gate in 1..3 {
-    (season, _) = busy.tangle(gate, tangle) else continue
+    (season, _) = busy.long_season().tangle(gate, tangle) else continue
     for SavedJob { job, .. } in season.jobs_at(gate) {
       expect job.setting
         >= model.inflow_needed(season.network.channels, season.wishes(), gate, job.due)
@@ -1690,7 +1906,7 @@ test "a gate that's too low for its orders can be raised, if their water is spil
 ) {
   set_time_limit(120s)
   for gate in 1..3 {
-    (busy.tangle(gate, tangle) else continue).0.expect_none_stuck_low()
+    (busy.long_season().tangle(gate, tangle) else continue).0.expect_none_stuck_low()
   }
 
   // A gate may also be left short by the low settings of those above it and beside it.
@@ -1707,7 +1923,7 @@ test "a gate that's too low for its orders can be raised, if their water is spil
 data Opening { tangle: Tangle, stood: Few?, is_claimed: Bool }
 
 // Returns the season as that job falls due.
-fn Busy.before_opening(self, gate: Size, opening: Opening) -> Season? {
+fn Season.before_opening(self, gate: Size, opening: Opening) -> Season? {
   var season = (try @tangle(gate, opening.tangle, opening.stood)).0
   season.work_until(max(season.now, (try season.jobs_at(gate).first()).job.due), except: gate)
   if opening.is_claimed { _ = season.apply(:take_gate(:pat, Few(gate))) }
@@ -1738,7 +1954,7 @@ test "a gate's latest report can be put right to any setting" (
 ) {
   set_time_limit(120s)
   for gate in 1..3 {
-    var season = busy.before_opening(gate, opening) else continue
+    var season = busy.long_season().before_opening(gate, opening) else continue
     season.do_next(
       gate,
       season.now,
@@ -1777,14 +1993,31 @@ test "an opening that's put right to less than it asked counts as if it had been
 ) {
   set_time_limit(120s)
   for gate in 1..3 {
-    (busy.before_opening(gate, opening) else continue).expect_to_stand(gate, mistake)
+    (busy.long_season().before_opening(gate, opening) else continue).expect_to_stand(gate, mistake)
   }
 }
 
 test "a claimed closing doesn't open a low gate whose opening was turned down" {
+  network = network_of([
+    reach(),
+    reach(parent: 0, travel: 3),
+    reach(parent: 1),
+    reach(parent: 0),
+    reach(parent: 2),
+    reach(parent: 0),
+  ])
+
+  fresh = Season(network, now: start_of_season, orders: [
+    Order { channel: 4, flow: 1, start: 31, end: 80 },
+    Order { channel: 4, flow: 1, start: 35, end: 90 },
+    Order { channel: 3, flow: 1, start: 21, end: 62 },
+    Order { channel: 3, flow: 1, start: 21, end: 62 },
+    Order { channel: 3, flow: 1, start: 21, end: 62 },
+    Order { channel: 3, flow: 1, start: 21, end: 62 },
+  ])
+
   tangle = Tangle { lowering: 0, eighths: 0, lateness: 5, report_delay: 0 }
-  season = Busy.of("0000 0300 5000 0000 2000 0000", "7054 1077 0000 0000 0000 0000")
-      .before_opening(2, Opening { tangle, stood: none, is_claimed: true })
+  season = fresh.before_opening(2, Opening { tangle, stood: none, is_claimed: true })
     else panic("the gate is to be opened")
   season.expect_to_stand(2, Mistake { typed: :as_asked, eighths: none })
 }
