@@ -1,381 +1,17 @@
 // These tests put generated systems through generated seasons, and compare them with the model.
-import error
-import server/saved_state { Tx }
 import ./demand { Order, OverCapacity }
 import ./late_water { Share }
-import ./make_ups
-import ./model { Setting, Wish }
-import ./network { Channel, max_flow, Network }
+import ./model { Setting }
+import ./network { max_flow }
 import ./planning { SavedJob }
 import ./samples
-import ./state { Adjustment, Job, manager_role, System }
-import ./water { Fate }
-
-// The numbers are small, so that orders overlap, tie and fill their channels.
-type Few = Int where 0 <= it <= 7
-data Reach { parent: Few, travel: Few, loss: Few, capacity: Few }
-data Request { wetland: Few, flow: Few, notice: Few, length: Few }
-data Errand { gate: Few, minutes_ago: Few, setting: Few? }  // With none, it's set as asked.
-
-type Person = meg | olly | pat  // Meg is the manager.
-
-type Event =
-  | order(Request)
-  | cancel(Few)
-  | take_job(Person, Few)
-  | take_gate(Person, Few)  // all of its jobs that are free
-  | give_up(Person, Few)
-  | report(Person, Errand)
-  | raise(Few)
-  | correct(Few, Handiwork)  // a gate's latest adjustment
-  | make_up(Few, Few?)       // an order that has water outstanding, and a flow
-  | wait(Few)
-
-// A busy season starts in this minute, and all of its water has arrived by the end.
-const start_of_season = 20
-const end_of_season = 150
-
-type Season {
-  state: State,
-  network: Network,
-  now: Minute = 0,
-  changes: Int = 0,
-  right_settings: Map<Text, Int> = Map(),  // by the id of each report that has been put right
+import ./state { Job }
+import ./seasons/events { apply, apply_and_check, change_orders, Errand, Event, Round, visit }
+import ./seasons/inputs { Busy, Few, Handiwork, network_of, reach, Reach, Request, Slip }
+import ./seasons/mishaps {
+  after_blunder, after_lapse, after_tangle, Blunder, Lapse, overlook, overlook_job, Tangle,
 }
-
-// Each reach's parent is one of those before it. There are at most six.
-fn network_of(reaches: [Reach]) -> Network {
-  var channels = List<Channel>()
-  for position, Reach { parent: pick, travel, loss, capacity } in reaches.first_items(6) {
-    parent: Size? = if position == 0 { none } else { pick % position }
-    if parent is some(above) { channels[above].wetland = none }
-    channels.push(Channel {
-      name: "c{position}",
-      parent,
-      travel_minutes: travel,
-      loss_percent: network.Percent.units(loss * 525),
-      capacity: 40 + capacity * 20,
-      wetland: "w{position}",
-    })
-  }
-
-  Network { channels }
-}
-
-// For a case that's written out. Each unit of `loss` is 5.25%, and the channel can carry 40.
-fn reach(parent: Few = 0, travel: Few = 0, loss: Few = 0) -> Reach {
-  Reach { parent, travel, loss, capacity: 0 }
-}
-
-// The orders all have to fit.
-fn Season.new(network: Network, now: Minute = 0, orders: [Order] = []) -> Season {
-  var season = Season { state: State {}, network, now }
-  season.state.systems.insert("s", System { name: "s", network, described_at: 0 })
-  for order in orders { season.offer(order) }
-
-  expect season.state.orders.size() == orders.size
-  season
-}
-
-// Makes a change as the store would, and expects it to pass the rules. Fake changes at the same
-// moment make the same ids, so each gets a millisecond of its own.
-fn Season.change<E>(edit self, user_id: Str, make: fn(edit State, edit Tx) fails E) {
-  @changes += 1
-  role = if user_id == "meg" { manager_role } else { 0 }
-  var tx = saved_state.fake_tx(user_id, Moment.from_ms(@now * 60_000 + @changes), role)
-  var after = copy @state
-  make(edit after, edit tx)
-  saved_state.run_rules(@state, after, edit tx)
-  expect tx.broken_rule is none
-  @state = after
-}
-
-fn Season.wish(self, order: Order) -> Wish {
-  var travel = 0, position: Size? = order.channel
-  while position is some(here) {
-    travel += @network.channels[here].travel_minutes
-    position = @network.channels[here].parent
-  }
-
-  Wish {
-    channel: order.channel,
-    flow: order.flow,
-    start: order.start + travel,
-    end: order.end + travel,
-  }
-}
-
-fn Season.wishes(self) -> List<Wish> { @state.orders.all().values().map(order => @wish(order)) }
-
-// A time by which all of the water has arrived.
-fn Season.horizon(self) -> Minute {
-  max(@now + 120, (@wishes().map(wish => wish.end).max() else 0) + 1)
-}
-
-fn Season.place(edit self, order: Order) {
-  @change("meg", (state, tx) => { _ = planning.place_order(edit state, edit tx, "s", order) })
-}
-
-// An order has to be refused just when the model finds a channel overfilled.
-fn Season.offer(edit self, order: Order) {
-  channels = @network.channels
-  wishes = @wishes() + [@wish(order)]
-  @place(order) catch OverCapacity(over) {
-    at = over.at + @network.minutes_to_gate(over.channel)
-    expect model.inflow_needed(channels, wishes, over.channel, at) == over.needed
-    expect over.needed > channels[over.channel].capacity
-    return
-  }
-
-  for position, channel in channels {
-    for minute in @now..@now + 66 {
-      expect model.inflow_needed(channels, wishes, position, minute) <= channel.capacity
-    }
-  }
-}
-
-fn Season.order(edit self, request: Request) {
-  channels = @network.channels
-  tips = List.filled_by(channels.size, i => i).filter(i => channels[i].wetland is not none)
-  start = @now + 1 + request.notice * 2
-  @offer(Order {
-    channel: tips[request.wetland % tips.size],
-    flow: 1 + request.flow * 4,
-    start,
-    end: start + 1 + request.length * 2,
-  })
-}
-
-fn Season.cancel(edit self, pick: Few) {
-  orders = @state.orders.all()
-    .to_list()
-    .filter(((_, order)) => order.end > @now + 1 and not order.is_canceled)
-  if orders.is_empty() { return }
-  id = orders[pick % orders.size].0.1
-  @change("meg", (state, tx) => { _ = planning.cancel_order(edit state, edit tx, "s", id) })
-}
-
-// Returns the ids of the orders that have water outstanding.
-fn Season.outstanding(self) -> List<Text> {
-  by_id = outlooks(@state, "s", @now)
-  @state.orders.all().to_list().filter_map((((_, id), order)) => {
-    if (try by_id.get(id)).outstanding(order) > 0 { id } else { none }
-  })
-}
-
-// Returns whether a make-up was placed. That has to leave nothing outstanding on its order.
-fn Season.make_up(edit self, pick: Few, flow: Few?) -> Bool {
-  ids = @outstanding()
-  id = ids.get(pick % max(ids.size, 1)) else return false
-  now = @now
-  @change("meg", (state, tx) => {
-    order = make_ups.order_for(state, "s", id, flow.map(few => 3 + few * 4), now)
-    _ = planning.place_order(edit state, edit tx, "s", order)
-  }) catch OverCapacity(_) {
-    // The order's own flow did fit.
-    expect flow is not none
-    return false
-  }
-
-  expect not @outstanding().has(id)
-  true
-}
-
-fn Season.jobs_at(self, gate: Size) -> List<planning.SavedJob> {
-  planning.jobs_by_gate(@state, "s", @network)[gate]
-}
-
-fn Season.last_adjusted(self, gate: Size) -> Minute {
-  @state.adjustments.all().values().filter(made => made.job.gate == gate).map(made => made.at).max()
-    else 0
-}
-
-fn Season.holder(self, id: Str) -> Text? { (try @state.jobs.get(("s", id))).claimed_by }
-
-// Someone else's job has to be refused.
-fn Season.take_job(edit self, user_id: Str, id: Str) {
-  holder = @holder(id) else user_id
-  @change(user_id, (state, tx) => {
-    _ = planning.claim_job(edit state, tx, "s", id)
-  }) catch error.Error { status: 409, .. } {
-    expect holder != user_id
-  }
-
-  expect @holder(id) == holder
-}
-
-// Only the job's operator and the manager may release it.
-fn Season.give_up(edit self, user_id: Str, id: Str) {
-  holder = @holder(id)
-  is_allowed = holder is none or holder == user_id or user_id == "meg"
-  @change(user_id, (state, tx) => {
-    planning.release_job(edit state, edit tx, "s", id)
-  }) catch error.Error { status: 403, .. } {
-    expect not is_allowed
-  }
-
-  expect @holder(id) == if is_allowed { none } else { holder }
-}
-
-// The job is done by its operator, or by `volunteer` if it has none.
-fn Season.do_job(edit self, id: Str, at: Minute, setting: Int, volunteer: Person = :olly) {
-  operator = @holder(id) else volunteer.name
-  @take_job(operator, id)
-  @change(operator, (state, tx) => {
-    _ = planning.report_job(edit state, edit tx, "s", id, at, setting)
-  })
-}
-
-// Returns the new job, or none if the gate isn't low.
-fn Season.raise(edit self, gate: Size) -> Job? {
-  var job: Job? = none
-  @change("meg", (state, tx) => {
-    job = planning.raise_gate(edit state, edit tx, "s", gate).job
-  }) catch error.Error { status: 409, .. } {}
-
-  job
-}
-
-// Returns a gate's latest adjustment, and its id.
-fn Season.latest(self, gate: Size) -> (Text, Adjustment)? {
-  rows = @state.adjustments.all_by(it => it.number).to_list()
-  (key, made) = try rows.last_where(((_, it)) => it.job.gate == gate)
-  (key.1, made)
-}
-
-fn Season.correct(edit self, id: Str, setting: Int) {
-  @change("meg", (state, tx) => {
-    _ = planning.correct_report(edit state, edit tx, "s", id, setting)
-  })
-
-  @right_settings[id] = setting
-}
-
-// Does the chosen jobs as asked, soonest first. One that's overdue is done at once, unless it
-// `is_backdated` to when it was due. Jobs that are due together go from the top down, or else by
-// age.
-fn Season.work(
-  edit self,
-  is_chosen: fn(Job) -> Bool,
-  is_top_first: Bool = true,
-  is_backdated: Bool = false,
-) {
-  loop {
-    chosen = @state.jobs.all().to_list().filter(((_, job)) => is_chosen(job))
-    ((_, id), job) =
-      copy chosen.min_by(((_, it)) => (it.due, if is_top_first { it.gate } else { 0 })) else return
-    @now = max(@now, job.due)
-    @do_job(id, if is_backdated { job.due } else { @now }, job.setting)
-  }
-}
-
-// Works on time until this minute, perhaps leaving one gate alone. The two take ties in different
-// orders, so that the tests meet both.
-fn Season.work_until(edit self, until: Minute, except: Size? = none) {
-  @work(job => job.gate != except and job.due <= until, is_top_first: except is none)
-  @now = until
-}
-
-// Returns the id of a job that was reported or given up.
-fn Season.apply(edit self, event: Event) -> Text? {
-  ids = @state.jobs.all().keys().map(key => key.1)
-  match event {
-    :order(request) => @order(request)
-    :cancel(pick) => @cancel(pick)
-    :raise(pick) => _ = @raise(pick % @network.channels.size)
-    :correct(pick, handiwork) => {
-      (id, made) = try @latest(pick % @network.channels.size)
-      @correct(id, handiwork.setting(made.job, standing: made.setting))
-    }
-    :make_up(pick, flow) => _ = @make_up(pick, flow)
-    :wait(minutes) => @now += minutes
-    :take_job(person, pick) => @take_job(person.name, try ids.get(pick))
-    :take_gate(person, pick) => for saved in @jobs_at(pick % @network.channels.size) {
-      @take_job(person.name, saved.id)
-    }
-    :give_up(person, pick) => {
-      @give_up(person.name, try ids.get(pick))
-      return ids[pick]
-    }
-    :report(person, report) => {
-      gate = report.gate % @network.channels.size
-      saved = copy try @jobs_at(gate).first()
-      at = max(@now - report.minutes_ago, @last_adjusted(gate))
-      @do_job(saved.id, at, report.setting.map(n => n * n * 4) else saved.job.setting, person)
-      return saved.id
-    }
-  }
-
-  none
-}
-
-// Every adjustment that has been made, and then every open job. One that's due before `earliest`,
-// or else before now, is done then.
-fn Season.settings(self, earliest: Minute? = none) -> List<Setting> {
-  made = @state.adjustments.all().to_list().sorted_by(((_, each)) => each.number)
-  open = @state.jobs.all().values().sorted_by(job => (job.planned, job.due))
-  made.map((((_, id), each)) => Setting {
-    gate: each.job.gate,
-    at: each.at,
-    flow: @right_settings.get(id) else each.setting,
-  })
-    + open.map(job => Setting {
-      gate: job.gate,
-      at: max(job.due, earliest else @now),
-      flow: job.setting,
-    })
-}
-
-fn Season.expect_to_match_model(self) {
-  for until in [@now / 2, @now, @now + 9, @horizon()] {
-    modeled = model.run(@network.channels, @settings(), until)
-    found = ledger(@state, "s", @now, until)
-    expect found.released == modeled.released
-    for i, fate in found.channels {
-      expect fate == Fate {
-        delivered: modeled.delivered[i].sum(),
-        lost: modeled.lost[i],
-        spilled: modeled.spilled[i],
-        traveling: modeled.in_channels[i].sum(),
-      }
-    }
-  }
-
-  by_id = outlooks(@state, "s", @now)
-  in_order = @state.orders.all().keys().map(key => by_id.get(key.1) else panic("it has an outlook"))
-  so_far = @so_far()
-  in_the_end = model.run(@network.channels, @settings(), @horizon())
-  expect in_order.map(outlook => Int(outlook.delivered)) == model.granted(so_far, @wishes())
-  expect in_order.map(outlook => Int(outlook.expected)) == model.granted(in_the_end, @wishes())
-}
-
-fn Season.expect_workable_jobs(self) {
-  for gate, channel in @network.channels {
-    jobs = @jobs_at(gate).map(saved => saved.job)
-    expect ([@last_adjusted(gate)] + jobs.map(job => job.due)).is_sorted()
-    expect jobs.all(job => job.setting <= channel.capacity)
-
-    // No gate is left open.
-    expect (@settings().last_where(setting => setting.gate == gate)?.flow else 0) == 0
-  }
-}
-
-// No event alters an adjustment, or takes away a job that it isn't about.
-fn Season.apply_and_check(edit self, event: Event) {
-  before = copy @state
-  finished = @apply(event)
-  for (key, made) in before.adjustments.all().to_list() {
-    expect @state.adjustments.get(key) == made
-  }
-
-  for (key, job) in before.jobs.all().to_list() {
-    if job.claimed_by is not none and finished != key.1 {
-      expect @state.jobs.get(key)?.claimed_by == job.claimed_by
-    }
-  }
-
-  @expect_workable_jobs()
-}
+import ./seasons/season { end_of_season, Season, start_of_season }
 
 test "whatever happens, the books match the model and the jobs make sense" (
   first: Reach,
@@ -386,7 +22,7 @@ test "whatever happens, the books match the model and the jobs make sense" (
   var season = Season(network_of([first] + others))
   for request in requests { season.order(request) }
 
-  for event in events { season.apply_and_check(event) }
+  for event in events { apply_and_check(edit season, event) }
 
   season.expect_to_match_model()
 }
@@ -437,56 +73,11 @@ test "however late, early or low the releases are, the gates below catch all of 
   expect season.so_far().spilled.sum() == 0
 }
 
-// How many minutes after its planned time a job is done.
-type Slip = Int where -20 <= it <= 20
-
-// A gate partway down needs orders on both sides of it, so these seasons are always full.
-data Busy { reaches: [Reach; 6], requests: [Request; 6] }
-
-fn Busy.season(self) -> Season {
-  var season = Season(network_of(@reaches), now: start_of_season)
-  for request in @requests { season.order(request) }
-
-  season
-}
-
-// Time has moved on past all of the jobs, so they can be reported for any minute.
-fn Busy.past_season(self) -> Season { Season { ..@season(), now: end_of_season } }
-
-fn Season.is_below(self, gate: Size, above: Size) -> Bool {
-  gate != above and @network.path_to(gate).has(above)
-}
-
-fn Season.planned_time(self, job: Job) -> Minute {
-  job.planned + @network.minutes_to_gate(job.gate)
-}
-
-// Returns when a job is done if it slips. It can't be before the job ahead of it.
-fn Season.slipped(self, job: Job, slip: Slip) -> Minute {
-  max(@planned_time(job) + slip, @last_adjusted(job.gate))
-}
-
-// Reports a gate's next jobs, at the settings that they ask for.
-fn Season.slip_jobs(edit self, gate: Size, slips: [Slip]) {
-  for slip in slips {
-    SavedJob { id, job } = copy @jobs_at(gate).first() else return
-    @do_job(id, @slipped(job, slip), job.setting)
-  }
-}
-
 // Reports the other gates' jobs that were due before `until`, by the release clock, as done then.
 fn Season.backdate_others(edit self, gate: Size, until: Minute) {
   travel = @network.minutes_to_gates()
   @work(job => job.gate != gate and job.due - travel[job.gate] < until, is_backdated: true)
 }
-
-// Returns where the water has gone by `until`, if every open job is done when it's due.
-fn Season.as_due(self, until: Minute = end_of_season) -> model.Water {
-  model.run(@network.channels, @settings(earliest: 0), until)
-}
-
-// Returns where the water has gone by now.
-fn Season.so_far(self) -> model.Water { model.run(@network.channels, @settings(), @now) }
 
 test "whichever gate is late or early, none of the water that passes it is spilled" (
   busy: Busy,
@@ -509,30 +100,6 @@ test "whichever gate is late or early, none of the water that passes it is spill
     season.backdate_others(gate, season.now)
     expect season.state.jobs.size() == 0
     expect season.spilled_below(gate, season.as_due()) == 0
-  }
-}
-
-// Returns the channels that a gate's water goes down, starting with its own.
-fn Season.channels_from(self, gate: Size) -> List<Size> {
-  List<Size>
-    .filled_by(@network.channels.size, it => it)
-    .filter(it => it == gate or @is_below(it, gate))
-}
-
-// Returns how much of the `water` that passed a gate is spilled.
-fn Season.spilled_below(self, gate: Size, water: model.Water) -> Int {
-  @channels_from(gate).sum(channel => water.spilled[channel])
-}
-
-type Handiwork = as_asked | as_it_was | shut | over(Few) | under(Few)
-
-fn Handiwork.setting(self, job: Job, standing: Int) -> Int {
-  match self {
-    :as_asked => job.setting
-    :as_it_was => standing
-    :shut => 0
-    :over(amount) => job.setting + amount
-    :under(amount) => max(job.setting - amount, 0)
   }
 }
 
@@ -665,28 +232,6 @@ test "visits that leave a gate as it was don't change how its job moves the jobs
   }
 }
 
-// A few jobs are done, and then an order is placed or canceled.
-data Round { jobs: Few, minutes_apart: Few, request: Request, canceled: Few? }
-
-// Does a gate's next jobs as asked, but without regard to when they're due.
-fn Season.visit(edit self, gate: Size, round: Round) {
-  for _ in 0..round.jobs % 4 {
-    SavedJob { id, job } = copy @jobs_at(gate).first() else return
-    @do_job(id, @now, job.setting)
-    @now += round.minutes_apart % 4
-  }
-}
-
-fn Season.change_orders(edit self, round: Round) {
-  if round.canceled is some(pick) { @cancel(pick) } else { @order(round.request) }
-}
-
-// Returns what each gate takes of the water that has left the storage by now, minute by minute.
-fn Season.course_so_far(self) -> List<List<Int>> {
-  taken = @as_due(@horizon()).taken
-  List.filled_by(taken.size, gate => copy taken[gate][..@now + 1 + @network.minutes_to_gate(gate)])
-}
-
 test "an order or a cancellation doesn't change the course of the water that has already left" (
   busy: Busy,
   rounds: [(Few?, Round); 8],
@@ -694,18 +239,11 @@ test "an order or a cancellation doesn't change the course of the water that has
   set_time_limit(120s)
   var season = busy.season()
   for (other_gate, round) in rounds {
-    season.visit((other_gate else 0) % busy.reaches.size, round)
+    visit(edit season, (other_gate else 0) % busy.reaches.size, round)
     before = season.course_so_far()
-    season.change_orders(round)
+    change_orders(edit season, round)
     expect season.course_so_far() == before
   }
-}
-
-// Does a gate's next job at this time, as asked unless there's a `setting`.
-fn Season.do_next(edit self, gate: Size, at: Minute, setting: Int? = none) {
-  SavedJob { id, job } = copy @jobs_at(gate)[0]
-  @now = at
-  @do_job(id, at, setting else job.setting)
 }
 
 test "a gate that was opened again early stays open for late water when the plan is pinned" {
@@ -746,8 +284,8 @@ test "however the orders change, none of the water that passes a late or early g
   var season = busy.season()
   gate = (other_gate else 0) % busy.reaches.size
   for round in rounds {
-    season.visit(gate, round)
-    season.change_orders(round)
+    visit(edit season, gate, round)
+    change_orders(edit season, round)
     expect season.spilled_below(gate, season.as_due(season.horizon())) == 0
   }
 }
@@ -760,8 +298,8 @@ test "whichever jobs were done early, a new order is met in full" (
   set_time_limit(120s)
   var season = busy.season()
   for (other_gate, round) in rounds {
-    season.visit((other_gate else 0) % busy.reaches.size, round)
-    season.change_orders(round)
+    visit(edit season, (other_gate else 0) % busy.reaches.size, round)
+    change_orders(edit season, round)
   }
 
   position = season.state.orders.size()
@@ -770,15 +308,6 @@ test "whichever jobs were done early, a new order is met in full" (
   season.work_until(season.horizon())
   modeled = season.so_far()
   expect model.granted(modeled, season.wishes())[position] == wish.flow * (wish.end - wish.start)
-}
-
-fn Season.expect_next_order_to_be_met(edit self) {
-  for pick in 0..@state.orders.size() { @cancel(0) }
-  @now += 1
-  @order(Request { wetland: 0, flow: 0, notice: 0, length: 7 })
-  @work_until(@horizon())
-  modeled = @so_far()
-  expect model.granted(modeled, @wishes()).last() == 15
 }
 
 test "after any muddle, an order that follows the others is met in full" (
@@ -790,39 +319,9 @@ test "after any muddle, an order that follows the others is met in full" (
   var season = Season(network_of([first] + others))
   for request in requests { season.order(request) }
 
-  for event in events { _ = season.apply(event) }
+  for event in events { _ = apply(edit season, event) }
 
   season.expect_next_order_to_be_met()
-}
-
-// A closing or a lowering that's done late, and may be reported later still.
-data Lapse { earlier_lowerings: Few, lateness: Few, report_delay: Few? }
-
-fn Season.standing(self, gate: Size) -> Int {
-  planning.marks_by_gate(@state, "s", @network)[gate].last()?.setting else 0
-}
-
-// Overlooks one of the jobs that lower this gate. Returns it, and when it was done.
-fn Season.overlook(edit self, gate: Size, lapse: Lapse) -> (SavedJob, Minute)? {
-  jobs = @jobs_at(gate)
-  var lowerings = List<SavedJob>(), setting = @standing(gate)
-  for saved in jobs {
-    if saved.job.setting < setting and saved.job.due > @now { lowerings.push(saved) }
-    setting = saved.job.setting
-  }
-
-  if lowerings.is_empty() { return none }
-  late = lowerings[lapse.earlier_lowerings % lowerings.size]
-  (late, @overlook_job(late.job, lapse))
-}
-
-// Works on time until this job's report comes in, but leaves its gate alone once it's due. Returns
-// when it was done.
-fn Season.overlook_job(edit self, late: Job, lapse: Lapse) -> Minute {
-  @work_until(late.due - 1)
-  at = late.due + 1 + lapse.lateness * 3
-  @work_until(at + (lapse.report_delay else 0), except: late.gate)
-  at
 }
 
 test "once a late closing or lowering is reported, nothing more is spilled below it" (
@@ -887,19 +386,11 @@ test "a gate that an overrun kept low is opened further for the next late job's 
 
 fn Season.expect_late_water_to_be_caught(self, lapse: Lapse) {
   for gate in 0..3 {
-    var season = @after_lapse(gate, lapse) else continue
+    var season = after_lapse(self, gate, lapse) else continue
     spilled = season.spilled_below(gate, season.so_far())
     season.work_until(season.horizon())
     expect season.spilled_below(gate, season.so_far()) == spilled and season.state.jobs.size() == 0
   }
-}
-
-// Returns a season in which a late closing or lowering has just been reported at this gate.
-fn Season.after_lapse(self, gate: Size, lapse: Lapse) -> Season? {
-  var season = copy self
-  (late, at) = try season.overlook(gate, lapse)
-  season.do_job(late.id, at, late.job.setting)
-  season
 }
 
 // Returns this season as it would be if no gate were opened for late water, except for its orders.
@@ -925,7 +416,7 @@ test "opening a gate again takes no water from any order, and goes no higher tha
   set_time_limit(120s)
   for gate in 0..3 {
     var season = busy.season()
-    (late, at) = season.overlook(gate, lapse) else continue
+    (late, at) = overlook(edit season, gate, lapse) else continue
     season.do_job(late.id, at, late.job.setting)
 
     without = season.without_late_water()
@@ -974,7 +465,7 @@ test "a gate isn't sent back for minutes that have gone, once its neighbor has b
 
 fn Season.expect_jobs_to_stay(self, lapse: Lapse) {
   for gate in 0..3 {
-    var season = @after_lapse(gate, Lapse { ..lapse, report_delay: none }) else continue
+    var season = after_lapse(self, gate, Lapse { ..lapse, report_delay: none }) else continue
     planned = season.settings().sorted_by(it => (it.gate, it.at))
     season.work_until(season.horizon())
     expect season.settings().sorted_by(it => (it.gate, it.at)) == planned
@@ -1027,12 +518,12 @@ fn Season.expect_late_water_to_keep_course(
   lapse: Lapse,
   rounds: [(Few, Few, Round)],
 ) {
-  var season = @after_lapse(late_gate, lapse) else return
+  var season = after_lapse(self, late_gate, lapse) else return
   for (minutes, gate, round) in rounds {
     season.work_until(season.now + minutes / 2)
-    season.visit(gate % @network.channels.size, round)
+    visit(edit season, gate % @network.channels.size, round)
     before = season.course_so_far()
-    season.change_orders(round)
+    change_orders(edit season, round)
     expect season.course_so_far() == before
   }
 }
@@ -1044,8 +535,8 @@ test "whatever follows a late closing, the jobs make sense and a later order is 
   events: List<Event>,
 ) {
   set_time_limit(120s)
-  var season = busy.season().after_lapse((pick else 0) % 3, lapse) else return
-  for event in events { season.apply_and_check(event) }
+  var season = after_lapse(busy.season(), (pick else 0) % 3, lapse) else return
+  for event in events { apply_and_check(edit season, event) }
 
   season.expect_to_match_model()
   season.expect_next_order_to_be_met()
@@ -1061,7 +552,7 @@ test "after a late, low setting, no gate is corrected below its share of the ear
   (channels, wishes) = (fresh.network.channels, fresh.wishes())
   for late in fresh.jobs_at(0).first_items(5) {
     var season = copy fresh
-    at = season.overlook_job(late.job, lapse)
+    at = overlook_job(edit season, late.job, lapse)
     season.do_job(late.id, at, min(season.standing(0), late.job.setting) * eighths / 8)
 
     // Only that job is late, so any that fell due before its report came in were done on time.
@@ -1122,7 +613,7 @@ test "an opening that's turned down isn't asked for again, and its water is forg
   lapse: Lapse,
 ) {
   set_time_limit(120s)
-  var season = busy.season().after_lapse(0, lapse) else return
+  var season = after_lapse(busy.season(), 0, lapse) else return
   for gate in 1..busy.reaches.size {
     SavedJob { id, job } = copy season.jobs_at(gate).first() else continue
     standing = season.standing(gate)
@@ -1135,22 +626,6 @@ test "an opening that's turned down isn't asked for again, and its water is forg
   season.work_until(season.horizon())
   season.expect_next_order_to_be_met()
   expect season.state.late_water.size() == 0
-}
-
-// A job is done too low, and perhaps late or early. The gate is then left for some minutes.
-data Blunder { after: Few, slip: Slip, eighths: Few, wait: Few }
-
-// Returns the season after a blunder at this gate, and as it would be had it been set as asked.
-fn Season.blunder(take self, gate: Size, blunder: Blunder) -> (Season, Season)? {
-  @work_until(@now + blunder.after * 2)
-  @work_until(max(@now, (try @jobs_at(gate).first()).job.due + blunder.slip / 3), except: gate)
-  SavedJob { id, job } = copy try @jobs_at(gate).first()
-  var as_asked = copy self
-  as_asked.do_job(id, @now, job.setting)
-  as_asked.work_until(@now + blunder.wait)
-  @do_job(id, @now, job.setting * blunder.eighths / 8)
-  @work_until(@now + blunder.wait, except: gate)
-  (self, as_asked)
 }
 
 // Asks for the gate to be raised, and expects the setting that it would have had. Returns whether
@@ -1200,7 +675,7 @@ test "once a gate is raised, the water goes where it would have if it had been s
 ) {
   set_time_limit(120s)
   for gate in 0..3 {
-    (season, as_asked) = busy.season().blunder(gate, blunder) else continue
+    (season, as_asked) = after_blunder(busy.season(), gate, blunder) else continue
     var raised = copy season
     raised.expect_to_recover(gate, as_asked)
   }
@@ -1212,9 +687,9 @@ test "a gate that's set low after a late closing above is raised to what it woul
   blunder: Blunder,
 ) {
   set_time_limit(120s)
-  late = busy.season().after_lapse(0, lapse) else return
+  late = after_lapse(busy.season(), 0, lapse) else return
   for gate in 1..3 {
-    (season, as_asked) = (copy late).blunder(gate, Blunder { ..blunder, after: 0 }) else continue
+    (season, as_asked) = after_blunder(late, gate, Blunder { ..blunder, after: 0 }) else continue
     var raised = copy season
 
     // The gates below an early opening don't move up for late water that a gate above is held open
@@ -1237,14 +712,6 @@ fn Season.expect_same_water(edit self, gate: Size, as_asked: Season) {
   expect @still_to_spill(gate) <= as_asked.still_to_spill(gate)
 }
 
-// Returns how much is spilled of the water that passes a gate from next minute on.
-fn Season.still_to_spill(self, gate: Size) -> Int {
-  release = @now + 1 - @network.minutes_to_gate(gate)
-  @spilled_below(gate, @as_due()) - @channels_from(gate).sum(channel => {
-    @as_due(release + @network.minutes_to_end(channel)).spilled[channel]
-  })
-}
-
 test "a gate is raised just the same if an order has been placed ahead of an early job" (
   busy: Busy,
   blunder: Blunder,
@@ -1252,19 +719,12 @@ test "a gate is raised just the same if an order has been placed ahead of an ear
 ) {
   set_time_limit(120s)
   for gate in 0..3 {
-    (season, as_asked) = busy.season().blunder(gate, blunder) else continue
+    (season, as_asked) = after_blunder(busy.season(), gate, blunder) else continue
     var raised = copy season, right = copy as_asked
     raised.order(request)
     right.order(request)
     raised.expect_same_water(gate, right)
   }
-}
-
-// Does every job when it's due, or now if it's overdue. Returns what each order has got.
-fn Season.finish(self) -> List<Int> {
-  var season = copy self
-  season.work_until(@horizon())
-  model.granted(season.so_far(), @wishes())
 }
 
 test "after any muddle, a make-up is met in full and no other order gets less" (
@@ -1278,9 +738,9 @@ test "after any muddle, a make-up is met in full and no other order gets less" (
 ) {
   set_time_limit(120s)
   fresh = busy.season()
-  late = if lapse is some(it) { fresh.after_lapse(0, it) else fresh } else { fresh }
-  var season = (copy late).blunder(blunder.0 % 3, blunder.1)?.0 else late
-  for event in events.first_items(12) { season.apply_and_check(event) }
+  late = if lapse is some(it) { after_lapse(fresh, 0, it) else fresh } else { fresh }
+  var season = after_blunder(late, blunder.0 % 3, blunder.1)?.0 else late
+  for event in events.first_items(12) { apply_and_check(edit season, event) }
 
   if is_caught_up { season.work_until(season.now) }
   season.expect_to_make_up(pick, flow, is_caught_up)
@@ -1306,9 +766,9 @@ test "a make-up that pins the plan doesn't stop a gate from waiting for late wat
   ])
 
   lapse = Lapse { earlier_lowerings: 1, lateness: 1, report_delay: none }
-  var season = fresh.after_lapse(0, lapse) else panic("the first gate has two lowerings")
+  var season = after_lapse(fresh, 0, lapse) else panic("the first gate has two lowerings")
   for (gate, minutes_ago, setting) in [(2, 1, none), (0, 0, none), (1, 1, Few.of(1))] {
-    season.apply_and_check(:report(:olly, Errand { gate, minutes_ago, setting }))
+    apply_and_check(edit season, :report(:olly, Errand { gate, minutes_ago, setting }))
   }
 
   season.work_until(season.now)
@@ -1343,7 +803,7 @@ test "if one lowering is late, but holds up no job at its gate, no order below i
     var season = busy.season()
     if handover is some((pick, flow)) { season.hand_over(pick, flow) }
     jobs = season.jobs_at(gate).map(saved => saved.job)
-    (late, at) = season.overlook(gate, lapse) else continue
+    (late, at) = overlook(edit season, gate, lapse) else continue
     if jobs.any(job => late.job.due < job.due < at) { continue }
     season.do_job(late.id, at, late.job.setting)
 
@@ -1429,8 +889,8 @@ fn Season.expect_correction_to_restore(self, typo: Typo, minutes: Few, round: Ro
   for gate in 0..3 {
     var twins = (copy self).mistype(gate, typo) else continue
     if round is some(it) {
-      twins.right.change_orders(it)
-      twins.mistyped.change_orders(it)
+      change_orders(edit twins.right, it)
+      change_orders(edit twins.mistyped, it)
     }
 
     until = twins.right.now + minutes
@@ -1473,11 +933,11 @@ test "after any muddle, a report that's put right at once is as if it had been t
 ) {
   set_time_limit(120s)
   fresh = busy.season()
-  var season = if lapse is some(it) { fresh.after_lapse(0, it) else fresh } else { fresh }
-  for event in events.first_items(8) { _ = season.apply(event) }
+  var season = if lapse is some(it) { after_lapse(fresh, 0, it) else fresh } else { fresh }
+  for event in events.first_items(8) { _ = apply(edit season, event) }
 
   for gate, is_claimed in claimed {
-    if is_claimed { _ = season.apply(:take_gate(:pat, Few(gate))) }
+    if is_claimed { _ = apply(edit season, :take_gate(:pat, Few(gate))) }
   }
 
   for gate in 0..3 {
@@ -1516,7 +976,7 @@ fn Season.asks_for(self, work: Work) -> Bool {
 // Returns the work, which could have been reported as it was done.
 fn Season.fall_behind(edit self, backlog: Backlog) -> List<Work> {
   @work_until(@now + backlog.after)
-  for gate in 0..3 { _ = @apply(:take_gate(:olly, gate)) }
+  for gate in 0..3 { _ = apply(edit self, :take_gate(:olly, gate)) }
 
   var prompt = copy self, done = List<Work>()
   for (gate, minutes) in backlog.visits.first_items(1 + backlog.size % 3) {
@@ -1668,13 +1128,13 @@ fn Season.expect_one_course(self, backlog: Backlog) {
   for (round, minutes) in backlog.changes.first_items(1 + backlog.size % 2) {
     // If a job is changed back in the minute of its work, the report can't say which came first.
     var changed = copy season
-    changed.change_orders(round)
+    change_orders(edit changed, round)
     if done.any(it => it.at == season.now and changed.asks_for(it) and not season.asks_for(it)) {
       break
     }
 
     season = changed
-    reported.change_orders(round)
+    change_orders(edit reported, round)
 
     // Late water that passes before its report comes in is missed, whatever the orders do.
     if reported.state.late_water.size() == 0 { season.now += minutes / 2 }
@@ -1688,16 +1148,6 @@ fn Season.expect_one_course(self, backlog: Backlog) {
     == Season { ..copy reported, now }.course_so_far()
 }
 
-// Returns a season whose orders all run for long enough to be recovered.
-fn Busy.long_season(self) -> Season {
-  var season = Season(network_of(@reaches), now: start_of_season)
-  for order in @season().state.orders.all().values() {
-    season.place(Order { ..order, end: order.end + 40 }) catch OverCapacity(_) {}
-  }
-
-  season
-}
-
 test "however often a gate is set for one step, the gates below follow what it lets through" (
   busy: Busy,
   lateness: Few,
@@ -1706,7 +1156,7 @@ test "however often a gate is set for one step, the gates below follow what it l
   set_time_limit(120s)
   for gate in 0..3 {
     var season = busy.long_season()
-    _ = season.apply(:take_gate(:pat, gate))
+    _ = apply(edit season, :take_gate(:pat, gate))
 
     // A late start runs the claimed jobs together. Each is then done as asked, or lower.
     due = (season.jobs_at(0).first() else return).job.due
@@ -1738,32 +1188,6 @@ fn Season.expect_no_setback(take self) {
     if job.due < @now { continue }
     for position, shortfall in @shortfalls() { expect shortfall <= before[position] }
   }
-}
-
-// The first gate's lowering is overlooked, and meanwhile a gate below it is lowered too far.
-data Tangle { lowering: Few, eighths: Few, lateness: Few, report_delay: Few }
-
-// Returns the season once the late lowering has been reported, and the id of the low report. The
-// gate may already have been low, at `stood` eighths of what it was asked.
-fn Season.tangle(self, gate: Size, tangle: Tangle, stood: Few? = none) -> (Season, Text)? {
-  var season = copy self
-  ends = season.state.orders.all().values().map(order => order.end)
-  step = try ends.get(tangle.lowering % max(ends.size, 1))
-  late = copy try season.jobs_at(0).first_where(saved => saved.job.planned == step)
-  low = copy try season.jobs_at(gate).first_where(saved => saved.job.planned == step)
-  season.work_until(late.job.due - 1)
-  season.work_until(low.job.due - 1, except: 0)
-  if stood is some(eighths) and season.latest(gate) is some((id, made)) {
-    season.correct(id, made.setting * eighths / 8)
-    if season.jobs_at(gate).first()?.id != low.id { return none }
-  }
-
-  season.do_next(gate, low.job.due, low.job.setting * tangle.eighths / 8)
-
-  at = late.job.due + 1 + tangle.lateness * 2
-  season.work_until(max(season.now, at) + tangle.report_delay / 2, except: 0)
-  season.do_job(late.id, at, late.job.setting)
-  (season, low.id)
 }
 
 test "a job that's done when it's due and as asked makes no shortfall larger" (
@@ -1824,13 +1248,13 @@ test "claiming a low gate's jobs for late water doesn't add one for its last ste
 
 fn Season.expect_no_setback_after(self, tangle: Tangle, is_put_right: Bool, events: [Event] = []) {
   for gate in 1..3 {
-    (tangled, id) = @tangle(gate, tangle) else continue
+    (tangled, id) = after_tangle(self, gate, tangle) else continue
     var season = copy tangled
     if is_put_right and season.latest(gate) is some((latest, made)) and latest == id {
       season.correct(id, made.job.setting)
     }
 
-    for event in events { _ = season.apply(event) }
+    for event in events { _ = apply(edit season, event) }
 
     season.expect_no_setback()
   }
@@ -1844,10 +1268,10 @@ test "a raise adds no job in the past, and an order in the same minute is met in
 ) {
   set_time_limit(120s)
   for gate in 0..2 {
-    var season = (busy.long_season().blunder(gate, blunder) else continue).0
+    var season = (after_blunder(busy.long_season(), gate, blunder) else continue).0
     for (pick, minutes, round) in rounds {
-      season.visit(gate + 1 + pick % 4, round)
-      season.change_orders(round)
+      visit(edit season, gate + 1 + pick % 4, round)
+      change_orders(edit season, round)
       season.work_until(season.now + minutes, except: gate)
     }
 
@@ -1864,7 +1288,7 @@ test "a raise adds no job in the past, and an order in the same minute is met in
 test "no job sends a low gate back to less than its orders need" (busy: Busy, tangle: Tangle) {
   set_time_limit(120s)
   for gate in 1..3 {
-    (season, _) = busy.long_season().tangle(gate, tangle) else continue
+    (season, _) = after_tangle(busy.long_season(), gate, tangle) else continue
     for SavedJob { job, .. } in season.jobs_at(gate) {
       expect job.setting
         >= model.inflow_needed(season.network.channels, season.wishes(), gate, job.due)
@@ -1906,14 +1330,14 @@ test "a gate that's too low for its orders can be raised, if their water is spil
 ) {
   set_time_limit(120s)
   for gate in 1..3 {
-    (busy.long_season().tangle(gate, tangle) else continue).0.expect_none_stuck_low()
+    (after_tangle(busy.long_season(), gate, tangle) else continue).0.expect_none_stuck_low()
   }
 
   // A gate may also be left short by the low settings of those above it and beside it.
   var season = busy.long_season()
   for (gate, blunder) in blunders {
     on_time = Blunder { ..blunder, slip: 0 }
-    season = ((copy season).blunder(gate % 4, on_time) else continue).0
+    season = (after_blunder(season, gate % 4, on_time) else continue).0
   }
 
   season.expect_none_stuck_low()
@@ -1924,9 +1348,9 @@ data Opening { tangle: Tangle, stood: Few?, is_claimed: Bool }
 
 // Returns the season as that job falls due.
 fn Season.before_opening(self, gate: Size, opening: Opening) -> Season? {
-  var season = (try @tangle(gate, opening.tangle, opening.stood)).0
+  var season = (try after_tangle(self, gate, opening.tangle, opening.stood)).0
   season.work_until(max(season.now, (try season.jobs_at(gate).first()).job.due), except: gate)
-  if opening.is_claimed { _ = season.apply(:take_gate(:pat, Few(gate))) }
+  if opening.is_claimed { _ = apply(edit season, :take_gate(:pat, Few(gate))) }
   job = copy (try season.jobs_at(gate).first()).job
   if job.detour is none or job.setting <= season.standing(gate) { return none }
   season
@@ -1960,7 +1384,7 @@ test "a gate's latest report can be put right to any setting" (
       season.now,
       typed.setting(season.jobs_at(gate)[0].job, season.standing(gate)),
     )
-    for event in events.first_items(3) { _ = season.apply(event) }
+    for event in events.first_items(3) { _ = apply(edit season, event) }
 
     season.expect_any_correction_to_work()
   }
