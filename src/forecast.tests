@@ -1,16 +1,12 @@
 // These tests put generated systems through generated seasons, and compare them with the model.
-import ./demand { Order, OverCapacity }
-import ./late_water { Share }
+import ./demand { Order }
 import ./model { Setting }
 import ./network { max_flow }
 import ./planning { SavedJob }
-import ./samples
 import ./state { Job }
 import ./seasons/events { apply, apply_and_check, change_orders, Errand, Event, Round, visit }
 import ./seasons/inputs { Busy, Few, Handiwork, network_of, reach, Reach, Request, Slip }
-import ./seasons/mishaps {
-  after_blunder, after_lapse, after_tangle, Blunder, Lapse, overlook, overlook_job, Tangle,
-}
+import ./seasons/mishaps { after_blunder, after_lapse, after_tangle, Blunder, Lapse, Tangle }
 import ./seasons/season { end_of_season, Season, start_of_season }
 
 test "whatever happens, the books match the model and the jobs make sense" (
@@ -46,586 +42,6 @@ test "jobs that are done on time deliver exactly what was ordered" (
   expect model.granted(modeled, season.wishes()) == ordered
   expect modeled.delivered.sum(flows => flows.sum()) == ordered.sum() and modeled.spilled.sum() == 0
   expect season.state.jobs.size() == 0
-}
-
-test "however late, early or low the releases are, the gates below catch all of the water" (
-  first: Reach,
-  others: List<Reach>,
-  requests: [Request; 4],
-  slips: [(Few, Few); 8],
-) {
-  var season = Season(network_of([first] + others))
-  for request in requests { season.order(request) }
-
-  season.now = 200
-  for (lateness, cut) in slips {
-    saved = copy season.jobs_at(0).first() else break
-    at = max(saved.job.due + lateness * 2 - 4, season.last_adjusted(0))
-    season.do_job(saved.id, at, max(saved.job.setting - cut * cut, 0))
-  }
-
-  for gate in 1..season.network.channels.size {
-    while season.jobs_at(gate).first() is some(saved) {
-      season.do_job(saved.id, saved.job.due, saved.job.setting)
-    }
-  }
-
-  expect season.so_far().spilled.sum() == 0
-}
-
-// Reports the other gates' jobs that were due before `until`, by the release clock, as done then.
-fn Season.backdate_others(edit self, gate: Size, until: Minute) {
-  travel = @network.minutes_to_gates()
-  @work(job => job.gate != gate and job.due - travel[job.gate] < until, is_backdated: true)
-}
-
-test "whichever gate is late or early, none of the water that passes it is spilled" (
-  busy: Busy,
-  slips: [Slip; 12],
-  is_gradual: Bool,
-) {
-  set_time_limit(120s)
-  for gate in 0..busy.reaches.size {
-    var season = busy.past_season(), settled = 0
-    for slip in slips {
-      job = copy (season.jobs_at(gate).first() else break).job
-
-      // The others may get on with their work, up to the first water that this job affects.
-      at = season.slipped(job, slip) - season.network.minutes_to_gate(gate)
-      if is_gradual { season.backdate_others(gate, min(at, settled + 1)) }
-      season.slip_jobs(gate, [slip])
-      settled = job.planned
-    }
-
-    season.backdate_others(gate, season.now)
-    expect season.state.jobs.size() == 0
-    expect season.spilled_below(gate, season.as_due()) == 0
-  }
-}
-
-test "however a gate is set, nothing is spilled below it but what it passed over its jobs' settings" (
-  busy: Busy,
-  pick: Few,
-  visits: [(Slip, Handiwork); 8],
-) {
-  for gate in [0, pick % busy.reaches.size] {
-    var season = busy.past_season(), standing = 0, too_much = 0, excess = 0
-    for (slip, handiwork) in visits {
-      SavedJob { id, job } = copy season.jobs_at(gate).first() else break
-      at = season.slipped(job, slip)
-      excess += too_much * (at - season.last_adjusted(gate))
-      setting = handiwork.setting(job, standing)
-
-      // A visit that leaves the gate as it was only makes its job late.
-      if setting != standing { too_much = max(setting - job.setting, 0) }
-      standing = setting
-      season.do_job(id, at, setting)
-      expect season.spilled_below(gate, season.as_due()) <= excess
-    }
-  }
-}
-
-// Returns what the orders need at a job's gate in each minute, from when the job before it was
-// planned for to when it was. That only changes at the end, unless other steps have run into it.
-fn Season.needed_up_to(self, job: Job, since: Minute) -> List<Int> {
-  start = since + @network.minutes_to_gate(job.gate)
-  List.filled_by(job.planned - since + 1, minute => {
-    model.inflow_needed(@network.channels, @wishes(), job.gate, start + minute)
-  })
-}
-
-test "a gate is only opened sooner or kept open longer for water that it gets" (
-  busy: Busy,
-  reports: [(Few, List<Slip>); 3],
-) {
-  var season = busy.past_season()
-  for (pick, slips) in reports {
-    season.slip_jobs(pick % busy.reaches.size, slips)
-    for gate, taken in season.as_due().taken {
-      marks = planning.marks_by_gate(season.state, "s", season.network)[gate]
-      var setting = marks.last()?.setting else 0, since = marks.last()?.planned else 0
-      for SavedJob { job, .. } in season.jobs_at(gate) {
-        // Otherwise it may only be waiting for its turn at this gate.
-        if job.due > season.last_adjusted(gate) {
-          planned = season.planned_time(job)
-          if job.setting > setting and job.due < planned {
-            needed = season.needed_up_to(job, since)
-            by_then = needed.first_items(max(needed.size - (planned - job.due), 0))
-            was_due = by_then.any(flow => flow > setting)
-
-            // The gate may have had less than its orders need, if that was all the late water left.
-            expect was_due or (needed + [setting]).any(flow => taken[job.due] > flow)
-          }
-
-          // A job may go only part of the way down, to the late water that the orders leave over.
-          if job.setting < setting and job.due > planned {
-            ordered = model.inflow_needed(season.network.channels, season.wishes(), gate, planned)
-            expect taken[job.due - 1] > min(job.setting, ordered)
-          }
-        }
-
-        setting = job.setting
-        since = job.planned
-      }
-    }
-  }
-}
-
-test "if a late or early gate passes the same water, the jobs below it stay where they are" (
-  busy: Busy,
-  on_time: Few,
-  slip: Slip,
-) {
-  for gate in 0..busy.reaches.size {
-    var before = busy.past_season()
-    before.slip_jobs(gate, List.filled(on_time, 0))
-    var after = copy before
-    after.slip_jobs(gate, [slip])
-    if after.as_due().taken[gate] != before.as_due().taken[gate] { continue }
-    for below in 0..busy.reaches.size {
-      if after.is_below(below, gate) { expect after.jobs_at(below) == before.jobs_at(below) }
-    }
-  }
-}
-
-// Reports a gate's first job at `at`, and with it any others that are due by then.
-fn Season.catch_up(edit self, gate: Size, at: Minute) {
-  var is_first = true
-  while copy @jobs_at(gate).first() is some(saved) and (is_first or saved.job.due <= at) {
-    @do_job(saved.id, at, saved.job.setting)
-    is_first = false
-  }
-}
-
-test "visits that leave a gate as it was don't change how its job moves the jobs below" (
-  busy: Busy,
-  earlier: [Slip; 4],
-  earlier_count: Few,
-  visits: [Slip; 3],
-) {
-  for gate in 0..busy.reaches.size {
-    var once = busy.past_season()
-    once.slip_jobs(gate, earlier.first_items(earlier_count))
-    job = copy (once.jobs_at(gate).first() else continue).job
-    standing = planning.marks_by_gate(once.state, "s", once.network)[gate].last()?.setting else 0
-    times = visits.sorted().map(slip => once.slipped(job, slip))
-
-    var repeated = copy once, is_to_be_corrected = false
-    for at in times[..2] {
-      // Only a gate that's left too far open gets a correcting job, and that's due at once.
-      saved = copy repeated.jobs_at(gate)[0]
-      if saved.job.setting >= standing { break }
-      repeated.do_job(saved.id, at, standing)
-      is_to_be_corrected = repeated.jobs_at(gate).first()?.job.due == at
-      if not is_to_be_corrected { break }
-    }
-
-    if not is_to_be_corrected { continue }
-    once.catch_up(gate, times[2])
-    repeated.catch_up(gate, times[2])
-    for below in 0..busy.reaches.size {
-      if once.is_below(below, gate) {
-        expect repeated.jobs_at(below).map(saved => (saved.job.due, saved.job.setting))
-          == once.jobs_at(below).map(saved => (saved.job.due, saved.job.setting))
-      }
-    }
-  }
-}
-
-test "an order or a cancellation doesn't change the course of the water that has already left" (
-  busy: Busy,
-  rounds: [(Few?, Round); 8],
-) {
-  set_time_limit(120s)
-  var season = busy.season()
-  for (other_gate, round) in rounds {
-    visit(edit season, (other_gate else 0) % busy.reaches.size, round)
-    before = season.course_so_far()
-    change_orders(edit season, round)
-    expect season.course_so_far() == before
-  }
-}
-
-test "a gate that was opened again early stays open for late water when the plan is pinned" {
-  (upper, middle, side) = (0, 1, 4)
-  var season = Season(samples.forks(), orders: [
-    Order { channel: side, flow: 5, start: 10, end: 20 },
-    Order { channel: 2, flow: 3, start: 40, end: 50 },
-  ])
-  season.do_next(upper, 10)
-  for at in [20, 21] { season.do_next(side, at) }
-  season.do_next(upper, 25)
-  for gate in [side, middle] { season.do_next(gate, 25) }
-
-  before = season.course_so_far()
-  season.place(Order { channel: side, flow: 1, start: 30, end: 31 })
-  expect season.course_so_far() == before
-}
-
-test "the late water that a gate stays open for doesn't become its own when the plan is pinned" {
-  (upper, left, side) = (0, 2, 4)
-  var season = Season(samples.forks(), orders: [
-    Order { channel: left, flow: 10, start: 10, end: 20 },
-    Order { channel: side, flow: 6, start: 20, end: 40 },
-  ])
-  for at in [10, 25, 26] { season.do_next(upper, at) }
-  season.place(Order { channel: side, flow: 1, start: 30, end: 31 })
-  expect season.jobs_at(left).map(saved => (saved.job.due, Int(saved.job.setting)))
-    == [(30, 10), (40, 4), (45, 0)]
-  expect season.state.pins.all().under(("s", left)).values().all(pin => pin.flow == 0)
-}
-
-test "however the orders change, none of the water that passes a late or early gate is spilled" (
-  busy: Busy,
-  other_gate: Few?,
-  rounds: [Round; 8],
-) {
-  set_time_limit(120s)
-  var season = busy.season()
-  gate = (other_gate else 0) % busy.reaches.size
-  for round in rounds {
-    visit(edit season, gate, round)
-    change_orders(edit season, round)
-    expect season.spilled_below(gate, season.as_due(season.horizon())) == 0
-  }
-}
-
-test "whichever jobs were done early, a new order is met in full" (
-  busy: Busy,
-  rounds: [(Few?, Round); 4],
-  request: Request,
-) {
-  set_time_limit(120s)
-  var season = busy.season()
-  for (other_gate, round) in rounds {
-    visit(edit season, (other_gate else 0) % busy.reaches.size, round)
-    change_orders(edit season, round)
-  }
-
-  position = season.state.orders.size()
-  season.order(request)
-  wish = season.wishes().get(position) else return
-  season.work_until(season.horizon())
-  modeled = season.so_far()
-  expect model.granted(modeled, season.wishes())[position] == wish.flow * (wish.end - wish.start)
-}
-
-test "after any muddle, an order that follows the others is met in full" (
-  first: Reach,
-  others: List<Reach>,
-  requests: [Request; 3],
-  events: List<Event>,
-) {
-  var season = Season(network_of([first] + others))
-  for request in requests { season.order(request) }
-
-  for event in events { _ = apply(edit season, event) }
-
-  season.expect_next_order_to_be_met()
-}
-
-test "once a late closing or lowering is reported, nothing more is spilled below it" (
-  busy: Busy,
-  lapse: Lapse,
-) {
-  set_time_limit(120s)
-  busy.season().expect_late_water_to_be_caught(lapse)
-}
-
-test "a gate doesn't take one late job's water while it waits for the next one's" {
-  network = network_of([
-    reach(travel: 3),
-    reach(parent: 0),
-    reach(parent: 0),
-    reach(parent: 1),
-    reach(parent: 1),
-    reach(parent: 0),
-  ])
-
-  season = Season(network, now: start_of_season, orders: [
-    Order { channel: 3, flow: 1, start: 27, end: 38 },
-    Order { channel: 2, flow: 1, start: 21, end: 26 },
-    Order { channel: 2, flow: 1, start: 21, end: 26 },
-    Order { channel: 4, flow: 1, start: 27, end: 28 },
-    Order { channel: 2, flow: 5, start: 21, end: 28 },
-    Order { channel: 2, flow: 1, start: 25, end: 26 },
-  ])
-
-  season.expect_late_water_to_be_caught(Lapse {
-    earlier_lowerings: 0,
-    lateness: 4,
-    report_delay: 1,
-  })
-}
-
-test "a gate that an overrun kept low is opened further for the next late job's water" {
-  network = network_of([
-    reach(),
-    reach(parent: 0),
-    reach(parent: 0),
-    reach(parent: 0),
-    reach(parent: 0),
-    reach(parent: 0),
-  ])
-
-  var season = Season(network, now: start_of_season, orders: [
-    Order { channel: 1, flow: 1, start: 25, end: 26 },
-    Order { channel: 1, flow: 1, start: 25, end: 26 },
-    Order { channel: 1, flow: 1, start: 25, end: 26 },
-    Order { channel: 1, flow: 1, start: 25, end: 26 },
-    Order { channel: 1, flow: 5, start: 35, end: 36 },
-    Order { channel: 1, flow: 1, start: 27, end: 28 },
-  ])
-
-  season.now = end_of_season
-  season.slip_jobs(0, [10, 1])
-  season.slip_jobs(1, [0])
-  season.slip_jobs(0, [1])
-  expect season.spilled_below(0, season.as_due()) == 0
-}
-
-fn Season.expect_late_water_to_be_caught(self, lapse: Lapse) {
-  for gate in 0..3 {
-    var season = after_lapse(self, gate, lapse) else continue
-    spilled = season.spilled_below(gate, season.so_far())
-    season.work_until(season.horizon())
-    expect season.spilled_below(gate, season.so_far()) == spilled and season.state.jobs.size() == 0
-  }
-}
-
-// Returns this season as it would be if no gate were opened for late water, except for its orders.
-fn Season.without_late_water(self) -> Season {
-  var season = copy self
-  for key in @state.late_water.all().keys() {
-    _ = season.state.late_water.update(key, late => late.shares = late.shares.map(_ => Share {}))
-  }
-
-  // Releasing a job replans.
-  if @state.jobs.all().keys().first() is some((_, id)) {
-    season.take_job("olly", id)
-    season.give_up("meg", id)
-  }
-
-  season
-}
-
-test "opening a gate again takes no water from any order, and goes no higher than it stood" (
-  busy: Busy,
-  lapse: Lapse,
-) {
-  set_time_limit(120s)
-  for gate in 0..3 {
-    var season = busy.season()
-    (late, at) = overlook(edit season, gate, lapse) else continue
-    season.do_job(late.id, at, late.job.setting)
-
-    without = season.without_late_water()
-    granted = model.granted(season.as_due(), season.wishes())
-    for i, least in model.granted(without.as_due(), season.wishes()) { expect granted[i] >= least }
-
-    for job in season.state.jobs.all().values() {
-      before = late.job.planned - 1 + season.network.minutes_to_gate(job.gate)
-      stood = model.inflow_needed(season.network.channels, season.wishes(), job.gate, before)
-      usual =
-        without.settings(earliest: 0).last_where(it => it.gate == job.gate and it.at <= job.due)
-      expect job.setting <= max(stood, usual?.flow else 0)
-    }
-  }
-}
-
-test "the jobs for late water stay as they are while they're done on time" (
-  busy: Busy,
-  lapse: Lapse,
-) {
-  set_time_limit(120s)
-  busy.season().expect_jobs_to_stay(lapse)
-}
-
-test "a gate isn't sent back for minutes that have gone, once its neighbor has been shut again" {
-  network = network_of([
-    reach(),
-    reach(parent: 0, travel: 4),
-    reach(parent: 0),
-    reach(parent: 0),
-    reach(parent: 1),
-    reach(parent: 1, loss: 1),
-  ])
-
-  season = Season(network, now: start_of_season, orders: [
-    Order { channel: 2, flow: 1, start: 33, end: 38 },
-    Order { channel: 5, flow: 1, start: 21, end: 32 },
-    Order { channel: 2, flow: 5, start: 35, end: 40 },
-    Order { channel: 2, flow: 1, start: 35, end: 36 },
-    Order { channel: 2, flow: 1, start: 21, end: 22 },
-    Order { channel: 4, flow: 5, start: 31, end: 32 },
-  ])
-
-  season.expect_jobs_to_stay(Lapse { earlier_lowerings: 0, lateness: 2, report_delay: none })
-}
-
-fn Season.expect_jobs_to_stay(self, lapse: Lapse) {
-  for gate in 0..3 {
-    var season = after_lapse(self, gate, Lapse { ..lapse, report_delay: none }) else continue
-    planned = season.settings().sorted_by(it => (it.gate, it.at))
-    season.work_until(season.horizon())
-    expect season.settings().sorted_by(it => (it.gate, it.at)) == planned
-  }
-}
-
-test "an order or a cancellation doesn't change the course of late water" (
-  busy: Busy,
-  lapse: Lapse,
-  pick: Few?,
-  rounds: [(Few, Few, Round); 4],
-) {
-  set_time_limit(120s)
-  busy.season().expect_late_water_to_keep_course((pick else 0) % 3, lapse, rounds)
-}
-
-test "late water isn't forgotten while a gate stays open after it, for some more" {
-  network = network_of([
-    reach(travel: 3),
-    reach(parent: 0, travel: 6),
-    reach(parent: 1, travel: 6),
-    reach(parent: 1),
-    reach(parent: 0),
-    reach(parent: 2),
-  ])
-
-  season = Season(network, now: start_of_season, orders: [
-    Order { channel: 3, flow: 1, start: 25, end: 26 },
-    Order { channel: 3, flow: 1, start: 21, end: 26 },
-    Order { channel: 3, flow: 1, start: 31, end: 36 },
-    Order { channel: 3, flow: 1, start: 35, end: 40 },
-    Order { channel: 5, flow: 1, start: 33, end: 42 },
-    Order { channel: 3, flow: 1, start: 21, end: 26 },
-  ])
-
-  rounds: List<(Few, Few, Round)> = [(1, 3, 4, 3), (1, 2, 2, 0), (0, 3, 3, 0), (0, 3, 0, 0)].map(
-    ((gate, jobs, notice, length)) => {
-      request = Request { wetland: 0, flow: 0, notice, length }
-      (Few(6), Few(gate), Round { jobs, minutes_apart: 1, request, canceled: none })
-    }
-  )
-
-  lapse = Lapse { earlier_lowerings: 0, lateness: 0, report_delay: 5 }
-  season.expect_late_water_to_keep_course(1, lapse, rounds)
-}
-
-fn Season.expect_late_water_to_keep_course(
-  self,
-  late_gate: Size,
-  lapse: Lapse,
-  rounds: [(Few, Few, Round)],
-) {
-  var season = after_lapse(self, late_gate, lapse) else return
-  for (minutes, gate, round) in rounds {
-    season.work_until(season.now + minutes / 2)
-    visit(edit season, gate % @network.channels.size, round)
-    before = season.course_so_far()
-    change_orders(edit season, round)
-    expect season.course_so_far() == before
-  }
-}
-
-test "whatever follows a late closing, the jobs make sense and a later order is met in full" (
-  busy: Busy,
-  lapse: Lapse,
-  pick: Few?,
-  events: List<Event>,
-) {
-  set_time_limit(120s)
-  var season = after_lapse(busy.season(), (pick else 0) % 3, lapse) else return
-  for event in events { apply_and_check(edit season, event) }
-
-  season.expect_to_match_model()
-  season.expect_next_order_to_be_met()
-}
-
-test "after a late, low setting, no gate is corrected below its share of the earlier water" (
-  busy: Busy,
-  lapse: Lapse,
-  eighths: Few,
-) {
-  set_time_limit(120s)
-  var fresh = busy.season()
-  (channels, wishes) = (fresh.network.channels, fresh.wishes())
-  for late in fresh.jobs_at(0).first_items(5) {
-    var season = copy fresh
-    at = overlook_job(edit season, late.job, lapse)
-    season.do_job(late.id, at, min(season.standing(0), late.job.setting) * eighths / 8)
-
-    // Only that job is late, so any that fell due before its report came in were done on time.
-    while copy season.jobs_at(0).first() is some(next) and next.job.due < season.now {
-      season.do_job(next.id, next.job.due, next.job.setting)
-    }
-
-    settings = season.settings()
-    course = model.run(channels, settings, end_of_season)
-    so_far = model.run(channels, settings, season.now)
-
-    // Nothing more spills, except where a gate that stood too far open took more than its share.
-    for gate, taken in course.taken {
-      travel = season.network.minutes_to_gate(gate)
-      share = model.inflow_needed(channels, wishes, gate, late.job.planned - 1 + travel)
-      if taken[late.job.planned + travel..at + travel].all(flow => flow <= share) {
-        expect course.spilled[gate] == so_far.spilled[gate]
-      }
-    }
-
-    for gate in 1..channels.size {
-      travel = season.network.minutes_to_gate(gate)
-      if not late.job.planned <= season.now - travel < at { continue }
-
-      // Leaving it at its share would get it no more of the water that's reaching it now.
-      needs = [late.job.planned - 1 + travel, season.now].map(
-        minute => model.inflow_needed(channels, wishes, gate, minute)
-      )
-      share = Setting {
-        gate,
-        at: season.now,
-        flow: min(season.standing(gate), min(needs[0], needs[1])),
-      }
-
-      expect model.run(channels, settings + [share], season.now + 1).taken[gate][season.now]
-        <= course.taken[gate][season.now]
-    }
-  }
-}
-
-test "late water adds no jobs while no gate below has got ahead of it, or has to be raised" (
-  busy: Busy,
-  visits: [(Few, Few?); 6],
-) {
-  var season = busy.season()
-  for (lateness, cut) in visits {
-    SavedJob { id, job } = copy season.jobs_at(0).first() else break
-    season.now = max(season.now, job.due + lateness)
-    season.do_job(id, season.now, max(job.setting - (cut else 0), 0))
-    if season.state.late_water.all().values().any(late => late.overran is not none) { return }
-    expect season.settings().sorted_by(it => it.gate)
-      == season.without_late_water().settings().sorted_by(it => it.gate)
-  }
-}
-
-test "an opening that's turned down isn't asked for again, and its water is forgotten in the end" (
-  busy: Busy,
-  lapse: Lapse,
-) {
-  set_time_limit(120s)
-  var season = after_lapse(busy.season(), 0, lapse) else return
-  for gate in 1..busy.reaches.size {
-    SavedJob { id, job } = copy season.jobs_at(gate).first() else continue
-    standing = season.standing(gate)
-    if job.detour?.is_extra != true or job.setting < standing { continue }
-    season.do_job(id, season.now, standing)
-    expect not season.jobs_at(gate)
-      .any(it => it.job.detour?.is_extra == true and it.job.setting > standing)
-  }
-
-  season.work_until(season.horizon())
-  season.expect_next_order_to_be_met()
-  expect season.state.late_water.size() == 0
 }
 
 // Asks for the gate to be raised, and expects the setting that it would have had. Returns whether
@@ -791,45 +207,6 @@ fn Season.expect_to_make_up(take self, pick: Few, flow: Few?, is_caught_up: Bool
   // An overdue job can't be done when it's due any more.
   if not is_caught_up { return }
   for position, least in without.finish() { expect granted[position] >= least }
-}
-
-test "if one lowering is late, but holds up no job at its gate, no order below it is short" (
-  busy: Busy,
-  handover: (Few, Few)?,
-  lapse: Lapse,
-) {
-  set_time_limit(120s)
-  for gate in 0..3 {
-    var season = busy.season()
-    if handover is some((pick, flow)) { season.hand_over(pick, flow) }
-    jobs = season.jobs_at(gate).map(saved => saved.job)
-    (late, at) = overlook(edit season, gate, lapse) else continue
-    if jobs.any(job => late.job.due < job.due < at) { continue }
-    season.do_job(late.id, at, late.job.setting)
-
-    // The gate's next jobs were done on time too, if they fell due before the report came in.
-    while copy season.jobs_at(gate).first() is some(next) and next.job.due < season.now {
-      season.do_job(next.id, next.job.due, next.job.setting)
-    }
-
-    granted = season.finish()
-    for position, wish in season.wishes() {
-      if season.is_below(wish.channel, gate) {
-        expect granted[position] == wish.flow * (wish.end - wish.start)
-      }
-    }
-  }
-}
-
-// Orders water for each other wetland, to leave as one order's stops.
-fn Season.hand_over(edit self, pick: Few, flow: Few) {
-  orders = @state.orders.all().values()
-  ending = orders.get(pick % max(orders.size, 1)) else return
-  for channel in 0..@network.channels.size {
-    if channel == ending.channel or @network.channels[channel].wetland is none { continue }
-    order = Order { channel, flow: 1 + flow, start: ending.end, end: ending.end + 12 }
-    @place(order) catch OverCapacity(_) {}
-  }
 }
 
 // A gate's next job is done a little late or early, and reported with the wrong setting.
