@@ -1,11 +1,8 @@
-// The changes to a system's orders and jobs. Nothing here knows about requests or replies.
+// The commands that change a system's orders and jobs. Nothing here knows about requests or
+// replies. GLOSSARY.md explains the words, and each part says at its top what it does.
 part planning/backdating, planning/correcting, planning/jobs, planning/marks, planning/pinning
-part planning/putting_back
-part planning/raises
-part planning/raising
-part planning/replanning
-part planning/resharing
-part planning/tracking, planning/undoing, planning/visits, proofs/planning
+part planning/putting_back, planning/raises, planning/raising, planning/replanning
+part planning/resharing, planning/tracking, planning/undoing, planning/visits, proofs/planning
 
 import error
 import server/saved_state { Tx }

@@ -92,7 +92,7 @@ fn forget_revisions(edit state: State, system_id: Str, network: Network) {
 data Version { setting: Flow, revision_id: Text, revision: Revision, from: Minute }
 
 // Whether an open job is only there because of the changes that ended this version.
-fn Version.is_without(self, id: Str, job: Job) -> Bool {
+fn Version.predates(self, id: Str, job: Job) -> Bool {
   was_added_before(@revision_id, id) and job.planned >= @from
 }
 
@@ -126,37 +126,37 @@ fn version_done(state: State, key: Key, made: Adjustment) -> Version? {
   (system_id, id) = (key.0, key.1)
   rows = state.revisions.all().under(system_id).to_list().filter(((_, it)) => it.at >= made.at)
   if rows.is_empty() { return none }
-  revisions = rows.map(row => row.1)
   ahead = jobs_ahead(state, system_id, made.job)
-  if ahead.is_empty() and goes_by_present_job(revisions, id, made) { return none }
+  if ahead.is_empty() and goes_by_present_job(rows, id, made) { return none }
 
-  first = try end_of_version(revisions, id, made)
+  since = rows[try end_of_version(rows, id, made)..]
   version = Version {
     setting: made.setting,
-    revision_id: rows[first].0.1,
-    revision: revisions[first],
-    from: first_revised(state, system_id, revisions[first..]),
+    revision_id: since[0].0.1,
+    revision: since[0].1,
+    from: first_revised(state, system_id, since.map(row => row.1)),
   }
 
-  if ahead.all(saved => version.is_without(saved.id, saved.job)) { version } else { none }
+  if ahead.all(saved => version.predates(saved.id, saved.job)) { version } else { none }
 }
 
 // Whether an adjustment can be planned by its job as it stands, despite the `revisions` since.
-fn goes_by_present_job(revisions: [Revision], id: Str, made: Adjustment) -> Bool {
+fn goes_by_present_job(revisions: [(Key, Revision)], id: Str, made: Adjustment) -> Bool {
   if made.setting != made.job.setting { return false }
   if made.at == made.job.due { return true }
 
   // Any pins since have taken it as done when due, so they're made again even if it's unchanged.
-  if revisions.any(it => it.has_pinned()) { return false }
+  if revisions.any(((_, it)) => it.has_pinned()) { return false }
 
   // A late job needs no pins. An early one does, unless it may have been done after the changes.
-  made.at > made.job.due or not revisions.any(it => it.at > made.at and it.asked_by(id) is not none)
+  made.at > made.job.due
+    or not revisions.any(((_, it)) => it.at > made.at and it.asked_by(id) is not none)
 }
 
 // Returns the position of the first revision until which the job asked for the setting that was
 // made. Every version that it had in the minute of the work counts, but no later one.
-fn end_of_version(revisions: [Revision], id: Str, made: Adjustment) -> Size? {
-  for index, revision in revisions {
+fn end_of_version(revisions: [(Key, Revision)], id: Str, made: Adjustment) -> Size? {
+  for index, (_, revision) in revisions {
     asked = revision.asked_by(id) else continue
     if asked == made.setting { return index }
     if revision.at > made.at { break }
@@ -247,7 +247,7 @@ fn take_back_work(edit past: State, own: Key, version: Version) {
   }
 
   for (key, job) in past.jobs.all().under(system_id).to_list() {
-    if version.is_without(key.1, job) or gone_on.has(job.gate) { past.jobs.remove(key) }
+    if version.predates(key.1, job) or gone_on.has(job.gate) { past.jobs.remove(key) }
   }
 
   for (row, raise) in past.raises.all().under(system_id).to_list() {
