@@ -23,7 +23,7 @@ fn add_routes(edit router: http.Router<Text>) {
   accounts.add_routes(edit router)
   system_routes.add_routes(edit router)
 
-  // Replanning the largest system takes about half a second, so this leaves room for a slow
+  // A request that replans the largest system can take a second, so this leaves room for a slow
   // machine.
   router.with(http.Options { cpu: 5s }, group => {
     order_routes.add_routes(edit group)
