@@ -1,26 +1,30 @@
 # Wetland Watering Gate Jobs
 
-An HTTP service that turns wetland water orders into timed gate adjustments for field operators. A
+This HTTP service turns wetland water orders into timed gate adjustments for field operators. A
 manager describes a branching channel system, and orders a flow at a wetland for certain hours. The
 service works backward to the jobs at each gate. Operators claim those, and report the time and the
 setting that they really used. The service then moves the jobs downstream, and says what each order
 will get and how far short that is. The manager can send someone back to a gate that was set too low,
 and make up the water that an order has missed. A mistyped setting can be put right afterward.
 
+NOTES.md gives the finer rules, and a programmer should start with AGENTS.md.
+
 ## Running it
+Build the service, and start it with the name and password of its first manager.
 
     stet build
     MANAGER_NAME=meg MANAGER_PASSWORD='a long password' tmp/main
 
 It listens on 127.0.0.1:8080 (`HOST` and `PORT`), and keeps its data in data/ (`DATA`). Behind a
 proxy, list its names in `HOSTS`. A manager is added the first time that her name is seen. To replace
-one, start it with a new name, and have the new manager disable the old.
+one, start it with a new name, and have the new manager disable the old. If you start it again with the
+same manager, it warns that "no working admin has the admin's name". That's harmless, and she can still log in.
 
-This takes five minutes in another shell, with curl, Python and GNU date. It orders ten hours of
-water for a wetland that's 36 hours downstream, and opens the first gate about three minutes late.
+The example below takes five minutes in another shell, and needs curl, Python and GNU date. It orders ten hours
+of water for a wetland that's 36 hours downstream, and opens the first gate about three minutes late.
 
 ```sh
-api() { path=$1; shift; curl -s "127.0.0.1:8080$path" -H "Authorization: Bearer $token" "$@"; }
+api() { route=$1; shift; curl -s "127.0.0.1:8080$route" -H "Authorization: Bearer $token" "$@"; echo; }
 get() { python3 -c "import json, sys; print(json.load(sys.stdin)$1)"; }
 at() { date -u -d "$1" +%FT%H:%M:00Z; }
 
@@ -98,113 +102,45 @@ flow wouldn't fit even alone, or `too_late`, with the `earliest_end`. A gate get
 should be no higher than it stands, or has a job due by next minute. A correction gets 409 `not_latest`
 if its gate has been adjusted since.
 
-**Limits.** There can be 1,000 systems of 100 channels. A channel carries up to 100,000,000 units a
+**The service has limits.** There can be 1,000 systems of 100 channels. A channel carries up to 100,000,000 units a
 minute, and takes up to a year. Over its life, a system takes 5,000 orders, which may pass 25,000
 gates between them. An order has to end within ten years. A make-up counts as an order.
 
 ## What's checked
-The proofs take the store's library on trust. Unless it says otherwise, each is about the calls that
-finish. None of them says that the jobs deliver what was ordered, or that no water spills. Whether each
-job has the right time and setting is only tested.
+The numbers here are those of the rules in NOTES.md. `stet prove` checks the proofs, and `stet test --scripts`
+runs the tests. The proofs take the store's library on trust, and most are only about the calls that finish.
 
-**Proved of the saved data, for every route**
-- No route alters or removes an adjustment that has been saved, or a system. A report is saved with
-  the minute and the setting that it gave. Reading those from the request is only tested.
-- Only a report's operator or a manager puts it right, and the setting that they give is the one that's
-  saved beside it. Reading that from the request, and refusing all but a gate's latest, are only tested.
-- No gate is left open without a job to close it: a job that opens one has a later job that shuts
-  it, and so does an adjustment, unless the gate has been shut since. That goes by the right settings.
-- A gate's jobs are due in the order that they were planned for, and none asks for more than its
-  channel can carry.
-- Nobody takes a job that's someone else's, and only its operator can report it. Replanning never
-  takes it away, though it may change its time and setting. Only that operator or a manager ends a
-  claim, one at a time, and never by an order or a cancellation.
-- A system's orders fit its channels. That's checked on every replan, and the proof is that no route
-  changes the orders without the check. What's left after a cancellation always fits.
-
-If an older build saved the data, the rules on open gates and on a gate's jobs are proved for each system
-only from its next replan on.
-
-**Proved of orders**
-- In every minute, the flow that's worked out for a gate is what the orders below it need, with each
-  channel's loss on top. For one channel and one minute, the loss is its percentage rounded up, and
-  the inflow that's worked out for a wanted outflow gives exactly that.
-- An order that's in time and within the system's limits gets 201 if those flows fit the channels.
-  Otherwise it gets 409, and the reply has the name of a channel that would be overfilled, its
-  capacity, and a flow over that which it would really need. Turning the request into an order, the
-  times that travel adds, and the tests for "in time" and for the limits are only tested.
-- An order that gets 201 is saved. A cancellation saves just the part of it that was to leave the
-  storage before the next minute. Reading the clock, canceling its make-ups and leaving the other orders
-  alone are only tested.
-- A make-up's length is the fewest whole minutes that hold a given volume, and waiting for room only moves
-  it later. That it's for what's outstanding, and starts in the first minute with room, is only tested.
-- What's worked out as delivered to an order is at most what's expected, and that's at most what was
-  ordered, so a shortfall is never negative. That those amounts are right, and get into the reply, is
-  only tested.
-
-**Proved of the plan and the water**
-- Given the flows that the orders need, and each gate's adjustments and claims in order, making a plan never
-  panics for any real dates, and no job in it is due before its gate's last adjustment. The jobs that are
-  saved are just those in the plan. The rest of a replan, such as sharing out late water, is only tested.
-- Before late water is shared out, each job in a plan asks for just the flow that's allowed at its step. The one
-  exception is a low gate's claimed job for late water, which asks for the setting that the gate has. Telling
-  which jobs those are is only tested.
-- If the orders change ahead of an early job, some hours keep their old flows. In the other hours, each
-  change of flow is the one that the orders need. Choosing those hours is only tested.
-- When a gate's changes of flow are moved to follow late or early water, they keep their order. Each stays
-  between its usual time and the time that its water arrives. A gate that has never been adjusted then
-  catches as much as if it had kept to the water's times. For any other gate that's only tested, and so is
-  working out those times and how much water comes.
-- When a low setting leaves too little for the branches below, no branch's share of a minute's water is
-  more than it needs, and none is short while some is left over. Working out how much there is, and
-  turning the shares into jobs, are only tested.
+**These are proved.**
 - In every reply from `GET S/water`, the water released equals what's delivered, lost, spilled and
-  traveling. That each of those five amounts is right is only tested.
+  traveling (1). That each of those amounts is right is only tested.
+- An order that's in time and within the limits is saved if its flows fit the channels, with their losses.
+  Otherwise the reply names a channel that it would overfill (2). Reading the request, adding the travel
+  times, and the tests for time and for the limits are only tested.
+- No route alters or removes an adjustment (3) or a system. Only a report's operator or a manager puts it right.
+- No job asks for more than its channel can carry (2), no gate is left open without a job to close it (6), and
+  a gate's jobs are due in the order that they were planned for. If an older build saved a system, this is
+  proved only from its next replan on.
+- Nobody takes a job that's someone else's, only its operator can report it, and replanning never takes it
+  away (7).
+- Some of the sums inside are proved too. For instance, the shortfall that's worked out for an order is never
+  negative, and a make-up is the fewest whole minutes that hold a given volume.
 
-**Only checked as it runs**
-- Before a change is saved: only a manager orders water, an order is for one of its system's
-  wetlands, a job that's reported is no longer open, and there are at most 1,000 systems.
-- At each replan: a gate's adjustments are in order, and its claimed jobs come after them.
-- In each forecast, and each replan while late water is going to an order: a gate's settings are in order of time.
+**These are checked on every change.** Only a manager orders water, an order is for one of its system's
+wetlands, a job that's reported is no longer open, and there are at most 1,000 systems.
 
-**Only tested**
-- Generated systems and seasons are compared with a plain minute-by-minute model: which orders are
-  refused, where the water goes, and what each order gets. A crew of three claims, releases and
-  reports the jobs. Their valid requests are accepted, and each change passes the store's checks.
-- In those seasons, jobs that are done on time deliver exactly what was ordered, and the gates below
-  catch a late or low release.
-- Whichever gate is late or early in them, the gates below catch all of the water that passes it, and
-  none is opened sooner or kept open longer for water that it doesn't get. A job that's done on a
-  second visit moves them as one late report does.
-- However that gate is set, no more is spilled below it than it passed over its jobs' settings.
-- Orders that are placed or canceled between late and early jobs don't change where the water that
-  has already left goes, and a new order is met in full.
-- If claimed jobs are done as asked, that water takes the same course whether they're reported before
-  the orders change or after.
-- When one closing or lowering is late and the other gates are worked on time, nothing is spilled below
-  it once its report is in. Opening a gate again takes no water from any order, goes no higher than the
-  gate stood, and isn't asked for again once it's turned down.
-- After a late, low setting at the first gate, no gate is corrected below its orders' share of the
-  earlier water.
-- If one lowering is late, but holds up no job at its gate, no order below it is short.
-- A gate that's raised gets the setting that it would have had, or for late water one that takes as much.
-  If it's the only gate that was set wrong or out of time, no more spills below it from then on than would have.
-- A raise adds no job in the past, and an order in the same minute is met in full. If a gate is set several
-  times for one step, the gates below follow what it lets through.
-- After a low setting below a late lowering, no job sends that gate back to less than its orders need, and a
-  job that's done when it's due and as asked makes no shortfall larger.
-- While no job is overdue, a gate that low settings have left short can be raised if water is spilling there.
-- After any mix of jobs and orders, a make-up is met in full, leaves nothing outstanding, and takes
-  nothing from another order. It starts in the first minute that the model has room for it. Of several
-  requests at once, one orders it.
-- After any mix of jobs and orders, a report that's put right at once leaves the same jobs, shortfalls and
-  totals as if it had been typed right. If the other gates are worked as asked and it's put right later,
-  no more spills below it from then on than would have. The model's water goes by the right settings.
-- Once a low gate has been opened for late water, any gate's latest report can be put right to 0, to half or all
-  of what it asked, or to the largest setting, with no server error.
-- If that opening, or one for a spill, is put right to less than it asked, it isn't asked for again. If only one
-  job was late, the gate has the jobs that it would if it had been typed so. For the gates below, and for a
-  manager's raise in between, there are only examples.
-- A manager can disable just the managers who were added before her, and they stay out after a restart.
-- The routes are tested with racing callers, crashes and disk faults, and test/largest.py and the
-  scripts in slow/ run the built server at its limits.
+**The rest is only tested.** That includes whether each job has the right time and setting, whether the
+wetlands get what was ordered, and whether water spills (4, 5 and 8 to 21).
+- Generated seasons of up to six channels are compared with a plain minute-by-minute model of the water.
+  They mix late, early, low, high and mistyped reports with orders, cancellations, raises and make-ups, but
+  most rules are tried on only some of those mixes.
+- The routes are tested with examples, racing callers, crashes and disk faults. Only those tests cover
+  accounts (13) and racing make-ups (15).
+- test/largest.py and the scripts in slow/ run the built server at its limits.
+
+**Rule 10 has limits.** It says that an order or a cancellation doesn't change where the water that has already
+left goes, even if a job's report comes in after the change. Such a report is called backdated.
+- Late water that passes before its report comes in is missed.
+- If two changes in the minute of the work turn a job back to the setting that was done, the report is taken
+  as coming after them.
+- A backdated report is only roughly replanned if later early work and another change of orders came before it.
+- The rule covers only water that has left. Later jobs and shortfalls can depend on whether the report came first.
