@@ -159,8 +159,8 @@ There are no open questions about the spec.
   its own report is put right to no lower than that job. Each correction gives those jobs afresh, except
   that a claimed one keeps its time.
 - A manager's job to raise the corrected gate keeps its time while the gate is lower than its opening or its
-  last step asked, and is otherwise withdrawn. If an opening is put right, any other job to raise that gate
-  that was added since its report is withdrawn.
+  last step asked, and is otherwise withdrawn. If an opening is put right to less than it asked, any other
+  job to raise that gate that was added since its report is withdrawn.
 - Each gate's share of late water goes by the right setting. Whether a late job holds up the gates below it
   stays as it was decided when its report came in, unless rule 17 applies.
 - If hours have been pinned since the report, the water that the gate really let through is shared out among
